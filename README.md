@@ -1,0 +1,2 @@
+# cartpatch
+Installs and removes add-ons in a cartridge image.

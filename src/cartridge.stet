@@ -1,0 +1,130 @@
+// The cartridge image: a header, and then the game. Numbers are little-endian.
+//
+//   4 bytes  "CART"
+//   1 byte   the format's version, which is 1
+//   4 bytes  the size of a bank
+//   2 bytes  how many banks the game has
+//   4 bytes  how many filler areas it has
+//   9 bytes  for each area, in order: its start (4), its end (4) and its filler byte (1)
+//   4 bytes  the CRC-32 of all the above
+//
+// The header has no addresses, so no add-on can reach it.
+import crc
+import cursor
+import ./span { Address, Span }
+
+const magic = "CART"
+const format_version = 1
+
+// The console picks a bank with an 8-bit register, and a byte in it with a 16-bit offset.
+pub const max_banks = 256
+pub const min_bank_size = 256
+pub const max_bank_size = 1 << 16
+
+pub type BankSize = Int where min_bank_size <= it <= max_bank_size
+pub type BankCount = Int where 1 <= it <= max_banks
+
+// A stretch that the game doesn't use, and the byte that it was padded with.
+pub data Area { span: Span, filler: u8 }
+
+pub type Cartridge {
+  pub readonly bank_size: BankSize,
+  pub readonly areas: List<Area>,
+  pub readonly game: List<u8>,
+}
+
+pub type Invalid =
+  | not_an_image
+  | unknown_version(u8)
+  | damaged_header
+  | wrong_size
+  | bad_bank_size
+  | partial_bank
+  | bad_bank_count
+  | empty_area(Span)
+  | area_outside(Span)
+  | areas_overlap(Span, Span)
+
+pub Invalid is Shown {
+  fn text(self) -> Text {
+    match self {
+      :not_an_image => "this isn't a cartridge image"
+      :unknown_version(version) => "the image has format {version}, and this tool only knows 1"
+      :damaged_header => "the image's header is damaged"
+      :wrong_size => "the image isn't the size that its header gives"
+      :bad_bank_size => "a bank's size has to be a power of two from 256 to 65536"
+      :partial_bank => "the game's size isn't a whole number of banks"
+      :bad_bank_count => "a game has to have from 1 to 256 banks"
+      :empty_area(area) => "the filler area {area} is empty"
+      :area_outside(area) => "the filler area {area} goes past the end of the game"
+      :areas_overlap(first, second) => "the filler areas {first} and {second} overlap"
+    }
+  }
+}
+
+pub fn Cartridge.new(take game: List<u8>, bank_size: Int, take areas: List<Area>) -> Cartridge {
+  size = BankSize.of(bank_size) else fail Invalid.bad_bank_size
+  if not size.is_power_of_two() { fail Invalid.bad_bank_size }
+  if game.size % size != 0 { fail Invalid.partial_bank }
+  if BankCount.of(game.size / size) is none { fail Invalid.bad_bank_count }
+
+  areas.sort_by_int(area => area.span.start)
+  for i, area in areas {
+    if area.span.size() == 0 { fail Invalid.empty_area(area.span) }
+    if area.span.end > game.size { fail Invalid.area_outside(area.span) }
+    if i > 0 and areas[i - 1].span.end > area.span.start {
+      fail Invalid.areas_overlap(areas[i - 1].span, area.span)
+    }
+  }
+
+  Cartridge { bank_size: size, areas, game }
+}
+
+pub fn Cartridge.bank_count(self) -> Int { @game.size / @bank_size }
+
+pub fn Cartridge.encode(self) -> List<u8> {
+  var image = copy magic.bytes
+  image.push(format_version)
+  image.put_le32(u32(@bank_size))
+  image.put_le16(u16(@bank_count()))
+  image.put_le32(u32(@areas.size))
+  for area in @areas {
+    image.put_le32(u32(area.span.start))
+    image.put_le32(u32(area.span.end))
+    image.push(area.filler)
+  }
+
+  image.put_le32(crc.crc32(0, image))
+  image.extend(@game)
+  image
+}
+
+// Accepts only what `encode` would write, so that saving an image never changes its header.
+pub fn decode(image: [u8]) -> Cartridge fails Invalid {
+  if not image.starts_with(magic) { fail :not_an_image }
+  var input = cursor.new(image)
+  header = read_header(image, edit input) catch cursor.Error(_) { fail Invalid.damaged_header }
+  if input.remaining() != Int(header.bank_size) * header.bank_count { fail :wrong_size }
+  if not header.areas.is_sorted_by(area => area.span.start) { fail :damaged_header }
+  Cartridge.new(copy input.rest, header.bank_size, header.areas)
+}
+
+data Header { bank_size: u32, bank_count: u16, areas: List<Area> }
+
+fn read_header(image: [u8], edit input: cursor.Cursor) -> Header {
+  _ = input.bytes(magic.size)
+  version = input.u8()
+  if version != format_version { fail Invalid.unknown_version(version) }
+
+  var header = Header { bank_size: input.le32(), bank_count: input.le16(), areas: [] }
+  for _ in 0..input.le32() {
+    start = Address.of(input.le32()) else fail Invalid.damaged_header
+    end = Address.of(input.le32()) else fail Invalid.damaged_header
+    if end < start { fail Invalid.damaged_header }
+    header.areas.push(Area { span: Span { start, end }, filler: input.u8() })
+  }
+
+  checksum = crc.crc32(0, image[..input.position()])
+  if input.le32() != checksum { fail Invalid.damaged_header }
+  header
+}

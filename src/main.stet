@@ -1,0 +1,82 @@
+// The command line, and all of the program's input and output.
+import cli
+import io
+import system
+import ./cartridge { Area, Cartridge }
+import ./span { Span }
+
+// Installs and removes add-ons in a cartridge image.
+type Command =
+  // make an image of a game, and declare its filler
+  | create(image: cli.File, game: cli.File, Create)
+
+data Create {
+  bank_size: Text,     // the size of a bank in bytes
+  filler: List<Text>,  // an unused area, and its filler byte if that isn't 0xff
+}
+
+Command is cli.Cli
+
+Create is cli.Cli {
+  bank_size as "--bank-size SIZE", filler as "--filler START..END[:BYTE]"
+}
+
+const exit_bad_input: u8 = 2
+const exit_output_lost: u8 = 3
+
+// Ends the run with an exit code and a message.
+data Stop { code: u8, message: Text }
+
+fn bad_input(take message: Text) -> Stop { Stop { code: exit_bad_input, message } }
+
+fn parse_area(text: Str) -> Area? {
+  (range, byte) = text.cut(':')
+  (first, last) = range.cut_text("..")
+  start = try span.parse_number(first)
+  end = try span.parse_number(try last)
+  if end < start { return none }
+  Area { span: Span { start, end }, filler: try u8.of(try span.parse_number(byte else "0xff")) }
+}
+
+fn create(image: Path, game: Path, options: Create) -> Text {
+  bank_size = span.parse_number(options.bank_size)
+    else fail bad_input("--bank-size: {cartridge.Invalid.bad_bank_size}")
+
+  areas = options.filler.map(text => {
+    parse_area(text) else fail bad_input("--filler {text}: expected START..END or START..END:BYTE")
+  })
+
+  created = Cartridge.new(
+    io.read(game, span.max_game_size),
+    bank_size,
+    areas,
+  ) catch cartridge.Invalid(e) {
+    fail bad_input("{game}: {e}")
+  }
+
+  io.save_new(image, created.encode())
+  "created {image}\n"
+}
+
+// Returns what to print.
+fn run(command: Command) -> Text fails Stop {
+  match command {
+    :create(image, game, options) => create(image.path(), game.path(), options)
+  } catch io.Error(e) {
+    fail bad_input(e.unquoted())
+  }
+}
+
+fn report_error(code: u8, message: Str) -> u8 {
+  io.report(code, "cartpatch: {system.unquoted_line(message)}")
+}
+
+fn main() -> u8 {
+  command = cli.read<Command>("cartpatch") catch e { return cli.report(e) }
+  output = run(command) catch stop { return report_error(stop.code, stop.message) }
+  io.write_stdout(output) catch e {
+    return report_error(exit_output_lost, "the work was done, but its report was lost: {e}")
+  }
+
+  0
+}

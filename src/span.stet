@@ -1,0 +1,31 @@
+// Addresses in a game, which count from its first byte.
+
+// The console has 24 address lines.
+pub const max_game_size = 1 << 24
+
+pub type Address = Int where 0 <= it <= max_game_size
+
+// The bytes from `start` up to, but not including, `end`.
+pub data Span { start: Address, end: Address } where start <= end
+
+pub fn Span.size(self) -> Address { @end - @start }
+
+pub Span is Shown {
+  fn text(self) -> Text { "{hex(@start)}..{hex(@end)}" }
+}
+
+pub fn hex(address: Int) -> Text { "0x{address.hex(6)}" }
+
+// Reads a decimal number, or a hexadecimal one that begins with 0x.
+pub fn parse_number(text: Str) -> Address? {
+  number = if text.strip_prefix("0x") is some(digits) {
+    digits.parse_digits(16)
+  } else {
+    text.parse_digits(10)
+  }
+
+  Address.of(try number)
+}
+
+expect parse_number("0x1F") == 31 and parse_number("31") == 31
+expect parse_number(each("", "0x", "-1", "1f", "0x1000001", "99999999999999999999")) is none
