@@ -1,0 +1,113 @@
+// The tag that marks each allocation. Its body comes right after it. A piece's body is the piece,
+// and an edit's body is the bytes of the game that it replaced. Numbers are little-endian.
+//
+//   3 bytes  "TAG"
+//   1 byte   "P" for a piece, or "E" for an edit
+//   1 byte   the filler byte that the tag and its body replaced
+//   1 byte   the size of the owner's name
+//   2 bytes  the owner's version
+//   2 bytes  this tag's number, from 0
+//   2 bytes  how many tags the owner has
+//   2 bytes  the body's length
+//   4 bytes  the body's CRC-32
+//   8 bytes  only for an edit: its address (4), and the CRC-32 of the bytes that it wrote (4)
+//   …        the owner's name
+//   4 bytes  the CRC-32 of all the above, started from the tag's own address
+//
+// Because of that last field, a copy of a tag isn't valid anywhere else. The body has a checksum of
+// its own, so that its space stays taken even if somebody changes it.
+import crc
+import ./span { Address }
+
+pub const magic = "TAG"
+pub const max_name_size = 255
+
+const fixed_size = 18
+const site_size = 8
+const checksum_size = 4
+
+// A tag with a name of one letter, and a body of one byte.
+pub const min_allocation = fixed_size + 1 + checksum_size + 1
+
+const name_chars = ascii_set_where(c => {
+  c is 'a'..='z' | 'A'..='Z' | '0'..='9' | '-' | '_' | '.' | '/'
+})
+
+pub fn is_name(name: [u8]) -> Bool {
+  1 <= name.size <= max_name_size and name[0] != '-' and name.skip(0, name_chars) == name.size
+}
+
+pub type Name = Text where is_name(it)
+
+// Where an edit is in the game. It's as long as the tag's body.
+pub data Site { start: Address, written_crc: u32 }
+
+pub data Tag {
+  owner: Name,
+  version: u16,
+  number: u16,
+  count: u16,
+  filler: u8,
+  length: u16,
+  body_crc: u32,
+  site: Site?,  // This is none for a piece.
+}
+
+// The size of a tag, without its body.
+pub fn size_for(owner: Name, is_edit: Bool) -> Int {
+  fixed_size + (if is_edit { site_size } else { 0 }) + owner.size + checksum_size
+}
+
+pub fn Tag.size(self) -> Int { size_for(@owner, @site is not none) }
+
+pub fn checksum(bytes: [u8]) -> u32 { crc.crc32(0, bytes) }
+
+pub fn Tag.encode(self, address: Address) -> List<u8> {
+  var bytes = copy magic.bytes
+  bytes.push(if @site is none { 'P' } else { 'E' })
+  bytes.push(@filler)
+  bytes.push(u8(@owner.size))
+  bytes.put_le16(@version)
+  bytes.put_le16(@number)
+  bytes.put_le16(@count)
+  bytes.put_le16(@length)
+  bytes.put_le32(@body_crc)
+  if @site is some(site) {
+    bytes.put_le32(u32(site.start))
+    bytes.put_le32(site.written_crc)
+  }
+
+  bytes.extend(@owner)
+  bytes.put_le32(crc.crc32(u32(address), bytes))
+  bytes
+}
+
+// Reads the tag that `bytes` begins with, given that they're at `address`. Returns none unless the
+// tag is valid there, and they have room for its body too.
+pub fn decode(bytes: [u8], address: Address) -> Tag? {
+  if bytes.size < min_allocation or not bytes.starts_with(magic) { return none }
+  if bytes[3] is not 'P' | 'E' { return none }
+  is_edit = bytes[3] == 'E'
+  name_start = if is_edit { fixed_size + site_size } else { fixed_size }
+  name_end = name_start + bytes[5]
+  length = bytes.load_le16(12)
+  if length == 0 or name_end + checksum_size + length > bytes.size { return none }
+  if bytes.load_le32(name_end) != crc.crc32(u32(address), bytes[..name_end]) { return none }
+
+  var site: Site? = none
+  if is_edit {
+    start = try Address.of(bytes.load_le32(fixed_size))
+    site = Site { start, written_crc: bytes.load_le32(fixed_size + 4) }
+  }
+
+  Tag {
+    owner: try Name.of(try bytes[name_start..name_end].utf8()),
+    version: bytes.load_le16(6),
+    number: bytes.load_le16(8),
+    count: bytes.load_le16(10),
+    filler: bytes[4],
+    length,
+    body_crc: bytes.load_le32(14),
+    site,
+  }
+}
