@@ -82,6 +82,13 @@ pub fn Cartridge.new(take game: List<u8>, bank_size: Int, take areas: List<Area>
 
 pub fn Cartridge.bank_count(self) -> Int { @game.size / @bank_size }
 
+// Where the bank that holds this address ends.
+pub fn Cartridge.bank_end(self, address: Address) -> Int { (address / @bank_size + 1) * @bank_size }
+
+pub fn Cartridge.write(edit self, at: Address, bytes: [u8]) {
+  @game[at..at + bytes.size].copy_from(bytes)
+}
+
 pub fn Cartridge.encode(self) -> List<u8> {
   var image = copy magic.bytes
   image.push(format_version)

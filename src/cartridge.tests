@@ -1,6 +1,4 @@
-fn area(start: Address, end: Address, filler: u8 = 0xff) -> Area {
-  Area { span: Span { start, end }, filler }
-}
+import ./samples { area }
 
 fn blank(size: Size) -> List<u8> { List.filled(size, u8(0xff)) }
 

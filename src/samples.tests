@@ -1,0 +1,36 @@
+// Small cartridges for tests.
+import ./cartridge { Area, Cartridge }
+import ./span { Address, Span }
+import ./tag { Tag }
+
+pub fn span_of(start: Address, end: Address) -> Span { Span { start, end } }
+
+pub fn area(start: Address, end: Address, filler: u8 = 0xff) -> Area {
+  Area { span: span_of(start, end), filler }
+}
+
+// Four banks of 256 bytes. Outside the areas, each byte is its address modulo 64.
+pub fn cartridge_with(take areas: List<Area>) -> Cartridge {
+  var game = List.filled_by(1024, at => u8(at % 64))
+  for each_area in areas {
+    game[each_area.span.start..each_area.span.end].fill(each_area.filler)
+  }
+
+  Cartridge.new(game, 256, areas) catch e { panic("{e}") }
+}
+
+// The only piece of the add-on "a", behind a tag of 23 bytes that's valid at `address`.
+pub fn tagged(address: Address, body: [u8]) -> List<u8> {
+  piece = Tag {
+    owner: "a",
+    version: 1,
+    number: 0,
+    count: 1,
+    filler: 0xff,
+    length: u16(body.size),
+    body_crc: tag.checksum(body),
+    site: none,
+  }
+
+  concat([piece.encode(address), body])
+}

@@ -1,0 +1,98 @@
+// Rediscovers what's in the declared filler areas, from the image alone.
+import ./cartridge { Area, Cartridge }
+import ./span { Address, Span }
+import ./tag { Name, Tag }
+
+// A tag and its body.
+pub data Allocation { span: Span, tag: Tag }
+
+pub fn Allocation.body(self) -> Span { Span { start: @span.end - @tag.length, end: @span.end } }
+
+// The bytes of the game that it changed, if it's an edit.
+pub fn Allocation.site(self) -> Span? {
+  start = (try @tag.site).start
+  Span { start, end: start + @tag.length }
+}
+
+// Together, the three lists cover each declared byte once. Each is in order of address.
+pub data Survey {
+  allocations: List<Allocation> = [],
+  holes: List<Area> = [],     // free space
+  untagged: List<Span> = [],  // data that something other than this tool put in the filler
+}
+
+pub fn of(cartridge: Cartridge) -> Survey {
+  var survey = Survey {}
+  for area in cartridge.areas {
+    // Each bank's share of an area is read by itself, so nothing that's found crosses a boundary.
+    var start = area.span.start
+    while start < area.span.end {
+      end = min(area.span.end, cartridge.bank_end(start))
+      survey.read_stretch(cartridge.game, Area { span: Span { start, end }, filler: area.filler })
+      start = end
+    }
+  }
+
+  survey
+}
+
+// This steps over each real tag's body, so even a perfect forgery in there is never looked at.
+fn Survey.read_stretch(edit self, game: [u8], stretch: Area) {
+  end = stretch.span.end
+  var gap_start = stretch.span.start, at = stretch.span.start
+  while game[at..end].find_bytes(tag.magic) is some(distance) {
+    start = at + distance
+    if read_tag(game, start, stretch) is some(allocation) {
+      @read_gap(game, Span { start: gap_start, end: start }, stretch.filler)
+      at = allocation.span.end
+      gap_start = at
+      @allocations.push(allocation)
+    } else {
+      at = start + 1
+    }
+  }
+
+  @read_gap(game, Span { start: gap_start, end }, stretch.filler)
+}
+
+fn read_tag(game: [u8], start: Address, stretch: Area) -> Allocation? {
+  found = try tag.decode(game[start..stretch.span.end], start)
+  if found.filler != stretch.filler { return none }
+  if found.site is some(site) and site.start + found.length > game.size { return none }
+  Allocation { span: Span { start, end: start + found.size() + found.length }, tag: found }
+}
+
+// Sorts the bytes between two tags into free space and untagged data. A run of filler beside such
+// data counts as part of it, if it's too short to be of use.
+fn Survey.read_gap(edit self, game: [u8], gap: Span, filler: u8) {
+  var data_start = gap.start, at = gap.start
+  while at < gap.end {
+    start = at + game[at..gap.end].find_or_end(filler)
+    run = Span { start, end: start + run_length(game[start..gap.end], filler) }
+    if run.size() >= tag.min_allocation or run == gap {
+      if data_start < run.start { @untagged.push(Span { start: data_start, end: run.start }) }
+      @holes.push(Area { span: run, filler })
+      data_start = run.end
+    }
+
+    at = run.end
+  }
+
+  if data_start < gap.end { @untagged.push(Span { start: data_start, end: gap.end }) }
+}
+
+// Counts the bytes at the start that are `byte`, eight at a time.
+fn run_length(bytes: [u8], byte: u8) -> Size {
+  word = u64(byte) * 0x0101_0101_0101_0101
+  var length = 0
+  while length + 8 <= bytes.size and bytes.load_le64(length) == word { length += 8 }
+  while length < bytes.size and bytes[length] == byte { length += 1 }
+  length
+}
+
+pub fn Survey.free_bytes(self) -> Int { @holes.sum(hole => Int(hole.span.size())) }
+
+// Each add-on's allocations. The add-ons are in the order of their first tags.
+pub fn Survey.by_owner(self) -> Map<Name, List<Allocation>> {
+  @allocations.group_by(allocation => allocation.tag.owner)
+}
