@@ -3,12 +3,16 @@ import cli
 import io
 import system
 import ./cartridge { Area, Cartridge }
+import ./space_map
 import ./span { Span }
+import ./survey
 
 // Installs and removes add-ons in a cartridge image.
 type Command =
   // make an image of a game, and declare its filler
   | create(image: cli.File, game: cli.File, Create)
+  // print the space map
+  | map(image: cli.File)
 
 data Create {
   bank_size: Text,     // the size of a bank in bytes
@@ -46,22 +50,26 @@ fn create(image: Path, game: Path, options: Create) -> Text {
     parse_area(text) else fail bad_input("--filler {text}: expected START..END or START..END:BYTE")
   })
 
-  created = Cartridge.new(
-    io.read(game, span.max_game_size),
-    bank_size,
-    areas,
-  ) catch cartridge.Invalid(e) {
-    fail bad_input("{game}: {e}")
-  }
-
+  contents = io.read(game, span.max_game_size)
+  created = Cartridge.new(contents, bank_size, areas) catch e { fail bad_input("{game}: {e}") }
   io.save_new(image, created.encode())
-  "created {image}\n"
+  space_map.draw(created, survey.of(created))
+}
+
+fn decode_image(image: Path, contents: [u8]) -> Cartridge {
+  cartridge.decode(contents) catch e { fail bad_input("{image}: {e}") }
+}
+
+fn map(image: Path) -> Text {
+  current = decode_image(image, io.read(image))
+  space_map.draw(current, survey.of(current))
 }
 
 // Returns what to print.
 fn run(command: Command) -> Text fails Stop {
   match command {
     :create(image, game, options) => create(image.path(), game.path(), options)
+    :map(image) => map(image.path())
   } catch io.Error(e) {
     fail bad_input(e.unquoted())
   }

@@ -49,3 +49,13 @@ test "create says what's wrong with its options" with scenarios {
     expect read_file_bytes("cart") is none
   })
 }
+
+test "map prints what create did, and refuses other files" with scenarios {
+  with_game(() => {
+    created = run_command(create_image)
+    expect created.stdout.ends_with("\n320 of 320 filler bytes free, and at most 128 in a row\n")
+    expect run_command("map cart") == created
+    expect run_command("map game") == failure(2, "game: this isn't a cartridge image")
+    expect run_command("map other") == failure(2, "other: no such file or folder")
+  })
+}
