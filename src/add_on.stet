@@ -1,0 +1,231 @@
+// An add-on, and the text that its author writes. README.md describes the format.
+import ./span { Address, Span }
+import ./tag { Name }
+
+// A tag counts its owner's pieces and edits in two bytes.
+const max_parts = 65_535
+
+// The ways to refer to a piece, whose address isn't known until it's installed.
+pub table Form | width: Size {
+  bank         | 1
+  offset       | 2
+  address      | 3
+}
+
+// `at` is a position in the code, and `piece` is one in the add-on's pieces.
+pub data Reference { at: Size, form: Form, piece: Size }
+
+// The bytes hold zeros where the references will go.
+pub data Code { bytes: List<u8> = [], references: List<Reference> = [] }
+
+pub type Alignment = Int where 1 <= it <= 1 << 16
+
+// Code or data that can go anywhere in the filler.
+pub data Piece { name: Text, bank: u8? = none, alignment: Alignment = 1, code: Code = Code {} }
+
+// A change to the game itself. `expected` is what has to be there first, if the author said.
+pub data Edit { start: Address, expected: List<u8>? = none, code: Code = Code {} }
+
+pub fn Edit.site(self) -> Span { Span { start: @start, end: @start + @code.bytes.size } }
+
+// The edits are in order of address, and don't overlap.
+pub data AddOn { name: Name, version: u16, pieces: List<Piece> = [], edits: List<Edit> = [] }
+
+pub data Mistake { line_number: Int, message: Text }
+
+// The words of one line. A string in quotes is one word, and # begins a comment.
+type Words { line_number: Int, rest: Str }
+
+const word_ends = ascii_set(" \t#")
+
+fn Words.next(edit self) -> Str? {
+  line = @rest.trim_start()
+  if line.is_empty() or line[0] == '#' { return none }
+  size = if line[0] == '"' {
+    2 + (line[1..].find('"') else fail @mistake("a string has no closing quote"))
+  } else {
+    line.find_in(word_ends) else line.size
+  }
+
+  @rest = line[size..]
+  line[..size]
+}
+
+fn Words.mistake(self, take message: Text) -> Mistake {
+  Mistake { line_number: @line_number, message }
+}
+
+fn Words.number(edit self) -> Address? { span.parse_number(try @next()) }
+
+// A `piece` or `edit` line, and the lines of bytes below it.
+data Section { is_edit: Bool, heading: Words, lines: List<Words> = [] }
+
+pub fn parse(text: Str) -> AddOn fails Mistake {
+  var add_on: AddOn? = none, sections = List<Section>()
+  for index, line in text.trim_prefix("\u{feff}").lines() {
+    var words = Words { line_number: index + 1, rest: line }
+    first = words.next() else continue
+    if add_on is none {
+      if first != "addon" { fail words.mistake(expected_title) }
+      add_on = parse_title(edit words)
+    } else if first == "piece" or first == "edit" {
+      sections.push(Section { is_edit: first == "edit", heading: words })
+    } else {
+      edit section = sections.last() else fail words.mistake("expected `piece` or `edit`")
+      section.lines.push(Words { line_number: index + 1, rest: line })
+    }
+  }
+
+  titled = add_on else fail Mistake { line_number: 1, message: expected_title }
+  if sections.is_empty() {
+    fail Mistake { line_number: 1, message: "there are no pieces or edits" }
+  }
+
+  if sections.get(max_parts) is some(extra) {
+    fail extra.heading.mistake("an add-on can have at most 65,535 pieces and edits")
+  }
+
+  with_sections(titled, sections)
+}
+
+const expected_title = "expected `addon NAME VERSION`"
+
+fn parse_title(edit words: Words) -> AddOn {
+  name = Name.of(words.next() else "")
+    else fail words.mistake("a name has 1 to 255 letters, digits and -_./, and can't begin with -")
+
+  version =
+    u16.of(words.number() else -1) else fail words.mistake("expected a version from 0 to 65535")
+  if words.next() is not none { fail words.mistake(expected_title) }
+  AddOn { name, version }
+}
+
+fn with_sections(take add_on: AddOn, sections: [Section]) -> AddOn {
+  // The pieces' names come first, since a reference may name one that's further down.
+  var numbers = Map<Text, Size>()
+  piece_sections = sections.filter(section => not section.is_edit)
+  for section in piece_sections {
+    piece = parse_piece(section.heading)
+    if numbers.has(piece.name) {
+      fail section.heading.mistake("two pieces are named {piece.name}")
+    }
+
+    numbers[piece.name] = add_on.pieces.size
+    add_on.pieces.push(piece)
+  }
+
+  for i, section in piece_sections { add_on.pieces[i].code = parse_code(section, numbers) }
+
+  var edits = List<(Edit, Int)>()
+  for section in sections {
+    if not section.is_edit { continue }
+    edits.push(
+      (parse_edit(section.heading, parse_code(section, numbers)), section.heading.line_number)
+    )
+  }
+
+  edits.sort_by_int(((change, _)) => change.start)
+  for (change, line_number) in take edits {
+    if add_on.edits.last() is some(previous) and previous.site().end > change.start {
+      fail Mistake { line_number, message: "this edit overlaps the one at {previous.site()}" }
+    }
+
+    add_on.edits.push(change)
+  }
+
+  add_on
+}
+
+fn parse_piece(take words: Words) -> Piece {
+  expected = "expected `piece NAME [bank NUMBER] [align NUMBER]`"
+  name = words.next() else fail words.mistake(expected)
+  if not tag.is_name(name) { fail words.mistake(expected) }
+
+  var bank: u8? = none, alignment: Alignment? = none
+  while words.next() is some(option) {
+    number = words.number() else fail words.mistake(expected)
+    if option == "bank" and bank is none {
+      bank = some(u8.of(number) else fail words.mistake("a bank's number is from 0 to 255"))
+    } else if option == "align" and alignment is none {
+      alignment = Alignment.of(number)
+      if alignment is none or not number.is_power_of_two() {
+        fail words.mistake("an alignment is a power of two from 1 to 65536")
+      }
+    } else {
+      fail words.mistake(expected)
+    }
+  }
+
+  Piece { name, bank, alignment: alignment else 1 }
+}
+
+fn parse_edit(take words: Words, take code: Code) -> Edit {
+  expected = "expected `edit ADDRESS [was BYTES]`"
+  start = words.number() else fail words.mistake(expected)
+  if start + code.bytes.size > span.max_game_size {
+    fail words.mistake("this edit goes past the console's last address")
+  }
+
+  keyword = words.next() else return Edit { start, code }
+  if keyword != "was" { fail words.mistake(expected) }
+  var was = List<u8>()
+  while words.next() is some(word) {
+    if not add_literal(word, edit was) { fail words.mistake(expected) }
+  }
+
+  if was.size != code.bytes.size {
+    fail words.mistake("`was` has {was.size.with_noun("byte")}, but the edit has {code.bytes.size}")
+  }
+
+  Edit { start, expected: was, code }
+}
+
+fn parse_code(section: Section, numbers: Map<Text, Size>) -> Code {
+  var code = Code {}
+  for line in section.lines {
+    var words = copy line
+    while words.next() is some(word) {
+      if add_literal(word, edit code.bytes) { continue }
+      (form, name) = parse_reference(word) else fail words.mistake(
+        "expected pairs of hex digits, a string or a reference, but found {word}"
+      )
+
+      piece = numbers.get(name) else fail words.mistake("no piece is named {name}")
+      code.references.push(Reference { at: code.bytes.size, form, piece })
+      code.bytes.grow_by(form.width, 0)
+    }
+  }
+
+  if code.bytes.is_empty() {
+    fail section.heading.mistake("there are no bytes below this line")
+  }
+
+  code
+}
+
+// Reads a word such as bank(tiles).
+fn parse_reference(word: Str) -> (Form, Str)? {
+  (form, rest) = word.cut('(')
+  (try Form.from_name(form), try (try rest).strip_suffix(")"))
+}
+
+// Adds the bytes of a string, or of pairs of hex digits. If the word is neither, it adds nothing.
+fn add_literal(word: Str, edit bytes: List<u8>) -> Bool {
+  if word.starts_with("\"") {
+    bytes.extend(word[1..word.size - 1])
+    return true
+  }
+
+  if word.size % 2 != 0 { return false }
+  size_before = bytes.size
+  for at in 0..word.size by 2 {
+    (some(high), some(low)) = (word[at].to_digit(16), word[at + 1].to_digit(16)) else {
+      bytes.truncate(size_before)
+      return false
+    }
+
+    bytes.push(u8(high * 16 + low))
+  }
+
+  true
+}

@@ -1,0 +1,93 @@
+test "every part of the format" {
+  parsed = parse("""
+    # A comment
+    addon ann/jump 0x10
+
+    edit 0x20 was eaea "a"  # Edits are put in order.
+      4C offset(main)
+    piece main align 4 bank 2
+      a9 01ff bank(words)
+      address(main)
+    piece words
+      "a # b" 00# done
+    edit 7
+      60
+    """)
+
+  expect parsed.name == "ann/jump" and parsed.version == 16
+  expect parsed.pieces == [
+    Piece {
+      name: "main",
+      bank: 2,
+      alignment: 4,
+      code: Code {
+        bytes: [0xa9, 1, 0xff, 0, 0, 0, 0],
+        references: [
+          Reference { at: 3, form: :bank, piece: 1 },
+          Reference { at: 4, form: :address, piece: 0 },
+        ],
+      },
+    },
+    Piece { name: "words", code: Code { bytes: ['a', ' ', '#', ' ', 'b', 0] } },
+  ]
+  expect parsed.edits == [
+    Edit { start: 7, code: Code { bytes: [0x60] } },
+    Edit {
+      start: 0x20,
+      expected: some([0xea, 0xea, 'a']),
+      code: Code {
+        bytes: [0x4c, 0, 0],
+        references: [Reference { at: 1, form: :offset, piece: 0 }],
+      },
+    },
+  ]
+}
+
+test "a file from Windows" {
+  expect parse("\u{feff}addon a 1\r\npiece p\r\n\t00\r\n") == parse("addon a 1\npiece p\n00")
+}
+
+fn mistake_in(text: Str) -> Text {
+  _ = parse(text) catch e { return "{e.line_number}: {e.message}" }
+  "none"
+}
+
+test "mistakes in the title" {
+  expect mistake_in(each("", "piece p", "addon a 1 2")) == "1: expected `addon NAME VERSION`"
+  expect mistake_in(each("addon a", "addon a 65536")) == "1: expected a version from 0 to 65535"
+  expect mistake_in("addon a! 1").starts_with("1: a name has")
+  expect mistake_in("addon a 1") == "1: there are no pieces or edits"
+}
+
+table Wrong      | text: Str                   | message: Str {
+  no_section     | "00"                        | "2: expected `piece` or `edit`"
+  empty          | "piece p\n\"\""             | "2: there are no bytes below this line"
+  same_name      | "piece p\n00\npiece p\n00"  | "4: two pieces are named p"
+  two_banks      | "piece p bank 1 bank 2\n00" | "2: expected `piece NAME"
+  large_bank     | "piece p bank 256\n00"      | "2: a bank's number"
+  odd_alignment  | "piece p align 3\n00"       | "2: an alignment is"
+  zero_alignment | "piece p align 0\n00"       | "2: an alignment is"
+  odd_digits     | "piece p\n00 123"           | "3: expected pairs of hex digits"
+  not_hex        | "piece p\n12zz"             | "3: expected pairs of hex digits"
+  open_string    | "piece p\n\"ab"             | "3: a string has no closing quote"
+  unknown_piece  | "piece p\nbank(q)"          | "3: no piece is named q"
+  no_address     | "edit\n00"                  | "2: expected `edit ADDRESS"
+  too_far        | "edit 0xffffff\n00 00"      | "2: this edit goes past"
+  short_was      | "edit 1 was 00\n00 00"      | "2: `was` has 1 byte, but the edit has 2"
+  overlap        | "edit 2\n00\nedit 1\n00 00" | "2: this edit overlaps the one at 0x000001..0x000003"
+}
+
+test "mistakes in a piece or an edit" {
+  wrong = each(Wrong.all)
+  expect mistake_in("addon a 1\n{wrong.text}").starts_with(wrong.message)
+}
+
+test "any words in any order are read or refused, with no panic" (picks: List<u8>) {
+  words = [
+    "\npiece p", "\nedit 1", "\n", "was", "bank", "align", "2", "00", "\"", "é", "#", "bank(p)",
+    "(",
+  ]
+  var text = "addon a 1\n"
+  for pick in picks { text.add(" {words[Int(pick) % words.size]}") }
+  _ = mistake_in(text)
+}
