@@ -1,0 +1,103 @@
+import ./samples { area }
+
+fn sized(size: Size) -> Request { Request { tag_size: 1, body_size: size - 1 } }
+
+fn starts(requests: [Request], holes: [Area]) -> List<Int> {
+  place(requests, holes, 256).map(found => Int(found.span.start))
+}
+
+test "a request takes the smallest hole that it fits" {
+  holes = [area(0, 100), area(200, 219), area(256, 276), area(300, 320)]
+  expect starts([sized(20)], holes) == [256]
+  expect starts([sized(20), sized(100), sized(20), sized(19)], holes) == [256, 0, 300, 200]
+}
+
+test "a request can ask for a bank" {
+  holes = [area(0, 20), area(256, 300)]
+  expect starts([Request { ..sized(20), bank: 1 }], holes) == [256]
+  expect starts([Request { ..sized(21), bank: each(0, 2, 255) }], holes) fails :for_request(0)
+}
+
+test "the body is aligned, and the space before it is still used" {
+  aligned = Request { tag_size: 10, body_size: 36, alignment: 64 }
+  expect starts([aligned, sized(50)], [area(4, 100)]) == [54, 4]
+  expect starts([aligned], [area(55, 163)]) fails :for_request(0)
+}
+
+test "the search backs up when the best fit is a dead end" {
+  // 50 fits best in the hole of 60, but that has to hold both 30s.
+  requests = [sized(50), sized(30), sized(30), sized(20)]
+  holes = [area(0, 60), area(100, 170)]
+  expect starts(requests, holes) == [100, 0, 30, 150]
+}
+
+test "each reason for having no room" {
+  holes = [area(0, 50), area(100, 150)]
+  expect starts([sized(9), sized(51)], holes) fails :for_request(1)
+  expect starts([sized(50), sized(50), sized(2)], holes) fails :in_total(102, 100)
+  expect starts([sized(30), sized(30), sized(30)], holes) fails :no_arrangement
+}
+
+test "a hopeless search ends" {
+  holes = List.filled_by(40, bank => area(bank * 256, bank * 256 + 256))
+  expect place(List.filled(41, sized(129)), holes, 256, patience: 10_000) fails :no_arrangement
+}
+
+type Small = Int where 1 <= it <= 24
+type Choices = Int where 0 <= it <= 3
+data Wish { size: Small, bank: Choices, alignment_bits: Choices }
+
+// Two holes in bank 0, and two in bank 1.
+fn holes_of(sizes: [Small; 4]) -> List<Area> {
+  List.filled_by(4, i => area(i * 128 + 3, i * 128 + 3 + 2 * sizes[i], u8(i)))
+}
+
+fn request_for(wish: Wish) -> Request {
+  Request {
+    tag_size: 2,
+    body_size: wish.size,
+    bank: if wish.bank < 2 { u8(wish.bank) } else { none },
+  }
+}
+
+// Tries each request in each hole.
+fn can_pack(requests: [Request], room: [Int]) -> Bool {
+  request = requests.first() else return true
+  for i in 0..room.size {
+    if room[i] < request.tag_size + request.body_size { continue }
+    if request.bank is some(bank) and bank != i / 2 { continue }
+    var left = copy room
+    left[i] -= request.tag_size + request.body_size
+    if can_pack(requests[1..], left) { return true }
+  }
+
+  false
+}
+
+test "without alignment, it finds room whenever there's any" (
+  wishes: [Wish; 5],
+  sizes: [Small; 4],
+) {
+  requests = wishes.map(request_for)
+  is_placed = (place(requests, holes_of(sizes), 256).size == 5) catch _ { false }
+  expect is_placed == can_pack(requests, sizes.map(size => 2 * size))
+}
+
+test "each place is free, suits its request, and is apart from the others" (
+  wishes: List<Wish>,
+  sizes: [Small; 4],
+) {
+  requests = wishes.first_items(6)
+    .map(wish => Request { ..request_for(wish), alignment: 1 << wish.alignment_bits })
+  holes = holes_of(sizes)
+  places = place(requests, holes, 256) catch _ { return }
+  expect places.size == requests.size
+  for i, request in requests {
+    taken = places[i].span
+    hole = holes[places[i].filler].span
+    expect hole.start <= taken.start and taken.end <= hole.end
+    expect taken.size() == 2 + request.body_size and (taken.start + 2) % request.alignment == 0
+    if request.bank is some(bank) { expect taken.start / 256 == bank }
+    expect places[..i].all(other => other.span.end <= taken.start or taken.end <= other.span.start)
+  }
+}
