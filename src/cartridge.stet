@@ -85,6 +85,10 @@ pub fn Cartridge.bank_count(self) -> Int { @game.size / @bank_size }
 // Where the bank that holds this address ends.
 pub fn Cartridge.bank_end(self, address: Address) -> Int { (address / @bank_size + 1) * @bank_size }
 
+pub fn Cartridge.bytes_in(self, part: Span) -> [u8] { @game[part.start..part.end] }
+
+pub fn Cartridge.fill(edit self, part: Span, byte: u8) { @game[part.start..part.end].fill(byte) }
+
 pub fn Cartridge.write(edit self, at: Address, bytes: [u8]) {
   @game[at..at + bytes.size].copy_from(bytes)
 }

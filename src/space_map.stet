@@ -47,7 +47,7 @@ fn regions_of(cartridge: Cartridge, found: Survey) -> List<Region> {
 
   for data in found.untagged {
     var description = "untagged data"
-    lookalikes = cartridge.game[data.start..data.end].find_all_bytes(tag.magic).size
+    lookalikes = cartridge.bytes_in(data).find_all_bytes(tag.magic).size
     if lookalikes > 0 {
       description.add(", with {lookalikes.with_noun("false tag")}")
     }

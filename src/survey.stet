@@ -92,6 +92,10 @@ fn run_length(bytes: [u8], byte: u8) -> Size {
 
 pub fn Survey.free_bytes(self) -> Int { @holes.sum(hole => Int(hole.span.size())) }
 
+pub fn Survey.owned_by(self, name: Str) -> List<Allocation> {
+  @allocations.filter(allocation => allocation.tag.owner == name)
+}
+
 // Each add-on's allocations. The add-ons are in the order of their first tags.
 pub fn Survey.by_owner(self) -> Map<Name, List<Allocation>> {
   @allocations.group_by(allocation => allocation.tag.owner)

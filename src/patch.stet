@@ -1,0 +1,130 @@
+// Installs and removes add-ons. Each returns a new cartridge, so a refusal changes nothing.
+import ./add_on { AddOn, Code }
+import ./allocate { Request }
+import ./cartridge { Area, Cartridge }
+import ./conflicts { Conflict }
+import ./span { Address, Span }
+import ./survey { Allocation }
+import ./tag { Name, Site, Tag }
+
+pub type Refusal =
+  | already_installed(version: u16)
+  | not_installed
+  | conflicts(List<Conflict>)
+  | no_room(allocate.NoRoom)
+
+// `pieces` has the place of each piece, without its tag.
+pub data Installed { cartridge: Cartridge, pieces: List<Span> }
+
+pub fn install(before: Cartridge, new: AddOn) -> Installed fails Refusal {
+  found = survey.of(before)
+  if found.owned_by(new.name).first() is some(existing) {
+    fail :already_installed(existing.tag.version)
+  }
+
+  clashes = conflicts.find(new.edits, before, found)
+  if not clashes.is_empty() { fail :conflicts(clashes) }
+
+  places = allocate.place(requests_for(new), found.holes, before.bank_size) catch e {
+    fail Refusal.no_room(e)
+  }
+
+  write_add_on(before, new, places)
+}
+
+// The pieces come first and then the edits, which is also how their tags are numbered.
+pub fn requests_for(new: AddOn) -> List<Request> {
+  for_pieces = new.pieces.map(piece => Request {
+    tag_size: tag.size_for(new.name, is_edit: false),
+    body_size: piece.code.bytes.size,
+    alignment: piece.alignment,
+    bank: piece.bank,
+  })
+
+  for_edits = new.edits.map(change => Request {
+    tag_size: tag.size_for(new.name, is_edit: true),
+    body_size: change.code.bytes.size,
+  })
+
+  for_pieces + for_edits
+}
+
+fn write_add_on(before: Cartridge, new: AddOn, places: [Area]) -> Installed {
+  pieces = List.filled_by(new.pieces.size, i => {
+    Span { start: places[i].span.end - new.pieces[i].code.bytes.size, end: places[i].span.end }
+  })
+
+  var after = copy before
+  for i, piece in new.pieces {
+    body = link(piece.code, pieces, before.bank_size)
+    write_tagged(edit after, new, i, places[i], body, site: none)
+  }
+
+  for i, change in new.edits {
+    written = link(change.code, pieces, before.bank_size)
+    replaced = before.game[change.start..change.site().end]
+    number = new.pieces.size + i
+    site = Site { start: change.start, written_crc: tag.checksum(written) }
+    write_tagged(edit after, new, number, places[number], replaced, site)
+    after.write(change.start, written)
+  }
+
+  Installed { cartridge: after, pieces }
+}
+
+fn write_tagged(
+  edit target: Cartridge,
+  owner: AddOn,
+  number: Size,
+  place: Area,
+  body: [u8],
+  site: Site?,
+) {
+  marker = Tag {
+    owner: owner.name,
+    version: owner.version,
+    number: u16(number),
+    count: u16(owner.pieces.size + owner.edits.size),
+    filler: place.filler,
+    length: u16(body.size),
+    body_crc: tag.checksum(body),
+    site,
+  }
+
+  target.write(place.span.start, marker.encode(place.span.start))
+  target.write(place.span.end - body.size, body)
+}
+
+// Fills in the references, now that the pieces have addresses.
+fn link(code: Code, pieces: [Span], bank_size: cartridge.BankSize) -> List<u8> {
+  var bytes = copy code.bytes
+  for reference in code.references {
+    address = pieces[reference.piece].start
+    value = match reference.form {
+      :bank => address / bank_size
+      :offset => address % bank_size
+      :address => address
+    }
+
+    width = reference.form.width
+    bytes[reference.at..reference.at + width].copy_from(u32(value).le_bytes()[..width])
+  }
+
+  bytes
+}
+
+pub fn remove(before: Cartridge, name: Str) -> Cartridge fails Refusal {
+  owned = survey.of(before).owned_by(name)
+  if owned.is_empty() { fail :not_installed }
+
+  var after = copy before
+  for allocation in owned {
+    if allocation.site() is some(site) {
+      after.write(site.start, before.bytes_in(allocation.body()))
+    }
+
+    after.fill(allocation.span, allocation.tag.filler)
+  }
+
+  after
+}

@@ -1,0 +1,65 @@
+import codec
+import ./add_on
+import ./samples { area, cartridge_with, span_of, tagged }
+
+const jump = """
+  addon jump 1
+  piece code
+    a9 bank(table) offset(table) address(code)
+  piece table bank 2 align 16
+    01 02 ff ff
+  edit 10 was 0a 0b 0c
+    4c offset(code)
+  """
+
+fn clean() -> Cartridge { cartridge_with([area(200, 330), area(600, 700, 0)]) }
+
+fn with_added(before: Cartridge, text: Str) -> Cartridge {
+  install(before, add_on.parse(text)).cartridge
+}
+
+test "pieces are linked, and an edit's tag keeps what it replaced" {
+  installed = install(clean(), add_on.parse(jump))
+  game = installed.cartridge.game
+  expect installed.pieces == [span_of(670, 677), span_of(640, 644)]
+  expect game[670..677] == [0xa9, 2, 128, 0, 158, 2, 0]
+  expect game[640..644] == [1, 2, 0xff, 0xff]
+  expect game[9..14] == [9, 0x4c, 158, 0, 13]
+
+  record =
+    try survey.of(installed.cartridge).allocations.first_where(found => found.site() is not none)
+  expect record.site() == span_of(10, 13)
+  expect installed.cartridge.bytes_in(record.body()) == [10, 11, 12]
+}
+
+test "add-ons come out in either order" {
+  other = "addon other 1\nedit 13\nea"
+  both = with_added(with_added(clean(), jump), other)
+  expect remove(both, "other") == with_added(clean(), jump)
+  expect remove(remove(both, "jump"), "other") == clean()
+  expect remove(remove(both, "other"), "jump") == clean()
+}
+
+test "a piece can fill a bank's share of an area, but can't cross into the next" {
+  before = cartridge_with([area(156, 356)])
+  expect install(before, add_on.parse("addon a 1\npiece p\n{"00".repeat(77)}")).pieces
+    == [span_of(179, 256)]
+  expect with_added(before, "addon a 1\npiece p\n{"00".repeat(78)}") fails :no_room(:for_request(0))
+}
+
+test "each refusal" {
+  installed = with_added(clean(), jump)
+  expect with_added(installed, jump) fails :already_installed(1)
+  expect with_added(installed, "addon b 1\nedit 12\n00") fails :conflicts(_)
+  expect with_added(cartridge_with([]), "addon b 1\nedit 12\n00") fails :no_room(_)
+  expect remove(installed, "jum") fails :not_installed
+}
+
+test "a forged tag inside a piece can't be removed by its name" {
+  before = cartridge_with([area(0, 200)])
+  forgery = codec.hex(tagged(23, "hello"))
+  installed = with_added(before, "addon b 1\npiece p\n{forgery}")
+  expect tag.decode(installed.game[23..], 23) is not none
+  expect remove(installed, "a") fails :not_installed
+  expect remove(installed, "b") == before
+}
