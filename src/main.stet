@@ -1,8 +1,10 @@
 // The command line, and all of the program's input and output.
 import cli
 import io
-import system
+import ./add_on { AddOn }
 import ./cartridge { Area, Cartridge }
+import ./messages
+import ./patch
 import ./space_map
 import ./span { Span }
 import ./survey
@@ -13,6 +15,10 @@ type Command =
   | create(image: cli.File, game: cli.File, Create)
   // print the space map
   | map(image: cli.File)
+  // install an add-on
+  | install(image: cli.File, add_on: cli.File)
+  // remove an add-on, and put back all that it changed
+  | remove(image: cli.File, name: Text)
 
 data Create {
   bank_size: Text,     // the size of a bank in bytes
@@ -25,6 +31,7 @@ Create is cli.Cli {
   bank_size as "--bank-size SIZE", filler as "--filler START..END[:BYTE]"
 }
 
+const exit_refused: u8 = 1
 const exit_bad_input: u8 = 2
 const exit_output_lost: u8 = 3
 
@@ -32,6 +39,8 @@ const exit_output_lost: u8 = 3
 data Stop { code: u8, message: Text }
 
 fn bad_input(take message: Text) -> Stop { Stop { code: exit_bad_input, message } }
+
+fn refused(take message: Text) -> Stop { Stop { code: exit_refused, message } }
 
 fn parse_area(text: Str) -> Area? {
   (range, byte) = text.cut(':')
@@ -65,18 +74,58 @@ fn map(image: Path) -> Text {
   space_map.draw(current, survey.of(current))
 }
 
+fn read_add_on(file: Path) -> AddOn {
+  add_on.parse(io.read_text(file)) catch add_on.Mistake(e) {
+    fail bad_input("{file}:{e.line_number}: {e.message}")
+  }
+}
+
+// Every change to an image goes through here. Runs take turns, and the file is replaced whole, or
+// not at all if `change` fails. Returns the report of the change.
+fn change_image(
+  image: Path,
+  change: readonly fn(Cartridge) -> (Cartridge, Text) fails Stop,
+) -> Text {
+  var report = ""
+  io.update(image, contents => {
+    (changed, summary) = change(decode_image(image, contents else fail io.error(image, :missing)))
+    report = "{summary}{space_map.totals(changed, survey.of(changed))}\n"
+    changed.encode()
+  })
+
+  report
+}
+
+fn install(image: Path, new: AddOn) -> Text {
+  change_image(image, before => {
+    installed = patch.install(before, new) catch e { fail refused(messages.cannot_install(new, e)) }
+    summary = messages.installed(new, installed.pieces)
+    (installed.cartridge, summary)
+  })
+}
+
+fn remove(image: Path, name: Str) -> Text {
+  change_image(image, before => {
+    after = patch.remove(before, name) catch e { fail refused(messages.cannot_remove(name, e)) }
+    (after, "removed {name}\n")
+  })
+}
+
 // Returns what to print.
 fn run(command: Command) -> Text fails Stop {
   match command {
     :create(image, game, options) => create(image.path(), game.path(), options)
     :map(image) => map(image.path())
+    :install(image, file) => install(image.path(), read_add_on(file.path()))
+    :remove(image, name) => remove(image.path(), name)
   } catch io.Error(e) {
     fail bad_input(e.unquoted())
   }
 }
 
 fn report_error(code: u8, message: Str) -> u8 {
-  io.report(code, "cartpatch: {system.unquoted_line(message)}")
+  io.print_error("cartpatch: {message}")
+  code
 }
 
 fn main() -> u8 {

@@ -21,6 +21,18 @@ fn with_game(scene: fn()) {
   })
 }
 
+const jump = "addon jump 1\npiece code\n  a9 01 60\nedit 4 was 04 05 06\n  20 offset(code)\n"
+const music = "addon music 1\npiece tune bank 1\n  \"la la\"\nedit 7\n  bank(tune)\n"
+
+fn with_image(scene: fn()) {
+  with_game(() => {
+    write_file("jump", jump)
+    write_file("music", music)
+    expect run_command(create_image).exit_code == 0
+    scene()
+  })
+}
+
 fn image() -> List<u8> { read_file_bytes("cart") else panic("there's no image") }
 
 fn failure(exit_code: Int, message: Str) -> CommandResult {
@@ -57,5 +69,94 @@ test "map prints what create did, and refuses other files" with scenarios {
     expect run_command("map cart") == created
     expect run_command("map game") == failure(2, "game: this isn't a cartridge image")
     expect run_command("map other") == failure(2, "other: no such file or folder")
+  })
+}
+
+// Runs a command that has to be refused for these reasons, and to leave the image alone.
+fn expect_refusal(command: Str, action: Str, reasons: Str) {
+  before = image()
+  expect run_command(command) == failure(1, "can't {action}, so nothing was changed:\n  {reasons}")
+  expect image() == before
+}
+
+test "install and remove say what they did, and leave the image as it was" with scenarios {
+  with_image(() => {
+    before = image()
+    expect run_command("install cart jump") == CommandResult {
+      stdout: """
+        installed jump version 1
+          0x00009a..0x00009d  piece code
+          0x000004..0x000007  edit
+        254 of 320 filler bytes free, and at most 128 in a row
+
+        """,
+    }
+
+    expect run_command("map cart").stdout
+      .contains("jump: what its edit at 0x000004..0x000007 replaced")
+    expect run_command("remove cart jump") == CommandResult {
+      stdout: "removed jump\n320 of 320 filler bytes free, and at most 128 in a row\n",
+    }
+
+    expect image() == before
+  })
+}
+
+test "an add-on that conflicts changes nothing" with scenarios {
+  with_image(() => {
+    expect run_command("install cart jump").exit_code == 0
+    expect_refusal("install cart jump", "install jump", "version 1 is installed already")
+    expect_refusal("remove cart music", "remove music", "it isn't installed")
+
+    write_file("dash", "addon dash 1\nedit 6\n00\nedit 7\n00\nedit 0x80\n00")
+    expect_refusal(
+      "install cart dash",
+      "install dash",
+      """
+        the edit at 0x000006..0x000007 overlaps the edit that jump made at 0x000004..0x000007
+          the edit at 0x000080..0x000081 overlaps the filler area 0x000080..0x000180
+        """,
+    )
+  })
+}
+
+fn expect_no_room(parts: Str, reason: Str) {
+  write_file("big", "addon big 1\n{parts}")
+  expect_refusal("install cart big", "install big", reason)
+}
+
+fn pieces_of(count: Int, size: Size) -> Text {
+  List.filled_by(count, i => "piece p{i}\n{"00".repeat(size)}\n").join("")
+}
+
+test "an add-on that doesn't fit changes nothing" with scenarios {
+  with_image(() => {
+    expect_no_room(
+      pieces_of(1, 104),
+      "no hole has room for the piece p0, which needs 129 bytes with its tag",
+    )
+    expect_no_room(pieces_of(3, 100), "it needs 375 bytes with its tags, and only 320 are free")
+    expect_no_room(
+      pieces_of(3, 50),
+      "there are enough free bytes, but no way was found to fit it all in the holes",
+    )
+    expect_no_room(
+      "piece p bank 2 align 2\n00",
+      "no hole has room for the piece p, which needs 26 bytes with its tag, in bank 2, aligned to 2",
+    )
+    expect_no_room(
+      "edit 0\n{"00".repeat(96)}",
+      "no hole has room for the record of the edit at 0x000000..0x000060, which needs 129 bytes with its tag",
+    )
+  })
+}
+
+test "a file that can't be used is named" with scenarios {
+  with_image(() => {
+    write_file("typo", "addon typo 1\npiece p\n  bank(q)")
+    expect run_command("install cart typo") == failure(2, "typo:3: no piece is named q")
+    expect run_command("install game jump") == failure(2, "game: this isn't a cartridge image")
+    expect run_command("install other jump") == failure(2, "other: no such file or folder")
+    expect read_file_bytes("other") is none and read_file_bytes("game") == game()
   })
 }

@@ -7,16 +7,17 @@ import ./span { Address, Span }
 import ./survey { Allocation }
 import ./tag { Name, Site, Tag }
 
-pub type Refusal =
+pub type CannotRemove = | not_installed
+
+pub type CannotInstall =
   | already_installed(version: u16)
-  | not_installed
   | conflicts(List<Conflict>)
   | no_room(allocate.NoRoom)
 
 // `pieces` has the place of each piece, without its tag.
 pub data Installed { cartridge: Cartridge, pieces: List<Span> }
 
-pub fn install(before: Cartridge, new: AddOn) -> Installed fails Refusal {
+pub fn install(before: Cartridge, new: AddOn) -> Installed fails CannotInstall {
   found = survey.of(before)
   if found.owned_by(new.name).first() is some(existing) {
     fail :already_installed(existing.tag.version)
@@ -26,7 +27,7 @@ pub fn install(before: Cartridge, new: AddOn) -> Installed fails Refusal {
   if not clashes.is_empty() { fail :conflicts(clashes) }
 
   places = allocate.place(requests_for(new), found.holes, before.bank_size) catch e {
-    fail Refusal.no_room(e)
+    fail CannotInstall.no_room(e)
   }
 
   write_add_on(before, new, places)
@@ -113,7 +114,7 @@ fn link(code: Code, pieces: [Span], bank_size: cartridge.BankSize) -> List<u8> {
   bytes
 }
 
-pub fn remove(before: Cartridge, name: Str) -> Cartridge fails Refusal {
+pub fn remove(before: Cartridge, name: Str) -> Cartridge fails CannotRemove {
   owned = survey.of(before).owned_by(name)
   if owned.is_empty() { fail :not_installed }
 

@@ -1,0 +1,57 @@
+// What the commands say about a change, or about why they wouldn't make it.
+import ./add_on { AddOn }
+import ./allocate { NoRoom }
+import ./patch { CannotInstall, CannotRemove }
+import ./span { Span }
+
+pub fn installed(new: AddOn, pieces: [Span]) -> Text {
+  var text = "installed {new.name} version {new.version}\n"
+  for i, piece in new.pieces { text.add("  {pieces[i]}  piece {piece.name}\n") }
+  for change in new.edits { text.add("  {change.site()}  edit\n") }
+  text
+}
+
+pub fn cannot_install(new: AddOn, refusal: CannotInstall) -> Text {
+  reasons: List<Text> = match refusal {
+    :already_installed(version) => ["version {version} is installed already"]
+    :conflicts(conflicts) => conflicts.map(conflict => "{conflict}")
+    :no_room(reason) => [no_room(new, reason)]
+  }
+
+  refusal_text("install {new.name}", reasons)
+}
+
+pub fn cannot_remove(name: Str, refusal: CannotRemove) -> Text {
+  reasons: List<Text> = match refusal {
+    :not_installed => ["it isn't installed"]
+  }
+
+  refusal_text("remove {name}", reasons)
+}
+
+fn refusal_text(action: Str, reasons: [Text]) -> Text {
+  "can't {action}, so nothing was changed:\n  {reasons.join("\n  ")}"
+}
+
+fn no_room(new: AddOn, reason: NoRoom) -> Text {
+  match reason {
+    :in_total(needed, free) =>
+      "it needs {needed.with_noun("byte")} with its tags, and only {free.with_commas()} are free"
+    :no_arrangement =>
+      "there are enough free bytes, but no way was found to fit it all in the holes"
+    :for_request(number) => {
+      request = patch.requests_for(new)[number]
+      part = if new.pieces.get(number) is some(piece) {
+        "the piece {piece.name}"
+      } else {
+        "the record of the edit at {new.edits[number - new.pieces.size].site()}"
+      }
+
+      var text =
+        "no hole has room for {part}, which needs {request.size().with_noun("byte")} with its tag"
+      if request.bank is some(bank) { text.add(", in bank {bank}") }
+      if request.alignment > 1 { text.add(", aligned to {request.alignment}") }
+      text
+    }
+  }
+}
