@@ -13,19 +13,24 @@ import ./survey
 type Command =
   // make an image of a game, and declare its filler
   | create(image: cli.File, game: cli.File, Create)
-  // print the space map
+  // print the space map, and any conflicting edits
   | map(image: cli.File)
   // install an add-on
   | install(image: cli.File, add_on: cli.File)
   // remove an add-on, and put back all that it changed
-  | remove(image: cli.File, name: Text)
+  | remove(image: cli.File, name: Text, Remove)
 
 data Create {
   bank_size: Text,     // the size of a bank in bytes
   filler: List<Text>,  // an unused area, and its filler byte if that isn't 0xff
 }
 
+data Remove {
+  force: Bool,  // remove what's left of it, even if something has overwritten a part
+}
+
 Command is cli.Cli
+Remove is cli.Cli
 
 Create is cli.Cli {
   bank_size as "--bank-size SIZE", filler as "--filler START..END[:BYTE]"
@@ -82,9 +87,9 @@ fn read_add_on(file: Path) -> AddOn {
 
 // Every change to an image goes through here. Runs take turns, and the file is replaced whole, or
 // not at all if `change` fails. Returns the report of the change.
-fn change_image(
+fn change_image<E>(
   image: Path,
-  change: readonly fn(Cartridge) -> (Cartridge, Text) fails Stop,
+  change: readonly fn(Cartridge) -> (Cartridge, Text) fails E,
 ) -> Text {
   var report = ""
   io.update(image, contents => {
@@ -98,17 +103,24 @@ fn change_image(
 
 fn install(image: Path, new: AddOn) -> Text {
   change_image(image, before => {
-    installed = patch.install(before, new) catch e { fail refused(messages.cannot_install(new, e)) }
-    summary = messages.installed(new, installed.pieces)
-    (installed.cartridge, summary)
-  })
+    installed = patch.install(before, new)
+    (installed.cartridge, messages.installed(new, installed.pieces))
+  }) catch patch.CannotInstall(e) {
+    fail refused(messages.cannot_install(new, e))
+  }
 }
 
-fn remove(image: Path, name: Str) -> Text {
+fn remove(image: Path, name: Str, options: Remove) -> Text {
   change_image(image, before => {
-    after = patch.remove(before, name) catch e { fail refused(messages.cannot_remove(name, e)) }
-    (after, "removed {name}\n")
-  })
+    if not options.force {
+      return (patch.remove(before, name), messages.removed(name, []))
+    }
+
+    removed = patch.remove_remains(before, name)
+    (removed.cartridge, messages.removed(name, removed.damage))
+  }) catch patch.CannotRemove(e) {
+    fail refused(messages.cannot_remove(name, e))
+  }
 }
 
 // Returns what to print.
@@ -117,7 +129,7 @@ fn run(command: Command) -> Text fails Stop {
     :create(image, game, options) => create(image.path(), game.path(), options)
     :map(image) => map(image.path())
     :install(image, file) => install(image.path(), read_add_on(file.path()))
-    :remove(image, name) => remove(image.path(), name)
+    :remove(image, name, options) => remove(image.path(), name, options)
   } catch io.Error(e) {
     fail bad_input(e.unquoted())
   }

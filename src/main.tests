@@ -160,3 +160,50 @@ test "a file that can't be used is named" with scenarios {
     expect read_file_bytes("other") is none and read_file_bytes("game") == game()
   })
 }
+
+// Changes a byte of the game, as a hex editor would.
+fn poke(address: Size, byte: u8) {
+  var bytes = image()
+  bytes[bytes.size - 512 + address] = byte
+  write_file("cart", bytes)
+}
+
+const force_hint = "`remove --force` takes out what's left of a damaged add-on"
+
+test "an edit that was overwritten is shown, and is only undone by force" with scenarios {
+  with_image(() => {
+    before = image()
+    expect run_command("install cart jump").exit_code == 0
+    poke(5, 0)
+    conflict = "something has overwritten the edit that jump made at 0x000004..0x000007"
+    expect run_command("map cart").stdout.contains("\nconflict: {conflict}\n")
+    expect_refusal("remove cart jump", "remove jump", "{conflict}\n  {force_hint}")
+
+    expect run_command("install cart music").exit_code == 0
+    expect run_command("remove cart music").exit_code == 0
+    expect run_command("remove cart jump --force").stdout
+      .starts_with("removed jump\n  even though {conflict}\n")
+    expect image() == before
+  })
+}
+
+test "nothing is installed while a tag is lost" with scenarios {
+  with_image(() => {
+    expect run_command("install cart jump").exit_code == 0
+    poke(0x80, 0)
+    lost = "some of the tags of jump are missing, or don't belong together"
+    expect_refusal("install cart music", "install music", "{lost}\n  {force_hint}")
+    expect run_command("remove cart jump --force").exit_code == 0
+    expect run_command("install cart music").exit_code == 0
+  })
+}
+
+test "force doesn't copy a damaged record into the game" with scenarios {
+  with_image(() => {
+    expect run_command("install cart jump").exit_code == 0
+    poke(448 + 34, 0x77)
+    expect run_command("remove cart jump --force").stdout
+      .contains("the bytes that jump replaced at 0x000004..0x000007 are lost")
+    expect cartridge.decode(image()).game[4..7] == [0x20, 0x9a, 0]
+  })
+}

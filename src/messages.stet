@@ -1,6 +1,7 @@
 // What the commands say about a change, or about why they wouldn't make it.
 import ./add_on { AddOn }
 import ./allocate { NoRoom }
+import ./damage { Damage }
 import ./patch { CannotInstall, CannotRemove }
 import ./span { Span }
 
@@ -11,9 +12,16 @@ pub fn installed(new: AddOn, pieces: [Span]) -> Text {
   text
 }
 
+pub fn removed(name: Str, damage: [Damage]) -> Text {
+  var text = "removed {name}\n"
+  for found in damage { text.add("  even though {found}\n") }
+  text
+}
+
 pub fn cannot_install(new: AddOn, refusal: CannotInstall) -> Text {
   reasons: List<Text> = match refusal {
     :already_installed(version) => ["version {version} is installed already"]
+    :damaged(damage) => damage_reasons(damage)
     :conflicts(conflicts) => conflicts.map(conflict => "{conflict}")
     :no_room(reason) => [no_room(new, reason)]
   }
@@ -24,9 +32,14 @@ pub fn cannot_install(new: AddOn, refusal: CannotInstall) -> Text {
 pub fn cannot_remove(name: Str, refusal: CannotRemove) -> Text {
   reasons: List<Text> = match refusal {
     :not_installed => ["it isn't installed"]
+    :damaged(damage) => damage_reasons(damage)
   }
 
   refusal_text("remove {name}", reasons)
+}
+
+fn damage_reasons(damage: [Damage]) -> List<Text> {
+  damage.map(found => "{found}") + ["`remove --force` takes out what's left of a damaged add-on"]
 }
 
 fn refusal_text(action: Str, reasons: [Text]) -> Text {

@@ -3,14 +3,16 @@ import ./add_on { AddOn, Code }
 import ./allocate { Request }
 import ./cartridge { Area, Cartridge }
 import ./conflicts { Conflict }
+import ./damage { Damage }
 import ./span { Address, Span }
 import ./survey { Allocation }
 import ./tag { Name, Site, Tag }
 
-pub type CannotRemove = | not_installed
+pub type CannotRemove = not_installed | damaged(List<Damage>)
 
 pub type CannotInstall =
   | already_installed(version: u16)
+  | damaged(List<Damage>)
   | conflicts(List<Conflict>)
   | no_room(allocate.NoRoom)
 
@@ -22,6 +24,9 @@ pub fn install(before: Cartridge, new: AddOn) -> Installed fails CannotInstall {
   if found.owned_by(new.name).first() is some(existing) {
     fail :already_installed(existing.tag.version)
   }
+
+  lost = damage.lost_tags(found)
+  if not lost.is_empty() { fail :damaged(lost) }
 
   clashes = conflicts.find(new.edits, before, found)
   if not clashes.is_empty() { fail :conflicts(clashes) }
@@ -114,18 +119,28 @@ fn link(code: Code, pieces: [Span], bank_size: cartridge.BankSize) -> List<u8> {
   bytes
 }
 
+// Refuses a damaged add-on, since removing it would lose somebody's change, or leave part of it.
 pub fn remove(before: Cartridge, name: Str) -> Cartridge fails CannotRemove {
+  removed = remove_remains(before, name)
+  if not removed.damage.is_empty() { fail :damaged(removed.damage) }
+  removed.cartridge
+}
+
+pub data Removed { cartridge: Cartridge, damage: List<Damage> }
+
+// Removes what can be found of an add-on. An edit stays if the bytes that it replaced are lost.
+pub fn remove_remains(before: Cartridge, name: Str) -> Removed fails CannotRemove {
   owned = survey.of(before).owned_by(name)
   if owned.is_empty() { fail :not_installed }
 
   var after = copy before
   for allocation in owned {
-    if allocation.site() is some(site) {
+    if allocation.site() is some(site) and damage.has_intact_body(before, allocation) {
       after.write(site.start, before.bytes_in(allocation.body()))
     }
 
     after.fill(allocation.span, allocation.tag.filler)
   }
 
-  after
+  Removed { cartridge: after, damage: damage.in_add_on(before, owned) }
 }

@@ -1,6 +1,7 @@
 // Draws the space map: a picture of each bank, the regions of the filler, and the add-ons.
 import unicode
 import ./cartridge { Cartridge }
+import ./damage
 import ./span { Span }
 import ./survey { Allocation, Survey }
 import ./tag
@@ -25,6 +26,7 @@ pub fn draw(cartridge: Cartridge, found: Survey) -> Text {
     picture(cartridge, regions),
     unicode.format_table(rows, [:left, :right]),
     add_on_list(found),
+    damage.in_all(cartridge, found).map(problem => "conflict: {problem}\n").join(""),
     "{totals(cartridge, found)}\n",
   ]
 
