@@ -17,6 +17,8 @@ type Command =
   | map(image: cli.File)
   // install an add-on
   | install(image: cli.File, add_on: cli.File)
+  // replace an add-on with the same version or a later one
+  | upgrade(image: cli.File, add_on: cli.File)
   // remove an add-on, and put back all that it changed
   | remove(image: cli.File, name: Text, Remove)
 
@@ -101,9 +103,9 @@ fn change_image<E>(
   report
 }
 
-fn install(image: Path, new: AddOn) -> Text {
+fn install(image: Path, new: AddOn, is_upgrade: Bool) -> Text {
   change_image(image, before => {
-    installed = patch.install(before, new)
+    installed = if is_upgrade { patch.upgrade(before, new) } else { patch.install(before, new) }
     (installed.cartridge, messages.installed(new, installed.pieces))
   }) catch patch.CannotInstall(e) {
     fail refused(messages.cannot_install(new, e))
@@ -128,7 +130,8 @@ fn run(command: Command) -> Text fails Stop {
   match command {
     :create(image, game, options) => create(image.path(), game.path(), options)
     :map(image) => map(image.path())
-    :install(image, file) => install(image.path(), read_add_on(file.path()))
+    :install(image, file) => install(image.path(), read_add_on(file.path()), is_upgrade: false)
+    :upgrade(image, file) => install(image.path(), read_add_on(file.path()), is_upgrade: true)
     :remove(image, name, options) => remove(image.path(), name, options)
   } catch io.Error(e) {
     fail bad_input(e.unquoted())

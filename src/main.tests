@@ -105,7 +105,11 @@ test "install and remove say what they did, and leave the image as it was" with 
 test "an add-on that conflicts changes nothing" with scenarios {
   with_image(() => {
     expect run_command("install cart jump").exit_code == 0
-    expect_refusal("install cart jump", "install jump", "version 1 is installed already")
+    expect_refusal(
+      "install cart jump",
+      "install jump",
+      "version 1 is installed already: use `upgrade` to replace it",
+    )
     expect_refusal("remove cart music", "remove music", "it isn't installed")
 
     write_file("dash", "addon dash 1\nedit 6\n00\nedit 7\n00\nedit 0x80\n00")
@@ -205,5 +209,31 @@ test "force doesn't copy a damaged record into the game" with scenarios {
     expect run_command("remove cart jump --force").stdout
       .contains("the bytes that jump replaced at 0x000004..0x000007 are lost")
     expect cartridge.decode(image()).game[4..7] == [0x20, 0x9a, 0]
+  })
+}
+
+test "an upgrade replaces the old version, or else keeps it" with scenarios {
+  with_image(() => {
+    before = image()
+    write_file("jump2", jump.replace("jump 1", "jump 2").replace("01 60", "02 ea 60"))
+    write_file("jump3", "addon jump 3\n{pieces_of(3, 100)}")
+    expect_refusal(
+      "upgrade cart jump2",
+      "install jump",
+      "there's no version of it to upgrade: use `install`",
+    )
+
+    expect run_command("install cart jump").exit_code == 0
+    expect run_command("upgrade cart jump2").stdout.starts_with("installed jump version 2\n")
+    expect run_command("upgrade cart jump2").exit_code == 0
+    expect_refusal("upgrade cart jump", "install jump", "version 2 is installed, which is newer")
+    expect_refusal(
+      "upgrade cart jump3",
+      "install jump",
+      "it needs 378 bytes with its tags, and only 320 are free",
+    )
+
+    expect run_command("remove cart jump").exit_code == 0
+    expect image() == before
   })
 }

@@ -20,7 +20,11 @@ pub fn removed(name: Str, damage: [Damage]) -> Text {
 
 pub fn cannot_install(new: AddOn, refusal: CannotInstall) -> Text {
   reasons: List<Text> = match refusal {
-    :already_installed(version) => ["version {version} is installed already"]
+    :already_installed(version) => [
+      "version {version} is installed already: use `upgrade` to replace it",
+    ]
+    :nothing_to_upgrade => ["there's no version of it to upgrade: use `install`"]
+    :newer_installed(version) => ["version {version} is installed, which is newer"]
     :damaged(damage) => damage_reasons(damage)
     :conflicts(conflicts) => conflicts.map(conflict => "{conflict}")
     :no_room(reason) => [no_room(new, reason)]

@@ -1,4 +1,5 @@
-// Installs and removes add-ons. Each returns a new cartridge, so a refusal changes nothing.
+// Installs, upgrades and removes add-ons. Each returns a new cartridge, so a refusal changes
+// nothing.
 import ./add_on { AddOn, Code }
 import ./allocate { Request }
 import ./cartridge { Area, Cartridge }
@@ -12,6 +13,8 @@ pub type CannotRemove = not_installed | damaged(List<Damage>)
 
 pub type CannotInstall =
   | already_installed(version: u16)
+  | nothing_to_upgrade
+  | newer_installed(version: u16)
   | damaged(List<Damage>)
   | conflicts(List<Conflict>)
   | no_room(allocate.NoRoom)
@@ -36,6 +39,23 @@ pub fn install(before: Cartridge, new: AddOn) -> Installed fails CannotInstall {
   }
 
   write_add_on(before, new, places)
+}
+
+// The new version may use the old one's space and edit the same bytes.
+pub fn upgrade(before: Cartridge, new: AddOn) -> Installed fails CannotInstall {
+  if survey.of(before).owned_by(new.name).first() is some(existing)
+      and existing.tag.version > new.version {
+    fail :newer_installed(existing.tag.version)
+  }
+
+  without_old = remove(before, new.name) catch e {
+    fail match e {
+      :not_installed => CannotInstall.nothing_to_upgrade
+      :damaged(found) => CannotInstall.damaged(found)
+    }
+  }
+
+  install(without_old, new)
 }
 
 // The pieces come first and then the edits, which is also how their tags are numbered.

@@ -63,3 +63,15 @@ test "a forged tag inside a piece can't be removed by its name" {
   expect remove(installed, "a") fails :not_installed
   expect remove(installed, "b") == before
 }
+
+test "an upgrade gives what the new version would have by itself" {
+  second = "addon jump 2\npiece big\n{"11".repeat(74)}\nedit 11 was 0b\n00"
+  expect upgrade(with_added(clean(), jump), add_on.parse(second)).cartridge
+    == with_added(clean(), second)
+}
+
+test "a damaged add-on isn't upgraded" {
+  var changed = with_added(clean(), jump)
+  changed.write(640, [0])
+  expect upgrade(changed, add_on.parse(jump)) fails :damaged(_)
+}
