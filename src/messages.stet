@@ -28,6 +28,9 @@ pub fn cannot_install(new: AddOn, refusal: CannotInstall) -> Text {
     :damaged(damage) => damage_reasons(damage)
     :conflicts(conflicts) => conflicts.map(conflict => "{conflict}")
     :no_room(reason) => [no_room(new, reason)]
+    :would_be_misread => [
+      "it couldn't be removed again, as untagged data in the filler would hide its tags",
+    ]
   }
 
   refusal_text("install {new.name}", reasons)

@@ -18,6 +18,7 @@ pub type CannotInstall =
   | damaged(List<Damage>)
   | conflicts(List<Conflict>)
   | no_room(allocate.NoRoom)
+  | would_be_misread
 
 // `pieces` has the place of each piece, without its tag.
 pub data Installed { cartridge: Cartridge, pieces: List<Span> }
@@ -38,7 +39,17 @@ pub fn install(before: Cartridge, new: AddOn) -> Installed fails CannotInstall {
     fail CannotInstall.no_room(e)
   }
 
-  write_add_on(before, new, places)
+  installed = write_add_on(before, new, places)
+
+  // Untagged data may hold most of a tag, which the new bytes would complete. It would then hide
+  // the real tag that it ran into. So this rehearses the removal, as a later run would do it.
+  if not removal_gives(installed.cartridge, new.name, before) { fail :would_be_misread }
+  installed
+}
+
+fn removal_gives(after: Cartridge, name: Str, before: Cartridge) -> Bool {
+  restored = remove(after, name) catch _ { return false }
+  restored == before
 }
 
 // The new version may use the old one's space and edit the same bytes.

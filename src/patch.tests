@@ -75,3 +75,17 @@ test "a damaged add-on isn't upgraded" {
   changed.write(640, [0])
   expect upgrade(changed, add_on.parse(jump)) fails :damaged(_)
 }
+
+test "an add-on is refused if its first byte would complete a false tag" {
+  // About one tag in 256 ends with the letter that every tag begins with.
+  var bytes = List<u8>(), body = u16(0)
+  while bytes.get(22) != 'T' {
+    bytes = tagged(100, body.le_bytes())
+    body += 1
+  }
+
+  var before = cartridge_with([area(100, 200)])
+  before.write(100, bytes[..22])
+  expect survey.of(before).holes == [area(122, 200)]
+  expect with_added(before, "addon b 1\npiece p\n00") fails :would_be_misread
+}
