@@ -1,5 +1,7 @@
 // These tests run the real main on a simulated machine.
-import server/scenarios { CommandResult, read_file_bytes, run_command, write_file }
+import server/scenarios {
+  CommandResult, check_all_or_nothing, check_concurrent, read_file_bytes, run_command, write_file,
+}
 
 const create_image = "create cart game --bank-size 256 --filler 0x80..0x180 --filler 448..512:0"
 
@@ -236,4 +238,37 @@ test "an upgrade replaces the old version, or else keeps it" with scenarios {
     expect run_command("remove cart jump").exit_code == 0
     expect image() == before
   })
+}
+
+// These run on an image that has version 1 of jump.
+table Change | arguments: Str {
+  install    | "install cart music"
+  clash      | "install cart dash"
+  upgrade    | "upgrade cart jump2"
+  remove     | "remove cart jump"
+  map        | "map cart"
+}
+
+fn with_jump(scene: fn()) {
+  with_image(() => {
+    write_file("jump2", jump.replace("jump 1", "jump 2"))
+    write_file("dash", "addon dash 1\nedit 7\n00")  // This conflicts with music.
+    expect run_command("install cart jump").exit_code == 0
+    scene()
+  })
+}
+
+test "two runs at once act as if one came after the other" (first: Change, second: Change)
+    with scenarios {
+  with_jump(() => check_concurrent(first.arguments, second.arguments))
+}
+
+test "after a kill, a power loss or a disk fault, the image is the old one or the new"
+    with scenarios {
+  change = each(Change.install, Change.upgrade, Change.remove)
+  with_jump(() => check_all_or_nothing(change.arguments))
+}
+
+test "create leaves a whole image or none" with scenarios {
+  with_game(() => check_all_or_nothing(create_image))
 }
