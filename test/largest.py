@@ -1,0 +1,72 @@
+#!/usr/bin/env python3
+"""Runs the built program on the largest game, with the largest add-on and the worst filler."""
+import os
+import random
+import subprocess
+import time
+from pathlib import Path
+
+BANK = 1 << 16
+SIZE = 256 * BANK
+MAX_PARTS = 65_535
+image = Path("game.cart")
+
+
+def run(*arguments, code=0):
+    start = time.monotonic()
+    done = subprocess.run([os.environ["PROGRAM"], *arguments], capture_output=True, text=True)
+    print(f"{time.monotonic() - start:6.2f} s  {' '.join(arguments[:3])}")
+    assert done.returncode == code, (done.returncode, done.stderr[:500])
+    return done.stdout + done.stderr
+
+
+def create(title, filler):
+    """Makes an image whose first bank is the game, and whose other banks are declared as filler."""
+    print(title)
+    image.unlink(missing_ok=True)
+    Path("game.bin").write_bytes(bytes(BANK) + (filler * (SIZE // len(filler)))[: SIZE - BANK])
+    run("create", "game.cart", "game.bin", "--bank-size", str(BANK), "--filler", f"{BANK}..{SIZE}")
+    return image.read_bytes()
+
+
+def write_add_on(name, version, pieces, options="", edits=0):
+    lines = [f"addon {name} {version}"]
+    lines += [f"piece p{i} {options}\n{piece.hex(' ')}" for i, piece in enumerate(pieces)]
+    lines += [f"edit {3 * i}\naddress(p{i})" for i in range(edits)]
+    Path(name).write_text("\n".join(lines))
+
+
+rng = random.Random(1)
+
+clean = create("the most pieces and edits, in nearly all of the space", b"\xff")
+edits = 20_000
+pieces = [rng.randbytes(rng.randrange(1, 640)) for _ in range(MAX_PARTS - edits)]
+write_add_on("big", 1, pieces, edits=edits)
+run("install", "game.cart", "big")
+write_add_on("big", 2, pieces[::-1], edits=edits)
+run("upgrade", "game.cart", "big")
+game = image.read_bytes()[-SIZE:]
+for i, piece in enumerate(pieces[::-1][:edits]):
+    at = int.from_bytes(game[3 * i : 3 * i + 3], "little")
+    assert game[at : at + len(piece)] == piece and at // BANK == (at + len(piece) - 1) // BANK
+assert "big version 2: 45,535 pieces and 20,000 edits" in run("map", "game.cart")
+write_add_on("rival", 1, [b"x"] * edits, edits=edits)
+assert run("install", "game.cart", "rival", code=1).count("overlaps the edit that big") == edits
+run("remove", "game.cart", "big")
+assert image.read_bytes() == clean
+
+write_add_on("extra", 1, [b"x"] * (MAX_PARTS + 1))
+assert "at most 65,535" in run("install", "game.cart", "extra", code=2)
+write_add_on("halves", 1, [bytes(BANK // 2)] * 256)
+assert "no way was found" in run("install", "game.cart", "halves", code=1)
+assert image.read_bytes() == clean
+
+clean = create("half a million holes, of which few suit an aligned piece", b"\xff" * 30 + b"\x00")
+write_add_on("a", 1, [b"x"] * 8_000, options="align 256")
+run("install", "game.cart", "a")
+run("map", "game.cart")
+run("remove", "game.cart", "a")
+assert image.read_bytes() == clean
+
+create("nothing but false tags", b"TAGP\xff\xff")
+assert "false tags" in run("map", "game.cart")
