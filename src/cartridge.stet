@@ -27,6 +27,15 @@ pub type BankCount = Int where 1 <= it <= max_banks
 // A stretch that the game doesn't use, and the byte that it was padded with.
 pub data Area { span: Span, filler: u8 }
 
+pub spec fn Area.is_within(self, outer: Area) -> Bool {
+  @span.is_within(outer.span) and @filler == outer.filler
+}
+
+// Whether the game has nothing but the filler byte there.
+pub spec fn Area.is_blank_in(self, game: [u8]) -> Bool {
+  @span.end <= game.size and every at in @span.start..@span.end { game[at] == @filler }
+}
+
 pub type Cartridge {
   pub readonly bank_size: BankSize,
   pub readonly areas: List<Area>,
@@ -78,6 +87,14 @@ pub fn Cartridge.new(take game: List<u8>, bank_size: Int, take areas: List<Area>
   }
 
   Cartridge { bank_size: size, areas, game }
+}
+
+// Whether an add-on may take this space: it's declared as filler, it holds nothing else, and it's
+// all in one bank.
+pub spec fn Cartridge.may_take(self, place: Area) -> Bool {
+  (any area in @areas { place.is_within(area) })
+    and place.is_blank_in(@game)
+    and place.span.is_in_one_bank(@bank_size)
 }
 
 pub fn Cartridge.bank_count(self) -> Int { @game.size / @bank_size }

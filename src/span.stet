@@ -10,6 +10,17 @@ pub data Span { start: Address, end: Address } where start <= end
 
 pub fn Span.size(self) -> Address { @end - @start }
 
+pub spec fn Span.has(self, at: Int) -> Bool { @start <= at < @end }
+
+pub spec fn Span.is_within(self, outer: Span) -> Bool {
+  outer.start <= @start and @end <= outer.end
+}
+
+// Whether its first and last bytes are in the same bank.
+pub spec fn Span.is_in_one_bank(self, bank_size: Int) -> Bool {
+  bank_size > 0 and @end <= (@start / bank_size + 1) * bank_size
+}
+
 pub Span is Shown {
   fn text(self) -> Text { "{hex(@start)}..{hex(@end)}" }
 }

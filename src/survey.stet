@@ -22,11 +22,18 @@ pub data Survey {
 }
 
 pub fn of(cartridge: Cartridge) -> Survey {
+  claim every hole in result.holes { cartridge.may_take(hole) }
+
   var survey = Survey {}
   for area in cartridge.areas {
+    invariant every hole in survey.holes { cartridge.may_take(hole) }
+
     // Each bank's share of an area is read by itself, so nothing that's found crosses a boundary.
     var start = area.span.start
     while start < area.span.end {
+      invariant area.span.start <= start
+      invariant every hole in survey.holes { cartridge.may_take(hole) }
+
       end = min(area.span.end, cartridge.bank_end(start))
       survey.read_stretch(cartridge.game, Area { span: Span { start, end }, filler: area.filler })
       start = end
@@ -38,9 +45,18 @@ pub fn of(cartridge: Cartridge) -> Survey {
 
 // This steps over each real tag's body, so even a perfect forgery in there is never looked at.
 fn Survey.read_stretch(edit self, game: [u8], stretch: Area) {
+  claim every hole in @holes {
+    (old @holes).has(hole) or (hole.is_within(stretch) and hole.is_blank_in(game))
+  }
+
   end = stretch.span.end
   var gap_start = stretch.span.start, at = stretch.span.start
   while game[at..end].find_bytes(tag.magic) is some(distance) {
+    invariant stretch.span.start <= gap_start
+    invariant every hole in @holes {
+      (old @holes).has(hole) or (hole.is_within(stretch) and hole.is_blank_in(game))
+    }
+
     start = at + distance
     if read_tag(game, start, stretch) is some(allocation) {
       @read_gap(game, Span { start: gap_start, end: start }, stretch.filler)
@@ -65,6 +81,11 @@ fn read_tag(game: [u8], start: Address, stretch: Area) -> Allocation? {
 // Sorts the bytes between two tags into free space and untagged data. A run of filler beside such
 // data counts as part of it, if it's too short to be of use.
 fn Survey.read_gap(edit self, game: [u8], gap: Span, filler: u8) {
+  claim every hole in @holes {
+    (old @holes).has(hole)
+      or (hole.span.is_within(gap) and hole.filler == filler and hole.is_blank_in(game))
+  }
+
   var data_start = gap.start, at = gap.start
   while at < gap.end {
     start = at + game[at..gap.end].find_or_end(filler)
@@ -83,9 +104,17 @@ fn Survey.read_gap(edit self, game: [u8], gap: Span, filler: u8) {
 
 // Counts the bytes at the start that are `byte`, eight at a time.
 fn run_length(bytes: [u8], byte: u8) -> Size {
+  claim result <= bytes.size and every at in 0..result { bytes[at] == byte }
+  claim result == bytes.size or bytes[result] != byte
+
   word = u64(byte) * 0x0101_0101_0101_0101
   var length = 0
-  while length + 8 <= bytes.size and bytes.load_le64(length) == word { length += 8 }
+  while length + 8 <= bytes.size and bytes.load_le64(length) == word {
+    invariant every at in 0..length { bytes[at] == byte }
+
+    length += 8
+  }
+
   while length < bytes.size and bytes[length] == byte { length += 1 }
   length
 }
