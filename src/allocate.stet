@@ -15,6 +15,14 @@ pub data Request { tag_size: Size, body_size: Size, alignment: Alignment = 1, ba
 
 pub fn Request.size(self) -> Int { @tag_size + @body_size }
 
+pub spec fn Request.is_met_by(self, place: Span) -> Bool {
+  place.end - place.start == @tag_size + @body_size and (place.start + @tag_size) % @alignment == 0
+}
+
+pub spec fn is_among(place: Area, holes: [Area]) -> Bool {
+  any hole in holes { place.is_within(hole) }
+}
+
 pub type NoRoom =
   | for_request(Size)  // The request at this position doesn't fit, even by itself.
   | in_total(needed: Int, free: Int)
@@ -27,6 +35,12 @@ pub fn place(
   bank_size: BankSize,
   patience: Int = usual_patience,
 ) -> List<Area> fails NoRoom {
+  claim if succeeds {
+    result.size == requests.size and every i, request in requests {
+      is_among(result[i], holes) and request.is_met_by(result[i].span)
+    }
+  }
+
   var pool = Pool.new(holes, bank_size)
   for i, request in requests {
     if pool.best_fit(request, after: none) is none { fail :for_request(i) }
@@ -39,6 +53,11 @@ pub fn place(
   order = requests.sorted_indexes((a, b) => difficulty(a) > difficulty(b))
   var choices = List<Choice>(), rejected: Span? = none, give_up_at: Int? = none
   while choices.size < order.size {
+    invariant pool.is_drawn_from(holes) and choices.size <= order.size
+    invariant every step, choice in choices {
+      is_among(choice.hole, holes) and choice.suits(requests[order[step]])
+    }
+
     if pool.best_fit(requests[order[choices.size]], after: rejected) is some(choice) {
       pool.occupy(choice)
       choices.push(choice)
@@ -54,7 +73,13 @@ pub fn place(
   }
 
   var places = choices.map(choice => choice.place())
-  for step, choice in choices { places[order[step]] = choice.place() }
+  for step, choice in choices {
+    invariant places.size == requests.size and every found in places { is_among(found, holes) }
+    invariant every i in order[..step] { requests[i].is_met_by(places[i].span) }
+
+    places[order[step]] = choice.place()
+  }
+
   places
 }
 
@@ -64,6 +89,10 @@ fn difficulty(request: Request) -> (Bool, Int) {
 
 // The part of a hole that a request takes.
 data Choice { hole: Area, taken: Span }
+
+spec fn Choice.suits(self, request: Request) -> Bool {
+  @taken.is_within(@hole.span) and request.is_met_by(@taken)
+}
 
 fn Choice.place(self) -> Area { Area { span: @taken, filler: @hole.filler } }
 
@@ -87,7 +116,15 @@ fn rank(hole: Span) -> Int { hole.size() * span.max_game_size + hole.start }
 // The holes of each bank, in order of rank. A bank has few enough that inserting one is quick.
 type Pool { bank_size: BankSize, banks: List<List<Area>>, looks: Int = 0 }
 
+spec fn Pool.is_drawn_from(self, holes: [Area]) -> Bool {
+  every bank in @banks {
+    every hole in bank { is_among(hole, holes) }
+  }
+}
+
 fn Pool.new(holes: [Area], bank_size: BankSize) -> Pool {
+  claim result.is_drawn_from(holes)
+
   var banks = List<List<Area>>()
   for hole in holes {
     bank = hole.span.start / bank_size
@@ -101,6 +138,11 @@ fn Pool.new(holes: [Area], bank_size: BankSize) -> Pool {
 
 // Finds the first hole that takes the request, among those that rank after `after`.
 fn Pool.best_fit(edit self, request: Request, after: Span?) -> Choice? {
+  claim @banks == old @banks
+  claim if result is some(choice) {
+    choice.suits(request) and any bank in @banks { bank.has(choice.hole) }
+  }
+
   lowest_rank = if after is some(hole) {
     rank(hole) + 1
   } else {
@@ -137,12 +179,20 @@ fn Pool.release(edit self, choice: Choice) {
 }
 
 fn Pool.add(edit self, hole: Area) {
+  claim every holes: List<Area> {
+    if (old self).is_drawn_from(holes) and is_among(hole, holes) { @is_drawn_from(holes) }
+  }
+
   if hole.span.size() == 0 { return }
   edit bank = @banks[hole.span.start / @bank_size]
   bank.insert(position_in(bank, hole), hole)
 }
 
 fn Pool.remove(edit self, hole: Area) {
+  claim every holes: List<Area> {
+    if (old self).is_drawn_from(holes) { @is_drawn_from(holes) }
+  }
+
   if hole.span.size() == 0 { return }
   edit bank = @banks[hole.span.start / @bank_size]
   _ = bank.remove(position_in(bank, hole))

@@ -97,6 +97,10 @@ pub spec fn Cartridge.may_take(self, place: Area) -> Bool {
     and place.span.is_in_one_bank(@bank_size)
 }
 
+pub spec fn Cartridge.has_layout_of(self, other: Cartridge) -> Bool {
+  @bank_size == other.bank_size and @areas == other.areas and @game.size == other.game.size
+}
+
 pub fn Cartridge.bank_count(self) -> Int { @game.size / @bank_size }
 
 // Where the bank that holds this address ends.

@@ -23,7 +23,29 @@ pub type CannotInstall =
 // `pieces` has the place of each piece, without its tag.
 pub data Installed { cartridge: Cartridge, pieces: List<Span> }
 
+// Every byte that differs is in one of the add-on's edits, or else was declared filler.
+spec fn changes_only_its_own(before: Cartridge, after: Cartridge, new: AddOn) -> Bool {
+  after.has_layout_of(before) and every at in 0..before.game.size {
+    after.game[at] == before.game[at]
+      or is_edited(at, new)
+      or any area in before.areas { area.span.has(at) and before.game[at] == area.filler }
+  }
+}
+
+spec fn is_edited(at: Int, new: AddOn) -> Bool {
+  any change in new.edits { change.start <= at < change.start + change.code.bytes.size }
+}
+
 pub fn install(before: Cartridge, new: AddOn) -> Installed fails CannotInstall {
+  claim if succeeds { changes_only_its_own(before, result.cartridge, new) }
+  claim if succeeds {
+    result.pieces.size == new.pieces.size and every i, piece in result.pieces {
+      piece.size() == new.pieces[i].code.bytes.size and piece.is_in_one_bank(before.bank_size)
+    }
+  }
+
+  claim if succeeds { removal_gives(result.cartridge, new.name, before) }
+
   found = survey.of(before)
   if found.owned_by(new.name).first() is some(existing) {
     fail :already_installed(existing.tag.version)
@@ -87,17 +109,37 @@ pub fn requests_for(new: AddOn) -> List<Request> {
 }
 
 fn write_add_on(before: Cartridge, new: AddOn, places: [Area]) -> Installed {
+  proved require places.size == new.pieces.size + new.edits.size
+  proved require every place in places { before.may_take(place) }
+  proved require every i, piece in new.pieces {
+    places[i].span.size() == tag.size_for(new.name, false) + piece.code.bytes.size
+  }
+
+  proved require every i, change in new.edits {
+    places[new.pieces.size + i].span.size() == tag.size_for(new.name, true) + change.code.bytes.size
+  }
+
+  claim changes_only_its_own(before, result.cartridge, new)
+  claim result.pieces.size == new.pieces.size
+  claim every i, piece in result.pieces {
+    piece.size() == new.pieces[i].code.bytes.size and piece.is_in_one_bank(before.bank_size)
+  }
+
   pieces = List.filled_by(new.pieces.size, i => {
     Span { start: places[i].span.end - new.pieces[i].code.bytes.size, end: places[i].span.end }
   })
 
   var after = copy before
   for i, piece in new.pieces {
+    invariant changes_only_its_own(before, after, new)
+
     body = link(piece.code, pieces, before.bank_size)
     write_tagged(edit after, new, i, places[i], body, site: none)
   }
 
   for i, change in new.edits {
+    invariant changes_only_its_own(before, after, new)
+
     written = link(change.code, pieces, before.bank_size)
     replaced = before.game[change.start..change.site().end]
     number = new.pieces.size + i
@@ -117,6 +159,12 @@ fn write_tagged(
   body: [u8],
   site: Site?,
 ) {
+  proved require place.span.size() == tag.size_for(owner.name, site is not none) + body.size
+  claim target.has_layout_of(old target)
+  claim every at in 0..target.game.size {
+    place.span.has(at) or target.game[at] == (old target).game[at]
+  }
+
   marker = Tag {
     owner: owner.name,
     version: owner.version,
@@ -134,6 +182,8 @@ fn write_tagged(
 
 // Fills in the references, now that the pieces have addresses.
 fn link(code: Code, pieces: [Span], bank_size: cartridge.BankSize) -> List<u8> {
+  claim result.size == code.bytes.size
+
   var bytes = copy code.bytes
   for reference in code.references {
     address = pieces[reference.piece].start

@@ -63,6 +63,8 @@ pub fn Tag.size(self) -> Int { size_for(@owner, @site is not none) }
 pub fn checksum(bytes: [u8]) -> u32 { crc.crc32(0, bytes) }
 
 pub fn Tag.encode(self, address: Address) -> List<u8> {
+  claim result.size == @size()
+
   var bytes = copy magic.bytes
   bytes.push(if @site is none { 'P' } else { 'E' })
   bytes.push(@filler)
