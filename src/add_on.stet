@@ -26,9 +26,21 @@ pub data Piece { name: Text, bank: u8? = none, alignment: Alignment = 1, code: C
 // A change to the game itself. `expected` is what has to be there first, if the author said.
 pub data Edit { start: Address, expected: List<u8>? = none, code: Code = Code {} }
 
+pub spec fn Edit.has(self, at: Int) -> Bool { @start <= at < @start + @code.bytes.size }
+
+pub spec fn Edit.avoids(self, start: Int, end: Int) -> Bool {
+  @start + @code.bytes.size <= start or end <= @start
+}
+
 pub fn Edit.site(self) -> Span { Span { start: @start, end: @start + @code.bytes.size } }
 
-// The edits are in order of address, and don't overlap.
+// Whether the edits are in order of address, and don't overlap.
+pub spec fn are_in_order(edits: [Edit]) -> Bool {
+  every i in 0..edits.size {
+    every j in 0..i { edits[j].start + edits[j].code.bytes.size <= edits[i].start }
+  }
+}
+
 pub data AddOn { name: Name, version: u16, pieces: List<Piece> = [], edits: List<Edit> = [] }
 
 pub data Mistake { line_number: Int, message: Text }
@@ -61,6 +73,8 @@ fn Words.number(edit self) -> Address? { span.parse_number(try @next()) }
 data Section { is_edit: Bool, heading: Words, lines: List<Words> = [] }
 
 pub fn parse(text: Str) -> AddOn fails Mistake {
+  claim if succeeds { are_in_order(result.edits) }
+
   var add_on: AddOn? = none, sections = List<Section>()
   for index, line in text.trim_prefix("\u{feff}").lines() {
     var words = Words { line_number: index + 1, rest: line }
@@ -101,6 +115,8 @@ fn parse_title(edit words: Words) -> AddOn {
 }
 
 fn with_sections(take add_on: AddOn, sections: [Section]) -> AddOn {
+  claim if succeeds { are_in_order(result.edits) }
+
   // The pieces' names come first, since a reference may name one that's further down.
   var numbers = Map<Text, Size>()
   piece_sections = sections.filter(section => not section.is_edit)
@@ -125,14 +141,18 @@ fn with_sections(take add_on: AddOn, sections: [Section]) -> AddOn {
   }
 
   edits.sort_by_int(((change, _)) => change.start)
+  var in_order = List<Edit>()
   for (change, line_number) in take edits {
-    if add_on.edits.last() is some(previous) and previous.site().end > change.start {
+    invariant are_in_order(in_order)
+
+    if in_order.last() is some(previous) and previous.site().end > change.start {
       fail Mistake { line_number, message: "this edit overlaps the one at {previous.site()}" }
     }
 
-    add_on.edits.push(change)
+    in_order.push(change)
   }
 
+  add_on.edits = in_order
   add_on
 }
 

@@ -41,6 +41,9 @@ pub type Cartridge {
   pub readonly areas: List<Area>,
   pub readonly game: List<u8>,
 }
+  claim every i in 0..@areas.size {
+    every j in 0..i { @areas[j].span.end <= @areas[i].span.start }
+  }
 
 pub type Invalid =
   | not_an_image
@@ -89,6 +92,10 @@ pub fn Cartridge.new(take game: List<u8>, bank_size: Int, take areas: List<Area>
   Cartridge { bank_size: size, areas, game }
 }
 
+pub spec fn Cartridge.declares(self, part: Span) -> Bool {
+  any area in @areas { part.is_within(area.span) }
+}
+
 // Whether an add-on may take this space: it's declared as filler, it holds nothing else, and it's
 // all in one bank.
 pub spec fn Cartridge.may_take(self, place: Area) -> Bool {
@@ -105,6 +112,16 @@ pub fn Cartridge.bank_count(self) -> Int { @game.size / @bank_size }
 
 // Where the bank that holds this address ends.
 pub fn Cartridge.bank_end(self, address: Address) -> Int { (address / @bank_size + 1) * @bank_size }
+
+// Whether an edit may be there: inside the game, and clear of the filler areas.
+pub fn Cartridge.is_editable(self, start: Int, end: Int) -> Bool {
+  claim if result {
+    every area in @areas { end <= area.span.start or area.span.end <= start }
+  }
+
+  next = @areas.partition_point(area => area.span.end <= start)
+  end <= @game.size and (next == @areas.size or end <= @areas[next].span.start)
+}
 
 pub fn Cartridge.bytes_in(self, part: Span) -> [u8] { @game[part.start..part.end] }
 

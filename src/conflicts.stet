@@ -1,8 +1,8 @@
 // Finds the edits of a new add-on that can't be made.
 import ./add_on { Edit }
-import ./cartridge { Cartridge }
+import ./cartridge { Area, Cartridge }
 import ./span { Address, Span }
-import ./survey { Survey }
+import ./survey { Allocation, Survey }
 import ./tag { Name }
 
 pub data Conflict { site: Span, reason: Reason }
@@ -27,16 +27,43 @@ pub Conflict is Shown {
   }
 }
 
-// Returns every conflict, in order of address. The edits have to be in order and apart.
+pub spec fn avoid_areas(edits: [Edit], areas: [Area]) -> Bool {
+  every area in areas {
+    every change in edits { change.avoids(area.span.start, area.span.end) }
+  }
+}
+
+pub spec fn avoid_sites(edits: [Edit], allocations: [Allocation]) -> Bool {
+  every allocation in allocations {
+    if allocation.tag.site is some(site) {
+      every change in edits {
+        change.avoids(site.start, site.start + allocation.tag.length)
+      }
+    }
+  }
+}
+
+// Returns every conflict, in order of address.
 pub fn find(edits: [Edit], cartridge: Cartridge, found: Survey) -> List<Conflict> {
+  proved require add_on.are_in_order(edits)
+  claim if result.is_empty() {
+    avoid_areas(edits, cartridge.areas) and avoid_sites(edits, found.allocations)
+  }
+
   var conflicts = List<Conflict>()
-  for area in cartridge.areas {
+  for i, area in cartridge.areas {
+    invariant if conflicts.is_empty() { avoid_areas(edits, cartridge.areas[..i]) }
+
     for change in overlapping(edits, area.span) {
       conflicts.push(Conflict { site: change.site(), reason: :in_filler(area.span) })
     }
   }
 
-  for allocation in found.allocations {
+  for i, allocation in found.allocations {
+    invariant if conflicts.is_empty() {
+      avoid_areas(edits, cartridge.areas) and avoid_sites(edits, found.allocations[..i])
+    }
+
     site = allocation.site() else continue
     for change in overlapping(edits, site) {
       conflicts.push(Conflict {
@@ -60,6 +87,11 @@ pub fn find(edits: [Edit], cartridge: Cartridge, found: Survey) -> List<Conflict
 }
 
 fn overlapping(edits: [Edit], other: Span) -> [Edit] {
+  proved require add_on.are_in_order(edits)
+  claim if result.is_empty() {
+    every change in edits { change.avoids(other.start, other.end) }
+  }
+
   rest = edits[edits.partition_point(change => change.site().end <= other.start)..]
   rest[..rest.partition_point(change => change.start < other.end)]
 }

@@ -82,6 +82,8 @@ fn map(image: Path) -> Text {
 }
 
 fn read_add_on(file: Path) -> AddOn {
+  claim if succeeds { add_on.are_in_order(result.edits) }
+
   add_on.parse(io.read_text(file)) catch add_on.Mistake(e) {
     fail bad_input("{file}:{e.line_number}: {e.message}")
   }
@@ -104,6 +106,8 @@ fn change_image<E>(
 }
 
 fn install(image: Path, new: AddOn, is_upgrade: Bool) -> Text {
+  proved require add_on.are_in_order(new.edits)
+
   change_image(image, before => {
     installed = if is_upgrade { patch.upgrade(before, new) } else { patch.install(before, new) }
     (installed.cartridge, messages.installed(new, installed.pieces))

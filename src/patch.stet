@@ -27,17 +27,27 @@ pub data Installed { cartridge: Cartridge, pieces: List<Span> }
 spec fn changes_only_its_own(before: Cartridge, after: Cartridge, new: AddOn) -> Bool {
   after.has_layout_of(before) and every at in 0..before.game.size {
     after.game[at] == before.game[at]
-      or is_edited(at, new)
+      or (any change in new.edits { change.has(at) })
       or any area in before.areas { area.span.has(at) and before.game[at] == area.filler }
   }
 }
 
-spec fn is_edited(at: Int, new: AddOn) -> Bool {
-  any change in new.edits { change.start <= at < change.start + change.code.bytes.size }
+// No byte of an add-on that was there has changed, whether it's in a tag, a body or an edit.
+spec fn leaves_alone(before: Cartridge, after: Cartridge, allocations: [Allocation]) -> Bool {
+  every allocation in allocations {
+    every at in 0..before.game.size {
+      if allocation.owns(at) { after.game[at] == before.game[at] }
+    }
+  }
 }
 
 pub fn install(before: Cartridge, new: AddOn) -> Installed fails CannotInstall {
+  proved require add_on.are_in_order(new.edits)
   claim if succeeds { changes_only_its_own(before, result.cartridge, new) }
+  claim if succeeds {
+    leaves_alone(before, result.cartridge, survey.of(before).allocations)
+  }
+
   claim if succeeds {
     result.pieces.size == new.pieces.size and every i, piece in result.pieces {
       piece.size() == new.pieces[i].code.bytes.size and piece.is_in_one_bank(before.bank_size)
@@ -76,6 +86,8 @@ fn removal_gives(after: Cartridge, name: Str, before: Cartridge) -> Bool {
 
 // The new version may use the old one's space and edit the same bytes.
 pub fn upgrade(before: Cartridge, new: AddOn) -> Installed fails CannotInstall {
+  proved require add_on.are_in_order(new.edits)
+
   if survey.of(before).owned_by(new.name).first() is some(existing)
       and existing.tag.version > new.version {
     fail :newer_installed(existing.tag.version)
@@ -108,6 +120,14 @@ pub fn requests_for(new: AddOn) -> List<Request> {
   for_pieces + for_edits
 }
 
+spec fn writes_within(before: Cartridge, after: Cartridge, new: AddOn, places: [Area]) -> Bool {
+  after.has_layout_of(before) and every at in 0..before.game.size {
+    after.game[at] == before.game[at]
+      or (any change in new.edits { change.has(at) })
+      or any place in places { place.span.has(at) }
+  }
+}
+
 fn write_add_on(before: Cartridge, new: AddOn, places: [Area]) -> Installed {
   proved require places.size == new.pieces.size + new.edits.size
   proved require every place in places { before.may_take(place) }
@@ -119,7 +139,7 @@ fn write_add_on(before: Cartridge, new: AddOn, places: [Area]) -> Installed {
     places[new.pieces.size + i].span.size() == tag.size_for(new.name, true) + change.code.bytes.size
   }
 
-  claim changes_only_its_own(before, result.cartridge, new)
+  claim writes_within(before, result.cartridge, new, places)
   claim result.pieces.size == new.pieces.size
   claim every i, piece in result.pieces {
     piece.size() == new.pieces[i].code.bytes.size and piece.is_in_one_bank(before.bank_size)
@@ -131,14 +151,14 @@ fn write_add_on(before: Cartridge, new: AddOn, places: [Area]) -> Installed {
 
   var after = copy before
   for i, piece in new.pieces {
-    invariant changes_only_its_own(before, after, new)
+    invariant writes_within(before, after, new, places)
 
     body = link(piece.code, pieces, before.bank_size)
     write_tagged(edit after, new, i, places[i], body, site: none)
   }
 
   for i, change in new.edits {
-    invariant changes_only_its_own(before, after, new)
+    invariant writes_within(before, after, new, places)
 
     written = link(change.code, pieces, before.bank_size)
     replaced = before.game[change.start..change.site().end]

@@ -16,6 +16,10 @@ pub spec fn Span.is_within(self, outer: Span) -> Bool {
   outer.start <= @start and @end <= outer.end
 }
 
+pub spec fn Span.is_apart_from(self, other: Span) -> Bool {
+  @end <= other.start or other.end <= @start
+}
+
 // Whether its first and last bytes are in the same bank.
 pub spec fn Span.is_in_one_bank(self, bank_size: Int) -> Bool {
   bank_size > 0 and @end <= (@start / bank_size + 1) * bank_size

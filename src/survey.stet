@@ -21,21 +21,58 @@ pub data Survey {
   untagged: List<Span> = [],  // data that something other than this tool put in the filler
 }
 
+// Whether the byte is in this allocation, or is one that its edit wrote.
+pub spec fn Allocation.owns(self, at: Int) -> Bool {
+  @span.has(at) or (@tag.site is some(site) and site.start <= at < site.start + @tag.length)
+}
+
+spec fn Allocation.edits_no_filler(self, cartridge: Cartridge) -> Bool {
+  if @tag.site is some(site) {
+    every area in cartridge.areas {
+      site.start + @tag.length <= area.span.start or area.span.end <= site.start
+    }
+  } else {
+    true
+  }
+}
+
+pub spec fn Allocation.belongs_in(self, cartridge: Cartridge) -> Bool {
+  cartridge.declares(@span) and @edits_no_filler(cartridge)
+}
+
+// Whether all that's been found is below `limit`, and no free byte is in an allocation.
+pub spec fn Survey.is_sound_below(self, limit: Int) -> Bool {
+  (every hole in @holes { hole.span.end <= limit })
+    and (every allocation in @allocations { allocation.span.end <= limit })
+    and @has_no_taken_hole()
+}
+
+pub spec fn Survey.has_no_taken_hole(self) -> Bool {
+  every hole in @holes {
+    every allocation in @allocations { hole.span.is_apart_from(allocation.span) }
+  }
+}
+
 pub fn of(cartridge: Cartridge) -> Survey {
   claim every hole in result.holes { cartridge.may_take(hole) }
+  claim result.has_no_taken_hole()
+  claim every allocation in result.allocations { allocation.belongs_in(cartridge) }
 
   var survey = Survey {}
-  for area in cartridge.areas {
+  for i, area in cartridge.areas {
+    invariant survey.is_sound_below(if i == 0 { 0 } else { cartridge.areas[i - 1].span.end })
+    invariant every allocation in survey.allocations { allocation.belongs_in(cartridge) }
     invariant every hole in survey.holes { cartridge.may_take(hole) }
 
     // Each bank's share of an area is read by itself, so nothing that's found crosses a boundary.
     var start = area.span.start
     while start < area.span.end {
-      invariant area.span.start <= start
+      invariant area.span.start <= start <= area.span.end and survey.is_sound_below(start)
+      invariant every allocation in survey.allocations { allocation.belongs_in(cartridge) }
       invariant every hole in survey.holes { cartridge.may_take(hole) }
 
       end = min(area.span.end, cartridge.bank_end(start))
-      survey.read_stretch(cartridge.game, Area { span: Span { start, end }, filler: area.filler })
+      survey.read_stretch(cartridge, Area { span: Span { start, end }, filler: area.filler })
       start = end
     }
   }
@@ -44,21 +81,34 @@ pub fn of(cartridge: Cartridge) -> Survey {
 }
 
 // This steps over each real tag's body, so even a perfect forgery in there is never looked at.
-fn Survey.read_stretch(edit self, game: [u8], stretch: Area) {
-  claim every hole in @holes {
-    (old @holes).has(hole) or (hole.is_within(stretch) and hole.is_blank_in(game))
+fn Survey.read_stretch(edit self, cartridge: Cartridge, stretch: Area) {
+  proved require @is_sound_below(stretch.span.start)
+  claim @is_sound_below(stretch.span.end)
+  claim every allocation in @allocations {
+    (old @allocations).has(allocation)
+      or (allocation.span.is_within(stretch.span) and allocation.edits_no_filler(cartridge))
   }
 
+  claim every hole in @holes {
+    (old @holes).has(hole) or (hole.is_within(stretch) and hole.is_blank_in(cartridge.game))
+  }
+
+  game = cartridge.game
   end = stretch.span.end
   var gap_start = stretch.span.start, at = stretch.span.start
   while game[at..end].find_bytes(tag.magic) is some(distance) {
-    invariant stretch.span.start <= gap_start
+    invariant stretch.span.start <= gap_start <= at <= end and @is_sound_below(gap_start)
+    invariant every allocation in @allocations {
+      (old @allocations).has(allocation)
+        or (allocation.span.is_within(stretch.span) and allocation.edits_no_filler(cartridge))
+    }
+
     invariant every hole in @holes {
-      (old @holes).has(hole) or (hole.is_within(stretch) and hole.is_blank_in(game))
+      (old @holes).has(hole) or (hole.is_within(stretch) and hole.is_blank_in(cartridge.game))
     }
 
     start = at + distance
-    if read_tag(game, start, stretch) is some(allocation) {
+    if read_tag(cartridge, start, stretch) is some(allocation) {
       @read_gap(game, Span { start: gap_start, end: start }, stretch.filler)
       at = allocation.span.end
       gap_start = at
@@ -71,10 +121,19 @@ fn Survey.read_stretch(edit self, game: [u8], stretch: Area) {
   @read_gap(game, Span { start: gap_start, end }, stretch.filler)
 }
 
-fn read_tag(game: [u8], start: Address, stretch: Area) -> Allocation? {
-  found = try tag.decode(game[start..stretch.span.end], start)
+fn read_tag(cartridge: Cartridge, start: Address, stretch: Area) -> Allocation? {
+  claim if result is some(allocation) {
+    allocation.span.start == start
+      and allocation.span.end <= stretch.span.end
+      and allocation.edits_no_filler(cartridge)
+  }
+
+  found = try tag.decode(cartridge.game[start..stretch.span.end], start)
   if found.filler != stretch.filler { return none }
-  if found.site is some(site) and site.start + found.length > game.size { return none }
+  if found.site is some(site) and not cartridge.is_editable(site.start, site.start + found.length) {
+    return none
+  }
+
   Allocation { span: Span { start, end: start + found.size() + found.length }, tag: found }
 }
 

@@ -72,3 +72,22 @@ test "each declared byte is counted once, and free ones hold filler" (marks: Lis
     expect cartridge.game[hole.span.start..hole.span.end].all(byte => byte == 0xff)
   }
 }
+
+// Removing such an edit would write over another add-on's piece, or outside the game.
+test "a tag for an edit in the filler or past the game's end isn't real" {
+  for start in 0..1030 {
+    forgery = Tag {
+      owner: "a",
+      version: 1,
+      number: 0,
+      count: 1,
+      filler: 0xff,
+      length: 2,
+      body_crc: 0,
+      site: tag.Site { start, written_crc: 0 },
+    }
+
+    is_real = start <= 98 or 400 <= start <= 1022
+    expect survey_after([(100, forgery.encode(100))]).allocations.size == Int(is_real)
+  }
+}

@@ -87,6 +87,9 @@ pub fn Tag.encode(self, address: Address) -> List<u8> {
 // Reads the tag that `bytes` begins with, given that they're at `address`. Returns none unless the
 // tag is valid there, and they have room for its body too.
 pub fn decode(bytes: [u8], address: Address) -> Tag? {
+  claim never panics
+  claim if result is some(found) { found.size() + found.length <= bytes.size }
+
   if bytes.size < min_allocation or not bytes.starts_with(magic) { return none }
   if bytes[3] is not 'P' | 'E' { return none }
   is_edit = bytes[3] == 'E'
