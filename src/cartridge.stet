@@ -150,6 +150,8 @@ pub fn Cartridge.encode(self) -> List<u8> {
 
 // Accepts only what `encode` would write, so that saving an image never changes its header.
 pub fn decode(image: [u8]) -> Cartridge fails Invalid {
+  claim never panics
+
   if not image.starts_with(magic) { fail :not_an_image }
   var input = cursor.new(image)
   header = read_header(image, edit input) catch cursor.Error(_) { fail Invalid.damaged_header }

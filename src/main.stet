@@ -42,6 +42,9 @@ const exit_refused: u8 = 1
 const exit_bad_input: u8 = 2
 const exit_output_lost: u8 = 3
 
+// Files are only written by these two calls, which save the whole of one or nothing.
+claim never uses files except [files.read, io.update, io.save_new]
+
 // Ends the run with an exit code and a message.
 data Stop { code: u8, message: Text }
 
@@ -77,6 +80,8 @@ fn decode_image(image: Path, contents: [u8]) -> Cartridge {
 }
 
 fn map(image: Path) -> Text {
+  claim never uses files except [files.read]
+
   current = decode_image(image, io.read(image))
   space_map.draw(current, survey.of(current))
 }

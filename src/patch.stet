@@ -87,6 +87,7 @@ fn removal_gives(after: Cartridge, name: Str, before: Cartridge) -> Bool {
 // The new version may use the old one's space and edit the same bytes.
 pub fn upgrade(before: Cartridge, new: AddOn) -> Installed fails CannotInstall {
   proved require add_on.are_in_order(new.edits)
+  claim if succeeds { result == install(remove(before, new.name), new) }
 
   if survey.of(before).owned_by(new.name).first() is some(existing)
       and existing.tag.version > new.version {
@@ -220,8 +221,18 @@ fn link(code: Code, pieces: [Span], bank_size: cartridge.BankSize) -> List<u8> {
   bytes
 }
 
+spec fn changes_only(before: Cartridge, after: Cartridge, owned: [Allocation]) -> Bool {
+  after.has_layout_of(before) and every at in 0..before.game.size {
+    after.game[at] == before.game[at] or any allocation in owned { allocation.owns(at) }
+  }
+}
+
 // Refuses a damaged add-on, since removing it would lose somebody's change, or leave part of it.
 pub fn remove(before: Cartridge, name: Str) -> Cartridge fails CannotRemove {
+  claim if succeeds {
+    changes_only(before, result, survey.of(before).owned_by(name))
+  }
+
   removed = remove_remains(before, name)
   if not removed.damage.is_empty() { fail :damaged(removed.damage) }
   removed.cartridge
@@ -231,11 +242,17 @@ pub data Removed { cartridge: Cartridge, damage: List<Damage> }
 
 // Removes what can be found of an add-on. An edit stays if the bytes that it replaced are lost.
 pub fn remove_remains(before: Cartridge, name: Str) -> Removed fails CannotRemove {
+  claim if succeeds {
+    changes_only(before, result.cartridge, survey.of(before).owned_by(name))
+  }
+
   owned = survey.of(before).owned_by(name)
   if owned.is_empty() { fail :not_installed }
 
   var after = copy before
   for allocation in owned {
+    invariant changes_only(before, after, owned)
+
     if allocation.site() is some(site) and damage.has_intact_body(before, allocation) {
       after.write(site.start, before.bytes_in(allocation.body()))
     }
