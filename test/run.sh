@@ -22,6 +22,29 @@ head -c 4096 /dev/zero > game.bin
 expect_exit 0 "$PROGRAM" create game.cart game.bin --bank-size 1024 --filler 0x300..0x900:0
 tail -c 4096 game.cart | cmp - game.bin
 
+cp game.cart clean.cart
+
+# Eight authors install at once. Each has one add-on that fits, and one that wants the byte at 100.
+for author in 1 2 3 4 5 6 7 8; do
+  printf 'addon a%s 1\npiece p\n"hello"\nedit %s\nbank(p)\n' "$author" "$author" > "own$author"
+  printf 'addon b%s 1\nedit 100\n01\n' "$author" > "shared$author"
+  "$PROGRAM" install game.cart "own$author" > /dev/null &
+  "$PROGRAM" install game.cart "shared$author" > /dev/null 2>&1 &
+done
+wait
+
+expect_exit 0 "$PROGRAM" map game.cart
+[ "$(grep -c '^a. version 1' out)" = 8 ]
+[ "$(grep -c '^b. version 1' out)" = 1 ]
+names=$(sed -n 's/ version 1:.*//p' out)
+
+printf 'addon late 1\nedit 100\n02\n' > late
+expect_exit 1 "$PROGRAM" install game.cart late
+expect_text err 'the edit at 0x000064..0x000065 overlaps the edit that b'
+
+for name in $names; do expect_exit 0 "$PROGRAM" remove game.cart "$name"; done
+cmp game.cart clean.cart
+
 expect_exit 2 "$PROGRAM" create other.cart missing --bank-size 1024
 expect_text err 'no such file or folder'
 
