@@ -20,3 +20,24 @@
 6. Every real tag is found again from the image alone, and data that looks like a tag isn't taken
    for one.
 7. A crash, or two runs at once, never leaves my image half patched.
+
+## Other rules that a user would notice
+- `create` never replaces a file. Areas can't overlap, and a piece stays inside one area even if the
+  next one touches it.
+- An edit conflicts if it shares a byte with another add-on's edit or with a filler area, goes past
+  the end of the game, or doesn't find its `was` bytes. An edit may cross a bank boundary, but its
+  copy of the replaced bytes has to fit in one hole.
+- An add-on is known by its name alone. `install` refuses a name that's there. `upgrade` takes the
+  same version or a later one, and may move its pieces. Other add-ons are never moved.
+- Each piece takes the smallest hole that it fits, and other arrangements are tried for a fraction
+  of a second if that fails. An aligned piece is only tried at the lowest place in each hole.
+- Bytes in a filler area that are neither filler nor tagged are shown as untagged data, and never
+  taken. A run of 24 or more filler bytes among them counts as free.
+- A tag is real if it's inside a filler area, outside any other tag's body, and valid for its own
+  address. A forgery that meets all three can't be told from a real one.
+- If something else has overwritten an add-on's piece, edit or tag, `map` lists that as a conflict,
+  and still exits with 0. That add-on can't be upgraded, and is only removed by `remove --force`,
+  which discards the other change. An edit stays if its tag or its copy of the replaced bytes is
+  damaged.
+- Nothing can be installed while an add-on lacks some of its tags. One that has lost all of them is
+  just untagged data, and its edits are no longer protected.
