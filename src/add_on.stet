@@ -143,8 +143,6 @@ fn with_sections(take add_on: AddOn, sections: [Section]) -> AddOn {
   edits.sort_by_int(((change, _)) => change.start)
   var in_order = List<Edit>()
   for (change, line_number) in take edits {
-    invariant are_in_order(in_order)
-
     if in_order.last() is some(previous) and previous.site().end > change.start {
       fail Mistake { line_number, message: "this edit overlaps the one at {previous.site()}" }
     }

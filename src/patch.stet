@@ -152,15 +152,11 @@ fn write_add_on(before: Cartridge, new: AddOn, places: [Area]) -> Installed {
 
   var after = copy before
   for i, piece in new.pieces {
-    invariant writes_within(before, after, new, places)
-
     body = link(piece.code, pieces, before.bank_size)
     write_tagged(edit after, new, i, places[i], body, site: none)
   }
 
   for i, change in new.edits {
-    invariant writes_within(before, after, new, places)
-
     written = link(change.code, pieces, before.bank_size)
     replaced = before.game[change.start..change.site().end]
     number = new.pieces.size + i

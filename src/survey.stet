@@ -59,17 +59,11 @@ pub fn of(cartridge: Cartridge) -> Survey {
   claim every allocation in result.allocations { allocation.belongs_in(cartridge) }
 
   var survey = Survey {}
-  for i, area in cartridge.areas {
-    invariant survey.is_sound_below(if i == 0 { 0 } else { cartridge.areas[i - 1].span.end })
-    invariant every allocation in survey.allocations { allocation.belongs_in(cartridge) }
-    invariant every hole in survey.holes { cartridge.may_take(hole) }
-
+  for area in cartridge.areas {
     // Each bank's share of an area is read by itself, so nothing that's found crosses a boundary.
     var start = area.span.start
     while start < area.span.end {
       invariant area.span.start <= start <= area.span.end and survey.is_sound_below(start)
-      invariant every allocation in survey.allocations { allocation.belongs_in(cartridge) }
-      invariant every hole in survey.holes { cartridge.may_take(hole) }
 
       end = min(area.span.end, cartridge.bank_end(start))
       survey.read_stretch(cartridge, Area { span: Span { start, end }, filler: area.filler })
@@ -98,10 +92,6 @@ fn Survey.read_stretch(edit self, cartridge: Cartridge, stretch: Area) {
   var gap_start = stretch.span.start, at = stretch.span.start
   while game[at..end].find_bytes(tag.magic) is some(distance) {
     invariant stretch.span.start <= gap_start <= at <= end and @is_sound_below(gap_start)
-    invariant every allocation in @allocations {
-      (old @allocations).has(allocation)
-        or (allocation.span.is_within(stretch.span) and allocation.edits_no_filler(cartridge))
-    }
 
     invariant every hole in @holes {
       (old @holes).has(hole) or (hole.is_within(stretch) and hole.is_blank_in(cartridge.game))
