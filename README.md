@@ -68,7 +68,7 @@ removal and then an install.
   filler byte.
 - The place that's chosen for a piece and its tag is inside one bank.
 - An install changes no byte of a tag, a piece or an edit that was found in the image.
-- A removal changes only the bytes of that add-on's tags, pieces and edits.
+- A removal changes only the bytes of the tags, pieces and edits that were found under its name.
 - No header or tag can crash the code that decodes it.
 
 **Checked on every install,** before anything is saved: removing the add-on again would give back
@@ -76,6 +76,7 @@ the image, byte for byte.
 
 **Only tested:**
 - that every real tag is found and no lookalike is, and that damage is noticed;
+- that images and add-on files are read correctly, and that a saved image reads back;
 - that add-ons can be removed in any order, and that references get the right values;
 - that an add-on is only refused for a good reason, and that the file is then untouched;
 - that a crash, a failing disk or two runs at once leave the old image or the new one.

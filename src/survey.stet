@@ -171,6 +171,10 @@ fn run_length(bytes: [u8], byte: u8) -> Size {
 pub fn Survey.free_bytes(self) -> Int { @holes.sum(hole => Int(hole.span.size())) }
 
 pub fn Survey.owned_by(self, name: Str) -> List<Allocation> {
+  claim every allocation in result {
+    allocation.tag.owner == name and @allocations.has(allocation)
+  }
+
   @allocations.filter(allocation => allocation.tag.owner == name)
 }
 
