@@ -1,32 +1,48 @@
 // Runs generated histories of installs, upgrades and removals, and checks the rules in NOTES.md
-// after each step. The model reads the image a byte at a time, and shares no code with the tool.
+// after each step. The model works out what the image should hold, and shares no code with the
+// tool.
 import codec
+import random
 import ./add_on
 import ./cartridge { Cartridge }
 import ./patch
 import ./samples { area, cartridge_with, tagged }
 import ./span { Span }
+import ./survey
 
 type Author = ann | bob | cat
 type Content = counting | filler | forgeries
 type Length = Int where 1 <= it <= 60
 type Few = Int where 0 <= it <= 3
-type Target = Int where 0 <= it <= 20
+type Offset = Int where 0 <= it <= 20
+type EditLength = Int where 1 <= it <= 24
 
-data PiecePlan { length: Length, content: Content, alignment_bits: Few }
-data Plan { author: Author, first: PiecePlan, second: PiecePlan?, target: Target? }
-type Step = install(Plan) | upgrade(Plan) | remove(Author)
+// The places where edits begin. An add-on can have one in each.
+table Zone      | start: Int {
+  first_bytes   | 0
+  before_area   | 110  // A long edit here runs into the filler area.
+  bank_boundary | 490  // This is filler that isn't declared.
+  last_bytes    | 984  // A long edit here goes past the end of the game.
+}
+
+data PiecePlan { length: Length, content: Content, alignment_bits: Few, bank: Few? }
+data EditPlan { offset: Offset, length: EditLength, has_was: Bool }
+data Plan { author: Author, first: PiecePlan, second: PiecePlan?, edits: [EditPlan?; 4] }
+type Step = install(Plan) | upgrade(Plan) | remove(Author) | force(Author)
 
 // What the model knows of an installed add-on.
 data Present { plan: Plan, pieces: List<Span> }
 
-const edit_size = 4
-
-fn is_declared(at: Int) -> Bool { 150 <= at < 420 or 700 <= at < 860 }
+table declared_filler(at: Int) -> u8? {
+  150..=419 => 0xff
+  700..=859 => 0
+  860..=979 => 'x'
+  else      => none
+}
 
 // There's undeclared filler beside the first area, and a false tag in the second.
 fn original() -> Cartridge {
-  var start = cartridge_with([area(150, 420), area(700, 860, 0)])
+  var start = cartridge_with([area(150, 420), area(700, 860, 0), area(860, 980, 'x')])
   start.write(420, List.filled(200, u8(0xff)))
   start.write(724, tagged(0, "old"))
   start
@@ -45,70 +61,119 @@ fn Plan.pieces(self) -> List<PiecePlan> {
   if @second is some(second) { [@first, second] } else { [@first] }
 }
 
-fn Plan.edits(self, at: Int) -> Bool { @target is some(start) and start <= at < start + edit_size }
+data Change { start: Int, end: Int, has_was: Bool }
+
+fn Plan.changes(self) -> List<Change> {
+  Zone.all.filter_map(zone => {
+    planned = try @edits[Int(zone)]
+    start = zone.start + planned.offset
+    Change { start, end: start + planned.length, has_was: planned.has_was }
+  })
+}
+
+// An edit begins with a byte that only its author writes, and ends with the first piece's address
+// if it has room for that.
+fn Change.literal(self, author: Author) -> List<u8> {
+  size = @end - @start
+  List.filled(if size >= 4 { size - 3 } else { size }, u8(0xe0 + Int(author)))
+}
 
 fn Plan.text(self) -> Text {
   var text = "addon {@author} 1\n"
   for i, piece in @pieces() {
-    text.add("piece p{i} align {1 << piece.alignment_bits}\n{codec.hex(piece.bytes())}\n")
+    text.add("piece p{i} align {1 << piece.alignment_bits}")
+    if piece.bank is some(bank) { text.add(" bank {bank}") }
+    text.add("\n{codec.hex(piece.bytes())}\n")
   }
 
-  if @target is some(start) { text.add("edit {start}\nee address(p0)\n") }
+  for change in @changes() {
+    text.add("edit {change.start}")
+    if change.has_was and original().game.slice(change.start, change.end) is some(was) {
+      text.add(" was {codec.hex(was)}")
+    }
+
+    text.add("\n{codec.hex(change.literal(@author))}")
+    text.add(if change.end - change.start >= 4 { " address(p0)\n" } else { "\n" })
+  }
+
   text
 }
 
-// Whose tag or body each byte is. This knows where the pieces are, and finds an edit's record by
-// its kind and its owner's name, which no piece here imitates.
-fn owners_of(game: [u8], present: Map<Author, Present>) -> List<Author?> {
-  var owners: List<Author?> = List.filled(game.size, none)
+// A tag and its body.
+data Extent { start: Int, end: Int, owner: Text }
+
+// This knows where the pieces are, and finds an edit's record by its kind, its address and its
+// owner's name, which no piece here imitates.
+fn extents_in(game: [u8], clean: [u8], present: Map<Author, Present>) -> List<Extent> {
+  var extents = List<Extent>()
+  edit_tags = game.find_all_bytes("TAGE")
   for author, add_on in present {
-    var extents = add_on.pieces.map(piece => (piece.start - 25, Int(piece.end)))
-    for at in 0..game.size - 29 {
-      if game[at..at + 4] == "TAGE".bytes and game[at + 26..at + 29] == author.name.bytes {
-        extents.push((at, at + 33 + edit_size))
-      }
+    owner = author.name
+    for piece in add_on.pieces {
+      extents.push(Extent { start: piece.start - 25, end: piece.end, owner })
     }
 
-    expect extents.size == add_on.pieces.size + Int(add_on.plan.target is not none)
-    for (start, end) in extents {
-      expect start / 256 == (end - 1) / 256
-      for at in start..end {
-        expect owners[at] is none
-        owners[at] = author
-      }
+    for change in add_on.plan.changes() {
+      records = edit_tags.filter(at => {
+        game.le32(at + 18) == u32(change.start) and game[at + 26..at + 29] == owner.bytes
+      })
+
+      expect records.size == 1
+      end = records[0] + 33 + change.end - change.start
+      expect game[records[0] + 33..end] == clean[change.start..change.end]
+      extents.push(Extent { start: records[0], end, owner })
     }
   }
 
-  owners
+  extents.sorted_by(extent => extent.start)
 }
 
-fn check_rules(game: [u8], clean: [u8], present: Map<Author, Present>) {
-  owners = owners_of(game, present)
-  for at in 0..game.size {
-    if owners[at] is not none {
-      expect is_declared(at) and clean[at] == if at < 700 { 0xff } else { 0 }
-    } else if game[at] != clean[at] {
-      expect present.any((_, add_on) => add_on.plan.edits(at))
+fn check_rules(current: Cartridge, clean: [u8], present: Map<Author, Present>) {
+  game = current.game
+  extents = extents_in(game, clean, present)
+  expect extents == survey.of(current).allocations.map(found => {
+    Extent { start: found.span.start, end: found.span.end, owner: found.tag.owner }
+  })
+
+  var expected = copy clean
+  for i, extent in extents {
+    expect extent.start / 256 == (extent.end - 1) / 256
+    expect i == 0 or extents[i - 1].end <= extent.start
+    for at in extent.start..extent.end {
+      expect declared_filler(at) == clean[at]
+      expected[at] = game[at]
     }
   }
 
-  for _, add_on in present {
+  for author, add_on in present {
     for i, piece in add_on.plan.pieces() {
       place = add_on.pieces[i]
       expect game[place.start..place.end] == piece.bytes()
       expect place.start % (1 << piece.alignment_bits) == 0
+      if piece.bank is some(bank) { expect place.start / 256 == bank }
     }
 
-    if add_on.plan.target is some(start) {
-      address = add_on.pieces[0].start
-      expect game[start..start + edit_size] == [0xee, u8(address % 256), u8(address / 256), 0]
+    address = add_on.pieces[0].start
+    for change in add_on.plan.changes() {
+      written = change.literal(author) + [u8(address % 256), u8(address / 256), 0]
+      expected[change.start..change.end].copy_from(written[..change.end - change.start])
     }
   }
+
+  expect game == expected
 }
 
 fn has_conflict(plan: Plan, present: Map<Author, Present>) -> Bool {
-  present.any((author, other) => {
-    author != plan.author and any at in 0..30 { plan.edits(at) and other.plan.edits(at) }
+  others = present
+    .filter((author, _) => author != plan.author)
+    .values()
+    .flat_map(other => other.plan.changes())
+  plan.changes().any(change => {
+    any at in change.start..change.end {
+      at >= 1024
+        or declared_filler(at) is not none
+        or others.any(other => other.start <= at < other.end)
+    }
   })
 }
 
@@ -130,8 +195,9 @@ fn try_plan(
     } else if has_conflict(plan, present) {
       expect e is :conflicts(_)
     } else {
-      // Any plan with one piece fits in an empty image.
-      expect e is :no_room(_) and not (present.is_empty() and plan.second is none)
+      // Any plan with one piece that can go in any bank fits in an empty image.
+      is_small = plan.second is none and plan.first.bank is none
+      expect e is :no_room(_) and not (present.is_empty() and is_small)
     }
 
     return
@@ -142,7 +208,7 @@ fn try_plan(
   current = installed.cartridge
 }
 
-test "the rules hold through any history, and it can all be undone" (steps: List<Step>) {
+fn check_history(steps: [Step]) {
   clean = original()
   var current = original(), present = Map<Author, Present>()
   for step in steps {
@@ -154,11 +220,60 @@ test "the rules hold through any history, and it can all be undone" (steps: List
       } else {
         expect patch.remove(current, author.name) fails :not_installed
       }
+      :force(author) => if present.swap_remove(author) is not none {
+        removed = patch.remove_remains(current, author.name)
+        expect removed.damage.is_empty()
+        current = removed.cartridge
+      } else {
+        expect patch.remove_remains(current, author.name) fails :not_installed
+      }
     }
 
-    check_rules(current.game, clean.game, present)
+    check_rules(current, clean.game, present)
   }
 
   for author, _ in present { current = patch.remove(current, author.name) }
   expect current.encode() == clean.encode()
+}
+
+test "the rules hold through any history, and it can all be undone" (steps: List<Step>) {
+  check_history(steps)
+}
+
+fn small_piece(edit rng: random.Rng) -> PiecePlan {
+  PiecePlan {
+    length: 1 + rng.below(12),
+    content: Content.all[rng.below(3)],
+    alignment_bits: rng.below(4),
+    bank: if rng.below(4) == 0 { rng.below(4) } else { none },
+  }
+}
+
+fn small_plan(author: Author, edit rng: random.Rng) -> Plan {
+  var plan = Plan { author, first: small_piece(edit rng), second: none, edits: [none; 4] }
+  if rng.below(4) == 0 { plan.second = small_piece(edit rng) }
+  for edit planned in plan.edits {
+    if rng.below(3) == 0 { continue }
+    longest = if rng.below(4) == 0 { 24 } else { 5 }
+    length = 1 + rng.below(longest)
+    planned = EditPlan { offset: rng.below(21), length, has_was: rng.below(2) == 0 }
+  }
+
+  plan
+}
+
+// Generated histories are short, and their add-ons are often too large to share an image.
+test "the rules hold through a long history of add-ons with several edits" (seed: u64) {
+  var rng = random.new(seed), steps = List<Step>()
+  for _ in 0..40 {
+    author = Author.all[rng.below(3)]
+    steps.push(match rng.below(8) {
+      0..=3 => :install(small_plan(author, edit rng))
+      4..=5 => :upgrade(small_plan(author, edit rng))
+      6 => :remove(author)
+      else => :force(author)
+    })
+  }
+
+  check_history(steps)
 }
