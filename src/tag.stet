@@ -62,8 +62,41 @@ pub fn Tag.size(self) -> Int { size_for(@owner, @site is not none) }
 
 pub fn checksum(bytes: [u8]) -> u32 { crc.crc32(0, bytes) }
 
+// Whether `bytes` begins with this tag, as the table above lays it out, given that they're at
+// `address`.
+pub spec fn Tag.is_spelled_by(self, bytes: [u8], address: Address) -> Bool {
+  opaque
+
+  end = @size()
+  end <= bytes.size
+    and bytes[0] == 'T'
+    and bytes[1] == 'A'
+    and bytes[2] == 'G'
+    and bytes[3] == (if @site is none { 'P' } else { 'E' })
+    and bytes[4] == @filler
+    and bytes[5] == @owner.size
+    and bytes.load_le16(6) == @version
+    and bytes.load_le16(8) == @number
+    and bytes.load_le16(10) == @count
+    and bytes.load_le16(12) == @length
+    and bytes.load_le32(14) == @body_crc
+    and (if @site is some(site) {
+      bytes.load_le32(18) == site.start and bytes.load_le32(22) == site.written_crc
+    } else {
+      true
+    })
+    and bytes[end - 4 - @owner.size..end - 4] == @owner.bytes
+    and bytes.load_le32(end - 4) == crc.crc32_of(u32(address), bytes[..end - 4])
+}
+
+// A tag reads back as it was written, whatever comes after it.
+pub proof fn reads_back(written: Tag, address: Address, bytes: [u8]) {
+  require 0 < written.length, written.size() + written.length <= bytes.size
+  claim if bytes.starts_with(written.encode(address)) { decode(bytes, address) == written }
+}
+
 pub fn Tag.encode(self, address: Address) -> List<u8> {
-  claim result.size == @size()
+  claim result.size == @size() and @is_spelled_by(result, address)
 
   var bytes = copy magic.bytes
   bytes.push(if @site is none { 'P' } else { 'E' })
@@ -88,7 +121,15 @@ pub fn Tag.encode(self, address: Address) -> List<u8> {
 // tag is valid there, and they have room for its body too.
 pub fn decode(bytes: [u8], address: Address) -> Tag? {
   claim never panics
-  claim if result is some(found) { found.size() + found.length <= bytes.size }
+  claim if result is some(found) {
+    found.is_spelled_by(bytes, address) and 0 < found.length <= bytes.size - found.size()
+  }
+
+  claim every written: Tag {
+    if written.is_spelled_by(bytes, address) and 0 < written.length <= bytes.size - written.size() {
+      result == written
+    }
+  }
 
   if bytes.size < min_allocation or not bytes.starts_with(magic) { return none }
   if bytes[3] is not 'P' | 'E' { return none }
