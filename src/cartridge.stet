@@ -41,9 +41,18 @@ pub type Cartridge {
   pub readonly areas: List<Area>,
   pub readonly game: List<u8>,
 }
-  claim every i in 0..@areas.size {
-    every j in 0..i { @areas[j].span.end <= @areas[i].span.start }
-  }
+  claim is_valid_layout(@game.size, @bank_size, @areas)
+
+// Whether the game is whole banks, and the areas are inside it, in order and apart.
+spec fn is_valid_layout(game_size: Int, bank_size: BankSize, areas: [Area]) -> Bool {
+  bank_size.is_power_of_two()
+    and game_size % bank_size == 0
+    and 1 <= game_size / bank_size <= max_banks
+    and (every area in areas { area.span.start < area.span.end <= game_size })
+    and every i in 0..areas.size {
+      every j in 0..i { areas[j].span.end <= areas[i].span.start }
+    }
+}
 
 pub type Invalid =
   | not_an_image
@@ -75,6 +84,21 @@ pub Invalid is Shown {
 }
 
 pub fn Cartridge.new(take game: List<u8>, bank_size: Int, take areas: List<Area>) -> Cartridge {
+  claim if succeeds {
+    result.game == old game
+      and result.bank_size == bank_size
+      and is_permutation(result.areas, old areas)
+  }
+
+  claim if succeeds and (old areas).is_sorted_by(area => area.span.start) {
+    result.areas == old areas
+  }
+
+  claim if BankSize.of(bank_size) is some(size)
+      and is_valid_layout((old game).size, size, old areas) {
+    succeeds
+  }
+
   size = BankSize.of(bank_size) else fail Invalid.bad_bank_size
   if not size.is_power_of_two() { fail Invalid.bad_bank_size }
   if game.size % size != 0 { fail Invalid.partial_bank }
@@ -131,13 +155,81 @@ pub fn Cartridge.write(edit self, at: Address, bytes: [u8]) {
   @game[at..at + bytes.size].copy_from(bytes)
 }
 
+// Whether the image's header has this area at position `i`.
+spec fn Area.is_listed_in(self, image: [u8], i: Int) -> Bool {
+  at = 15 + 9 * i
+  0 <= i
+    and at + 9 <= image.size
+    and image.load_le32(at) == @span.start
+    and image.load_le32(at + 4) == @span.end
+    and image[at + 8] == @filler
+}
+
+// Whether `image` is this cartridge, as the table above lays it out.
+pub spec fn Cartridge.is_spelled_by(self, image: [u8]) -> Bool {
+  checksum_at = 15 + 9 * @areas.size
+  image.size == checksum_at + 4 + @game.size
+    and image.starts_with(magic)
+    and image[4] == format_version
+    and image.load_le32(5) == @bank_size
+    and image.load_le16(9) == @game.size / @bank_size
+    and image.load_le32(11) == @areas.size
+    and (every i, area in @areas { area.is_listed_in(image, i) })
+    and image.load_le32(checksum_at) == crc.crc32_of(0, image[..checksum_at])
+    and image[checksum_at + 4..] == @game
+}
+
+// An image reads back as it was written.
+pub proof fn reads_back(saved: Cartridge) { claim decode(saved.encode()) == saved }
+
+// Reading an image and saving it again gives the very same bytes.
+pub proof fn saves_unchanged(image: [u8]) {
+  claim if decode(image) returns loaded { loaded.encode() == image }
+
+  if decode(image) returns loaded { has_one_spelling(loaded, loaded.encode(), image) }
+}
+
+proof fn has_one_spelling(saved: Cartridge, a: [u8], b: [u8]) {
+  require saved.is_spelled_by(a), saved.is_spelled_by(b)
+  claim a == b
+
+  checksum_at = 15 + 9 * saved.areas.size
+  prove every at in 0..15 { a[at] == b[at] } by { cases at }
+  prove every at in 15..checksum_at { a[at] == b[at] } by {
+    i = (at - 15) / 9
+    prove saved.areas[i].is_listed_in(a, i) and saved.areas[i].is_listed_in(b, i)
+    cases (at - 15) % 9
+  }
+
+  prove a[..checksum_at] == b[..checksum_at]
+  prove a[checksum_at..checksum_at + 4] == b[checksum_at..checksum_at + 4]
+}
+
+// No area is empty, so there can't be more of them than the game has bytes.
+proof fn areas_are_few(saved: Cartridge, count: Int) {
+  require 0 < count <= saved.areas.size
+  claim count <= saved.areas[count - 1].span.end
+
+  if count > 1 { areas_are_few(saved, count - 1) }
+}
+
 pub fn Cartridge.encode(self) -> List<u8> {
+  claim never panics
+  claim @is_spelled_by(result)
+
+  prove if @areas.size > 0 { @areas.size <= span.max_game_size } by {
+    areas_are_few(self, @areas.size)
+  }
+
   var image = copy magic.bytes
   image.push(format_version)
   image.put_le32(u32(@bank_size))
   image.put_le16(u16(@bank_count()))
   image.put_le32(u32(@areas.size))
-  for area in @areas {
+  for i, area in @areas {
+    invariant image.size == 15 + 9 * i
+    invariant every j in 0..i { @areas[j].is_listed_in(image, j) }
+
     image.put_le32(u32(area.span.start))
     image.put_le32(u32(area.span.end))
     image.push(area.filler)
@@ -151,6 +243,10 @@ pub fn Cartridge.encode(self) -> List<u8> {
 // Accepts only what `encode` would write, so that saving an image never changes its header.
 pub fn decode(image: [u8]) -> Cartridge fails Invalid {
   claim never panics
+  claim if succeeds { result.is_spelled_by(image) }
+  claim every saved: Cartridge {
+    if saved.is_spelled_by(image) { succeeds and result == saved }
+  }
 
   if not image.starts_with(magic) { fail :not_an_image }
   var input = cursor.new(image)
@@ -163,12 +259,33 @@ pub fn decode(image: [u8]) -> Cartridge fails Invalid {
 data Header { bank_size: u32, bank_count: u16, areas: List<Area> }
 
 fn read_header(image: [u8], edit input: cursor.Cursor) -> Header {
+  proved require input.rest == image and input.position() == 0
+  claim if succeeds {
+    checksum_at = 15 + 9 * result.areas.size
+    checksum_at + 4 <= image.size
+      and input.rest == image[checksum_at + 4..]
+      and image[4] == format_version
+      and image.load_le32(5) == result.bank_size
+      and image.load_le16(9) == result.bank_count
+      and image.load_le32(11) == result.areas.size
+      and (every i, area in result.areas { area.is_listed_in(image, i) })
+      and image.load_le32(checksum_at) == crc.crc32_of(0, image[..checksum_at])
+  }
+
+  claim every saved: Cartridge {
+    if saved.is_spelled_by(image) { succeeds and result.areas == saved.areas }
+  }
+
   _ = input.bytes(magic.size)
   version = input.u8()
   if version != format_version { fail Invalid.unknown_version(version) }
 
   var header = Header { bank_size: input.le32(), bank_count: input.le16(), areas: [] }
-  for _ in 0..input.le32() {
+  for i in 0..input.le32() {
+    invariant header.areas.size == i and input.position() == 15 + 9 * i <= image.size
+    invariant input.rest == image[15 + 9 * i..]
+    invariant every j, area in header.areas { area.is_listed_in(image, j) }
+
     start = Address.of(input.le32()) else fail Invalid.damaged_header
     end = Address.of(input.le32()) else fail Invalid.damaged_header
     if end < start { fail Invalid.damaged_header }
