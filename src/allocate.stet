@@ -2,8 +2,10 @@
 //
 // The hardest requests go first, each into the smallest hole that takes it, which keeps the large
 // holes for other authors. If that leaves one with no room, the search backs up and tries others.
+part proofs/allocate
+
 import ./add_on { Alignment }
-import ./cartridge { Area, BankSize }
+import ./cartridge { Area, BankSize, are_apart }
 import ./span { Span }
 
 // Bin packing can take forever, so after its first dead end the search looks at only this many
@@ -15,8 +17,10 @@ pub data Request { tag_size: Size, body_size: Size, alignment: Alignment = 1, ba
 
 pub fn Request.size(self) -> Int { @tag_size + @body_size }
 
-pub spec fn Request.is_met_by(self, place: Span) -> Bool {
-  place.end - place.start == @tag_size + @body_size and (place.start + @tag_size) % @alignment == 0
+pub spec fn Request.is_met_by(self, place: Span, bank_size: BankSize) -> Bool {
+  place.end - place.start == @tag_size + @body_size
+    and (place.start + @tag_size) % @alignment == 0
+    and if @bank is some(bank) { place.is_in_bank(bank, bank_size) } else { true }
 }
 
 pub spec fn is_among(place: Area, holes: [Area]) -> Bool {
@@ -28,18 +32,25 @@ pub type NoRoom =
   | in_total(needed: Int, free: Int)
   | no_arrangement
 
-// Returns a place for each request, in their order. No hole may cross a bank boundary.
+// Returns a place for each request, in their order.
 pub fn place(
   requests: [Request],
   holes: [Area],
   bank_size: BankSize,
   patience: Int = usual_patience,
 ) -> List<Area> fails NoRoom {
+  proved require are_apart(holes)
+  proved require every hole in holes {
+    hole.span.size() > 0 and hole.span.is_in_one_bank(bank_size)
+  }
+
   claim if succeeds {
     result.size == requests.size and every i, request in requests {
-      is_among(result[i], holes) and request.is_met_by(result[i].span)
+      is_among(result[i], holes) and request.is_met_by(result[i].span, bank_size)
     }
   }
+
+  claim if succeeds { are_apart(result) }
 
   var pool = Pool.new(holes, bank_size)
   for i, request in requests {
@@ -53,17 +64,32 @@ pub fn place(
   order = requests.sorted_indexes((a, b) => difficulty(a) > difficulty(b))
   var choices = List<Choice>(), rejected: Span? = none, give_up_at: Int? = none
   while choices.size < order.size {
-    invariant pool.is_drawn_from(holes) and choices.size <= order.size
-    invariant every step, choice in choices {
-      is_among(choice.hole, holes) and choice.suits(requests[order[step]])
-    }
+    invariant pool.bank_size == bank_size and choices.size <= order.size
+    invariant can_be_made(holes, choices) and pool.is_left_by(holes, choices)
+    invariant every step, choice in choices { choice.suits(requests[order[step]], bank_size) }
+    invariant every choice in choices { pool.could_hold(choice.hole.span) }
 
     if pool.best_fit(requests[order[choices.size]], after: rejected) is some(choice) {
+      prove every other: Area {
+        if pool.has(other) and other != choice.hole { other.span.is_apart_from(choice.hole.span) }
+      } by {
+        free_holes_are_apart(holes, choices, other, choice.hole)
+      }
+
+      prove (choices + [choice])[..choices.size] == choices
       pool.occupy(choice)
       choices.push(choice)
       rejected = none
     } else {
       undone = choices.pop() else fail :no_arrangement
+      prove every other: Area {
+        if pool.has(other) and not undone.leaves(other) {
+          other.span.is_apart_from(undone.hole.span)
+        }
+      } by {
+        free_holes_are_apart(holes, choices, other, undone.hole)
+      }
+
       pool.release(undone)
       rejected = undone.hole.span
       limit = give_up_at else pool.looks + patience
@@ -72,10 +98,11 @@ pub fn place(
     }
   }
 
+  proof choices_are_apart(holes, choices)
   var places = choices.map(choice => choice.place())
   for step, choice in choices {
-    invariant places.size == requests.size and every found in places { is_among(found, holes) }
-    invariant every i in order[..step] { requests[i].is_met_by(places[i].span) }
+    invariant places.size == requests.size
+    invariant every done in 0..step { places[order[done]] == choices[done].place() }
 
     places[order[step]] = choice.place()
   }
@@ -90,8 +117,16 @@ fn difficulty(request: Request) -> (Bool, Int) {
 // The part of a hole that a request takes.
 data Choice { hole: Area, taken: Span }
 
-spec fn Choice.suits(self, request: Request) -> Bool {
-  @taken.is_within(@hole.span) and request.is_met_by(@taken)
+spec fn Choice.suits(self, request: Request, bank_size: BankSize) -> Bool {
+  @taken.is_within(@hole.span) and request.is_met_by(@taken, bank_size)
+}
+
+// Whether this is what's left of the hole, on either side.
+spec fn Choice.leaves(self, rest: Area) -> Bool {
+  rest.filler == @hole.filler
+    and rest.span.start < rest.span.end
+    and ((rest.span.start == @hole.span.start and rest.span.end == @taken.start)
+      or (rest.span.start == @taken.end and rest.span.end == @hole.span.end))
 }
 
 fn Choice.place(self) -> Area { Area { span: @taken, filler: @hole.filler } }
@@ -115,18 +150,56 @@ fn rank(hole: Span) -> Int { hole.size() * span.max_game_size + hole.start }
 
 // The holes of each bank, in order of rank. A bank has few enough that inserting one is quick.
 type Pool { bank_size: BankSize, banks: List<List<Area>>, looks: Int = 0 }
+  claim every number, bank in @banks {
+    every hole in bank {
+      hole.span.size() > 0
+        and hole.span.start / @bank_size == number
+        and hole.span.is_in_bank(number, @bank_size)
+    }
+  }
+  claim every bank in @banks { is_ranked(bank) }
 
-spec fn Pool.is_drawn_from(self, holes: [Area]) -> Bool {
-  every bank in @banks {
-    every hole in bank { is_among(hole, holes) }
+spec fn is_ranked(bank: [Area]) -> Bool {
+  every i in 0..bank.size {
+    every j in 0..i { rank(bank[j].span) < rank(bank[i].span) }
+  }
+}
+
+spec fn Pool.has(self, hole: Area) -> Bool {
+  any bank in @banks { bank.has(hole) }
+}
+
+spec fn Pool.could_hold(self, hole: Span) -> Bool {
+  hole.size() > 0 and hole.is_in_one_bank(@bank_size)
+}
+
+spec fn Pool.is_left_by(self, holes: [Area], choices: [Choice]) -> Bool {
+  every hole: Area {
+    if @has(hole) { is_free(hole, holes, choices) }
   }
 }
 
 fn Pool.new(holes: [Area], bank_size: BankSize) -> Pool {
-  claim result.is_drawn_from(holes)
+  proved require are_apart(holes)
+  proved require every hole in holes {
+    hole.span.size() > 0 and hole.span.is_in_one_bank(bank_size)
+  }
+
+  claim result.bank_size == bank_size
+  claim every hole: Area {
+    if result.has(hole) { holes.has(hole) }
+  }
 
   var banks = List<List<Area>>()
-  for hole in holes {
+  for i, hole in holes {
+    invariant every number, bank in banks {
+      every found in bank {
+        holes[..i].has(found) and found.span.start / bank_size == number
+      }
+    }
+
+    invariant every bank in banks { are_apart(bank) }
+
     bank = hole.span.start / bank_size
     banks.grow_to(bank + 1, [])
     banks[bank].push(hole)
@@ -140,7 +213,7 @@ fn Pool.new(holes: [Area], bank_size: BankSize) -> Pool {
 fn Pool.best_fit(edit self, request: Request, after: Span?) -> Choice? {
   claim @banks == old @banks
   claim if result is some(choice) {
-    choice.suits(request) and any bank in @banks { bank.has(choice.hole) }
+    choice.suits(request, @bank_size) and @has(choice.hole) and @could_hold(choice.hole.span)
   }
 
   lowest_rank = if after is some(hole) {
@@ -169,28 +242,61 @@ fn Pool.best_fit(edit self, request: Request, after: Span?) -> Choice? {
 }
 
 fn Pool.occupy(edit self, choice: Choice) {
+  proved require choice.taken.is_within(choice.hole.span) and @could_hold(choice.hole.span)
+  proved require every other: Area {
+    if @has(other) and other != choice.hole { other.span.is_apart_from(choice.hole.span) }
+  }
+
+  claim every other: Area {
+    if @has(other) {
+      choice.leaves(other) or ((old self).has(other) and other != choice.hole)
+    }
+  }
+
   @remove(choice.hole)
   for leftover in choice.leftovers() { @add(leftover) }
 }
 
 fn Pool.release(edit self, choice: Choice) {
+  proved require choice.taken.is_within(choice.hole.span) and @could_hold(choice.hole.span)
+  proved require every other: Area {
+    if @has(other) and not choice.leaves(other) { other.span.is_apart_from(choice.hole.span) }
+  }
+
+  claim every other: Area {
+    if @has(other) {
+      other == choice.hole or ((old self).has(other) and not choice.leaves(other))
+    }
+  }
+
   for leftover in choice.leftovers() { @remove(leftover) }
   @add(choice.hole)
 }
 
 fn Pool.add(edit self, hole: Area) {
-  claim every holes: List<Area> {
-    if (old self).is_drawn_from(holes) and is_among(hole, holes) { @is_drawn_from(holes) }
+  proved require hole.span.size() == 0 or @could_hold(hole.span)
+  proved require every other: Area {
+    if @has(other) { other.span.is_apart_from(hole.span) }
+  }
+
+  claim every other: Area {
+    if @has(other) {
+      (old self).has(other) or (other == hole and hole.span.size() > 0)
+    }
   }
 
   if hole.span.size() == 0 { return }
   edit bank = @banks[hole.span.start / @bank_size]
+  prove every other in bank {
+    (old self).has(other) and rank(other.span) != rank(hole.span)
+  }
+
   bank.insert(position_in(bank, hole), hole)
 }
 
 fn Pool.remove(edit self, hole: Area) {
-  claim every holes: List<Area> {
-    if (old self).is_drawn_from(holes) { @is_drawn_from(holes) }
+  claim every other: Area {
+    if @has(other) { (old self).has(other) and other != hole }
   }
 
   if hole.span.size() == 0 { return }
@@ -199,5 +305,9 @@ fn Pool.remove(edit self, hole: Area) {
 }
 
 fn position_in(bank: [Area], hole: Area) -> Int {
+  proved require is_ranked(bank)
+  claim 0 <= result <= bank.size
+  claim every i, other in bank { (i < result) == (rank(other.span) < rank(hole.span)) }
+
   bank.partition_point(other => rank(other.span) < rank(hole.span))
 }

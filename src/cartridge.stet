@@ -36,6 +36,13 @@ pub spec fn Area.is_blank_in(self, game: [u8]) -> Bool {
   @span.end <= game.size and every at in @span.start..@span.end { game[at] == @filler }
 }
 
+// Whether no two of them share a byte.
+pub spec fn are_apart(areas: [Area]) -> Bool {
+  every i in 0..areas.size {
+    every j in 0..i { areas[i].span.is_apart_from(areas[j].span) }
+  }
+}
+
 pub type Cartridge {
   pub readonly bank_size: BankSize,
   pub readonly areas: List<Area>,

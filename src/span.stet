@@ -25,6 +25,11 @@ pub spec fn Span.is_in_one_bank(self, bank_size: Int) -> Bool {
   bank_size > 0 and @end <= (@start / bank_size + 1) * bank_size
 }
 
+// Whether all of it is in the bank with this number.
+pub spec fn Span.is_in_bank(self, bank: Int, bank_size: Int) -> Bool {
+  bank * bank_size <= @start and @end <= (bank + 1) * bank_size
+}
+
 pub Span is Shown {
   fn text(self) -> Text { "{hex(@start)}..{hex(@end)}" }
 }

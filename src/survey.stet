@@ -1,5 +1,5 @@
 // Rediscovers what's in the declared filler areas, from the image alone.
-import ./cartridge { Area, Cartridge }
+import ./cartridge { Area, Cartridge, are_apart }
 import ./span { Address, Span }
 import ./tag { Name, Tag }
 
@@ -40,11 +40,16 @@ pub spec fn Allocation.belongs_in(self, cartridge: Cartridge) -> Bool {
   cartridge.declares(@span) and @edits_no_filler(cartridge)
 }
 
-// Whether all that's been found is below `limit`, and no free byte is in an allocation.
+// Whether all that's been found is below `limit`, and no free byte is listed twice or is in an
+// allocation.
 pub spec fn Survey.is_sound_below(self, limit: Int) -> Bool {
-  (every hole in @holes { hole.span.end <= limit })
+  @has_holes_below(limit)
     and (every allocation in @allocations { allocation.span.end <= limit })
     and @has_no_taken_hole()
+}
+
+spec fn Survey.has_holes_below(self, limit: Int) -> Bool {
+  (every hole in @holes { hole.span.start < hole.span.end <= limit }) and are_apart(@holes)
 }
 
 pub spec fn Survey.has_no_taken_hole(self) -> Bool {
@@ -54,8 +59,8 @@ pub spec fn Survey.has_no_taken_hole(self) -> Bool {
 }
 
 pub fn of(cartridge: Cartridge) -> Survey {
-  claim every hole in result.holes { cartridge.may_take(hole) }
-  claim result.has_no_taken_hole()
+  claim every hole in result.holes { hole.span.size() > 0 and cartridge.may_take(hole) }
+  claim are_apart(result.holes) and result.has_no_taken_hole()
   claim every allocation in result.allocations { allocation.belongs_in(cartridge) }
 
   var survey = Survey {}
@@ -130,6 +135,8 @@ fn read_tag(cartridge: Cartridge, start: Address, stretch: Area) -> Allocation? 
 // Sorts the bytes between two tags into free space and untagged data. A run of filler beside such
 // data counts as part of it, if it's too short to be of use.
 fn Survey.read_gap(edit self, game: [u8], gap: Span, filler: u8) {
+  proved require @has_holes_below(gap.start)
+  claim @has_holes_below(gap.end)
   claim every hole in @holes {
     (old @holes).has(hole)
       or (hole.span.is_within(gap) and hole.filler == filler and hole.is_blank_in(game))
@@ -137,6 +144,8 @@ fn Survey.read_gap(edit self, game: [u8], gap: Span, filler: u8) {
 
   var data_start = gap.start, at = gap.start
   while at < gap.end {
+    invariant gap.start <= at <= gap.end and @has_holes_below(at)
+
     start = at + game[at..gap.end].find_or_end(filler)
     run = Span { start, end: start + run_length(game[start..gap.end], filler) }
     if run.size() >= tag.min_allocation or run == gap {
