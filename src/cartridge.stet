@@ -145,10 +145,12 @@ pub fn Cartridge.bank_count(self) -> Int { @game.size / @bank_size }
 pub fn Cartridge.bank_end(self, address: Address) -> Int { (address / @bank_size + 1) * @bank_size }
 
 // Whether an edit may be there: inside the game, and clear of the filler areas.
+pub spec fn Cartridge.may_edit(self, start: Int, end: Int) -> Bool {
+  end <= @game.size and every area in @areas { end <= area.span.start or area.span.end <= start }
+}
+
 pub fn Cartridge.is_editable(self, start: Int, end: Int) -> Bool {
-  claim if result {
-    every area in @areas { end <= area.span.start or area.span.end <= start }
-  }
+  claim result == @may_edit(start, end)
 
   next = @areas.partition_point(area => area.span.end <= start)
   end <= @game.size and (next == @areas.size or end <= @areas[next].span.start)

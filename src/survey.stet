@@ -1,4 +1,6 @@
 // Rediscovers what's in the declared filler areas, from the image alone.
+part proofs/survey
+
 import ./cartridge { Area, Cartridge, are_apart }
 import ./span { Address, Span }
 import ./tag { Name, Tag }
@@ -26,18 +28,61 @@ pub spec fn Allocation.owns(self, at: Int) -> Bool {
   @span.has(at) or (@tag.site is some(site) and site.start <= at < site.start + @tag.length)
 }
 
-spec fn Allocation.edits_no_filler(self, cartridge: Cartridge) -> Bool {
-  if @tag.site is some(site) {
-    every area in cartridge.areas {
-      site.start + @tag.length <= area.span.start or area.span.end <= site.start
+// Whether it's the size that its tag gives, inside one area and one bank, and records that area's
+// filler. If it's an edit, that has to be in the game and outside the filler.
+pub spec fn Allocation.belongs_in(self, cartridge: Cartridge) -> Bool {
+  @tag.length > 0
+    and @span.size() == @tag.size() + @tag.length
+    and @span.end <= cartridge.game.size
+    and @span.is_in_one_bank(cartridge.bank_size)
+    and (any area in cartridge.areas { @span.is_within(area.span) and @tag.filler == area.filler })
+    and if @tag.site is some(site) {
+      cartridge.may_edit(site.start, site.start + @tag.length)
+    } else {
+      true
     }
-  } else {
-    true
+}
+
+// Whether it could be there, and the image has its tag, with the checksum for that address.
+pub spec fn Allocation.is_valid_in(self, cartridge: Cartridge) -> Bool {
+  @belongs_in(cartridge)
+    and @tag.is_spelled_by(cartridge.game[@span.start..@span.start + @tag.size()], @span.start)
+}
+
+pub spec fn are_in_order(allocations: [Allocation]) -> Bool {
+  every i in 0..allocations.size {
+    every j in 0..i { allocations[j].span.end <= allocations[i].span.start }
   }
 }
 
-pub spec fn Allocation.belongs_in(self, cartridge: Cartridge) -> Bool {
-  cartridge.declares(@span) and @edits_no_filler(cartridge)
+// Whether each valid tag below `limit` is in the list, or else begins inside one that is.
+pub spec fn misses_none(allocations: [Allocation], cartridge: Cartridge, limit: Int) -> Bool {
+  every valid: Allocation {
+    if valid.span.start < limit and valid.is_valid_in(cartridge) {
+      any found in allocations {
+        found == valid or found.span.start < valid.span.start < found.span.end
+      }
+    }
+  }
+}
+
+// Whether these are the image's real tags, in order.
+pub spec fn are_the_real_tags(allocations: [Allocation], cartridge: Cartridge) -> Bool {
+  (every allocation in allocations { allocation.is_valid_in(cartridge) })
+    and are_in_order(allocations)
+    and misses_none(allocations, cartridge, cartridge.game.size)
+}
+
+// Whether it's one bank's share of an area, so that a tag which begins in it has to end in it.
+spec fn is_stretch(stretch: Area, cartridge: Cartridge) -> Bool {
+  stretch.span.end <= cartridge.game.size
+    and stretch.span.is_in_one_bank(cartridge.bank_size)
+    and (any area in cartridge.areas { stretch.is_within(area) })
+    and every valid: Allocation {
+      if valid.belongs_in(cartridge) and stretch.span.has(valid.span.start) {
+        valid.span.end <= stretch.span.end and valid.tag.filler == stretch.filler
+      }
+    }
 }
 
 // Whether all that's been found is below `limit`, and no free byte is listed twice or is in an
@@ -45,6 +90,7 @@ pub spec fn Allocation.belongs_in(self, cartridge: Cartridge) -> Bool {
 pub spec fn Survey.is_sound_below(self, limit: Int) -> Bool {
   @has_holes_below(limit)
     and (every allocation in @allocations { allocation.span.end <= limit })
+    and are_in_order(@allocations)
     and @has_no_taken_hole()
 }
 
@@ -61,14 +107,29 @@ pub spec fn Survey.has_no_taken_hole(self) -> Bool {
 pub fn of(cartridge: Cartridge) -> Survey {
   claim every hole in result.holes { hole.span.size() > 0 and cartridge.may_take(hole) }
   claim are_apart(result.holes) and result.has_no_taken_hole()
-  claim every allocation in result.allocations { allocation.belongs_in(cartridge) }
+  claim are_the_real_tags(result.allocations, cartridge)
 
   var survey = Survey {}
-  for area in cartridge.areas {
+  for i, area in cartridge.areas {
+    invariant every hole in survey.holes { cartridge.may_take(hole) }
+    invariant every allocation in survey.allocations { allocation.is_valid_in(cartridge) }
+    invariant misses_none(
+      survey.allocations,
+      cartridge,
+      if i < cartridge.areas.size {
+        Int(cartridge.areas[i].span.start)
+      } else {
+        cartridge.game.size
+      },
+    )
+
     // Each bank's share of an area is read by itself, so nothing that's found crosses a boundary.
     var start = area.span.start
     while start < area.span.end {
       invariant area.span.start <= start <= area.span.end and survey.is_sound_below(start)
+      invariant every hole in survey.holes { cartridge.may_take(hole) }
+      invariant every allocation in survey.allocations { allocation.is_valid_in(cartridge) }
+      invariant misses_none(survey.allocations, cartridge, start)
 
       end = min(area.span.end, cartridge.bank_end(start))
       survey.read_stretch(cartridge, Area { span: Span { start, end }, filler: area.filler })
@@ -81,11 +142,12 @@ pub fn of(cartridge: Cartridge) -> Survey {
 
 // This steps over each real tag's body, so even a perfect forgery in there is never looked at.
 fn Survey.read_stretch(edit self, cartridge: Cartridge, stretch: Area) {
-  proved require @is_sound_below(stretch.span.start)
+  proved require is_stretch(stretch, cartridge) and @is_sound_below(stretch.span.start)
+  proved require misses_none(@allocations, cartridge, stretch.span.start)
   claim @is_sound_below(stretch.span.end)
+  claim misses_none(@allocations, cartridge, stretch.span.end)
   claim every allocation in @allocations {
-    (old @allocations).has(allocation)
-      or (allocation.span.is_within(stretch.span) and allocation.edits_no_filler(cartridge))
+    (old @allocations).has(allocation) or allocation.is_valid_in(cartridge)
   }
 
   claim every hole in @holes {
@@ -97,12 +159,14 @@ fn Survey.read_stretch(edit self, cartridge: Cartridge, stretch: Area) {
   var gap_start = stretch.span.start, at = stretch.span.start
   while game[at..end].find_bytes(tag.magic) is some(distance) {
     invariant stretch.span.start <= gap_start <= at <= end and @is_sound_below(gap_start)
+    invariant misses_none(@allocations, cartridge, at)
 
     invariant every hole in @holes {
       (old @holes).has(hole) or (hole.is_within(stretch) and hole.is_blank_in(cartridge.game))
     }
 
     start = at + distance
+    proof none_without_magic(cartridge, at, end, start)
     if read_tag(cartridge, start, stretch) is some(allocation) {
       @read_gap(game, Span { start: gap_start, end: start }, stretch.filler)
       at = allocation.span.end
@@ -113,14 +177,30 @@ fn Survey.read_stretch(edit self, cartridge: Cartridge, stretch: Area) {
     }
   }
 
+  proof none_without_magic(cartridge, at, end, end)
   @read_gap(game, Span { start: gap_start, end }, stretch.filler)
 }
 
 fn read_tag(cartridge: Cartridge, start: Address, stretch: Area) -> Allocation? {
+  proved require is_stretch(stretch, cartridge) and stretch.span.has(start)
   claim if result is some(allocation) {
     allocation.span.start == start
       and allocation.span.end <= stretch.span.end
-      and allocation.edits_no_filler(cartridge)
+      and allocation.is_valid_in(cartridge)
+  }
+
+  claim every valid: Allocation {
+    if valid.span.start == start and valid.is_valid_in(cartridge) { result == valid }
+  }
+
+  spec rest = cartridge.game[start..stretch.span.end]
+  prove every any_tag: Tag {
+    if any_tag.size() <= rest.size {
+      any_tag.is_spelled_by(rest, start)
+        == any_tag.is_spelled_by(cartridge.game[start..start + any_tag.size()], start)
+    }
+  } by {
+    tag.ignores_the_rest(any_tag, rest, start)
   }
 
   found = try tag.decode(cartridge.game[start..stretch.span.end], start)

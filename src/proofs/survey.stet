@@ -1,0 +1,17 @@
+// Why the survey finds just the real tags.
+part of survey
+
+// Skipping to the next "TAG" passes no tag.
+proof fn none_without_magic(cartridge: Cartridge, from: Int, end: Int, limit: Int) {
+  require 0 <= from <= limit <= end <= cartridge.game.size
+  require every i in 0..limit - from { not appears_at(cartridge.game[from..end], tag.magic, i) }
+  claim every valid: Allocation {
+    if from <= valid.span.start < limit and valid.span.end <= end {
+      not valid.is_valid_in(cartridge)
+    }
+  } by {
+    prove if valid.is_valid_in(cartridge) {
+      appears_at(cartridge.game[from..end], tag.magic, valid.span.start - from)
+    }
+  }
+}
