@@ -7,6 +7,10 @@
   conflict.
 - **May an edit change filler that isn't declared?** Yes. An edit names its own address, and the
   tool can't tell such filler from the game. It never chooses that space itself.
+- **What if a removal would turn untagged data into a valid tag?** That takes a lookalike whose
+  checksum only comes right with the add-on gone, and it could hide another add-on's tags. Rules 1
+  and 6 can't both be met then, so the removal is refused, even with `--force`, and so is an upgrade.
+  It goes ahead once the add-on that the lookalike runs into is removed, or the data is changed.
 
 ## Rules that must always hold
 1. When I remove an add-on, I get back every byte that it changed, whatever else was installed or

@@ -2,6 +2,7 @@
 import server/scenarios {
   CommandResult, check_all_or_nothing, check_concurrent, read_file_bytes, run_command, write_file,
 }
+import ./samples
 
 const create_image = "create cart game --bank-size 256 --filler 0x80..0x180 --filler 448..512:0"
 
@@ -211,6 +212,24 @@ test "force doesn't copy a damaged record into the game" with scenarios {
     expect run_command("remove cart jump --force").stdout
       .contains("the bytes that jump replaced at 0x000004..0x000007 are lost")
     expect cartridge.decode(image()).game[4..7] == [0x20, 0x9a, 0]
+  })
+}
+
+test "a removal that would complete a false tag says where that is" with scenarios {
+  with_game(() => {
+    write_file("cart", samples.with_nearly_a_tag().encode())
+    write_file("a", "addon a 1\npiece p\n00")
+    write_file("b", "addon b 1\nedit 8\n00")
+    expect run_command("install cart a").exit_code == 0
+    expect run_command("install cart b").exit_code == 0
+
+    reasons = """
+      with it gone, the data at 0x000064 would be read as a tag, which could hide a real one
+        remove the add-on that comes after it in the map first, or change that data
+      """
+    expect_refusal("remove cart a", "remove a", reasons)
+    expect_refusal("remove cart a --force", "remove a", reasons)
+    expect_refusal("upgrade cart a", "install a", reasons)
   })
 }
 

@@ -3,7 +3,7 @@ import ./add_on { AddOn }
 import ./allocate { NoRoom }
 import ./damage { Damage }
 import ./patch { CannotInstall, CannotRemove }
-import ./span { Span }
+import ./span { Address, Span }
 
 pub fn installed(new: AddOn, pieces: [Span]) -> Text {
   var text = "installed {new.name} version {new.version}\n"
@@ -28,6 +28,7 @@ pub fn cannot_install(new: AddOn, refusal: CannotInstall) -> Text {
     :damaged(damage) => damage_reasons(damage)
     :conflicts(conflicts) => conflicts.map(conflict => "{conflict}")
     :no_room(reason) => [no_room(new, reason)]
+    :would_complete_tag(at) => false_tag_reasons(at)
     :would_be_misread => [
       "it couldn't be removed again, as untagged data in the filler would hide its tags",
     ]
@@ -39,6 +40,7 @@ pub fn cannot_install(new: AddOn, refusal: CannotInstall) -> Text {
 pub fn cannot_remove(name: Str, refusal: CannotRemove) -> Text {
   reasons: List<Text> = match refusal {
     :not_installed => ["it isn't installed"]
+    :would_complete_tag(at) => false_tag_reasons(at)
     :damaged(damage) => damage_reasons(damage)
   }
 
@@ -47,6 +49,13 @@ pub fn cannot_remove(name: Str, refusal: CannotRemove) -> Text {
 
 fn damage_reasons(damage: [Damage]) -> List<Text> {
   damage.map(found => "{found}") + ["`remove --force` takes out what's left of a damaged add-on"]
+}
+
+fn false_tag_reasons(at: Address) -> List<Text> {
+  [
+    "with it gone, the data at {span.hex(at)} would be read as a tag, which could hide a real one",
+    "remove the add-on that comes after it in the map first, or change that data",
+  ]
 }
 
 fn refusal_text(action: Str, reasons: [Text]) -> Text {

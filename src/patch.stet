@@ -9,7 +9,10 @@ import ./span { Address, Span }
 import ./survey { Allocation }
 import ./tag { Name, Site, Tag }
 
-pub type CannotRemove = not_installed | damaged(List<Damage>)
+pub type CannotRemove =
+  | not_installed
+  | damaged(List<Damage>)
+  | would_complete_tag(Address)  // The data there would be a valid tag once the add-on was gone.
 
 pub type CannotInstall =
   | already_installed(version: u16)
@@ -19,6 +22,7 @@ pub type CannotInstall =
   | conflicts(List<Conflict>)
   | no_room(allocate.NoRoom)
   | would_be_misread
+  | would_complete_tag(Address)  // The old version can't be removed.
 
 // `pieces` has the place of each piece, without its tag.
 pub data Installed { cartridge: Cartridge, pieces: List<Span> }
@@ -98,6 +102,7 @@ pub fn upgrade(before: Cartridge, new: AddOn) -> Installed fails CannotInstall {
     fail match e {
       :not_installed => CannotInstall.nothing_to_upgrade
       :damaged(found) => CannotInstall.damaged(found)
+      :would_complete_tag(at) => CannotInstall.would_complete_tag(at)
     }
   }
 
@@ -223,10 +228,19 @@ spec fn changes_only(before: Cartridge, after: Cartridge, owned: [Allocation]) -
   }
 }
 
+// The tags of every other add-on.
+spec fn all_but(name: Str, allocations: [Allocation]) -> List<Allocation> {
+  allocations.filter(allocation => allocation.tag.owner != name)
+}
+
 // Refuses a damaged add-on, since removing it would lose somebody's change, or leave part of it.
 pub fn remove(before: Cartridge, name: Str) -> Cartridge fails CannotRemove {
   claim if succeeds {
     changes_only(before, result, survey.of(before).owned_by(name))
+  }
+
+  claim if succeeds {
+    survey.of(result).allocations == all_but(name, survey.of(before).allocations)
   }
 
   removed = remove_remains(before, name)
@@ -242,7 +256,12 @@ pub fn remove_remains(before: Cartridge, name: Str) -> Removed fails CannotRemov
     changes_only(before, result.cartridge, survey.of(before).owned_by(name))
   }
 
-  owned = survey.of(before).owned_by(name)
+  claim if succeeds {
+    survey.of(result.cartridge).allocations == all_but(name, survey.of(before).allocations)
+  }
+
+  found = survey.of(before)
+  owned = found.owned_by(name)
   if owned.is_empty() { fail :not_installed }
 
   var after = copy before
@@ -254,6 +273,17 @@ pub fn remove_remains(before: Cartridge, name: Str) -> Removed fails CannotRemov
     }
 
     after.fill(allocation.span, allocation.tag.filler)
+  }
+
+  // Untagged data may hold most of a tag, which the filler that's been put back would complete.
+  others = found.allocations.filter(allocation => allocation.tag.owner != name)
+  prove every other in others { other.is_valid_in(after) } by {
+    prove every allocation in owned { allocation.span.is_apart_from(other.span) }
+    survey.stays_valid(other, before, after)
+  }
+
+  if survey.find_false_tag(after, others) is some(stray) {
+    fail :would_complete_tag(stray.span.start)
   }
 
   Removed { cartridge: after, damage: damage.in_add_on(before, owned) }

@@ -1,6 +1,6 @@
 import codec
 import ./add_on
-import ./samples { area, cartridge_with, span_of, tagged }
+import ./samples { area, cartridge_with, span_of, tagged, with_nearly_a_tag }
 
 const jump = """
   addon jump 1
@@ -88,4 +88,15 @@ test "an add-on is refused if its first byte would complete a false tag" {
   before.write(100, bytes[..22])
   expect survey.of(before).holes == [area(122, 200)]
   expect with_added(before, "addon b 1\npiece p\n00") fails :would_be_misread
+}
+
+test "a removal is refused if it would complete a false tag, which would hide another add-on" {
+  // The first add-on goes in the false tag's name, and the second supplies its last byte.
+  before = with_nearly_a_tag()
+  both = with_added(with_added(before, "addon a 1\npiece p\n00"), "addon b 1\nedit 8\n00")
+  expect survey.of(both).allocations.map(found => found.span.start) == [118, 151]
+  expect remove(both, "a") fails :would_complete_tag(100)
+  expect remove_remains(both, "a") fails :would_complete_tag(100)
+  expect upgrade(both, add_on.parse("addon a 2\npiece p\n01")) fails :would_complete_tag(100)
+  expect remove(remove(both, "b"), "a") == before
 }

@@ -34,3 +34,28 @@ pub fn tagged(address: Address, body: [u8]) -> List<u8> {
 
   concat([piece.encode(address), body])
 }
+
+// The filler is the letter x, and has a false tag at 100..152. Its name is 30 x's, which is also
+// a hole. It only lacks its last byte, which is the letter that every tag begins with.
+pub fn with_nearly_a_tag() -> Cartridge {
+  var bytes = List<u8>(), version = u16(0)
+  while bytes.last() != 'T' {
+    false_tag = Tag {
+      owner: "x".repeat(30),
+      version,
+      number: 0,
+      count: 1,
+      filler: 'x',
+      length: 1,
+      body_crc: 0,
+      site: none,
+    }
+
+    bytes = false_tag.encode(100)
+    version += 1
+  }
+
+  var made = cartridge_with([area(100, 256, 'x')])
+  made.write(100, bytes[..51])
+  made
+}

@@ -257,6 +257,23 @@ fn run_length(bytes: [u8], byte: u8) -> Size {
   length
 }
 
+// Reads a changed image as a later run will. The tags that it should have are known to be valid, so
+// all that can go wrong is that the change has completed a false one. Returns the first of those.
+pub fn find_false_tag(cartridge: Cartridge, expected: [Allocation]) -> Allocation? {
+  proved require are_in_order(expected)
+  proved require every allocation in expected { allocation.is_valid_in(cartridge) }
+  claim if result is none { of(cartridge).allocations == expected }
+  claim if result is some(stray) {
+    stray.is_valid_in(cartridge)
+      and every allocation in expected { not allocation.span.has(stray.span.start) }
+  }
+
+  found = of(cartridge).allocations
+  same = found.common_prefix(expected).size
+  proof first_difference_is_false(cartridge, found, expected, same)
+  found.get(same)
+}
+
 pub fn Survey.free_bytes(self) -> Int { @holes.sum(hole => Int(hole.span.size())) }
 
 pub fn Survey.owned_by(self, name: Str) -> List<Allocation> {
