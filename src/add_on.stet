@@ -15,8 +15,17 @@ pub table Form | width: Size {
 // `at` is a position in the code, and `piece` is one in the add-on's pieces.
 pub data Reference { at: Size, form: Form, piece: Size }
 
+pub spec fn Reference.has(self, position: Int) -> Bool { @at <= position < @at + @form.width }
+
 // The bytes hold zeros where the references will go.
-pub data Code { bytes: List<u8> = [], references: List<Reference> = [] }
+pub type Code { pub readonly bytes: List<u8> = [], pub readonly references: List<Reference> = [] }
+  // The references are inside the code, in order and apart.
+  claim every reference in @references { reference.at + reference.form.width <= @bytes.size }
+  claim every i in 0..@references.size {
+    every j in 0..i {
+      @references[j].at + @references[j].form.width <= @references[i].at
+    }
+  }
 
 pub type Alignment = Int where 1 <= it <= 1 << 16
 
@@ -42,6 +51,18 @@ pub spec fn are_in_order(edits: [Edit]) -> Bool {
 }
 
 pub data AddOn { name: Name, version: u16, pieces: List<Piece> = [], edits: List<Edit> = [] }
+
+// What `parse` sees to: it has a piece or an edit, none is empty, and each `was` is the right size.
+pub spec fn AddOn.is_well_formed(self) -> Bool {
+  @pieces.size + @edits.size > 0
+    and (every piece in @pieces { piece.code.bytes.size > 0 })
+    and (every change in @edits { change.is_well_formed() })
+    and are_in_order(@edits)
+}
+
+pub spec fn Edit.is_well_formed(self) -> Bool {
+  @code.bytes.size > 0 and if @expected is some(was) { was.size == @code.bytes.size } else { true }
+}
 
 pub data Mistake { line_number: Int, message: Text }
 
@@ -73,7 +94,7 @@ fn Words.number(edit self) -> Address? { span.parse_number(try @next()) }
 data Section { is_edit: Bool, heading: Words, lines: List<Words> = [] }
 
 pub fn parse(text: Str) -> AddOn fails Mistake {
-  claim if succeeds { are_in_order(result.edits) }
+  claim if succeeds { result.is_well_formed() }
 
   var add_on: AddOn? = none, sections = List<Section>()
   for index, line in text.trim_prefix("\u{feff}").lines() {
@@ -115,7 +136,8 @@ fn parse_title(edit words: Words) -> AddOn {
 }
 
 fn with_sections(take add_on: AddOn, sections: [Section]) -> AddOn {
-  claim if succeeds { are_in_order(result.edits) }
+  proved require add_on.pieces.is_empty() and not sections.is_empty()
+  claim if succeeds { result.is_well_formed() }
 
   // The pieces' names come first, since a reference may name one that's further down.
   var numbers = Map<Text, Size>()
@@ -134,6 +156,8 @@ fn with_sections(take add_on: AddOn, sections: [Section]) -> AddOn {
 
   var edits = List<(Edit, Int)>()
   for section in sections {
+    invariant every entry in edits { entry.0.is_well_formed() }
+
     if not section.is_edit { continue }
     edits.push(
       (parse_edit(section.heading, parse_code(section, numbers)), section.heading.line_number)
@@ -143,6 +167,8 @@ fn with_sections(take add_on: AddOn, sections: [Section]) -> AddOn {
   edits.sort_by_int(((change, _)) => change.start)
   var in_order = List<Edit>()
   for (change, line_number) in take edits {
+    invariant every earlier in in_order { earlier.is_well_formed() }
+
     if in_order.last() is some(previous) and previous.site().end > change.start {
       fail Mistake { line_number, message: "this edit overlaps the one at {previous.site()}" }
     }
@@ -178,6 +204,9 @@ fn parse_piece(take words: Words) -> Piece {
 }
 
 fn parse_edit(take words: Words, take code: Code) -> Edit {
+  proved require code.bytes.size > 0
+  claim if succeeds { result.is_well_formed() }
+
   expected = "expected `edit ADDRESS [was BYTES]`"
   start = words.number() else fail words.mistake(expected)
   if start + code.bytes.size > span.max_game_size {
@@ -199,6 +228,8 @@ fn parse_edit(take words: Words, take code: Code) -> Edit {
 }
 
 fn parse_code(section: Section, numbers: Map<Text, Size>) -> Code {
+  claim if succeeds { result.bytes.size > 0 }
+
   var code = Code {}
   for line in section.lines {
     var words = copy line
@@ -229,6 +260,8 @@ fn parse_reference(word: Str) -> (Form, Str)? {
 
 // Adds the bytes of a string, or of pairs of hex digits. If the word is neither, it adds nothing.
 fn add_literal(word: Str, edit bytes: List<u8>) -> Bool {
+  claim bytes.size >= old bytes.size
+
   if word.starts_with("\"") {
     bytes.extend(word[1..word.size - 1])
     return true

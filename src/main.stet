@@ -87,7 +87,7 @@ fn map(image: Path) -> Text {
 }
 
 fn read_add_on(file: Path) -> AddOn {
-  claim if succeeds { add_on.are_in_order(result.edits) }
+  claim if succeeds { result.is_well_formed() }
 
   add_on.parse(io.read_text(file)) catch add_on.Mistake(e) {
     fail bad_input("{file}:{e.line_number}: {e.message}")
@@ -111,7 +111,7 @@ fn change_image<E>(
 }
 
 fn install(image: Path, new: AddOn, is_upgrade: Bool) -> Text {
-  proved require add_on.are_in_order(new.edits)
+  proved require new.is_well_formed()
 
   change_image(image, before => {
     installed = if is_upgrade { patch.upgrade(before, new) } else { patch.install(before, new) }

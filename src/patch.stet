@@ -1,8 +1,8 @@
 // Installs, upgrades and removes add-ons. Each returns a new cartridge, so a refusal changes
 // nothing.
-import ./add_on { AddOn, Code }
+import ./add_on { AddOn, Code, Reference }
 import ./allocate { Request }
-import ./cartridge { Area, Cartridge }
+import ./cartridge { Area, BankSize, Cartridge }
 import ./conflicts { Conflict }
 import ./damage { Damage }
 import ./span { Address, Span }
@@ -46,7 +46,7 @@ spec fn leaves_alone(before: Cartridge, after: Cartridge, allocations: [Allocati
 }
 
 pub fn install(before: Cartridge, new: AddOn) -> Installed fails CannotInstall {
-  proved require add_on.are_in_order(new.edits)
+  proved require new.is_well_formed()
   claim if succeeds { changes_only_its_own(before, result.cartridge, new) }
   claim if succeeds {
     leaves_alone(before, result.cartridge, survey.of(before).allocations)
@@ -90,7 +90,7 @@ fn removal_gives(after: Cartridge, name: Str, before: Cartridge) -> Bool {
 
 // The new version may use the old one's space and edit the same bytes.
 pub fn upgrade(before: Cartridge, new: AddOn) -> Installed fails CannotInstall {
-  proved require add_on.are_in_order(new.edits)
+  proved require new.is_well_formed()
   claim if succeeds { result == install(remove(before, new.name), new) }
 
   if survey.of(before).owned_by(new.name).first() is some(existing)
@@ -135,6 +135,7 @@ spec fn writes_within(before: Cartridge, after: Cartridge, new: AddOn, places: [
 }
 
 fn write_add_on(before: Cartridge, new: AddOn, places: [Area]) -> Installed {
+  proved require new.is_well_formed()
   proved require places.size == new.pieces.size + new.edits.size
   proved require every place in places { before.may_take(place) }
   proved require every i, piece in new.pieces {
@@ -202,12 +203,52 @@ fn write_tagged(
   target.write(place.span.end - body.size, body)
 }
 
+// Whether the reference, in code that begins at `start`, has the value that README.md gives.
+spec fn refers_to(
+  target: Address,
+  reference: Reference,
+  bytes: [u8],
+  start: Int,
+  bank_size: BankSize,
+) -> Bool {
+  at = start + reference.at
+  0 <= at and at + reference.form.width <= bytes.size and match reference.form {
+    :bank => bytes[at] == target / bank_size
+    :offset => bytes[at] + 0x100 * bytes[at + 1] == target % bank_size
+    :address => bytes[at] + 0x100 * bytes[at + 1] + 0x10000 * bytes[at + 2] == target
+  }
+}
+
+// Whether `bytes` has the code at `start`, with each reference filled in.
+spec fn has_code(bytes: [u8], start: Int, code: Code, pieces: [Span], bank_size: BankSize) -> Bool {
+  0 <= start
+    and start + code.bytes.size <= bytes.size
+    and (every at in 0..code.bytes.size {
+      bytes[start + at] == code.bytes[at] or any reference in code.references { reference.has(at) }
+    })
+    and every reference in code.references {
+      reference.piece < pieces.size
+        and refers_to(pieces[reference.piece].start, reference, bytes, start, bank_size)
+    }
+}
+
 // Fills in the references, now that the pieces have addresses.
-fn link(code: Code, pieces: [Span], bank_size: cartridge.BankSize) -> List<u8> {
-  claim result.size == code.bytes.size
+fn link(code: Code, pieces: [Span], bank_size: BankSize) -> List<u8> {
+  proved require every piece in pieces { piece.start < cartridge.max_banks * bank_size }
+  claim result.size == code.bytes.size and has_code(result, 0, code, pieces, bank_size)
 
   var bytes = copy code.bytes
-  for reference in code.references {
+  for i, reference in code.references {
+    invariant bytes.size == code.bytes.size
+    invariant every at in 0..bytes.size {
+      bytes[at] == code.bytes[at] or any filled in code.references { filled.has(at) }
+    }
+
+    invariant every filled in code.references[..i] {
+      filled.piece < pieces.size
+        and refers_to(pieces[filled.piece].start, filled, bytes, 0, bank_size)
+    }
+
     address = pieces[reference.piece].start
     value = match reference.form {
       :bank => address / bank_size
