@@ -43,11 +43,23 @@ pub spec fn avoid_sites(edits: [Edit], allocations: [Allocation]) -> Bool {
   }
 }
 
+// Whether the edit is inside the game, and finds the bytes that it expects.
+pub spec fn suits(change: Edit, game: [u8]) -> Bool {
+  end = change.start + change.code.bytes.size
+  end <= game.size
+    and if change.expected is some(was) { game[change.start..end] == was } else { true }
+}
+
 // Returns every conflict, in order of address.
 pub fn find(edits: [Edit], cartridge: Cartridge, found: Survey) -> List<Conflict> {
   proved require add_on.are_in_order(edits)
+  proved require every change in edits { change.is_well_formed() }
   claim if result.is_empty() {
     avoid_areas(edits, cartridge.areas) and avoid_sites(edits, found.allocations)
+  }
+
+  claim if result.is_empty() {
+    every change in edits { suits(change, cartridge.game) }
   }
 
   var conflicts = List<Conflict>()
@@ -97,6 +109,9 @@ fn overlapping(edits: [Edit], other: Span) -> [Edit] {
 }
 
 fn mismatch(change: Edit, game: [u8]) -> Reason? {
+  proved require change.is_well_formed()
+  claim (result is none) == suits(change, game)
+
   present = game.slice(change.start, change.site().end) else return :outside_game
   expected = try change.expected
   same = present.common_prefix(expected).size

@@ -1,6 +1,6 @@
 // Installs, upgrades and removes add-ons. Each returns a new cartridge, so a refusal changes
 // nothing.
-import ./add_on { AddOn, Code, Reference }
+import ./add_on { AddOn, Code, Piece, Reference }
 import ./allocate { Request }
 import ./cartridge { Area, BankSize, Cartridge }
 import ./conflicts { Conflict }
@@ -45,6 +45,32 @@ spec fn leaves_alone(before: Cartridge, after: Cartridge, allocations: [Allocati
   }
 }
 
+// Whether the piece is inside one bank, and has the bank and the alignment that it asked for.
+spec fn suits(place: Span, piece: Piece, bank_size: BankSize) -> Bool {
+  place.size() == piece.code.bytes.size
+    and place.is_in_one_bank(bank_size)
+    and place.start % piece.alignment == 0
+    and if piece.bank is some(bank) { place.is_in_bank(bank, bank_size) } else { true }
+}
+
+// Whether each piece has a place that suits it, and shares no byte with another.
+spec fn are_places_for(new: AddOn, pieces: [Span], bank_size: BankSize) -> Bool {
+  pieces.size == new.pieces.size and every i, place in pieces {
+    suits(place, new.pieces[i], bank_size) and every j in 0..i { place.is_apart_from(pieces[j]) }
+  }
+}
+
+// Whether the game has each piece's bytes at its place, and each edit's at its address.
+spec fn has_add_on(after: Cartridge, new: AddOn, pieces: [Span]) -> Bool {
+  pieces.size == new.pieces.size
+    and (every i, piece in new.pieces {
+      has_code(after.game, pieces[i].start, piece.code, pieces, after.bank_size)
+    })
+    and every change in new.edits {
+      has_code(after.game, change.start, change.code, pieces, after.bank_size)
+    }
+}
+
 pub fn install(before: Cartridge, new: AddOn) -> Installed fails CannotInstall {
   proved require new.is_well_formed()
   claim if succeeds { changes_only_its_own(before, result.cartridge, new) }
@@ -52,10 +78,10 @@ pub fn install(before: Cartridge, new: AddOn) -> Installed fails CannotInstall {
     leaves_alone(before, result.cartridge, survey.of(before).allocations)
   }
 
+  claim if succeeds { are_places_for(new, result.pieces, before.bank_size) }
+  claim if succeeds { has_add_on(result.cartridge, new, result.pieces) }
   claim if succeeds {
-    result.pieces.size == new.pieces.size and every i, piece in result.pieces {
-      piece.size() == new.pieces[i].code.bytes.size and piece.is_in_one_bank(before.bank_size)
-    }
+    every change in new.edits { conflicts.suits(change, before.game) }
   }
 
   claim if succeeds { removal_gives(result.cartridge, new.name, before) }
@@ -138,6 +164,7 @@ fn write_add_on(before: Cartridge, new: AddOn, places: [Area]) -> Installed {
   proved require new.is_well_formed()
   proved require places.size == new.pieces.size + new.edits.size
   proved require every place in places { before.may_take(place) }
+  proved require cartridge.are_apart(places) and conflicts.avoid_areas(new.edits, before.areas)
   proved require every i, piece in new.pieces {
     places[i].span.size() == tag.size_for(new.name, false) + piece.code.bytes.size
   }
@@ -147,9 +174,10 @@ fn write_add_on(before: Cartridge, new: AddOn, places: [Area]) -> Installed {
   }
 
   claim writes_within(before, result.cartridge, new, places)
+  claim has_add_on(result.cartridge, new, result.pieces)
   claim result.pieces.size == new.pieces.size
   claim every i, piece in result.pieces {
-    piece.size() == new.pieces[i].code.bytes.size and piece.is_in_one_bank(before.bank_size)
+    piece.size() == new.pieces[i].code.bytes.size and piece.end == places[i].span.end
   }
 
   pieces = List.filled_by(new.pieces.size, i => {
@@ -158,11 +186,25 @@ fn write_add_on(before: Cartridge, new: AddOn, places: [Area]) -> Installed {
 
   var after = copy before
   for i, piece in new.pieces {
+    invariant writes_within(before, after, new, places)
+    invariant every j in 0..i {
+      has_code(after.game, pieces[j].start, new.pieces[j].code, pieces, before.bank_size)
+    }
+
     body = link(piece.code, pieces, before.bank_size)
     write_tagged(edit after, new, i, places[i], body, site: none)
   }
 
   for i, change in new.edits {
+    invariant writes_within(before, after, new, places)
+    invariant every j, piece in new.pieces {
+      has_code(after.game, pieces[j].start, piece.code, pieces, before.bank_size)
+    }
+
+    invariant every j in 0..i {
+      has_code(after.game, new.edits[j].start, new.edits[j].code, pieces, before.bank_size)
+    }
+
     written = link(change.code, pieces, before.bank_size)
     replaced = before.game[change.start..change.site().end]
     number = new.pieces.size + i
@@ -184,6 +226,7 @@ fn write_tagged(
 ) {
   proved require place.span.size() == tag.size_for(owner.name, site is not none) + body.size
   claim target.has_layout_of(old target)
+  claim appears_at(target.game, body, place.span.end - body.size)
   claim every at in 0..target.game.size {
     place.span.has(at) or target.game[at] == (old target).game[at]
   }
