@@ -1,4 +1,5 @@
 // Notices where something other than this tool has written over an add-on.
+import crc
 import ./cartridge { Cartridge }
 import ./span { Span }
 import ./survey { Allocation, Survey }
@@ -23,6 +24,40 @@ pub Damage is Shown {
   }
 }
 
+// Whether the game has `size` bytes at `start`, and they have this checksum.
+spec fn has_checksum(game: [u8], start: Int, size: Int, checksum: u32) -> Bool {
+  0 <= start <= start + size <= game.size and crc.crc32_of(0, game[start..start + size]) == checksum
+}
+
+pub spec fn body_is_intact(cartridge: Cartridge, allocation: Allocation) -> Bool {
+  found = allocation.tag
+  has_checksum(cartridge.game, allocation.span.end - found.length, found.length, found.body_crc)
+}
+
+// Whether its body, and any edit that it made, still have the checksums that its tag records.
+pub spec fn is_intact(cartridge: Cartridge, allocation: Allocation) -> Bool {
+  body_is_intact(cartridge, allocation)
+    and if allocation.tag.site is some(site) {
+      has_checksum(cartridge.game, site.start, allocation.tag.length, site.written_crc)
+    } else {
+      true
+    }
+}
+
+// Whether the tags are of one version, and have each of its numbers once.
+pub spec fn are_complete(owned: [Allocation]) -> Bool {
+  every i, allocation in owned {
+    allocation.tag.version == owned[0].tag.version
+      and allocation.tag.number < allocation.tag.count
+      and allocation.tag.count == owned.size
+      and every j in 0..i { owned[j].tag.number != allocation.tag.number }
+  }
+}
+
+pub spec fn is_undamaged(cartridge: Cartridge, owned: [Allocation]) -> Bool {
+  are_complete(owned) and every allocation in owned { is_intact(cartridge, allocation) }
+}
+
 pub fn in_all(cartridge: Cartridge, found: Survey) -> List<Damage> {
   found.by_owner().values().flat_map(owned => in_add_on(cartridge, owned))
 }
@@ -30,17 +65,21 @@ pub fn in_all(cartridge: Cartridge, found: Survey) -> List<Damage> {
 // `owned` is all of the allocations of one add-on.
 pub fn in_add_on(cartridge: Cartridge, owned: [Allocation]) -> List<Damage> {
   require not owned.is_empty()
+  claim result.is_empty() == is_undamaged(cartridge, owned)
 
   var kinds = List<Kind>()
   if not is_complete(owned) { kinds.push(:tags_lost) }
-  for allocation in owned {
-    is_intact = has_intact_body(cartridge, allocation)
+  for i, allocation in owned {
+    invariant kinds.is_empty()
+      == (are_complete(owned) and every done in owned[..i] { is_intact(cartridge, done) })
+
+    has_body = has_intact_body(cartridge, allocation)
     if allocation.site() is some(site) {
-      if not is_intact { kinds.push(:original_lost(site)) }
+      if not has_body { kinds.push(:original_lost(site)) }
       if allocation.tag.site?.written_crc != tag.checksum(cartridge.bytes_in(site)) {
         kinds.push(:edit_overwritten(site))
       }
-    } else if not is_intact {
+    } else if not has_body {
       kinds.push(:piece_changed(allocation.body()))
     }
   }
@@ -49,6 +88,8 @@ pub fn in_add_on(cartridge: Cartridge, owned: [Allocation]) -> List<Damage> {
 }
 
 pub fn has_intact_body(cartridge: Cartridge, allocation: Allocation) -> Bool {
+  claim result == body_is_intact(cartridge, allocation)
+
   tag.checksum(cartridge.bytes_in(allocation.body())) == allocation.tag.body_crc
 }
 
@@ -60,10 +101,15 @@ pub fn lost_tags(found: Survey) -> List<Damage> {
   })
 }
 
-// Whether the tags are of one version, and have each of its numbers once.
 fn is_complete(owned: [Allocation]) -> Bool {
+  claim result == are_complete(owned)
+
   var is_seen = List.filled(owned.size, false)
-  for allocation in owned {
+  for i, allocation in owned {
+    invariant every number, seen in is_seen {
+      seen == any j in 0..i { owned[j].tag.number == number }
+    }
+
     found = allocation.tag
     if found.version != owned[0].tag.version or found.count != owned.size { return false }
     if found.number >= owned.size or is_seen[found.number] { return false }

@@ -281,6 +281,8 @@ pub fn Survey.owned_by(self, name: Str) -> List<Allocation> {
     allocation.tag.owner == name and @allocations.has(allocation)
   }
 
+  claim result == @allocations.filter(allocation => allocation.tag.owner == name)
+
   @allocations.filter(allocation => allocation.tag.owner == name)
 }
 
