@@ -312,6 +312,24 @@ spec fn changes_only(before: Cartridge, after: Cartridge, owned: [Allocation]) -
   }
 }
 
+// What this allocation records was at an address before it came: filler under its tag and body, and
+// its body under its edit. That's none elsewhere, and under an edit whose body is damaged.
+spec fn replaced_byte(current: Cartridge, allocation: Allocation, at: Int) -> u8? {
+  if allocation.span.has(at) { return allocation.tag.filler }
+  site = try allocation.tag.site
+  if not (allocation.owns(at) and damage.body_is_intact(current, allocation)) { return none }
+  current.game[allocation.span.end - allocation.tag.length + (at - site.start)]
+}
+
+// Each byte that these allocations replaced is back, and every other byte is as it was.
+spec fn puts_back(before: Cartridge, after: Cartridge, owned: [Allocation]) -> Bool {
+  after.has_layout_of(before) and every at in 0..before.game.size {
+    (any allocation in owned { replaced_byte(before, allocation, at) == after.game[at] })
+      or (after.game[at] == before.game[at]
+        and every allocation in owned { replaced_byte(before, allocation, at) is none })
+  }
+}
+
 // The tags of every other add-on.
 spec fn all_but(name: Str, allocations: [Allocation]) -> List<Allocation> {
   allocations.filter(allocation => allocation.tag.owner != name)
@@ -321,6 +339,16 @@ spec fn all_but(name: Str, allocations: [Allocation]) -> List<Allocation> {
 pub fn remove(before: Cartridge, name: Str) -> Cartridge fails CannotRemove {
   claim if succeeds {
     changes_only(before, result, survey.of(before).owned_by(name))
+  }
+
+  claim if succeeds { puts_back(before, result, survey.of(before).owned_by(name)) }
+  claim if succeeds {
+    damage.is_undamaged(before, survey.of(before).owned_by(name))
+  }
+
+  claim (fails :not_installed) == survey.of(before).owned_by(name).is_empty()
+  claim if fails :damaged(_) {
+    not damage.is_undamaged(before, survey.of(before).owned_by(name))
   }
 
   claim if succeeds {
@@ -341,6 +369,17 @@ pub fn remove_remains(before: Cartridge, name: Str) -> Removed fails CannotRemov
   }
 
   claim if succeeds {
+    puts_back(before, result.cartridge, survey.of(before).owned_by(name))
+  }
+
+  claim if succeeds {
+    result.damage.is_empty() == damage.is_undamaged(before, survey.of(before).owned_by(name))
+  }
+
+  claim (fails :not_installed) == survey.of(before).owned_by(name).is_empty()
+  claim never fails :damaged(_)
+
+  claim if succeeds {
     survey.of(result.cartridge).allocations == all_but(name, survey.of(before).allocations)
   }
 
@@ -348,16 +387,7 @@ pub fn remove_remains(before: Cartridge, name: Str) -> Removed fails CannotRemov
   owned = found.owned_by(name)
   if owned.is_empty() { fail :not_installed }
 
-  var after = copy before
-  for allocation in owned {
-    invariant changes_only(before, after, owned)
-
-    if allocation.site() is some(site) and damage.has_intact_body(before, allocation) {
-      after.write(site.start, before.bytes_in(allocation.body()))
-    }
-
-    after.fill(allocation.span, allocation.tag.filler)
-  }
+  after = undo(before, owned)
 
   // Untagged data may hold most of a tag, which the filler that's been put back would complete.
   others = found.allocations.filter(allocation => allocation.tag.owner != name)
@@ -371,4 +401,23 @@ pub fn remove_remains(before: Cartridge, name: Str) -> Removed fails CannotRemov
   }
 
   Removed { cartridge: after, damage: damage.in_add_on(before, owned) }
+}
+
+fn undo(before: Cartridge, owned: [Allocation]) -> Cartridge {
+  proved require every allocation in owned { allocation.belongs_in(before) }
+  claim never panics
+  claim changes_only(before, result, owned) and puts_back(before, result, owned)
+
+  var after = copy before
+  for i, allocation in owned {
+    invariant puts_back(before, after, owned[..i])
+
+    if allocation.site() is some(site) and damage.has_intact_body(before, allocation) {
+      after.write(site.start, before.bytes_in(allocation.body()))
+    }
+
+    after.fill(allocation.span, allocation.tag.filler)
+  }
+
+  after
 }

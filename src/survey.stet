@@ -281,7 +281,9 @@ pub fn Survey.owned_by(self, name: Str) -> List<Allocation> {
     allocation.tag.owner == name and @allocations.has(allocation)
   }
 
-  claim result == @allocations.filter(allocation => allocation.tag.owner == name)
+  claim every allocation in @allocations {
+    if allocation.tag.owner == name { result.has(allocation) }
+  }
 
   @allocations.filter(allocation => allocation.tag.owner == name)
 }
