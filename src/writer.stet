@@ -1,0 +1,174 @@
+// Writes an add-on's pieces, edits and tags, once their places have been chosen.
+import ./add_on { AddOn, Code, Reference }
+import ./cartridge { Area, BankSize, Cartridge }
+import ./conflicts
+import ./span { Address, Span }
+import ./tag { Site, Tag }
+
+// `pieces` has the place of each piece, without its tag.
+pub data Installed { cartridge: Cartridge, pieces: List<Span> }
+
+// Whether the game has each piece's bytes at its place, and each edit's at its address.
+pub spec fn has_add_on(after: Cartridge, new: AddOn, pieces: [Span]) -> Bool {
+  pieces.size == new.pieces.size
+    and (every i, piece in new.pieces {
+      has_code(after.game, pieces[i].start, piece.code, pieces, after.bank_size)
+    })
+    and every change in new.edits {
+      has_code(after.game, change.start, change.code, pieces, after.bank_size)
+    }
+}
+
+spec fn writes_within(before: Cartridge, after: Cartridge, new: AddOn, places: [Area]) -> Bool {
+  after.has_layout_of(before) and every at in 0..before.game.size {
+    after.game[at] == before.game[at]
+      or (any change in new.edits { change.has(at) })
+      or any place in places { place.span.has(at) }
+  }
+}
+
+pub fn write_add_on(before: Cartridge, new: AddOn, places: [Area]) -> Installed {
+  proved require new.is_well_formed()
+  proved require places.size == new.pieces.size + new.edits.size
+  proved require every place in places { before.may_take(place) }
+  proved require cartridge.are_apart(places) and conflicts.avoid_areas(new.edits, before.areas)
+  proved require every i, piece in new.pieces {
+    places[i].span.size() == tag.size_for(new.name, false) + piece.code.bytes.size
+  }
+
+  proved require every i, change in new.edits {
+    places[new.pieces.size + i].span.size() == tag.size_for(new.name, true) + change.code.bytes.size
+  }
+
+  claim writes_within(before, result.cartridge, new, places)
+  claim has_add_on(result.cartridge, new, result.pieces)
+  claim result.pieces.size == new.pieces.size
+  claim every i, piece in result.pieces {
+    piece.size() == new.pieces[i].code.bytes.size and piece.end == places[i].span.end
+  }
+
+  pieces = List.filled_by(new.pieces.size, i => {
+    Span { start: places[i].span.end - new.pieces[i].code.bytes.size, end: places[i].span.end }
+  })
+
+  var after = copy before
+  for i, piece in new.pieces {
+    invariant writes_within(before, after, new, places)
+    invariant every j in 0..i {
+      has_code(after.game, pieces[j].start, new.pieces[j].code, pieces, before.bank_size)
+    }
+
+    body = link(piece.code, pieces, before.bank_size)
+    write_tagged(edit after, new, i, places[i], body, site: none)
+  }
+
+  for i, change in new.edits {
+    invariant writes_within(before, after, new, places)
+    invariant every j, piece in new.pieces {
+      has_code(after.game, pieces[j].start, piece.code, pieces, before.bank_size)
+    }
+
+    invariant every j in 0..i {
+      has_code(after.game, new.edits[j].start, new.edits[j].code, pieces, before.bank_size)
+    }
+
+    written = link(change.code, pieces, before.bank_size)
+    replaced = before.game[change.start..change.site().end]
+    number = new.pieces.size + i
+    site = Site { start: change.start, written_crc: tag.checksum(written) }
+    write_tagged(edit after, new, number, places[number], replaced, site)
+    after.write(change.start, written)
+  }
+
+  Installed { cartridge: after, pieces }
+}
+
+fn write_tagged(
+  edit target: Cartridge,
+  owner: AddOn,
+  number: Size,
+  place: Area,
+  body: [u8],
+  site: Site?,
+) {
+  proved require place.span.size() == tag.size_for(owner.name, site is not none) + body.size
+  claim target.has_layout_of(old target)
+  claim appears_at(target.game, body, place.span.end - body.size)
+  claim every at in 0..target.game.size {
+    place.span.has(at) or target.game[at] == (old target).game[at]
+  }
+
+  marker = Tag {
+    owner: owner.name,
+    version: owner.version,
+    number: u16(number),
+    count: u16(owner.pieces.size + owner.edits.size),
+    filler: place.filler,
+    length: u16(body.size),
+    body_crc: tag.checksum(body),
+    site,
+  }
+
+  target.write(place.span.start, marker.encode(place.span.start))
+  target.write(place.span.end - body.size, body)
+}
+
+// Whether the reference, in code that begins at `start`, has the value that README.md gives.
+spec fn refers_to(
+  target: Address,
+  reference: Reference,
+  bytes: [u8],
+  start: Int,
+  bank_size: BankSize,
+) -> Bool {
+  at = start + reference.at
+  0 <= at and at + reference.form.width <= bytes.size and match reference.form {
+    :bank => bytes[at] == target / bank_size
+    :offset => bytes[at] + 0x100 * bytes[at + 1] == target % bank_size
+    :address => bytes[at] + 0x100 * bytes[at + 1] + 0x10000 * bytes[at + 2] == target
+  }
+}
+
+// Whether `bytes` has the code at `start`, with each reference filled in.
+spec fn has_code(bytes: [u8], start: Int, code: Code, pieces: [Span], bank_size: BankSize) -> Bool {
+  0 <= start
+    and start + code.bytes.size <= bytes.size
+    and (every at in 0..code.bytes.size {
+      bytes[start + at] == code.bytes[at] or any reference in code.references { reference.has(at) }
+    })
+    and every reference in code.references {
+      reference.piece < pieces.size
+        and refers_to(pieces[reference.piece].start, reference, bytes, start, bank_size)
+    }
+}
+
+// Fills in the references, now that the pieces have addresses.
+fn link(code: Code, pieces: [Span], bank_size: BankSize) -> List<u8> {
+  proved require every piece in pieces { piece.start < cartridge.max_banks * bank_size }
+  claim result.size == code.bytes.size and has_code(result, 0, code, pieces, bank_size)
+
+  var bytes = copy code.bytes
+  for i, reference in code.references {
+    invariant bytes.size == code.bytes.size
+    invariant every at in 0..bytes.size {
+      bytes[at] == code.bytes[at] or any filled in code.references { filled.has(at) }
+    }
+
+    invariant every filled in code.references[..i] {
+      filled.piece < pieces.size
+        and refers_to(pieces[filled.piece].start, filled, bytes, 0, bank_size)
+    }
+
+    address = pieces[reference.piece].start
+    value = match reference.form {
+      :bank => address / bank_size
+      :offset => address % bank_size
+      :address => address
+    }
+
+    width = reference.form.width
+    bytes[reference.at..reference.at + width].copy_from(u32(value).le_bytes()[..width])
+  }
+
+  bytes
+}
