@@ -1,4 +1,6 @@
 // Puts back the bytes that an add-on's tags say it replaced.
+part proofs/restore
+
 import ./cartridge { Cartridge }
 import ./damage
 import ./survey { Allocation }
@@ -16,6 +18,19 @@ spec fn replaced_byte(current: Cartridge, allocation: Allocation, at: Int) -> u8
   site = try allocation.tag.site
   if not (allocation.owns(at) and damage.body_is_intact(current, allocation)) { return none }
   current.game[allocation.span.end - allocation.tag.length + (at - site.start)]
+}
+
+// Whether `current` has this allocation, valid and intact, and it records what `original` had at
+// each byte that it owns.
+pub spec fn remembers(allocation: Allocation, original: Cartridge, current: Cartridge) -> Bool {
+  opaque
+
+  current.has_layout_of(original)
+    and allocation.is_valid_in(current)
+    and damage.is_intact(current, allocation)
+    and every at in 0..original.game.size {
+      if allocation.owns(at) { replaced_byte(current, allocation, at) == original.game[at] }
+    }
 }
 
 // Each byte that these allocations replaced is back, and every other byte is as it was.

@@ -2,11 +2,15 @@
 import ./add_on { AddOn, Code, Reference }
 import ./cartridge { Area, BankSize, Cartridge }
 import ./conflicts
+import ./damage
+import ./restore { remembers }
 import ./span { Address, Span }
+import ./survey { Allocation }
 import ./tag { Site, Tag }
 
-// `pieces` has the place of each piece, without its tag.
-pub data Installed { cartridge: Cartridge, pieces: List<Span> }
+// `pieces` has the place of each piece, without its tag. `allocations` is in the order of the tags'
+// numbers.
+pub data Installed { cartridge: Cartridge, pieces: List<Span>, allocations: List<Allocation> }
 
 // Whether the game has each piece's bytes at its place, and each edit's at its address.
 pub spec fn has_add_on(after: Cartridge, new: AddOn, pieces: [Span]) -> Bool {
@@ -25,6 +29,25 @@ spec fn writes_within(before: Cartridge, after: Cartridge, new: AddOn, places: [
       or (any change in new.edits { change.has(at) })
       or any place in places { place.span.has(at) }
   }
+}
+
+// Whether it's the add-on's tag with this number, at the place that was chosen for that.
+pub spec fn is_tag_for(allocation: Allocation, new: AddOn, number: Int, places: [Area]) -> Bool {
+  found = allocation.tag
+  found.owner == new.name
+    and found.version == new.version
+    and found.number == number
+    and found.count == new.pieces.size + new.edits.size
+    and 0 <= number < min(found.count, places.size)
+    and allocation.span == places[number].span
+    and if number < new.pieces.size {
+      found.site is none and found.length == new.pieces[number].code.bytes.size
+    } else {
+      change = new.edits[number - new.pieces.size]
+      found.site is some(site)
+        and site.start == change.start
+        and found.length == change.code.bytes.size
+    }
 }
 
 pub fn write_add_on(before: Cartridge, new: AddOn, places: [Area]) -> Installed {
@@ -47,19 +70,35 @@ pub fn write_add_on(before: Cartridge, new: AddOn, places: [Area]) -> Installed 
     piece.size() == new.pieces[i].code.bytes.size and piece.end == places[i].span.end
   }
 
+  claim result.allocations.size == places.size
+  claim every i, allocation in result.allocations {
+    is_tag_for(allocation, new, i, places) and remembers(allocation, before, result.cartridge)
+  }
+
   pieces = List.filled_by(new.pieces.size, i => {
     Span { start: places[i].span.end - new.pieces[i].code.bytes.size, end: places[i].span.end }
   })
 
-  var after = copy before
+  var after = copy before, allocations = List<Allocation>()
   for i, piece in new.pieces {
     invariant writes_within(before, after, new, places)
     invariant every j in 0..i {
       has_code(after.game, pieces[j].start, new.pieces[j].code, pieces, before.bank_size)
     }
 
+    invariant allocations.size == i and every j, done in allocations {
+      is_tag_for(done, new, j, places) and remembers(done, before, after)
+    }
+
+    spec earlier = after
     body = link(piece.code, pieces, before.bank_size)
-    write_tagged(edit after, new, i, places[i], body, site: none)
+    allocation = write_tagged(edit after, new, i, places[i], body, site: none)
+    prove every done in allocations { remembers(done, before, after) } by {
+      restore.still_remembers(done, before, earlier, after)
+    }
+
+    prove remembers(allocation, before, after)
+    allocations.push(allocation)
   }
 
   for i, change in new.edits {
@@ -72,15 +111,30 @@ pub fn write_add_on(before: Cartridge, new: AddOn, places: [Area]) -> Installed 
       has_code(after.game, new.edits[j].start, new.edits[j].code, pieces, before.bank_size)
     }
 
+    invariant allocations.size == new.pieces.size + i and every j, done in allocations {
+      is_tag_for(done, new, j, places) and remembers(done, before, after)
+    }
+
+    spec earlier = after
     written = link(change.code, pieces, before.bank_size)
     replaced = before.game[change.start..change.site().end]
     number = new.pieces.size + i
     site = Site { start: change.start, written_crc: tag.checksum(written) }
-    write_tagged(edit after, new, number, places[number], replaced, site)
+    allocation = write_tagged(edit after, new, number, places[number], replaced, site)
+    spec tagged = after
     after.write(change.start, written)
+    proof survey.stays_valid(allocation, tagged, after)
+    prove after.game[change.start..change.start + written.size] == written
+    prove after.game[allocation.span.end - replaced.size..allocation.span.end] == replaced
+    prove every done in allocations { remembers(done, before, after) } by {
+      restore.still_remembers(done, before, earlier, after)
+    }
+
+    prove remembers(allocation, before, after)
+    allocations.push(allocation)
   }
 
-  Installed { cartridge: after, pieces }
+  Installed { cartridge: after, pieces, allocations }
 }
 
 fn write_tagged(
@@ -90,13 +144,26 @@ fn write_tagged(
   place: Area,
   body: [u8],
   site: Site?,
-) {
+) -> Allocation {
   proved require place.span.size() == tag.size_for(owner.name, site is not none) + body.size
   claim target.has_layout_of(old target)
   claim appears_at(target.game, body, place.span.end - body.size)
   claim every at in 0..target.game.size {
     place.span.has(at) or target.game[at] == (old target).game[at]
   }
+
+  claim result.span == place.span
+  claim result.tag.owner == owner.name
+    and result.tag.version == owner.version
+    and result.tag.number == number
+  claim result.tag.count == owner.pieces.size + owner.edits.size
+    and result.tag.filler == place.filler
+  claim result.tag.length == body.size and result.tag.site == site
+  claim damage.body_is_intact(target, result)
+  claim result.tag.is_spelled_by(
+    target.game[place.span.start..place.span.start + result.tag.size()],
+    place.span.start,
+  )
 
   marker = Tag {
     owner: owner.name,
@@ -109,8 +176,12 @@ fn write_tagged(
     site,
   }
 
-  target.write(place.span.start, marker.encode(place.span.start))
+  encoded = marker.encode(place.span.start)
+  target.write(place.span.start, encoded)
   target.write(place.span.end - body.size, body)
+  prove target.game[place.span.start..place.span.start + marker.size()] == encoded
+  prove target.game[place.span.end - body.size..place.span.end] == body
+  Allocation { span: place.span, tag: marker }
 }
 
 // Whether the reference, in code that begins at `start`, has the value that README.md gives.
