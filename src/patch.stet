@@ -1,11 +1,13 @@
 // Installs, upgrades and removes add-ons. Each returns a new cartridge, so a refusal changes
 // nothing.
+part proofs/patch
+
 import ./add_on { AddOn, Piece }
 import ./allocate { Request }
 import ./cartridge { BankSize, Cartridge }
 import ./conflicts { Conflict }
 import ./damage { Damage }
-import ./restore { changes_only, puts_back, undo }
+import ./restore { changes_only, puts_back, remembers, undo }
 import ./span { Address, Span }
 import ./survey { Allocation }
 import ./tag
@@ -59,6 +61,48 @@ spec fn are_places_for(new: AddOn, pieces: [Span], bank_size: BankSize) -> Bool 
   }
 }
 
+spec fn all_of(name: Str, allocations: [Allocation]) -> List<Allocation> {
+  allocations.filter(allocation => allocation.tag.owner == name)
+}
+
+// The tags of every other add-on.
+spec fn all_but(name: Str, allocations: [Allocation]) -> List<Allocation> {
+  allocations.filter(allocation => allocation.tag.owner != name)
+}
+
+// Whether the tags that are found under this name are the ones that its install wrote. They're all
+// there, they record what `original` had, and no other add-on has any of their bytes.
+spec fn is_installed(
+  name: Str,
+  written: [Allocation],
+  original: Cartridge,
+  current: Cartridge,
+) -> Bool {
+  found = survey.of(current).allocations
+  not written.is_empty()
+    and damage.are_complete(written)
+    and is_permutation(all_of(name, found), written)
+    and every allocation in written {
+      remembers(allocation, original, current)
+        and every other in all_but(name, found) { allocation.shares_no_byte_with(other) }
+    }
+}
+
+// Whether each byte of the add-on is as it was before its install, and no other byte has changed.
+spec fn gives_back(
+  written: [Allocation],
+  original: Cartridge,
+  current: Cartridge,
+  restored: Cartridge,
+) -> Bool {
+  current.has_layout_of(original)
+    and restored.has_layout_of(original)
+    and every at in 0..original.game.size {
+      is_owned = any allocation in written { allocation.owns(at) }
+      restored.game[at] == if is_owned { original.game[at] } else { current.game[at] }
+    }
+}
+
 pub fn install(before: Cartridge, new: AddOn) -> Installed fails CannotInstall {
   proved require new.is_well_formed()
   claim if succeeds { changes_only_its_own(before, result.cartridge, new) }
@@ -72,7 +116,16 @@ pub fn install(before: Cartridge, new: AddOn) -> Installed fails CannotInstall {
     every change in new.edits { conflicts.suits(change, before.game) }
   }
 
-  claim if succeeds { removal_gives(result.cartridge, new.name, before) }
+  claim if succeeds { changes_only(before, result.cartridge, result.allocations) }
+  claim if succeeds {
+    is_installed(new.name, result.allocations, before, result.cartridge)
+  }
+
+  claim if succeeds {
+    all_but(new.name, survey.of(result.cartridge).allocations) == survey.of(before).allocations
+  }
+
+  claim if succeeds { remove(result.cartridge, new.name) == before }
 
   found = survey.of(before)
   if found.owned_by(new.name).first() is some(existing) {
@@ -91,15 +144,31 @@ pub fn install(before: Cartridge, new: AddOn) -> Installed fails CannotInstall {
 
   installed = write_add_on(before, new, places)
 
-  // Untagged data may hold most of a tag, which the new bytes would complete. It would then hide
-  // the real tag that it ran into. So this rehearses the removal, as a later run would do it.
-  if not removal_gives(installed.cartridge, new.name, before) { fail :would_be_misread }
-  installed
-}
+  spec after = installed.cartridge
+  spec written = installed.allocations
+  spec others = found.allocations
+  prove every allocation in written {
+    every other in others {
+      allocation.span.is_apart_from(other.span) and allocation.shares_no_byte_with(other)
+    }
+  }
 
-fn removal_gives(after: Cartridge, name: Str, before: Cartridge) -> Bool {
-  restored = remove(after, name) catch _ { return false }
-  restored == before
+  prove changes_only(before, after, written) and leaves_alone(before, after, others)
+  prove every other in others { other.is_valid_in(after) } by {
+    survey.stays_valid(other, before, after)
+  }
+
+  // Untagged data may hold most of a tag, which the new bytes would complete. It would then hide
+  // the real tag that it ran into.
+  var expected = found.allocations + installed.allocations
+  expected.sort_by_int(allocation => allocation.span.start)
+  proof are_merged(expected, others, written, new.name)
+  if survey.find_false_tag(installed.cartridge, expected) is not none { fail :would_be_misread }
+
+  prove is_installed(new.name, written, before, after)
+  proof can_be_undone(new.name, written, before, after)
+  prove undo(after, survey.of(after).owned_by(new.name)).game == before.game
+  installed
 }
 
 // The new version may use the old one's space and edit the same bytes.
@@ -140,13 +209,16 @@ pub fn requests_for(new: AddOn) -> List<Request> {
   for_pieces + for_edits
 }
 
-// The tags of every other add-on.
-spec fn all_but(name: Str, allocations: [Allocation]) -> List<Allocation> {
-  allocations.filter(allocation => allocation.tag.owner != name)
+// Whether undoing the add-on would leave a valid tag that isn't any other add-on's.
+spec fn would_complete_tag(before: Cartridge, name: Str) -> Bool {
+  found = survey.of(before)
+  after = undo(before, found.owned_by(name))
+  not survey.misses_none(all_but(name, found.allocations), after, after.game.size)
 }
 
 // Refuses a damaged add-on, since removing it would lose somebody's change, or leave part of it.
 pub fn remove(before: Cartridge, name: Str) -> Cartridge fails CannotRemove {
+  claim never panics
   claim if succeeds {
     changes_only(before, result, survey.of(before).owned_by(name))
   }
@@ -157,6 +229,7 @@ pub fn remove(before: Cartridge, name: Str) -> Cartridge fails CannotRemove {
   }
 
   claim (fails :not_installed) == survey.of(before).owned_by(name).is_empty()
+  claim if fails :would_complete_tag(_) { would_complete_tag(before, name) }
   claim if fails :damaged(_) {
     not damage.is_undamaged(before, survey.of(before).owned_by(name))
   }
@@ -174,6 +247,7 @@ pub data Removed { cartridge: Cartridge, damage: List<Damage> }
 
 // Removes what can be found of an add-on. An edit stays if the bytes that it replaced are lost.
 pub fn remove_remains(before: Cartridge, name: Str) -> Removed fails CannotRemove {
+  claim never panics
   claim if succeeds {
     changes_only(before, result.cartridge, survey.of(before).owned_by(name))
   }
@@ -187,6 +261,7 @@ pub fn remove_remains(before: Cartridge, name: Str) -> Removed fails CannotRemov
   }
 
   claim (fails :not_installed) == survey.of(before).owned_by(name).is_empty()
+  claim if fails :would_complete_tag(_) { would_complete_tag(before, name) }
   claim never fails :damaged(_)
 
   claim if succeeds {

@@ -28,6 +28,10 @@ pub spec fn Allocation.owns(self, at: Int) -> Bool {
   @span.has(at) or (@tag.site is some(site) and site.start <= at < site.start + @tag.length)
 }
 
+pub spec fn Allocation.shares_no_byte_with(self, other: Allocation) -> Bool {
+  every at in 0..span.max_game_size { not (@owns(at) and other.owns(at)) }
+}
+
 // Whether it's the size that its tag gives, inside one area and one bank, and records that area's
 // filler. If it's an edit, that has to be in the game and outside the filler.
 pub spec fn Allocation.belongs_in(self, cartridge: Cartridge) -> Bool {

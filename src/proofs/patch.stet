@@ -1,0 +1,64 @@
+// Why an add-on that has been installed can be removed again.
+part of patch
+
+// Two lists in order of address are the same if they have the same members.
+proof fn have_one_order(a: [Allocation], b: [Allocation]) {
+  require survey.are_in_order(a), survey.are_in_order(b)
+  require every allocation in a { allocation.span.size() > 0 and b.has(allocation) }
+  require every allocation in b { a.has(allocation) }
+  claim a == b
+
+  same_members_sorted(a, b, (x, y) => x.span.start < y.span.start)
+}
+
+// Sorting old and new tags together puts them in order, and they can still be told apart by name.
+proof fn are_merged(merged: [Allocation], found: [Allocation], added: [Allocation], name: Str) {
+  require is_permutation(merged, found + added), merged.is_sorted_by(each => each.span.start)
+  require survey.are_in_order(found)
+  require every allocation in found { allocation.span.size() > 0 and allocation.tag.owner != name }
+  require every i, allocation in added {
+    allocation.span.size() > 0
+      and allocation.tag.owner == name
+      and (every other in found { allocation.span.is_apart_from(other.span) })
+      and every j in 0..i { allocation.span.is_apart_from(added[j].span) }
+  }
+
+  claim survey.are_in_order(merged)
+  claim every allocation in merged { found.has(allocation) or added.has(allocation) }
+  claim all_but(name, merged) == found and is_permutation(all_of(name, merged), added)
+
+  permutation_has_same_items(merged, found + added)
+  permutation_all_pairs(merged, found + added, (a, b) => a.span.is_apart_from(b.span))
+  prove survey.are_in_order(merged)
+  have_one_order(all_but(name, merged), found)
+  permutation_filter(merged, found + added, allocation => allocation.tag.owner == name)
+  filter_join(found, added, allocation => allocation.tag.owner == name)
+  filter_none(found, allocation => allocation.tag.owner == name)
+  filter_all(added, allocation => allocation.tag.owner == name)
+}
+
+// The order in which an add-on's tags are found has no bearing on whether it's damaged.
+proof fn is_complete_in_any_order(owned: [Allocation], written: [Allocation]) {
+  require is_permutation(owned, written), damage.are_complete(written)
+  claim damage.are_complete(owned)
+
+  permutation_size(owned, written)
+  permutation_has_same_items(owned, written)
+  permutation_all_pairs(owned, written, (a, b) => a.tag.number != b.tag.number)
+}
+
+// An add-on that's still installed isn't damaged, and undoing it brings back the original's bytes.
+proof fn can_be_undone(name: Str, written: [Allocation], original: Cartridge, current: Cartridge) {
+  require is_installed(name, written, original, current)
+
+  spec owned = survey.of(current).owned_by(name)
+  claim not owned.is_empty() and damage.is_undamaged(current, owned)
+  claim every restored: Cartridge {
+    if puts_back(current, restored, owned) { gives_back(written, original, current, restored) }
+  }
+
+  prove owned == all_of(name, survey.of(current).allocations)
+  is_complete_in_any_order(owned, written)
+  permutation_size(owned, written)
+  permutation_has_same_items(owned, written)
+}
