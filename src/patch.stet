@@ -1,6 +1,6 @@
 // Installs, upgrades and removes add-ons. Each returns a new cartridge, so a refusal changes
 // nothing.
-part proofs/patch
+part proofs/patch, proofs/history
 
 import ./add_on { AddOn, Piece }
 import ./allocate { Request }
@@ -11,7 +11,7 @@ import ./restore { changes_only, puts_back, remembers, undo }
 import ./span { Address, Span }
 import ./survey { Allocation }
 import ./tag
-import ./writer { Installed, has_add_on, write_add_on }
+import ./writer { Installed, has_add_on, is_tag_for, write_add_on }
 
 pub type CannotRemove =
   | not_installed
@@ -114,6 +114,13 @@ pub fn install(before: Cartridge, new: AddOn) -> Installed fails CannotInstall {
   claim if succeeds { has_add_on(result.cartridge, new, result.pieces) }
   claim if succeeds {
     every change in new.edits { conflicts.suits(change, before.game) }
+  }
+
+  claim if succeeds {
+    result.allocations.size == new.pieces.size + new.edits.size
+      and every i, allocation in result.allocations {
+        is_tag_for(allocation, new, i, result.pieces)
+      }
   }
 
   claim if succeeds { changes_only(before, result.cartridge, result.allocations) }
@@ -219,6 +226,7 @@ spec fn would_complete_tag(before: Cartridge, name: Str) -> Bool {
 // Refuses a damaged add-on, since removing it would lose somebody's change, or leave part of it.
 pub fn remove(before: Cartridge, name: Str) -> Cartridge fails CannotRemove {
   claim never panics
+  claim terminates
   claim if succeeds {
     changes_only(before, result, survey.of(before).owned_by(name))
   }
@@ -248,6 +256,7 @@ pub data Removed { cartridge: Cartridge, damage: List<Damage> }
 // Removes what can be found of an add-on. An edit stays if the bytes that it replaced are lost.
 pub fn remove_remains(before: Cartridge, name: Str) -> Removed fails CannotRemove {
   claim never panics
+  claim terminates
   claim if succeeds {
     changes_only(before, result.cartridge, survey.of(before).owned_by(name))
   }

@@ -100,3 +100,18 @@ test "a removal is refused if it would complete a false tag, which would hide an
   expect upgrade(both, add_on.parse("addon a 2\npiece p\n01")) fails :would_complete_tag(100)
   expect remove(remove(both, "b"), "a") == before
 }
+
+// A claim about every history says little unless some of them go ahead.
+test "the history that's proved can happen" {
+  other = add_on.parse("addon other 1\nedit 13\nea")
+  rival = add_on.parse("addon rival 1\nedit 12\nea")
+  changes: List<Change> = [
+    :install(other),
+    :install(rival),
+    :force_remove("other"),
+    :install(other),
+  ]
+  history = outlast(clean(), add_on.parse(jump), changes)
+  expect history.later.game[10..14] == [0x4c, 158, 0, 0xea]
+  expect remove(try history.restored, "other") == clean()
+}

@@ -94,12 +94,16 @@ spec fn is_stretch(stretch: Area, cartridge: Cartridge) -> Bool {
 pub spec fn Survey.is_sound_below(self, limit: Int) -> Bool {
   @has_holes_below(limit)
     and (every allocation in @allocations { allocation.span.end <= limit })
+    and @allocations.size <= limit
     and are_in_order(@allocations)
     and @has_no_taken_hole()
 }
 
+// The limit on the lists' sizes shows that they can't outgrow memory.
 spec fn Survey.has_holes_below(self, limit: Int) -> Bool {
-  (every hole in @holes { hole.span.start < hole.span.end <= limit }) and are_apart(@holes)
+  (every hole in @holes { hole.span.start < hole.span.end <= limit })
+    and are_apart(@holes)
+    and max(@holes.size, @untagged.size) <= limit
 }
 
 pub spec fn Survey.has_no_taken_hole(self) -> Bool {
@@ -109,6 +113,8 @@ pub spec fn Survey.has_no_taken_hole(self) -> Bool {
 }
 
 pub fn of(cartridge: Cartridge) -> Survey {
+  claim never panics
+  claim terminates
   claim every hole in result.holes { hole.span.size() > 0 and cartridge.may_take(hole) }
   claim are_apart(result.holes) and result.has_no_taken_hole()
   claim are_the_real_tags(result.allocations, cartridge)
@@ -228,7 +234,7 @@ fn Survey.read_gap(edit self, game: [u8], gap: Span, filler: u8) {
 
   var data_start = gap.start, at = gap.start
   while at < gap.end {
-    invariant gap.start <= at <= gap.end and @has_holes_below(at)
+    invariant gap.start <= data_start <= at <= gap.end and @has_holes_below(data_start)
 
     start = at + game[at..gap.end].find_or_end(filler)
     run = Span { start, end: start + run_length(game[start..gap.end], filler) }

@@ -31,17 +31,19 @@ spec fn writes_within(before: Cartridge, after: Cartridge, new: AddOn, places: [
   }
 }
 
-// Whether it's the add-on's tag with this number, at the place that was chosen for that.
-pub spec fn is_tag_for(allocation: Allocation, new: AddOn, number: Int, places: [Area]) -> Bool {
+// Whether it's the add-on's tag with this number, and so covers that piece or that edit.
+pub spec fn is_tag_for(allocation: Allocation, new: AddOn, number: Int, pieces: [Span]) -> Bool {
   found = allocation.tag
   found.owner == new.name
     and found.version == new.version
     and found.number == number
     and found.count == new.pieces.size + new.edits.size
-    and 0 <= number < min(found.count, places.size)
-    and allocation.span == places[number].span
+    and 0 <= number < found.count
+    and pieces.size == new.pieces.size
     and if number < new.pieces.size {
-      found.site is none and found.length == new.pieces[number].code.bytes.size
+      found.site is none
+        and found.length == pieces[number].size()
+        and allocation.span.end == pieces[number].end
     } else {
       change = new.edits[number - new.pieces.size]
       found.site is some(site)
@@ -72,7 +74,9 @@ pub fn write_add_on(before: Cartridge, new: AddOn, places: [Area]) -> Installed 
 
   claim result.allocations.size == places.size
   claim every i, allocation in result.allocations {
-    is_tag_for(allocation, new, i, places) and remembers(allocation, before, result.cartridge)
+    allocation.span == places[i].span
+      and is_tag_for(allocation, new, i, result.pieces)
+      and remembers(allocation, before, result.cartridge)
   }
 
   pieces = List.filled_by(new.pieces.size, i => {
@@ -87,7 +91,9 @@ pub fn write_add_on(before: Cartridge, new: AddOn, places: [Area]) -> Installed 
     }
 
     invariant allocations.size == i and every j, done in allocations {
-      is_tag_for(done, new, j, places) and remembers(done, before, after)
+      done.span == places[j].span
+        and is_tag_for(done, new, j, pieces)
+        and remembers(done, before, after)
     }
 
     spec earlier = after
@@ -112,7 +118,9 @@ pub fn write_add_on(before: Cartridge, new: AddOn, places: [Area]) -> Installed 
     }
 
     invariant allocations.size == new.pieces.size + i and every j, done in allocations {
-      is_tag_for(done, new, j, places) and remembers(done, before, after)
+      done.span == places[j].span
+        and is_tag_for(done, new, j, pieces)
+        and remembers(done, before, after)
     }
 
     spec earlier = after
