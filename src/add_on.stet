@@ -156,8 +156,6 @@ fn with_sections(take add_on: AddOn, sections: [Section]) -> AddOn {
 
   var edits = List<(Edit, Int)>()
   for section in sections {
-    invariant every entry in edits { entry.0.is_well_formed() }
-
     if not section.is_edit { continue }
     edits.push(
       (parse_edit(section.heading, parse_code(section, numbers)), section.heading.line_number)

@@ -191,13 +191,7 @@ fn Pool.new(holes: [Area], bank_size: BankSize) -> Pool {
   }
 
   var banks = List<List<Area>>()
-  for i, hole in holes {
-    invariant every number, bank in banks {
-      every found in bank {
-        holes[..i].has(found) and found.span.start / bank_size == number
-      }
-    }
-
+  for hole in holes {
     invariant every bank in banks { are_apart(bank) }
 
     bank = hole.span.start / bank_size

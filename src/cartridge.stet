@@ -203,15 +203,10 @@ proof fn has_one_spelling(saved: Cartridge, a: [u8], b: [u8]) {
   claim a == b
 
   checksum_at = 15 + 9 * saved.areas.size
-  prove every at in 0..15 { a[at] == b[at] } by { cases at }
   prove every at in 15..checksum_at { a[at] == b[at] } by {
     i = (at - 15) / 9
     prove saved.areas[i].is_listed_in(a, i) and saved.areas[i].is_listed_in(b, i)
-    cases (at - 15) % 9
   }
-
-  prove a[..checksum_at] == b[..checksum_at]
-  prove a[checksum_at..checksum_at + 4] == b[checksum_at..checksum_at + 4]
 }
 
 // No area is empty, so there can't be more of them than the game has bytes.

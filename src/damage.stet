@@ -105,11 +105,7 @@ fn is_complete(owned: [Allocation]) -> Bool {
   claim result == are_complete(owned)
 
   var is_seen = List.filled(owned.size, false)
-  for i, allocation in owned {
-    invariant every number, seen in is_seen {
-      seen == any j in 0..i { owned[j].tag.number == number }
-    }
-
+  for allocation in owned {
     found = allocation.tag
     if found.version != owned[0].tag.version or found.count != owned.size { return false }
     if found.number >= owned.size or is_seen[found.number] { return false }

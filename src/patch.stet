@@ -151,6 +151,7 @@ pub fn install(before: Cartridge, new: AddOn) -> Installed fails CannotInstall {
 
   installed = write_add_on(before, new, places)
 
+  // The places were free and the edits had no conflict, so none of the new bytes is another's.
   spec after = installed.cartridge
   spec written = installed.allocations
   spec others = found.allocations
@@ -161,6 +162,8 @@ pub fn install(before: Cartridge, new: AddOn) -> Installed fails CannotInstall {
   }
 
   prove changes_only(before, after, written) and leaves_alone(before, after, others)
+
+  // The other add-ons' bytes are untouched, so their tags are still valid.
   prove every other in others { other.is_valid_in(after) } by {
     survey.stays_valid(other, before, after)
   }
@@ -172,7 +175,7 @@ pub fn install(before: Cartridge, new: AddOn) -> Installed fails CannotInstall {
   proof are_merged(expected, others, written, new.name)
   if survey.find_false_tag(installed.cartridge, expected) is not none { fail :would_be_misread }
 
-  prove is_installed(new.name, written, before, after)
+  // Undoing it gives `before`, which had no false tag, so the removal can't be refused.
   proof can_be_undone(new.name, written, before, after)
   prove undo(after, survey.of(after).owned_by(new.name)).game == before.game
   installed

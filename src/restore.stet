@@ -49,6 +49,7 @@ pub fn undo(before: Cartridge, owned: [Allocation]) -> Cartridge {
 
   var after = copy before
   for i, allocation in owned {
+    // Each record is read from `before`, so undoing one can't spoil another.
     invariant puts_back(before, after, owned[..i])
 
     if allocation.site() is some(site) and damage.has_intact_body(before, allocation) {

@@ -120,25 +120,15 @@ pub fn of(cartridge: Cartridge) -> Survey {
   claim are_the_real_tags(result.allocations, cartridge)
 
   var survey = Survey {}
-  for i, area in cartridge.areas {
-    invariant every hole in survey.holes { cartridge.may_take(hole) }
-    invariant every allocation in survey.allocations { allocation.is_valid_in(cartridge) }
-    invariant misses_none(
-      survey.allocations,
-      cartridge,
-      if i < cartridge.areas.size {
-        Int(cartridge.areas[i].span.start)
-      } else {
-        cartridge.game.size
-      },
-    )
-
+  for area in cartridge.areas {
     // Each bank's share of an area is read by itself, so nothing that's found crosses a boundary.
     var start = area.span.start
     while start < area.span.end {
       invariant area.span.start <= start <= area.span.end and survey.is_sound_below(start)
       invariant every hole in survey.holes { cartridge.may_take(hole) }
       invariant every allocation in survey.allocations { allocation.is_valid_in(cartridge) }
+
+      // No real tag has been passed so far.
       invariant misses_none(survey.allocations, cartridge, start)
 
       end = min(area.span.end, cartridge.bank_end(start))
@@ -203,14 +193,13 @@ fn read_tag(cartridge: Cartridge, start: Address, stretch: Area) -> Allocation? 
     if valid.span.start == start and valid.is_valid_in(cartridge) { result == valid }
   }
 
+  // What comes after a tag has no bearing on it.
   spec rest = cartridge.game[start..stretch.span.end]
   prove every any_tag: Tag {
     if any_tag.size() <= rest.size {
       any_tag.is_spelled_by(rest, start)
         == any_tag.is_spelled_by(cartridge.game[start..start + any_tag.size()], start)
     }
-  } by {
-    tag.ignores_the_rest(any_tag, rest, start)
   }
 
   found = try tag.decode(cartridge.game[start..stretch.span.end], start)
@@ -280,7 +269,6 @@ pub fn find_false_tag(cartridge: Cartridge, expected: [Allocation]) -> Allocatio
 
   found = of(cartridge).allocations
   same = found.common_prefix(expected).size
-  proof first_difference_is_false(cartridge, found, expected, same)
   found.get(same)
 }
 

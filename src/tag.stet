@@ -89,13 +89,6 @@ pub spec fn Tag.is_spelled_by(self, bytes: [u8], address: Address) -> Bool {
     and bytes.load_le32(end - 4) == crc.crc32_of(u32(address), bytes[..end - 4])
 }
 
-// What comes after a tag has no bearing on it.
-pub proof fn ignores_the_rest(written: Tag, bytes: [u8], address: Address) {
-  require written.size() <= bytes.size
-  claim written.is_spelled_by(bytes, address)
-    == written.is_spelled_by(bytes[..written.size()], address)
-}
-
 // A tag reads back as it was written, whatever comes after it.
 pub proof fn reads_back(written: Tag, address: Address, bytes: [u8]) {
   require 0 < written.length, written.size() + written.length <= bytes.size

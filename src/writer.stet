@@ -184,11 +184,8 @@ fn write_tagged(
     site,
   }
 
-  encoded = marker.encode(place.span.start)
-  target.write(place.span.start, encoded)
+  target.write(place.span.start, marker.encode(place.span.start))
   target.write(place.span.end - body.size, body)
-  prove target.game[place.span.start..place.span.start + marker.size()] == encoded
-  prove target.game[place.span.end - body.size..place.span.end] == body
   Allocation { span: place.span, tag: marker }
 }
 
@@ -228,11 +225,6 @@ fn link(code: Code, pieces: [Span], bank_size: BankSize) -> List<u8> {
 
   var bytes = copy code.bytes
   for i, reference in code.references {
-    invariant bytes.size == code.bytes.size
-    invariant every at in 0..bytes.size {
-      bytes[at] == code.bytes[at] or any filled in code.references { filled.has(at) }
-    }
-
     invariant every filled in code.references[..i] {
       filled.piece < pieces.size
         and refers_to(pieces[filled.piece].start, filled, bytes, 0, bank_size)

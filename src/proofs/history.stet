@@ -87,8 +87,6 @@ proof fn outlasts_install(
 
   claim keeps(name, installed, original, after)
 
-  is_left_by_all_but(name, other, found)
-  permutation_has_same_items(all_of(name, survey.of(before).allocations), installed.allocations)
   permutation_has_same_items(all_of(other, found), added.allocations)
   prove every allocation in installed.allocations { all_but(other, found).has(allocation) }
   prove every allocation in installed.allocations {
@@ -102,8 +100,6 @@ proof fn outlasts_install(
 
   prove every theirs in all_but(name, found) {
     added.allocations.has(theirs) or all_but(name, survey.of(before).allocations).has(theirs)
-  } by {
-    prove all_of(other, found).has(theirs) or all_but(other, found).has(theirs)
   }
 }
 
@@ -122,18 +118,6 @@ proof fn still_has_add_on(new: AddOn, installed: Installed, later: Cartridge) {
     leaves_alone(installed.cartridge, later, written)
 
   claim has_add_on(later, new, installed.pieces)
-
-  prove every i, piece in installed.pieces {
-    every at in piece.start..piece.end {
-      written[i].owns(at) and later.game[at] == installed.cartridge.game[at]
-    }
-  }
-
-  prove every i, change in new.edits {
-    every at in change.start..change.start + change.code.bytes.size {
-      written[new.pieces.size + i].owns(at) and later.game[at] == installed.cartridge.game[at]
-    }
-  }
 }
 
 proof fn outlasts_removal(

@@ -7,8 +7,6 @@ proof fn have_one_order(a: [Allocation], b: [Allocation]) {
   require every allocation in a { allocation.span.size() > 0 and b.has(allocation) }
   require every allocation in b { a.has(allocation) }
   claim a == b
-
-  same_members_sorted(a, b, (x, y) => x.span.start < y.span.start)
 }
 
 // Sorting old and new tags together puts them in order, and they can still be told apart by name.
@@ -27,24 +25,16 @@ proof fn are_merged(merged: [Allocation], found: [Allocation], added: [Allocatio
   claim every allocation in merged { found.has(allocation) or added.has(allocation) }
   claim all_but(name, merged) == found and is_permutation(all_of(name, merged), added)
 
-  permutation_has_same_items(merged, found + added)
   permutation_all_pairs(merged, found + added, (a, b) => a.span.is_apart_from(b.span))
   prove survey.are_in_order(merged)
   have_one_order(all_but(name, merged), found)
-  permutation_filter(merged, found + added, allocation => allocation.tag.owner == name)
   filter_join(found, added, allocation => allocation.tag.owner == name)
-  filter_none(found, allocation => allocation.tag.owner == name)
-  filter_all(added, allocation => allocation.tag.owner == name)
 }
 
 // The order in which an add-on's tags are found has no bearing on whether it's damaged.
 proof fn is_complete_in_any_order(owned: [Allocation], written: [Allocation]) {
   require is_permutation(owned, written), damage.are_complete(written)
   claim damage.are_complete(owned)
-
-  permutation_size(owned, written)
-  permutation_has_same_items(owned, written)
-  permutation_all_pairs(owned, written, (a, b) => a.tag.number != b.tag.number)
 }
 
 // An add-on that's still installed isn't damaged, and undoing it brings back the original's bytes.

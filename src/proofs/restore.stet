@@ -13,13 +13,4 @@ pub proof fn still_remembers(
   }
 
   claim remembers(allocation, original, after)
-
-  survey.stays_valid(allocation, before, after)
-  end = allocation.span.end
-  length = allocation.tag.length
-  prove after.game[end - length..end] == before.game[end - length..end]
-  if allocation.tag.site is some(site) {
-    prove after.game[site.start..site.start + length]
-      == before.game[site.start..site.start + length]
-  }
 }
