@@ -63,6 +63,8 @@ table Wrong      | text: Str                   | message: Str {
   no_section     | "00"                        | "2: expected `piece` or `edit`"
   empty          | "piece p\n\"\""             | "2: there are no bytes below this line"
   same_name      | "piece p\n00\npiece p\n00"  | "4: two pieces are named p"
+  no_name        | "piece\n00"                 | "2: expected `piece NAME"
+  bad_name       | "piece p!\n00"              | "2: expected `piece NAME"
   two_banks      | "piece p bank 1 bank 2\n00" | "2: expected `piece NAME"
   large_bank     | "piece p bank 256\n00"      | "2: a bank's number"
   odd_alignment  | "piece p align 3\n00"       | "2: an alignment is"
@@ -73,6 +75,7 @@ table Wrong      | text: Str                   | message: Str {
   unknown_piece  | "piece p\nbank(q)"          | "3: no piece is named q"
   no_address     | "edit\n00"                  | "2: expected `edit ADDRESS"
   too_far        | "edit 0xffffff\n00 00"      | "2: this edit goes past"
+  bad_was        | "edit 1 was 0g\n00"         | "2: expected `edit ADDRESS"
   short_was      | "edit 1 was 00\n00 00"      | "2: `was` has 1 byte, but the edit has 2"
   overlap        | "edit 2\n00\nedit 1\n00 00" | "2: this edit overlaps the one at 0x000001..0x000003"
 }

@@ -35,6 +35,13 @@ test "an image that's cut short or too long is refused" {
   expect decode(image + [0]) fails :wrong_size
 }
 
+test "a header whose areas are out of order is refused, even with the right checksum" {
+  image = sample().encode()
+  var swapped = concat([image[..15], image[24..33], image[15..24]])
+  swapped.put_le32(crc.crc32(0, swapped))
+  expect decode(swapped + image[37..]) fails :damaged_header
+}
+
 test "impossible layouts are refused" {
   expect Cartridge.new(blank(768), each(0, 128, 384, 1 << 17), []) fails :bad_bank_size
   expect Cartridge.new(blank(300), 256, []) fails :partial_bank

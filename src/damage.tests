@@ -37,3 +37,25 @@ test "tags from another copy of an add-on don't make up for a lost one" {
   changed.write(133, tagged(133, [1, 2, 3]))
   expect kinds_in(changed) == [:tags_lost]
 }
+
+test "two tags with the same number don't make up for a lost one" {
+  var changed = installed()
+  piece = survey.of(changed).allocations[1].tag
+  changed.write(133, tag.Tag { ..piece, number: each(1, 2) }.encode(133))
+  expect kinds_in(changed) == [:tags_lost]
+}
+
+test "whichever byte of an add-on is overwritten, forcing it out spares its neighbor" {
+  neighbor = add_on.parse("addon b 1\npiece p\n0405\nedit 10\neb")
+  both = patch.install(installed(), neighbor).cartridge
+  for at in 0..159 {
+    if at == 10 { continue }  // This byte is the neighbor's.
+    var changed = copy both
+    changed.write(at, [both.game[at] ^ 1])
+    forced = patch.remove_remains(changed, "a").cartridge
+    expect forced.game[10] == 0xeb and forced.game[159..] == both.game[159..]
+
+    restored = patch.remove(forced, "b")
+    expect restored.game[10] == 10 and restored.game[159..256].all(byte => byte == 0xff)
+  }
+}

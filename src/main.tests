@@ -233,6 +233,18 @@ test "a removal that would complete a false tag says where that is" with scenari
   })
 }
 
+test "an install that would complete a false tag changes nothing" with scenarios {
+  with_game(() => {
+    write_file("cart", samples.with_nearly_a_tag().encode())
+    write_file("b", "addon b 1\nedit 8\n00")
+    expect_refusal(
+      "install cart b",
+      "install b",
+      "it couldn't be removed again, as untagged data in the filler would hide its tags",
+    )
+  })
+}
+
 test "an upgrade replaces the old version, or else keeps it" with scenarios {
   with_image(() => {
     before = image()

@@ -36,6 +36,12 @@ test "a tag that was copied from another address is untagged data" {
   expect survey.allocations.is_empty() and survey.untagged == [span_of(150, 178)]
 }
 
+test "a tag that records another filler byte isn't real" {
+  var cartridge = cartridge_with([area(100, 400, 0)])
+  cartridge.write(100, tagged(100, "hello"))
+  expect of(cartridge).allocations.is_empty()
+}
+
 test "a false start doesn't hide the tag after it" {
   survey = survey_after([(100, copy "TAGP".bytes), (104, tagged(104, "hello"))])
   expect survey.untagged == [span_of(100, 104)] and survey.allocations.size == 1
