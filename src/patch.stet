@@ -105,17 +105,21 @@ spec fn gives_back(
 
 pub fn install(before: Cartridge, new: AddOn) -> Installed fails CannotInstall {
   proved require new.is_well_formed()
+
+  // Where it may write.
   claim if succeeds { changes_only_its_own(before, result.cartridge, new) }
   claim if succeeds {
     leaves_alone(before, result.cartridge, survey.of(before).allocations)
   }
 
+  // What it writes, and that each `was` was met.
   claim if succeeds { are_places_for(new, result.pieces, before.bank_size) }
   claim if succeeds { has_add_on(result.cartridge, new, result.pieces) }
   claim if succeeds {
     every change in new.edits { conflicts.suits(change, before.game) }
   }
 
+  // Each piece and edit has a tag, and between them they cover all that changed.
   claim if succeeds {
     result.allocations.size == new.pieces.size + new.edits.size
       and every i, allocation in result.allocations {
@@ -124,6 +128,8 @@ pub fn install(before: Cartridge, new: AddOn) -> Installed fails CannotInstall {
   }
 
   claim if succeeds { changes_only(before, result.cartridge, result.allocations) }
+
+  // A later run finds those tags and all the earlier ones, and can take the add-on out again.
   claim if succeeds {
     is_installed(new.name, result.allocations, before, result.cartridge)
   }
