@@ -9,8 +9,9 @@
   tool can't tell such filler from the game. It never chooses that space itself.
 - **What if a removal would turn untagged data into a valid tag?** That takes a lookalike whose
   checksum only comes right with the add-on gone, and it could hide another add-on's tags. Rules 1
-  and 6 can't both be met then, so the removal is refused, even with `--force`, and so is an upgrade.
-  It goes ahead once the add-on that the lookalike runs into is removed, or the data is changed.
+  and 6 can't both be met then, so the removal is refused, even with `--force`, and so is an
+  upgrade. It goes ahead once the add-on that the lookalike runs into is removed, or that data is
+  changed.
 
 ## Rules that must always hold
 1. When I remove an add-on, I get back every byte that it changed, whatever else was installed or
@@ -37,8 +38,11 @@
   of a second if that fails. An aligned piece is only tried at the lowest place in each hole.
 - Bytes in a filler area that are neither filler nor tagged are shown as untagged data, and never
   taken. A run of 24 or more filler bytes among them counts as free.
-- A tag is real if it's inside a filler area, outside any other tag's body, and valid for its own
-  address. A forgery that meets all three can't be told from a real one.
+- A tag is real if it's valid for its own address, and doesn't begin inside another real tag or its
+  body. It and its body have to be in one filler area and one bank, it has to record that area's
+  filler byte, and an edit's has to name bytes of the game outside the filler. A forgery that meets
+  all that can't be told from a real one.
+- An install is refused if its bytes would complete a false tag in untagged data.
 - If something else has overwritten an add-on's piece, edit or tag, `map` lists that as a conflict,
   and still exits with 0. That add-on can't be upgraded, and is only removed by `remove --force`,
   which discards the other change. An edit stays if its tag or its copy of the replaced bytes is

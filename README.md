@@ -62,24 +62,52 @@ An edit takes 30 bytes of filler, the name, and its own length. An add-on can ha
 pieces and edits.
 
 ## What's proved
-These hold for any image and add-on, whenever the change goes ahead. An upgrade is proved to be a
-removal and then an install.
-- An install changes only the bytes that its edits name, and declared filler that still held the
-  filler byte.
-- The place that's chosen for a piece and its tag is inside one bank.
-- An install changes no byte of a tag, a piece or an edit that was found in the image.
-- A removal changes only the bytes of the tags, pieces and edits that were found under its name.
-- No header or tag can crash the code that decodes it.
+These hold for any image, and for any add-on that the parser returns. They're about an image in
+memory, and say what a change does when it goes ahead. An upgrade is proved to be a removal and then
+an install.
 
-**Checked on every install,** before anything is saved: removing the add-on again would give back
-the image, byte for byte.
+**Reading**
+- A tag and an image each read back as they were written. An image that's read and saved again has
+  the same bytes. No header, tag or filler can crash the code that decodes it.
+- The tags that are found are exactly the real ones, as NOTES.md defines them. A forgery with the
+  right checksum for its address counts as real.
+
+**An install**
+- It changes only the bytes that its edits name, and declared filler that still held the filler
+  byte.
+- It puts each piece's and each edit's bytes in the image, with the right value in each reference.
+  An edit with `was` found those bytes.
+- Each piece is aligned as it asked, is in the bank that it asked for, and overlaps no other. Each
+  tag and its body are inside one bank and one area.
+- It writes a valid tag for each piece and edit, which records the bytes that were replaced.
+- It neither changes nor takes a byte of a tag, a piece or an edit that was found in the image.
+- Removing the add-on straight away goes ahead, and gives back the image byte for byte.
+
+**A removal**
+- It puts back the bytes that the add-on's tags record, and changes nothing else. With `--force`, it
+  leaves an edit whose record is damaged. The other add-ons' tags stay valid.
+- It's only refused if the add-on isn't there, if it would complete a false tag, or, without
+  `--force`, if the add-on is damaged. That means that its tags aren't one whole set, or that a
+  checksum doesn't match. A change that keeps a CRC-32 the same isn't noticed.
+
+**Any history** (`outlast` in src/proofs/history.stet). Install an add-on, and then install and
+remove any others, by force or not. Its pieces and edits stay as they were, and its tags are all
+still found. Removing it then gives back every byte that it changed, and changes no byte that isn't
+its own. That's only refused if it would complete a false tag. This doesn't cover changes that are
+made to the image by other tools.
+
+**Checked on every install and removal,** before anything is saved: the change hasn't completed a
+false tag, which could hide a real one. The proofs that the right tags are found afterward, and so
+that an add-on can be removed, rest on this check. It's proved to refuse for no other reason.
 
 **Only tested:**
-- that every real tag is found and no lookalike is, and that damage is noticed;
-- that images and add-on files are read correctly, and that a saved image reads back;
-- that add-ons can be removed in any order, and that references get the right values;
-- that an add-on is only refused for a good reason, and that the file is then untouched;
-- that a crash, a failing disk or two runs at once leave the old image or the new one.
+- that an add-on's text is read as its author meant it;
+- that an install or an upgrade is only refused for a good reason, and that all free space is found;
+- that nothing is installed while a tag is lost, and that an upgrade can't be to an earlier version;
+- that each command reads the right files and saves the changed image, and that after a refusal the
+  file is untouched. It's proved that files are only written by calls that save the whole of one;
+- that a crash, a failing disk or two runs at once leave the old image or the new one;
+- the map, and the words of each message.
 
 Finding room is bin packing, so it may refuse a very tight fit that exists (see NOTES.md). On a
 16 MiB game, installing 65,535 pieces and edits takes about half a second. Thousands of aligned
