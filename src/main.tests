@@ -194,6 +194,38 @@ test "an edit that was overwritten is shown, and is only undone by force" with s
   })
 }
 
+test "two add-ons that edit the same byte are shown, and only come out by force" with scenarios {
+  with_image(() => {
+    // Each author installs in a clean copy, and a player applies both of their diffs.
+    clean = image()
+    write_file("ann", "addon ann 1\nedit 8\nea")
+    write_file("bob", "addon bob 1\nedit 8\n{"ea".repeat(40)}")
+    expect run_command("install cart ann").exit_code == 0
+    with_ann = image()
+    write_file("cart", clean)
+    expect run_command("install cart bob").exit_code == 0
+    write_file("cart", samples.merged(clean, with_ann, image()))
+
+    ann = "that ann made at 0x000008..0x000009"
+    bob = "that bob made at 0x000008..0x000030"
+    of_ann = "the edit {ann} overlaps the one {bob}"
+    of_bob = "the edit {bob} overlaps the one {ann}"
+    expect_refusal("remove cart ann", "remove ann", "{of_ann}\n  {force_hint}")
+    expect_refusal("upgrade cart bob", "install bob", "{of_bob}\n  {force_hint}")
+    conflicts = run_command("map cart").stdout
+      .lines()
+      .filter(line => line.starts_with("conflict"))
+      .sorted()
+      .join("\n")
+    expect conflicts == "conflict: {of_ann}\nconflict: {of_bob}"
+
+    expect run_command("remove cart ann --force").stdout
+      .starts_with("removed ann\n  even though {of_ann}\n")
+    expect run_command("remove cart bob --force").exit_code == 0
+    expect image() == clean
+  })
+}
+
 test "nothing is installed while a tag is lost" with scenarios {
   with_image(() => {
     expect run_command("install cart jump").exit_code == 0

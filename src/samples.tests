@@ -59,3 +59,8 @@ pub fn with_nearly_a_tag() -> Cartridge {
   made.write(100, bytes[..51])
   made
 }
+
+// What applying two binary diffs of `clean` gives, if they agree wherever both change a byte.
+pub fn merged(clean: [u8], first: [u8], second: [u8]) -> List<u8> {
+  List.filled_by(clean.size, at => if second[at] == clean[at] { first[at] } else { second[at] })
+}
