@@ -59,3 +59,57 @@ test "whichever byte of an add-on is overwritten, forcing it out spares its neig
     expect restored.game[10] == 10 and restored.game[159..256].all(byte => byte == 0xff)
   }
 }
+
+type Author = ann | bob | cat
+type Start = Int where 0 <= it <= 24
+type Length = Int where 1 <= it <= 8
+data Made { author: Author, start: Start, length: Length }
+
+fn Made.clashes_with(self, other: Made) -> Bool {
+  @author != other.author
+    and any at in @start..@start + @length { other.start <= at < other.start + other.length }
+}
+
+// An image that no run of installs need lead to. Each add-on is whole, and its checksums match.
+fn with_edits(edits: [Made]) -> Cartridge {
+  var image = cartridge_with([area(256, 1024)])
+  for i, made in edits {
+    replaced = List.filled(made.length, u8(0xee))
+    written = image.game[made.start..made.start + made.length]
+    marker = tag.Tag {
+      owner: made.author.name,
+      version: 1,
+      number: u16(edits[..i].count(other => other.author == made.author)),
+      count: u16(edits.count(other => other.author == made.author)),
+      filler: 0xff,
+      length: u16(made.length),
+      body_crc: tag.checksum(replaced),
+      site: tag.Site { start: made.start, written_crc: tag.checksum(written) },
+    }
+
+    at = 256 + 64 * i
+    image.write(at, marker.encode(at) + replaced)
+  }
+
+  image
+}
+
+test "an add-on is in conflict, and needs force, just if another edits one of its bytes" (
+  drawn: List<Made>,
+) {
+  edits = drawn.first_items(12)
+  image = with_edits(edits)
+  listed = in_all(image, survey.of(image))
+  for author in Set.of(edits.map(made => made.author)) {
+    clashes = edits.any(made => {
+      made.author == author and edits.any(other => made.clashes_with(other))
+    })
+
+    expect listed.any(found => found.owner == author.name) == clashes
+    if clashes {
+      expect patch.remove(image, author.name) fails :damaged(_)
+    } else {
+      expect patch.remove(image, author.name) != image
+    }
+  }
+}

@@ -240,6 +240,11 @@ pub fn remove(before: Cartridge, name: Str) -> Cartridge fails CannotRemove {
     changes_only(before, result, survey.of(before).owned_by(name))
   }
 
+  // Whatever made the image, the other add-ons keep every byte.
+  claim if succeeds {
+    leaves_alone(before, result, all_but(name, survey.of(before).allocations))
+  }
+
   claim if succeeds { puts_back(before, result, survey.of(before).owned_by(name)) }
   claim if succeeds {
     damage.is_undamaged(before, survey.of(before).owned_by(name))
