@@ -47,5 +47,8 @@
   and still exits with 0. That add-on can't be upgraded, and is only removed by `remove --force`,
   which discards the other change. An edit stays if its tag or its copy of the replaced bytes is
   damaged.
+- If two add-ons have edited the same byte, as after two patched images are merged, both count as
+  damaged in that way, even if they wrote the same. Forcing one out puts back its record over the
+  other's edit.
 - Nothing can be installed while an add-on lacks some of its tags. One that has lost all of them is
   just untagged data, and its edits are no longer protected.

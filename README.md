@@ -86,9 +86,11 @@ an install.
 **A removal**
 - It puts back the bytes that the add-on's tags record, and changes nothing else. With `--force`, it
   leaves an edit whose record is damaged. The other add-ons' tags stay valid.
+- Without `--force`, it changes no byte of another add-on's tags, pieces or edits.
 - It's only refused if the add-on isn't there, if it would complete a false tag, or, without
-  `--force`, if the add-on is damaged. That means that its tags aren't one whole set, or that a
-  checksum doesn't match. A change that keeps a CRC-32 the same isn't noticed.
+  `--force`, if the add-on is damaged. That means that its tags aren't one whole set, that a
+  checksum doesn't match, or that another add-on has edited one of the same bytes. A change that
+  keeps a CRC-32 the same isn't noticed.
 
 **Any history** (`outlast` in src/proofs/history.stet). Install an add-on, and then install and
 remove any others, by force or not. Its pieces and edits stay as they were, and its tags are all

@@ -12,6 +12,7 @@ pub type Kind =
   | piece_changed(Span)
   | edit_overwritten(Span)
   | original_lost(Span)  // The copy of what this edit replaced has been changed.
+  | edit_shared(Span, other: Name, theirs: Span)
 
 pub Damage is Shown {
   fn text(self) -> Text {
@@ -20,6 +21,8 @@ pub Damage is Shown {
       :piece_changed(piece) => "something has overwritten the piece of {@owner} at {piece}"
       :edit_overwritten(site) => "something has overwritten the edit that {@owner} made at {site}"
       :original_lost(site) => "the bytes that {@owner} replaced at {site} are lost"
+      :edit_shared(site, other, theirs) =>
+        "the edit that {@owner} made at {site} overlaps the one that {other} made at {theirs}"
     }
   }
 }
@@ -60,6 +63,7 @@ pub spec fn is_undamaged(cartridge: Cartridge, owned: [Allocation]) -> Bool {
 
 pub fn in_all(cartridge: Cartridge, found: Survey) -> List<Damage> {
   found.by_owner().values().flat_map(owned => in_add_on(cartridge, owned))
+    + shared_edits(found.allocations)
 }
 
 // `owned` is all of the allocations of one add-on.
@@ -113,4 +117,97 @@ fn is_complete(owned: [Allocation]) -> Bool {
   }
 
   true
+}
+
+// Whether they're edits by two add-ons, and have a byte of the game in common.
+pub spec fn are_rivals(a: Allocation, b: Allocation) -> Bool {
+  a.tag.owner != b.tag.owner
+    and a.tag.site is some(first)
+    and b.tag.site is some(second)
+    and first.start < second.start + b.tag.length
+    and second.start < first.start + a.tag.length
+}
+
+pub spec fn has_rival(name: Str, allocations: [Allocation]) -> Bool {
+  any a in allocations {
+    a.tag.owner == name and any b in allocations { are_rivals(a, b) }
+  }
+}
+
+data Edited { owner: Name, site: Span }
+
+spec fn Edited.clashes_with(self, other: Edited) -> Bool {
+  @owner != other.owner and not @site.is_apart_from(other.site)
+}
+
+spec fn mentions(listed: [Damage], owner: Str) -> Bool {
+  any found in listed { found.owner == owner }
+}
+
+// No install lets two add-ons edit one byte, but merging two patched images can. If both wrote the
+// same there, every checksum still matches, and yet undoing either edit would break the other.
+pub fn shared_edits(allocations: [Allocation]) -> List<Damage> {
+  // A survey only finds tags like these.
+  require allocations.all(allocation => {
+    0 < allocation.tag.length <= span.max_game_size - (allocation.tag.site?.start else 0)
+  })
+
+  claim never panics
+  claim every found in result { has_rival(found.owner, allocations) }
+  claim every a in allocations {
+    every b in allocations {
+      if are_rivals(a, b) { mentions(result, a.tag.owner) }
+    }
+  }
+
+  var edits = allocations.filter_map(allocation => {
+    Edited { owner: allocation.tag.owner, site: try allocation.site() }
+  })
+
+  edits.sort_by_int(edited => edited.site.start)
+  clashes_among(edits)
+}
+
+// Each edit is only compared with the earlier one that reaches furthest, so that the list can't
+// grow faster than the image. That's enough to name every add-on that has a clash.
+fn clashes_among(edits: [Edited]) -> List<Damage> {
+  proved require edits.is_sorted_by(edited => edited.site.start)
+  proved require every edited in edits { edited.site.size() > 0 }
+  claim never panics
+  claim every found in result {
+    any a in edits {
+      a.owner == found.owner and any b in edits { a.clashes_with(b) }
+    }
+  }
+
+  claim every a in edits {
+    every b in edits {
+      if a.clashes_with(b) { mentions(result, a.owner) }
+    }
+  }
+
+  var shared = List<Damage>(), furthest = 0
+  for i, next in edits {
+    invariant furthest == 0 or furthest < i
+    invariant every j in 0..i { edits[j].site.end <= edits[furthest].site.end }
+    invariant every j in 0..i {
+      every k in 0..i {
+        if edits[j].clashes_with(edits[k]) { mentions(shared, edits[j].owner) }
+      }
+    }
+
+    earlier = edits[furthest]
+    if next.site.start < earlier.site.end and next.owner != earlier.owner {
+      shared.push(earlier.shared_with(next))
+      shared.push(next.shared_with(earlier))
+    }
+
+    if next.site.end > earlier.site.end { furthest = i }
+  }
+
+  shared
+}
+
+fn Edited.shared_with(self, other: Edited) -> Damage {
+  Damage { owner: @owner, kind: :edit_shared(@site, other.owner, other.site) }
 }

@@ -232,6 +232,13 @@ spec fn would_complete_tag(before: Cartridge, name: Str) -> Bool {
   not survey.misses_none(all_but(name, found.allocations), after, after.game.size)
 }
 
+// Whether the add-on is undamaged, and no other add-on has edited any of the same bytes.
+spec fn is_sound(current: Cartridge, name: Str) -> Bool {
+  found = survey.of(current)
+  damage.is_undamaged(current, found.owned_by(name))
+    and not damage.has_rival(name, found.allocations)
+}
+
 // Refuses a damaged add-on, since removing it would lose somebody's change, or leave part of it.
 pub fn remove(before: Cartridge, name: Str) -> Cartridge fails CannotRemove {
   claim never panics
@@ -246,15 +253,11 @@ pub fn remove(before: Cartridge, name: Str) -> Cartridge fails CannotRemove {
   }
 
   claim if succeeds { puts_back(before, result, survey.of(before).owned_by(name)) }
-  claim if succeeds {
-    damage.is_undamaged(before, survey.of(before).owned_by(name))
-  }
+  claim if succeeds { is_sound(before, name) }
 
   claim (fails :not_installed) == survey.of(before).owned_by(name).is_empty()
   claim if fails :would_complete_tag(_) { would_complete_tag(before, name) }
-  claim if fails :damaged(_) {
-    not damage.is_undamaged(before, survey.of(before).owned_by(name))
-  }
+  claim if fails :damaged(_) { not is_sound(before, name) }
 
   claim if succeeds {
     survey.of(result).allocations == all_but(name, survey.of(before).allocations)
@@ -279,9 +282,7 @@ pub fn remove_remains(before: Cartridge, name: Str) -> Removed fails CannotRemov
     puts_back(before, result.cartridge, survey.of(before).owned_by(name))
   }
 
-  claim if succeeds {
-    result.damage.is_empty() == damage.is_undamaged(before, survey.of(before).owned_by(name))
-  }
+  claim if succeeds { result.damage.is_empty() == is_sound(before, name) }
 
   claim (fails :not_installed) == survey.of(before).owned_by(name).is_empty()
   claim if fails :would_complete_tag(_) { would_complete_tag(before, name) }
@@ -308,5 +309,6 @@ pub fn remove_remains(before: Cartridge, name: Str) -> Removed fails CannotRemov
     fail :would_complete_tag(stray.span.start)
   }
 
-  Removed { cartridge: after, damage: damage.in_add_on(before, owned) }
+  shared = damage.shared_edits(found.allocations).filter(clash => clash.owner == name)
+  Removed { cartridge: after, damage: damage.in_add_on(before, owned) + shared }
 }

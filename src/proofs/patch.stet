@@ -42,7 +42,7 @@ proof fn can_be_undone(name: Str, written: [Allocation], original: Cartridge, cu
   require is_installed(name, written, original, current)
 
   spec owned = survey.of(current).owned_by(name)
-  claim not owned.is_empty() and damage.is_undamaged(current, owned)
+  claim not owned.is_empty() and is_sound(current, name)
   claim every restored: Cartridge {
     if puts_back(current, restored, owned) { gives_back(written, original, current, restored) }
   }
@@ -51,4 +51,23 @@ proof fn can_be_undone(name: Str, written: [Allocation], original: Cartridge, cu
   is_complete_in_any_order(owned, written)
   permutation_size(owned, written)
   permutation_has_same_items(owned, written)
+  spec found = survey.of(current).allocations
+  prove every a in found {
+    every b in found {
+      if a.tag.owner == name { not damage.are_rivals(a, b) }
+    }
+  } by {
+    rivals_share_a_byte(a, b, current)
+    prove if b.tag.owner != name { written.has(a) and all_but(name, found).has(b) }
+  }
+}
+
+proof fn rivals_share_a_byte(a: Allocation, b: Allocation, current: Cartridge) {
+  require a.belongs_in(current), b.belongs_in(current)
+  claim if damage.are_rivals(a, b) { not a.shares_no_byte_with(b) }
+
+  if a.tag.site is some(first) and b.tag.site is some(second) and damage.are_rivals(a, b) {
+    at = max(first.start, second.start)
+    prove a.owns(at) and b.owns(at) and at < span.max_game_size
+  }
 }
