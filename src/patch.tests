@@ -47,6 +47,12 @@ test "a piece can fill a bank's share of an area, but can't cross into the next"
   expect with_added(before, "addon a 1\npiece p\n{"00".repeat(78)}") fails :no_room(:for_request(0))
 }
 
+test "a small piece doesn't keep an aligned one from the only address that suits it" {
+  // These need 48 of the 168 bytes.
+  new = add_on.parse("addon a 1\npiece code bank 1\n60\npiece table align 128\n01")
+  expect install(cartridge_with([area(344, 512)]), new).pieces[1] == span_of(384, 385)
+}
+
 test "each refusal" {
   installed = with_added(clean(), jump)
   expect with_added(installed, jump) fails :already_installed(1)
