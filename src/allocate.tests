@@ -1,4 +1,6 @@
+import random
 import ./samples { area }
+import ./span { Address }
 
 fn sized(size: Size) -> Request { Request { tag_size: 1, body_size: size - 1 } }
 
@@ -100,4 +102,58 @@ test "each place is free, suits its request, and is apart from the others" (
     if request.bank is some(bank) { expect taken.start / 256 == bank }
     expect places[..i].all(other => other.span.end <= taken.start or taken.end <= other.span.start)
   }
+}
+
+// Requests that are known to fit, since the holes were drawn around them.
+data Puzzle { requests: List<Request> = [], holes: List<Area> = [] }
+
+// Adds a hole in a bank of 1,024 bytes, with `count` requests in a row, and up to `slack` spare
+// bytes before each and at the end.
+fn Puzzle.add_hole(edit self, start: Address, count: Int, slack: Int, edit rng: random.Rng) {
+  var end = start
+  for _ in 0..count {
+    request = Request {
+      tag_size: 4,
+      body_size: rng.between(1, 40),
+      alignment: 1 << rng.below(7),
+      bank: if rng.chance(0.5) { u8(start / 1024) } else { none },
+    }
+
+    body = (end + rng.between(0, slack) + request.tag_size).round_up(request.alignment)
+    end = body + request.body_size
+    @requests.push(request)
+  }
+
+  @holes.push(area(start, end + rng.between(0, slack)))
+}
+
+test "a few requests are given room whenever there's any, however they're aligned" (seed: u64) {
+  var rng = random.new(seed), puzzle = Puzzle {}
+  while puzzle.requests.size < 4 {
+    count = rng.between(1, 4 - puzzle.requests.size)
+    puzzle.add_hole(puzzle.holes.size * 512 + rng.below(64), count, slack: 2, edit rng)
+  }
+
+  rng.shuffle(edit puzzle.requests)
+  expect place(puzzle.requests, puzzle.holes, 1024).size == 4
+}
+
+test "many small requests leave aligned ones the few addresses that suit them" (seed: u64) {
+  // Each bank has one address for an aligned request, near the start of a hole that stays half
+  // empty.
+  var rng = random.new(seed), puzzle = Puzzle {}
+  for bank in 0..rng.between(1, 12) {
+    puzzle.holes.push(area(bank * 1024 + rng.between(400, 508), bank * 1024 + 1024))
+    for i in 0..rng.between(1, 8) {
+      puzzle.requests.push(Request {
+        tag_size: 4,
+        body_size: rng.between(1, 28),
+        alignment: if i == 0 { 512 } else { 1 << rng.below(3) },
+        bank: if rng.chance(0.7) { u8(bank) } else { none },
+      })
+    }
+  }
+
+  rng.shuffle(edit puzzle.requests)
+  expect place(puzzle.requests, puzzle.holes, 1024).size == puzzle.requests.size
 }
