@@ -34,8 +34,10 @@
   copy of the replaced bytes has to fit in one hole.
 - An add-on is known by its name alone. `install` refuses a name that's there. `upgrade` takes the
   same version or a later one, and may move its pieces. Other add-ons are never moved.
-- Each piece takes the smallest hole that it fits, and other arrangements are tried for a fraction
-  of a second if that fails. An aligned piece is only tried at the lowest place in each hole.
+- Each piece takes the smallest hole that it fits. If that fails, other holes and other orders are
+  tried for up to a few seconds.
+- A piece's tag comes before it in its bank, so no piece begins a bank, and one that's aligned to the
+  bank's size or more never fits.
 - Bytes in a filler area that are neither filler nor tagged are shown as untagged data, and never
   taken. A run of 24 or more filler bytes among them counts as free.
 - A tag is real if it's valid for its own address, and doesn't begin inside another real tag or its

@@ -111,6 +111,7 @@ that an add-on can be removed, rest on this check. It's proved to refuse for no 
 - that a crash, a failing disk or two runs at once leave the old image or the new one;
 - the map, and the words of each message.
 
-Finding room is bin packing, so it may refuse a very tight fit that exists (see NOTES.md). On a
-16 MiB game, installing 65,535 pieces and edits takes about half a second. Thousands of aligned
-pieces, in filler that's broken into half a million holes, take a few seconds.
+Finding room is bin packing, and the search gives up after a few seconds. So it may refuse an add-on
+of many pieces that would fit, and then it says that no way was found. On a 16 MiB game, installing
+65,535 pieces and edits takes about half a second. Tens of thousands of aligned pieces, or thousands
+in filler that's broken into half a million holes, take several seconds.

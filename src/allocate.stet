@@ -2,15 +2,19 @@
 //
 // The hardest requests go first, each into the smallest hole that takes it, which keeps the large
 // holes for other authors. If that leaves one with no room, the search backs up and tries others.
+// A request always takes the lowest place in its hole, which may be the only one that suits an
+// aligned request that comes later. So if the search fails, it's run again in other orders.
 part proofs/allocate
 
+import random
 import ./add_on { Alignment }
 import ./cartridge { Area, BankSize, are_apart }
 import ./span { Span }
 
 // Bin packing can take forever, so after its first dead end the search looks at only this many
-// holes. That takes well under a second.
+// holes, and the other orders get as many between them. That takes a few seconds at most.
 const usual_patience = 20_000_000
+const max_orders = 1_000
 
 // The alignment is the body's, and the tag goes just before it.
 pub data Request { tag_size: Size, body_size: Size, alignment: Alignment = 1, bank: u8? = none }
@@ -61,7 +65,71 @@ pub fn place(
   free = holes.sum(hole => Int(hole.span.size()))
   if needed > free { fail :in_total(needed, free) }
 
-  order = requests.sorted_indexes((a, b) => difficulty(a) > difficulty(b))
+  var order = requests.sorted_indexes((a, b) => difficulty(a) > difficulty(b))
+  var rng = random.new(0), looks_left = patience
+  for attempt in 0..max_orders {
+    invariant is_an_order(order, requests.size)
+
+    // A new order gets further than backing up does, so the later searches give up quickly.
+    share = if attempt == 0 { patience } else { patience / max_orders / 10 }
+    return search(requests, order, holes, bank_size, share) catch stuck {
+      if attempt == 0 {
+        // The second order has the most strictly aligned first.
+        order = requests.sorted_indexes((a, b) => {
+          (a.alignment, difficulty(a)) > (b.alignment, difficulty(b))
+        })
+      } else {
+        looks_left -= stuck.looks + holes.size
+        if looks_left < 0 { break }
+
+        // The request that had no room moves up. If it always went first, the orders could cycle.
+        for at in reverse rng.below(stuck.step)..stuck.step {
+          invariant is_an_order(order, requests.size)
+
+          order.swap(at, at + 1)
+        }
+      }
+
+      continue
+    }
+  }
+
+  fail :no_arrangement
+}
+
+// Whether it has each position below `count` once.
+spec fn is_an_order(order: [Int], count: Int) -> Bool {
+  order.size == count
+    and (every at in order { 0 <= at < count })
+    and (every at in 0..count { order.has(at) })
+    and order.all_distinct(at => at)
+}
+
+// `step` is the furthest that a search got in its order.
+data Stuck { step: Int, looks: Int }
+
+// Places the requests in this order.
+fn search(
+  requests: [Request],
+  order: [Int],
+  holes: [Area],
+  bank_size: BankSize,
+  patience: Int,
+) -> List<Area> fails Stuck {
+  proved require is_an_order(order, requests.size) and are_apart(holes)
+  proved require every hole in holes {
+    hole.span.size() > 0 and hole.span.is_in_one_bank(bank_size)
+  }
+
+  claim if succeeds {
+    result.size == requests.size and every i, request in requests {
+      is_among(result[i], holes) and request.is_met_by(result[i].span, bank_size)
+    }
+  }
+
+  claim if succeeds { are_apart(result) }
+
+  var pool = Pool.new(holes, bank_size), furthest = 0
   var choices = List<Choice>(), rejected: Span? = none, give_up_at: Int? = none
   while choices.size < order.size {
     invariant pool.bank_size == bank_size and choices.size <= order.size
@@ -81,7 +149,8 @@ pub fn place(
       choices.push(choice)
       rejected = none
     } else {
-      undone = choices.pop() else fail :no_arrangement
+      furthest = max(furthest, choices.size)
+      undone = choices.pop() else fail Stuck { step: furthest, looks: pool.looks }
       prove every other: Area {
         if pool.has(other) and not undone.leaves(other) {
           other.span.is_apart_from(undone.hole.span)
@@ -93,7 +162,7 @@ pub fn place(
       pool.release(undone)
       rejected = undone.hole.span
       limit = give_up_at else pool.looks + patience
-      if pool.looks > limit { fail :no_arrangement }
+      if pool.looks > limit { fail Stuck { step: furthest, looks: pool.looks } }
       give_up_at = limit
     }
   }

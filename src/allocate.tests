@@ -155,5 +155,5 @@ test "many small requests leave aligned ones the few addresses that suit them" (
   }
 
   rng.shuffle(edit puzzle.requests)
-  expect place(puzzle.requests, puzzle.holes, 1024).size == puzzle.requests.size
+  expect place(puzzle.requests, puzzle.holes, 1024, patience: 100_000).size == puzzle.requests.size
 }
