@@ -48,5 +48,12 @@ cmp game.cart clean.cart
 expect_exit 2 "$PROGRAM" create other.cart missing --bank-size 1024
 expect_text err 'no such file or folder'
 
+# A disc image that's named by mistake isn't read into memory. This one takes no room on the disk.
+dd if=/dev/null of=disc.iso bs=1048576 seek=1024 2> /dev/null
+expect_exit 2 "$PROGRAM" map disc.iso
+expect_text err "disc.iso: it's too large"
+expect_exit 2 "$PROGRAM" install disc.iso late
+expect_text err "disc.iso: it's too large"
+
 expect_exit 0 "$PROGRAM" --help
 expect_text out usage
