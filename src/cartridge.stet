@@ -21,6 +21,9 @@ pub const max_banks = 256
 pub const min_bank_size = 256
 pub const max_bank_size = 1 << 16
 
+// This is the largest game, with an area for each of its bytes.
+pub const max_image_size = 15 + 9 * span.max_game_size + 4 + span.max_game_size
+
 pub type BankSize = Int where min_bank_size <= it <= max_bank_size
 pub type BankCount = Int where 1 <= it <= max_banks
 
@@ -220,6 +223,7 @@ proof fn areas_are_few(saved: Cartridge, count: Int) {
 pub fn Cartridge.encode(self) -> List<u8> {
   claim never panics
   claim @is_spelled_by(result)
+  claim result.size <= max_image_size
 
   prove if @areas.size > 0 { @areas.size <= span.max_game_size } by {
     areas_are_few(self, @areas.size)

@@ -82,7 +82,7 @@ fn decode_image(image: Path, contents: [u8]) -> Cartridge {
 fn map(image: Path) -> Text {
   claim never uses files except [files.read]
 
-  current = decode_image(image, io.read(image))
+  current = decode_image(image, io.read(image, cartridge.max_image_size))
   space_map.draw(current, survey.of(current))
 }
 
@@ -101,7 +101,7 @@ fn change_image<E>(
   change: readonly fn(Cartridge) -> (Cartridge, Text) fails E,
 ) -> Text {
   var report = ""
-  io.update(image, contents => {
+  io.update(image, max_bytes: cartridge.max_image_size, contents => {
     (changed, summary) = change(decode_image(image, contents else fail io.error(image, :missing)))
     report = "{summary}{space_map.totals(changed, survey.of(changed))}\n"
     changed.encode()
