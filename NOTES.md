@@ -12,6 +12,18 @@
   and 6 can't both be met then, so the removal is refused, even with `--force`, and so is an
   upgrade. It goes ahead once the add-on that the lookalike runs into is removed, or that data is
   changed.
+- **Should space right beside untagged data be taken?** It is, if it holds the filler byte. So where
+  the filler is 00, a tag goes over the 00 that ends another tool's string. The alternative is to
+  leave a margin, or to skip any area that has untagged data.
+- **Should a lookalike stop installs?** It doesn't. So if an add-on's only tag is damaged, the next
+  add-on may overwrite its edit with no warning. Refusing would let any stray "TAG" block an image.
+- **Should `--force` free the pieces when an edit can't be undone?** It does, so the game may be
+  left calling into free space. The alternative is to keep the pieces, or to refuse.
+- **What if two authors choose one name?** The second can `upgrade` over the first, and a refused
+  `install` suggests just that. The alternative is a key of the author's in each tag.
+- **Is a CRC-32 enough to notice another tool's change?** It's all that a tag has. A piece that ends
+  with its own CRC-32 can be rewritten unnoticed, and a plain removal then discards that change. A
+  different checksum would need a new tag format.
 
 ## Rules that must always hold
 1. When I remove an add-on, I get back every byte that it changed, whatever else was installed or
