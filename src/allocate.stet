@@ -83,11 +83,7 @@ pub fn place(
         if looks_left < 0 { break }
 
         // The request that had no room moves up. If it always went first, the orders could cycle.
-        for at in reverse rng.below(stuck.step)..stuck.step {
-          invariant is_an_order(order, requests.size)
-
-          order.swap(at, at + 1)
-        }
+        for at in reverse rng.below(stuck.step)..stuck.step { order.swap(at, at + 1) }
       }
 
       continue
@@ -156,6 +152,7 @@ fn search(
           other.span.is_apart_from(undone.hole.span)
         }
       } by {
+        // Both were free before this choice was made.
         free_holes_are_apart(holes, choices, other, undone.hole)
       }
 

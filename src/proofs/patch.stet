@@ -25,10 +25,9 @@ proof fn are_merged(merged: [Allocation], found: [Allocation], added: [Allocatio
   claim every allocation in merged { found.has(allocation) or added.has(allocation) }
   claim all_but(name, merged) == found and is_permutation(all_of(name, merged), added)
 
-  permutation_all_pairs(merged, found + added, (a, b) => a.span.is_apart_from(b.span))
   prove survey.are_in_order(merged)
+
   have_one_order(all_but(name, merged), found)
-  filter_join(found, added, allocation => allocation.tag.owner == name)
 }
 
 // The order in which an add-on's tags are found has no bearing on whether it's damaged.
