@@ -158,6 +158,93 @@ test "an add-on that doesn't fit changes nothing" with scenarios {
   })
 }
 
+// Makes an image of a game whose filler is dots from 0x40 on, and returns its map.
+fn create_with_dots(contents: [u8]) -> Text {
+  write_file("dots", contents)
+  created = run_command("create cart dots --bank-size 256 --filler 0x40..{contents.size}:0x2e")
+  expect created.exit_code == 0
+  created.stdout
+}
+
+fn game_over() -> List<u8> { concat(["g".repeat(64), "GAME OVER", ".".repeat(183)]) }
+
+test "an install spares the zeros that end a string, or begin a table" with scenarios {
+  with_game(() => {
+    var patched = List.filled(0x200, u8(0))
+    patched[0x100..0x109].copy_from("GAME OVER")
+    patched[0x188..].fill(7)  // This table begins at 0x180.
+    write_file("patched", patched)
+    expect run_command("create cart patched --bank-size 256 --filler 0x100..0x200:0").exit_code == 0
+
+    write_file("big", "addon big 1\n{pieces_of(1, 86)}")
+    expect run_command("install cart big").exit_code == 0
+    after = cartridge.decode(image()).game
+    expect after[..0x10a] == patched[..0x10a] and after[0x180..] == patched[0x180..]
+
+    // That took all of the space between the two margins.
+    expect run_command("remove cart big").exit_code == 0
+    expect_no_room(
+      pieces_of(1, 87),
+      "no hole has room for the piece p0, which needs 112 bytes with its tag",
+    )
+  })
+}
+
+test "a margin counts as untagged data, and an install goes after it" with scenarios {
+  with_game(() => {
+    expect create_with_dots(game_over()) == """
+      bank   0  ................?????___________________________________________
+                . game   _ free   ? untagged   # taken
+
+      0x000040..0x000051   17  untagged data
+      0x000051..0x000100  175  free
+
+      175 of 192 filler bytes free, and at most 175 in a row
+
+      """
+
+    write_file("ann", "addon ann 1\npiece code\n  010203\n")
+    expect run_command("install cart ann") == CommandResult {
+      stdout: """
+        installed ann version 1
+          0x00006a..0x00006d  piece code
+        147 of 192 filler bytes free, and at most 147 in a row
+
+        """,
+    }
+  })
+}
+
+test "a run of filler needs 40 bytes between data, and 32 with data on one side" with scenarios {
+  with_game(() => {
+    first_bank = concat([
+      "g".repeat(64),
+      ".".repeat(31),
+      "A",
+      ".".repeat(39),
+      "B",
+      ".".repeat(40),
+      "C".repeat(80),
+    ])
+    second_bank = concat([".".repeat(32), "D".repeat(192), ".".repeat(32)])
+    expect create_with_dots(first_bank + second_bank) == """
+      bank   0  ................????????????????????______??????????????????????
+      bank   1  ______????????????????????????????????????????????????????______
+                . game   _ free   ? untagged   # taken
+
+      0x000040..0x000090   80  untagged data
+      0x000090..0x0000a8   24  free
+      0x0000a8..0x000100   88  untagged data
+      0x000100..0x000118   24  free
+      0x000118..0x0001e8  208  untagged data
+      0x0001e8..0x000200   24  free
+
+      72 of 448 filler bytes free, and at most 24 in a row
+
+      """
+  })
+}
+
 test "a file that can't be used is named" with scenarios {
   with_image(() => {
     write_file("typo", "addon typo 1\npiece p\n  bank(q)")
