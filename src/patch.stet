@@ -46,6 +46,13 @@ spec fn leaves_alone(before: Cartridge, after: Cartridge, allocations: [Allocati
   }
 }
 
+// Untagged data may begin or end with the filler byte, so nothing is written right beside it.
+spec fn spares_untagged_data(before: Cartridge, written: [Allocation]) -> Bool {
+  every allocation in written {
+    survey.is_clear_of_data(allocation.span, before, survey.of(before).allocations)
+  }
+}
+
 // Whether the piece is inside one bank, and has the bank and the alignment that it asked for.
 spec fn suits(place: Span, piece: Piece, bank_size: BankSize) -> Bool {
   place.size() == piece.code.bytes.size
@@ -108,6 +115,7 @@ pub fn install(before: Cartridge, new: AddOn) -> Installed fails CannotInstall {
 
   // Where it may write.
   claim if succeeds { changes_only_its_own(before, result.cartridge, new) }
+  claim if succeeds { spares_untagged_data(before, result.allocations) }
   claim if succeeds {
     leaves_alone(before, result.cartridge, survey.of(before).allocations)
   }
@@ -191,6 +199,7 @@ pub fn install(before: Cartridge, new: AddOn) -> Installed fails CannotInstall {
 pub fn upgrade(before: Cartridge, new: AddOn) -> Installed fails CannotInstall {
   proved require new.is_well_formed()
   claim if succeeds { result == install(remove(before, new.name), new) }
+  claim if succeeds { spares_untagged_data(before, result.allocations) }
 
   if survey.of(before).owned_by(new.name).first() is some(existing)
       and existing.tag.version > new.version {

@@ -40,11 +40,12 @@ table declared_filler(at: Int) -> u8? {
   else      => none
 }
 
-// There's undeclared filler beside the first area, and a false tag in the second.
+// There's undeclared filler beside the first area, and a false tag and a string in the second.
 fn original() -> Cartridge {
   var start = cartridge_with([area(150, 420), area(700, 860, 0), area(860, 980, 'x')])
   start.write(420, List.filled(200, u8(0xff)))
   start.write(724, tagged(0, "old"))
+  start.write(768, "END")
   start
 }
 
@@ -141,6 +142,12 @@ fn check_rules(current: Cartridge, clean: [u8], present: Map<Author, Present>) {
     expect i == 0 or extents[i - 1].end <= extent.start
     for at in extent.start..extent.end {
       expect declared_filler(at) == clean[at]
+
+      // No untagged data is near it in its bank and area. No two areas have the same filler byte.
+      expect every near in at - 8..=at + 8 {
+        near / 256 != at / 256 or declared_filler(near) != clean[at] or clean[near] == clean[at]
+      }
+
       expected[at] = game[at]
     }
   }

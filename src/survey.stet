@@ -77,6 +77,18 @@ pub spec fn are_the_real_tags(allocations: [Allocation], cartridge: Cartridge) -
     and misses_none(allocations, cartridge, cartridge.game.size)
 }
 
+// Whether no untagged byte but filler is within 8 bytes of the place, in its bank and its area.
+pub spec fn is_clear_of_data(place: Span, cartridge: Cartridge, tagged: [Allocation]) -> Bool {
+  every area in cartridge.areas {
+    every at in max(place.start - 8, area.span.start)..min(place.end + 8, area.span.end) {
+      if area.span.has(place.start)
+          and at / cartridge.bank_size == place.start / cartridge.bank_size {
+        cartridge.game[at] == area.filler or any allocation in tagged { allocation.span.has(at) }
+      }
+    }
+  }
+}
+
 // Whether it's one bank's share of an area, so that a tag which begins in it has to end in it.
 spec fn is_stretch(stretch: Area, cartridge: Cartridge) -> Bool {
   stretch.span.end <= cartridge.game.size

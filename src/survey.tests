@@ -79,6 +79,71 @@ test "each declared byte is counted once, and free ones hold filler" (marks: Lis
   }
 }
 
+type Use = free | untagged | taken | game
+
+// What each byte is, by the rules in README.md. This looks at one byte at a time.
+fn model_uses(cartridge: Cartridge, tags: [Span]) -> List<Use> {
+  game = cartridge.game
+  var uses = List.filled(game.size, Use.game)
+  for declared in cartridge.areas {
+    for at in declared.span.start..declared.span.end {
+      low = max(declared.span.start, at / 256 * 256)
+      high = min(declared.span.end, at / 256 * 256 + 256)
+      uses[at] = model_use(game, at, span_of(low, high), declared.filler, tags)
+    }
+  }
+
+  uses
+}
+
+fn is_in_any(spans: [Span], at: Int) -> Bool { spans.any(part => part.start <= at < part.end) }
+
+fn model_use(game: [u8], at: Int, bounds: Span, filler: u8, tags: [Span]) -> Use {
+  if is_in_any(tags, at) { return :taken }
+  if game[at] != filler { return :untagged }
+
+  var start = at, end = at
+  while start > bounds.start and game[start - 1] == filler and not is_in_any(tags, start - 1) {
+    start -= 1
+  }
+
+  while end < bounds.end and game[end] == filler and not is_in_any(tags, end) { end += 1 }
+  has_data_before = start > bounds.start and not is_in_any(tags, start - 1)
+  has_data_after = end < bounds.end and not is_in_any(tags, end)
+  is_in_margin = (has_data_before and at - start < 8) or (has_data_after and end - at <= 8)
+  needed = [0, 32, 40][Int(has_data_before) + Int(has_data_after)]
+  if is_in_margin or end - start < needed { :untagged } else { :free }
+}
+
+type Distance = Int where 0 <= it <= 48
+type Mark = byte | tag_with_data | tag_with_filler
+
+test "just the filler that's clear of untagged data is free" (marks: List<(Distance, Mark)>) {
+  // The areas touch, the first two have the same filler, and the second crosses into another bank.
+  var cartridge = cartridge_with([area(100, 190), area(190, 330), area(330, 420, 0)])
+  var next = 100
+  for (distance, mark) in marks {
+    at = next + distance
+    if at >= 420 { break }
+    bytes: List<u8> = match mark {
+      :byte => [1]
+      :tag_with_data => tagged(at, [1])
+      :tag_with_filler => tagged(at, [0xff])
+    }
+
+    cartridge.write(at, bytes)
+    next = at + bytes.size
+  }
+
+  survey = of(cartridge)
+  tags = survey.allocations.map(found => found.span)
+  holes = survey.holes.map(hole => hole.span)
+  for at, expected in model_uses(cartridge, tags) {
+    expect is_in_any(holes, at) == (expected == :free)
+    expect is_in_any(survey.untagged, at) == (expected == :untagged)
+  }
+}
+
 // Removing such an edit would write over another add-on's piece, or outside the game.
 test "a tag for an edit in the filler or past the game's end isn't real" {
   for start in 0..1030 {
