@@ -12,9 +12,6 @@
   and 6 can't both be met then, so the removal is refused, even with `--force`, and so is an
   upgrade. It goes ahead once the add-on that the lookalike runs into is removed, or that data is
   changed.
-- **Should space right beside untagged data be taken?** It is, if it holds the filler byte. So where
-  the filler is 00, a tag goes over the 00 that ends another tool's string. The alternative is to
-  leave a margin, or to skip any area that has untagged data.
 - **Should a lookalike stop installs?** It doesn't. So if an add-on's only tag is damaged, the next
   add-on may overwrite its edit with no warning. Refusing would let any stray "TAG" block an image.
 - **Should `--force` free the pieces when an edit can't be undone?** It does, so the game may be
@@ -37,6 +34,8 @@
 6. Every real tag is found again from the image alone, and data that looks like a tag isn't taken
    for one.
 7. A crash, or two runs at once, never leaves my image half patched.
+8. No install or upgrade takes a filler byte within 8 bytes of an untagged byte that isn't filler,
+   in the same bank and area.
 
 ## Other rules that a user would notice
 - `create` never replaces a file. Areas can't overlap, and a piece stays inside one area even if the
@@ -50,8 +49,8 @@
   tried for up to a few seconds.
 - A piece's tag comes before it in its bank, so no piece begins a bank, and one that's aligned to the
   bank's size or more never fits.
-- Bytes in a filler area that are neither filler nor tagged are shown as untagged data, and never
-  taken. A run of 24 or more filler bytes among them counts as free.
+- An add-on that's already in a margin is still found, isn't damaged, and can be removed. An upgrade
+  keeps the new version out of the margin, so even one of the same size may not fit.
 - A tag is real if it's valid for its own address, and doesn't begin inside another real tag or its
   body. It and its body have to be in one filler area and one bank, it has to record that area's
   filler byte, and an edit's has to name bytes of the game outside the filler. A forgery that meets

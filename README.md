@@ -41,6 +41,17 @@ banks, whose size is a power of two from 256 to 65,536 bytes. Addresses count fr
 byte, and `START..END` leaves out END. Give `--filler` once for each area. Its filler byte is 0xff
 unless you name another. The layouts are at the top of src/cartridge.stet and src/tag.stet.
 
+Anything else in a filler area, such as a patch that was made by hand, is untagged data. It may
+begin or end with the filler byte, so the 8 filler bytes on each side of it are its margin. They
+count as part of that data, in the map and in every total, and are never taken. A margin stops at a
+tag, and at the edge of its bank or area. What's left of a run of filler, once its margins are off,
+is free if it has 24 bytes or more, and is otherwise untagged data too. A run with no untagged data
+beside it is free at any length.
+
+**Data that begins or ends with more than 8 filler bytes, or holds a long run of them, isn't wholly
+protected.** A run of 40 inside it is enough, and so is a shorter one that crosses into another bank
+or area.
+
 ## Writing an add-on
     addon ann/double-jump 1      # its name, and a version from 0 to 65535
 
@@ -75,6 +86,8 @@ an install.
 **An install**
 - It changes only the bytes that its edits name, and declared filler that still held the filler
   byte.
+- It takes no byte within 8 bytes of an untagged byte that isn't filler, in the same bank and area.
+  Nor does an upgrade.
 - It puts each piece's and each edit's bytes in the image, with the right value in each reference.
   An edit with `was` found those bytes.
 - Each piece is aligned as it asked, is in the bank that it asked for, and overlaps no other. Each
@@ -114,4 +127,4 @@ that an add-on can be removed, rest on this check. It's proved to refuse for no 
 Finding room is bin packing, and the search gives up after a few seconds. So it may refuse an add-on
 of many pieces that would fit, and then it says that no way was found. On a 16 MiB game, installing
 65,535 pieces and edits takes about half a second. Tens of thousands of aligned pieces, or thousands
-in filler that's broken into half a million holes, take several seconds.
+in filler that's broken into 350,000 holes, take several seconds.

@@ -336,7 +336,7 @@ test "force doesn't copy a damaged record into the game" with scenarios {
 
 test "a removal that would complete a false tag says where that is" with scenarios {
   with_game(() => {
-    write_file("cart", samples.with_nearly_a_tag().encode())
+    write_file("cart", samples.with_nearly_a_tag(:after_smallest_piece).encode())
     write_file("a", "addon a 1\npiece p\n00")
     write_file("b", "addon b 1\nedit 8\n00")
     expect run_command("install cart a").exit_code == 0
@@ -354,7 +354,7 @@ test "a removal that would complete a false tag says where that is" with scenari
 
 test "an install that would complete a false tag changes nothing" with scenarios {
   with_game(() => {
-    write_file("cart", samples.with_nearly_a_tag().encode())
+    write_file("cart", samples.with_nearly_a_tag(:at_first_free_byte).encode())
     write_file("b", "addon b 1\nedit 8\n00")
     expect_refusal(
       "install cart b",

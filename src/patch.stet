@@ -176,6 +176,9 @@ pub fn install(before: Cartridge, new: AddOn) -> Installed fails CannotInstall {
   }
 
   prove changes_only(before, after, written) and leaves_alone(before, after, others)
+  prove every place in places { survey.is_clear_of_data(place.span, before, others) } by {
+    survey.is_clear_within(place, found.holes, before, others)
+  }
 
   // The other add-ons' bytes are untouched, so their tags are still valid.
   prove every other in others { other.is_valid_in(after) } by {
@@ -214,7 +217,14 @@ pub fn upgrade(before: Cartridge, new: AddOn) -> Installed fails CannotInstall {
     }
   }
 
-  install(without_old, new)
+  installed = install(without_old, new)
+  prove every allocation in installed.allocations {
+    survey.is_clear_of_data(allocation.span, before, survey.of(before).allocations)
+  } by {
+    was_clear_before(allocation.span, before, without_old, new.name)
+  }
+
+  installed
 }
 
 // The pieces come first and then the edits, which is also how their tags are numbered.

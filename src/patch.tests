@@ -82,25 +82,17 @@ test "a damaged add-on isn't upgraded" {
   expect upgrade(changed, add_on.parse(jump)) fails :damaged(_)
 }
 
-test "an add-on is refused if its first byte would complete a false tag" {
-  // About one tag in 256 ends with the letter that every tag begins with.
-  var bytes = List<u8>(), body = u16(0)
-  while bytes.get(22) != 'T' {
-    bytes = tagged(100, body.le_bytes())
-    body += 1
-  }
-
-  var before = cartridge_with([area(100, 200)])
-  before.write(100, bytes[..22])
-  expect survey.of(before).holes == [area(122, 200)]
-  expect with_added(before, "addon b 1\npiece p\n00") fails :would_be_misread
+test "an add-on is refused if its first bytes would complete a false tag" {
+  before = with_nearly_a_tag(:at_first_free_byte)
+  expect survey.of(before).holes == [area(126, 256, 'x')]
+  expect with_added(before, "addon b 1\nedit 8\n00") fails :would_be_misread
 }
 
 test "a removal is refused if it would complete a false tag, which would hide another add-on" {
-  // The first add-on goes in the false tag's name, and the second supplies its last byte.
-  before = with_nearly_a_tag()
+  // The first add-on goes in the false tag's name, and the second supplies its checksum.
+  before = with_nearly_a_tag(:after_smallest_piece)
   both = with_added(with_added(before, "addon a 1\npiece p\n00"), "addon b 1\nedit 8\n00")
-  expect survey.of(both).allocations.map(found => found.span.start) == [118, 151]
+  expect survey.of(both).allocations.map(found => found.span.start) == [126, 150]
   expect remove(both, "a") fails :would_complete_tag(100)
   expect remove_remains(both, "a") fails :would_complete_tag(100)
   expect upgrade(both, add_on.parse("addon a 2\npiece p\n01")) fails :would_complete_tag(100)

@@ -35,28 +35,28 @@ pub fn tagged(address: Address, body: [u8]) -> List<u8> {
   concat([piece.encode(address), body])
 }
 
-// The filler is the letter x, and has a false tag at 100..152. Its name is 30 x's, which is also
-// a hole. It only lacks its last byte, which is the letter that every tag begins with.
-pub fn with_nearly_a_tag() -> Cartridge {
-  var bytes = List<u8>(), version = u16(0)
-  while bytes.last() != 'T' {
-    false_tag = Tag {
-      owner: "x".repeat(30),
-      version,
-      number: 0,
-      count: 1,
-      filler: 'x',
-      length: 1,
-      body_crc: 0,
-      site: none,
-    }
+// Where a false tag's checksum would be. Each `body_crc` was solved for, to make that spell "TAGE".
+pub table Checksum     | name_size: Size | body_crc: u32 {
+  at_first_free_byte   | 8               | 0x0935_93c3
+  after_smallest_piece | 32              | 0x979c_aa2b
+}
 
-    bytes = false_tag.encode(100)
-    version += 1
+// The filler is the letter x, and has a false tag at 100. Its name is all x's, which are free from
+// 126 on. It only lacks its checksum, which is the four letters that an edit's tag begins with.
+pub fn with_nearly_a_tag(checksum: Checksum) -> Cartridge {
+  false_tag = Tag {
+    owner: "x".repeat(checksum.name_size),
+    version: 0,
+    number: 0,
+    count: 1,
+    filler: 'x',
+    length: 1,
+    body_crc: checksum.body_crc,
+    site: none,
   }
 
   var made = cartridge_with([area(100, 256, 'x')])
-  made.write(100, bytes[..51])
+  made.write(100, false_tag.encode(100).strip_suffix("TAGE") else panic("it has another checksum"))
   made
 }
 

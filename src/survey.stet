@@ -5,6 +5,10 @@ import ./cartridge { Area, Cartridge, are_apart }
 import ./span { Address, Span }
 import ./tag { Name, Tag }
 
+// Untagged data may begin or end with the filler byte, as a string ends with 00. So this many
+// filler bytes on each side count as part of it.
+const margin = 8
+
 // A tag and its body.
 pub data Allocation { span: Span, tag: Tag }
 
@@ -19,8 +23,9 @@ pub fn Allocation.site(self) -> Span? {
 // Together, the three lists cover each declared byte once. Each is in order of address.
 pub data Survey {
   allocations: List<Allocation> = [],
-  holes: List<Area> = [],     // free space
-  untagged: List<Span> = [],  // data that something other than this tool put in the filler
+  holes: List<Area> = [],  // free space
+  // data that something other than this tool put there, with its margins
+  untagged: List<Span> = [],
 }
 
 // Whether the byte is in this allocation, or is one that its edit wrote.
@@ -101,6 +106,20 @@ spec fn is_stretch(stretch: Area, cartridge: Cartridge) -> Bool {
     }
 }
 
+// Whether the hole is blank, and has only filler and tagged bytes for a margin's width on each
+// side, as far as `bounds` goes.
+spec fn is_free_in(hole: Area, bounds: Area, game: [u8], tagged: [Allocation]) -> Bool {
+  hole.is_within(bounds)
+    and hole.is_blank_in(game)
+    and bounds.span.end <= game.size
+    and every at in max(hole.span.start - margin, bounds.span.start)..min(
+      hole.span.end + margin,
+      bounds.span.end,
+    ) {
+      game[at] == bounds.filler or any allocation in tagged { allocation.span.has(at) }
+    }
+}
+
 // Whether all that's been found is below `limit`, and no free byte is listed twice or is in an
 // allocation.
 pub spec fn Survey.is_sound_below(self, limit: Int) -> Bool {
@@ -128,6 +147,7 @@ pub fn of(cartridge: Cartridge) -> Survey {
   claim never panics
   claim terminates
   claim every hole in result.holes { hole.span.size() > 0 and cartridge.may_take(hole) }
+  claim every hole in result.holes { is_clear_of_data(hole.span, cartridge, result.allocations) }
   claim are_apart(result.holes) and result.has_no_taken_hole()
   claim are_the_real_tags(result.allocations, cartridge)
 
@@ -139,12 +159,28 @@ pub fn of(cartridge: Cartridge) -> Survey {
       invariant area.span.start <= start <= area.span.end and survey.is_sound_below(start)
       invariant every hole in survey.holes { cartridge.may_take(hole) }
       invariant every allocation in survey.allocations { allocation.is_valid_in(cartridge) }
+      invariant start == area.span.start
+        or start == area.span.end
+        or start % cartridge.bank_size == 0
+      invariant every hole in survey.holes {
+        is_clear_of_data(hole.span, cartridge, survey.allocations)
+      }
 
       // No real tag has been passed so far.
       invariant misses_none(survey.allocations, cartridge, start)
 
       end = min(area.span.end, cartridge.bank_end(start))
-      survey.read_stretch(cartridge, Area { span: Span { start, end }, filler: area.filler })
+      stretch = Area { span: Span { start, end }, filler: area.filler }
+      spec earlier = survey
+      survey.read_stretch(cartridge, stretch)
+      prove every hole in survey.holes {
+        is_clear_of_data(hole.span, cartridge, survey.allocations)
+      } by {
+        if not earlier.holes.has(hole) {
+          is_clear_in_bank(hole, stretch, area, cartridge, survey.allocations)
+        }
+      }
+
       start = end
     }
   }
@@ -162,8 +198,9 @@ fn Survey.read_stretch(edit self, cartridge: Cartridge, stretch: Area) {
     (old @allocations).has(allocation) or allocation.is_valid_in(cartridge)
   }
 
+  claim every allocation in old @allocations { @allocations.has(allocation) }
   claim every hole in @holes {
-    (old @holes).has(hole) or (hole.is_within(stretch) and hole.is_blank_in(cartridge.game))
+    (old @holes).has(hole) or is_free_in(hole, stretch, cartridge.game, @allocations)
   }
 
   game = cartridge.game
@@ -174,8 +211,14 @@ fn Survey.read_stretch(edit self, cartridge: Cartridge, stretch: Area) {
     invariant misses_none(@allocations, cartridge, at)
 
     invariant every hole in @holes {
-      (old @holes).has(hole) or (hole.is_within(stretch) and hole.is_blank_in(cartridge.game))
+      (old @holes).has(hole) or is_free_in(hole, stretch, cartridge.game, @allocations)
     }
+
+    // A tag is longer than a margin, so no data on its far side is near the gap.
+    invariant gap_start == stretch.span.start
+      or (@allocations.last() is some(previous)
+        and previous.span.end == gap_start
+        and previous.span.size() >= margin)
 
     start = at + distance
     proof none_without_magic(cartridge, at, end, start)
@@ -223,14 +266,12 @@ fn read_tag(cartridge: Cartridge, start: Address, stretch: Area) -> Allocation? 
   Allocation { span: Span { start, end: start + found.size() + found.length }, tag: found }
 }
 
-// Sorts the bytes between two tags into free space and untagged data. A run of filler beside such
-// data counts as part of it, if it's too short to be of use.
+// Sorts the bytes between two tags into free space and untagged data.
 fn Survey.read_gap(edit self, game: [u8], gap: Span, filler: u8) {
   proved require @has_holes_below(gap.start)
   claim @has_holes_below(gap.end)
   claim every hole in @holes {
-    (old @holes).has(hole)
-      or (hole.span.is_within(gap) and hole.filler == filler and hole.is_blank_in(game))
+    (old @holes).has(hole) or is_free_in(hole, Area { span: gap, filler }, game, [])
   }
 
   var data_start = gap.start, at = gap.start
@@ -239,16 +280,26 @@ fn Survey.read_gap(edit self, game: [u8], gap: Span, filler: u8) {
 
     start = at + game[at..gap.end].find_or_end(filler)
     run = Span { start, end: start + run_length(game[start..gap.end], filler) }
-    if run.size() >= tag.min_allocation or run == gap {
-      if data_start < run.start { @untagged.push(Span { start: data_start, end: run.start }) }
-      @holes.push(Area { span: run, filler })
-      data_start = run.end
+    if free_part(run, gap) is some(free) {
+      if data_start < free.start { @untagged.push(Span { start: data_start, end: free.start }) }
+      @holes.push(Area { span: free, filler })
+      data_start = free.end
     }
 
     at = run.end
   }
 
   if data_start < gap.end { @untagged.push(Span { start: data_start, end: gap.end }) }
+}
+
+// A run of filler has untagged data at each end that isn't the gap's. What its margins leave counts
+// as part of that data too, if it's too short to be of use.
+fn free_part(run: Span, gap: Span) -> Span? {
+  if run == gap { return run }
+  start = if run.start == gap.start { run.start } else { run.start + margin }
+  end = if run.end == gap.end { run.end } else { run.end - margin }
+  if end - start < tag.min_allocation { return none }
+  Span { start, end }
 }
 
 // Counts the bytes at the start that are `byte`, eight at a time.

@@ -33,7 +33,7 @@ test "a perfect forgery outside the filler is only data" {
 
 test "a tag that was copied from another address is untagged data" {
   survey = survey_after([(150, tagged(100, "hello"))])
-  expect survey.allocations.is_empty() and survey.untagged == [span_of(150, 178)]
+  expect survey.allocations.is_empty() and survey.untagged == [span_of(142, 186)]
 }
 
 test "a tag that records another filler byte isn't real" {
@@ -54,9 +54,9 @@ test "a tag whose body would leave its bank or its area isn't real" {
 }
 
 test "a short run of filler between untagged bytes isn't free" {
-  survey = survey_after([(100, [1]), (124, [1]), (149, [1])])
-  expect survey.untagged == [span_of(100, 125), span_of(149, 150)]
-  expect survey.holes[0] == area(125, 149)
+  survey = survey_after([(100, [1]), (140, [1]), (181, [1])])
+  expect survey.untagged == [span_of(100, 149), span_of(173, 190)]
+  expect survey.holes[0] == area(149, 173)
 }
 
 test "each declared byte is counted once, and free ones hold filler" (marks: List<(u8, Bool)>) {

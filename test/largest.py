@@ -61,7 +61,8 @@ write_add_on("halves", 1, [bytes(BANK // 2)] * 256)
 assert "no way was found" in run("install", "game.cart", "halves", code=1)
 assert image.read_bytes() == clean
 
-clean = create("half a million holes, of which few suit an aligned piece", b"\xff" * 30 + b"\x00")
+# Each run of filler leaves a hole of 30 bytes between its margins.
+clean = create("350,000 holes, of which few suit an aligned piece", b"\xff" * 46 + b"\x00")
 write_add_on("a", 1, [b"x"] * 8_000, options="align 256")
 run("install", "game.cart", "a")
 run("map", "game.cart")

@@ -70,3 +70,13 @@ proof fn rivals_share_a_byte(a: Allocation, b: Allocation, current: Cartridge) {
     prove a.owns(at) and b.owns(at) and at < span.max_game_size
   }
 }
+
+// A removal leaves all untagged data where it was.
+proof fn was_clear_before(place: Span, before: Cartridge, after: Cartridge, name: Str) {
+  spec found = survey.of(before)
+
+  require changes_only(before, after, found.owned_by(name))
+  require survey.is_clear_of_data(place, after, all_but(name, found.allocations))
+
+  claim survey.is_clear_of_data(place, before, found.allocations)
+}
