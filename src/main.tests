@@ -1,4 +1,5 @@
 // These tests run the real main on a simulated machine.
+import codec
 import server/scenarios {
   CommandResult, check_all_or_nothing, check_concurrent, read_file_bytes, run_command, write_file,
 }
@@ -242,6 +243,58 @@ test "a run of filler needs 40 bytes between data, and 32 with data on one side"
       72 of 448 filler bytes free, and at most 24 in a row
 
       """
+  })
+}
+
+// The program saved this image before it kept margins, so ann's first tag touches "GAME OVER".
+fn with_ann_in_a_margin() -> List<u8> {
+  header = "43415254010001000001000100000040000000000100002e9e770ff7"
+  tags = "544147452e030100010002000200641bb3b804000000f17e2d07616e6e972beb7f6767"
+    + "544147502e0301000000020003001d80bc55616e6ec25334cc010203"
+  var patched = game_over()
+  patched[4..6].copy_from([0x85, 0])
+  patched[0x49..0x88].copy_from(codec.from_hex(tags) else panic("it isn't hex"))
+  concat([codec.from_hex(header) else panic("it isn't hex"), patched])
+}
+
+test "an add-on in a margin is whole, and comes out byte for byte" with scenarios {
+  with_game(() => {
+    _ = create_with_dots(game_over())
+    clean = image()
+    write_file("cart", with_ann_in_a_margin())
+    expect run_command("map cart").stdout.ends_with("""
+      0x000040..0x000049    9  untagged data
+      0x000049..0x00006c   35  ann: what its edit at 0x000004..0x000006 replaced
+      0x00006c..0x000088   28  ann: a piece at 0x000085..0x000088
+      0x000088..0x000100  120  free
+
+      ann version 1: 1 piece and 1 edit, in 63 bytes
+
+      120 of 192 filler bytes free, and at most 120 in a row
+
+      """)
+
+    expect run_command("remove cart ann") == CommandResult {
+      stdout: "removed ann\n175 of 192 filler bytes free, and at most 175 in a row\n",
+    }
+
+    expect image() == clean
+  })
+}
+
+test "an upgrade leaves the margin, or else keeps the old version" with scenarios {
+  with_game(() => {
+    write_file("cart", with_ann_in_a_margin())
+    write_file("ann", "addon ann 2\n{pieces_of(1, 151)}")
+    expect_refusal(
+      "upgrade cart ann",
+      "install ann",
+      "no hole has room for the piece p0, which needs 176 bytes with its tag",
+    )
+
+    write_file("ann", "addon ann 2\n{pieces_of(1, 150)}")
+    expect run_command("upgrade cart ann").stdout.contains("0x00006a..0x000100  piece p0")
+    expect cartridge.decode(image()).game[..0x51] == game_over()[..0x51]
   })
 }
 
