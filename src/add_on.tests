@@ -47,6 +47,11 @@ test "a file from Windows" {
   expect parse("\u{feff}addon a 1\r\npiece p\r\n\t00\r\n") == parse("addon a 1\npiece p\n00")
 }
 
+test "a comment that ends with a lone CR doesn't swallow the next line" {
+  parsed = parse("addon a 1\npiece p\n01 02 # first\r03 04\n05\n")
+  expect parsed.pieces[0].code.bytes == [1, 2, 3, 4, 5]
+}
+
 fn mistake_in(text: Str) -> Text {
   _ = parse(text) catch e { return "{e.line_number}: {e.message}" }
   "none"

@@ -298,6 +298,29 @@ test "an upgrade leaves the margin, or else keeps the old version" with scenario
   })
 }
 
+test "a lone CR ends a comment, and a string can't reach past one" with scenarios {
+  with_game(() => {
+    _ = create_with_dots(game_over())
+    write_file("ann", "addon ann 1\npiece code\n  010203\n")
+    expect run_command("install cart ann").exit_code == 0
+
+    write_file("bob", "addon bob 1\r\npiece table\n  01 02 # first\r  03 04\n  05\r")
+    expect run_command("install cart bob") == CommandResult {
+      stdout: """
+        installed bob version 1
+          0x000086..0x00008b  piece table
+        117 of 192 filler bytes free, and at most 117 in a row
+
+        """,
+    }
+
+    expect cartridge.decode(image()).game[0x86..0x8b] == [1, 2, 3, 4, 5]
+
+    write_file("cat", "addon cat 1\r# words\r\r\npiece words\r  \"one\rtwo\"\r")
+    expect run_command("install cart cat") == failure(2, "cat:5: a string has no closing quote")
+  })
+}
+
 test "a file that can't be used is named" with scenarios {
   with_image(() => {
     write_file("typo", "addon typo 1\npiece p\n  bank(q)")
