@@ -99,3 +99,58 @@ test "any words in any order are read or refused, with no panic" (picks: List<u8
   for pick in picks { text.add(" {words[Int(pick) % words.size]}") }
   _ = mistake_in(text)
 }
+
+table Ending | text: Str {
+  lf         | "\n"
+  cr_lf      | "\r\n"
+  cr         | "\r"
+}
+
+table Line  | text: Str    | bytes: Str {
+  empty     | ""           | ""
+  blank     | " \t"        | ""
+  comment   | "# 41"       | ""
+  digits    | "41 42"      | "AB"
+  commented | "43# 44"     | "C"
+  string    | " \"d # e\"" | "d # e"
+}
+
+// Gives each line its ending. Returns the text, and how many lines it has.
+fn saved_with(lines: [(Str, Ending)]) -> (Text, Int) {
+  var text = "", count = 0
+  for (line, ending) in lines {
+    // An LF right after a CR is the rest of that line's ending.
+    if not (text.ends_with("\r") and line.is_empty() and ending == :lf) { count += 1 }
+    text.add("{line}{ending.text}")
+  }
+
+  (text, count)
+}
+
+test "every byte is read, and every line counted, however each line ends" (
+  endings: [Ending; 5],
+  body: List<(Line, Ending)>,
+) {
+  var lines: List<(Str, Ending)> = [
+    ("addon a 1", endings[0]),
+    ("edit 4 was 00", endings[1]),
+    ("bank(p)", endings[2]),
+    ("piece p bank 1", endings[3]),
+    ("00", endings[4]),
+  ]
+  var bytes: List<u8> = [0]
+  for (line, ending) in body {
+    lines.push((line.text, ending))
+    bytes.extend(line.bytes)
+  }
+
+  (text, count) = saved_with(lines)
+  parsed = parse(text)
+  expect parsed.pieces[0].code.bytes == bytes
+  expect parsed == parse(lines.map(((line, _)) => line).join("\n"))
+
+  ending = each(Ending.all)
+  expect mistake_in("{text}\"one{ending.text}two\"") == "{count + 1}: a string has no closing quote"
+  expect mistake_in("{text}zz{ending.text}")
+    == "{count + 1}: expected pairs of hex digits, a string or a reference, but found zz"
+}
