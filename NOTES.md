@@ -36,6 +36,7 @@
 7. A crash, or two runs at once, never leaves my image half patched.
 8. No install or upgrade takes a filler byte within 8 bytes of an untagged byte that isn't filler,
    in the same bank and area.
+9. An add-on means the same whichever line endings it's saved with.
 
 ## Other rules that a user would notice
 - `create` never replaces a file. Areas can't overlap, and a piece stays inside one area even if the

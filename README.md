@@ -66,7 +66,8 @@ or area.
 
 Bytes are pairs of hex digits, strings (which have no escapes), or references to a piece:
 `bank(NAME)` is 1 byte, `offset(NAME)` within the bank is 2, and `address(NAME)` is 3, lowest byte
-first. Other numbers are decimal, unless they begin with 0x.
+first. Other numbers are decimal, unless they begin with 0x. LF, CR LF and a lone CR each end one
+line, in any mix, and a string has to close on its own line.
 
 A name has up to 255 letters, digits and `-_./`. A piece's tag takes 22 bytes and the add-on's name.
 An edit takes 30 bytes of filler, the name, and its own length. An add-on can have up to 65,535
@@ -116,7 +117,7 @@ false tag, which could hide a real one. The proofs that the right tags are found
 that an add-on can be removed, rest on this check. It's proved to refuse for no other reason.
 
 **Only tested:**
-- that an add-on's text is read as its author meant it;
+- that an add-on's text is read as its author meant it, whichever line endings it has;
 - that an install or an upgrade is only refused for a good reason, and that all free space is found;
 - that nothing is installed while a tag is lost, and that an upgrade can't be to an earlier version;
 - that each command reads the right files and saves the changed image, and that after a refusal the

@@ -96,8 +96,11 @@ data Section { is_edit: Bool, heading: Words, lines: List<Words> = [] }
 pub fn parse(text: Str) -> AddOn fails Mistake {
   claim if succeeds { result.is_well_formed() }
 
+  // `lines` doesn't count a lone CR as a line ending.
+  with_lf = text.replace("\r\n", "\n").replace("\r", "\n")
+
   var add_on: AddOn? = none, sections = List<Section>()
-  for index, line in text.trim_prefix("\u{feff}").lines() {
+  for index, line in with_lf.trim_prefix("\u{feff}").lines() {
     var words = Words { line_number: index + 1, rest: line }
     first = words.next() else continue
     if add_on is none {
