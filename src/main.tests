@@ -339,6 +339,8 @@ fn poke(address: Size, byte: u8) {
 }
 
 const force_hint = "`remove --force` takes out what's left of a damaged add-on"
+const copy_hint = "that may leave an edit in the game, so keep a copy of the image"
+const not_undone = "wasn't undone, so the game may still use the freed space"
 
 test "an edit that was overwritten is shown, and is only undone by force" with scenarios {
   with_image(() => {
@@ -394,7 +396,7 @@ test "nothing is installed while a tag is lost" with scenarios {
     expect run_command("install cart jump").exit_code == 0
     poke(0x80, 0)
     lost = "some of the tags of jump are missing, or don't belong together"
-    expect_refusal("install cart music", "install music", "{lost}\n  {force_hint}")
+    expect_refusal("install cart music", "install music", "{lost}\n  {force_hint}\n  {copy_hint}")
     expect run_command("remove cart jump --force").exit_code == 0
     expect run_command("install cart music").exit_code == 0
   })
@@ -407,6 +409,58 @@ test "force doesn't copy a damaged record into the game" with scenarios {
     expect run_command("remove cart jump --force").stdout
       .contains("the bytes that jump replaced at 0x000004..0x000007 are lost")
     expect cartridge.decode(image()).game[4..7] == [0x20, 0x9a, 0]
+  })
+}
+
+// The record of dan's edit has been overwritten, and the third of its tags is missing.
+fn with_dan_damaged() -> List<u8> {
+  tags = "544147452e03010002000300040001111e6c10000000404c400264616e4f6b44176c6f7374"
+    + "544147502e0301000000030004005539042c64616e6760012e30313631"
+  concat([
+    "g".repeat(16),
+    "0008",
+    "g".repeat(44),
+    codec.from_hex(tags) else panic("it isn't hex"),
+    ".".repeat(126),
+  ])
+}
+
+test "force warns of the edits that it leaves, and so does the advice to use it" with scenarios {
+  with_game(() => {
+    tags_lost = "some of the tags of dan are missing, or don't belong together"
+    record_lost = "the bytes that dan replaced at 0x000010..0x000014 are lost"
+    expect create_with_dots(with_dan_damaged()) == """
+      bank   0  ................#################_______________________________
+                . game   _ free   ? untagged   # taken
+
+      0x000040..0x000065   37  dan: what its edit at 0x000010..0x000014 replaced
+      0x000065..0x000082   29  dan: a piece at 0x00007e..0x000082
+      0x000082..0x000100  126  free
+
+      dan version 1: 1 piece and 1 edit, in 66 bytes
+
+      conflict: {tags_lost}
+      conflict: {record_lost}
+
+      126 of 192 filler bytes free, and at most 126 in a row
+
+      """
+
+    reasons = "{tags_lost}\n  {record_lost}\n  {force_hint}\n  {copy_hint}"
+    expect_refusal("remove cart dan", "remove dan", reasons)
+    expect run_command("remove cart dan --force") == CommandResult {
+      stdout: """
+        removed dan
+          even though {tags_lost}
+          even though {record_lost}
+          its edit at 0x000010..0x000014 {not_undone}
+          any edit whose tag is missing {not_undone}
+        192 of 192 filler bytes free, and at most 192 in a row
+
+        """,
+    }
+
+    expect cartridge.decode(image()).game == concat([with_dan_damaged()[..64], ".".repeat(192)])
   })
 }
 
