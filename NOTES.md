@@ -61,6 +61,9 @@
   and still exits with 0. That add-on can't be upgraded, and is only removed by `remove --force`,
   which discards the other change. An edit stays if its tag or its copy of the replaced bytes is
   damaged.
+- `remove --force` warns of each edit whose copy is damaged, in order of address, and then once if
+  the add-on's tags aren't one whole set. A refusal that advises `--force` and lists either kind of
+  damage ends by advising a copy of the image. Other damage gets neither.
 - If two add-ons have edited the same byte, as after two patched images are merged, both count as
   damaged in that way, even if they wrote the same. Forcing one out puts back its record over the
   other's edit.

@@ -123,6 +123,7 @@ that an add-on can be removed, rest on this check. It's proved to refuse for no 
 - that each command reads the right files and saves the changed image, and that after a refusal the
   file is untouched. It's proved that files are only written by calls that save the whole of one;
 - that a crash, a failing disk or two runs at once leave the old image or the new one;
+- that a forced removal warns of each edit that it leaves in the game;
 - the map, and the words of each message.
 
 Finding room is bin packing, and the search gives up after a few seconds. So it may refuse an add-on

@@ -15,7 +15,19 @@ pub fn installed(new: AddOn, pieces: [Span]) -> Text {
 pub fn removed(name: Str, damage: [Damage]) -> Text {
   var text = "removed {name}\n"
   for found in damage { text.add("  even though {found}\n") }
+  for left in edits_left_by_force(damage) {
+    text.add("  {left} wasn't undone, so the game may still use the freed space\n")
+  }
+
   text
+}
+
+// Names the edits that can't be undone, because their records are damaged or can't be found.
+fn edits_left_by_force(damage: [Damage]) -> List<Text> {
+  sites = damage.filter_map(found => if found.kind is :original_lost(site) { site } else { none })
+  var edits = sites.sorted_by(site => site.start).map(site => "its edit at {site}")
+  if damage.any(found => found.kind is :tags_lost) { edits.push("any edit whose tag is missing") }
+  edits
 }
 
 pub fn cannot_install(new: AddOn, refusal: CannotInstall) -> Text {
@@ -48,7 +60,13 @@ pub fn cannot_remove(name: Str, refusal: CannotRemove) -> Text {
 }
 
 fn damage_reasons(damage: [Damage]) -> List<Text> {
-  damage.map(found => "{found}") + ["`remove --force` takes out what's left of a damaged add-on"]
+  var reasons = damage.map(found => "{found}")
+  reasons.push("`remove --force` takes out what's left of a damaged add-on")
+  if not edits_left_by_force(damage).is_empty() {
+    reasons.push("that may leave an edit in the game, so keep a copy of the image")
+  }
+
+  reasons
 }
 
 fn false_tag_reasons(at: Address) -> List<Text> {
