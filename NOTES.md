@@ -1,30 +1,12 @@
 # Notes
 
 ## Open questions about the spec
-- **Who declares the filler areas?** There may be no side file, so the image's header declares them.
-  The game's author writes that header once, with `create`.
-- **May two add-ons make the very same edit?** No. Removing either would undo the other's, so it's a
-  conflict.
-- **May an edit change filler that isn't declared?** Yes. An edit names its own address, and the
-  tool can't tell such filler from the game. It never chooses that space itself.
-- **What if a removal would turn untagged data into a valid tag?** That takes a lookalike whose
-  checksum only comes right with the add-on gone, and it could hide another add-on's tags. Rules 1
-  and 6 can't both be met then, so the removal is refused, even with `--force`, and so is an
-  upgrade. It goes ahead once the add-on that the lookalike runs into is removed, or that data is
-  changed.
-- **Should a lookalike stop installs?** It doesn't. So if an add-on's only tag is damaged, the next
-  add-on may overwrite its edit with no warning. Refusing would let any stray "TAG" block an image.
-- **Should `--force` free the pieces when an edit can't be undone?** It does, so the game may be
-  left calling into free space. The alternative is to keep the pieces, or to refuse.
-- **What if two authors choose one name?** The second can `upgrade` over the first, and a refused
-  `install` suggests just that. The alternative is a key of the author's in each tag.
-- **Is a CRC-32 enough to notice another tool's change?** It's all that a tag has. A piece that ends
-  with its own CRC-32 can be rewritten unnoticed, and a plain removal then discards that change. A
-  different checksum would need a new tag format.
+There are none.
 
 ## Rules that must always hold
 1. When I remove an add-on, I get back every byte that it changed, whatever else was installed or
-   removed in between.
+   removed in between. The one exception is a removal that would complete a false tag, which is
+   refused as described below.
 2. An add-on only takes space that's declared as filler and still holds the filler byte. Outside
    that, it changes only the bytes that its edits name.
 3. No piece crosses a bank boundary, and nor does its tag.
@@ -37,15 +19,22 @@
 8. No install or upgrade takes a filler byte within 8 bytes of an untagged byte that isn't filler,
    in the same bank and area.
 9. An add-on means the same whichever line endings it's saved with.
+10. An image from an earlier version still opens, and its add-ons still come out byte for byte.
 
 ## Other rules that a user would notice
+- The image's header declares the filler areas. The game's author writes it once, with `create`.
 - `create` never replaces a file. Areas can't overlap, and a piece stays inside one area even if the
   next one touches it.
 - An edit conflicts if it shares a byte with another add-on's edit or with a filler area, goes past
   the end of the game, or doesn't find its `was` bytes. An edit may cross a bank boundary, but its
   copy of the replaced bytes has to fit in one hole.
+- Two add-ons can't make the very same edit, since removing either would undo the other's.
+- An edit may change filler that isn't declared, since the tool can't tell that from the game. The
+  tool never chooses that space itself.
 - An add-on is known by its name alone. `install` refuses a name that's there. `upgrade` takes the
   same version or a later one, and may move its pieces. Other add-ons are never moved.
+- If two authors choose one name, the second can `upgrade` over the first, and a refused `install`
+  suggests just that.
 - Each piece takes the smallest hole that it fits. If that fails, other holes and other orders are
   tried for up to a few seconds.
 - A piece's tag comes before it in its bank, so no piece begins a bank, and one that's aligned to the
@@ -56,16 +45,24 @@
   body. It and its body have to be in one filler area and one bank, it has to record that area's
   filler byte, and an edit's has to name bytes of the game outside the filler. A forgery that meets
   all that can't be told from a real one.
+- A lookalike doesn't stop installs. So if an add-on's only tag is damaged, the next add-on may
+  overwrite its edit with no warning.
 - An install is refused if its bytes would complete a false tag in untagged data.
+- A removal that would turn untagged data into a valid tag is refused, even with `--force`, and so
+  is an upgrade, since that tag could hide another add-on's. It goes ahead once the add-on that the
+  lookalike runs into is removed, or that data is changed.
 - If something else has overwritten an add-on's piece, edit or tag, `map` lists that as a conflict,
   and still exits with 0. That add-on can't be upgraded, and is only removed by `remove --force`,
-  which discards the other change. An edit stays if its tag or its copy of the replaced bytes is
-  damaged.
-- `remove --force` warns of each edit whose copy is damaged, in order of address, and then once if
-  the add-on's tags aren't one whole set. A refusal that advises `--force` and lists either kind of
-  damage ends by advising a copy of the image. Other damage gets neither.
+  which discards the other change.
 - If two add-ons have edited the same byte, as after two patched images are merged, both count as
   damaged in that way, even if they wrote the same. Forcing one out puts back its record over the
   other's edit.
+- Another tool's change is only noticed by a CRC-32. So a piece that ends with its own CRC-32 can be
+  rewritten unnoticed, and a plain removal then discards that change.
+- `remove --force` leaves an edit whose tag or copy of the replaced bytes is damaged. It frees the
+  pieces all the same, so the game may be left calling into free space.
+- `remove --force` warns of each edit whose copy is damaged, in order of address, and then once if
+  the add-on's tags aren't one whole set. A refusal that advises `--force` and lists either kind of
+  damage ends by advising a copy of the image. Other damage gets neither.
 - Nothing can be installed while an add-on lacks some of its tags. One that has lost all of them is
   just untagged data, and its edits are no longer protected.
