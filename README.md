@@ -49,8 +49,8 @@ is free if it has 24 bytes or more, and is otherwise untagged data too. A run wi
 beside it is free at any length.
 
 **Data that begins or ends with more than 8 filler bytes, or holds a long run of them, isn't wholly
-protected.** A run of 40 inside it is enough, and so is a shorter one that crosses into another bank
-or area.
+protected.** A run of 40 inside it already has free space in its middle. And if a string's last
+letter ends a bank, its 00 in the next bank is in no margin.
 
 ## Writing an add-on
     addon ann/double-jump 1      # its name, and a version from 0 to 65535
