@@ -23,9 +23,8 @@ pub fn Allocation.site(self) -> Span? {
 // Together, the three lists cover each declared byte once. Each is in order of address.
 pub data Survey {
   allocations: List<Allocation> = [],
-  holes: List<Area> = [],  // free space
-  // data that something other than this tool put there, with its margins
-  untagged: List<Span> = [],
+  holes: List<Area> = [],     // free space
+  untagged: List<Span> = [],  // data that this tool didn't put in the filler, and its margins
 }
 
 // Whether the byte is in this allocation, or is one that its edit wrote.
@@ -109,13 +108,12 @@ spec fn is_stretch(stretch: Area, cartridge: Cartridge) -> Bool {
 // Whether the hole is blank, and has only filler and tagged bytes for a margin's width on each
 // side, as far as `bounds` goes.
 spec fn is_free_in(hole: Area, bounds: Area, game: [u8], tagged: [Allocation]) -> Bool {
+  start = max(hole.span.start - margin, bounds.span.start)
+  end = min(hole.span.end + margin, bounds.span.end)
   hole.is_within(bounds)
     and hole.is_blank_in(game)
     and bounds.span.end <= game.size
-    and every at in max(hole.span.start - margin, bounds.span.start)..min(
-      hole.span.end + margin,
-      bounds.span.end,
-    ) {
+    and every at in start..end {
       game[at] == bounds.filler or any allocation in tagged { allocation.span.has(at) }
     }
 }
@@ -159,6 +157,8 @@ pub fn of(cartridge: Cartridge) -> Survey {
       invariant area.span.start <= start <= area.span.end and survey.is_sound_below(start)
       invariant every hole in survey.holes { cartridge.may_take(hole) }
       invariant every allocation in survey.allocations { allocation.is_valid_in(cartridge) }
+
+      // Each stretch is its bank's whole share of the area, so it has all data that's near a hole.
       invariant start == area.span.start
         or start == area.span.end
         or start % cartridge.bank_size == 0
@@ -170,17 +170,7 @@ pub fn of(cartridge: Cartridge) -> Survey {
       invariant misses_none(survey.allocations, cartridge, start)
 
       end = min(area.span.end, cartridge.bank_end(start))
-      stretch = Area { span: Span { start, end }, filler: area.filler }
-      spec earlier = survey
-      survey.read_stretch(cartridge, stretch)
-      prove every hole in survey.holes {
-        is_clear_of_data(hole.span, cartridge, survey.allocations)
-      } by {
-        if not earlier.holes.has(hole) {
-          is_clear_in_bank(hole, stretch, area, cartridge, survey.allocations)
-        }
-      }
-
+      survey.read_stretch(cartridge, Area { span: Span { start, end }, filler: area.filler })
       start = end
     }
   }

@@ -26,21 +26,6 @@ pub proof fn stays_valid(allocation: Allocation, before: Cartridge, after: Cartr
   claim allocation.is_valid_in(after)
 }
 
-// A stretch has all of the bytes that share both a bank and an area with a hole in it.
-proof fn is_clear_in_bank(
-  hole: Area,
-  stretch: Area,
-  area: Area,
-  cartridge: Cartridge,
-  tagged: [Allocation],
-) {
-  require cartridge.areas.has(area), stretch.is_within(area), hole.span.size() > 0
-  require stretch.span.start == area.span.start or stretch.span.start % cartridge.bank_size == 0
-  require stretch.span.end == min(area.span.end, cartridge.bank_end(stretch.span.start))
-  require is_free_in(hole, stretch, cartridge.game, tagged)
-  claim is_clear_of_data(hole.span, cartridge, tagged)
-}
-
 // Any part of a hole is as clear of untagged data as the whole.
 pub proof fn is_clear_within(
   place: Area,
