@@ -230,14 +230,14 @@ pub fn upgrade(before: Cartridge, new: AddOn) -> Installed fails CannotInstall {
 // The pieces come first and then the edits, which is also how their tags are numbered.
 pub fn requests_for(new: AddOn) -> List<Request> {
   for_pieces = new.pieces.map(piece => Request {
-    tag_size: tag.size_for(new.name, is_edit: false),
+    tag_size: tag.size_for(new.name, :piece),
     body_size: piece.code.bytes.size,
     alignment: piece.alignment,
     bank: piece.bank,
   })
 
   for_edits = new.edits.map(change => Request {
-    tag_size: tag.size_for(new.name, is_edit: true),
+    tag_size: tag.size_for(new.name, :plain_edit),
     body_size: change.code.bytes.size,
   })
 

@@ -14,10 +14,10 @@ pub data Allocation { span: Span, tag: Tag }
 
 pub fn Allocation.body(self) -> Span { Span { start: @span.end - @tag.length, end: @span.end } }
 
-// The bytes of the game that it changed, if it's an edit.
+// The bytes of the game that it changed, if it's an edit or a hook.
 pub fn Allocation.site(self) -> Span? {
   start = (try @tag.site).start
-  Span { start, end: start + @tag.length }
+  Span { start, end: start + @tag.site_length() }
 }
 
 // Together, the three lists cover each declared byte once. Each is in order of address.
@@ -27,9 +27,9 @@ pub data Survey {
   untagged: List<Span> = [],  // data that this tool didn't put in the filler, and its margins
 }
 
-// Whether the byte is in this allocation, or is one that its edit wrote.
+// Whether the byte is in this allocation, or is one that its edit or hook covers.
 pub spec fn Allocation.owns(self, at: Int) -> Bool {
-  @span.has(at) or (@tag.site is some(site) and site.start <= at < site.start + @tag.length)
+  @span.has(at) or (@tag.site is some(site) and site.start <= at < site.start + @tag.site_length())
 }
 
 pub spec fn Allocation.shares_no_byte_with(self, other: Allocation) -> Bool {
@@ -37,15 +37,18 @@ pub spec fn Allocation.shares_no_byte_with(self, other: Allocation) -> Bool {
 }
 
 // Whether it's the size that its tag gives, inside one area and one bank, and records that area's
-// filler. If it's an edit, that has to be in the game and outside the filler.
+// filler. An edit or a hook has to be in the game and outside the filler, and its body has to have
+// room for what it replaced.
 pub spec fn Allocation.belongs_in(self, cartridge: Cartridge) -> Bool {
-  @tag.length > 0
+  @tag.site_length() > 0
+    and @tag.length > 0
+    and @tag.slot_length() <= @tag.length
     and @span.size() == @tag.size() + @tag.length
     and @span.end <= cartridge.game.size
     and @span.is_in_one_bank(cartridge.bank_size)
     and (any area in cartridge.areas { @span.is_within(area.span) and @tag.filler == area.filler })
     and if @tag.site is some(site) {
-      cartridge.may_edit(site.start, site.start + @tag.length)
+      cartridge.may_edit(site.start, site.start + @tag.site_length())
     } else {
       true
     }
@@ -249,7 +252,9 @@ fn read_tag(cartridge: Cartridge, start: Address, stretch: Area) -> Allocation? 
 
   found = try tag.decode(cartridge.game[start..stretch.span.end], start)
   if found.filler != stretch.filler { return none }
-  if found.site is some(site) and not cartridge.is_editable(site.start, site.start + found.length) {
+  if found.site_length() == 0 or found.slot_length() > found.length { return none }
+  if found.site is some(site)
+      and not cartridge.is_editable(site.start, site.start + found.site_length()) {
     return none
   }
 

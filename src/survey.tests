@@ -162,3 +162,26 @@ test "a tag for an edit in the filler or past the game's end isn't real" {
     expect survey_after([(100, forgery.encode(100))]).allocations.size == Int(is_real)
   }
 }
+
+fn is_real_hook(start: Address, size: u16) -> Bool {
+  forgery = Tag {
+    owner: "a",
+    version: 1,
+    number: 0,
+    count: 1,
+    filler: 0xff,
+    length: 9,
+    body_crc: 0,
+    site: tag.Site { start, written_crc: 0, link: tag.Link { size, rank: 0 } },
+  }
+
+  not survey_after([(100, forgery.encode(100))]).allocations.is_empty()
+}
+
+test "a hook's tag is only real if the hook is in the game, and its body holds what it replaced" {
+  for start in 0..1030 {
+    expect is_real_hook(start, 2) == (start <= 98 or 400 <= start <= 1022)
+  }
+
+  for size in 0..12 { expect is_real_hook(8, u16(size)) == (1 <= size <= 5) }
+}

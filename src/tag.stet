@@ -1,21 +1,27 @@
 // The tag that marks each allocation. Its body comes right after it. A piece's body is the piece,
-// and an edit's body is the bytes of the game that it replaced. Numbers are little-endian.
+// and an edit's body is the bytes of the game that it replaced. A hook's is a seal and then its
+// copy. Numbers are little-endian.
 //
 //   3 bytes  "TAG"
-//   1 byte   "P" for a piece, or "E" for an edit
+//   1 byte   "P" for a piece, "E" for an edit, or "H" for a hook
 //   1 byte   the filler byte that the tag and its body replaced
 //   1 byte   the size of the owner's name
 //   2 bytes  the owner's version
 //   2 bytes  this tag's number, from 0
 //   2 bytes  how many tags the owner has
 //   2 bytes  the body's length
-//   4 bytes  the body's CRC-32
-//   8 bytes  only for an edit: its address (4), and the CRC-32 of the bytes that it wrote (4)
+//   4 bytes  the body's CRC-32, or for a hook that of its `then` bytes
+//   8 bytes  for an edit or a hook: its address (4), and the CRC-32 of the bytes that it wrote (4)
+//   6 bytes  only for a hook: its length (2), and its rank in its chain (4)
 //   …        the owner's name
 //   4 bytes  the CRC-32 of all the above, started from the tag's own address
 //
 // Because of that last field, a copy of a tag isn't valid anywhere else. The body has a checksum of
 // its own, so that its space stays taken even if somebody changes it.
+//
+// What a hook replaced changes whenever the next older hook does. So those bytes aren't checked by
+// the tag, but by the seal, which is a CRC-32 that moves with them. No tag is ever rewritten. To a
+// user, the seal is the last 4 bytes of the tag.
 import crc
 import ./span { Address }
 
@@ -24,7 +30,9 @@ pub const max_name_size = 255
 
 const fixed_size = 18
 const site_size = 8
+const link_size = 6
 const checksum_size = 4
+pub const seal_size = 4
 
 // A tag with a name of one letter, and a body of one byte.
 pub const min_allocation = fixed_size + 1 + checksum_size + 1
@@ -39,8 +47,22 @@ pub fn is_name(name: [u8]) -> Bool {
 
 pub type Name = Text where is_name(it)
 
-// Where an edit is in the game. It's as long as the tag's body.
-pub data Site { start: Address, written_crc: u32 }
+// A hook's length, and its place in its chain. A newer hook has a higher rank.
+pub data Link { size: u16, rank: u32 }
+
+// Where an edit or a hook is in the game. An edit has no link, and is as long as the tag's body.
+pub data Site { start: Address, written_crc: u32, link: Link? = none }
+
+// `name_at` is where the owner's name begins in the tag.
+pub table Kind | letter: u8 | name_at: Size                      | noun: Str {
+  piece        | 'P'        | fixed_size                         | "piece"
+  plain_edit   | 'E'        | fixed_size + site_size             | "edit"
+  hook         | 'H'        | fixed_size + site_size + link_size | "hook"
+}
+
+pub fn kind_for(site: Site?) -> Kind {
+  if site is none { :piece } else if site?.link is none { :plain_edit } else { :hook }
+}
 
 pub data Tag {
   owner: Name,
@@ -54,11 +76,21 @@ pub data Tag {
 }
 
 // The size of a tag, without its body.
-pub fn size_for(owner: Name, is_edit: Bool) -> Int {
-  fixed_size + (if is_edit { site_size } else { 0 }) + owner.size + checksum_size
-}
+pub fn size_for(owner: Name, kind: Kind) -> Int { kind.name_at + owner.size + checksum_size }
 
-pub fn Tag.size(self) -> Int { size_for(@owner, @site is not none) }
+pub fn Tag.kind(self) -> Kind { kind_for(@site) }
+
+pub fn Tag.size(self) -> Int { size_for(@owner, @kind()) }
+
+pub fn Tag.link(self) -> Link? { (try @site).link }
+
+// How many bytes of the game an edit or a hook covers.
+pub fn Tag.site_length(self) -> u16 { @link()?.size else @length }
+
+// How many bytes of the body the tag's checksum leaves out: a hook's seal, and what it replaced.
+pub fn Tag.slot_length(self) -> Int {
+  if @link() is some(link) { seal_size + link.size } else { 0 }
+}
 
 pub fn checksum(bytes: [u8]) -> u32 { crc.crc32(0, bytes) }
 
@@ -72,7 +104,7 @@ pub spec fn Tag.is_spelled_by(self, bytes: [u8], address: Address) -> Bool {
     and bytes[0] == 'T'
     and bytes[1] == 'A'
     and bytes[2] == 'G'
-    and bytes[3] == (if @site is none { 'P' } else { 'E' })
+    and bytes[3] == @kind().letter
     and bytes[4] == @filler
     and bytes[5] == @owner.size
     and bytes.load_le16(6) == @version
@@ -82,6 +114,11 @@ pub spec fn Tag.is_spelled_by(self, bytes: [u8], address: Address) -> Bool {
     and bytes.load_le32(14) == @body_crc
     and (if @site is some(site) {
       bytes.load_le32(18) == site.start and bytes.load_le32(22) == site.written_crc
+    } else {
+      true
+    })
+    and (if @link() is some(link) {
+      bytes.load_le16(26) == link.size and bytes.load_le32(28) == link.rank
     } else {
       true
     })
@@ -99,7 +136,7 @@ pub fn Tag.encode(self, address: Address) -> List<u8> {
   claim result.size == @size() and @is_spelled_by(result, address)
 
   var bytes = copy magic.bytes
-  bytes.push(if @site is none { 'P' } else { 'E' })
+  bytes.push(@kind().letter)
   bytes.push(@filler)
   bytes.push(u8(@owner.size))
   bytes.put_le16(@version)
@@ -110,6 +147,11 @@ pub fn Tag.encode(self, address: Address) -> List<u8> {
   if @site is some(site) {
     bytes.put_le32(u32(site.start))
     bytes.put_le32(site.written_crc)
+  }
+
+  if @link() is some(link) {
+    bytes.put_le16(link.size)
+    bytes.put_le32(link.rank)
   }
 
   bytes.extend(@owner)
@@ -132,18 +174,30 @@ pub fn decode(bytes: [u8], address: Address) -> Tag? {
   }
 
   if bytes.size < min_allocation or not bytes.starts_with(magic) { return none }
-  if bytes[3] is not 'P' | 'E' { return none }
-  is_edit = bytes[3] == 'E'
-  name_start = if is_edit { fixed_size + site_size } else { fixed_size }
+  kind: Kind = match bytes[3] {
+    'P' => :piece
+    'E' => :plain_edit
+    'H' => :hook
+    else => return none
+  }
+
+  name_start = kind.name_at
   name_end = name_start + bytes[5]
   length = bytes.load_le16(12)
   if length == 0 or name_end + checksum_size + length > bytes.size { return none }
   if bytes.load_le32(name_end) != crc.crc32(u32(address), bytes[..name_end]) { return none }
 
   var site: Site? = none
-  if is_edit {
+  if kind != :piece {
     start = try Address.of(bytes.load_le32(fixed_size))
-    site = Site { start, written_crc: bytes.load_le32(fixed_size + 4) }
+    link_at = fixed_size + site_size
+    link: Link? = if kind == :hook {
+      Link { size: bytes.load_le16(link_at), rank: bytes.load_le32(link_at + 2) }
+    } else {
+      none
+    }
+
+    site = Site { start, written_crc: bytes.load_le32(fixed_size + 4), link }
   }
 
   Tag {

@@ -11,8 +11,10 @@ fn sample(site: Site?) -> Tag {
   }
 }
 
-fn either_kind() -> Tag {
-  sample(each(none, some(Site { start: 0x030201, written_crc: 7 })))
+const hook_site = Site { start: 0x030201, written_crc: 7, link: Link { size: 0x105, rank: 0x908 } }
+
+fn any_kind() -> Tag {
+  sample(each(none, some(Site { start: 0x030201, written_crc: 7 }), some(hook_site)))
 }
 
 fn with_body(tag: Tag, address: Address) -> List<u8> {
@@ -32,6 +34,12 @@ test "an edit's tag, worked by hand" {
   expect bytes.size == 32
 }
 
+test "a hook's tag, worked by hand" {
+  bytes = sample(hook_site).encode(0)
+  expect bytes[3] == 'H' and bytes[18..34] == [1, 2, 3, 0, 7, 0, 0, 0, 5, 1, 8, 9, 0, 0, 'a', 'b']
+  expect bytes.size + seal_size == 40 + "ab".size
+}
+
 test "a tag reads back at its own address, and at no other" (
   tag: Tag,
   address: Address,
@@ -44,7 +52,7 @@ test "a tag reads back at its own address, and at no other" (
 }
 
 test "a change to any bit of a tag is noticed" {
-  tag = either_kind()
+  tag = any_kind()
   for bit in 0..tag.size() * 8 {
     var bytes = with_body(tag, 77) + List.filled(1 << 16, u8(0))
     bytes[bit / 8] ^= u8(1) << (bit % 8)
@@ -53,7 +61,7 @@ test "a change to any bit of a tag is noticed" {
 }
 
 test "a tag with no room for its body isn't one" {
-  bytes = with_body(either_kind(), 77)
+  bytes = with_body(any_kind(), 77)
   for size in 0..bytes.size { expect decode(bytes[..size], 77) is none }
 }
 

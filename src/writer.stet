@@ -58,11 +58,12 @@ pub fn write_add_on(before: Cartridge, new: AddOn, places: [Area]) -> Installed 
   proved require every place in places { before.may_take(place) }
   proved require cartridge.are_apart(places) and conflicts.avoid_areas(new.edits, before.areas)
   proved require every i, piece in new.pieces {
-    places[i].span.size() == tag.size_for(new.name, false) + piece.code.bytes.size
+    places[i].span.size() == tag.size_for(new.name, :piece) + piece.code.bytes.size
   }
 
   proved require every i, change in new.edits {
-    places[new.pieces.size + i].span.size() == tag.size_for(new.name, true) + change.code.bytes.size
+    places[new.pieces.size + i].span.size()
+      == tag.size_for(new.name, :plain_edit) + change.code.bytes.size
   }
 
   claim writes_within(before, result.cartridge, new, places)
@@ -153,7 +154,7 @@ fn write_tagged(
   body: [u8],
   site: Site?,
 ) -> Allocation {
-  proved require place.span.size() == tag.size_for(owner.name, site is not none) + body.size
+  proved require place.span.size() == tag.size_for(owner.name, tag.kind_for(site)) + body.size
   claim target.has_layout_of(old target)
   claim appears_at(target.game, body, place.span.end - body.size)
   claim every at in 0..target.game.size {
