@@ -1,4 +1,5 @@
 // Small cartridges for tests.
+import crc
 import ./cartridge { Area, Cartridge }
 import ./span { Address, Span }
 import ./tag { Tag }
@@ -33,6 +34,34 @@ pub fn tagged(address: Address, body: [u8]) -> List<u8> {
   }
 
   concat([piece.encode(address), body])
+}
+
+// Hooks the game by hand, with no checks. It's the owner's only part, and its tag goes at `at`. The
+// copy comes 40 bytes and the owner's name later, and ends with the `then` bytes "TH".
+pub fn add_hook(
+  edit image: Cartridge,
+  at: Address,
+  owner: tag.Name,
+  rank: u32,
+  start: Address,
+  bytes: [u8],
+) {
+  replaced = image.game[start..start + bytes.size]
+  body = concat([crc.crc32(u32(start + bytes.size), replaced).le_bytes(), replaced, "TH"])
+  link = tag.Link { size: u16(bytes.size), rank }
+  marker = Tag {
+    owner,
+    version: 1,
+    number: 0,
+    count: 1,
+    filler: 0xff,
+    length: u16(body.size),
+    body_crc: tag.checksum("TH"),
+    site: tag.Site { start, written_crc: tag.checksum(bytes), link },
+  }
+
+  image.write(at, marker.encode(at) + body)
+  image.write(start, bytes)
 }
 
 // Where a false tag's checksum would be. Each `body_crc` was solved for, to make that spell "TAGE".

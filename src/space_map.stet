@@ -1,6 +1,8 @@
-// Draws the space map: a picture of each bank, the regions of the filler, and the add-ons.
+// Draws the space map: a picture of each bank, the regions of the filler, the add-ons and their
+// chains of hooks.
 import unicode
 import ./cartridge { Cartridge }
+import ./chains
 import ./damage
 import ./span { Span }
 import ./survey { Allocation, Survey }
@@ -26,6 +28,7 @@ pub fn draw(cartridge: Cartridge, found: Survey) -> Text {
     picture(cartridge, regions),
     unicode.format_table(rows, [:left, :right]),
     add_on_list(found),
+    chain_list(found),
     damage.in_all(cartridge, found).map(problem => "conflict: {problem}\n").join(""),
     "{totals(cartridge, found)}\n",
   ]
@@ -62,10 +65,12 @@ fn regions_of(cartridge: Cartridge, found: Survey) -> List<Region> {
 }
 
 fn describe(allocation: Allocation) -> Text {
-  if allocation.site() is some(site) {
-    "{allocation.tag.owner}: what its edit at {site} replaced"
+  owner = allocation.tag.owner
+  site = allocation.site() else return "{owner}: a piece at {allocation.body()}"
+  if allocation.tag.kind() == :hook {
+    "{owner}: the copy for its hook at {site}"
   } else {
-    "{allocation.tag.owner}: a piece at {allocation.body()}"
+    "{owner}: what its edit at {site} replaced"
   }
 }
 
@@ -91,13 +96,31 @@ fn picture(cartridge: Cartridge, regions: [Region]) -> Text {
 fn add_on_list(found: Survey) -> Text {
   var text = ""
   for owner, allocations in found.by_owner() {
-    edits = allocations.count(allocation => allocation.tag.site is not none)
-    pieces = allocations.size - edits
+    pieces = count_of(:piece, allocations)
+    edits = count_of(:plain_edit, allocations)
+    parts = if allocations.any(allocation => allocation.tag.kind() == :hook) {
+      "{pieces}, {edits} and {count_of(:hook, allocations)}"
+    } else {
+      "{pieces} and {edits}"
+    }
+
     size = allocations.sum(allocation => Int(allocation.span.size()))
-    text.add("{owner} version {allocations[0].tag.version}: ")
-    text.add(
-      "{pieces.with_noun("piece")} and {edits.with_noun("edit")}, in {size.with_noun("byte")}\n"
-    )
+    text.add("{owner} version {allocations[0].tag.version}: {parts}, in {size.with_noun("byte")}\n")
+  }
+
+  text
+}
+
+fn count_of(kind: tag.Kind, allocations: [Allocation]) -> Text {
+  allocations.count(allocation => allocation.tag.kind() == kind).with_noun(kind.noun)
+}
+
+fn chain_list(found: Survey) -> Text {
+  var text = ""
+  for chain in chains.of(found.allocations).all() {
+    site = chain[0].site() else panic("a hook has a site")
+    owners: List<Text> = chain.reversed().map(hook => hook.tag.owner)
+    text.add("hooks at {site}: {owners.join(", ")}\n")
   }
 
   text

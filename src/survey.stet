@@ -20,6 +20,9 @@ pub fn Allocation.site(self) -> Span? {
   Span { start, end: start + @tag.site_length() }
 }
 
+// A hook's place in its chain.
+pub fn Allocation.rank(self) -> u32 { @tag.link()?.rank else 0 }
+
 // Together, the three lists cover each declared byte once. Each is in order of address.
 pub data Survey {
   allocations: List<Allocation> = [],
