@@ -1,6 +1,6 @@
 // Puts an image's hooks in order. Those with the same address and length form a chain, in order of
 // rank. A removal leaves a gap in the ranks, which lets an upgrade take the same place again.
-import ./span { Address }
+import ./span { Address, Span }
 import ./survey { Allocation }
 
 // In order of address, then of length, and then from the oldest.
@@ -18,3 +18,22 @@ fn chain_of(hook: Allocation) -> Int { key(hook.tag.site?.start else 0, hook.tag
 
 // Each chain, in order of address, with its oldest hook first.
 pub fn Chains.all(self) -> List<[Allocation]> { @hooks.chunks_by(chain_of) }
+
+// The chain of hooks with just this address and length, from the oldest.
+pub fn Chains.at(self, site: Span) -> [Allocation] {
+  wanted = key(site.start, site.size())
+  rest = @hooks[@hooks.partition_point(hook => chain_of(hook) < wanted)..]
+  rest[..rest.partition_point(hook => chain_of(hook) == wanted)]
+}
+
+// The next newer hook, if there is one. Only merging two images can leave several with one rank.
+fn Chains.next_after(self, site: Span, rank: Int) -> [Allocation] {
+  chain = @at(site)
+  newer = chain[chain.partition_point(hook => hook.rank() <= rank)..]
+  newer[..newer.partition_point(hook => hook.rank() == newer[0].rank())]
+}
+
+// Where the bytes of a hook with this rank belong: in the next newer copy, or else in the game.
+pub fn Chains.place_for(self, site: Span, rank: Int) -> Span {
+  if @next_after(site, rank).first() is some(newer) { newer.replaced() } else { site }
+}

@@ -1,6 +1,7 @@
 // Notices where something other than this tool has written over an add-on.
 import crc
 import ./cartridge { Cartridge }
+import ./chains { Chains }
 import ./span { Span }
 import ./survey { Allocation, Survey }
 import ./tag { Name }
@@ -11,7 +12,10 @@ pub type Kind =
   | tags_lost
   | piece_changed(Span)
   | edit_overwritten(Span)
-  | original_lost(Span)  // The copy of what this edit replaced has been changed.
+  | original_lost(Span)     // The copy of what this edit replaced has been changed.
+  | hook_overwritten(Span)  // The bytes of the hook at this site aren't where they belong.
+  | copy_lost(Span)         // The copy of what this hook replaced has been changed.
+  | then_changed(Span)
   | edit_shared(Span, other: Name, theirs: Span)
 
 pub Damage is Shown {
@@ -21,6 +25,11 @@ pub Damage is Shown {
       :piece_changed(piece) => "something has overwritten the piece of {@owner} at {piece}"
       :edit_overwritten(site) => "something has overwritten the edit that {@owner} made at {site}"
       :original_lost(site) => "the bytes that {@owner} replaced at {site} are lost"
+      :hook_overwritten(site) => "something has overwritten the hook that {@owner} made at {site}"
+      :copy_lost(site) =>
+        "the bytes that {@owner} replaced at {site} are lost from the copy for its hook"
+      :then_changed(site) =>
+        "something has overwritten the `then` bytes of the hook that {@owner} made at {site}"
       :edit_shared(site, other, theirs) =>
         "the edit that {@owner} made at {site} overlaps the one that {other} made at {theirs}"
     }
@@ -32,19 +41,40 @@ spec fn has_checksum(game: [u8], start: Int, size: Int, checksum: u32) -> Bool {
   0 <= start <= start + size <= game.size and crc.crc32_of(0, game[start..start + size]) == checksum
 }
 
+// Whether a piece, what an edit replaced, or a hook's `then` bytes have the checksum in the tag.
 pub spec fn body_is_intact(cartridge: Cartridge, allocation: Allocation) -> Bool {
-  found = allocation.tag
-  has_checksum(cartridge.game, allocation.span.end - found.length, found.length, found.body_crc)
+  size = allocation.tag.length - allocation.tag.slot_length()
+  has_checksum(cartridge.game, allocation.span.end - size, size, allocation.tag.body_crc)
+}
+
+// Whether what an edit or a hook replaced can still be read.
+pub spec fn record_is_intact(cartridge: Cartridge, allocation: Allocation) -> Bool {
+  site = allocation.tag.site else return false
+  link = site.link else return body_is_intact(cartridge, allocation)
+  at = allocation.span.end - allocation.tag.length
+  0 <= at
+    and at + 4 + link.size <= cartridge.game.size
+    and cartridge.game.load_le32(at)
+      == crc.crc32_of(u32(site.start + link.size), cartridge.game[at + 4..at + 4 + link.size])
 }
 
 // Whether its body, and any edit that it made, still have the checksums that its tag records.
 pub spec fn is_intact(cartridge: Cartridge, allocation: Allocation) -> Bool {
   body_is_intact(cartridge, allocation)
-    and if allocation.tag.site is some(site) {
+    and if allocation.tag.site is some(site) and site.link is none {
       has_checksum(cartridge.game, site.start, allocation.tag.length, site.written_crc)
     } else {
       true
     }
+}
+
+// Whether a hook still has what it replaced, and its own bytes are where they belong.
+pub spec fn is_linked(cartridge: Cartridge, hook: Allocation, hooks: Chains) -> Bool {
+  site = hook.tag.site else return true
+  link = site.link else return true
+  place = hooks.place_for(Span { start: site.start, end: site.start + link.size }, link.rank)
+  record_is_intact(cartridge, hook)
+    and has_checksum(cartridge.game, place.start, link.size, site.written_crc)
 }
 
 // Whether the tags are of one version, and have each of its numbers once.
@@ -57,44 +87,91 @@ pub spec fn are_complete(owned: [Allocation]) -> Bool {
   }
 }
 
-pub spec fn is_undamaged(cartridge: Cartridge, owned: [Allocation]) -> Bool {
-  are_complete(owned) and every allocation in owned { is_intact(cartridge, allocation) }
+pub spec fn is_undamaged(cartridge: Cartridge, owned: [Allocation], hooks: Chains) -> Bool {
+  are_complete(owned) and every allocation in owned {
+    is_intact(cartridge, allocation) and is_linked(cartridge, allocation, hooks)
+  }
 }
 
 pub fn in_all(cartridge: Cartridge, found: Survey) -> List<Damage> {
-  found.by_owner().values().flat_map(owned => in_add_on(cartridge, owned))
+  hooks = chains.of(found.allocations)
+  found.by_owner().values().flat_map(owned => in_add_on(cartridge, owned, hooks))
     + shared_edits(found.allocations)
 }
 
 // `owned` is all of the allocations of one add-on.
-pub fn in_add_on(cartridge: Cartridge, owned: [Allocation]) -> List<Damage> {
+pub fn in_add_on(cartridge: Cartridge, owned: [Allocation], hooks: Chains) -> List<Damage> {
   require not owned.is_empty()
-  claim result.is_empty() == is_undamaged(cartridge, owned)
+  claim result.is_empty() == is_undamaged(cartridge, owned, hooks)
 
-  var kinds = List<Kind>()
-  if not is_complete(owned) { kinds.push(:tags_lost) }
-  for i, allocation in owned {
-    invariant kinds.is_empty()
-      == (are_complete(owned) and every done in owned[..i] { is_intact(cartridge, done) })
+  var listed = List<Damage>()
+  if not is_complete(owned) {
+    listed.push(Damage { owner: owned[0].tag.owner, kind: :tags_lost })
+  }
 
-    has_body = has_intact_body(cartridge, allocation)
-    if allocation.site() is some(site) {
-      if not has_body { kinds.push(:original_lost(site)) }
-      if allocation.tag.site?.written_crc != tag.checksum(cartridge.bytes_in(site)) {
-        kinds.push(:edit_overwritten(site))
-      }
-    } else if not has_body {
-      kinds.push(:piece_changed(allocation.body()))
+  listed + in_parts(cartridge, owned, hooks)
+}
+
+fn in_parts(cartridge: Cartridge, parts: [Allocation], hooks: Chains) -> List<Damage> {
+  claim result.is_empty() == every part in parts {
+    is_intact(cartridge, part) and is_linked(cartridge, part, hooks)
+  }
+
+  var listed = List<Damage>()
+  for i, part in parts {
+    invariant listed.is_empty() == every done in parts[..i] {
+      is_intact(cartridge, done) and is_linked(cartridge, done, hooks)
+    }
+
+    for kind in in_part(cartridge, part, hooks) {
+      listed.push(Damage { owner: part.tag.owner, kind })
     }
   }
 
-  kinds.map(kind => Damage { owner: owned[0].tag.owner, kind })
+  listed
 }
 
-pub fn has_intact_body(cartridge: Cartridge, allocation: Allocation) -> Bool {
+fn in_part(cartridge: Cartridge, part: Allocation, hooks: Chains) -> List<Kind> {
+  claim result.is_empty() == (is_intact(cartridge, part) and is_linked(cartridge, part, hooks))
+
+  var kinds = List<Kind>()
+  has_body = has_intact_body(cartridge, part)
+  if part.site() is some(site) {
+    if part.tag.link() is some(link) {
+      if not has_intact_record(cartridge, part) { kinds.push(:copy_lost(site)) }
+      if not has_body { kinds.push(:then_changed(site)) }
+      if not has_written(cartridge, part, hooks.place_for(site, link.rank)) {
+        kinds.push(:hook_overwritten(site))
+      }
+    } else {
+      if not has_body { kinds.push(:original_lost(site)) }
+      if not has_written(cartridge, part, site) { kinds.push(:edit_overwritten(site)) }
+    }
+  } else if not has_body {
+    kinds.push(:piece_changed(part.body()))
+  }
+
+  kinds
+}
+
+fn has_written(cartridge: Cartridge, allocation: Allocation, place: Span) -> Bool {
+  allocation.tag.site?.written_crc == tag.checksum(cartridge.bytes_in(place))
+}
+
+fn has_intact_body(cartridge: Cartridge, allocation: Allocation) -> Bool {
   claim result == body_is_intact(cartridge, allocation)
 
-  tag.checksum(cartridge.bytes_in(allocation.body())) == allocation.tag.body_crc
+  checked = cartridge.game[allocation.slot().end..allocation.span.end]
+  tag.checksum(checked) == allocation.tag.body_crc
+}
+
+pub fn has_intact_record(cartridge: Cartridge, allocation: Allocation) -> Bool {
+  claim result == record_is_intact(cartridge, allocation)
+
+  site = allocation.site() else return false
+  if allocation.tag.link() is none { return has_intact_body(cartridge, allocation) }
+  cartridge.game.load_le32(allocation.slot().start)
+    == tag.seal(cartridge.bytes_in(allocation.replaced()), site.end)
 }
 
 // A lost tag may have been an edit's, or a piece's that now looks free. So while one is lost, no

@@ -5,6 +5,7 @@ part proofs/patch, proofs/history
 import ./add_on { AddOn, Piece }
 import ./allocate { Request }
 import ./cartridge { BankSize, Cartridge }
+import ./chains
 import ./conflicts { Conflict }
 import ./damage { Damage }
 import ./restore { changes_only, puts_back, remembers, undo }
@@ -254,7 +255,7 @@ spec fn would_complete_tag(before: Cartridge, name: Str) -> Bool {
 // Whether the add-on is undamaged, and no other add-on has edited any of the same bytes.
 spec fn is_sound(current: Cartridge, name: Str) -> Bool {
   found = survey.of(current)
-  damage.is_undamaged(current, found.owned_by(name))
+  damage.is_undamaged(current, found.owned_by(name), chains.of(all_but(name, found.allocations)))
     and not damage.has_rival(name, found.allocations)
 }
 
@@ -329,5 +330,5 @@ pub fn remove_remains(before: Cartridge, name: Str) -> Removed fails CannotRemov
   }
 
   shared = damage.shared_edits(found.allocations).filter(clash => clash.owner == name)
-  Removed { cartridge: after, damage: damage.in_add_on(before, owned) + shared }
+  Removed { cartridge: after, damage: damage.in_add_on(before, owned, chains.of(others)) + shared }
 }

@@ -52,7 +52,7 @@ pub fn undo(before: Cartridge, owned: [Allocation]) -> Cartridge {
     // Each record is read from `before`, so undoing one can't spoil another.
     invariant puts_back(before, after, owned[..i])
 
-    if allocation.site() is some(site) and damage.has_intact_body(before, allocation) {
+    if allocation.site() is some(site) and damage.has_intact_record(before, allocation) {
       after.write(site.start, before.bytes_in(allocation.body()))
     }
 

@@ -64,6 +64,16 @@ pub fn add_hook(
   image.write(start, bytes)
 }
 
+// The hooks at 8..12 are cat's, bob's and ann's, newest first. Their tags are at 256, 305 and 354,
+// from the oldest, and each has its seal 39 bytes on and its copy 43 bytes on.
+pub fn with_chain() -> Cartridge {
+  var image = cartridge_with([area(256, 512)])
+  add_hook(edit image, 256, "ann", 0, 8, "AAAA")
+  add_hook(edit image, 305, "bob", 1, 8, "BBBB")
+  add_hook(edit image, 354, "cat", 2, 8, "CCCC")
+  image
+}
+
 // Where a false tag's checksum would be. Each `body_crc` was solved for, to make that spell "TAGE".
 pub table Checksum     | name_size: Size | body_crc: u32 {
   at_first_free_byte   | 8               | 0x0935_93c3

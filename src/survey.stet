@@ -20,6 +20,19 @@ pub fn Allocation.site(self) -> Span? {
   Span { start, end: start + @tag.site_length() }
 }
 
+// The start of a hook's body, which has its seal and the bytes that it replaced. This is the only
+// part that another add-on may change. It's empty for a piece or an edit.
+pub fn Allocation.slot(self) -> Span {
+  start = @span.end - @tag.length
+  Span { start, end: start + @tag.slot_length() }
+}
+
+// Where an edit or a hook keeps the bytes that it replaced.
+pub fn Allocation.replaced(self) -> Span {
+  end = if @tag.kind() == :hook { @slot().end } else { @span.end }
+  Span { start: end - @tag.site_length(), end }
+}
+
 // A hook's place in its chain.
 pub fn Allocation.rank(self) -> u32 { @tag.link()?.rank else 0 }
 

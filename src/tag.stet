@@ -94,6 +94,9 @@ pub fn Tag.slot_length(self) -> Int {
 
 pub fn checksum(bytes: [u8]) -> u32 { crc.crc32(0, bytes) }
 
+// Started from 0, four bytes of 0xff filler would be their own seal. No hook ends at 0.
+pub fn seal(replaced: [u8], hook_end: Address) -> u32 { crc.crc32(u32(hook_end), replaced) }
+
 // Whether `bytes` begins with this tag, as the table above lays it out, given that they're at
 // `address`.
 pub spec fn Tag.is_spelled_by(self, bytes: [u8], address: Address) -> Bool {
