@@ -16,7 +16,7 @@ pub type Kind =
   | hook_overwritten(Span)  // The bytes of the hook at this site aren't where they belong.
   | copy_lost(Span)         // The copy of what this hook replaced has been changed.
   | then_changed(Span)
-  | edit_shared(Span, other: Name, theirs: Span)
+  | edit_shared(Edited, theirs: Edited)
 
 pub Damage is Shown {
   fn text(self) -> Text {
@@ -30,8 +30,11 @@ pub Damage is Shown {
         "the bytes that {@owner} replaced at {site} are lost from the copy for its hook"
       :then_changed(site) =>
         "something has overwritten the `then` bytes of the hook that {@owner} made at {site}"
-      :edit_shared(site, other, theirs) =>
-        "the edit that {@owner} made at {site} overlaps the one that {other} made at {theirs}"
+      :edit_shared(mine, theirs) => {
+        noun = if theirs.kind == mine.kind { "one" } else { theirs.kind.noun }
+        "the {mine.kind.noun} that {@owner} made at {mine.site} "
+          + "overlaps the {noun} that {theirs.owner} made at {theirs.site}"
+      }
     }
   }
 }
@@ -97,6 +100,7 @@ pub fn in_all(cartridge: Cartridge, found: Survey) -> List<Damage> {
   hooks = chains.of(found.allocations)
   found.by_owner().values().flat_map(owned => in_add_on(cartridge, owned, hooks))
     + shared_edits(found.allocations)
+    + tied(hooks.hooks)
 }
 
 // `owned` is all of the allocations of one add-on.
@@ -196,25 +200,41 @@ fn is_complete(owned: [Allocation]) -> Bool {
   true
 }
 
-// Whether they're edits by two add-ons, and have a byte of the game in common.
+// Whether they have a byte of the game in common, and are neither one add-on's edits nor hooks of
+// one chain.
 pub spec fn are_rivals(a: Allocation, b: Allocation) -> Bool {
-  a.tag.owner != b.tag.owner
-    and a.tag.site is some(first)
+  a.tag.site is some(first)
     and b.tag.site is some(second)
-    and first.start < second.start + b.tag.length
-    and second.start < first.start + a.tag.length
+    and first.start < second.start + b.tag.site_length()
+    and second.start < first.start + a.tag.site_length()
+    and not (first.link is none and second.link is none and a.tag.owner == b.tag.owner)
+    and not a.is_chained_with(b)
+}
+
+// Whether two hooks have the same place in one chain.
+pub spec fn are_tied(a: Allocation, b: Allocation) -> Bool {
+  a != b and a.is_chained_with(b) and a.rank() == b.rank()
 }
 
 pub spec fn has_rival(name: Str, allocations: [Allocation]) -> Bool {
   any a in allocations {
-    a.tag.owner == name and any b in allocations { are_rivals(a, b) }
+    a.tag.owner == name and any b in allocations { are_rivals(a, b) or are_tied(a, b) }
   }
 }
 
-data Edited { owner: Name, site: Span }
+// An edit or a hook.
+pub data Edited { owner: Name, site: Span, kind: tag.Kind }
+
+fn edited_by(allocation: Allocation) -> Edited? {
+  Edited { owner: allocation.tag.owner, site: try allocation.site(), kind: allocation.tag.kind() }
+}
+
+fn Edited.sides_with(self, other: Edited) -> Bool {
+  @kind == other.kind and if @kind == :hook { @site == other.site } else { @owner == other.owner }
+}
 
 spec fn Edited.clashes_with(self, other: Edited) -> Bool {
-  @owner != other.owner and not @site.is_apart_from(other.site)
+  not @sides_with(other) and not @site.is_apart_from(other.site)
 }
 
 spec fn mentions(listed: [Damage], owner: Str) -> Bool {
@@ -226,7 +246,7 @@ spec fn mentions(listed: [Damage], owner: Str) -> Bool {
 pub fn shared_edits(allocations: [Allocation]) -> List<Damage> {
   // A survey only finds tags like these.
   require allocations.all(allocation => {
-    0 < allocation.tag.length <= span.max_game_size - (allocation.tag.site?.start else 0)
+    0 < allocation.tag.site_length() <= span.max_game_size - (allocation.tag.site?.start else 0)
   })
 
   claim never panics
@@ -237,54 +257,87 @@ pub fn shared_edits(allocations: [Allocation]) -> List<Damage> {
     }
   }
 
-  var edits = allocations.filter_map(allocation => {
-    Edited { owner: allocation.tag.owner, site: try allocation.site() }
-  })
-
+  var edits = allocations.filter_map(edited_by)
   edits.sort_by_int(edited => edited.site.start)
-  clashes_among(edits)
-}
 
-// Each edit is only compared with the earlier one that reaches furthest, so that the list can't
-// grow faster than the image. That's enough to name every add-on that has a clash.
-fn clashes_among(edits: [Edited]) -> List<Damage> {
-  proved require edits.is_sorted_by(edited => edited.site.start)
-  proved require every edited in edits { edited.site.size() > 0 }
-  claim never panics
-  claim every found in result {
-    any a in edits {
-      a.owner == found.owner and any b in edits { a.clashes_with(b) }
+  var shared = List<Damage>(), chain_rivals = Map<Span, Edited>()
+  for clash in clashes_among(edits) {
+    if clash.mine.kind == :hook {
+      chain_rivals[clash.mine.site] = clash.theirs
+    } else {
+      shared.push(clash.mine.shared_with(clash.theirs))
     }
   }
 
-  claim every a in edits {
-    every b in edits {
-      if a.clashes_with(b) { mentions(result, a.owner) }
+  // What overlaps one hook of a chain overlaps them all.
+  for edited in edits {
+    if edited.kind == :hook and chain_rivals.get(edited.site) is some(rival) {
+      shared.push(edited.shared_with(rival))
     }
-  }
-
-  var shared = List<Damage>(), furthest = 0
-  for i, next in edits {
-    invariant furthest == 0 or furthest < i
-    invariant every j in 0..i { edits[j].site.end <= edits[furthest].site.end }
-    invariant every j in 0..i {
-      every k in 0..i {
-        if edits[j].clashes_with(edits[k]) { mentions(shared, edits[j].owner) }
-      }
-    }
-
-    earlier = edits[furthest]
-    if next.site.start < earlier.site.end and next.owner != earlier.owner {
-      shared.push(earlier.shared_with(next))
-      shared.push(next.shared_with(earlier))
-    }
-
-    if next.site.end > earlier.site.end { furthest = i }
   }
 
   shared
 }
 
+// A merge can also give two hooks one rank. `hooks` is in the order that Chains has them.
+pub fn tied(hooks: [Allocation]) -> List<Damage> {
+  var shared = List<Damage>()
+  for i in 1..hooks.size {
+    (some(first), some(second)) = (edited_by(hooks[i - 1]), edited_by(hooks[i])) else continue
+    if first.site == second.site and hooks[i - 1].rank() == hooks[i].rank() {
+      shared.push(first.shared_with(second))
+      shared.push(second.shared_with(first))
+    }
+  }
+
+  shared
+}
+
+data Clash { mine: Edited, theirs: Edited }
+
+spec fn has_side_of(clashes: [Clash], edited: Edited) -> Bool {
+  any clash in clashes { clash.mine.sides_with(edited) }
+}
+
+// Each edit is only compared with the earlier one that reaches furthest, so that the list can't
+// grow faster than the image. That's enough to name every add-on or chain that has a clash.
+fn clashes_among(edits: [Edited]) -> List<Clash> {
+  proved require edits.is_sorted_by(edited => edited.site.start)
+  proved require every edited in edits { edited.site.size() > 0 }
+  claim never panics
+  claim result.size <= 2 * edits.size
+  claim every clash in result {
+    edits.has(clash.mine) and edits.has(clash.theirs) and clash.mine.clashes_with(clash.theirs)
+  }
+
+  claim every a in edits {
+    every b in edits {
+      if a.clashes_with(b) { has_side_of(result, a) }
+    }
+  }
+
+  var clashes = List<Clash>(), furthest = 0
+  for i, next in edits {
+    invariant furthest == 0 or furthest < i
+    invariant every j in 0..i { edits[j].site.end <= edits[furthest].site.end }
+    invariant every j in 0..i {
+      every k in 0..i {
+        if edits[j].clashes_with(edits[k]) { has_side_of(clashes, edits[j]) }
+      }
+    }
+
+    earlier = edits[furthest]
+    if next.site.start < earlier.site.end and not next.sides_with(earlier) {
+      clashes.push(Clash { mine: earlier, theirs: next })
+      clashes.push(Clash { mine: next, theirs: earlier })
+    }
+
+    if next.site.end > earlier.site.end { furthest = i }
+  }
+
+  clashes
+}
+
 fn Edited.shared_with(self, other: Edited) -> Damage {
-  Damage { owner: @owner, kind: :edit_shared(@site, other.owner, other.site) }
+  Damage { owner: @owner, kind: :edit_shared(self, other) }
 }

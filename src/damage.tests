@@ -94,7 +94,7 @@ test "a change to a chain is put down to the add-ons whose bytes it has changed"
       else => []
     }
 
-    expect damage_in(changed).filter(line => not line.contains("overlaps")) == expected
+    expect damage_in(changed) == expected
   }
 }
 
@@ -157,4 +157,56 @@ test "an add-on is in conflict, and needs force, just if another edits one of it
       expect patch.remove(image, author.name) != image
     }
   }
+}
+
+type Near = Int where 0 <= it <= 4
+type Short = Int where 1 <= it <= 2
+type Rank = Int where 0 <= it <= 3
+data Hooked { start: Near, length: Short, rank: Rank }
+
+test "a hook is in conflict just if it overlaps something outside its chain, or shares its place" (
+  drawn_edits: List<Made>,
+  drawn_hooks: List<Hooked>,
+) {
+  edits = drawn_edits.first_items(4)
+  hooks = drawn_hooks.first_items(8)
+  var image = with_edits(edits)
+  for i, hook in hooks {
+    bytes = copy image.game[hook.start..hook.start + hook.length]
+    samples.add_hook(edit image, 512 + 64 * i, "h{i}", u32(hook.rank), hook.start, bytes)
+  }
+
+  listed = in_all(image, survey.of(image))
+  for i, hook in hooks {
+    clashes = any at in hook.start..hook.start + hook.length {
+      edits.any(made => made.start <= at < made.start + made.length) or any j, other in hooks {
+        is_chained = other.start == hook.start and other.length == hook.length
+        j != i
+          and other.start <= at < other.start + other.length
+          and (not is_chained or other.rank == hook.rank)
+      }
+    }
+
+    expect listed.any(found => found.owner == "h{i}") == clashes
+    if clashes { expect patch.remove(image, "h{i}") fails :damaged(_) }
+  }
+
+  for made in edits {
+    is_hooked = any at in made.start..made.start + made.length {
+      hooks.any(hook => hook.start <= at < hook.start + hook.length)
+    }
+
+    if is_hooked {
+      expect patch.remove(image, made.author.name) fails :damaged(_)
+    }
+  }
+}
+
+test "a message about an overlap says which is the hook" {
+  var image = with_edits([Made { author: :ann, start: 8, length: 2 }])
+  samples.add_hook(edit image, 512, "bob", 0, 9, [9])
+  expect damage_in(image) == [
+    "the edit that ann made at 0x000008..0x00000a overlaps the hook that bob made at 0x000009..0x00000a",
+    "the hook that bob made at 0x000009..0x00000a overlaps the edit that ann made at 0x000008..0x00000a",
+  ]
 }

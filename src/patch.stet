@@ -329,6 +329,7 @@ pub fn remove_remains(before: Cartridge, name: Str) -> Removed fails CannotRemov
     fail :would_complete_tag(stray.span.start)
   }
 
-  shared = damage.shared_edits(found.allocations).filter(clash => clash.owner == name)
+  clashes = damage.shared_edits(found.allocations) + damage.tied(chains.of(found.allocations).hooks)
+  shared = clashes.filter(clash => clash.owner == name)
   Removed { cartridge: after, damage: damage.in_add_on(before, owned, chains.of(others)) + shared }
 }

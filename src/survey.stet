@@ -36,6 +36,15 @@ pub fn Allocation.replaced(self) -> Span {
 // A hook's place in its chain.
 pub fn Allocation.rank(self) -> u32 { @tag.link()?.rank else 0 }
 
+pub spec fn Allocation.is_hook_at(self, start: Int, size: Int) -> Bool {
+  @tag.site is some(site) and site.link is some(link) and site.start == start and link.size == size
+}
+
+// Whether they're hooks with the same address and length.
+pub spec fn Allocation.is_chained_with(self, other: Allocation) -> Bool {
+  @tag.site is some(site) and site.link is some(link) and other.is_hook_at(site.start, link.size)
+}
+
 // Together, the three lists cover each declared byte once. Each is in order of address.
 pub data Survey {
   allocations: List<Allocation> = [],
