@@ -37,3 +37,9 @@ fn Chains.next_after(self, site: Span, rank: Int) -> [Allocation] {
 pub fn Chains.place_for(self, site: Span, rank: Int) -> Span {
   if @next_after(site, rank).first() is some(newer) { newer.replaced() } else { site }
 }
+
+// What has to be written to put bytes there. A copy takes their seal too, just before them.
+pub fn Chains.homes_for(self, site: Span, rank: Int) -> List<Span> {
+  newer = @next_after(site, rank)
+  if newer.is_empty() { [site] } else { newer.map(hook => hook.slot()) }
+}

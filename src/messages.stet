@@ -4,6 +4,7 @@ import ./allocate { NoRoom }
 import ./damage { Damage }
 import ./patch { CannotInstall, CannotRemove }
 import ./span { Address, Span }
+import ./tag
 
 pub fn installed(new: AddOn, pieces: [Span]) -> Text {
   var text = "installed {new.name} version {new.version}\n"
@@ -15,19 +16,36 @@ pub fn installed(new: AddOn, pieces: [Span]) -> Text {
 pub fn removed(name: Str, damage: [Damage]) -> Text {
   var text = "removed {name}\n"
   for found in damage { text.add("  even though {found}\n") }
-  for left in edits_left_by_force(damage) {
-    text.add("  {left} wasn't undone, so the game may still use the freed space\n")
+  for left in left_by_force(damage) {
+    part = if left.site is some(site) {
+      "its {left.kind.noun} at {site}"
+    } else {
+      "any edit whose tag is missing"
+    }
+
+    text.add("  {part} wasn't undone, so the game may still use the freed space\n")
   }
 
   text
 }
 
-// Names the edits that can't be undone, because their records are damaged or can't be found.
-fn edits_left_by_force(damage: [Damage]) -> List<Text> {
-  sites = damage.filter_map(found => if found.kind is :original_lost(site) { site } else { none })
-  var edits = sites.sorted_by(site => site.start).map(site => "its edit at {site}")
-  if damage.any(found => found.kind is :tags_lost) { edits.push("any edit whose tag is missing") }
-  edits
+// An edit or a hook that can't be undone, because its record is damaged. With no site, it stands
+// for those whose tags can't be found.
+data Left { kind: tag.Kind, site: Span? }
+
+fn left_by_force(damage: [Damage]) -> List<Left> {
+  var left = damage.filter_map(found => match found.kind {
+    :original_lost(site) => some(Left { kind: :plain_edit, site })
+    :copy_lost(site) => some(Left { kind: :hook, site })
+    else => none
+  })
+
+  left.sort_by(part => part.site?.start else 0)
+  if damage.any(found => found.kind is :tags_lost) {
+    left.push(Left { kind: :plain_edit, site: none })
+  }
+
+  left
 }
 
 pub fn cannot_install(new: AddOn, refusal: CannotInstall) -> Text {
@@ -62,8 +80,12 @@ pub fn cannot_remove(name: Str, refusal: CannotRemove) -> Text {
 fn damage_reasons(damage: [Damage]) -> List<Text> {
   var reasons = damage.map(found => "{found}")
   reasons.push("`remove --force` takes out what's left of a damaged add-on")
-  if not edits_left_by_force(damage).is_empty() {
-    reasons.push("that may leave an edit in the game, so keep a copy of the image")
+  left = left_by_force(damage)
+  var parts = List<Str>()
+  if left.any(part => part.kind == :plain_edit) { parts.push("an edit") }
+  if left.any(part => part.kind == :hook) { parts.push("a hook") }
+  if not parts.is_empty() {
+    reasons.push("that may leave {parts.join(" or ")} in the game, so keep a copy of the image")
   }
 
   reasons

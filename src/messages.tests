@@ -65,3 +65,19 @@ test "each edit that force leaves in the game is warned of, and no other is" (pa
     expect cannot_install(other, e).ends_with(copy_hint) == lacks_tag
   }
 }
+
+test "a warning about a hook calls it one" {
+  var image = samples.with_chain()
+  flip(edit image, 299)
+  lost = "the bytes that ann replaced at 0x000008..0x00000c are lost from the copy for its hook"
+  forced = patch.remove_remains(image, "ann")
+  expect removed("ann", forced.damage) == """
+    removed ann
+      even though {lost}
+      its hook at 0x000008..0x00000c wasn't undone, so the game may still use the freed space
+
+    """
+
+  expect cannot_remove("ann", :damaged(forced.damage))
+    .ends_with("\n  that may leave a hook in the game, so keep a copy of the image")
+}

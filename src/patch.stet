@@ -195,7 +195,7 @@ pub fn install(before: Cartridge, new: AddOn) -> Installed fails CannotInstall {
 
   // Undoing it gives `before`, which had no false tag, so the removal can't be refused.
   proof can_be_undone(new.name, written, before, after)
-  prove undo(after, survey.of(after).owned_by(new.name)).game == before.game
+  prove undo(after, survey.of(after).owned_by(new.name), chains.of(others)).game == before.game
   installed
 }
 
@@ -248,7 +248,7 @@ pub fn requests_for(new: AddOn) -> List<Request> {
 // Whether undoing the add-on would leave a valid tag that isn't any other add-on's.
 spec fn would_complete_tag(before: Cartridge, name: Str) -> Bool {
   found = survey.of(before)
-  after = undo(before, found.owned_by(name))
+  after = undo(before, found.owned_by(name), chains.of(all_but(name, found.allocations)))
   not survey.misses_none(all_but(name, found.allocations), after, after.game.size)
 }
 
@@ -290,7 +290,8 @@ pub fn remove(before: Cartridge, name: Str) -> Cartridge fails CannotRemove {
 
 pub data Removed { cartridge: Cartridge, damage: List<Damage> }
 
-// Removes what can be found of an add-on. An edit stays if the bytes that it replaced are lost.
+// Removes what can be found of an add-on. An edit or a hook stays if the bytes that it replaced are
+// lost.
 pub fn remove_remains(before: Cartridge, name: Str) -> Removed fails CannotRemove {
   claim never panics
   claim terminates
@@ -316,10 +317,11 @@ pub fn remove_remains(before: Cartridge, name: Str) -> Removed fails CannotRemov
   owned = found.owned_by(name)
   if owned.is_empty() { fail :not_installed }
 
-  after = undo(before, owned)
+  others = found.allocations.filter(allocation => allocation.tag.owner != name)
+  hooks = chains.of(others)
+  after = undo(before, owned, hooks)
 
   // Untagged data may hold most of a tag, which the filler that's been put back would complete.
-  others = found.allocations.filter(allocation => allocation.tag.owner != name)
   prove every other in others { other.is_valid_in(after) } by {
     prove every allocation in owned { allocation.span.is_apart_from(other.span) }
     survey.stays_valid(other, before, after)
@@ -331,5 +333,5 @@ pub fn remove_remains(before: Cartridge, name: Str) -> Removed fails CannotRemov
 
   clashes = damage.shared_edits(found.allocations) + damage.tied(chains.of(found.allocations).hooks)
   shared = clashes.filter(clash => clash.owner == name)
-  Removed { cartridge: after, damage: damage.in_add_on(before, owned, chains.of(others)) + shared }
+  Removed { cartridge: after, damage: damage.in_add_on(before, owned, hooks) + shared }
 }

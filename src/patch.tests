@@ -1,6 +1,6 @@
 import codec
 import ./add_on
-import ./samples { area, cartridge_with, span_of, tagged, with_nearly_a_tag }
+import ./samples { add_hook, area, cartridge_with, span_of, tagged, with_chain, with_nearly_a_tag }
 
 const jump = """
   addon jump 1
@@ -112,4 +112,76 @@ test "the history that's proved can happen" {
   history = outlast(clean(), add_on.parse(jump), changes)
   expect history.later.game[10..14] == [0x4c, 158, 0, 0xea]
   expect remove(try history.restored, "other") == clean()
+}
+
+const in_chain: List<Text> = ["ann", "bob", "cat"]
+
+test "an add-on leaves any place in a chain as if it had never joined" {
+  leaving = each(0..3)
+  var expected = cartridge_with([area(256, 512)])
+  for i, name in in_chain {
+    if i == leaving { continue }
+    add_hook(edit expected, 256 + 49 * i, name, u32(i), 8, List.filled(4, u8('A' + i)))
+  }
+
+  var current = remove(with_chain(), in_chain[leaving])
+  expect current == expected
+
+  step = each(1, 2)
+  for i in 1..3 {
+    current = remove(current, in_chain[(leaving + i * step) % 3])
+  }
+
+  expect current == cartridge_with([area(256, 512)])
+}
+
+test "leaving a chain needs no free space" {
+  var full = cartridge_with([area(256, 354)])
+  add_hook(edit full, 256, "ann", 0, 8, "AAAA")
+  add_hook(edit full, 305, "bob", 1, 8, "BBBB")
+  expect survey.of(full).holes.is_empty()
+  expect remove(remove(full, "ann"), "bob") == cartridge_with([area(256, 354)])
+}
+
+test "forcing one add-on out never hides damage to another's `then` bytes" {
+  var image = with_chain()
+  image.write(each(348, 352), "?")  // This is where ann's bytes are, or else a `then` byte too.
+  image.write(353, "?")
+  without_ann = remove_remains(image, "ann").cartridge
+  expect without_ann.game[348..352] == [8, 9, 10, 11]
+  expect remove(without_ann, "bob") fails :damaged(_)
+
+  // What bob replaced is whole, so its hook can still be undone.
+  forced = remove_remains(without_ann, "bob")
+  expect forced.damage.map(found => found.kind) == [:then_changed(span_of(8, 12))]
+  expect remove(forced.cartridge, "cat") == cartridge_with([area(256, 512)])
+}
+
+test "force leaves a hook whose copy is damaged, and the older hooks can mend the chain" {
+  var image = with_chain()
+  image.write(348, "?")
+  without_bob = remove_remains(image, "bob").cartridge
+  expect without_bob.game[397..401] == "BBBB".bytes
+  expect remove(without_bob, "ann") fails :damaged(_)
+
+  without_ann = remove_remains(without_bob, "ann").cartridge
+  expect remove(without_ann, "cat") == cartridge_with([area(256, 512)])
+}
+
+test "a chain that a merge has forked can be forced out in any order" {
+  clean = cartridge_with([area(256, 512)])
+  var shared = copy clean
+  add_hook(edit shared, 256, "ann", 0, 8, "AAAA")
+  var with_bob = copy shared, with_cat = copy shared
+  add_hook(edit with_bob, 305, "bob", 1, 8, "BBBB")
+  add_hook(edit with_cat, 354, "cat", 1, 8, "CCCC")
+  var current = copy clean
+  current.write(0, samples.merged(shared.game, with_bob.game, with_cat.game))
+
+  (first, step) = (each(0..3), each(1, 2))
+  for i in 0..3 {
+    current = remove_remains(current, in_chain[(first + i * step) % 3]).cartridge
+  }
+
+  expect current == clean
 }

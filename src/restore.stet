@@ -2,7 +2,9 @@
 part proofs/restore
 
 import ./cartridge { Cartridge }
+import ./chains { Chains }
 import ./damage
+import ./span { Span }
 import ./survey { Allocation }
 
 pub spec fn changes_only(before: Cartridge, after: Cartridge, owned: [Allocation]) -> Bool {
@@ -42,7 +44,14 @@ pub spec fn puts_back(before: Cartridge, after: Cartridge, owned: [Allocation]) 
   }
 }
 
-pub fn undo(before: Cartridge, owned: [Allocation]) -> Cartridge {
+// Where what it replaced has to go back to.
+fn homes_of(allocation: Allocation, others: Chains) -> List<Span> {
+  site = allocation.site() else return []
+  if allocation.tag.link() is some(link) { others.homes_for(site, link.rank) } else { [site] }
+}
+
+// `others` has the hooks that stay.
+pub fn undo(before: Cartridge, owned: [Allocation], others: Chains) -> Cartridge {
   proved require every allocation in owned { allocation.belongs_in(before) }
   claim never panics
   claim changes_only(before, result, owned) and puts_back(before, result, owned)
@@ -52,8 +61,11 @@ pub fn undo(before: Cartridge, owned: [Allocation]) -> Cartridge {
     // Each record is read from `before`, so undoing one can't spoil another.
     invariant puts_back(before, after, owned[..i])
 
-    if allocation.site() is some(site) and damage.has_intact_record(before, allocation) {
-      after.write(site.start, before.bytes_in(allocation.body()))
+    if damage.has_intact_record(before, allocation) {
+      end = allocation.replaced().end
+      for home in homes_of(allocation, others) {
+        after.write(home.start, before.game[end - home.size()..end])
+      }
     }
 
     after.fill(allocation.span, allocation.tag.filler)
