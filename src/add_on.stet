@@ -32,8 +32,20 @@ pub type Alignment = Int where 1 <= it <= 1 << 16
 // Code or data that can go anywhere in the filler.
 pub data Piece { name: Text, bank: u8? = none, alignment: Alignment = 1, code: Code = Code {} }
 
+// What makes an edit one that add-ons can share. Its copy is what it replaced, and then `then`.
+pub data Hook { name: Text, bank: u8? = none, then: List<u8> = [] }
+
 // A change to the game itself. `expected` is what has to be there first, if the author said.
-pub data Edit { start: Address, expected: List<u8>? = none, code: Code = Code {} }
+pub data Edit {
+  start: Address,
+  expected: List<u8>? = none,
+  code: Code = Code {},
+  hook: Hook? = none,
+}
+
+pub fn Edit.kind(self) -> tag.Kind {
+  if @hook is none { :plain_edit } else { :hook }
+}
 
 pub spec fn Edit.has(self, at: Int) -> Bool { @start <= at < @start + @code.bytes.size }
 

@@ -38,6 +38,9 @@ pub fn Chains.place_for(self, site: Span, rank: Int) -> Span {
   if @next_after(site, rank).first() is some(newer) { newer.replaced() } else { site }
 }
 
+// Where the game's own bytes are: in the oldest copy, or else still in the game.
+pub fn Chains.place_of_original(self, site: Span) -> Span { @place_for(site, -1) }
+
 // What has to be written to put bytes there. A copy takes their seal too, just before them.
 pub fn Chains.homes_for(self, site: Span, rank: Int) -> List<Span> {
   newer = @next_after(site, rank)

@@ -1,16 +1,17 @@
-// Finds the edits of a new add-on that can't be made.
+// Finds the edits and hooks of a new add-on that can't be made.
 import ./add_on { Edit }
 import ./cartridge { Area, Cartridge }
+import ./chains { Chains }
 import ./span { Address, Span }
 import ./survey { Allocation, Survey }
-import ./tag { Name }
+import ./tag { Kind, Name }
 
-pub data Conflict { site: Span, reason: Reason }
+pub data Conflict { kind: Kind, site: Span, reason: Reason }
 
 pub type Reason =
   | outside_game
   | in_filler(Span)
-  | edited_by(Name, Span)
+  | edited_by(Name, Kind, Span)
   | unexpected(at: Address, found: u8, expected: u8)
 
 pub Conflict is Shown {
@@ -18,12 +19,12 @@ pub Conflict is Shown {
     reason = match @reason {
       :outside_game => "goes past the end of the game"
       :in_filler(area) => "overlaps the filler area {area}"
-      :edited_by(owner, site) => "overlaps the edit that {owner} made at {site}"
+      :edited_by(owner, kind, site) => "overlaps the {kind.noun} that {owner} made at {site}"
       :unexpected(at, found, expected) =>
         "expects {Int(expected).hex(2)} at {span.hex(at)}, but the game has {Int(found).hex(2)}"
     }
 
-    "the edit at {@site} {reason}"
+    "the {@kind.noun} at {@site} {reason}"
   }
 }
 
@@ -33,25 +34,45 @@ pub spec fn avoid_areas(edits: [Edit], areas: [Area]) -> Bool {
   }
 }
 
+// Whether it's a hook that would be in one chain with this allocation.
+fn joins(change: Edit, allocation: Allocation) -> Bool {
+  change.hook is not none
+    and allocation.tag.site is some(site)
+    and site.link is some(link)
+    and site.start == change.start
+    and link.size == change.code.bytes.size
+}
+
 pub spec fn avoid_sites(edits: [Edit], allocations: [Allocation]) -> Bool {
   every allocation in allocations {
     if allocation.tag.site is some(site) {
       every change in edits {
-        change.avoids(site.start, site.start + allocation.tag.length)
+        change.avoids(site.start, site.start + allocation.tag.site_length())
+          or joins(change, allocation)
       }
     }
   }
 }
 
-// Whether the edit is inside the game, and finds the bytes that it expects.
-pub spec fn suits(change: Edit, game: [u8]) -> Bool {
-  end = change.start + change.code.bytes.size
-  end <= game.size
-    and if change.expected is some(was) { game[change.start..end] == was } else { true }
+// Whether the edit is inside the game, and finds the bytes that it expects. A hook looks for them
+// at the end of its chain.
+pub spec fn suits(change: Edit, game: [u8], hooks: Chains) -> Bool {
+  change.start + change.code.bytes.size <= game.size
+    and if change.expected is some(was) {
+      place = if change.hook is none {
+        change.site()
+      } else {
+        hooks.place_of_original(change.site())
+      }
+
+      game.slice(place.start, place.end) == was[..]
+    } else {
+      true
+    }
 }
 
 // Returns every conflict, in order of address.
-pub fn find(edits: [Edit], cartridge: Cartridge, found: Survey) -> List<Conflict> {
+pub fn find(edits: [Edit], cartridge: Cartridge, found: Survey, hooks: Chains) -> List<Conflict> {
   proved require add_on.are_in_order(edits)
   proved require every change in edits { change.is_well_formed() }
   claim if result.is_empty() {
@@ -59,7 +80,7 @@ pub fn find(edits: [Edit], cartridge: Cartridge, found: Survey) -> List<Conflict
   }
 
   claim if result.is_empty() {
-    every change in edits { suits(change, cartridge.game) }
+    every change in edits { suits(change, cartridge.game, hooks) }
   }
 
   var conflicts = List<Conflict>()
@@ -67,7 +88,7 @@ pub fn find(edits: [Edit], cartridge: Cartridge, found: Survey) -> List<Conflict
     invariant if conflicts.is_empty() { avoid_areas(edits, cartridge.areas[..i]) }
 
     for change in overlapping(edits, area.span) {
-      conflicts.push(Conflict { site: change.site(), reason: :in_filler(area.span) })
+      conflicts.push(conflict_of(change, :in_filler(area.span)))
     }
   }
 
@@ -78,10 +99,10 @@ pub fn find(edits: [Edit], cartridge: Cartridge, found: Survey) -> List<Conflict
 
     site = allocation.site() else continue
     for change in overlapping(edits, site) {
-      conflicts.push(Conflict {
-        site: change.site(),
-        reason: :edited_by(allocation.tag.owner, site),
-      })
+      if joins(change, allocation) { continue }
+      conflicts.push(
+        conflict_of(change, :edited_by(allocation.tag.owner, allocation.tag.kind(), site))
+      )
     }
   }
 
@@ -89,13 +110,17 @@ pub fn find(edits: [Edit], cartridge: Cartridge, found: Survey) -> List<Conflict
   explained = Set.of(conflicts.map(conflict => conflict.site))
   for change in edits {
     if explained.has(change.site()) { continue }
-    if mismatch(change, cartridge.game) is some(reason) {
-      conflicts.push(Conflict { site: change.site(), reason })
+    if mismatch(change, cartridge.game, hooks) is some(reason) {
+      conflicts.push(conflict_of(change, reason))
     }
   }
 
   conflicts.sort_by_int(conflict => conflict.site.start)
   conflicts
+}
+
+fn conflict_of(change: Edit, take reason: Reason) -> Conflict {
+  Conflict { kind: change.kind(), site: change.site(), reason }
 }
 
 fn overlapping(edits: [Edit], other: Span) -> [Edit] {
@@ -108,11 +133,13 @@ fn overlapping(edits: [Edit], other: Span) -> [Edit] {
   rest[..rest.partition_point(change => change.start < other.end)]
 }
 
-fn mismatch(change: Edit, game: [u8]) -> Reason? {
+fn mismatch(change: Edit, game: [u8], hooks: Chains) -> Reason? {
   proved require change.is_well_formed()
-  claim (result is none) == suits(change, game)
+  claim (result is none) == suits(change, game, hooks)
 
-  present = game.slice(change.start, change.site().end) else return :outside_game
+  site = change.site()
+  place = if change.hook is none { site } else { hooks.place_of_original(site) }
+  present = game.slice(place.start, place.end) else return :outside_game
   expected = try change.expected
   same = present.common_prefix(expected).size
   if same == present.size { return none }

@@ -17,7 +17,8 @@ fn conflicts_of(edits: Str) -> List<Text> {
   }
 
   found = Survey { allocations: [Allocation { span: span_of(100, 137), tag: old_edit }] }
-  find(add_on.parse("addon new 1\n{edits}").edits, cartridge_with([area(100, 200)]), found)
+  new = add_on.parse("addon new 1\n{edits}")
+  find(new.edits, cartridge_with([area(100, 200)]), found, chains.of([]))
     .map(conflict => "{conflict}")
 }
 
@@ -50,4 +51,38 @@ test "every conflict is listed once, in order" {
       "the edit at 0x0000c7..0x0000c8 overlaps the filler area 0x000064..0x0000c8",
       "the edit at 0x0003ff..0x000401 goes past the end of the game",
     ]
+}
+
+// The game has filler at 256..512, and ann, bob and cat have hooked 8..12.
+fn conflicts_with_chain(text: Str, is_hook: Bool) -> List<Text> {
+  var new = add_on.parse("addon new 1\n{text}")
+  if is_hook { new.edits[0].hook = add_on.Hook { name: "old" } }
+  found = survey.of(samples.with_chain())
+  find(new.edits, samples.with_chain(), found, chains.of(found.allocations))
+    .map(conflict => "{conflict}")
+}
+
+test "only a hook with the same address and length may overlap a hook" {
+  for start in 0..16 {
+    for size in 1..7 {
+      text = "edit {start}\n{"ea".repeat(size)}"
+      overlaps = any at in start..start + size { 8 <= at < 12 }
+      expect conflicts_with_chain(text, is_hook: false).is_empty() == not overlaps
+      expect conflicts_with_chain(text, is_hook: true).is_empty()
+        == (not overlaps or (start == 8 and size == 4))
+    }
+  }
+
+  expect conflicts_with_chain("edit 8\n00000000", is_hook: false)[0]
+    == "the edit at 0x000008..0x00000c overlaps the hook that ann made at 0x000008..0x00000c"
+}
+
+test "a hook follows an edit's rules, and its `was` is checked against the game's own bytes" {
+  expect conflicts_with_chain("edit 8 was 08090a0b\n00000000", is_hook: true).is_empty()
+  expect conflicts_with_chain("edit 8 was \"CCCC\"\n00000000", is_hook: true)
+    == ["the hook at 0x000008..0x00000c expects 43 at 0x000008, but the game has 08"]
+  expect conflicts_with_chain("edit 255\n0000", is_hook: true)
+    == ["the hook at 0x0000ff..0x000101 overlaps the filler area 0x000100..0x000200"]
+  expect conflicts_with_chain("edit 1023\n0000", is_hook: true)
+    == ["the hook at 0x0003ff..0x000401 goes past the end of the game"]
 }

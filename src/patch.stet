@@ -125,7 +125,9 @@ pub fn install(before: Cartridge, new: AddOn) -> Installed fails CannotInstall {
   claim if succeeds { are_places_for(new, result.pieces, before.bank_size) }
   claim if succeeds { has_add_on(result.cartridge, new, result.pieces) }
   claim if succeeds {
-    every change in new.edits { conflicts.suits(change, before.game) }
+    every change in new.edits {
+      conflicts.suits(change, before.game, chains.of(survey.of(before).allocations))
+    }
   }
 
   // Each piece and edit has a tag, and between them they cover all that changed.
@@ -157,7 +159,8 @@ pub fn install(before: Cartridge, new: AddOn) -> Installed fails CannotInstall {
   lost = damage.lost_tags(found)
   if not lost.is_empty() { fail :damaged(lost) }
 
-  clashes = conflicts.find(new.edits, before, found)
+  hooks = chains.of(found.allocations)
+  clashes = conflicts.find(new.edits, before, found, hooks)
   if not clashes.is_empty() { fail :conflicts(clashes) }
 
   places = allocate.place(requests_for(new), found.holes, before.bank_size) catch e {
