@@ -5,15 +5,15 @@ import ./tag { Name }
 // A tag counts its owner's pieces and edits in two bytes.
 const max_parts = 65_535
 
-// The ways to refer to a piece, whose address isn't known until it's installed.
+// The ways to refer to a piece or a copy, whose address isn't known until it's installed.
 pub table Form | width: Size {
   bank         | 1
   offset       | 2
   address      | 3
 }
 
-// `at` is a position in the code, and `piece` is one in the add-on's pieces.
-pub data Reference { at: Size, form: Form, piece: Size }
+// `at` is a position in the code. `part` counts through the add-on's pieces and then its edits.
+pub data Reference { at: Size, form: Form, part: Size }
 
 pub spec fn Reference.has(self, position: Int) -> Bool { @at <= position < @at + @form.width }
 
@@ -47,6 +47,14 @@ pub fn Edit.kind(self) -> tag.Kind {
   if @hook is none { :plain_edit } else { :hook }
 }
 
+// The size of a hook's copy, or of what an edit replaces.
+pub fn Edit.copy_size(self) -> Int { @code.bytes.size + (@hook?.then.size else 0) }
+
+// The size of its tag's body.
+pub fn Edit.body_size(self) -> Int {
+  @copy_size() + if @hook is none { 0 } else { tag.seal_size }
+}
+
 pub spec fn Edit.has(self, at: Int) -> Bool { @start <= at < @start + @code.bytes.size }
 
 pub spec fn Edit.avoids(self, start: Int, end: Int) -> Bool {
@@ -62,6 +70,7 @@ pub spec fn are_in_order(edits: [Edit]) -> Bool {
   }
 }
 
+// `edits` has the hooks too.
 pub data AddOn { name: Name, version: u16, pieces: List<Piece> = [], edits: List<Edit> = [] }
 
 // What `parse` sees to: it has a piece or an edit, none is empty, and each `was` is the right size.
@@ -252,8 +261,8 @@ fn parse_code(section: Section, numbers: Map<Text, Size>) -> Code {
         "expected pairs of hex digits, a string or a reference, but found {word}"
       )
 
-      piece = numbers.get(name) else fail words.mistake("no piece is named {name}")
-      code.references.push(Reference { at: code.bytes.size, form, piece })
+      part = numbers.get(name) else fail words.mistake("no piece is named {name}")
+      code.references.push(Reference { at: code.bytes.size, form, part })
       code.bytes.grow_by(form.width, 0)
     }
   }

@@ -23,8 +23,8 @@ test "every part of the format" {
       code: Code {
         bytes: [0xa9, 1, 0xff, 0, 0, 0, 0],
         references: [
-          Reference { at: 3, form: :bank, piece: 1 },
-          Reference { at: 4, form: :address, piece: 0 },
+          Reference { at: 3, form: :bank, part: 1 },
+          Reference { at: 4, form: :address, part: 0 },
         ],
       },
     },
@@ -35,10 +35,7 @@ test "every part of the format" {
     Edit {
       start: 0x20,
       expected: some([0xea, 0xea, 'a']),
-      code: Code {
-        bytes: [0x4c, 0, 0],
-        references: [Reference { at: 1, form: :offset, piece: 0 }],
-      },
+      code: Code { bytes: [0x4c, 0, 0], references: [Reference { at: 1, form: :offset, part: 0 }] },
     },
   ]
 }

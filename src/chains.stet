@@ -26,6 +26,11 @@ pub fn Chains.at(self, site: Span) -> [Allocation] {
   rest[..rest.partition_point(hook => chain_of(hook) == wanted)]
 }
 
+// The rank that makes a hook the newest. It's none once some four billion hooks have joined.
+pub fn Chains.next_rank(self, site: Span) -> u32? {
+  if @at(site).last() is some(newest) { newest.rank().checked_add(1) } else { 0 }
+}
+
 // The next newer hook, if there is one. Only merging two images can leave several with one rank.
 fn Chains.next_after(self, site: Span, rank: Int) -> [Allocation] {
   chain = @at(site)

@@ -116,6 +116,12 @@ pub fn in_add_on(cartridge: Cartridge, owned: [Allocation], hooks: Chains) -> Li
   listed + in_parts(cartridge, owned, hooks)
 }
 
+// The damage that keeps another hook from joining the chain at this site.
+pub fn in_chain(cartridge: Cartridge, site: Span, hooks: Chains) -> List<Damage> {
+  chain = hooks.at(site)
+  in_parts(cartridge, chain, hooks) + tied(chain)
+}
+
 fn in_parts(cartridge: Cartridge, parts: [Allocation], hooks: Chains) -> List<Damage> {
   claim result.is_empty() == every part in parts {
     is_intact(cartridge, part) and is_linked(cartridge, part, hooks)

@@ -57,6 +57,9 @@ pub fn cannot_install(new: AddOn, refusal: CannotInstall) -> Text {
     :newer_installed(version) => ["version {version} is installed, which is newer"]
     :damaged(damage) => damage_reasons(damage)
     :conflicts(conflicts) => conflicts.map(conflict => "{conflict}")
+    :chain_full(site) => [
+      "the chain of hooks at {site} has no newer place left: remove them, and install them again",
+    ]
     :no_room(reason) => [no_room(new, reason)]
     :would_complete_tag(at) => false_tag_reasons(at)
     :would_be_misread => [
@@ -113,7 +116,12 @@ fn no_room(new: AddOn, reason: NoRoom) -> Text {
       part = if new.pieces.get(number) is some(piece) {
         "the piece {piece.name}"
       } else {
-        "the record of the edit at {new.edits[number - new.pieces.size].site()}"
+        change = new.edits[number - new.pieces.size]
+        if change.hook is some(hook) {
+          "the copy for the hook {hook.name}"
+        } else {
+          "the record of the edit at {change.site()}"
+        }
       }
 
       var text =

@@ -2,17 +2,17 @@
 // nothing.
 part proofs/patch, proofs/history
 
-import ./add_on { AddOn, Piece }
+import ./add_on { AddOn, Edit, Piece }
 import ./allocate { Request }
 import ./cartridge { BankSize, Cartridge }
-import ./chains
+import ./chains { Chains }
 import ./conflicts { Conflict }
 import ./damage { Damage }
 import ./restore { changes_only, puts_back, remembers, undo }
 import ./span { Address, Span }
 import ./survey { Allocation }
 import ./tag
-import ./writer { Installed, has_add_on, is_tag_for, write_add_on }
+import ./writer { Installed, Position, has_add_on, is_tag_for, write_add_on }
 
 pub type CannotRemove =
   | not_installed
@@ -25,6 +25,7 @@ pub type CannotInstall =
   | newer_installed(version: u16)
   | damaged(List<Damage>)
   | conflicts(List<Conflict>)
+  | chain_full(Span)
   | no_room(allocate.NoRoom)
   | would_be_misread
   | would_complete_tag(Address)  // The old version can't be removed.
@@ -160,14 +161,21 @@ pub fn install(before: Cartridge, new: AddOn) -> Installed fails CannotInstall {
   if not lost.is_empty() { fail :damaged(lost) }
 
   hooks = chains.of(found.allocations)
+  broken = new.edits
+    .filter(change => change.hook is not none)
+    .flat_map(change => { damage.in_chain(before, change.site(), hooks) })
+
+  if not broken.is_empty() { fail :damaged(broken) }
+
   clashes = conflicts.find(new.edits, before, found, hooks)
   if not clashes.is_empty() { fail :conflicts(clashes) }
 
+  positions = new.edits.map(change => position_for(change, hooks))
   places = allocate.place(requests_for(new), found.holes, before.bank_size) catch e {
     fail CannotInstall.no_room(e)
   }
 
-  installed = write_add_on(before, new, places)
+  installed = write_add_on(before, new, places, positions)
 
   // The places were free and the edits had no conflict, so none of the new bytes is another's.
   spec after = installed.cartridge
@@ -200,6 +208,13 @@ pub fn install(before: Cartridge, new: AddOn) -> Installed fails CannotInstall {
   proof can_be_undone(new.name, written, before, after)
   prove undo(after, survey.of(after).owned_by(new.name), chains.of(others)).game == before.game
   installed
+}
+
+fn position_for(change: Edit, hooks: Chains) -> Position fails CannotInstall {
+  site = change.site()
+  if change.hook is none { return Position { home: site, rank: none } }
+  rank = hooks.next_rank(site) else fail :chain_full(site)
+  Position { home: site, rank }
 }
 
 // The new version may use the old one's space and edit the same bytes.
@@ -241,8 +256,9 @@ pub fn requests_for(new: AddOn) -> List<Request> {
   })
 
   for_edits = new.edits.map(change => Request {
-    tag_size: tag.size_for(new.name, :plain_edit),
-    body_size: change.code.bytes.size,
+    tag_size: tag.size_for(new.name, change.kind()),
+    body_size: change.body_size(),
+    bank: change.hook?.bank,
   })
 
   for_pieces + for_edits

@@ -185,3 +185,40 @@ test "a chain that a merge has forked can be forced out in any order" {
 
   expect current == clean
 }
+
+// An add-on that only hooks 8..12, as `samples.add_hook` would.
+fn hooking(name: Str, bytes: Str) -> AddOn {
+  var new = add_on.parse("addon {name} 1\nedit 8\n\"{bytes}\"")
+  new.edits[0].hook = add_on.Hook { name: "old", then: copy "TH".bytes }
+  new
+}
+
+test "each new hook goes in the game, and its copy gets the one before" {
+  var current = cartridge_with([area(256, 512)])
+  for i, name in in_chain {
+    installed = install(current, hooking(name, ["AAAA", "BBBB", "CCCC"][i]))
+    expect installed.copies == [span_of(299 + 49 * i, 305 + 49 * i)]
+    current = installed.cartridge
+  }
+
+  expect current == with_chain()
+}
+
+test "no hook joins a chain that's damaged, but one can join another" {
+  var image = with_chain()
+  image.write(each(8, 295, 299, 303, 305, 348, 352, 397, 402), "?")
+  var new = hooking("dan", "DDDD")
+  expect install(image, new) fails :damaged(_)
+
+  new.edits[0].start = 12
+  expect remove(install(image, new).cartridge, "dan") == image
+}
+
+test "no hook joins a chain whose order is in doubt, or whose ranks are used up" {
+  var tied = with_chain(), full = with_chain()
+  add_hook(edit tied, 403, "dan", 2, 8, "CCCC")
+  expect install(tied, hooking("eve", "EEEE")) fails :damaged(_)
+
+  add_hook(edit full, 403, "dan", 0xffff_ffff, 8, "DDDD")
+  expect install(full, hooking("eve", "EEEE")) fails :chain_full(_)
+}

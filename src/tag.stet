@@ -88,9 +88,11 @@ pub fn Tag.link(self) -> Link? { (try @site).link }
 pub fn Tag.site_length(self) -> u16 { @link()?.size else @length }
 
 // How many bytes of the body the tag's checksum leaves out: a hook's seal, and what it replaced.
-pub fn Tag.slot_length(self) -> Int {
-  if @link() is some(link) { seal_size + link.size } else { 0 }
+pub fn slot_length_for(site: Site?) -> Int {
+  if site?.link is some(link) { seal_size + link.size } else { 0 }
 }
+
+pub fn Tag.slot_length(self) -> Int { slot_length_for(@site) }
 
 pub fn checksum(bytes: [u8]) -> u32 { crc.crc32(0, bytes) }
 

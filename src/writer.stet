@@ -1,16 +1,25 @@
-// Writes an add-on's pieces, edits and tags, once their places have been chosen.
-import ./add_on { AddOn, Code, Reference }
+// Writes an add-on's pieces, edits, hooks and tags, once their places have been chosen.
+import ./add_on { AddOn, Code, Edit, Reference }
 import ./cartridge { Area, BankSize, Cartridge }
 import ./conflicts
 import ./damage
 import ./restore { remembers }
 import ./span { Address, Span }
 import ./survey { Allocation }
-import ./tag { Site, Tag }
+import ./tag { Link, Site, Tag }
 
-// `pieces` has the place of each piece, without its tag. `allocations` is in the order of the tags'
-// numbers.
-pub data Installed { cartridge: Cartridge, pieces: List<Span>, allocations: List<Allocation> }
+// `pieces` has the place of each piece, without its tag, and `copies` that of each edit's or hook's
+// copy. `allocations` is in the order of the tags' numbers.
+pub data Installed {
+  cartridge: Cartridge,
+  pieces: List<Span>,
+  copies: List<Span>,
+  allocations: List<Allocation>,
+}
+
+// Where an edit's or a hook's bytes go: its site, or the slot of the next newer hook. An edit has
+// no rank.
+pub data Position { home: Span, rank: u32? }
 
 // Whether the game has each piece's bytes at its place, and each edit's at its address.
 pub spec fn has_add_on(after: Cartridge, new: AddOn, pieces: [Span]) -> Bool {
@@ -52,7 +61,12 @@ pub spec fn is_tag_for(allocation: Allocation, new: AddOn, number: Int, pieces: 
     }
 }
 
-pub fn write_add_on(before: Cartridge, new: AddOn, places: [Area]) -> Installed {
+pub fn write_add_on(
+  before: Cartridge,
+  new: AddOn,
+  places: [Area],
+  positions: [Position],
+) -> Installed {
   proved require new.is_well_formed()
   proved require places.size == new.pieces.size + new.edits.size
   proved require every place in places { before.may_take(place) }
@@ -63,7 +77,7 @@ pub fn write_add_on(before: Cartridge, new: AddOn, places: [Area]) -> Installed 
 
   proved require every i, change in new.edits {
     places[new.pieces.size + i].span.size()
-      == tag.size_for(new.name, :plain_edit) + change.code.bytes.size
+      == tag.size_for(new.name, change.kind()) + change.body_size()
   }
 
   claim writes_within(before, result.cartridge, new, places)
@@ -84,6 +98,12 @@ pub fn write_add_on(before: Cartridge, new: AddOn, places: [Area]) -> Installed 
     Span { start: places[i].span.end - new.pieces[i].code.bytes.size, end: places[i].span.end }
   })
 
+  copies = List.filled_by(new.edits.size, i => {
+    end = places[new.pieces.size + i].span.end
+    Span { start: end - new.edits[i].copy_size(), end }
+  })
+
+  parts = pieces + copies
   var after = copy before, allocations = List<Allocation>()
   for i, piece in new.pieces {
     invariant writes_within(before, after, new, places)
@@ -98,7 +118,7 @@ pub fn write_add_on(before: Cartridge, new: AddOn, places: [Area]) -> Installed 
     }
 
     spec earlier = after
-    body = link(piece.code, pieces, before.bank_size)
+    body = link(piece.code, parts, before.bank_size)
     allocation = write_tagged(edit after, new, i, places[i], body, site: none)
     prove every done in allocations { remembers(done, before, after) } by {
       restore.still_remembers(done, before, earlier, after)
@@ -125,16 +145,19 @@ pub fn write_add_on(before: Cartridge, new: AddOn, places: [Area]) -> Installed 
     }
 
     spec earlier = after
-    written = link(change.code, pieces, before.bank_size)
-    replaced = before.game[change.start..change.site().end]
+    written = link(change.code, parts, before.bank_size)
+    home = positions[i].home
+    replaced = before.game[home.end - written.size..home.end]
+    body = sealed(change, replaced) + (change.hook?.then else [])
+    site = Site {
+      start: change.start,
+      written_crc: tag.checksum(written),
+      link: positions[i].rank.map(rank => Link { size: u16(written.size), rank }),
+    }
+
     number = new.pieces.size + i
-    site = Site { start: change.start, written_crc: tag.checksum(written) }
-    allocation = write_tagged(edit after, new, number, places[number], replaced, site)
-    spec tagged = after
-    after.write(change.start, written)
-    proof survey.stays_valid(allocation, tagged, after)
-    prove after.game[change.start..change.start + written.size] == written
-    prove after.game[allocation.span.end - replaced.size..allocation.span.end] == replaced
+    allocation = write_tagged(edit after, new, number, places[number], body, site)
+    after.write(home.start, sealed(change, written).last_items(home.size()))
     prove every done in allocations { remembers(done, before, after) } by {
       restore.still_remembers(done, before, earlier, after)
     }
@@ -143,7 +166,13 @@ pub fn write_add_on(before: Cartridge, new: AddOn, places: [Area]) -> Installed 
     allocations.push(allocation)
   }
 
-  Installed { cartridge: after, pieces, allocations }
+  Installed { cartridge: after, pieces, copies, allocations }
+}
+
+// The bytes as the start of a tag's body holds them, which for a hook is behind their seal.
+fn sealed(change: Edit, bytes: [u8]) -> List<u8> {
+  if change.hook is none { return copy bytes }
+  concat([tag.seal(bytes, change.site().end).le_bytes(), bytes])
 }
 
 fn write_tagged(
@@ -181,7 +210,7 @@ fn write_tagged(
     count: u16(owner.pieces.size + owner.edits.size),
     filler: place.filler,
     length: u16(body.size),
-    body_crc: tag.checksum(body),
+    body_crc: tag.checksum(body[tag.slot_length_for(site)..]),
     site,
   }
 
@@ -207,31 +236,30 @@ spec fn refers_to(
 }
 
 // Whether `bytes` has the code at `start`, with each reference filled in.
-spec fn has_code(bytes: [u8], start: Int, code: Code, pieces: [Span], bank_size: BankSize) -> Bool {
+spec fn has_code(bytes: [u8], start: Int, code: Code, parts: [Span], bank_size: BankSize) -> Bool {
   0 <= start
     and start + code.bytes.size <= bytes.size
     and (every at in 0..code.bytes.size {
       bytes[start + at] == code.bytes[at] or any reference in code.references { reference.has(at) }
     })
     and every reference in code.references {
-      reference.piece < pieces.size
-        and refers_to(pieces[reference.piece].start, reference, bytes, start, bank_size)
+      reference.part < parts.size
+        and refers_to(parts[reference.part].start, reference, bytes, start, bank_size)
     }
 }
 
-// Fills in the references, now that the pieces have addresses.
-fn link(code: Code, pieces: [Span], bank_size: BankSize) -> List<u8> {
-  proved require every piece in pieces { piece.start < cartridge.max_banks * bank_size }
-  claim result.size == code.bytes.size and has_code(result, 0, code, pieces, bank_size)
+// Fills in the references, now that the parts have addresses.
+fn link(code: Code, parts: [Span], bank_size: BankSize) -> List<u8> {
+  proved require every part in parts { part.start < cartridge.max_banks * bank_size }
+  claim result.size == code.bytes.size and has_code(result, 0, code, parts, bank_size)
 
   var bytes = copy code.bytes
   for i, reference in code.references {
     invariant every filled in code.references[..i] {
-      filled.piece < pieces.size
-        and refers_to(pieces[filled.piece].start, filled, bytes, 0, bank_size)
+      filled.part < parts.size and refers_to(parts[filled.part].start, filled, bytes, 0, bank_size)
     }
 
-    address = pieces[reference.piece].start
+    address = parts[reference.part].start
     value = match reference.form {
       :bank => address / bank_size
       :offset => address % bank_size
