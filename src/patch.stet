@@ -112,7 +112,9 @@ spec fn gives_back(
     }
 }
 
-pub fn install(before: Cartridge, new: AddOn) -> Installed fails CannotInstall {
+// On an upgrade, `former` has the old version's tags, so that its hooks can keep their places.
+pub fn install(before: Cartridge, new: AddOn, former: [Allocation] = []) -> Installed
+    fails CannotInstall {
   proved require new.is_well_formed()
 
   // Where it may write.
@@ -170,7 +172,8 @@ pub fn install(before: Cartridge, new: AddOn) -> Installed fails CannotInstall {
   clashes = conflicts.find(new.edits, before, found, hooks)
   if not clashes.is_empty() { fail :conflicts(clashes) }
 
-  positions = new.edits.map(change => position_for(change, hooks))
+  former_hooks = chains.of(former)
+  positions = new.edits.map(change => position_for(change, hooks, former_hooks))
   places = allocate.place(requests_for(new), found.holes, before.bank_size) catch e {
     fail CannotInstall.no_room(e)
   }
@@ -210,21 +213,26 @@ pub fn install(before: Cartridge, new: AddOn) -> Installed fails CannotInstall {
   installed
 }
 
-fn position_for(change: Edit, hooks: Chains) -> Position fails CannotInstall {
+fn position_for(change: Edit, hooks: Chains, former: Chains) -> Position fails CannotInstall {
   site = change.site()
   if change.hook is none { return Position { home: site, rank: none } }
-  rank = hooks.next_rank(site) else fail :chain_full(site)
-  Position { home: site, rank }
+  rank = former.at(site).first()?.rank() else hooks.next_rank(site) else fail :chain_full(site)
+
+  // The chain isn't damaged, so no two of its hooks have one rank, and there's just one home.
+  Position { home: hooks.homes_for(site, rank)[0], rank }
 }
 
 // The new version may use the old one's space and edit the same bytes.
 pub fn upgrade(before: Cartridge, new: AddOn) -> Installed fails CannotInstall {
   proved require new.is_well_formed()
-  claim if succeeds { result == install(remove(before, new.name), new) }
+  claim if succeeds {
+    result == install(remove(before, new.name), new, survey.of(before).owned_by(new.name))
+  }
+
   claim if succeeds { spares_untagged_data(before, result.allocations) }
 
-  if survey.of(before).owned_by(new.name).first() is some(existing)
-      and existing.tag.version > new.version {
+  former = survey.of(before).owned_by(new.name)
+  if former.first() is some(existing) and existing.tag.version > new.version {
     fail :newer_installed(existing.tag.version)
   }
 
@@ -236,7 +244,7 @@ pub fn upgrade(before: Cartridge, new: AddOn) -> Installed fails CannotInstall {
     }
   }
 
-  installed = install(without_old, new)
+  installed = install(without_old, new, former)
   prove every allocation in installed.allocations {
     survey.is_clear_of_data(allocation.span, before, survey.of(before).allocations)
   } by {

@@ -222,3 +222,27 @@ test "no hook joins a chain whose order is in doubt, or whose ranks are used up"
   add_hook(edit full, 403, "dan", 0xffff_ffff, 8, "DDDD")
   expect install(full, hooking("eve", "EEEE")) fails :chain_full(_)
 }
+
+test "an upgrade keeps a hook's place in its chain" {
+  upgraded = each(0..3)
+  var expected = cartridge_with([area(256, 512)])
+  for i, name in in_chain {
+    bytes = if i == upgraded { "NEW!" } else { ["AAAA", "BBBB", "CCCC"][i] }
+    add_hook(edit expected, 256 + 49 * i, name, u32(i), 8, bytes)
+  }
+
+  expect upgrade(with_chain(), hooking(in_chain[upgraded], "NEW!")).cartridge == expected
+}
+
+test "a hook that an upgrade adds is the newest, and one of another length conflicts" {
+  elsewhere = upgrade(with_chain(), add_on.parse("addon ann 1\nedit 20\n00")).cartridge
+  expect upgrade(elsewhere, hooking("ann", "NEW!")).cartridge.game[8..12] == "NEW!".bytes
+  expect upgrade(with_chain(), hooking("ann", "NEW")) fails :conflicts(_)
+}
+
+test "an upgrade doesn't rejoin a damaged chain" {
+  var image = with_chain()
+  image.write(402, "?")
+  expect upgrade(image, hooking("ann", "NEW!")) fails :damaged(_)
+  expect remove(image, "ann") != image
+}
