@@ -2,7 +2,7 @@
 import ./span { Address, Span }
 import ./tag { Name }
 
-// A tag counts its owner's pieces and edits in two bytes.
+// A tag counts its owner's pieces, edits and hooks in two bytes.
 const max_parts = 65_535
 
 // The ways to refer to a piece or a copy, whose address isn't known until it's installed.
@@ -111,8 +111,25 @@ fn Words.mistake(self, take message: Text) -> Mistake {
 
 fn Words.number(edit self) -> Address? { span.parse_number(try @next()) }
 
-// A `piece` or `edit` line, and the lines of bytes below it.
-data Section { is_edit: Bool, heading: Words, lines: List<Words> = [] }
+const bad_bank = "a bank's number is from 0 to 255"
+
+fn Words.name(edit self, expected: Str) -> Text {
+  name = @next() else fail @mistake(expected)
+  if not tag.is_name(name) { fail @mistake(expected) }
+  name
+}
+
+// Reads strings and hex digits for as long as there are any. Returns the word after them.
+fn Words.literals(edit self, edit bytes: List<u8>) -> Str? {
+  while @next() is some(word) {
+    if not add_literal(word, edit bytes) { return word }
+  }
+
+  none
+}
+
+// A `piece`, `edit` or `hook` line, and the lines of bytes below it.
+data Section { kind: tag.Kind, heading: Words, lines: List<Words> = [] }
 
 pub fn parse(text: Str) -> AddOn fails Mistake {
   claim if succeeds { result.is_well_formed() }
@@ -127,21 +144,21 @@ pub fn parse(text: Str) -> AddOn fails Mistake {
     if add_on is none {
       if first != "addon" { fail words.mistake(expected_title) }
       add_on = parse_title(edit words)
-    } else if first == "piece" or first == "edit" {
-      sections.push(Section { is_edit: first == "edit", heading: words })
+    } else if tag.Kind.all.first_where(kind => kind.noun == first) is some(kind) {
+      sections.push(Section { kind, heading: words })
     } else {
-      edit section = sections.last() else fail words.mistake("expected `piece` or `edit`")
+      edit section = sections.last() else fail words.mistake("expected `piece`, `edit` or `hook`")
       section.lines.push(Words { line_number: index + 1, rest: line })
     }
   }
 
   titled = add_on else fail Mistake { line_number: 1, message: expected_title }
   if sections.is_empty() {
-    fail Mistake { line_number: 1, message: "there are no pieces or edits" }
+    fail Mistake { line_number: 1, message: "there are no pieces, edits or hooks" }
   }
 
   if sections.get(max_parts) is some(extra) {
-    fail extra.heading.mistake("an add-on can have at most 65,535 pieces and edits")
+    fail extra.heading.mistake("an add-on can have at most 65,535 pieces, edits and hooks")
   }
 
   with_sections(titled, sections)
@@ -163,27 +180,32 @@ fn with_sections(take add_on: AddOn, sections: [Section]) -> AddOn {
   proved require add_on.pieces.is_empty() and not sections.is_empty()
   claim if succeeds { result.is_well_formed() }
 
-  // The pieces' names come first, since a reference may name one that's further down.
+  // The names come first, since a reference may name a part that's further down.
   var numbers = Map<Text, Size>()
-  piece_sections = sections.filter(section => not section.is_edit)
-  for section in piece_sections {
-    piece = parse_piece(section.heading)
-    if numbers.has(piece.name) {
-      fail section.heading.mistake("two pieces are named {piece.name}")
+  part_numbers = number_parts(sections)
+  for i, section in sections {
+    if section.kind == :plain_edit { continue }
+    var words = copy section.heading
+    name = words.name(usage(section.kind))
+    if section.kind == :piece { add_on.pieces.push(parse_piece(name, words)) }
+    if numbers.has(name) {
+      is_piece = section.kind == :piece and numbers[name] < add_on.pieces.size
+      parts = if is_piece { "pieces" } else { "pieces or hooks" }
+      fail section.heading.mistake("two {parts} are named {name}")
     }
 
-    numbers[piece.name] = add_on.pieces.size
-    add_on.pieces.push(piece)
+    numbers[name] = part_numbers[i]
   }
 
-  for i, section in piece_sections { add_on.pieces[i].code = parse_code(section, numbers) }
+  for i, section in sections.filter(section => section.kind == :piece) {
+    add_on.pieces[i].code = parse_code(section, numbers)
+  }
 
   var edits = List<(Edit, Int)>()
   for section in sections {
-    if not section.is_edit { continue }
-    edits.push(
-      (parse_edit(section.heading, parse_code(section, numbers)), section.heading.line_number)
-    )
+    if section.kind == :piece { continue }
+    change = parse_edit(section.kind, section.heading, parse_code(section, numbers))
+    edits.push((change, section.heading.line_number))
   }
 
   edits.sort_by_int(((change, _)) => change.start)
@@ -192,7 +214,9 @@ fn with_sections(take add_on: AddOn, sections: [Section]) -> AddOn {
     invariant every earlier in in_order { earlier.is_well_formed() }
 
     if in_order.last() is some(previous) and previous.site().end > change.start {
-      fail Mistake { line_number, message: "this edit overlaps the one at {previous.site()}" }
+      other = if previous.kind() == change.kind() { "one" } else { previous.kind().noun }
+      message = "this {change.kind().noun} overlaps the {other} at {previous.site()}"
+      fail Mistake { line_number, message }
     }
 
     in_order.push(change)
@@ -202,16 +226,40 @@ fn with_sections(take add_on: AddOn, sections: [Section]) -> AddOn {
   add_on
 }
 
-fn parse_piece(take words: Words) -> Piece {
-  expected = "expected `piece NAME [bank NUMBER] [align NUMBER]`"
-  name = words.next() else fail words.mistake(expected)
-  if not tag.is_name(name) { fail words.mistake(expected) }
+// Where each section's part will be among the add-on's: the pieces, and then the rest by address.
+fn number_parts(sections: [Section]) -> List<Size> {
+  starts = sections.map(section => start_of(section) else -1)
+  var numbers = List.filled(sections.size, Size(0))
+  for number, at in starts.sorted_indexes((a, b) => a < b) { numbers[at] = number }
+  numbers
+}
 
+// An edit's or a hook's address. Any mistake in it is reported when the whole heading is read.
+fn start_of(section: Section) -> Address? {
+  if section.kind == :piece { return none }
+  var words = copy section.heading
+  {
+    if section.kind == :hook { _ = words.next() }
+    words.number() else 0
+  } catch Mistake(_) {
+    0
+  }
+}
+
+table usage(kind: tag.Kind) -> Str {
+  :piece      => "expected `piece NAME [bank NUMBER] [align NUMBER]`"
+  :plain_edit => "expected `edit ADDRESS [was BYTES]`"
+  :hook       => "expected `hook NAME ADDRESS [bank NUMBER] [was BYTES] [then BYTES]`"
+}
+
+// `words` is what follows the name.
+fn parse_piece(take name: Text, take words: Words) -> Piece {
+  expected = usage(:piece)
   var bank: u8? = none, alignment: Alignment? = none
   while words.next() is some(option) {
     number = words.number() else fail words.mistake(expected)
     if option == "bank" and bank is none {
-      bank = some(u8.of(number) else fail words.mistake("a bank's number is from 0 to 255"))
+      bank = some(u8.of(number) else fail words.mistake(bad_bank))
     } else if option == "align" and alignment is none {
       alignment = Alignment.of(number)
       if alignment is none or not number.is_power_of_two() {
@@ -225,28 +273,48 @@ fn parse_piece(take words: Words) -> Piece {
   Piece { name, bank, alignment: alignment else 1 }
 }
 
-fn parse_edit(take words: Words, take code: Code) -> Edit {
+// Reads the heading of an edit or a hook.
+fn parse_edit(kind: tag.Kind, take words: Words, take code: Code) -> Edit {
   proved require code.bytes.size > 0
   claim if succeeds { result.is_well_formed() }
 
-  expected = "expected `edit ADDRESS [was BYTES]`"
+  expected = usage(kind)
+  var hook: Hook? = if kind == :hook { Hook { name: words.name(expected) } } else { none }
   start = words.number() else fail words.mistake(expected)
-  if start + code.bytes.size > span.max_game_size {
-    fail words.mistake("this edit goes past the console's last address")
+  size = code.bytes.size
+  if start + size > span.max_game_size {
+    fail words.mistake("this {kind.noun} goes past the console's last address")
   }
 
-  keyword = words.next() else return Edit { start, code }
-  if keyword != "was" { fail words.mistake(expected) }
-  var was = List<u8>()
-  while words.next() is some(word) {
-    if not add_literal(word, edit was) { fail words.mistake(expected) }
+  var keyword = words.next()
+  if keyword == "bank" and edit hook is some(found) {
+    number = words.number() else fail words.mistake(expected)
+    found.bank = some(u8.of(number) else fail words.mistake(bad_bank))
+    keyword = words.next()
   }
 
-  if was.size != code.bytes.size {
-    fail words.mistake("`was` has {was.size.with_noun("byte")}, but the edit has {code.bytes.size}")
+  var was: List<u8>? = none
+  if keyword == "was" {
+    var bytes = List<u8>()
+    keyword = words.literals(edit bytes)
+    was = bytes
   }
 
-  Edit { start, expected: was, code }
+  if keyword == "then" and edit hook is some(found) {
+    keyword = words.literals(edit found.then)
+    if keyword is some(word) and parse_reference(word) is not none {
+      fail words.mistake("`then` can't have a reference")
+    }
+
+    if keyword is none and found.then.is_empty() { fail words.mistake("`then` has no bytes") }
+  }
+
+  if keyword is not none { fail words.mistake(expected) }
+  if was is some(bytes) and bytes.size != size {
+    fail words.mistake("`was` has {bytes.size.with_noun("byte")}, but the {kind.noun} has {size}")
+  }
+
+  Edit { start, expected: was, code, hook }
 }
 
 fn parse_code(section: Section, numbers: Map<Text, Size>) -> Code {
@@ -261,7 +329,7 @@ fn parse_code(section: Section, numbers: Map<Text, Size>) -> Code {
         "expected pairs of hex digits, a string or a reference, but found {word}"
       )
 
-      part = numbers.get(name) else fail words.mistake("no piece is named {name}")
+      part = numbers.get(name) else fail words.mistake("no piece or hook is named {name}")
       code.references.push(Reference { at: code.bytes.size, form, part })
       code.bytes.grow_by(form.width, 0)
     }

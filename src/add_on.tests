@@ -40,6 +40,38 @@ test "every part of the format" {
   ]
 }
 
+test "every part of a hook" {
+  parsed = parse("""
+    addon a 1
+    hook then 0x20 bank 2 was 01 "a" then ea6b "!"  # Hooks are put in order with the edits.
+      offset(first)
+    edit 0x10
+      bank(then)
+    hook first 7
+      bank(code)
+    piece code
+      60
+    """)
+
+  expect parsed.edits == [
+    Edit {
+      start: 7,
+      code: Code { bytes: [0], references: [Reference { at: 0, form: :bank, part: 0 }] },
+      hook: Hook { name: "first" },
+    },
+    Edit {
+      start: 0x10,
+      code: Code { bytes: [0], references: [Reference { at: 0, form: :bank, part: 3 }] },
+    },
+    Edit {
+      start: 0x20,
+      expected: some([1, 'a']),
+      code: Code { bytes: [0, 0], references: [Reference { at: 0, form: :offset, part: 1 }] },
+      hook: Hook { name: "then", bank: 2, then: [0xea, 0x6b, '!'] },
+    },
+  ]
+}
+
 test "a file from Windows" {
   expect parse("\u{feff}addon a 1\r\npiece p\r\n\t00\r\n") == parse("addon a 1\npiece p\n00")
 }
@@ -58,11 +90,11 @@ test "mistakes in the title" {
   expect mistake_in(each("", "piece p", "addon a 1 2")) == "1: expected `addon NAME VERSION`"
   expect mistake_in(each("addon a", "addon a 65536")) == "1: expected a version from 0 to 65535"
   expect mistake_in("addon a! 1").starts_with("1: a name has")
-  expect mistake_in("addon a 1") == "1: there are no pieces or edits"
+  expect mistake_in("addon a 1") == "1: there are no pieces, edits or hooks"
 }
 
 table Wrong      | text: Str                   | message: Str {
-  no_section     | "00"                        | "2: expected `piece` or `edit`"
+  no_section     | "00"                        | "2: expected `piece`, `edit` or `hook`"
   empty          | "piece p\n\"\""             | "2: there are no bytes below this line"
   same_name      | "piece p\n00\npiece p\n00"  | "4: two pieces are named p"
   no_name        | "piece\n00"                 | "2: expected `piece NAME"
@@ -74,7 +106,7 @@ table Wrong      | text: Str                   | message: Str {
   odd_digits     | "piece p\n00 123"           | "3: expected pairs of hex digits"
   not_hex        | "piece p\n12zz"             | "3: expected pairs of hex digits"
   open_string    | "piece p\n\"ab"             | "3: a string has no closing quote"
-  unknown_piece  | "piece p\nbank(q)"          | "3: no piece is named q"
+  unknown_piece  | "piece p\nbank(q)"          | "3: no piece or hook is named q"
   no_address     | "edit\n00"                  | "2: expected `edit ADDRESS"
   too_far        | "edit 0xffffff\n00 00"      | "2: this edit goes past"
   bad_was        | "edit 1 was 0g\n00"         | "2: expected `edit ADDRESS"
@@ -87,10 +119,40 @@ test "mistakes in a piece or an edit" {
   expect mistake_in("addon a 1\n{wrong.text}").starts_with(wrong.message)
 }
 
+table WrongHook | text: Str                      | message: Str {
+  empty         | "hook h 1"                     | "2: there are no bytes below this line"
+  no_name       | "hook\n00"                     | "2: expected `hook NAME ADDRESS"
+  bad_name      | "hook h! 1\n00"                | "2: expected `hook NAME ADDRESS"
+  no_address    | "hook h\n00"                   | "2: expected `hook NAME ADDRESS"
+  open_string   | "hook h \"1\n00"               | "2: a string has no closing quote"
+  too_far       | "hook h 0xffffff\n0000"        | "2: this hook goes past"
+  large_bank    | "hook h 1 bank 256\n00"        | "2: a bank's number"
+  late_bank     | "hook h 1 was 00 bank 1\n00"   | "2: expected `hook NAME ADDRESS"
+  late_was      | "hook h 1 then 00 was 00\n00"  | "2: expected `hook NAME ADDRESS"
+  aligned       | "hook h 1 align 2\n00"         | "2: expected `hook NAME ADDRESS"
+  short_was     | "hook h 1 was then 00\n00"     | "2: `was` has 0 bytes, but the hook has 1"
+  no_then       | "hook h 1 then\n00"            | "2: `then` has no bytes"
+  empty_then    | "hook h 1 then \"\"\n00"       | "2: `then` has no bytes"
+  reference     | "hook h 1 then 00 bank(h)\n00" | "2: `then` can't have a reference"
+  edit_then     | "edit 1 was 00 then 00\n00"    | "2: expected `edit ADDRESS"
+  edit_bank     | "edit 1 bank 0\n00"            | "2: expected `edit ADDRESS"
+  same_name     | "hook h 1\n00\nhook h 2\n00"   | "4: two pieces or hooks are named h"
+  after_piece   | "piece h\n00\nhook h 2\n00"    | "4: two pieces or hooks are named h"
+  before_piece  | "hook h 2\n00\npiece h\n00"    | "4: two pieces or hooks are named h"
+  same_site     | "hook g 1\n00\nhook h 1\n00"   | "4: this hook overlaps the one at 0x000001"
+  over_edit     | "edit 1\n00\nhook h 1\n00"     | "4: this hook overlaps the edit at 0x000001"
+  under_edit    | "edit 2\n00\nhook h 1\n0000"   | "2: this edit overlaps the hook at 0x000001"
+}
+
+test "mistakes in a hook" {
+  wrong = each(WrongHook.all)
+  expect mistake_in("addon a 1\n{wrong.text}").starts_with(wrong.message)
+}
+
 test "any words in any order are read or refused, with no panic" (picks: List<u8>) {
   words = [
     "\npiece p", "\nedit 1", "\n", "was", "bank", "align", "2", "00", "\"", "é", "#", "bank(p)",
-    "(",
+    "(", "\nhook h 1", "\nhook", "then", "bank(h)",
   ]
   var text = "addon a 1\n"
   for pick in picks { text.add(" {words[Int(pick) % words.size]}") }

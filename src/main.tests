@@ -156,6 +156,10 @@ test "an add-on that doesn't fit changes nothing" with scenarios {
       "edit 0\n{"00".repeat(96)}",
       "no hole has room for the record of the edit at 0x000000..0x000060, which needs 129 bytes with its tag",
     )
+    expect_no_room(
+      "hook old 0 bank 1 then {"00".repeat(85)}\n00",
+      "no hole has room for the copy for the hook old, which needs 129 bytes with its tag, in bank 1",
+    )
   })
 }
 
@@ -324,7 +328,7 @@ test "a lone CR ends a comment, and a string can't reach past one" with scenario
 test "a file that can't be used is named" with scenarios {
   with_image(() => {
     write_file("typo", "addon typo 1\npiece p\n  bank(q)")
-    expect run_command("install cart typo") == failure(2, "typo:3: no piece is named q")
+    expect run_command("install cart typo") == failure(2, "typo:3: no piece or hook is named q")
     expect run_command("install game jump") == failure(2, "game: this isn't a cartridge image")
     expect run_command("install other jump") == failure(2, "other: no such file or folder")
     expect read_file_bytes("other") is none and read_file_bytes("game") == game()
@@ -517,6 +521,169 @@ test "an upgrade replaces the old version, or else keeps it" with scenarios {
 
     expect run_command("remove cart jump").exit_code == 0
     expect image() == before
+  })
+}
+
+// Runs a command that has to succeed.
+fn output_of(command: Str) -> Text {
+  done = run_command(command)
+  expect done.exit_code == 0 and done.stderr.is_empty()
+  done.stdout
+}
+
+// The ticket's cases, one after another.
+test "two add-ons hook one routine, and the older is upgraded and removed" with scenarios {
+  with_game(() => {
+    dots = concat(["g".repeat(16), "jump", "g".repeat(44), ".".repeat(448)])
+    expect create_with_dots(dots) == """
+      bank   0  ................________________________________________________
+      bank   1  ________________________________________________________________
+                . game   _ free   ? untagged   # taken
+
+      0x000040..0x000100  192  free
+      0x000100..0x000200  256  free
+
+      448 of 448 filler bytes free, and at most 256 in a row
+
+      """
+
+    write_file(
+      "ann",
+      """
+        addon ann 1
+        piece code bank 0
+          e6 12 5c address(old)
+        hook old 0x10 bank 1 was "jump" then 6b
+          22 address(code)
+        """,
+    )
+    expect output_of("install cart ann") == """
+      installed ann version 1
+        0x000059..0x00005f  piece code
+        0x000010..0x000014  hook old, with its copy at 0x00012b..0x000130
+      369 of 448 filler bytes free, and at most 208 in a row
+
+      """
+
+    write_file(
+      "bob",
+      """
+        addon bob 1
+        hook rest 0x10 bank 1 was "jump" then ea 6b
+          22 address(code)
+        piece code bank 0
+          c6 13 c6 13 5c address(rest)
+        edit 0x30
+          "BO"
+        """,
+    )
+    expect output_of("install cart bob") == """
+      installed bob version 1
+        0x000078..0x000080  piece code
+        0x000030..0x000032  edit
+        0x000010..0x000014  hook rest, with its copy at 0x00015b..0x000161
+      252 of 448 filler bytes free, and at most 159 in a row
+
+      """
+
+    write_file(
+      "cat",
+      """
+        addon cat 1
+        hook old 0x10
+          ea ea ea
+        """,
+    )
+    expect_refusal(
+      "install cart cat",
+      "install cat",
+      """
+        the hook at 0x000010..0x000013 overlaps the hook that ann made at 0x000010..0x000014
+          the hook at 0x000010..0x000013 overlaps the hook that bob made at 0x000010..0x000014
+        """,
+    )
+
+    write_file(
+      "ann2",
+      """
+        addon ann 2
+        piece code bank 0
+          e6 12 5c address(old)
+          a9 bank(tick) a2 offset(tick) 6b
+        hook tick 0x20 bank 1
+          address(code)
+        hook old 0x10 bank 1 was "jump" then 6b
+          22 address(code)
+        """,
+    )
+    expect output_of("upgrade cart ann2") == """
+      installed ann version 2
+        0x0000bc..0x0000c8  piece code
+        0x000010..0x000014  hook old, with its copy at 0x00012b..0x000130
+        0x000020..0x000023  hook tick, with its copy at 0x00018c..0x00018f
+      200 of 448 filler bytes free, and at most 113 in a row
+
+      """
+
+    expect output_of("map cart") == """
+      bank   0  ................_______###########################______________
+      bank   1  ####################################____________________________
+                . game   _ free   ? untagged   # taken
+
+      0x000040..0x00005f   31  free
+      0x00005f..0x000080   33  bob: a piece at 0x000078..0x000080
+      0x000080..0x0000a3   35  bob: what its edit at 0x000030..0x000032 replaced
+      0x0000a3..0x0000c8   37  ann: a piece at 0x0000bc..0x0000c8
+      0x0000c8..0x000100   56  free
+      0x000100..0x000130   48  ann: the copy for its hook at 0x000010..0x000014
+      0x000130..0x000161   49  bob: the copy for its hook at 0x000010..0x000014
+      0x000161..0x00018f   46  ann: the copy for its hook at 0x000020..0x000023
+      0x00018f..0x000200  113  free
+
+      bob version 1: 1 piece, 1 edit and 1 hook, in 117 bytes
+      ann version 2: 1 piece, 0 edits and 2 hooks, in 131 bytes
+
+      hooks at 0x000010..0x000014: bob, ann
+      hooks at 0x000020..0x000023: ann
+
+      200 of 448 filler bytes free, and at most 113 in a row
+
+      """
+
+    expect output_of("remove cart ann") == """
+      removed ann
+      331 of 448 filler bytes free, and at most 159 in a row
+
+      """
+
+    expect output_of("map cart") == """
+      bank   0  ................_______##################_______________________
+      bank   1  ____________#############_______________________________________
+                . game   _ free   ? untagged   # taken
+
+      0x000040..0x00005f   31  free
+      0x00005f..0x000080   33  bob: a piece at 0x000078..0x000080
+      0x000080..0x0000a3   35  bob: what its edit at 0x000030..0x000032 replaced
+      0x0000a3..0x000100   93  free
+      0x000100..0x000130   48  free
+      0x000130..0x000161   49  bob: the copy for its hook at 0x000010..0x000014
+      0x000161..0x000200  159  free
+
+      bob version 1: 1 piece, 1 edit and 1 hook, in 117 bytes
+
+      hooks at 0x000010..0x000014: bob
+
+      331 of 448 filler bytes free, and at most 159 in a row
+
+      """
+
+    after = cartridge.decode(image()).game
+    expect after[0x10..0x14] == [0x22, 0x78, 0, 0] and after[0x20..0x23] == "ggg".bytes
+    expect after[0x15b..0x161] == concat(["jump", [0xea, 0x6b]])
+    expect after[0x78..0x80] == [0xc6, 0x13, 0xc6, 0x13, 0x5c, 0x5b, 1, 0]
+
+    expect run_command("remove cart bob").exit_code == 0
+    expect cartridge.decode(image()).game == dots
   })
 }
 

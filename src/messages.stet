@@ -6,10 +6,18 @@ import ./patch { CannotInstall, CannotRemove }
 import ./span { Address, Span }
 import ./tag
 
-pub fn installed(new: AddOn, pieces: [Span]) -> Text {
+pub fn installed(new: AddOn, pieces: [Span], copies: [Span]) -> Text {
   var text = "installed {new.name} version {new.version}\n"
   for i, piece in new.pieces { text.add("  {pieces[i]}  piece {piece.name}\n") }
-  for change in new.edits { text.add("  {change.site()}  edit\n") }
+  for change in new.edits {
+    if change.hook is none { text.add("  {change.site()}  edit\n") }
+  }
+
+  for i, change in new.edits {
+    hook = change.hook else continue
+    text.add("  {change.site()}  hook {hook.name}, with its copy at {copies[i]}\n")
+  }
+
   text
 }
 
