@@ -7,6 +7,7 @@ import ./add_on
 import ./cartridge { Cartridge }
 import ./patch
 import ./samples { area, cartridge_with, tagged }
+import ./space_map
 import ./span { Span }
 import ./survey
 
@@ -17,7 +18,7 @@ type Few = Int where 0 <= it <= 3
 type Offset = Int where 0 <= it <= 20
 type EditLength = Int where 1 <= it <= 24
 
-// The places where edits begin. An add-on can have one in each.
+// The places where edits and hooks begin. An add-on can have one in each.
 table Zone      | start: Int {
   first_bytes   | 0
   before_area   | 110  // A long edit here runs into the filler area.
@@ -26,12 +27,35 @@ table Zone      | start: Int {
 }
 
 data PiecePlan { length: Length, content: Content, alignment_bits: Few, bank: Few? }
-data EditPlan { offset: Offset, length: EditLength, has_was: Bool }
+
+// Hooks that are `alike` write the same bytes, whoever their author is.
+data HookPlan { then_length: Few, bank: Few?, is_alike: Bool }
+data EditPlan { offset: Offset, length: EditLength, has_was: Bool, hook: HookPlan? }
 data Plan { author: Author, first: PiecePlan, second: PiecePlan?, edits: [EditPlan?; 4] }
 type Step = install(Plan) | upgrade(Plan) | remove(Author) | force(Author)
 
 // What the model knows of an installed add-on.
-data Present { plan: Plan, pieces: List<Span> }
+// It has a copy for each of the plan's changes.
+data Present { plan: Plan, pieces: List<Span>, copies: List<Span> }
+
+// The authors who have hooked each start and end, newest first.
+type Chains { owners: Map<(Int, Int), List<Author>> = Map() }
+
+// Puts the author in just the chains that these changes hook, without moving within any.
+fn Chains.update(edit self, author: Author, changes: [Change]) {
+  sites =
+    changes.filter(change => change.hook is not none).map(change => (change.start, change.end))
+  for site in @owners.keys() {
+    if not sites.has(site) { @owners[site].retain(owner => owner != author) }
+  }
+
+  for site in sites {
+    edit chain = @owners.get_or_insert(site, [])
+    if not chain.has(author) { chain.insert(0, author) }
+  }
+
+  @owners.retain((_, chain) => not chain.is_empty())
+}
 
 table declared_filler(at: Int) -> u8? {
   150..=419 => 0xff
@@ -62,21 +86,34 @@ fn Plan.pieces(self) -> List<PiecePlan> {
   if @second is some(second) { [@first, second] } else { [@first] }
 }
 
-data Change { start: Int, end: Int, has_was: Bool }
+data Change { start: Int, end: Int, has_was: Bool, hook: HookPlan? }
 
 fn Plan.changes(self) -> List<Change> {
   Zone.all.filter_map(zone => {
     planned = try @edits[Int(zone)]
     start = zone.start + planned.offset
-    Change { start, end: start + planned.length, has_was: planned.has_was }
+    Change { start, end: start + planned.length, has_was: planned.has_was, hook: planned.hook }
   })
 }
 
-// An edit begins with a byte that only its author writes, and ends with the first piece's address
-// if it has room for that.
+// An edit begins with a byte that only its author writes, and ends with an address if it has room
+// for that: the first piece's, or for a hook its own copy's.
 fn Change.literal(self, author: Author) -> List<u8> {
   size = @end - @start
+  if @hook?.is_alike == true { return List.filled(size, u8(0xea)) }
   List.filled(if size >= 4 { size - 3 } else { size }, u8(0xe0 + Int(author)))
+}
+
+fn Change.then(self, author: Author) -> List<u8> {
+  List.filled(@hook?.then_length else 0, u8(0xd0 + Int(author)))
+}
+
+// The bytes that the add-on's change at this position writes.
+fn Present.written(self, at: Int) -> List<u8> {
+  change = @plan.changes()[at]
+  address = if change.hook is none { @pieces[0].start } else { @copies[at].start }
+  bytes = change.literal(@plan.author) + [u8(address % 256), u8(address / 256), 0]
+  copy bytes[..change.end - change.start]
 }
 
 fn Plan.text(self) -> Text {
@@ -88,13 +125,17 @@ fn Plan.text(self) -> Text {
   }
 
   for change in @changes() {
-    text.add("edit {change.start}")
+    name = if change.hook is none { "p0" } else { "h{change.start}" }
+    text.add(if change.hook is none { "edit {change.start}" } else { "hook {name} {change.start}" })
+    if change.hook?.bank is some(bank) { text.add(" bank {bank}") }
     if change.has_was and original().game.slice(change.start, change.end) is some(was) {
       text.add(" was {codec.hex(was)}")
     }
 
-    text.add("\n{codec.hex(change.literal(@author))}")
-    text.add(if change.end - change.start >= 4 { " address(p0)\n" } else { "\n" })
+    if not change.then(@author).is_empty() { text.add(" then {codec.hex(change.then(@author))}") }
+    literal = change.literal(@author)
+    text.add("\n{codec.hex(literal)}")
+    text.add(if literal.size < change.end - change.start { " address({name})\n" } else { "\n" })
   }
 
   text
@@ -103,8 +144,8 @@ fn Plan.text(self) -> Text {
 // A tag and its body.
 data Extent { start: Int, end: Int, owner: Text }
 
-// This knows where the pieces are, and finds an edit's record by its kind, its address and its
-// owner's name, which no piece here imitates.
+// This knows where the pieces and the hooks' copies are, and finds an edit's record by its kind,
+// its address and its owner's name, which no piece here imitates.
 fn extents_in(game: [u8], clean: [u8], present: Map<Author, Present>) -> List<Extent> {
   var extents = List<Extent>()
   edit_tags = game.find_all_bytes("TAGE")
@@ -114,7 +155,17 @@ fn extents_in(game: [u8], clean: [u8], present: Map<Author, Present>) -> List<Ex
       extents.push(Extent { start: piece.start - 25, end: piece.end, owner })
     }
 
-    for change in add_on.plan.changes() {
+    for i, change in add_on.plan.changes() {
+      if change.hook is not none {
+        extents.push(Extent {
+          start: add_on.copies[i].start - 43,
+          end: add_on.copies[i].end,
+          owner,
+        })
+
+        continue
+      }
+
       records = edit_tags.filter(at => {
         game.le32(at + 18) == u32(change.start) and game[at + 26..at + 29] == owner.bytes
       })
@@ -129,7 +180,7 @@ fn extents_in(game: [u8], clean: [u8], present: Map<Author, Present>) -> List<Ex
   extents.sorted_by(extent => extent.start)
 }
 
-fn check_rules(current: Cartridge, clean: [u8], present: Map<Author, Present>) {
+fn check_rules(current: Cartridge, clean: [u8], present: Map<Author, Present>, chains: Chains) {
   game = current.game
   extents = extents_in(game, clean, present)
   expect extents == survey.of(current).allocations.map(found => {
@@ -160,14 +211,41 @@ fn check_rules(current: Cartridge, clean: [u8], present: Map<Author, Present>) {
       if piece.bank is some(bank) { expect place.start / 256 == bank }
     }
 
-    address = add_on.pieces[0].start
-    for change in add_on.plan.changes() {
-      written = change.literal(author) + [u8(address % 256), u8(address / 256), 0]
-      expected[change.start..change.end].copy_from(written[..change.end - change.start])
+    for i, change in add_on.plan.changes() {
+      if change.hook is none {
+        expected[change.start..change.end].copy_from(add_on.written(i))
+      }
     }
   }
 
+  // Each chain leads from the game, through each copy, to the game's own bytes.
+  var lines = List<Text>()
+  for (start, end) in chains.owners.keys().sorted() {
+    owners = chains.owners[(start, end)]
+    var at = start
+    for author in owners {
+      add_on = present[author]
+      i = add_on.plan.changes().find_where(change => change.start == start) else panic("no hook")
+      change = add_on.plan.changes()[i]
+      expected[at..at + end - start].copy_from(add_on.written(i))
+      at = add_on.copies[i].start
+      expect game[at + end - start..add_on.copies[i].end] == change.then(author)
+      if change.hook?.bank is some(bank) { expect at / 256 == bank }
+    }
+
+    expected[at..at + end - start].copy_from(clean[start..end])
+    lines.push("hooks at {Span { start, end }}: {owners.map(owner => owner.name).join(", ")}")
+  }
+
   expect game == expected
+
+  map = space_map.draw(current, survey.of(current))
+  expect map.lines().filter(line => line.starts_with("hooks at")).join("\n") == lines.join("\n")
+  expect not map.contains("conflict")
+}
+
+fn Change.can_share(self, other: Change) -> Bool {
+  @hook is not none and other.hook is not none and @start == other.start and @end == other.end
 }
 
 fn has_conflict(plan: Plan, present: Map<Author, Present>) -> Bool {
@@ -179,7 +257,7 @@ fn has_conflict(plan: Plan, present: Map<Author, Present>) -> Bool {
     any at in change.start..change.end {
       at >= 1024
         or declared_filler(at) is not none
-        or others.any(other => other.start <= at < other.end)
+        or others.any(other => other.start <= at < other.end and not change.can_share(other))
     }
   })
 }
@@ -189,6 +267,7 @@ fn try_plan(
   is_upgrade: Bool,
   edit current: Cartridge,
   edit present: Map<Author, Present>,
+  edit chains: Chains,
 ) {
   new = add_on.parse(plan.text())
   is_allowed = present.has(plan.author) == is_upgrade
@@ -202,8 +281,10 @@ fn try_plan(
     } else if has_conflict(plan, present) {
       expect e is :conflicts(_)
     } else {
-      // Any plan with one piece that can go in any bank fits in an empty image.
-      is_small = plan.second is none and plan.first.bank is none
+      // Any plan with one piece that can go in any bank fits in an empty image, if it has no hook.
+      is_small = plan.second is none
+        and plan.first.bank is none
+        and plan.changes().all(change => change.hook is none)
       expect e is :no_room(_) and not (present.is_empty() and is_small)
     }
 
@@ -211,17 +292,18 @@ fn try_plan(
   }
 
   expect is_allowed and not has_conflict(plan, present)
-  present[plan.author] = Present { plan, pieces: installed.pieces }
+  present[plan.author] = Present { plan, pieces: installed.pieces, copies: installed.copies }
+  chains.update(plan.author, plan.changes())
   current = installed.cartridge
 }
 
 fn check_history(steps: [Step]) {
   clean = original()
-  var current = original(), present = Map<Author, Present>()
+  var current = original(), present = Map<Author, Present>(), chains = Chains {}
   for step in steps {
     match step {
-      :install(plan) => try_plan(plan, false, edit current, edit present)
-      :upgrade(plan) => try_plan(plan, true, edit current, edit present)
+      :install(plan) => try_plan(plan, false, edit current, edit present, edit chains)
+      :upgrade(plan) => try_plan(plan, true, edit current, edit present, edit chains)
       :remove(author) => if present.swap_remove(author) is not none {
         current = patch.remove(current, author.name)
       } else {
@@ -236,7 +318,8 @@ fn check_history(steps: [Step]) {
       }
     }
 
-    check_rules(current, clean.game, present)
+    if step is :remove(author) | :force(author) { chains.update(author, []) }
+    check_rules(current, clean.game, present, chains)
   }
 
   for author, _ in present { current = patch.remove(current, author.name) }
@@ -263,24 +346,54 @@ fn small_plan(author: Author, edit rng: random.Rng) -> Plan {
     if rng.below(3) == 0 { continue }
     longest = if rng.below(4) == 0 { 24 } else { 5 }
     length = 1 + rng.below(longest)
-    planned = EditPlan { offset: rng.below(21), length, has_was: rng.below(2) == 0 }
+    planned = EditPlan { offset: rng.below(21), length, has_was: rng.below(2) == 0, hook: none }
+  }
+
+  plan
+}
+
+// Most of these hook the same bytes. A few overlap those in other ways.
+fn hooking_plan(author: Author, edit rng: random.Rng) -> Plan {
+  var plan = Plan { author, first: small_piece(edit rng), second: none, edits: [none; 4] }
+  for zone in [Zone.first_bytes, Zone.bank_boundary] {
+    if rng.below(4) == 0 { continue }
+    hook = HookPlan {
+      then_length: rng.below(4),
+      bank: if rng.below(8) == 0 { rng.below(4) } else { none },
+      is_alike: rng.below(3) == 0,
+    }
+
+    plan.edits[Int(zone)] = EditPlan {
+      offset: if rng.below(12) == 0 { 18 } else { 20 },
+      length: if rng.below(12) == 0 { 2 } else { 4 },
+      has_was: rng.below(2) == 0,
+      hook: if rng.below(12) == 0 { none } else { hook },
+    }
   }
 
   plan
 }
 
 // Generated histories are short, and their add-ons are often too large to share an image.
-test "the rules hold through a long history of add-ons with several edits" (seed: u64) {
+fn check_long_history(seed: u64, draw_plan: fn(Author, edit random.Rng) -> Plan) {
   var rng = random.new(seed), steps = List<Step>()
   for _ in 0..40 {
     author = Author.all[rng.below(3)]
     steps.push(match rng.below(8) {
-      0..=3 => :install(small_plan(author, edit rng))
-      4..=5 => :upgrade(small_plan(author, edit rng))
+      0..=3 => :install(draw_plan(author, edit rng))
+      4..=5 => :upgrade(draw_plan(author, edit rng))
       6 => :remove(author)
       else => :force(author)
     })
   }
 
   check_history(steps)
+}
+
+test "the rules hold through a long history of add-ons with several edits" (seed: u64) {
+  check_long_history(seed, small_plan)
+}
+
+test "the rules hold through a long history of add-ons that hook the same routines" (seed: u64) {
+  check_long_history(seed, hooking_plan)
 }
