@@ -36,6 +36,11 @@ def write_add_on(name, version, pieces, options="", edits=0):
     Path(name).write_text("\n".join(lines))
 
 
+def write_hooks(name, version, byte, count=MAX_PARTS):
+    lines = [f"hook h{i} {i} was 00 then 6b\n{byte}" for i in range(count)]
+    Path(name).write_text("\n".join([f"addon {name} {version}", *lines]))
+
+
 rng = random.Random(1)
 
 clean = create("the most pieces and edits, in nearly all of the space", b"\xff")
@@ -59,6 +64,22 @@ write_add_on("extra", 1, [b"x"] * (MAX_PARTS + 1))
 assert "at most 65,535" in run("install", "game.cart", "extra", code=2)
 write_add_on("halves", 1, [bytes(BANK // 2)] * 256)
 assert "no way was found" in run("install", "game.cart", "halves", code=1)
+assert image.read_bytes() == clean
+
+clean = create("three add-ons that share the most hooks", b"\xff")
+for name in ["aa", "bb", "cc"]:
+    write_hooks(name, 1, name)
+    run("install", "game.cart", name)
+write_hooks("bb", 2, "b2")
+copies = run("upgrade", "game.cart", "bb").splitlines()[1:-1]
+game = image.read_bytes()[-SIZE:]
+assert game[:MAX_PARTS] == b"\xcc" * MAX_PARTS and len(copies) == MAX_PARTS
+assert all(game.startswith(b"\xaa\x6b", int(line[-18:-10], 16)) for line in copies)
+assert run("map", "game.cart").count(": cc, bb, aa\n") == MAX_PARTS
+write_hooks("extra", 1, "00", MAX_PARTS + 1)
+assert "at most 65,535" in run("install", "game.cart", "extra", code=2)
+for name in ["bb", "aa", "cc"]:
+    run("remove", "game.cart", name)
 assert image.read_bytes() == clean
 
 # Each run of filler leaves a hole of 30 bytes between its margins.

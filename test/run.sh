@@ -45,6 +45,19 @@ expect_text err 'the edit at 0x000064..0x000065 overlaps the edit that b'
 for name in $names; do expect_exit 0 "$PROGRAM" remove game.cart "$name"; done
 cmp game.cart clean.cart
 
+# Eight authors hook one routine at once, and then all leave its chain at once.
+for author in 1 2 3 4 5 6 7 8; do
+  printf 'addon h%s 1\nhook old 100 was 000000\naddress(old)\n' "$author" > "hook$author"
+  "$PROGRAM" install game.cart "hook$author" > /dev/null &
+done
+wait
+
+expect_exit 0 "$PROGRAM" map game.cart
+grep -Eq '^hooks at 0x000064..0x000067: (h., ){7}h.$' out
+for author in 1 2 3 4 5 6 7 8; do "$PROGRAM" remove game.cart "h$author" > /dev/null & done
+wait
+cmp game.cart clean.cart
+
 expect_exit 2 "$PROGRAM" create other.cart missing --bank-size 1024
 expect_text err 'no such file or folder'
 
