@@ -14,23 +14,31 @@ From this folder, with a blank game of two banks:
 
     cartpatch install tmp/game.cart demo/jump.addon
     cartpatch install tmp/game.cart demo/title.addon
-    cartpatch install tmp/game.cart demo/dash.addon    # is refused, and lists the conflict
+    cartpatch install tmp/game.cart demo/dash.addon    # hooks the same routine as jump
     cartpatch map tmp/game.cart
 
     cartpatch upgrade tmp/game.cart demo/jump.addon
     cartpatch remove tmp/game.cart ann/double-jump
     cartpatch remove tmp/game.cart bob/title
+    cartpatch remove tmp/game.cart cat/dash
     cmp tmp/game.cart tmp/clean.cart
 
-The map begins like this:
+With jump and dash installed together, the map has lines like these:
 
-    bank   0  ................................................________________
-    bank   1  ############_####_______________________........................
+    bank   0  ................................................######__________
+    bank   1  #################_______________________........................
               . game   _ free   ? untagged   # taken
 
-    0x000300..0x000400  256  free
-    0x000400..0x00042b   43  ann/double-jump: a piece at 0x000425..0x00042b
-    0x00042b..0x00045c   49  ann/double-jump: what its edit at 0x000120..0x000124 replaced
+    0x000300..0x000335   53  cat/dash: the copy for its hook at 0x000120..0x000124
+    0x000335..0x00035b   38  cat/dash: a piece at 0x000353..0x00035b
+    0x00035b..0x000400  165  free
+    0x000400..0x00042e   46  ann/double-jump: a piece at 0x000425..0x00042e
+    0x00042e..0x00046a   60  ann/double-jump: the copy for its hook at 0x000120..0x000124
+
+    cat/dash version 1: 1 piece, 0 edits and 1 hook, in 91 bytes
+    ann/double-jump version 1: 2 pieces, 0 edits and 1 hook, in 149 bytes
+
+    hooks at 0x000120..0x000124: cat/dash, ann/double-jump
 
 The exit code is 1 if a change is refused, 2 for a bad command line or file, and 3 if the work was
 done but its report couldn't be printed.
@@ -70,8 +78,30 @@ first. Other numbers are decimal, unless they begin with 0x. LF, CR LF and a lon
 line, in any mix, and a string has to close on its own line.
 
 A name has up to 255 letters, digits and `-_./`. A piece's tag takes 22 bytes and the add-on's name.
-An edit takes 30 bytes of filler, the name, and its own length. An add-on can have up to 65,535
-pieces and edits.
+An edit takes 30 bytes of filler, the name, and its own length. A hook takes 40, the name and its
+copy. An add-on can have up to 65,535 pieces, edits and hooks.
+
+## Hooks
+Only one add-on can edit a byte. A hook is an edit that add-ons can share:
+
+    piece code
+      e6 12 5c address(old)
+    hook old 0x0120 was a5 10 69 01 then 6b
+      22 address(code)
+
+The heading is `hook NAME ADDRESS [bank NUMBER] [was BYTES] [then BYTES]`, in that order. The hook's
+*copy* is the bytes that it replaced, and then its `then` bytes, which can't be references. It's
+placed as a piece is, in the bank if you give one. A reference to NAME gives its place, so new code
+can go on to what was there before.
+
+Hooks with the same address and length form a chain. The game holds the newest hook's bytes, each
+copy begins with the next older hook's, and the oldest copy begins with the game's own, which is
+what `was` checks. Any other overlap with a hook is a conflict. An add-on can leave any place in a
+chain, and an upgrade keeps its place.
+
+**The tool knows no instruction set, so authors must see that hooked bytes still work from a copy.**
+That goes for the game's bytes and for your hook's own, which a newer hook moves to its copy. A
+relative branch, half of an instruction, or a call that counts on its bank will break there.
 
 ## What's proved
 These hold for any image, and for any add-on that the parser returns. They're about an image in

@@ -687,6 +687,28 @@ test "two add-ons hook one routine, and the older is upgraded and removed" with 
   })
 }
 
+const demo_jump: [u8] = embed "../demo/jump.addon"
+const demo_dash: [u8] = embed "../demo/dash.addon"
+
+test "the demo's jump and dash can be had together" with scenarios {
+  with_game(() => {
+    write_file("blank", List.filled(2048, u8(0)))
+    write_file("jump", demo_jump)
+    write_file("dash", demo_dash)
+    _ = output_of("create cart blank --bank-size 1024 --filler 0x300..0x680:0")
+    clean = image()
+    _ = output_of("install cart jump")
+    _ = output_of("install cart dash")
+    _ = output_of("upgrade cart jump")
+    expect output_of("map cart")
+      .contains("\nhooks at 0x000120..0x000124: cat/dash, ann/double-jump\n")
+
+    _ = output_of("remove cart ann/double-jump")
+    _ = output_of("remove cart cat/dash")
+    expect image() == clean
+  })
+}
+
 // These run on an image that has version 1 of jump.
 table Change | arguments: Str {
   install    | "install cart music"
