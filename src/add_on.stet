@@ -184,6 +184,8 @@ fn with_sections(take add_on: AddOn, sections: [Section]) -> AddOn {
   var numbers = Map<Text, Size>()
   part_numbers = number_parts(sections)
   for i, section in sections {
+    invariant add_on.pieces.size == sections[..i].count(done => done.kind == :piece)
+
     if section.kind == :plain_edit { continue }
     var words = copy section.heading
     name = words.name(usage(section.kind))
@@ -197,12 +199,18 @@ fn with_sections(take add_on: AddOn, sections: [Section]) -> AddOn {
     numbers[name] = part_numbers[i]
   }
 
-  for i, section in sections.filter(section => section.kind == :piece) {
+  piece_sections = sections.filter(section => section.kind == :piece)
+  for i, section in piece_sections {
+    invariant add_on.pieces.size == piece_sections.size
+    invariant every j in 0..i { add_on.pieces[j].code.bytes.size > 0 }
+
     add_on.pieces[i].code = parse_code(section, numbers)
   }
 
   var edits = List<(Edit, Int)>()
-  for section in sections {
+  for i, section in sections {
+    invariant edits.size + sections[..i].count(done => done.kind == :piece) == i
+
     if section.kind == :piece { continue }
     change = parse_edit(section.kind, section.heading, parse_code(section, numbers))
     edits.push((change, section.heading.line_number))

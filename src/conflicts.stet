@@ -35,7 +35,7 @@ pub spec fn avoid_areas(edits: [Edit], areas: [Area]) -> Bool {
 }
 
 // Whether it's a hook that would be in one chain with this allocation.
-fn joins(change: Edit, allocation: Allocation) -> Bool {
+pub fn joins(change: Edit, allocation: Allocation) -> Bool {
   change.hook is not none
     and allocation.tag.site is some(site)
     and site.link is some(link)
@@ -125,9 +125,7 @@ fn conflict_of(change: Edit, take reason: Reason) -> Conflict {
 
 fn overlapping(edits: [Edit], other: Span) -> [Edit] {
   proved require add_on.are_in_order(edits)
-  claim if result.is_empty() {
-    every change in edits { change.avoids(other.start, other.end) }
-  }
+  claim every change in edits { change.avoids(other.start, other.end) or result.has(change) }
 
   rest = edits[edits.partition_point(change => change.site().end <= other.start)..]
   rest[..rest.partition_point(change => change.start < other.end)]
@@ -138,8 +136,9 @@ fn mismatch(change: Edit, game: [u8], hooks: Chains) -> Reason? {
   claim (result is none) == suits(change, game, hooks)
 
   site = change.site()
+  if site.end > game.size { return :outside_game }
   place = if change.hook is none { site } else { hooks.place_of_original(site) }
-  present = game.slice(place.start, place.end) else return :outside_game
+  present = game[place.start..place.end]
   expected = try change.expected
   same = present.common_prefix(expected).size
   if same == present.size { return none }

@@ -2,7 +2,7 @@
 import crc
 import ./cartridge { Cartridge }
 import ./chains { Chains }
-import ./span { Span }
+import ./span { Address, Span }
 import ./survey { Allocation, Survey }
 import ./tag { Name }
 
@@ -40,7 +40,7 @@ pub Damage is Shown {
 }
 
 // Whether the game has `size` bytes at `start`, and they have this checksum.
-spec fn has_checksum(game: [u8], start: Int, size: Int, checksum: u32) -> Bool {
+pub spec fn has_checksum(game: [u8], start: Int, size: Int, checksum: u32) -> Bool {
   0 <= start <= start + size <= game.size and crc.crc32_of(0, game[start..start + size]) == checksum
 }
 
@@ -54,11 +54,7 @@ pub spec fn body_is_intact(cartridge: Cartridge, allocation: Allocation) -> Bool
 pub spec fn record_is_intact(cartridge: Cartridge, allocation: Allocation) -> Bool {
   site = allocation.tag.site else return false
   link = site.link else return body_is_intact(cartridge, allocation)
-  at = allocation.span.end - allocation.tag.length
-  0 <= at
-    and at + 4 + link.size <= cartridge.game.size
-    and cartridge.game.load_le32(at)
-      == crc.crc32_of(u32(site.start + link.size), cartridge.game[at + 4..at + 4 + link.size])
+  tag.is_sealed(cartridge.game, allocation.slot_end(), link.size, site.start + link.size)
 }
 
 // Whether its body, and any edit that it made, still have the checksums that its tag records.
@@ -75,7 +71,8 @@ pub spec fn is_intact(cartridge: Cartridge, allocation: Allocation) -> Bool {
 pub spec fn is_linked(cartridge: Cartridge, hook: Allocation, hooks: Chains) -> Bool {
   site = hook.tag.site else return true
   link = site.link else return true
-  place = hooks.place_for(Span { start: site.start, end: site.start + link.size }, link.rank)
+  end = Address.of(site.start + link.size) else return false
+  place = hooks.place_for(Span { start: site.start, end }, link.rank)
   record_is_intact(cartridge, hook)
     and has_checksum(cartridge.game, place.start, link.size, site.written_crc)
 }
@@ -97,6 +94,8 @@ pub spec fn is_undamaged(cartridge: Cartridge, owned: [Allocation], hooks: Chain
 }
 
 pub fn in_all(cartridge: Cartridge, found: Survey) -> List<Damage> {
+  proved require every allocation in found.allocations { allocation.belongs_in(cartridge) }
+
   hooks = chains.of(found.allocations)
   found.by_owner().values().flat_map(owned => in_add_on(cartridge, owned, hooks))
     + shared_edits(found.allocations)
@@ -106,6 +105,7 @@ pub fn in_all(cartridge: Cartridge, found: Survey) -> List<Damage> {
 // `owned` is all of the allocations of one add-on.
 pub fn in_add_on(cartridge: Cartridge, owned: [Allocation], hooks: Chains) -> List<Damage> {
   require not owned.is_empty()
+  proved require every allocation in owned { allocation.belongs_in(cartridge) }
   claim result.is_empty() == is_undamaged(cartridge, owned, hooks)
 
   var listed = List<Damage>()
@@ -116,13 +116,31 @@ pub fn in_add_on(cartridge: Cartridge, owned: [Allocation], hooks: Chains) -> Li
   listed + in_parts(cartridge, owned, hooks)
 }
 
+// Whether each hook in this chain still has what it replaced, and has a place of its own.
+pub spec fn is_open(
+  cartridge: Cartridge,
+  start: Int,
+  size: Int,
+  allocations: [Allocation],
+) -> Bool {
+  every a in allocations {
+    if a.is_hook_at(start, size) {
+      record_is_intact(cartridge, a) and every b in allocations { not are_tied(a, b) }
+    }
+  }
+}
+
 // The damage that keeps another hook from joining the chain at this site.
 pub fn in_chain(cartridge: Cartridge, site: Span, hooks: Chains) -> List<Damage> {
+  proved require every hook in hooks.among { hook.belongs_in(cartridge) }
+  claim if result.is_empty() { is_open(cartridge, site.start, site.size(), hooks.among) }
+
   chain = hooks.at(site)
   in_parts(cartridge, chain, hooks) + tied(chain)
 }
 
 fn in_parts(cartridge: Cartridge, parts: [Allocation], hooks: Chains) -> List<Damage> {
+  proved require every part in parts { part.belongs_in(cartridge) }
   claim result.is_empty() == every part in parts {
     is_intact(cartridge, part) and is_linked(cartridge, part, hooks)
   }
@@ -142,6 +160,7 @@ fn in_parts(cartridge: Cartridge, parts: [Allocation], hooks: Chains) -> List<Da
 }
 
 fn in_part(cartridge: Cartridge, part: Allocation, hooks: Chains) -> List<Kind> {
+  proved require part.belongs_in(cartridge)
   claim result.is_empty() == (is_intact(cartridge, part) and is_linked(cartridge, part, hooks))
 
   var kinds = List<Kind>()
@@ -169,6 +188,8 @@ fn has_written(cartridge: Cartridge, allocation: Allocation, place: Span) -> Boo
 }
 
 fn has_intact_body(cartridge: Cartridge, allocation: Allocation) -> Bool {
+  proved require allocation.belongs_in(cartridge)
+  claim never panics
   claim result == body_is_intact(cartridge, allocation)
 
   checked = cartridge.game[allocation.slot().end..allocation.span.end]
@@ -176,6 +197,8 @@ fn has_intact_body(cartridge: Cartridge, allocation: Allocation) -> Bool {
 }
 
 pub fn has_intact_record(cartridge: Cartridge, allocation: Allocation) -> Bool {
+  proved require allocation.belongs_in(cartridge)
+  claim never panics
   claim result == record_is_intact(cartridge, allocation)
 
   site = allocation.site() else return false
@@ -206,15 +229,19 @@ fn is_complete(owned: [Allocation]) -> Bool {
   true
 }
 
-// Whether they have a byte of the game in common, and are neither one add-on's edits nor hooks of
-// one chain.
-pub spec fn are_rivals(a: Allocation, b: Allocation) -> Bool {
+// Whether they're edits or hooks with a byte of the game in common.
+pub spec fn overlap(a: Allocation, b: Allocation) -> Bool {
   a.tag.site is some(first)
     and b.tag.site is some(second)
     and first.start < second.start + b.tag.site_length()
     and second.start < first.start + a.tag.site_length()
-    and not (first.link is none and second.link is none and a.tag.owner == b.tag.owner)
+}
+
+// Whether they overlap, and are neither one add-on's edits nor hooks of one chain.
+pub spec fn are_rivals(a: Allocation, b: Allocation) -> Bool {
+  overlap(a, b)
     and not a.is_chained_with(b)
+    and (a.is_hook() or b.is_hook() or a.tag.owner != b.tag.owner)
 }
 
 // Whether two hooks have the same place in one chain.
@@ -250,11 +277,7 @@ spec fn mentions(listed: [Damage], owner: Str) -> Bool {
 // No install lets two add-ons edit one byte, but merging two patched images can. If both wrote the
 // same there, every checksum still matches, and yet undoing either edit would break the other.
 pub fn shared_edits(allocations: [Allocation]) -> List<Damage> {
-  // A survey only finds tags like these.
-  require allocations.all(allocation => {
-    0 < allocation.tag.site_length() <= span.max_game_size - (allocation.tag.site?.start else 0)
-  })
-
+  proved require every allocation in allocations { allocation.is_well_formed() }
   claim never panics
   claim every found in result { has_rival(found.owner, allocations) }
   claim every a in allocations {
@@ -266,8 +289,60 @@ pub fn shared_edits(allocations: [Allocation]) -> List<Damage> {
   var edits = allocations.filter_map(edited_by)
   edits.sort_by_int(edited => edited.site.start)
 
+  prove every a in allocations {
+    a.tag.site is none or any edited in edits { edited.is_for(a) }
+  }
+
+  prove every edited in edits {
+    any a in allocations { edited.is_for(a) }
+  }
+
+  listed_clashes(edits)
+}
+
+spec fn Edited.is_for(self, allocation: Allocation) -> Bool {
+  @owner == allocation.tag.owner
+    and @kind == allocation.tag.kind()
+    and allocation.tag.site is some(site)
+    and @site.start == site.start
+    and @site.size() == allocation.tag.site_length()
+}
+
+spec fn has_clash(owner: Str, edits: [Edited]) -> Bool {
+  any a in edits {
+    a.owner == owner and any b in edits { a.clashes_with(b) }
+  }
+}
+
+fn listed_clashes(edits: [Edited]) -> List<Damage> {
+  proved require edits.is_sorted_by(edited => edited.site.start)
+  proved require every edited in edits { edited.site.size() > 0 }
+  claim never panics
+  claim every found in result { has_clash(found.owner, edits) }
+  claim every a in edits {
+    every b in edits {
+      if a.clashes_with(b) { mentions(result, a.owner) }
+    }
+  }
+
+  clashes = clashes_among(edits)
   var shared = List<Damage>(), chain_rivals = Map<Span, Edited>()
-  for clash in clashes_among(edits) {
+  for i, clash in clashes {
+    invariant every found in shared { has_clash(found.owner, edits) }
+    invariant every site, rival in chain_rivals {
+      edits.has(rival)
+        and not site.is_apart_from(rival.site)
+        and (rival.kind != :hook or rival.site != site)
+    }
+
+    invariant every done in clashes[..i] {
+      if done.mine.kind == :hook {
+        chain_rivals.has(done.mine.site)
+      } else {
+        mentions(shared, done.mine.owner)
+      }
+    }
+
     if clash.mine.kind == :hook {
       chain_rivals[clash.mine.site] = clash.theirs
     } else {
@@ -276,7 +351,16 @@ pub fn shared_edits(allocations: [Allocation]) -> List<Damage> {
   }
 
   // What overlaps one hook of a chain overlaps them all.
-  for edited in edits {
+  for i, edited in edits {
+    invariant every found in shared { has_clash(found.owner, edits) }
+    invariant every clash in clashes {
+      clash.mine.kind == :hook or mentions(shared, clash.mine.owner)
+    }
+
+    invariant every done in edits[..i] {
+      if done.kind == :hook and chain_rivals.has(done.site) { mentions(shared, done.owner) }
+    }
+
     if edited.kind == :hook and chain_rivals.get(edited.site) is some(rival) {
       shared.push(edited.shared_with(rival))
     }
@@ -285,8 +369,39 @@ pub fn shared_edits(allocations: [Allocation]) -> List<Damage> {
   shared
 }
 
-// A merge can also give two hooks one rank. `hooks` is in the order that Chains has them.
+// What's wrong between this add-on's edits and hooks, and any others.
+pub fn rivals_of(name: Str, allocations: [Allocation]) -> List<Damage> {
+  proved require every allocation in allocations { allocation.is_well_formed() }
+  proved require survey.are_in_order(allocations)
+  claim never panics
+  claim result.is_empty() == not has_rival(name, allocations)
+
+  hooks = chains.of(allocations).hooks
+  prove allocations.all_distinct(allocation => allocation.span)
+  prove allocations.filter(allocation => allocation.is_hook()).all_distinct(hook => hook.span)
+  prove hooks.all_distinct(hook => hook.span)
+  overlaps = shared_edits(allocations)
+  ties = tied(hooks)
+  prove every found in ties { has_rival(found.owner, allocations) }
+  prove if has_rival(name, allocations) { mentions(overlaps, name) or mentions(ties, name) }
+  (overlaps + ties).filter(found => found.owner == name)
+}
+
+// A merge can also give two hooks one rank.
 pub fn tied(hooks: [Allocation]) -> List<Damage> {
+  proved require every hook in hooks { hook.is_hook() and hook.is_well_formed() }
+  proved require chains.are_in_order(hooks)
+  claim never panics
+  claim if hooks.all_distinct(hook => hook.span) {
+    every found in result { has_rival(found.owner, hooks) }
+  }
+
+  claim every a in hooks {
+    every b in hooks {
+      if are_tied(a, b) { mentions(result, a.tag.owner) }
+    }
+  }
+
   var shared = List<Damage>()
   for i in 1..hooks.size {
     (some(first), some(second)) = (edited_by(hooks[i - 1]), edited_by(hooks[i])) else continue

@@ -4,8 +4,8 @@ part proofs/patch, proofs/history
 
 import ./add_on { AddOn, Edit, Piece }
 import ./allocate { Request }
-import ./cartridge { BankSize, Cartridge }
-import ./chains { Chains }
+import ./cartridge { Area, BankSize, Cartridge }
+import ./chains { Chains, Level, level_of }
 import ./conflicts { Conflict }
 import ./damage { Damage }
 import ./restore { changes_only, puts_back, remembers, undo }
@@ -30,28 +30,40 @@ pub type CannotInstall =
   | would_be_misread
   | would_complete_tag(Address)  // The old version can't be removed.
 
-// Every byte that differs is in one of the add-on's edits, or else was declared filler.
+// Every byte that differs is in one of the add-on's edits or hooks, is in the slot of a hook whose
+// chain it joins, or else was declared filler.
 spec fn changes_only_its_own(before: Cartridge, after: Cartridge, new: AddOn) -> Bool {
   after.has_layout_of(before) and every at in 0..before.game.size {
     after.game[at] == before.game[at]
-      or (any change in new.edits { change.has(at) })
+      or (any change in new.edits {
+        change.has(at)
+          or any other in tags_in(before) { conflicts.joins(change, other) and other.slot_has(at) }
+      })
       or any area in before.areas { area.span.has(at) and before.game[at] == area.filler }
   }
 }
 
-// No byte of an add-on that was there has changed, whether it's in a tag, a body or an edit.
+// No byte of an add-on that was there has changed, whether it's in a tag, a piece, an edit or its
+// record, or a hook's `then` bytes.
 spec fn leaves_alone(before: Cartridge, after: Cartridge, allocations: [Allocation]) -> Bool {
   every allocation in allocations {
     every at in 0..before.game.size {
-      if allocation.owns(at) { after.game[at] == before.game[at] }
+      if allocation.has_to_itself(at) { after.game[at] == before.game[at] }
     }
+  }
+}
+
+// Whether its tag and its body are as they were, apart from a hook's slot.
+spec fn keeps_tagged(allocation: Allocation, before: Cartridge, after: Cartridge) -> Bool {
+  every at in allocation.span.start..allocation.span.end {
+    allocation.slot_has(at) or after.game.get(at) == before.game.get(at)
   }
 }
 
 // Untagged data may begin or end with the filler byte, so nothing is written right beside it.
 spec fn spares_untagged_data(before: Cartridge, written: [Allocation]) -> Bool {
   every allocation in written {
-    survey.is_clear_of_data(allocation.span, before, survey.of(before).allocations)
+    survey.is_clear_of_data(allocation.span, before, tags_in(before))
   }
 }
 
@@ -70,6 +82,8 @@ spec fn are_places_for(new: AddOn, pieces: [Span], bank_size: BankSize) -> Bool 
   }
 }
 
+spec fn tags_in(current: Cartridge) -> List<Allocation> { survey.of(current).allocations }
+
 spec fn all_of(name: Str, allocations: [Allocation]) -> List<Allocation> {
   allocations.filter(allocation => allocation.tag.owner == name)
 }
@@ -80,21 +94,80 @@ spec fn all_but(name: Str, allocations: [Allocation]) -> List<Allocation> {
 }
 
 // Whether the tags that are found under this name are the ones that its install wrote. They're all
-// there, they record what `original` had, and no other add-on has any of their bytes.
+// there, they record what `original` had, and nothing else overlaps their edits or hooks.
 spec fn is_installed(
   name: Str,
   written: [Allocation],
   original: Cartridge,
   current: Cartridge,
 ) -> Bool {
-  found = survey.of(current).allocations
+  found = tags_in(current)
   not written.is_empty()
     and damage.are_complete(written)
     and is_permutation(all_of(name, found), written)
-    and every allocation in written {
-      remembers(allocation, original, current)
-        and every other in all_but(name, found) { allocation.shares_no_byte_with(other) }
+    and not damage.has_rival(name, found)
+    and every allocation in written { remembers(allocation, original, current) }
+}
+
+// Whether the hook's bytes are in the game, or else at the start of the next newer copy.
+spec fn has_hook(
+  current: Cartridge,
+  change: Edit,
+  hook: Allocation,
+  parts: [Span],
+  found: [Allocation],
+) -> Bool {
+  every at: Int {
+    if level_of(hook).begins_at(at, found) {
+      writer.has_code(current.game, at, change.code, parts, current.bank_size)
     }
+  }
+}
+
+// `found` has the tags that make up the chains.
+spec fn has_hooks(
+  current: Cartridge,
+  new: AddOn,
+  installed: Installed,
+  found: [Allocation],
+) -> Bool {
+  installed.allocations.size == new.pieces.size + new.edits.size and every i, change in new.edits {
+    hook = installed.allocations[new.pieces.size + i]
+    if change.hook is not none {
+      has_hook(current, change, hook, installed.pieces + installed.copies, found)
+    }
+  }
+}
+
+// Whether each copy is inside one bank, and is in the bank that its hook asked for.
+spec fn are_copies_for(new: AddOn, installed: Installed, bank_size: BankSize) -> Bool {
+  installed.allocations.size == new.pieces.size + new.edits.size
+    and installed.copies.size == new.edits.size
+    and every i, change in new.edits {
+      place = installed.copies[i]
+      place.size() == change.copy_size()
+        and place.end == installed.allocations[new.pieces.size + i].span.end
+        and place.is_in_one_bank(bank_size)
+        and if change.hook?.bank is some(bank) { place.is_in_bank(bank, bank_size) } else { true }
+    }
+}
+
+// Whether the hook has the place of the old version's in its chain, or else is the newest.
+spec fn keeps_place(hook: Allocation, former: [Allocation], others: [Allocation]) -> Bool {
+  if (any was in former { was.is_chained_with(hook) }) {
+    any was in former { was.is_chained_with(hook) and was.rank() == hook.rank() }
+  } else {
+    level_of(hook).is_top(others)
+  }
+}
+
+// Whether none of the `others` has taken the place of a former hook.
+spec fn are_vacant(former: [Allocation], others: [Allocation]) -> Bool {
+  every was in former {
+    was.is_well_formed() and every other in others {
+      not (was.is_chained_with(other) and was.rank() == other.rank())
+    }
+  }
 }
 
 // Whether each byte of the add-on is as it was before its install, and no other byte has changed.
@@ -112,28 +185,54 @@ spec fn gives_back(
     }
 }
 
+// Whether these tags have been added to those that are found, and cover all that has changed. Each
+// hook among them has joined a chain that was whole, and keeps what was in its place.
+spec fn is_addition(name: Str, written: [Allocation], before: Cartridge, after: Cartridge) -> Bool {
+  others = tags_in(before)
+  found = tags_in(after)
+  are_laid_out(found, after)
+    and all_but(name, found) == others
+    and is_installed(name, written, before, after)
+    and changes_only(before, after, written, others)
+    and have_own_sites(written)
+    and every hook in written {
+      if hook.is_hook() { has_joined(hook, others, before, after) }
+    }
+}
+
 // On an upgrade, `former` has the old version's tags, so that its hooks can keep their places.
 pub fn install(before: Cartridge, new: AddOn, former: [Allocation] = []) -> Installed
     fails CannotInstall {
-  proved require new.is_well_formed()
+  proved require new.is_well_formed() and are_vacant(former, tags_in(before))
 
   // Where it may write.
   claim if succeeds { changes_only_its_own(before, result.cartridge, new) }
   claim if succeeds { spares_untagged_data(before, result.allocations) }
-  claim if succeeds {
-    leaves_alone(before, result.cartridge, survey.of(before).allocations)
-  }
+  claim if succeeds { leaves_alone(before, result.cartridge, tags_in(before)) }
 
   // What it writes, and that each `was` was met.
   claim if succeeds { are_places_for(new, result.pieces, before.bank_size) }
-  claim if succeeds { has_add_on(result.cartridge, new, result.pieces) }
+  claim if succeeds { are_copies_for(new, result, before.bank_size) }
+  claim if succeeds {
+    has_add_on(result.cartridge, new, result.pieces, result.copies)
+  }
+
+  claim if succeeds { has_hooks(result.cartridge, new, result, tags_in(before)) }
+
   claim if succeeds {
     every change in new.edits {
-      conflicts.suits(change, before.game, chains.of(survey.of(before).allocations))
+      conflicts.suits(change, before.game, chains.of(tags_in(before)))
     }
   }
 
-  // Each piece and edit has a tag, and between them they cover all that changed.
+  // Each hook is the newest, or has its old version's place.
+  claim if succeeds {
+    every hook in result.allocations {
+      if hook.is_hook() { keeps_place(hook, former, tags_in(before)) }
+    }
+  }
+
+  // Each part has a tag.
   claim if succeeds {
     result.allocations.size == new.pieces.size + new.edits.size
       and every i, allocation in result.allocations {
@@ -141,15 +240,9 @@ pub fn install(before: Cartridge, new: AddOn, former: [Allocation] = []) -> Inst
       }
   }
 
-  claim if succeeds { changes_only(before, result.cartridge, result.allocations) }
-
   // A later run finds those tags and all the earlier ones, and can take the add-on out again.
   claim if succeeds {
-    is_installed(new.name, result.allocations, before, result.cartridge)
-  }
-
-  claim if succeeds {
-    all_but(new.name, survey.of(result.cartridge).allocations) == survey.of(before).allocations
+    is_addition(new.name, result.allocations, before, result.cartridge)
   }
 
   claim if succeeds { remove(result.cartridge, new.name) == before }
@@ -163,9 +256,12 @@ pub fn install(before: Cartridge, new: AddOn, former: [Allocation] = []) -> Inst
   if not lost.is_empty() { fail :damaged(lost) }
 
   hooks = chains.of(found.allocations)
-  broken = new.edits
-    .filter(change => change.hook is not none)
-    .flat_map(change => { damage.in_chain(before, change.site(), hooks) })
+  var broken = List<Damage>()
+  for i, change in new.edits {
+    invariant if broken.is_empty() { may_join(new.edits[..i], before, found.allocations) }
+
+    if change.hook is not none { broken.append(damage.in_chain(before, change.site(), hooks)) }
+  }
 
   if not broken.is_empty() { fail :damaged(broken) }
 
@@ -178,19 +274,31 @@ pub fn install(before: Cartridge, new: AddOn, former: [Allocation] = []) -> Inst
     fail CannotInstall.no_room(e)
   }
 
+  spec others = found.allocations
+  prove can_be_written(new, places, positions, before, others)
+  proof have_room(new, places, positions, before, others)
   installed = write_add_on(before, new, places, positions)
 
   // The places were free and the edits had no conflict, so none of the new bytes is another's.
   spec after = installed.cartridge
   spec written = installed.allocations
-  spec others = found.allocations
-  prove every allocation in written {
-    every other in others {
-      allocation.span.is_apart_from(other.span) and allocation.shares_no_byte_with(other)
+  proof is_written(new, places, positions, before, others, installed)
+  prove changes_only_its_own(before, after, new) by {
+    stays_in_bounds(new, places, positions, before, after)
+  }
+
+  prove are_copies_for(new, installed, before.bank_size) by {
+    prove every i, kept in installed.copies { kept.is_in_one_bank(before.bank_size) } by {
+      stays_in_bank(kept, places[new.pieces.size + i].span, before.bank_size)
     }
   }
 
-  prove changes_only(before, after, written) and leaves_alone(before, after, others)
+  prove every hook in written {
+    if hook.is_hook() { keeps_place(hook, former, others) }
+  } by {
+    keep_places(new, places, positions, before, former, others, installed)
+  }
+
   prove every place in places { survey.is_clear_of_data(place.span, before, others) } by {
     survey.is_clear_within(place, found.holes, before, others)
   }
@@ -208,12 +316,23 @@ pub fn install(before: Cartridge, new: AddOn, former: [Allocation] = []) -> Inst
   if survey.find_false_tag(installed.cartridge, expected) is not none { fail :would_be_misread }
 
   // Undoing it gives `before`, which had no false tag, so the removal can't be refused.
-  proof can_be_undone(new.name, written, before, after)
-  prove undo(after, survey.of(after).owned_by(new.name), chains.of(others)).game == before.game
+  prove tags_in(after) == expected
+  prove is_installed(new.name, written, before, after) by {
+    has_no_rival(new.name, expected, written, others)
+  }
+
+  prove is_addition(new.name, written, before, after)
+  proof is_undone(new.name, written, before, after)
+  prove undo(after, all_of(new.name, expected), chains.of(others)) == before
+  prove not would_complete_tag(after, new.name)
   installed
 }
 
 fn position_for(change: Edit, hooks: Chains, former: Chains) -> Position fails CannotInstall {
+  proved require are_vacant(former.among, hooks.among)
+  claim if succeeds { is_position_for(result, change, hooks.among) }
+  claim if succeeds { has_right_rank(result, change, former.among, hooks.among) }
+
   site = change.site()
   if change.hook is none { return Position { home: site, rank: none } }
   rank = former.at(site).first()?.rank() else hooks.next_rank(site) else fail :chain_full(site)
@@ -244,9 +363,10 @@ pub fn upgrade(before: Cartridge, new: AddOn) -> Installed fails CannotInstall {
     }
   }
 
+  prove are_vacant(former, all_but(new.name, tags_in(before)))
   installed = install(without_old, new, former)
   prove every allocation in installed.allocations {
-    survey.is_clear_of_data(allocation.span, before, survey.of(before).allocations)
+    survey.is_clear_of_data(allocation.span, before, tags_in(before))
   } by {
     was_clear_before(allocation.span, before, without_old, new.name)
   }
@@ -274,44 +394,50 @@ pub fn requests_for(new: AddOn) -> List<Request> {
 
 // Whether undoing the add-on would leave a valid tag that isn't any other add-on's.
 spec fn would_complete_tag(before: Cartridge, name: Str) -> Bool {
-  found = survey.of(before)
-  after = undo(before, found.owned_by(name), chains.of(all_but(name, found.allocations)))
-  not survey.misses_none(all_but(name, found.allocations), after, after.game.size)
+  found = tags_in(before)
+  if not are_laid_out(found, before) { return false }
+  after = undo(before, all_of(name, found), chains.of(all_but(name, found)))
+  not survey.misses_none(all_but(name, found), after, after.game.size)
 }
 
 // Whether the add-on is undamaged, and no other add-on has edited any of the same bytes.
 spec fn is_sound(current: Cartridge, name: Str) -> Bool {
-  found = survey.of(current)
-  damage.is_undamaged(current, found.owned_by(name), chains.of(all_but(name, found.allocations)))
-    and not damage.has_rival(name, found.allocations)
+  found = tags_in(current)
+  are_laid_out(found, current)
+    and damage.is_undamaged(current, all_of(name, found), chains.of(all_but(name, found)))
+    and not damage.has_rival(name, found)
+}
+
+// Whether all that the add-on's tags record has been put back, nothing else has changed, and just
+// the other add-ons' tags are found afterward.
+spec fn is_removal(name: Str, before: Cartridge, after: Cartridge) -> Bool {
+  found = tags_in(before)
+  owned = all_of(name, found)
+  others = all_but(name, found)
+  are_laid_out(found, before)
+    and changes_only(before, after, owned, others)
+    and puts_back(before, after, owned, others)
+    and tags_in(after) == others
 }
 
 // Refuses a damaged add-on, since removing it would lose somebody's change, or leave part of it.
 pub fn remove(before: Cartridge, name: Str) -> Cartridge fails CannotRemove {
   claim never panics
   claim terminates
-  claim if succeeds {
-    changes_only(before, result, survey.of(before).owned_by(name))
-  }
+  claim if succeeds { is_removal(name, before, result) }
 
   // Whatever made the image, the other add-ons keep every byte.
-  claim if succeeds {
-    leaves_alone(before, result, all_but(name, survey.of(before).allocations))
-  }
+  claim if succeeds { leaves_alone(before, result, all_but(name, tags_in(before))) }
 
-  claim if succeeds { puts_back(before, result, survey.of(before).owned_by(name)) }
   claim if succeeds { is_sound(before, name) }
 
   claim (fails :not_installed) == survey.of(before).owned_by(name).is_empty()
   claim if fails :would_complete_tag(_) { would_complete_tag(before, name) }
   claim if fails :damaged(_) { not is_sound(before, name) }
 
-  claim if succeeds {
-    survey.of(result).allocations == all_but(name, survey.of(before).allocations)
-  }
-
   removed = remove_remains(before, name)
   if not removed.damage.is_empty() { fail :damaged(removed.damage) }
+  proof spares_others(name, before, removed.cartridge)
   removed.cartridge
 }
 
@@ -322,12 +448,11 @@ pub data Removed { cartridge: Cartridge, damage: List<Damage> }
 pub fn remove_remains(before: Cartridge, name: Str) -> Removed fails CannotRemove {
   claim never panics
   claim terminates
-  claim if succeeds {
-    changes_only(before, result.cartridge, survey.of(before).owned_by(name))
-  }
+  claim if succeeds { is_removal(name, before, result.cartridge) }
 
+  // Even by force, it keeps every other add-on's tags, pieces and `then` bytes, damaged or not.
   claim if succeeds {
-    puts_back(before, result.cartridge, survey.of(before).owned_by(name))
+    every other in all_but(name, tags_in(before)) { keeps_tagged(other, before, result.cartridge) }
   }
 
   claim if succeeds { result.damage.is_empty() == is_sound(before, name) }
@@ -336,12 +461,9 @@ pub fn remove_remains(before: Cartridge, name: Str) -> Removed fails CannotRemov
   claim if fails :would_complete_tag(_) { would_complete_tag(before, name) }
   claim never fails :damaged(_)
 
-  claim if succeeds {
-    survey.of(result.cartridge).allocations == all_but(name, survey.of(before).allocations)
-  }
-
   found = survey.of(before)
   owned = found.owned_by(name)
+  prove owned == all_of(name, found.allocations)
   if owned.is_empty() { fail :not_installed }
 
   others = found.allocations.filter(allocation => allocation.tag.owner != name)
@@ -349,8 +471,11 @@ pub fn remove_remains(before: Cartridge, name: Str) -> Removed fails CannotRemov
   after = undo(before, owned, hooks)
 
   // Untagged data may hold most of a tag, which the filler that's been put back would complete.
+  prove every other in others { keeps_tagged(other, before, after) } by {
+    spares_tagged(other, owned, others, before, after)
+  }
+
   prove every other in others { other.is_valid_in(after) } by {
-    prove every allocation in owned { allocation.span.is_apart_from(other.span) }
     survey.stays_valid(other, before, after)
   }
 
@@ -358,7 +483,6 @@ pub fn remove_remains(before: Cartridge, name: Str) -> Removed fails CannotRemov
     fail :would_complete_tag(stray.span.start)
   }
 
-  clashes = damage.shared_edits(found.allocations) + damage.tied(chains.of(found.allocations).hooks)
-  shared = clashes.filter(clash => clash.owner == name)
+  shared = damage.rivals_of(name, found.allocations)
   Removed { cartridge: after, damage: damage.in_add_on(before, owned, hooks) + shared }
 }

@@ -21,6 +21,8 @@ table Cell | symbol: Str {
 data Region { span: Span, cell: Cell, description: Text }
 
 pub fn draw(cartridge: Cartridge, found: Survey) -> Text {
+  proved require every allocation in found.allocations { allocation.belongs_in(cartridge) }
+
   regions = regions_of(cartridge, found)
   rows: List<List<Text>> =
     regions.map(region => ["{region.span}", region.span.size().with_commas(), region.description])
@@ -67,7 +69,7 @@ fn regions_of(cartridge: Cartridge, found: Survey) -> List<Region> {
 fn describe(allocation: Allocation) -> Text {
   owner = allocation.tag.owner
   site = allocation.site() else return "{owner}: a piece at {allocation.body()}"
-  if allocation.tag.kind() == :hook {
+  if allocation.is_hook() {
     "{owner}: the copy for its hook at {site}"
   } else {
     "{owner}: what its edit at {site} replaced"
@@ -98,7 +100,7 @@ fn add_on_list(found: Survey) -> Text {
   for owner, allocations in found.by_owner() {
     pieces = count_of(:piece, allocations)
     edits = count_of(:plain_edit, allocations)
-    parts = if allocations.any(allocation => allocation.tag.kind() == :hook) {
+    parts = if allocations.any(allocation => allocation.is_hook()) {
       "{pieces}, {edits} and {count_of(:hook, allocations)}"
     } else {
       "{pieces} and {edits}"
@@ -116,6 +118,8 @@ fn count_of(kind: tag.Kind, allocations: [Allocation]) -> Text {
 }
 
 fn chain_list(found: Survey) -> Text {
+  proved require every allocation in found.allocations { allocation.is_well_formed() }
+
   var text = ""
   for chain in chains.of(found.allocations).all() {
     site = chain[0].site() else panic("a hook has a site")

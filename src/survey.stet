@@ -29,9 +29,11 @@ pub fn Allocation.slot(self) -> Span {
 
 // Where an edit or a hook keeps the bytes that it replaced.
 pub fn Allocation.replaced(self) -> Span {
-  end = if @tag.kind() == :hook { @slot().end } else { @span.end }
+  end = if @is_hook() { @slot().end } else { @span.end }
   Span { start: end - @tag.site_length(), end }
 }
+
+pub fn Allocation.is_hook(self) -> Bool { @tag.link() is not none }
 
 // A hook's place in its chain.
 pub fn Allocation.rank(self) -> u32 { @tag.link()?.rank else 0 }
@@ -52,23 +54,40 @@ pub data Survey {
   untagged: List<Span> = [],  // data that this tool didn't put in the filler, and its margins
 }
 
+pub spec fn Allocation.body_start(self) -> Int { @span.end - @tag.length }
+
+pub spec fn Allocation.slot_end(self) -> Int { @body_start() + @tag.slot_length() }
+
+pub spec fn Allocation.replaced_start(self) -> Int {
+  @body_start() + if @is_hook() { tag.seal_size } else { 0 }
+}
+
+pub spec fn Allocation.slot_has(self, at: Int) -> Bool { @body_start() <= at < @slot_end() }
+
+pub spec fn Allocation.site_has(self, at: Int) -> Bool {
+  @tag.site is some(site) and site.start <= at < site.start + @tag.site_length()
+}
+
 // Whether the byte is in this allocation, or is one that its edit or hook covers.
-pub spec fn Allocation.owns(self, at: Int) -> Bool {
-  @span.has(at) or (@tag.site is some(site) and site.start <= at < site.start + @tag.site_length())
+pub spec fn Allocation.owns(self, at: Int) -> Bool { @span.has(at) or @site_has(at) }
+
+// Whether no other add-on may change the byte. A hook shares its site and its slot with its chain.
+pub spec fn Allocation.has_to_itself(self, at: Int) -> Bool {
+  (@span.has(at) and not @slot_has(at)) or (@site_has(at) and not @is_hook())
 }
 
-pub spec fn Allocation.shares_no_byte_with(self, other: Allocation) -> Bool {
-  every at in 0..span.max_game_size { not (@owns(at) and other.owns(at)) }
-}
-
-// Whether it's the size that its tag gives, inside one area and one bank, and records that area's
-// filler. An edit or a hook has to be in the game and outside the filler, and its body has to have
-// room for what it replaced.
-pub spec fn Allocation.belongs_in(self, cartridge: Cartridge) -> Bool {
-  @tag.site_length() > 0
-    and @tag.length > 0
-    and @tag.slot_length() <= @tag.length
+// Whether it's the size that its tag gives, and its body has room for what it replaced.
+pub spec fn Allocation.is_well_formed(self) -> Bool {
+  @tag.length > 0
     and @span.size() == @tag.size() + @tag.length
+    and @tag.slot_length() <= @tag.length
+    and 0 < @tag.site_length() <= span.max_game_size - (@tag.site?.start else 0)
+}
+
+// Whether it's well formed, is inside one area and one bank, and records that area's filler. An
+// edit or a hook has to be in the game and outside the filler.
+pub spec fn Allocation.belongs_in(self, cartridge: Cartridge) -> Bool {
+  @is_well_formed()
     and @span.end <= cartridge.game.size
     and @span.is_in_one_bank(cartridge.bank_size)
     and (any area in cartridge.areas { @span.is_within(area.span) and @tag.filler == area.filler })

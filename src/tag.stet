@@ -99,6 +99,14 @@ pub fn checksum(bytes: [u8]) -> u32 { crc.crc32(0, bytes) }
 // Started from 0, four bytes of 0xff filler would be their own seal. No hook ends at 0.
 pub fn seal(replaced: [u8], hook_end: Address) -> u32 { crc.crc32(u32(hook_end), replaced) }
 
+// Whether the `size` bytes before `end` come behind their seal, for a hook that ends at `hook_end`.
+pub spec fn is_sealed(bytes: [u8], end: Int, size: Int, hook_end: Int) -> Bool {
+  0 <= size <= end - 4
+    and end <= bytes.size
+    and 0 <= hook_end <= span.max_game_size
+    and bytes.load_le32(end - size - 4) == crc.crc32_of(u32(hook_end), bytes[end - size..end])
+}
+
 // Whether `bytes` begins with this tag, as the table above lays it out, given that they're at
 // `address`.
 pub spec fn Tag.is_spelled_by(self, bytes: [u8], address: Address) -> Bool {

@@ -1,15 +1,49 @@
 // Rules 1, 5 and 6 of NOTES.md, over any history of other add-ons. The program never runs this.
 part of patch
 
-// What the commands can do to an image. An upgrade is proved to be a removal and then an install.
-pub type Change = install(AddOn) | remove(Text) | force_remove(Text)
+// What the commands can do to an image.
+pub type Change = install(AddOn) | upgrade(AddOn) | remove(Text) | force_remove(Text)
 
-// Whether it's about some other add-on, and is one that the command line could ask for.
-spec fn Change.spares(self, name: Str) -> Bool {
+fn Change.name(self) -> Str {
   match self {
-    :install(other) => other.is_well_formed() and other.name != name
-    :remove(other) | :force_remove(other) => other != name
+    :install(new) | :upgrade(new) => new.name
+    :remove(name) | :force_remove(name) => name
   }
+}
+
+// Whether it's one that the command line could ask for.
+spec fn Change.is_well_formed(self) -> Bool {
+  if self is :install(new) | :upgrade(new) { new.is_well_formed() } else { true }
+}
+
+// What a change did: a removal, an install, both in that order, or nothing if it was refused.
+data Outcome { removed: Cartridge? = none, added: Installed? = none }
+
+fn attempt(before: Cartridge, change: Change) -> Outcome {
+  proved require change.is_well_formed()
+  claim if result.removed is some(removed) { is_removal(change.name(), before, removed) }
+  claim if result.added is some(added) {
+    is_addition(change.name(), added.allocations, result.removed else before, added.cartridge)
+  }
+
+  match change {
+    :install(new) => Outcome { added: install(before, new) }
+    :upgrade(new) => {
+      // `upgrade` is proved to do just this.
+      former = survey.of(before).owned_by(new.name)
+      removed = remove(before, new.name)
+      prove are_vacant(former, all_but(new.name, tags_in(before)))
+      Outcome { removed, added: install(removed, new, former) }
+    }
+    :remove(name) => Outcome { removed: remove(before, name) }
+    :force_remove(name) => Outcome { removed: remove_remains(before, name).cartridge }
+  } catch _ {
+    Outcome {}
+  }
+}
+
+spec fn has_any_hook(new: AddOn) -> Bool {
+  any change in new.edits { change.hook is not none }
 }
 
 // The images on the way, from the install to the removal.
@@ -17,43 +51,48 @@ pub data History { installed: Installed, later: Cartridge, restored: Cartridge? 
 
 // Installs an add-on, tries any changes to other add-ons, and removes the first one again.
 pub fn outlast(original: Cartridge, new: AddOn, changes: [Change]) -> History fails CannotInstall {
-  proved require new.is_well_formed() and every change in changes { change.spares(new.name) }
+  proved require new.is_well_formed()
+    and every change in changes { change.is_well_formed() and change.name() != new.name }
 
-  // Its pieces and its edits are still there, and all of its tags are still found.
-  claim if succeeds { has_add_on(result.later, new, result.installed.pieces) }
+  // Its pieces, its edits and its `then` bytes are still there, and all of its tags are still
+  // found.
+  claim if succeeds {
+    has_add_on(result.later, new, result.installed.pieces, result.installed.copies)
+  }
+
   claim if succeeds { keeps(new.name, result.installed, original, result.later) }
 
-  // The removal gives back every byte that the install changed, and changes no other add-on's.
-  claim if succeeds and result.restored is some(restored) {
-    changes_only(original, result.installed.cartridge, result.installed.allocations)
+  // If it has no hook, the removal gives back every byte that the install changed, and changes no
+  // other add-on's.
+  claim if succeeds and not has_any_hook(new) and result.restored is some(restored) {
+    changes_only(original, result.installed.cartridge, result.installed.allocations, [])
       and gives_back(result.installed.allocations, original, result.later, restored)
   }
 
   // It's only refused if it would complete a false tag.
-  claim if succeeds and result.restored is none { would_complete_tag(result.later, new.name) }
+  claim if succeeds and not has_any_hook(new) and result.restored is none {
+    would_complete_tag(result.later, new.name)
+  }
 
   installed = install(original, new)
   var later = copy installed.cartridge
   for change in changes {
     invariant keeps(new.name, installed, original, later)
 
-    match change {
-      :install(other) => {
-        added = install(later, other) catch _ { continue }
-        proof outlasts_install(new.name, installed, original, later, other.name, added)
-        later = added.cartridge
-      }
-      :remove(other) => {
-        removed = remove(later, other) catch _ { continue }
-        proof outlasts_removal(new.name, installed, original, later, other, removed)
-        later = removed
-      }
-      :force_remove(other) => {
-        removed = remove_remains(later, other) catch _ { continue }
-        proof outlasts_removal(new.name, installed, original, later, other, removed.cartridge)
-        later = removed.cartridge
-      }
+    outcome = attempt(later, change)
+    if outcome.removed is some(removed) {
+      proof outlasts_removal(new.name, installed, original, later, change.name(), removed)
+      later = removed
     }
+
+    if outcome.added is some(added) {
+      proof outlasts_install(new.name, installed, original, later, change.name(), added)
+      later = added.cartridge
+    }
+  }
+
+  prove if not has_any_hook(new) {
+    every allocation in installed.allocations { not allocation.is_hook() }
   }
 
   proof still_has_add_on(new, installed, later)
@@ -65,6 +104,7 @@ pub fn outlast(original: Cartridge, new: AddOn, changes: [Change]) -> History fa
 // Whether the add-on is still installed, and none of its bytes has changed since.
 spec fn keeps(name: Str, installed: Installed, original: Cartridge, current: Cartridge) -> Bool {
   is_installed(name, installed.allocations, original, current)
+    and are_laid_out(tags_in(current), current)
     and installed.cartridge.has_layout_of(current)
     and leaves_alone(installed.cartridge, current, installed.allocations)
 }
@@ -78,19 +118,17 @@ proof fn outlasts_install(
   added: Installed,
 ) {
   spec after = added.cartridge
-  spec found = survey.of(after).allocations
+  spec found = tags_in(after)
 
   require keeps(name, installed, original, before), other != name
-  require is_installed(other, added.allocations, before, after)
-  require changes_only(before, after, added.allocations)
-  require all_but(other, found) == survey.of(before).allocations
+  require is_addition(other, added.allocations, before, after)
 
   claim keeps(name, installed, original, after)
 
   permutation_has_same_items(all_of(other, found), added.allocations)
   prove every allocation in installed.allocations { all_but(other, found).has(allocation) }
-  prove every allocation in installed.allocations {
-    every theirs in added.allocations { allocation.shares_no_byte_with(theirs) }
+  prove every allocation in installed.allocations { leaves_alone(before, after, [allocation]) } by {
+    spares(allocation, added.allocations, all_but(other, found), before, after)
   }
 
   prove leaves_alone(before, after, installed.allocations)
@@ -98,9 +136,10 @@ proof fn outlasts_install(
     restore.still_remembers(allocation, original, before, after)
   }
 
-  prove every theirs in all_but(name, found) {
-    added.allocations.has(theirs) or all_but(name, survey.of(before).allocations).has(theirs)
-  }
+  prove every theirs in found { theirs.tag.owner == other or tags_in(before).has(theirs) }
+
+  prove not damage.has_rival(name, found)
+  is_left_by_all_but(name, other, found)
 }
 
 // Each piece and each edit is in bytes that one of the add-on's tags owns.
@@ -108,7 +147,8 @@ proof fn still_has_add_on(new: AddOn, installed: Installed, later: Cartridge) {
   spec written = installed.allocations
 
   require are_places_for(new, installed.pieces, later.bank_size)
-  require has_add_on(installed.cartridge, new, installed.pieces)
+  require are_copies_for(new, installed, later.bank_size)
+  require has_add_on(installed.cartridge, new, installed.pieces, installed.copies)
   require written.size == new.pieces.size + new.edits.size
   require every i, allocation in written {
     is_tag_for(allocation, new, i, installed.pieces) and allocation.belongs_in(later)
@@ -117,7 +157,7 @@ proof fn still_has_add_on(new: AddOn, installed: Installed, later: Cartridge) {
   require installed.cartridge.has_layout_of(later),
     leaves_alone(installed.cartridge, later, written)
 
-  claim has_add_on(later, new, installed.pieces)
+  claim has_add_on(later, new, installed.pieces, installed.copies)
 }
 
 proof fn outlasts_removal(
@@ -129,13 +169,17 @@ proof fn outlasts_removal(
   after: Cartridge,
 ) {
   require keeps(name, installed, original, before), other != name
-  require changes_only(before, after, survey.of(before).owned_by(other))
-  require survey.of(after).allocations == all_but(other, survey.of(before).allocations)
+
+  spec others = all_but(other, tags_in(before))
+
+  require is_removal(other, before, after)
+
   claim keeps(name, installed, original, after)
 
-  is_left_by_all_but(name, other, survey.of(before).allocations)
-  prove every theirs in survey.of(before).owned_by(other) {
-    all_but(name, survey.of(before).allocations).has(theirs)
+  is_left_by_all_but(name, other, tags_in(before))
+  prove every allocation in installed.allocations { others.has(allocation) }
+  prove every allocation in installed.allocations { leaves_alone(before, after, [allocation]) } by {
+    spares(allocation, all_of(other, tags_in(before)), others, before, after)
   }
 
   prove leaves_alone(before, after, installed.allocations)

@@ -36,47 +36,377 @@ proof fn is_complete_in_any_order(owned: [Allocation], written: [Allocation]) {
   claim damage.are_complete(owned)
 }
 
-// An add-on that's still installed isn't damaged, and undoing it brings back the original's bytes.
-proof fn can_be_undone(name: Str, written: [Allocation], original: Cartridge, current: Cartridge) {
-  require is_installed(name, written, original, current)
-
-  spec owned = survey.of(current).owned_by(name)
-  claim not owned.is_empty() and is_sound(current, name)
-  claim every restored: Cartridge {
-    if puts_back(current, restored, owned) { gives_back(written, original, current, restored) }
-  }
-
-  prove owned == all_of(name, survey.of(current).allocations)
-  is_complete_in_any_order(owned, written)
-  permutation_size(owned, written)
-  permutation_has_same_items(owned, written)
-  spec found = survey.of(current).allocations
-  prove every a in found {
-    every b in found {
-      if a.tag.owner == name { not damage.are_rivals(a, b) }
-    }
-  } by {
-    rivals_share_a_byte(a, b, current)
-    prove if b.tag.owner != name { written.has(a) and all_but(name, found).has(b) }
+// Whether the chain that each hook would join is whole.
+spec fn may_join(edits: [Edit], before: Cartridge, others: [Allocation]) -> Bool {
+  every change in edits {
+    change.hook is none or damage.is_open(before, change.start, change.code.bytes.size, others)
   }
 }
 
-proof fn rivals_share_a_byte(a: Allocation, b: Allocation, current: Cartridge) {
-  require a.belongs_in(current), b.belongs_in(current)
-  claim if damage.are_rivals(a, b) { not a.shares_no_byte_with(b) }
-
-  if a.tag.site is some(first) and b.tag.site is some(second) and damage.are_rivals(a, b) {
-    at = max(first.start, second.start)
-    prove a.owns(at) and b.owns(at) and at < span.max_game_size
+// Whether it's an edit's site, or else the home of a rank that's free in the hook's chain.
+spec fn is_position_for(position: Position, change: Edit, others: [Allocation]) -> Bool {
+  size = change.code.bytes.size
+  if position.rank is some(rank) {
+    change.hook is not none
+      and Level { start: change.start, size, rank }.has_home(position.home, others)
+      and every other in others {
+        not (other.is_hook_at(change.start, size) and other.rank() == rank)
+      }
+  } else {
+    change.hook is none and position.home.start == change.start and position.home.size() == size
   }
+}
+
+spec fn has_right_rank(
+  position: Position,
+  change: Edit,
+  former: [Allocation],
+  others: [Allocation],
+) -> Bool {
+  rank = position.rank else return change.hook is none
+  size = change.code.bytes.size
+  if (any was in former { was.is_hook_at(change.start, size) }) {
+    any was in former { was.is_hook_at(change.start, size) and was.rank() == rank }
+  } else {
+    Level { start: change.start, size, rank }.is_top(others)
+  }
+}
+
+proof fn keep_places(
+  new: AddOn,
+  places: [Area],
+  positions: [Position],
+  before: Cartridge,
+  former: [Allocation],
+  others: [Allocation],
+  installed: Installed,
+) {
+  require writer.is_result(installed, before, new, places, positions)
+  require every i, change in new.edits { has_right_rank(positions[i], change, former, others) }
+  claim every hook in installed.allocations {
+    if hook.is_hook() { keeps_place(hook, former, others) }
+  }
+
+  prove every i, hook in installed.allocations {
+    if hook.is_hook() { keeps_place(hook, former, others) }
+  } by {
+    if hook.is_hook() {
+      at = i - new.pieces.size
+      prove at >= 0 and writer.covers(hook, new.edits[at]) and positions[at].rank == hook.rank()
+      prove has_right_rank(positions[at], new.edits[at], former, others)
+      prove every was in former {
+        was.is_chained_with(hook)
+          == was.is_hook_at(new.edits[at].start, new.edits[at].code.bytes.size)
+      }
+    }
+  }
+}
+
+proof fn has_no_rival(
+  name: Str,
+  merged: [Allocation],
+  written: [Allocation],
+  others: [Allocation],
+) {
+  require every a in merged { others.has(a) or written.has(a) }
+  require every a in others { a.tag.owner != name }
+  require have_own_sites(written), every a in written { a.is_well_formed() }
+  require every a in written {
+    every b in others { not damage.are_rivals(a, b) and not damage.are_tied(a, b) }
+  }
+
+  claim not damage.has_rival(name, merged)
+}
+
+// Whether these tags could all be in the image at once.
+spec fn are_laid_out(allocations: [Allocation], current: Cartridge) -> Bool {
+  every a in allocations {
+    a.belongs_in(current) and every b in allocations { a == b or a.span.is_apart_from(b.span) }
+  }
+}
+
+// What an install has found out by the time that it writes.
+spec fn can_be_written(
+  new: AddOn,
+  places: [Area],
+  positions: [Position],
+  before: Cartridge,
+  others: [Allocation],
+) -> Bool {
+  new.is_well_formed()
+    and are_laid_out(others, before)
+    and conflicts.avoid_areas(new.edits, before.areas)
+    and conflicts.avoid_sites(new.edits, others)
+    and may_join(new.edits, before, others)
+    and positions.size == new.edits.size
+    and (every i, change in new.edits {
+      change.start + change.code.bytes.size <= before.game.size
+        and is_position_for(positions[i], change, others)
+    })
+    and every place in places {
+      before.may_take(place) and every other in others { place.span.is_apart_from(other.span) }
+    }
+}
+
+// A home is either outside the filler, or inside a tag's body, and each chain has its own.
+proof fn have_room(
+  new: AddOn,
+  places: [Area],
+  positions: [Position],
+  before: Cartridge,
+  others: [Allocation],
+) {
+  require can_be_written(new, places, positions, before, others)
+  claim writer.have_own_homes(positions, places)
+  claim every i, change in new.edits { positions[i].suits(change, before) }
+}
+
+proof fn stays_in_bounds(
+  new: AddOn,
+  places: [Area],
+  positions: [Position],
+  before: Cartridge,
+  after: Cartridge,
+) {
+  require can_be_written(new, places, positions, before, tags_in(before))
+  require writer.writes_within(before, after, places, positions)
+  claim changes_only_its_own(before, after, new)
+
+  prove every i, change in new.edits {
+    every at in positions[i].home.start..positions[i].home.end {
+      change.has(at)
+        or any other in tags_in(before) { conflicts.joins(change, other) and other.slot_has(at) }
+    }
+  }
+}
+
+proof fn stays_in_bank(inner: Span, outer: Span, bank_size: BankSize) {
+  require outer.is_in_one_bank(bank_size), inner.is_within(outer)
+  claim inner.is_in_one_bank(bank_size)
+}
+
+// Whether the hook is at this home in a chain that was whole, and keeps what was there.
+spec fn has_joined_at(
+  hook: Allocation,
+  home: Span,
+  others: [Allocation],
+  before: Cartridge,
+  after: Cartridge,
+) -> Bool {
+  level = level_of(hook)
+  hook.is_hook()
+    and level.has_home(home, others)
+    and damage.is_open(before, level.start, level.size, others)
+    and (every other in others {
+      not (hook.is_chained_with(other) and other.rank() == hook.rank())
+    })
+    and writer.is_hooked(hook, home, before, after)
+}
+
+spec fn has_joined(
+  hook: Allocation,
+  others: [Allocation],
+  before: Cartridge,
+  after: Cartridge,
+) -> Bool {
+  any home: Span { has_joined_at(hook, home, others, before, after) }
+}
+
+// Whether no two of the add-on's edits and hooks share a byte.
+spec fn have_own_sites(written: [Allocation]) -> Bool {
+  every a in written {
+    every b in written { a == b or not damage.overlap(a, b) }
+  }
+}
+
+proof fn is_written(
+  new: AddOn,
+  places: [Area],
+  positions: [Position],
+  before: Cartridge,
+  others: [Allocation],
+  installed: Installed,
+) {
+  spec after = installed.cartridge
+  spec written = installed.allocations
+
+  require can_be_written(new, places, positions, before, others)
+  require writer.is_result(installed, before, new, places, positions)
+
+  claim changes_only(before, after, written, others) and leaves_alone(before, after, others)
+  claim has_hooks(after, new, installed, others) and have_own_sites(written)
+  claim damage.are_complete(written)
+  claim every a in written { a.is_valid_in(after) and remembers(a, before, after) }
+  claim every a in written {
+    every b in others {
+      a.span.is_apart_from(b.span) and not damage.are_rivals(a, b) and not damage.are_tied(a, b)
+    }
+  }
+
+  claim every hook in written {
+    if hook.is_hook() { has_joined(hook, others, before, after) }
+  }
+
+  prove every i, _ in new.edits {
+    hook = written[new.pieces.size + i]
+    if hook.is_hook() {
+      has_joined_at(hook, positions[i].home, others, before, after)
+    }
+  }
+
+  prove every i, _ in new.edits {
+    every at in positions[i].home.start..positions[i].home.end {
+      restore.has_written(written[new.pieces.size + i], others, at)
+    }
+  }
+
+  prove changes_only(before, after, written, others)
+  prove every a in written {
+    every b in others {
+      a.span.is_apart_from(b.span) and not damage.are_rivals(a, b) and not damage.are_tied(a, b)
+    }
+  }
+
+  prove leaves_alone(before, after, others) by {
+    prove every other in others { leaves_alone(before, after, [other]) } by {
+      spares(other, written, others, before, after)
+    }
+  }
+}
+
+// A change by one add-on only reaches another's tag and body at a hook's slot.
+proof fn spares_tagged(
+  other: Allocation,
+  owned: [Allocation],
+  others: [Allocation],
+  before: Cartridge,
+  after: Cartridge,
+) {
+  require changes_only(before, after, owned, others),
+    are_laid_out(others, before),
+    others.has(other)
+  require every a in owned { a.belongs_in(before) and a.span.is_apart_from(other.span) }
+  claim keeps_tagged(other, before, after)
+}
+
+// Nor does it reach an edit that it doesn't overlap.
+proof fn spares(
+  other: Allocation,
+  owned: [Allocation],
+  others: [Allocation],
+  before: Cartridge,
+  after: Cartridge,
+) {
+  require changes_only(before, after, owned, others),
+    are_laid_out(others, before),
+    others.has(other)
+  require every a in owned {
+    a.belongs_in(before)
+      and a.span.is_apart_from(other.span)
+      and (other.is_hook() or not damage.overlap(a, other))
+  }
+
+  claim leaves_alone(before, after, [other])
+
+  spares_tagged(other, owned, others, before, after)
+}
+
+proof fn spares_others(name: Str, before: Cartridge, after: Cartridge) {
+  spec found = tags_in(before)
+  spec others = all_but(name, found)
+
+  require is_removal(name, before, after)
+  require not damage.has_rival(name, found)
+
+  claim leaves_alone(before, after, others)
+
+  prove every other in others { leaves_alone(before, after, [other]) } by {
+    spares(other, all_of(name, found), others, before, after)
+  }
+}
+
+// An add-on that's still installed isn't damaged, unless it's through a hook's chain.
+proof fn can_be_undone(name: Str, written: [Allocation], original: Cartridge, current: Cartridge) {
+  require is_installed(name, written, original, current), are_laid_out(tags_in(current), current)
+
+  spec owned = all_of(name, tags_in(current))
+  claim not owned.is_empty() and damage.are_complete(owned)
+  claim every allocation: Allocation { owned.has(allocation) == written.has(allocation) }
+  claim if (every allocation in written { not allocation.is_hook() }) {
+    is_sound(current, name) and every restored: Cartridge {
+      if is_removal(name, current, restored) { gives_back(written, original, current, restored) }
+    }
+  }
+
+  is_complete_in_any_order(owned, written)
+  permutation_size(owned, written)
+  permutation_has_same_items(owned, written)
+}
+
+// Whether the allocation tells what `before` had at each byte that it has taken or written.
+spec fn is_undoable(
+  allocation: Allocation,
+  others: [Allocation],
+  before: Cartridge,
+  after: Cartridge,
+) -> Bool {
+  (allocation.tag.site is none or damage.record_is_intact(after, allocation))
+    and every at in 0..before.game.size {
+      every byte: u8 {
+        if restore.records(after, allocation, others, at, byte) { byte == before.game[at] }
+      }
+    }
+}
+
+proof fn hook_is_undoable(
+  hook: Allocation,
+  home: Span,
+  hooks: Chains,
+  before: Cartridge,
+  after: Cartridge,
+) {
+  require has_joined_at(hook, home, hooks.among, before, after), remembers(hook, before, after)
+  require are_laid_out(hooks.among, before)
+  claim is_undoable(hook, hooks.among, before, after) and damage.is_linked(after, hook, hooks)
+}
+
+// Straight after an install, its hooks aren't damaged either, and undoing it restores every byte.
+proof fn is_undone(name: Str, written: [Allocation], before: Cartridge, after: Cartridge) {
+  spec others = tags_in(before)
+  spec owned = all_of(name, tags_in(after))
+
+  require is_addition(name, written, before, after)
+
+  claim is_sound(after, name)
+  claim every restored: Cartridge {
+    if puts_back(after, restored, owned, others) { restored == before }
+  }
+
+  can_be_undone(name, written, before, after)
+  hooks = chains.of(others)
+  prove every hook in written {
+    every home: Span {
+      if has_joined_at(hook, home, others, before, after) {
+        is_undoable(hook, others, before, after) and damage.is_linked(after, hook, hooks)
+      }
+    }
+  } by {
+    prove if has_joined_at(hook, home, others, before, after) {
+      is_undoable(hook, others, before, after) and damage.is_linked(after, hook, hooks)
+    } by {
+      hook_is_undoable(hook, home, hooks, before, after)
+    }
+  }
+
+  prove every allocation in written { is_undoable(allocation, others, before, after) }
 }
 
 // A removal leaves all untagged data where it was.
 proof fn was_clear_before(place: Span, before: Cartridge, after: Cartridge, name: Str) {
-  spec found = survey.of(before)
+  spec found = tags_in(before)
 
-  require changes_only(before, after, found.owned_by(name))
-  require survey.is_clear_of_data(place, after, all_but(name, found.allocations))
+  require is_removal(name, before, after)
+  require survey.is_clear_of_data(place, after, all_but(name, found))
 
-  claim survey.is_clear_of_data(place, before, found.allocations)
+  claim survey.is_clear_of_data(place, before, found)
 }

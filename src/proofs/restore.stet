@@ -9,7 +9,7 @@ pub proof fn still_remembers(
 ) {
   require remembers(allocation, original, before), after.has_layout_of(before)
   require every at in 0..before.game.size {
-    if allocation.owns(at) { after.game[at] == before.game[at] }
+    if allocation.has_to_itself(at) { after.game[at] == before.game[at] }
   }
 
   claim remembers(allocation, original, after)

@@ -19,7 +19,7 @@ proof fn none_without_magic(cartridge: Cartridge, from: Int, end: Int, limit: In
 // A tag stays valid for as long as its own bytes are left alone.
 pub proof fn stays_valid(allocation: Allocation, before: Cartridge, after: Cartridge) {
   require allocation.is_valid_in(before), after.has_layout_of(before)
-  require every at in allocation.span.start..allocation.span.end {
+  require every at in allocation.span.start..allocation.body_start() {
     after.game[at] == before.game[at]
   }
 
