@@ -1,6 +1,6 @@
 // Installs, upgrades and removes add-ons. Each returns a new cartridge, so a refusal changes
 // nothing.
-part proofs/patch, proofs/history
+part proofs/patch, proofs/chains, proofs/history, proofs/replay
 
 import ./add_on { AddOn, Edit, Piece }
 import ./allocate { Request }
