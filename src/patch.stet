@@ -139,14 +139,17 @@ spec fn has_hooks(
   }
 }
 
-// Whether each copy is inside one bank, and is in the bank that its hook asked for.
+// Whether each copy begins with what was replaced and has just room for the `then` bytes, inside
+// one bank, which is the one that its hook asked for.
 spec fn are_copies_for(new: AddOn, installed: Installed, bank_size: BankSize) -> Bool {
   installed.allocations.size == new.pieces.size + new.edits.size
     and installed.copies.size == new.edits.size
     and every i, change in new.edits {
       place = installed.copies[i]
-      place.size() == change.copy_size()
-        and place.end == installed.allocations[new.pieces.size + i].span.end
+      allocation = installed.allocations[new.pieces.size + i]
+      place.size() == change.code.bytes.size + (change.hook?.then.size else 0)
+        and place.start == allocation.replaced_start()
+        and place.end == allocation.span.end
         and place.is_in_one_bank(bank_size)
         and if change.hook?.bank is some(bank) { place.is_in_bank(bank, bank_size) } else { true }
     }

@@ -246,3 +246,17 @@ test "an upgrade doesn't rejoin a damaged chain" {
   expect upgrade(image, hooking("ann", "NEW!")) fails :damaged(_)
   expect remove(image, "ann") != image
 }
+
+test "the histories with hooks that are proved can happen" {
+  start = cartridge_with([area(256, 512)])
+  joining: List<Change> = [
+    :install(hooking("bob", "OLD!")),
+    :install(hooking("cat", "CCCC")),
+    :upgrade(hooking("bob", "BBBB")),
+  ]
+  expect outlast(start, hooking("ann", "AAAA"), joining).later == with_chain()
+
+  changes = [Change.install(hooking("ann", "AAAA"))] + joining
+  expect replay(start, changes) == with_chain()
+  expect replay(start, changes + [:remove("bob"), :force_remove("ann"), :remove("cat")]) == start
+}

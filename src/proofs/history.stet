@@ -62,6 +62,11 @@ pub fn outlast(original: Cartridge, new: AddOn, changes: [Change]) -> History fa
 
   claim if succeeds { keeps(new.name, result.installed, original, result.later) }
 
+  // If nothing was amiss to begin with, its hooks' bytes are still where they belong.
+  claim if succeeds and are_tidy(tags_in(original), original) {
+    has_hooks(result.later, new, result.installed, tags_in(result.later))
+  }
+
   // If it has no hook, the removal gives back every byte that the install changed, and changes no
   // other add-on's.
   claim if succeeds and not has_any_hook(new) and result.restored is some(restored) {
@@ -76,17 +81,41 @@ pub fn outlast(original: Cartridge, new: AddOn, changes: [Change]) -> History fa
 
   installed = install(original, new)
   var later = copy installed.cartridge
+  spec was_tidy = are_tidy(tags_in(original), original)
+  prove if was_tidy { keeps_hooks(new, installed, later) } by {
+    begins_with_hooks(new, installed, original)
+  }
+
   for change in changes {
     invariant keeps(new.name, installed, original, later)
+    invariant if was_tidy { keeps_hooks(new, installed, later) }
 
     outcome = attempt(later, change)
     if outcome.removed is some(removed) {
       proof outlasts_removal(new.name, installed, original, later, change.name(), removed)
+      prove if was_tidy { keeps_hooks(new, installed, removed) } by {
+        removal_is_tidy(change.name(), later, removed)
+        hooks_outlast(new, installed, original, later, change.name(), [], removed)
+      }
+
       later = removed
     }
 
     if outcome.added is some(added) {
       proof outlasts_install(new.name, installed, original, later, change.name(), added)
+      prove if was_tidy { keeps_hooks(new, installed, added.cartridge) } by {
+        addition_is_tidy(change.name(), added.allocations, later, added.cartridge)
+        hooks_outlast(
+          new,
+          installed,
+          original,
+          later,
+          change.name(),
+          added.allocations,
+          added.cartridge,
+        )
+      }
+
       later = added.cartridge
     }
   }
@@ -107,6 +136,117 @@ spec fn keeps(name: Str, installed: Installed, original: Cartridge, current: Car
     and are_laid_out(tags_in(current), current)
     and installed.cartridge.has_layout_of(current)
     and leaves_alone(installed.cartridge, current, installed.allocations)
+}
+
+spec fn keeps_hooks(new: AddOn, installed: Installed, current: Cartridge) -> Bool {
+  are_tidy(tags_in(current), current)
+    and has_hooks(current, new, installed, tags_in(current))
+    and every i, change in new.edits {
+      writer.covers(installed.allocations[new.pieces.size + i], change)
+    }
+}
+
+proof fn begins_with_hooks(new: AddOn, installed: Installed, original: Cartridge) {
+  spec after = installed.cartridge
+
+  require is_addition(new.name, installed.allocations, original, after),
+    are_tidy(tags_in(original), original)
+  require has_hooks(after, new, installed, tags_in(original))
+  require every i, allocation in installed.allocations {
+    is_tag_for(allocation, new, i, installed.pieces)
+  }
+
+  claim keeps_hooks(new, installed, after)
+
+  are_added(new.name, installed.allocations, original, after)
+  addition_is_tidy(new.name, installed.allocations, original, after)
+  prove every hook in installed.allocations {
+    every at: Int {
+      if hook.is_hook() and level_of(hook).begins_at(at, tags_in(after)) {
+        level_of(hook).begins_at(at, tags_in(original))
+      }
+    }
+  } by {
+    if hook.is_hook() { skips_its_own(hook, at, tags_in(after), after) }
+  }
+}
+
+// The other add-on has either been removed, or been added with these tags.
+proof fn hooks_outlast(
+  new: AddOn,
+  installed: Installed,
+  original: Cartridge,
+  before: Cartridge,
+  other: Str,
+  added: [Allocation],
+  after: Cartridge,
+) {
+  spec written = installed.allocations
+
+  require keeps(new.name, installed, original, before), keeps(new.name, installed, original, after)
+  require keeps_hooks(new, installed, before), are_tidy(tags_in(after), after)
+  require is_removal(other, before, after) or is_addition(other, added, before, after)
+
+  claim keeps_hooks(new, installed, after)
+
+  permutation_has_same_items(all_of(new.name, tags_in(before)), written)
+  permutation_has_same_items(all_of(new.name, tags_in(after)), written)
+  prove every hook in written {
+    if hook.is_hook() { carries(level_of(hook), before, after) }
+  } by {
+    if is_removal(other, before, after) {
+      removal_carries(level_of(hook), other, before, after)
+    } else {
+      addition_carries(level_of(hook), other, added, before, after)
+    }
+  }
+
+  prove every i, change in new.edits {
+    hook = written[new.pieces.size + i]
+    if change.hook is not none {
+      has_hook(after, change, hook, installed.pieces + installed.copies, tags_in(after))
+    }
+  } by {
+    if change.hook is not none {
+      moves_with_its_level(
+        change,
+        written[new.pieces.size + i],
+        installed.pieces + installed.copies,
+        before,
+        after,
+      )
+    }
+  }
+}
+
+proof fn moves_with_its_level(
+  change: Edit,
+  hook: Allocation,
+  parts: [Span],
+  before: Cartridge,
+  after: Cartridge,
+) {
+  require has_hook(before, change, hook, parts, tags_in(before)), writer.covers(hook, change)
+  require carries(level_of(hook), before, after), after.has_layout_of(before)
+  claim has_hook(after, change, hook, parts, tags_in(after))
+
+  prove every from: Int {
+    every to: Int {
+      if writer.has_code(before.game, from, change.code, parts, before.bank_size)
+          and are_same_bytes(before.game, from, after.game, to, change.code.bytes.size) {
+        writer.has_code(after.game, to, change.code, parts, before.bank_size)
+      }
+    }
+  } by {
+    if are_same_bytes(before.game, from, after.game, to, change.code.bytes.size) {
+      size = change.code.bytes.size
+      prove every at in 0..size { before.game[from + at] == after.game[to + at] } by {
+        prove before.game[from..from + size][at] == after.game[to..to + size][at]
+      }
+
+      writer.code_can_move(change.code, parts, before.bank_size, before.game, from, after.game, to)
+    }
+  }
 }
 
 proof fn outlasts_install(
