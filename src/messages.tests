@@ -81,3 +81,58 @@ test "a warning about a hook calls it one" {
   expect cannot_remove("ann", :damaged(forced.damage))
     .ends_with("\n  that may leave a hook in the game, so keep a copy of the image")
 }
+
+test "the hooks and edits that force leaves are warned of together, in order of address" {
+  text = "addon a 1\nhook g 10\nea\nedit 20\nea\nhook h 30\nea"
+  installed = patch.install(cartridge_with([area(256, 512)]), add_on.parse(text))
+  var damaged = copy installed.cartridge
+  for kept in installed.copies { flip(edit damaged, kept.start) }
+
+  forced = patch.remove_remains(damaged, "a")
+  warnings = removed("a", forced.damage).lines().filter(line => line.contains("wasn't undone"))
+  expect warnings.map(line => line.first_bytes(22))
+    == ["  its hook at 0x00000a", "  its edit at 0x000014", "  its hook at 0x00001e"]
+  expect cannot_remove("a", :damaged(forced.damage)).contains("may leave an edit or a hook in")
+}
+
+// Which parts of one add-on's hook something has written over.
+data Hits { tag: Bool, seal: Bool, replaced: Bool, then: Bool }
+
+test "however a chain is damaged, forcing it all out restores the game, or says that it hasn't" (
+  hits: [Hits; 3],
+  hits_game: Bool,
+) {
+  clean = cartridge_with([area(256, 768)])
+  names = ["ann", "bob", "cat"]
+  var image = copy clean, copies = List<Span>()
+  for name in names {
+    text = "addon {name} 1\npiece p\n60\nhook old 8 then 6b\n\"{name}!\""
+    installed = patch.install(image, add_on.parse(text))
+    image = installed.cartridge
+    copies.push(installed.copies[0])
+  }
+
+  if hits_game { flip(edit image, 8) }
+  for i, kept in copies {
+    if hits[i].tag { flip(edit image, kept.start - 43) }
+    if hits[i].seal { flip(edit image, kept.start - 1) }
+    if hits[i].replaced { flip(edit image, kept.start) }
+    if hits[i].then { flip(edit image, kept.end - 1) }
+  }
+
+  (first, step) = (each(0..3), each(1, 2))
+  var said = ""
+  for turn in 0..3 {
+    i = (first + turn * step) % 3
+    forced = patch.remove_remains(image, names[i])
+    report = removed(names[i], forced.damage)
+    expect report.contains("`then` bytes") == (hits[i].then and not hits[i].tag)
+    said.add(report)
+    image = forced.cartridge
+  }
+
+  // Only the oldest copy has the game's own bytes.
+  is_restored = image.game[..256] == clean.game[..256]
+  expect is_restored == not (hits[0].tag or hits[0].seal or hits[0].replaced)
+  expect is_restored or said.contains("wasn't undone")
+}
