@@ -106,7 +106,7 @@ relative branch, half of an instruction, or a call that counts on its bank will 
 ## What's proved
 These hold for any image, and for any add-on that the parser returns. They're about an image in
 memory, and say what a change does when it goes ahead. An upgrade is proved to be a removal and then
-an install.
+an install that's told where the old hooks were.
 
 **Reading**
 - A tag and an image each read back as they were written. An image that's read and saved again has
@@ -115,32 +115,54 @@ an install.
   right checksum for its address counts as real.
 
 **An install**
-- It changes only the bytes that its edits name, and declared filler that still held the filler
-  byte.
+- It changes only the bytes that its edits and hooks name, declared filler that still held the
+  filler byte, and the start of the next newer copy in a hook's chain, with its checksum.
 - It takes no byte within 8 bytes of an untagged byte that isn't filler, in the same bank and area.
   Nor does an upgrade.
 - It puts each piece's and each edit's bytes in the image, with the right value in each reference.
-  An edit with `was` found those bytes.
+  An edit with `was` found those bytes. That a name in the text means the right piece or copy is
+  only tested.
+- It puts each hook's bytes in the game or the next newer copy. The hook's own copy has what was
+  there, and then its `then` bytes. A hook with `was` found those bytes at the end of its chain.
+- A hook has the place of the old version's hook with that address and length, or else is the
+  newest.
 - Each piece is aligned as it asked, is in the bank that it asked for, and overlaps no other. Each
-  tag and its body are inside one bank and one area.
-- It writes a valid tag for each piece and edit, which records the bytes that were replaced.
-- It neither changes nor takes a byte of a tag, a piece or an edit that was found in the image.
+  copy is in the bank that it asked for. Each tag and its body are inside one bank and one area.
+- It writes a valid tag for each piece, edit and hook, which records the bytes that were replaced.
+- It takes no space that an add-on has, and changes no byte of a tag, a piece, an edit or `then`
+  bytes that were found in the image. Here and below, a tag doesn't include the checksum before a
+  copy.
 - Removing the add-on straight away goes ahead, and gives back the image byte for byte.
 
 **A removal**
-- It puts back the bytes that the add-on's tags record, and changes nothing else. With `--force`, it
-  leaves an edit whose record is damaged. The other add-ons' tags stay valid.
-- Without `--force`, it changes no byte of another add-on's tags, pieces or edits.
+- It puts back the bytes that the add-on's tags record, and changes nothing else. What a hook
+  replaced goes to the game or the next newer copy. With `--force`, it leaves an edit or a hook
+  whose record is damaged. The other add-ons' tags stay valid, and their tags, pieces and `then`
+  bytes don't change, so damage to those stays in view.
+- Without `--force`, it changes no byte of another add-on's edits either.
 - It's only refused if the add-on isn't there, if it would complete a false tag, or, without
   `--force`, if the add-on is damaged. That means that its tags aren't one whole set, that a
-  checksum doesn't match, or that another add-on has edited one of the same bytes. A change that
-  keeps a CRC-32 the same isn't noticed.
+  checksum doesn't match, that another add-on has edited one of the same bytes, or that a hook
+  overlaps something outside its chain or shares its place. A change that keeps a CRC-32 the same
+  isn't noticed.
 
-**Any history** (`outlast` in src/proofs/history.stet). Install an add-on, and then install and
-remove any others, by force or not. Its pieces and edits stay as they were, and its tags are all
-still found. Removing it then gives back every byte that it changed, and changes no byte that isn't
-its own. That's only refused if it would complete a false tag. This doesn't cover changes that are
-made to the image by other tools.
+**Any history of an image that began with no add-ons** (`replay` in src/proofs/replay.stet). After
+any installs, upgrades and removals, by force or not:
+- each chain has one order. The game has bytes with the newest hook's checksum, each copy begins
+  with bytes that have the next older hook's, and the oldest copy begins with the game's own;
+- no add-on is damaged, so a removal is only refused if it would complete a false tag;
+- if no add-on is left, the image is the original, byte for byte.
+
+**Any history of one add-on, in any image** (`outlast` in src/proofs/history.stet). Install an
+add-on, and then install, upgrade and remove any others, by force or not:
+- its pieces, edits and `then` bytes stay as they were, its copies don't move, and its tags are all
+  still found;
+- its hooks' very bytes are still in the game or the next newer copy, if the image began with no
+  overlaps, no damaged copy and no add-on twice in a chain;
+- if it has no hook, removing it then gives back every byte that it changed, and changes no byte
+  that isn't its own. That's only refused if it would complete a false tag.
+
+Neither covers changes that other tools make to the image along the way.
 
 **Checked on every install and removal,** before anything is saved: the change hasn't completed a
 false tag, which could hide a real one. The proofs that the right tags are found afterward, and so
@@ -150,13 +172,14 @@ that an add-on can be removed, rest on this check. It's proved to refuse for no 
 - that an add-on's text is read as its author meant it, whichever line endings it has;
 - that an install or an upgrade is only refused for a good reason, and that all free space is found;
 - that nothing is installed while a tag is lost, and that an upgrade can't be to an earlier version;
+- that no hook joins a chain in which another hook's bytes or `then` bytes are damaged;
 - that each command reads the right files and saves the changed image, and that after a refusal the
   file is untouched. It's proved that files are only written by calls that save the whole of one;
 - that a crash, a failing disk or two runs at once leave the old image or the new one;
-- that a forced removal warns of each edit that it leaves in the game;
+- that a forced removal warns of each edit or hook that it leaves in the game;
 - the map, and the words of each message.
 
 Finding room is bin packing, and the search gives up after a few seconds. So it may refuse an add-on
 of many pieces that would fit, and then it says that no way was found. On a 16 MiB game, installing
-65,535 pieces and edits takes about half a second. Tens of thousands of aligned pieces, or thousands
-in filler that's broken into 350,000 holes, take several seconds.
+65,535 pieces, edits or hooks takes about half a second. Tens of thousands of aligned pieces, or
+thousands in filler that's broken into 350,000 holes, take several seconds.
