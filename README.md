@@ -158,7 +158,7 @@ add-on, and then install, upgrade and remove any others, by force or not:
 - its pieces, edits and `then` bytes stay as they were, its copies don't move, and its tags are all
   still found;
 - its hooks' very bytes are still in the game or the next newer copy, if the image began with no
-  overlaps, no damaged copy and no add-on twice in a chain;
+  clashing edits or hooks, no damaged copy and no add-on twice in a chain;
 - if it has no hook, removing it then gives back every byte that it changed, and changes no byte
   that isn't its own. That's only refused if it would complete a false tag.
 

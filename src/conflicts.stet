@@ -84,9 +84,7 @@ pub fn find(edits: [Edit], cartridge: Cartridge, found: Survey, hooks: Chains) -
   }
 
   var conflicts = List<Conflict>()
-  for i, area in cartridge.areas {
-    invariant if conflicts.is_empty() { avoid_areas(edits, cartridge.areas[..i]) }
-
+  for area in cartridge.areas {
     for change in overlapping(edits, area.span) {
       conflicts.push(conflict_of(change, :in_filler(area.span)))
     }

@@ -352,7 +352,6 @@ fn listed_clashes(edits: [Edited]) -> List<Damage> {
 
   // What overlaps one hook of a chain overlaps them all.
   for i, edited in edits {
-    invariant every found in shared { has_clash(found.owner, edits) }
     invariant every clash in clashes {
       clash.mine.kind == :hook or mentions(shared, clash.mine.owner)
     }
@@ -377,9 +376,7 @@ pub fn rivals_of(name: Str, allocations: [Allocation]) -> List<Damage> {
   claim result.is_empty() == not has_rival(name, allocations)
 
   hooks = chains.of(allocations).hooks
-  prove allocations.all_distinct(allocation => allocation.span)
   prove allocations.filter(allocation => allocation.is_hook()).all_distinct(hook => hook.span)
-  prove hooks.all_distinct(hook => hook.span)
   overlaps = shared_edits(allocations)
   ties = tied(hooks)
   prove every found in ties { has_rival(found.owner, allocations) }

@@ -225,19 +225,12 @@ pub fn write_add_on(
         and remembers(done, before, after)
     }
 
-    spec earlier = after
     body = link(piece.code, parts, before.bank_size)
     allocation = write_tagged(edit after, new, i, places[i], body, site: none)
-    prove every done in allocations { remembers(done, before, after) } by {
-      restore.still_remembers(done, before, earlier, after)
-    }
-
-    prove remembers(allocation, before, after)
     allocations.push(allocation)
   }
 
   for i, change in new.edits {
-    invariant writes_within(before, after, places, positions)
     invariant every j, piece in new.pieces {
       has_code(after.game, pieces[j].start, piece.code, parts, before.bank_size)
     }
@@ -273,7 +266,6 @@ pub fn write_add_on(
       restore.still_remembers(done, before, earlier, after)
     }
 
-    prove remembers(allocation, before, after)
     allocations.push(allocation)
   }
 

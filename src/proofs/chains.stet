@@ -201,8 +201,6 @@ proof fn stays_sealed(a: [u8], a_end: Int, b: [u8], b_end: Int, size: Int, hook_
   require tag.is_sealed(a, a_end, size, hook_end), size + tag.seal_size <= b_end <= b.size
   require every at in b_end - size - tag.seal_size..b_end { b[at] == a[at - b_end + a_end] }
   claim tag.is_sealed(b, b_end, size, hook_end)
-
-  prove b[b_end - size..b_end] == a[a_end - size..a_end]
 }
 
 proof fn removal_is_tidy(name: Str, before: Cartridge, after: Cartridge) {
@@ -226,8 +224,6 @@ proof fn are_added(name: Str, written: [Allocation], before: Cartridge, after: C
   claim every a in written { a.tag.owner == name and tags_in(after).has(a) }
   claim every a in tags_in(before) { a.tag.owner != name and tags_in(after).has(a) }
   claim are_laid_out(tags_in(before), before)
-
-  permutation_has_same_items(all_of(name, tags_in(after)), written)
 }
 
 // A slot is either left alone, or gets the new hook's bytes and their seal.
@@ -298,7 +294,6 @@ proof fn takes_over(
   from = home.end - level.size
   prove every a in others { level.is_below(a) == level_of(added).is_below(a) }
   prove level.begins_at(from, others)
-  prove are_same_bytes(before.game, from, after.game, added.replaced_start(), level.size)
 }
 
 // If a new hook is just above the level, its copy has those bytes. Otherwise nothing touches them.

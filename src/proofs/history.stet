@@ -158,7 +158,6 @@ proof fn begins_with_hooks(new: AddOn, installed: Installed, original: Cartridge
 
   claim keeps_hooks(new, installed, after)
 
-  are_added(new.name, installed.allocations, original, after)
   addition_is_tidy(new.name, installed.allocations, original, after)
   prove every hook in installed.allocations {
     every at: Int {
@@ -229,24 +228,6 @@ proof fn moves_with_its_level(
   require has_hook(before, change, hook, parts, tags_in(before)), writer.covers(hook, change)
   require carries(level_of(hook), before, after), after.has_layout_of(before)
   claim has_hook(after, change, hook, parts, tags_in(after))
-
-  prove every from: Int {
-    every to: Int {
-      if writer.has_code(before.game, from, change.code, parts, before.bank_size)
-          and are_same_bytes(before.game, from, after.game, to, change.code.bytes.size) {
-        writer.has_code(after.game, to, change.code, parts, before.bank_size)
-      }
-    }
-  } by {
-    if are_same_bytes(before.game, from, after.game, to, change.code.bytes.size) {
-      size = change.code.bytes.size
-      prove every at in 0..size { before.game[from + at] == after.game[to + at] } by {
-        prove before.game[from..from + size][at] == after.game[to..to + size][at]
-      }
-
-      writer.code_can_move(change.code, parts, before.bank_size, before.game, from, after.game, to)
-    }
-  }
 }
 
 proof fn outlasts_install(

@@ -86,20 +86,6 @@ proof fn keep_places(
   claim every hook in installed.allocations {
     if hook.is_hook() { keeps_place(hook, former, others) }
   }
-
-  prove every i, hook in installed.allocations {
-    if hook.is_hook() { keeps_place(hook, former, others) }
-  } by {
-    if hook.is_hook() {
-      at = i - new.pieces.size
-      prove at >= 0 and writer.covers(hook, new.edits[at]) and positions[at].rank == hook.rank()
-      prove has_right_rank(positions[at], new.edits[at], former, others)
-      prove every was in former {
-        was.is_chained_with(hook)
-          == was.is_hook_at(new.edits[at].start, new.edits[at].code.bytes.size)
-      }
-    }
-  }
 }
 
 proof fn has_no_rival(
@@ -171,13 +157,6 @@ proof fn stays_in_bounds(
   require can_be_written(new, places, positions, before, tags_in(before))
   require writer.writes_within(before, after, places, positions)
   claim changes_only_its_own(before, after, new)
-
-  prove every i, change in new.edits {
-    every at in positions[i].home.start..positions[i].home.end {
-      change.has(at)
-        or any other in tags_in(before) { conflicts.joins(change, other) and other.slot_has(at) }
-    }
-  }
 }
 
 proof fn stays_in_bank(inner: Span, outer: Span, bank_size: BankSize) {
@@ -251,12 +230,6 @@ proof fn is_written(
     hook = written[new.pieces.size + i]
     if hook.is_hook() {
       has_joined_at(hook, positions[i].home, others, before, after)
-    }
-  }
-
-  prove every i, _ in new.edits {
-    every at in positions[i].home.start..positions[i].home.end {
-      restore.has_written(written[new.pieces.size + i], others, at)
     }
   }
 

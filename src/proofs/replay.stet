@@ -17,6 +17,7 @@ pub fn replay(original: Cartridge, changes: [Change]) -> Cartridge {
 
   var current = copy original
   for change in changes {
+    // Each removal and each install keeps this, so the rest follows for any number of them.
     invariant is_made_from(original, current)
 
     outcome = attempt(current, change)

@@ -1,4 +1,4 @@
-// Why what has been written isn't spoiled by a later write, or by a move to a copy.
+// Why writing one edit or hook doesn't spoil an earlier one.
 part of writer
 
 proof fn is_still_made(
@@ -26,20 +26,4 @@ proof fn is_still_made(
     slot_end = allocation.slot_end()
     prove after.game[slot_end - size..slot_end] == earlier.game[slot_end - size..slot_end]
   }
-}
-
-pub proof fn code_can_move(
-  code: Code,
-  parts: [Span],
-  bank_size: BankSize,
-  a: [u8],
-  from: Int,
-  b: [u8],
-  to: Int,
-) {
-  require 0 <= from <= a.size - code.bytes.size, 0 <= to <= b.size - code.bytes.size
-  require every at in 0..code.bytes.size { a[from + at] == b[to + at] }
-  claim if has_code(a, from, code, parts, bank_size) { has_code(b, to, code, parts, bank_size) }
-
-  prove every at in to..to + code.bytes.size { b[at] == a[at - to + from] }
 }
