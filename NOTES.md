@@ -24,7 +24,8 @@ There are none.
 11. After any installs, upgrades and removals, each chain leads from the game through each of its
     hooks once, in order, to the game's own bytes. The image alone gives that order, even if two
     hooks write the same bytes.
-12. Once every add-on is removed, in any order, my image is back byte for byte.
+12. Once every add-on is removed, in any order, my image is back byte for byte. Rule 1's exception
+    can rule out an order.
 13. Forcing one add-on out never hides damage to another's `then` bytes.
 
 ## Other rules that a user would notice
@@ -56,8 +57,8 @@ There are none.
   keeps the new version out of the margin, so even one of the same size may not fit.
 - A tag is real if it's valid for its own address, and doesn't begin inside another real tag or its
   body. It and its body have to be in one filler area and one bank, it has to record that area's
-  filler byte, and an edit's has to name bytes of the game outside the filler. A forgery that meets
-  all that can't be told from a real one.
+  filler byte, and an edit's or a hook's has to name bytes of the game outside the filler, which its
+  body has room for. A forgery that meets all that can't be told from a real one.
 - A lookalike doesn't stop installs. So if an add-on's only tag is damaged, the next add-on may
   overwrite its edit with no warning.
 - An install is refused if its bytes would complete a false tag in untagged data.
