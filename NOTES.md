@@ -1,12 +1,16 @@
 # Notes
 
 ## Open questions about the spec
-There are none.
+- Is it right that `declare` refuses an area that would cost me an installed add-on? Its ticket
+  lists no such refusal, but rules 1, 6 and 11 need the two that are described below. They also
+  apply to an image that's fresh from `create`, if its game came with add-ons in it, since nothing
+  tells that from one in use. `create` would take those areas.
 
 ## Rules that must always hold
-1. When I remove an add-on, I get back every byte that it changed, whatever else was installed or
-   removed in between. What its hook replaced goes to the next newer copy, if there is one. The one
-   exception is a removal that would complete a false tag, which is refused as described below.
+1. When I remove an add-on, I get back every byte that it changed, whatever else was installed,
+   removed or declared in between. What its hook replaced goes to the next newer copy, if there is
+   one. The one exception is a removal that would complete a false tag, which is refused as
+   described below.
 2. An add-on only takes space that's declared as filler and still holds the filler byte. Outside
    that, it changes only the bytes that its edits and hooks name, or the start of the next newer
    copy in a hook's chain, with its checksum.
@@ -21,17 +25,27 @@ There are none.
    in the same bank and area.
 9. An add-on means the same whichever line endings it's saved with.
 10. An image from an earlier version still opens, and its add-ons still come out byte for byte.
-11. After any installs, upgrades and removals, each chain leads from the game through each of its
-    hooks once, in order, to the game's own bytes. The image alone gives that order, even if two
-    hooks write the same bytes.
-12. Once every add-on is removed, in any order, my image is back byte for byte. Rule 1's exception
-    can rule out an order.
+11. After any installs, upgrades, removals and declarations, each chain leads from the game through
+    each of its hooks once, in order, to the game's own bytes. The image alone gives that order,
+    even if two hooks write the same bytes.
+12. Once every add-on is removed, in any order, my image is back byte for byte, except that its
+    header keeps the areas that I've declared since. Rule 1's exception can rule out an order.
 13. Forcing one add-on out never hides damage to another's `then` bytes.
+14. Declaring filler changes no byte of the game. If any area is turned down, none is declared.
+15. On an image that's fresh from `create`, `declare` gives byte for byte what `create` would have
+    made from the old areas and the new ones together.
 
 ## Other rules that a user would notice
-- The image's header declares the filler areas. The game's author writes it once, with `create`.
+- The image's header declares the filler areas. `create` writes it, and `declare` adds to it.
+  Nothing takes an area away.
 - `create` never replaces a file. Areas can't overlap, and a piece stays inside one area even if the
   next one touches it.
+- `declare` exits with 2 for a mistake in its own areas, before it compares them with the image's.
+  It exits with 1 if one overlaps an area that the image has, even the very same, and names both.
+- `declare` refuses, with 1, an area that shares a byte with an installed edit or hook, even a
+  damaged one. That add-on's tag would stop being real, so it could never be undone.
+- A valid tag in a new area is real, as it is after `create`. But `declare` refuses, with 1, if such
+  tags would damage an add-on or a chain that was whole, as an old tag with the same owner would.
 - An edit conflicts if it shares a byte with another add-on's edit or hook or with a filler area,
   goes past the end of the game, or doesn't find its `was` bytes. An edit may cross a bank boundary,
   but its copy of the replaced bytes has to fit in one hole.
