@@ -159,6 +159,12 @@ pub fn Cartridge.is_editable(self, start: Int, end: Int) -> Bool {
   end <= @game.size and (next == @areas.size or end <= @areas[next].span.start)
 }
 
+// The areas that share a byte with this part of the game.
+pub fn Cartridge.areas_over(self, part: Span) -> [Area] {
+  rest = @areas[@areas.partition_point(area => area.span.end <= part.start)..]
+  rest[..rest.partition_point(area => area.span.start < part.end)]
+}
+
 pub fn Cartridge.bytes_in(self, part: Span) -> [u8] { @game[part.start..part.end] }
 
 pub fn Cartridge.fill(edit self, part: Span, byte: u8) { @game[part.start..part.end].fill(byte) }

@@ -1,0 +1,55 @@
+import ./samples { area, cartridge_with, span_of }
+
+test "new areas go in order among the old, and stay separate from those that they touch" {
+  before = cartridge_with([area(100, 200), area(600, 700, 0)])
+  after = declare(before, [area(700, 1024, 0), area(0, 100), area(200, 201, 7)])
+  expect after.game == before.game
+  expect after.areas
+    == [area(0, 100), area(100, 200), area(200, 201, 7), area(600, 700, 0), area(700, 1024, 0)]
+}
+
+test "each overlap with an old area is listed, even if it's the very same" {
+  before = cartridge_with([area(100, 200), area(300, 400), area(600, 700)])
+  expect declare(before, [area(600, 700), area(0, 50), area(199, 301)]) fails :overlaps([
+    Overlap { area: Span { start: 199, end: 301 }, declared: Span { start: 100, end: 200 } },
+    Overlap { area: Span { start: 199, end: 301 }, declared: Span { start: 300, end: 400 } },
+    Overlap { area: Span { start: 600, end: 700 }, declared: Span { start: 600, end: 700 } },
+  ])
+}
+
+test "a mistake in the new areas comes before an overlap with an old one" {
+  before = cartridge_with([area(100, 200)])
+  expect declare(before, [area(150, 150)]) fails :invalid(:empty_area(_))
+  expect declare(before, [area(100, 200), area(900, 1025)]) fails :invalid(:area_outside(_))
+  expect declare(before, [area(100, 200), area(100, 200)]) fails :invalid(:areas_overlap(_, _))
+}
+
+// Areas on a coarse grid often touch or overlap. Some are empty, or go past the end of the game.
+type Step = Int where 0 <= it <= 16
+type Steps = Int where 0 <= it <= 2
+
+fn on_grid(drawn: [(Step, Steps, u8)]) -> List<Area> {
+  drawn.map(((at, size, filler)) => area(64 * at, 64 * (at + size), filler))
+}
+
+test "a fresh image becomes what `create` makes of all the areas" (
+  drawn: List<(Step, Steps, u8)>,
+  old_count: Steps,
+) {
+  areas = on_grid(drawn.first_items(5))
+  game = cartridge_with([]).game
+  old_areas = areas.first_items(old_count)
+  new_areas = areas[old_areas.size..]
+  before = Cartridge.new(game, 256, old_areas) catch _ { return }
+  _ = Cartridge.new(game, 256, new_areas) catch _ {
+    expect declare(before, new_areas) fails :invalid(_)
+    return
+  }
+
+  created = Cartridge.new(game, 256, areas.reversed()) catch _ {
+    expect declare(before, new_areas) fails :overlaps(_)
+    return
+  }
+
+  expect declare(before, new_areas).encode() == created.encode()
+}
