@@ -1,4 +1,6 @@
-import ./samples { area, cartridge_with, span_of }
+import ./add_on
+import ./patch
+import ./samples { area, cartridge_with, span_of, with_chain }
 
 test "new areas go in order among the old, and stay separate from those that they touch" {
   before = cartridge_with([area(100, 200), area(600, 700, 0)])
@@ -52,4 +54,35 @@ test "a fresh image becomes what `create` makes of all the areas" (
   }
 
   expect declare(before, new_areas).encode() == created.encode()
+}
+
+fn with_added(before: Cartridge, text: Str) -> Cartridge {
+  patch.install(before, add_on.parse(text)).cartridge
+}
+
+test "an area may touch an edit or a hook, but can't share a byte with one" {
+  // It makes no difference that these write the new area's filler byte.
+  clean = cartridge_with([area(256, 512)])
+  before = with_added(clean, "addon ann 1\n{each("edit", "hook old")} 8\nff ff ff ff")
+  for start in 0..16 {
+    for end in start + 1..=16 {
+      areas = [area(start, end), area(900, 1000)]
+      if start < 12 and end > 8 {
+        expect declare(before, areas) fails :covers(_)
+      } else {
+        expect patch.remove(declare(before, areas), "ann") == declare(clean, areas)
+      }
+    }
+  }
+}
+
+test "each hook that an area would cover is listed, even if it's damaged" {
+  var before = with_chain()
+  before.write(8, each("CCCC", "????"))
+  expect covered_by(cartridge_with([area(0, 9), area(11, 20)]), survey.of(before))
+    == ["ann", "bob", "cat"].map(owner => {
+      Covered { area: span_of(0, 9), owner, kind: :hook, site: span_of(8, 12) }
+    })
+
+  expect declare(before, [area(11, 20)]) fails :covers(_)
 }
