@@ -45,7 +45,8 @@
 - `declare` refuses, with 1, an area that shares a byte with an installed edit or hook, even a
   damaged one. That add-on's tag would stop being real, so it could never be undone.
 - A valid tag in a new area is real, as it is after `create`. But `declare` refuses, with 1, if such
-  tags would damage an add-on or a chain that was whole, as an old tag with the same owner would.
+  tags would break a whole chain, or do new damage to an add-on that has all of its own, as an old
+  tag with the same owner would. Other damage in the image doesn't stop it, nor does a lost tag.
 - An edit conflicts if it shares a byte with another add-on's edit or hook or with a filler area,
   goes past the end of the game, or doesn't find its `was` bytes. An edit may cross a bank boundary,
   but its copy of the replaced bytes has to fit in one hole.

@@ -1,6 +1,6 @@
 import ./add_on
 import ./patch
-import ./samples { area, cartridge_with, span_of, with_chain }
+import ./samples { add_hook, area, cartridge_with, span_of, tagged, with_chain }
 
 test "new areas go in order among the old, and stay separate from those that they touch" {
   before = cartridge_with([area(100, 200), area(600, 700, 0)])
@@ -85,4 +85,70 @@ test "each hook that an area would cover is listed, even if it's damaged" {
     })
 
   expect declare(before, [area(11, 20)]) fails :covers(_)
+}
+
+fn owners_in(current: Cartridge) -> List<Name> { survey.of(current).by_owner().keys() }
+
+test "a valid tag in a new area is real, and one from another address is only data" {
+  var before = with_added(cartridge_with([area(256, 512)]), "addon ann 1\nedit 8\nea")
+  before.write(600, tagged(600, "hello") + tagged(0, "hello"))
+  after = declare(before, [area(600, 656)])
+  expect owners_in(after) == ["ann", "a"] and survey.of(after).untagged == [span_of(628, 656)]
+}
+
+test "a game that came with a chain in it can be declared a part at a time" {
+  // The cut falls between two of the chain's tags.
+  cut = each(305, 354)
+  parts = [area(256, cut), area(cut, 512)]
+  first = each(0, 1)
+  before = Cartridge.new(with_chain().game, 256, [parts[first]])
+  expect declare(before, [parts[1 - first]]) == Cartridge.new(with_chain().game, 256, parts)
+}
+
+test "a new area may have the tags that an add-on lacks, even if they show more damage" {
+  parts = [area(256, 512), area(512, 768)]
+  var patched =
+    with_added(cartridge_with(parts), "addon ann 1\npiece p bank 1\n01\npiece q bank 2\n02")
+  patched.write(537, [each(2, 3)])
+  expect declare(Cartridge.new(patched.game, 256, parts[..1]), parts[1..]) == patched
+}
+
+// The game has this add-on's tags at 600, where they aren't declared. Its filler is 256..512.
+fn with_leftovers_of(text: Str) -> Cartridge {
+  var game = with_added(cartridge_with([area(600, 700)]), text).game
+  game[256..512].fill(0xff)
+  Cartridge.new(game, 256, [area(256, 512)])
+}
+
+test "old tags can't damage an add-on by its name, its edit or its place in a chain" {
+  leftover =
+    each("addon ann 1\npiece p\n00", "addon bob 1\nedit 8\nea", "addon bob 1\nhook old 20\nea")
+  before = with_added(with_leftovers_of(leftover), "addon ann 1\nedit 8\nea\nhook old 20\nea")
+  expect declare(before, [area(600, 700)]) fails :would_damage([Damage { owner: "ann", .. }, ..])
+
+  // Other damage is no excuse, since force can still undo ann.
+  var overwritten = copy before
+  overwritten.write(8, "?")
+  expect declare(overwritten, [area(600, 700)]) fails :would_damage(_)
+
+  // Without ann, they harm nobody.
+  expect owners_in(declare(patch.remove(before, "ann"), [area(600, 700)])).size == 1
+}
+
+test "an old hook can't break a chain, even if the hooks in it would stay undamaged" {
+  // Removing ann would write to bob's copy, and leave ann's bytes in the game.
+  var before = cartridge_with([area(256, 512)])
+  add_hook(edit before, 256, "ann", 0, 8, "AAAA")
+  add_hook(edit before, 600, "bob", 1, 8, "BBBB")
+  before.write(8, "AAAA")
+  expect declare(before, [area(600, 700)]) fails :would_damage([
+    Damage { owner: "bob", kind: :hook_overwritten(_) },
+  ])
+}
+
+test "damage that the image already has doesn't stop a declaration" {
+  var before = with_chain()
+  before.write(each(8, 305, 348, 402), "?")
+  before.write(600, tagged(each(0, 600), "hello"))
+  expect declare(before, [area(600, 700)]).game == before.game
 }
