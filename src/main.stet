@@ -4,6 +4,7 @@ import io
 import ./add_on { AddOn }
 import ./cartridge { Area, Cartridge }
 import ./messages
+import ./more_filler
 import ./patch
 import ./space_map
 import ./span { Span }
@@ -13,6 +14,8 @@ import ./survey
 type Command =
   // make an image of a game, and declare its filler
   | create(image: cli.File, game: cli.File, Create)
+  // declare more filler in an image
+  | declare(image: cli.File, Declare)
   // print the space map, and any conflicting edits
   | map(image: cli.File)
   // install an add-on
@@ -27,6 +30,10 @@ data Create {
   filler: List<Text>,  // an unused area, and its filler byte if that isn't 0xff
 }
 
+data Declare {
+  filler: List<Text>,  // an unused area, and its filler byte if that isn't 0xff
+} where not filler.is_empty(), "--filler is needed at least once"
+
 data Remove {
   force: Bool,  // remove what's left of it, even if something has overwritten a part
 }
@@ -37,6 +44,8 @@ Remove is cli.Cli
 Create is cli.Cli {
   bank_size as "--bank-size SIZE", filler as "--filler START..END[:BYTE]"
 }
+
+Declare is cli.Cli { filler as "--filler START..END[:BYTE]" }
 
 const exit_refused: u8 = 1
 const exit_bad_input: u8 = 2
@@ -61,14 +70,17 @@ fn parse_area(text: Str) -> Area? {
   Area { span: Span { start, end }, filler: try u8.of(try span.parse_number(byte else "0xff")) }
 }
 
+fn parse_areas(texts: [Text]) -> List<Area> {
+  texts.map(text => {
+    parse_area(text) else fail bad_input("--filler {text}: expected START..END or START..END:BYTE")
+  })
+}
+
 fn create(image: Path, game: Path, options: Create) -> Text {
   bank_size = span.parse_number(options.bank_size)
     else fail bad_input("--bank-size: {cartridge.Invalid.bad_bank_size}")
 
-  areas = options.filler.map(text => {
-    parse_area(text) else fail bad_input("--filler {text}: expected START..END or START..END:BYTE")
-  })
-
+  areas = parse_areas(options.filler)
   contents = io.read(game, span.max_game_size)
   created = Cartridge.new(contents, bank_size, areas) catch e { fail bad_input("{game}: {e}") }
   io.save_new(image, created.encode())
@@ -103,11 +115,27 @@ fn change_image<E>(
   var report = ""
   io.update(image, max_bytes: cartridge.max_image_size, contents => {
     (changed, summary) = change(decode_image(image, contents else fail io.error(image, :missing)))
-    report = "{summary}{space_map.totals(changed, survey.of(changed))}\n"
+    report = summary
     changed.encode()
   })
 
   report
+}
+
+fn declare(image: Path, options: Declare) -> Text {
+  areas = parse_areas(options.filler)
+  change_image(image, before => {
+    after = more_filler.declare(before, areas)
+    (after, space_map.draw(after, survey.of(after)))
+  }) catch more_filler.CannotDeclare(e) {
+    if e is :invalid(mistake) { fail bad_input("{image}: {mistake}") }
+    fail refused(messages.cannot_declare(e))
+  }
+}
+
+fn with_totals(take changed: Cartridge, summary: Str) -> (Cartridge, Text) {
+  report = "{summary}{space_map.totals(changed, survey.of(changed))}\n"
+  (changed, report)
 }
 
 fn install(image: Path, new: AddOn, is_upgrade: Bool) -> Text {
@@ -115,7 +143,7 @@ fn install(image: Path, new: AddOn, is_upgrade: Bool) -> Text {
 
   change_image(image, before => {
     installed = if is_upgrade { patch.upgrade(before, new) } else { patch.install(before, new) }
-    (installed.cartridge, messages.installed(new, installed.pieces, installed.copies))
+    with_totals(installed.cartridge, messages.installed(new, installed.pieces, installed.copies))
   }) catch patch.CannotInstall(e) {
     fail refused(messages.cannot_install(new, e))
   }
@@ -124,11 +152,11 @@ fn install(image: Path, new: AddOn, is_upgrade: Bool) -> Text {
 fn remove(image: Path, name: Str, options: Remove) -> Text {
   change_image(image, before => {
     if not options.force {
-      return (patch.remove(before, name), messages.removed(name, []))
+      return with_totals(patch.remove(before, name), messages.removed(name, []))
     }
 
     removed = patch.remove_remains(before, name)
-    (removed.cartridge, messages.removed(name, removed.damage))
+    with_totals(removed.cartridge, messages.removed(name, removed.damage))
   }) catch patch.CannotRemove(e) {
     fail refused(messages.cannot_remove(name, e))
   }
@@ -138,6 +166,7 @@ fn remove(image: Path, name: Str, options: Remove) -> Text {
 fn run(command: Command) -> Text fails Stop {
   match command {
     :create(image, game, options) => create(image.path(), game.path(), options)
+    :declare(image, options) => declare(image.path(), options)
     :map(image) => map(image.path())
     :install(image, file) => install(image.path(), read_add_on(file.path()), is_upgrade: false)
     :upgrade(image, file) => install(image.path(), read_add_on(file.path()), is_upgrade: true)

@@ -2,6 +2,7 @@
 import ./add_on { AddOn }
 import ./allocate { NoRoom }
 import ./damage { Damage }
+import ./more_filler { CannotDeclare }
 import ./patch { CannotInstall, CannotRemove }
 import ./span { Address, Span }
 import ./tag
@@ -86,6 +87,22 @@ pub fn cannot_remove(name: Str, refusal: CannotRemove) -> Text {
   }
 
   refusal_text("remove {name}", reasons)
+}
+
+pub fn cannot_declare(refusal: CannotDeclare) -> Text {
+  reasons: List<Text> = match refusal {
+    :invalid(mistake) => ["{mistake}"]
+    :overlaps(overlaps) => overlaps.map(overlap => {
+      "the area {overlap.area} overlaps the filler area {overlap.declared}, which is declared already"
+    })
+    :covers(covered) => covered.map(part => {
+      "the area {part.area} overlaps the {part.kind.noun} that {part.owner} made at {part.site}"
+    })
+    :would_damage(damage) =>
+      damage.map(found => "with the tags that are in the new filler, {found}")
+  }
+
+  refusal_text("declare more filler", reasons)
 }
 
 fn damage_reasons(damage: [Damage]) -> List<Text> {
