@@ -1,10 +1,11 @@
-// Runs generated histories of installs, upgrades and removals, and checks the rules in NOTES.md
-// after each step. The model works out what the image should hold, and shares no code with the
-// tool.
+// Runs generated histories of installs, upgrades, removals and declarations, and checks the rules
+// in NOTES.md after each step. The model works out what the image should hold, and shares no code
+// with the tool.
 import codec
 import random
 import ./add_on
-import ./cartridge { Cartridge }
+import ./cartridge { Area, Cartridge }
+import ./more_filler
 import ./patch
 import ./samples { area, cartridge_with, tagged }
 import ./space_map
@@ -17,6 +18,10 @@ type Length = Int where 1 <= it <= 60
 type Few = Int where 0 <= it <= 3
 type Offset = Int where 0 <= it <= 20
 type EditLength = Int where 1 <= it <= 24
+
+// A new area begins in or near the filler that isn't declared at first.
+type AreaStart = Int where 400 <= it <= 620
+type AreaLength = Int where 1 <= it <= 120
 
 // The places where edits and hooks begin. An add-on can have one in each.
 table Zone      | start: Int {
@@ -32,7 +37,13 @@ data PiecePlan { length: Length, content: Content, alignment_bits: Few, bank: Fe
 data HookPlan { then_length: Few, bank: Few?, is_alike: Bool }
 data EditPlan { offset: Offset, length: EditLength, has_was: Bool, hook: HookPlan? }
 data Plan { author: Author, first: PiecePlan, second: PiecePlan?, edits: [EditPlan?; 4] }
-type Step = install(Plan) | upgrade(Plan) | remove(Author) | force(Author)
+
+type Step =
+  | install(Plan)
+  | upgrade(Plan)
+  | remove(Author)
+  | force(Author)
+  | declare(AreaStart, AreaLength)
 
 // What the model knows of an installed add-on.
 // It has a copy for each of the plan's changes.
@@ -57,11 +68,8 @@ fn Chains.update(edit self, author: Author, changes: [Change]) {
   @owners.retain((_, chain) => not chain.is_empty())
 }
 
-table declared_filler(at: Int) -> u8? {
-  150..=419 => 0xff
-  700..=859 => 0
-  860..=979 => 'x'
-  else      => none
+fn area_at(areas: [Area], at: Int) -> Area? {
+  areas.first_where(declared => declared.span.start <= at < declared.span.end)
 }
 
 // There's undeclared filler beside the first area, and a false tag and a string in the second.
@@ -180,7 +188,15 @@ fn extents_in(game: [u8], clean: [u8], present: Map<Author, Present>) -> List<Ex
   extents.sorted_by(extent => extent.start)
 }
 
-fn check_rules(current: Cartridge, clean: [u8], present: Map<Author, Present>, chains: Chains) {
+fn check_rules(
+  current: Cartridge,
+  clean: [u8],
+  areas: [Area],
+  present: Map<Author, Present>,
+  chains: Chains,
+) {
+  expect current.areas == areas.sorted_by(declared => declared.span.start)
+
   game = current.game
   extents = extents_in(game, clean, present)
   expect extents == survey.of(current).allocations.map(found => {
@@ -191,12 +207,13 @@ fn check_rules(current: Cartridge, clean: [u8], present: Map<Author, Present>, c
   for i, extent in extents {
     expect extent.start / 256 == (extent.end - 1) / 256
     expect i == 0 or extents[i - 1].end <= extent.start
+    home = area_at(areas, extent.start) else panic("it isn't in an area")
     for at in extent.start..extent.end {
-      expect declared_filler(at) == clean[at]
+      expect area_at(areas, at) == home and clean[at] == home.filler
 
-      // No untagged data is near it in its bank and area. No two areas have the same filler byte.
+      // No untagged data is near it in its bank and area.
       expect every near in at - 8..=at + 8 {
-        near / 256 != at / 256 or declared_filler(near) != clean[at] or clean[near] == clean[at]
+        near / 256 != at / 256 or area_at(areas, near) != home or clean[near] == clean[at]
       }
 
       expected[at] = game[at]
@@ -248,7 +265,7 @@ fn Change.can_share(self, other: Change) -> Bool {
   @hook is not none and other.hook is not none and @start == other.start and @end == other.end
 }
 
-fn has_conflict(plan: Plan, present: Map<Author, Present>) -> Bool {
+fn has_conflict(plan: Plan, areas: [Area], present: Map<Author, Present>) -> Bool {
   others = present
     .filter((author, _) => author != plan.author)
     .values()
@@ -256,7 +273,7 @@ fn has_conflict(plan: Plan, present: Map<Author, Present>) -> Bool {
   plan.changes().any(change => {
     any at in change.start..change.end {
       at >= 1024
-        or declared_filler(at) is not none
+        or area_at(areas, at) is not none
         or others.any(other => other.start <= at < other.end and not change.can_share(other))
     }
   })
@@ -265,6 +282,7 @@ fn has_conflict(plan: Plan, present: Map<Author, Present>) -> Bool {
 fn try_plan(
   plan: Plan,
   is_upgrade: Bool,
+  areas: [Area],
   edit current: Cartridge,
   edit present: Map<Author, Present>,
   edit chains: Chains,
@@ -278,7 +296,7 @@ fn try_plan(
   }) catch e {
     if not is_allowed {
       expect e is :already_installed(_) | :nothing_to_upgrade
-    } else if has_conflict(plan, present) {
+    } else if has_conflict(plan, areas, present) {
       expect e is :conflicts(_)
     } else {
       // Any plan with one piece that can go in any bank fits in an empty image, if it has no hook.
@@ -291,19 +309,40 @@ fn try_plan(
     return
   }
 
-  expect is_allowed and not has_conflict(plan, present)
+  expect is_allowed and not has_conflict(plan, areas, present)
   present[plan.author] = Present { plan, pieces: installed.pieces, copies: installed.copies }
   chains.update(plan.author, plan.changes())
   current = installed.cartridge
 }
 
+fn try_area(
+  new: Area,
+  edit current: Cartridge,
+  edit areas: List<Area>,
+  present: Map<Author, Present>,
+) {
+  (start, end) = (new.span.start, new.span.end)
+  changes = present.values().flat_map(add_on => add_on.plan.changes())
+  if (any at in start..end { area_at(areas, at) is not none }) {
+    expect more_filler.declare(current, [new]) fails :overlaps(_)
+  } else if (any at in start..end { changes.any(change => change.start <= at < change.end) }) {
+    expect more_filler.declare(current, [new]) fails :covers(_)
+  } else {
+    after = more_filler.declare(current, [new])
+    expect after.game == current.game
+    current = after
+    areas.push(new)
+  }
+}
+
 fn check_history(steps: [Step]) {
   clean = original()
   var current = original(), present = Map<Author, Present>(), chains = Chains {}
+  var areas = copy clean.areas
   for step in steps {
     match step {
-      :install(plan) => try_plan(plan, false, edit current, edit present, edit chains)
-      :upgrade(plan) => try_plan(plan, true, edit current, edit present, edit chains)
+      :install(plan) => try_plan(plan, false, areas, edit current, edit present, edit chains)
+      :upgrade(plan) => try_plan(plan, true, areas, edit current, edit present, edit chains)
       :remove(author) => if present.swap_remove(author) is not none {
         current = patch.remove(current, author.name)
       } else {
@@ -316,14 +355,16 @@ fn check_history(steps: [Step]) {
       } else {
         expect patch.remove_remains(current, author.name) fails :not_installed
       }
+      :declare(start, length) =>
+        try_area(area(start, start + length), edit current, edit areas, present)
     }
 
     if step is :remove(author) | :force(author) { chains.update(author, []) }
-    check_rules(current, clean.game, present, chains)
+    check_rules(current, clean.game, areas, present, chains)
   }
 
   for author, _ in present { current = patch.remove(current, author.name) }
-  expect current.encode() == clean.encode()
+  expect current.encode() == Cartridge.new(clean.game, 256, areas).encode()
 }
 
 test "the rules hold through any history, and it can all be undone" (steps: List<Step>) {
@@ -375,9 +416,17 @@ fn hooking_plan(author: Author, edit rng: random.Rng) -> Plan {
 }
 
 // Generated histories are short, and their add-ons are often too large to share an image.
-fn check_long_history(seed: u64, draw_plan: fn(Author, edit random.Rng) -> Plan) {
+fn check_long_history(
+  seed: u64,
+  draw_plan: fn(Author, edit random.Rng) -> Plan,
+  declares: Bool = false,
+) {
   var rng = random.new(seed), steps = List<Step>()
   for _ in 0..40 {
+    if declares and rng.below(5) == 0 {
+      steps.push(:declare(400 + rng.below(221), 1 + rng.below(120)))
+    }
+
     author = Author.all[rng.below(3)]
     steps.push(match rng.below(8) {
       0..=3 => :install(draw_plan(author, edit rng))
@@ -396,4 +445,9 @@ test "the rules hold through a long history of add-ons with several edits" (seed
 
 test "the rules hold through a long history of add-ons that hook the same routines" (seed: u64) {
   check_long_history(seed, hooking_plan)
+}
+
+test "the rules hold through a long history in which more filler is declared" (seed: u64) {
+  check_long_history(seed, small_plan, declares: true)
+  check_long_history(seed, hooking_plan, declares: true)
 }

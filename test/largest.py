@@ -78,9 +78,25 @@ assert all(game.startswith(b"\xaa\x6b", int(line[-18:-10], 16)) for line in copi
 assert run("map", "game.cart").count(": cc, bb, aa\n") == MAX_PARTS
 write_hooks("extra", 1, "00", MAX_PARTS + 1)
 assert "at most 65,535" in run("install", "game.cart", "extra", code=2)
+refusal = run("declare", "game.cart", "--filler", f"0..{BANK}", code=1)
+assert refusal.count("overlaps the hook") == 3 * MAX_PARTS
 for name in ["bb", "aa", "cc"]:
     run("remove", "game.cart", name)
 assert image.read_bytes() == clean
+
+print("that game with its hooks, and 20,000 new areas, of which two hold half of its tags")
+Path("game.bin").write_bytes(game)
+parts = [f"--filler={BANK}..{64 * BANK}", f"--filler={64 * BANK}..{128 * BANK}"]
+parts += [f"--filler={200 * BANK + 99 * i}..{200 * BANK + 99 * i + 99}" for i in range(20_000)]
+parts += [f"--filler={128 * BANK}..{200 * BANK}"]
+image.unlink()
+created = run("create", "game.cart", "game.bin", "--bank-size", str(BANK), *parts)
+whole = image.read_bytes()
+image.unlink()
+run("create", "game.cart", "game.bin", "--bank-size", str(BANK), parts[0])
+assert run("declare", "game.cart", *parts[:0:-1]) == created
+assert run("declare", "game.cart", *parts, code=1).count("declared already") == len(parts)
+assert image.read_bytes() == whole
 
 # Each run of filler leaves a hole of 30 bytes between its margins.
 clean = create("350,000 holes, of which few suit an aligned piece", b"\xff" * 46 + b"\x00")
