@@ -46,6 +46,11 @@ pub spec fn are_apart(areas: [Area]) -> Bool {
   }
 }
 
+// Whether a game of this size could have just these areas. They may be in any order.
+pub spec fn are_valid_areas(areas: [Area], game_size: Int) -> Bool {
+  are_apart(areas) and every area in areas { area.span.start < area.span.end <= game_size }
+}
+
 pub type Cartridge {
   pub readonly bank_size: BankSize,
   pub readonly areas: List<Area>,
@@ -109,6 +114,10 @@ pub fn Cartridge.new(take game: List<u8>, bank_size: Int, take areas: List<Area>
     succeeds
   }
 
+  claim if BankSize.of(bank_size) is some(size) and is_valid_layout((old game).size, size, []) {
+    succeeds == are_valid_areas(old areas, (old game).size)
+  }
+
   size = BankSize.of(bank_size) else fail Invalid.bad_bank_size
   if not size.is_power_of_two() { fail Invalid.bad_bank_size }
   if game.size % size != 0 { fail Invalid.partial_bank }
@@ -124,6 +133,43 @@ pub fn Cartridge.new(take game: List<u8>, bank_size: Int, take areas: List<Area>
   }
 
   Cartridge { bank_size: size, areas, game }
+}
+
+// The order in which the areas are given has no bearing on the cartridge.
+pub proof fn is_made_in_any_order(made: Cartridge, areas: List<Area>) {
+  claim if is_permutation(areas, made.areas) {
+    Cartridge.new(made.game, made.bank_size, areas) == made
+  }
+
+  if is_permutation(areas, made.areas) {
+    permutation_all_pairs(areas, made.areas, (a, b) => a.span.is_apart_from(b.span))
+    prove are_valid_areas(areas, made.game.size)
+    if Cartridge.new(made.game, made.bank_size, areas) returns other {
+      have_one_order(other.areas, made.areas)
+    }
+  }
+}
+
+proof fn have_one_order(a: [Area], b: [Area]) {
+  require every i in 0..a.size {
+    every j in 0..i { a[j].span.start < a[i].span.start }
+  }
+
+  require every i in 0..b.size {
+    every j in 0..i { b[j].span.start < b[i].span.start }
+  }
+
+  require is_permutation(a, b)
+  claim a == b
+}
+
+pub proof fn are_valid_together(a: Cartridge, b: Cartridge) {
+  require a.game.size == b.game.size
+  require every first in a.areas {
+    every second in b.areas { first.span.is_apart_from(second.span) }
+  }
+
+  claim are_valid_areas(a.areas + b.areas, a.game.size)
 }
 
 pub spec fn Cartridge.declares(self, part: Span) -> Bool {
@@ -161,6 +207,9 @@ pub fn Cartridge.is_editable(self, start: Int, end: Int) -> Bool {
 
 // The areas that share a byte with this part of the game.
 pub fn Cartridge.areas_over(self, part: Span) -> [Area] {
+  claim every area in result { @areas.has(area) and not area.span.is_apart_from(part) }
+  claim every area in @areas { area.span.is_apart_from(part) or result.has(area) }
+
   rest = @areas[@areas.partition_point(area => area.span.end <= part.start)..]
   rest[..rest.partition_point(area => area.span.start < part.end)]
 }

@@ -1,10 +1,12 @@
 // Adds filler areas to an image that may be in use. It returns a new cartridge, so a refusal
 // changes nothing.
+part proofs/more_filler
+
 import ./cartridge { Area, Cartridge }
 import ./chains
 import ./damage { Damage }
 import ./span { Span }
-import ./survey { Survey }
+import ./survey { Allocation, Survey }
 import ./tag { Kind, Name }
 
 pub type CannotDeclare =
@@ -19,12 +21,71 @@ pub data Overlap { area: Span, declared: Span }
 // An edit or a hook that's installed, and the first new area that overlaps it.
 pub data Covered { area: Span, owner: Name, kind: Kind, site: Span }
 
+spec fn overlap(areas: [Area], others: [Area]) -> Bool {
+  any area in areas {
+    any other in others { not area.span.is_apart_from(other.span) }
+  }
+}
+
+// Whether the allocation's edit or hook shares a byte with one of the areas.
+spec fn is_covered(allocation: Allocation, areas: [Area]) -> Bool {
+  allocation.tag.site is some(site) and any area in areas {
+    area.span.start < site.start + allocation.tag.site_length() and site.start < area.span.end
+  }
+}
+
+// Whether it's the same game, with the old areas and the new ones.
+pub spec fn is_declaration(areas: [Area], before: Cartridge, after: Cartridge) -> Bool {
+  after.game == before.game
+    and after.bank_size == before.bank_size
+    and is_permutation(after.areas, before.areas + areas)
+}
+
 pub fn declare(before: Cartridge, areas: [Area]) -> Cartridge fails CannotDeclare {
+  spec tags = survey.of(before).allocations
+
+  claim if succeeds { is_declaration(areas, before, result) }
+
+  // It's what `create` makes of all the areas, in whatever order that's given them.
+  claim every all: List<Area> {
+    if succeeds
+        and is_permutation(all, before.areas + areas)
+        and Cartridge.new(before.game, before.bank_size, all) returns created {
+      created == result
+    }
+  }
+
+  // No add-on loses a tag, and any other that's found is in a new area.
+  claim if succeeds {
+    every allocation in tags { survey.of(result).allocations.has(allocation) }
+  }
+
+  claim if succeeds {
+    every allocation in survey.of(result).allocations {
+      tags.has(allocation) or any area in areas { allocation.span.is_within(area.span) }
+    }
+  }
+
+  // Why it may be refused. With no add-on in the image, that's only for what `create` would refuse.
+  claim (fails :invalid(_)) == not cartridge.are_valid_areas(areas, before.game.size)
+  claim if fails :overlaps(_) { overlap(areas, before.areas) }
+  claim if fails :covers(_) {
+    any allocation in tags { is_covered(allocation, areas) }
+  }
+
+  claim if fails :would_damage(_) {
+    not tags.is_empty() and any after: Cartridge {
+      is_declaration(areas, before, after) and survey.of(after).allocations != tags
+    }
+  }
+
   // The new areas are checked by themselves first, since a mistake in them comes before a refusal.
   added = with_areas(before, areas)
 
   var overlaps = List<Overlap>()
   for declared in before.areas {
+    invariant if not overlaps.is_empty() { overlap(added.areas, before.areas) }
+
     for area in added.areas_over(declared.span) {
       overlaps.push(Overlap { area: area.span, declared: declared.span })
     }
@@ -37,7 +98,18 @@ pub fn declare(before: Cartridge, areas: [Area]) -> Cartridge fails CannotDeclar
   covered = covered_by(added, found)
   if not covered.is_empty() { fail :covers(covered) }
 
+  proof cartridge.are_valid_together(before, added)
   after = with_areas(before, before.areas + added.areas)
+  prove is_declaration(areas, before, after)
+  proof keeps_tags(areas, before, after)
+  prove every all: List<Area> {
+    if is_permutation(all, after.areas)
+        and Cartridge.new(after.game, after.bank_size, all) returns created {
+      created == after
+    }
+  } by {
+    cartridge.is_made_in_any_order(after, all)
+  }
 
   // Any valid tag in the new areas is real from now on, as it would be after `create`.
   found_after = survey.of(after)
@@ -56,6 +128,10 @@ fn with_areas(current: Cartridge, areas: [Area]) -> Cartridge fails CannotDeclar
 
 // In order of address.
 fn covered_by(added: Cartridge, found: Survey) -> List<Covered> {
+  proved require every allocation in found.allocations { allocation.is_well_formed() }
+  claim result.is_empty()
+    == every allocation in found.allocations { not is_covered(allocation, added.areas) }
+
   var covered = List<Covered>()
   for allocation in found.allocations {
     site = allocation.site() else continue
@@ -82,6 +158,7 @@ fn harm_done(
 ) -> List<Damage> {
   proved require every allocation in found.allocations { allocation.belongs_in(before) }
   proved require every allocation in found_after.allocations { allocation.belongs_in(after) }
+  claim if found.allocations.is_empty() { result.is_empty() }
 
   known = Set.of(damage.in_all(before, found))
   complete =
