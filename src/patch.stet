@@ -8,6 +8,7 @@ import ./cartridge { Area, BankSize, Cartridge }
 import ./chains { Chains, Level, level_of }
 import ./conflicts { Conflict }
 import ./damage { Damage }
+import ./more_filler
 import ./restore { changes_only, puts_back, remembers, undo }
 import ./span { Address, Span }
 import ./survey { Allocation }

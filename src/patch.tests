@@ -257,6 +257,22 @@ test "the histories with hooks that are proved can happen" {
   expect outlast(start, hooking("ann", "AAAA"), joining).later == with_chain()
 
   changes = [Change.install(hooking("ann", "AAAA"))] + joining
-  expect replay(start, changes) == with_chain()
-  expect replay(start, changes + [:remove("bob"), :force_remove("ann"), :remove("cat")]) == start
+  leaving: List<Change> = [:remove("bob"), :force_remove("ann"), :remove("cat")]
+  expect replay(start, as_steps(changes)) == with_chain()
+  expect replay(start, as_steps(changes + leaving)) == start
+}
+
+fn as_steps(changes: [Change]) -> List<Step> { changes.map(change => Step.change(change)) }
+
+test "the history with more filler that's proved can happen" {
+  whole = cartridge_with([area(256, 305), area(305, 512)])
+  start = Cartridge.new(whole.game, 256, [area(256, 305)])
+  steps: List<Step> = [
+    :change(:install(hooking("ann", "AAAA"))),
+    :declare([area(305, 512)]),
+    :change(:install(hooking("bob", "BBBB"))),
+    :change(:install(hooking("cat", "CCCC"))),
+  ]
+  expect replay(start, steps).game == with_chain().game
+  expect replay(start, steps + as_steps([:remove("ann"), :remove("cat"), :remove("bob")])) == whole
 }

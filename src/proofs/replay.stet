@@ -2,44 +2,79 @@
 // never runs this.
 part of patch
 
-// Tries any changes, one after another.
-pub fn replay(original: Cartridge, changes: [Change]) -> Cartridge {
-  proved require every change in changes { change.is_well_formed() }
+// A change to an add-on, or more filler.
+pub type Step = change(Change) | declare(List<Area>)
+
+// Tries any steps, one after another. It leaves out a declaration that finds tags in its areas,
+// since no install wrote those.
+pub fn replay(original: Cartridge, steps: [Step]) -> Cartridge {
+  proved require every step in steps {
+    if step is :change(change) { change.is_well_formed() }
+  }
+
   proved require tags_in(original).is_empty()
 
   // Each chain leads through each of its hooks, in one order, to the game's own bytes.
-  claim is_made_from(original, result)
+  claim any blank: Cartridge { blank.game == original.game and is_made_from(blank, result) }
 
   // No add-on is ever damaged by another, so only a false tag can keep one from being removed.
   claim every allocation in tags_in(result) { is_sound(result, allocation.tag.owner) }
 
-  claim if tags_in(result).is_empty() { result == original }
+  claim if tags_in(result).is_empty() { result.game == original.game }
 
-  var current = copy original
-  for change in changes {
-    // Each removal and each install keeps this, so the rest follows for any number of them.
-    invariant is_made_from(original, current)
+  // Only a declaration changes the header.
+  claim if (every step in steps { step is :change(_) }) { result.has_layout_of(original) }
 
-    outcome = attempt(current, change)
-    if outcome.removed is some(removed) {
-      proof removal_is_made_from(original, change.name(), current, removed)
-      current = removed
-    }
+  // `blank` is the original game, with the areas that have been declared so far.
+  var current = copy original, blank = copy original
+  for i, step in steps {
+    // Each step keeps this, so the rest follows for any number of them.
+    invariant blank.game == original.game and is_made_from(blank, current)
+    invariant if (every done in steps[..i] { done is :change(_) }) { blank == original }
 
-    if outcome.added is some(added) {
-      proof addition_is_made_from(
-        original,
-        change.name(),
-        added.allocations,
-        current,
-        added.cartridge,
-      )
-      current = added.cartridge
+    match step {
+      :change(change) => current = after_change(blank, current, change)
+      :declare(areas) => {
+        after = more_filler.declare(current, areas) catch _ { continue }
+        if survey.of(after).allocations != survey.of(current).allocations { continue }
+        wider = Cartridge.new(original.game, after.bank_size, after.areas) catch _ {
+          panic("it has the layout of `after`")
+        }
+
+        proof declaration_is_made_from(blank, current, wider, after)
+        blank = wider
+        current = after
+      }
     }
   }
 
   prove every allocation in tags_in(current) { is_sound(current, allocation.tag.owner) } by {
-    is_never_damaged(original, allocation.tag.owner, current)
+    is_never_damaged(blank, allocation.tag.owner, current)
+  }
+
+  current
+}
+
+fn after_change(original: Cartridge, before: Cartridge, change: Change) -> Cartridge {
+  proved require change.is_well_formed() and is_made_from(original, before)
+  claim is_made_from(original, result)
+
+  var current = copy before
+  outcome = attempt(current, change)
+  if outcome.removed is some(removed) {
+    proof removal_is_made_from(original, change.name(), current, removed)
+    current = removed
+  }
+
+  if outcome.added is some(added) {
+    proof addition_is_made_from(
+      original,
+      change.name(),
+      added.allocations,
+      current,
+      added.cartridge,
+    )
+    current = added.cartridge
   }
 
   current
@@ -93,6 +128,24 @@ proof fn stays_in_place(hook: Allocation, before: Cartridge, after: Cartridge) {
 proof fn keeps_original(bottom: Level, original: Cartridge, before: Cartridge, after: Cartridge) {
   require has_original(bottom, original, before), carries(bottom, before, after)
   claim has_original(bottom, original, after)
+}
+
+// While the same tags are found, the areas have no bearing on what they record.
+proof fn declaration_is_made_from(
+  original: Cartridge,
+  before: Cartridge,
+  wider: Cartridge,
+  after: Cartridge,
+) {
+  require is_made_from(original, before), tags_in(after) == tags_in(before)
+  require after.game == before.game, wider.game == original.game, after.has_layout_of(wider)
+  require every a in tags_in(after) { a.is_valid_in(after) }
+
+  claim is_made_from(wider, after)
+
+  prove every a in tags_in(after) { remembers(a, wider, after) } by {
+    prove remembers(a, original, before) and a.is_valid_in(after)
+  }
 }
 
 proof fn removal_is_made_from(original: Cartridge, name: Str, before: Cartridge, after: Cartridge) {
