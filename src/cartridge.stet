@@ -142,8 +142,6 @@ pub proof fn is_made_in_any_order(made: Cartridge, areas: List<Area>) {
   }
 
   if is_permutation(areas, made.areas) {
-    permutation_all_pairs(areas, made.areas, (a, b) => a.span.is_apart_from(b.span))
-    prove are_valid_areas(areas, made.game.size)
     if Cartridge.new(made.game, made.bank_size, areas) returns other {
       have_one_order(other.areas, made.areas)
     }

@@ -11,8 +11,6 @@ proof fn stays_valid(allocation: Allocation, areas: [Area], before: Cartridge, a
   require is_declaration(areas, before, after)
   require allocation.is_valid_in(before), not is_covered(allocation, areas)
   claim allocation.is_valid_in(after)
-
-  permutation_has_same_items(after.areas, before.areas + areas)
 }
 
 // More filler makes no tag in an old area valid.

@@ -27,10 +27,9 @@ pub fn replay(original: Cartridge, steps: [Step]) -> Cartridge {
 
   // `blank` is the original game, with the areas that have been declared so far.
   var current = copy original, blank = copy original
-  for i, step in steps {
+  for step in steps {
     // Each step keeps this, so the rest follows for any number of them.
     invariant blank.game == original.game and is_made_from(blank, current)
-    invariant if (every done in steps[..i] { done is :change(_) }) { blank == original }
 
     match step {
       :change(change) => current = after_change(blank, current, change)
@@ -143,9 +142,7 @@ proof fn declaration_is_made_from(
 
   claim is_made_from(wider, after)
 
-  prove every a in tags_in(after) { remembers(a, wider, after) } by {
-    prove remembers(a, original, before) and a.is_valid_in(after)
-  }
+  prove every a in tags_in(after) { remembers(a, wider, after) }
 }
 
 proof fn removal_is_made_from(original: Cartridge, name: Str, before: Cartridge, after: Cartridge) {
