@@ -60,6 +60,21 @@ beside it is free at any length.
 protected.** A run of 40 inside it already has free space in its middle. And if a string's last
 letter ends a bank, its 00 in the next bank is in no margin.
 
+## Declaring more filler
+If the filler runs out, add to the image that you have. Its add-ons stay where they are:
+
+    cartpatch declare tmp/game.cart --filler 0x680..0x800:0 --filler 0x200..0x280:0
+
+`--filler` is written as for `create`, and is needed at least once. The command prints the map. It
+changes no byte of the game, and the new areas are like any other from then on. One that touches
+another stays a separate area.
+
+If any area is turned down, none is declared. The exit code is 2 for one that's badly written, is
+empty, goes past the end of the game, or overlaps another on the command line. Otherwise it's 1 if:
+- it overlaps an area that the image already has;
+- it overlaps an installed edit or hook, which could then never be undone; or
+- it holds valid tags, left by an earlier patching, that would damage an installed add-on or chain.
+
 ## Writing an add-on
     addon ann/double-jump 1      # its name, and a version from 0 to 65535
 
@@ -146,12 +161,21 @@ an install that's told where the old hooks were.
   overlaps something outside its chain or shares its place. A change that keeps a CRC-32 the same
   isn't noticed.
 
+**A declaration**
+- It changes no byte of the game, and gives the image just its old areas and the new ones. That's
+  what `create` makes of the same game and all of those areas, in any order.
+- Every tag that was found is still found, and any other that's found is in a new area.
+- It's turned down as a mistake just when a new area is empty, goes past the end of the game or
+  overlaps another new one. Otherwise it's only refused if one overlaps an old area, an edit or a
+  hook, or if it brings more tags into an image that has some.
+
 **Any history of an image that began with no add-ons** (`replay` in src/proofs/replay.stet). After
-any installs, upgrades and removals, by force or not:
+any installs, upgrades and removals, by force or not, and any declarations that bring in no tags:
 - each chain has one order. The game has bytes with the newest hook's checksum, each copy begins
   with bytes that have the next older hook's, and the oldest copy begins with the game's own;
 - no add-on is damaged, so a removal is only refused if it would complete a false tag;
-- if no add-on is left, the image is the original, byte for byte.
+- if no add-on is left, the game is the original, byte for byte. So is the header, if nothing was
+  declared.
 
 **Any history of one add-on, in any image** (`outlast` in src/proofs/history.stet). Install an
 add-on, and then install, upgrade and remove any others, by force or not:
@@ -162,7 +186,8 @@ add-on, and then install, upgrade and remove any others, by force or not:
 - if it has no hook, removing it then gives back every byte that it changed, and changes no byte
   that isn't its own. That's only refused if it would complete a false tag.
 
-Neither covers changes that other tools make to the image along the way.
+Neither covers changes that other tools make to the image along the way, and the second doesn't
+cover declarations.
 
 **Checked on every install and removal,** before anything is saved: the change hasn't completed a
 false tag, which could hide a real one. The proofs that the right tags are found afterward, and so
@@ -173,6 +198,8 @@ that an add-on can be removed, rest on this check. It's proved to refuse for no 
 - that an install or an upgrade is only refused for a good reason, and that all free space is found;
 - that nothing is installed while a tag is lost, and that an upgrade can't be to an earlier version;
 - that no hook joins a chain in which another hook's bytes or `then` bytes are damaged;
+- that tags in a new area stop a declaration just when they'd break a whole chain, or do new damage
+  to an add-on that has all of its own;
 - that each command reads the right files and saves the changed image, and that after a refusal the
   file is untouched. It's proved that files are only written by calls that save the whole of one;
 - that a crash, a failing disk or two runs at once leave the old image or the new one;
