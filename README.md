@@ -63,7 +63,7 @@ letter ends a bank, its 00 in the next bank is in no margin.
 ## Declaring more filler
 If the filler runs out, add to the image that you have. Its add-ons stay where they are:
 
-    cartpatch declare tmp/game.cart --filler 0x680..0x800:0 --filler 0x200..0x280:0
+    cartpatch declare tmp/game.cart --filler 0x680..0x800:0 --filler 0x280..0x300:0
 
 `--filler` is written as for `create`, and is needed at least once. The command prints the map. It
 changes no byte of the game, and the new areas are like any other from then on. One that touches
