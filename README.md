@@ -119,9 +119,16 @@ That goes for the game's bytes and for your hook's own, which a newer hook moves
 relative branch, half of an instruction, or a call that counts on its bank will break there.
 
 ## What's proved
-These hold for any image, and for any add-on that the parser returns. They're about an image in
-memory, and say what a change does when it goes ahead. An upgrade is proved to be a removal and then
-an install that's told where the old hooks were.
+These hold for any image and any add-on, once they've been read into memory, and say what a change
+does when it goes ahead. An upgrade is proved to be a removal and then an install, so the rules for
+both apply to it.
+
+**They only protect what the tool finds.** A piece, edit or hook whose tag is damaged, or is outside
+the declared filler, isn't found. Another add-on may overwrite it, and it stays when its own
+add-on is removed.
+
+A *false tag* here is untagged data that a change would turn into a valid tag. The 4-byte checksum
+before a hook's copy counts as part of that copy, and not of its tag.
 
 **Reading**
 - A tag and an image each read back as they were written. An image that's read and saved again has
@@ -139,21 +146,22 @@ an install that's told where the old hooks were.
   only tested.
 - It puts each hook's bytes in the game or the next newer copy. The hook's own copy has what was
   there, and then its `then` bytes. A hook with `was` found those bytes at the end of its chain.
-- A hook has the place of the old version's hook with that address and length, or else is the
-  newest.
+- A hook is the newest in its chain, unless the old version had a hook in that chain. Then it keeps
+  that one's place.
 - Each piece is aligned as it asked, is in the bank that it asked for, and overlaps no other. Each
   copy is in the bank that it asked for. Each tag and its body are inside one bank and one area.
 - It writes a valid tag for each piece, edit and hook, which records the bytes that were replaced.
-- It takes no space that an add-on has, and changes no byte of a tag, a piece, an edit or `then`
-  bytes that were found in the image. Here and below, a tag doesn't include the checksum before a
-  copy.
+- It takes no space that another add-on has, and doesn't change that add-on's tags, pieces, edits or
+  `then` bytes.
 - Removing the add-on straight away goes ahead, and gives back the image byte for byte.
 
 **A removal**
 - It puts back the bytes that the add-on's tags record, and changes nothing else. What a hook
   replaced goes to the game or the next newer copy. With `--force`, it leaves an edit or a hook
-  whose record is damaged. The other add-ons' tags stay valid, and their tags, pieces and `then`
-  bytes don't change, so damage to those stays in view.
+  whose copy of the replaced bytes is damaged.
+- The other add-ons' tags are still found, and their tags, pieces and `then` bytes don't change, so
+  damage to those stays in view. But undoing a hook writes over the start of the next newer copy,
+  and its checksum, even if they were damaged.
 - Without `--force`, it changes no byte of another add-on's edits either.
 - It's only refused if the add-on isn't there, if it would complete a false tag, or, without
   `--force`, if the add-on is damaged. That means that its tags aren't one whole set, that a
@@ -181,7 +189,7 @@ any installs, upgrades and removals, by force or not, and any declarations that 
 add-on, and then install, upgrade and remove any others, by force or not:
 - its pieces, edits and `then` bytes stay as they were, its copies don't move, and its tags are all
   still found;
-- its hooks' very bytes are still in the game or the next newer copy, if the image began with no
+- its hooks' exact bytes are still in the game or the next newer copy, if the image began with no
   clashing edits or hooks, no damaged copy and no add-on twice in a chain;
 - if it has no hook, removing it then gives back every byte that it changed, and changes no byte
   that isn't its own. That's only refused if it would complete a false tag.
@@ -191,13 +199,17 @@ cover declarations.
 
 **Checked on every install and removal,** before anything is saved: the change hasn't completed a
 false tag, which could hide a real one. The proofs that the right tags are found afterward, and so
-that an add-on can be removed, rest on this check. It's proved to refuse for no other reason.
+that an add-on can be removed, rest on this check. The check is proved to stop nothing else.
 
 **Only tested:**
 - that an add-on's text is read as its author meant it, whichever line endings it has;
+- that each `--filler` and the bank size are read as you wrote them, and the exit codes;
+- that no add-on or image crashes a whole command. Decoding an image, finding its tags and removing
+  an add-on are proved not to crash;
 - that an install or an upgrade is only refused for a good reason, and that all free space is found;
 - that nothing is installed while a tag is lost, and that an upgrade can't be to an earlier version;
-- that no hook joins a chain in which another hook's bytes or `then` bytes are damaged;
+- that no hook joins a chain in which another hook's bytes or `then` bytes are damaged. An upgrade
+  only looks for damage once the old version is out, so it misses any that was written over then;
 - that tags in a new area stop a declaration just when they'd break a whole chain, or do new damage
   to an add-on that has all of its own;
 - that each command reads the right files and saves the changed image, and that after a refusal the
