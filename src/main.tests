@@ -840,6 +840,61 @@ test "declare names the add-on that an area would cost" with scenarios {
   })
 }
 
+// Makes an image whose first area has dashes, but was declared without its filler byte. ann has a
+// piece of 10 bytes in the second.
+fn create_with_wrong_filler() {
+  write_file("game", concat(["g".repeat(64), "-".repeat(96), "g".repeat(96), ".".repeat(256)]))
+  areas = "--filler 0x40..0xa0 --filler 0x100..0x200:0x2e"
+  expect output_of("create cart game --bank-size 256 {areas}") == """
+    bank   0  ................????????????????????????........................
+    bank   1  ________________________________________________________________
+              . game   _ free   ? untagged   # taken
+
+    0x000040..0x0000a0   96  untagged data
+    0x000100..0x000200  256  free
+
+    256 of 352 filler bytes free, and at most 256 in a row
+
+    """
+
+  write_file("ann", "addon ann 1\npiece words\n  \"Pres start\"\n")
+  expect output_of("install cart ann") == """
+    installed ann version 1
+      0x000119..0x000123  piece words
+    221 of 352 filler bytes free, and at most 221 in a row
+
+    """
+}
+
+test "declare corrects an area's filler byte, unless an add-on is in it" with scenarios {
+  with_game(() => {
+    create_with_wrong_filler()
+    before = image()
+    expect_refusal(
+      "declare cart --filler 0x40..0xa0:0x2d --filler 0x100..0x200:0",
+      "declare more filler",
+      "the filler area 0x000100..0x000200 has a tag of ann, so its byte can't be changed",
+    )
+
+    expect output_of("declare cart --filler 0x40..0xa0:0x2d") == """
+      bank   0  ................________________________........................
+      bank   1  #########_______________________________________________________
+                . game   _ free   ? untagged   # taken
+
+      0x000040..0x0000a0   96  free
+      0x000100..0x000123   35  ann: a piece at 0x000119..0x000123
+      0x000123..0x000200  221  free
+
+      ann version 1: 1 piece and 0 edits, in 35 bytes
+
+      317 of 352 filler bytes free, and at most 221 in a row
+
+      """
+
+    expect image().last_items(512) == before.last_items(512)
+  })
+}
+
 const demo_jump: [u8] = embed "../demo/jump.addon"
 const demo_dash: [u8] = embed "../demo/dash.addon"
 
