@@ -34,7 +34,7 @@ fn on_grid(drawn: [(Step, Steps, u8)]) -> List<Area> {
   drawn.map(((at, size, filler)) => area(64 * at, 64 * (at + size), filler))
 }
 
-test "a fresh image becomes what `create` makes of all the areas" (
+test "a fresh image becomes what `create` makes of all the areas but those that are replaced" (
   drawn: List<(Step, Steps, u8)>,
   old_count: Steps,
 ) {
@@ -48,12 +48,26 @@ test "a fresh image becomes what `create` makes of all the areas" (
     return
   }
 
-  created = Cartridge.new(game, 256, areas.reversed()) catch _ {
+  kept = old_areas.filter(had => {
+    not new_areas.any(new => new.span == had.span and new.filler != had.filler)
+  })
+
+  created = Cartridge.new(game, 256, (kept + new_areas).reversed()) catch _ {
     expect declare(before, new_areas) fails :overlaps(_)
     return
   }
 
   expect declare(before, new_areas).encode() == created.encode()
+}
+
+test "whichever filler bytes were wrong at first, one declaration can put them all right" (
+  bytes: [(u8, u8); 4],
+) {
+  right = List.filled_by(4, i => area(200 * i, 200 * i + 200, bytes[i].0))
+  guessed = List.filled_by(3, i => Area { ..right[i], filler: bytes[i].1 })
+  wanted = cartridge_with(right)
+  before = Cartridge.new(wanted.game, 256, guessed)
+  expect declare(before, right.filter(new => not guessed.has(new))).encode() == wanted.encode()
 }
 
 fn with_added(before: Cartridge, text: Str) -> Cartridge {

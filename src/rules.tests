@@ -5,6 +5,7 @@ import codec
 import random
 import ./add_on
 import ./cartridge { Area, Cartridge }
+import ./messages
 import ./more_filler
 import ./patch
 import ./samples { area, cartridge_with, tagged }
@@ -22,6 +23,13 @@ type EditLength = Int where 1 <= it <= 24
 // A new area begins in or near the filler that isn't declared at first.
 type AreaStart = Int where 400 <= it <= 620
 type AreaLength = Int where 1 <= it <= 120
+
+// The bytes that the game is padded with.
+table Padding | byte: u8 {
+  ones        | 0xff
+  zeros       | 0
+  letters     | 'x'
+}
 
 // The places where edits and hooks begin. An add-on can have one in each.
 table Zone      | start: Int {
@@ -44,6 +52,7 @@ type Step =
   | remove(Author)
   | force(Author)
   | declare(AreaStart, AreaLength)
+  | declare_again(Few, Padding)  // This counts through the areas that the image has.
 
 // What the model knows of an installed add-on.
 // It has a copy for each of the plan's changes.
@@ -299,11 +308,13 @@ fn try_plan(
     } else if has_conflict(plan, areas, present) {
       expect e is :conflicts(_)
     } else {
-      // Any plan with one piece that can go in any bank fits in an empty image, if it has no hook.
+      // Any plan with one piece that can go in any bank fits in an empty image, if it has no hook
+      // and the first areas have their right bytes.
       is_small = plan.second is none
         and plan.first.bank is none
         and plan.changes().all(change => change.hook is none)
-      expect e is :no_room(_) and not (present.is_empty() and is_small)
+      is_empty = present.is_empty() and original().areas.all(first => areas.has(first))
+      expect e is :no_room(_) and not (is_empty and is_small)
     }
 
     return
@@ -323,7 +334,24 @@ fn try_area(
 ) {
   (start, end) = (new.span.start, new.span.end)
   changes = present.values().flat_map(add_on => add_on.plan.changes())
-  if (any at in start..end { area_at(areas, at) is not none }) {
+  if areas.find_where(other => other.span == new.span and other.filler != new.filler) is some(i) {
+    owners = extents_in(current.game, original().game, present)
+      .filter(extent => start <= extent.start < end)
+      .map(extent => extent.owner)
+    after = more_filler.declare(current, [new]) catch e {
+      refusal = messages.cannot_declare(e)
+      expect not owners.is_empty()
+      for author in Author.all {
+        expect refusal.contains(author.name) == owners.has(author.name)
+      }
+
+      return
+    }
+
+    expect owners.is_empty() and after.game == current.game
+    current = after
+    areas[i] = new
+  } else if (any at in start..end { area_at(areas, at) is not none }) {
     expect more_filler.declare(current, [new]) fails :overlaps(_)
   } else if (any at in start..end { changes.any(change => change.start <= at < change.end) }) {
     expect more_filler.declare(current, [new]) fails :covers(_)
@@ -357,6 +385,10 @@ fn check_history(steps: [Step]) {
       }
       :declare(start, length) =>
         try_area(area(start, start + length), edit current, edit areas, present)
+      :declare_again(number, padding) => {
+        again = Area { ..areas[number % areas.size], filler: padding.byte }
+        try_area(again, edit current, edit areas, present)
+      }
     }
 
     if step is :remove(author) | :force(author) { chains.update(author, []) }
@@ -425,6 +457,10 @@ fn check_long_history(
   for _ in 0..40 {
     if declares and rng.below(5) == 0 {
       steps.push(:declare(400 + rng.below(221), 1 + rng.below(120)))
+    }
+
+    if declares and rng.below(5) == 0 {
+      steps.push(:declare_again(rng.below(4), Padding.all[rng.below(3)]))
     }
 
     author = Author.all[rng.below(3)]
