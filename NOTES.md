@@ -1,10 +1,7 @@
 # Notes
 
 ## Open questions about the spec
-- Is it right that `declare` refuses an area that would cost me an installed add-on? Its ticket
-  lists no such refusal, but rules 1, 6 and 11 need the two that are described below. They also
-  apply to an image that's fresh from `create`, if its game came with add-ons in it, since nothing
-  tells that from one in use. `create` would take those areas.
+None.
 
 ## Rules that must always hold
 1. When I remove an add-on, I get back every byte that it changed, whatever else was installed,
@@ -29,19 +26,25 @@
     each of its hooks once, in order, to the game's own bytes. The image alone gives that order,
     even if two hooks write the same bytes.
 12. Once every add-on is removed, in any order, my image is back byte for byte, except that its
-    header keeps the areas that I've declared since. Rule 1's exception can rule out an order.
+    header keeps the areas that I've declared since, in place of any that they replaced. Rule 1's
+    exception can rule out an order.
 13. Forcing one add-on out never hides damage to another's `then` bytes.
-14. Declaring filler changes no byte of the game. If any area is turned down, none is declared.
+14. Declaring filler, or correcting a filler byte, changes no byte of the game and costs no add-on a
+    tag. If any area is turned down, none is declared.
 15. On an image that's fresh from `create`, `declare` gives byte for byte what `create` would have
-    made from the old areas and the new ones together.
+    made from the new areas and the old ones that they don't replace. But if the game came with
+    add-ons in it, `declare` still refuses an area that would cover an edit or a hook, bring in tags
+    that do damage, or replace an area that holds a tag.
 
 ## Other rules that a user would notice
-- The image's header declares the filler areas. `create` writes it, and `declare` adds to it.
-  Nothing takes an area away.
+- The image's header declares the filler areas. `create` writes it, and `declare` adds to it or
+  corrects a filler byte. Nothing takes an area away, or changes its start or end.
 - `create` never replaces a file. Areas can't overlap, and a piece stays inside one area even if the
   next one touches it.
 - `declare` exits with 2 for a mistake in its own areas, before it compares them with the image's.
-  It exits with 1 if one overlaps an area that the image has, even the very same, and names both.
+  It exits with 1 if one overlaps an area that the image has and doesn't replace it, and names both.
+- `declare` won't replace an area that holds a real tag, even a damaged add-on's. It names each such
+  add-on once for each area. Untagged data doesn't stop it.
 - `declare` refuses, with 1, an area that shares a byte with an installed edit or hook, even a
   damaged one. That add-on's tag would stop being real, so it could never be undone.
 - A valid tag in a new area is real, as it is after `create`. But `declare` refuses, with 1, if such

@@ -69,9 +69,13 @@ If the filler runs out, add to the image that you have. Its add-ons stay where t
 changes no byte of the game, and the new areas are like any other from then on. One that touches
 another stays a separate area.
 
+To correct a wrong filler byte, declare the area again with the same START and END and the right
+byte. That replaces the old area, and is like a new one in all else.
+
 If any area is turned down, none is declared. The exit code is 2 for one that's badly written, is
 empty, goes past the end of the game, or overlaps another on the command line. Otherwise it's 1 if:
-- it overlaps an area that the image already has;
+- it overlaps an area that the image already has, and doesn't replace it;
+- it would replace an area that holds an add-on's tag;
 - it overlaps an installed edit or hook, which could then never be undone; or
 - it holds valid tags, left by an earlier patching, that would damage an installed add-on or chain.
 
@@ -170,12 +174,12 @@ before a hook's copy counts as part of that copy, and not of its tag.
   isn't noticed.
 
 **A declaration**
-- It changes no byte of the game, and gives the image just its old areas and the new ones. That's
-  what `create` makes of the same game and all of those areas, in any order.
+- It changes no byte of the game, and gives the image just the new areas and the old ones that they
+  don't replace. That's what `create` makes of the same game and all of those areas, in any order.
 - Every tag that was found is still found, and any other that's found is in a new area.
 - It's turned down as a mistake just when a new area is empty, goes past the end of the game or
-  overlaps another new one. Otherwise it's only refused if one overlaps an old area, an edit or a
-  hook, or if it brings more tags into an image that has some.
+  overlaps another new one. Otherwise it's only refused if one overlaps an old area that isn't
+  replaced, a tag, an edit or a hook, or if it brings more tags into an image that has some.
 
 **Any history of an image that began with no add-ons** (`replay` in src/proofs/replay.stet). After
 any installs, upgrades and removals, by force or not, and any declarations that bring in no tags:

@@ -161,13 +161,13 @@ proof fn have_one_order(a: [Area], b: [Area]) {
   claim a == b
 }
 
-pub proof fn are_valid_together(a: Cartridge, b: Cartridge) {
-  require a.game.size == b.game.size
-  require every first in a.areas {
-    every second in b.areas { first.span.is_apart_from(second.span) }
+pub proof fn are_valid_together(areas: [Area], other: Cartridge) {
+  require are_valid_areas(areas, other.game.size)
+  require every first in areas {
+    every second in other.areas { first.span.is_apart_from(second.span) }
   }
 
-  claim are_valid_areas(a.areas + b.areas, a.game.size)
+  claim are_valid_areas(areas + other.areas, other.game.size)
 }
 
 pub spec fn Cartridge.declares(self, part: Span) -> Bool {

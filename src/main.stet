@@ -14,7 +14,7 @@ import ./survey
 type Command =
   // make an image of a game, and declare its filler
   | create(image: cli.File, game: cli.File, Create)
-  // declare more filler in an image
+  // declare more filler in an image, or correct an area's filler byte
   | declare(image: cli.File, Declare)
   // print the space map, and any conflicting edits
   | map(image: cli.File)

@@ -95,6 +95,9 @@ pub fn cannot_declare(refusal: CannotDeclare) -> Text {
     :overlaps(overlaps) => overlaps.map(overlap => {
       "the area {overlap.area} overlaps the filler area {overlap.declared}, which is declared already"
     })
+    :in_use(tenants) => tenants.map(tenant => {
+      "the filler area {tenant.area} has a tag of {tenant.owner}, so its byte can't be changed"
+    })
     :covers(covered) => covered.map(part => {
       "the area {part.area} overlaps the {part.kind.noun} that {part.owner} made at {part.site}"
     })

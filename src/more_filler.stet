@@ -1,5 +1,5 @@
-// Adds filler areas to an image that may be in use. It returns a new cartridge, so a refusal
-// changes nothing.
+// Adds filler areas to an image that may be in use, or corrects their filler bytes. It returns a
+// new cartridge, so a refusal changes nothing.
 part proofs/more_filler
 
 import ./cartridge { Area, Cartridge }
@@ -12,19 +12,39 @@ import ./tag { Kind, Name }
 pub type CannotDeclare =
   | invalid(cartridge.Invalid)  // `create` wouldn't take these areas either.
   | overlaps(List<Overlap>)
+  | in_use(List<Tenant>)
   | covers(List<Covered>)
   | would_damage(List<Damage>)  // The new areas have valid tags in them, which would do this.
 
 // A new area, and one that the image has.
 pub data Overlap { area: Span, declared: Span }
 
+// An area that would be replaced, and an add-on that has a tag in it.
+pub data Tenant { area: Span, owner: Name }
+
 // An edit or a hook that's installed, and the first new area that overlaps it.
 pub data Covered { area: Span, owner: Name, kind: Kind, site: Span }
+
+// Whether one of the new areas has this one's start and end, but another byte.
+spec fn is_replaced(declared: Area, areas: [Area]) -> Bool {
+  any area in areas {
+    area.span == declared.span and area.filler != declared.filler
+  }
+}
+
+spec fn not_replaced(before: Cartridge, areas: [Area]) -> List<Area> {
+  before.areas.filter(declared => not is_replaced(declared, areas))
+}
 
 spec fn overlap(areas: [Area], others: [Area]) -> Bool {
   any area in areas {
     any other in others { not area.span.is_apart_from(other.span) }
   }
+}
+
+// Whether the allocation's tag or body shares a byte with one of the areas.
+spec fn is_in(allocation: Allocation, areas: [Area]) -> Bool {
+  any area in areas { not area.span.is_apart_from(allocation.span) }
 }
 
 // Whether the allocation's edit or hook shares a byte with one of the areas.
@@ -34,11 +54,11 @@ spec fn is_covered(allocation: Allocation, areas: [Area]) -> Bool {
   }
 }
 
-// Whether it's the same game, with the old areas and the new ones.
+// Whether it's the same game, with the new areas and the old ones that they don't replace.
 pub spec fn is_declaration(areas: [Area], before: Cartridge, after: Cartridge) -> Bool {
   after.game == before.game
     and after.bank_size == before.bank_size
-    and is_permutation(after.areas, before.areas + areas)
+    and is_permutation(after.areas, not_replaced(before, areas) + areas)
 }
 
 pub fn declare(before: Cartridge, areas: [Area]) -> Cartridge fails CannotDeclare {
@@ -46,10 +66,10 @@ pub fn declare(before: Cartridge, areas: [Area]) -> Cartridge fails CannotDeclar
 
   claim if succeeds { is_declaration(areas, before, result) }
 
-  // It's what `create` makes of all the areas, in whatever order that's given them.
+  // It's what `create` makes of those areas, in whatever order that's given them.
   claim every all: List<Area> {
     if succeeds
-        and is_permutation(all, before.areas + areas)
+        and is_permutation(all, not_replaced(before, areas) + areas)
         and Cartridge.new(before.game, before.bank_size, all) returns created {
       created == result
     }
@@ -68,7 +88,11 @@ pub fn declare(before: Cartridge, areas: [Area]) -> Cartridge fails CannotDeclar
 
   // Why it may be refused. With no add-on in the image, that's only for what `create` would refuse.
   claim (fails :invalid(_)) == not cartridge.are_valid_areas(areas, before.game.size)
-  claim if fails :overlaps(_) { overlap(areas, before.areas) }
+  claim if fails :overlaps(_) { overlap(areas, not_replaced(before, areas)) }
+  claim if fails :in_use(_) {
+    any allocation in tags { is_in(allocation, areas) }
+  }
+
   claim if fails :covers(_) {
     any allocation in tags { is_covered(allocation, areas) }
   }
@@ -82,9 +106,11 @@ pub fn declare(before: Cartridge, areas: [Area]) -> Cartridge fails CannotDeclar
   // The new areas are checked by themselves first, since a mistake in them comes before a refusal.
   added = with_areas(before, areas)
 
+  kept = before.areas.filter(declared => not replaces(added, declared))
+  prove kept == not_replaced(before, areas)
   var overlaps = List<Overlap>()
-  for declared in before.areas {
-    invariant if not overlaps.is_empty() { overlap(added.areas, before.areas) }
+  for declared in kept {
+    invariant if not overlaps.is_empty() { overlap(added.areas, kept) }
 
     for area in added.areas_over(declared.span) {
       overlaps.push(Overlap { area: area.span, declared: declared.span })
@@ -93,13 +119,17 @@ pub fn declare(before: Cartridge, areas: [Area]) -> Cartridge fails CannotDeclar
 
   if not overlaps.is_empty() { fail :overlaps(overlaps) }
 
-  // A tag isn't real if its edit or hook is in the filler, so that could never be undone.
+  // A tag isn't real unless it records its area's filler byte.
   found = survey.of(before)
+  tenants = tenants_of(added, found)
+  if not tenants.is_empty() { fail :in_use(tenants) }
+
+  // Nor is it if its edit or hook is in the filler, so that could never be undone.
   covered = covered_by(added, found)
   if not covered.is_empty() { fail :covers(covered) }
 
-  proof cartridge.are_valid_together(before, added)
-  after = with_areas(before, before.areas + added.areas)
+  proof cartridge.are_valid_together(kept, added)
+  after = with_areas(before, kept + added.areas)
   prove is_declaration(areas, before, after)
   proof keeps_tags(areas, before, after)
   prove every all: List<Area> {
@@ -124,6 +154,27 @@ pub fn declare(before: Cartridge, areas: [Area]) -> Cartridge fails CannotDeclar
 // The same game, with just these areas.
 fn with_areas(current: Cartridge, areas: [Area]) -> Cartridge fails CannotDeclare {
   Cartridge.new(current.game, current.bank_size, areas) catch e { fail CannotDeclare.invalid(e) }
+}
+
+fn replaces(added: Cartridge, declared: Area) -> Bool {
+  claim result == is_replaced(declared, added.areas)
+
+  added.areas_over(declared.span)
+    .any(area => area.span == declared.span and area.filler != declared.filler)
+}
+
+// Each add-on comes once for each area, in order of address.
+fn tenants_of(added: Cartridge, found: Survey) -> List<Tenant> {
+  claim result.is_empty()
+    == every allocation in found.allocations { not is_in(allocation, added.areas) }
+
+  var tenants = Set<Tenant>()
+  for allocation in found.allocations {
+    area = added.areas_over(allocation.span).first() else continue
+    tenants.add(Tenant { area: area.span, owner: allocation.tag.owner })
+  }
+
+  tenants.keys()
 }
 
 // In order of address.

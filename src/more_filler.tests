@@ -101,6 +101,23 @@ test "each hook that an area would cover is listed, even if it's damaged" {
   expect declare(before, [area(11, 20)]) fails :covers(_)
 }
 
+test "another byte only replaces an area with the very same start and end" {
+  before = cartridge_with([area(100, 200), area(200, 300)])
+  (start, end) = each((100, 199), (101, 200), (99, 200), (100, 300))
+  expect declare(before, [area(start, end, 0)]) fails :overlaps(_)
+}
+
+test "each add-on in an area that would be replaced is listed once, even if it's damaged" {
+  var before = cartridge_with([area(0, 256), area(256, 512), area(512, 768)])
+  before = with_added(before, "addon ann 1\npiece p bank 1\n01\npiece q bank 1\n02")
+  before = with_added(before, "addon bob 1\npiece p bank 1\n01\npiece q bank 2\n02")
+  before.write(each(256, 281), "?")
+  expect declare(before, [area(0, 256, 0), area(256, 512, 0)]) fails :in_use([
+    Tenant { area: Span { start: 256, end: 512 }, owner: "ann" },
+    Tenant { area: Span { start: 256, end: 512 }, owner: "bob" },
+  ])
+}
+
 fn owners_in(current: Cartridge) -> List<Name> { survey.of(current).by_owner().keys() }
 
 test "a valid tag in a new area is real, and one from another address is only data" {
@@ -147,6 +164,16 @@ test "old tags can't damage an add-on by its name, its edit or its place in a ch
 
   // Without ann, they harm nobody.
   expect owners_in(declare(patch.remove(before, "ann"), [area(600, 700)])).size == 1
+}
+
+test "the right byte brings in an area's tags, unless they'd damage an add-on" {
+  leftovers = with_leftovers_of("addon bob 1\nedit 8\nea")
+  mistaken = declare(leftovers, [area(600, 700, 0)])
+  expect owners_in(mistaken).is_empty()
+  expect owners_in(declare(mistaken, [area(600, 700)])) == ["bob"]
+  expect declare(with_added(mistaken, "addon ann 1\nedit 8\nea"), [
+    area(600, 700),
+  ]) fails :would_damage(_)
 }
 
 test "an old hook can't break a chain, even if the hooks in it would stay undamaged" {

@@ -96,6 +96,12 @@ image.unlink()
 run("create", "game.cart", "game.bin", "--bank-size", str(BANK), parts[0])
 assert run("declare", "game.cart", *parts[:0:-1]) == created
 assert run("declare", "game.cart", *parts, code=1).count("declared already") == len(parts)
+wrong = [f"{part}:0" for part in parts]
+tags = [line.split() for line in created.splitlines() if "the copy for its hook" in line]
+tenants = {(min(int(tag[0][:8], 16) // (64 * BANK), 2), tag[2]) for tag in tags}
+assert run("declare", "game.cart", *wrong, code=1).count("has a tag of") == len(tenants)
+run("declare", "game.cart", *wrong[2:-1])
+assert run("declare", "game.cart", *parts[2:-1]) == created
 assert image.read_bytes() == whole
 
 # Each run of filler leaves a hole of 30 bytes between its margins.

@@ -1,27 +1,29 @@
 // Why declaring more filler keeps every tag that was real.
 part of more_filler
 
-// Whether the areas have been added, and are clear of the old ones and of every edit and hook.
+// Whether the areas have been added, and are clear of every tag, edit and hook.
 spec fn is_safe_declaration(areas: [Area], before: Cartridge, after: Cartridge) -> Bool {
-  is_declaration(areas, before, after)
-    and every allocation in survey.of(before).allocations { not is_covered(allocation, areas) }
+  is_declaration(areas, before, after) and every allocation in survey.of(before).allocations {
+    not is_in(allocation, areas) and not is_covered(allocation, areas)
+  }
 }
 
 proof fn stays_valid(allocation: Allocation, areas: [Area], before: Cartridge, after: Cartridge) {
   require is_declaration(areas, before, after)
-  require allocation.is_valid_in(before), not is_covered(allocation, areas)
+  require allocation.is_valid_in(before)
+  require not is_in(allocation, areas), not is_covered(allocation, areas)
   claim allocation.is_valid_in(after)
 }
 
-// More filler makes no tag in an old area valid.
+// More filler makes no tag valid in an old area that stays.
 proof fn was_valid(allocation: Allocation, areas: [Area], before: Cartridge, after: Cartridge) {
   require is_declaration(areas, before, after), allocation.is_valid_in(after)
   claim allocation.is_valid_in(before) or any area in areas { allocation.span.is_within(area.span) }
-  claim every kept in before.areas {
+  claim every kept in not_replaced(before, areas) {
     if not allocation.span.is_apart_from(kept.span) { allocation.is_valid_in(before) }
   }
 
-  permutation_has_same_items(after.areas, before.areas + areas)
+  permutation_has_same_items(after.areas, not_replaced(before, areas) + areas)
 }
 
 // A tag could only be hidden by a false one, which an earlier real tag would still hide.
