@@ -342,6 +342,9 @@ fn poke(address: Size, byte: u8) {
   write_file("cart", bytes)
 }
 
+const declare_hint =
+  "its other tags may be in filler that isn't declared yet, so try `declare` first"
+
 const force_hint = "`remove --force` takes out what's left of a damaged add-on"
 const copy_hint = "that may leave an edit in the game, so keep a copy of the image"
 const not_undone = "wasn't undone, so the game may still use the freed space"
@@ -465,6 +468,34 @@ test "force warns of the edits that it leaves, and so does the advice to use it"
     }
 
     expect cartridge.decode(image()).game == concat([with_dan_damaged()[..64], ".".repeat(192)])
+  })
+}
+
+// The tag of dan's edit is at 0x20, and that of its piece at 0x52.
+fn with_dan_in_two_areas() -> List<u8> {
+  tags = "544147452e0301000100020004003628495c100000007865603364616e7156661b6d766d69"
+    + "2e".repeat(13)
+    + "544147502e0301000000020004006c2e542a64616e7e4c146465747769"
+  concat([
+    "g".repeat(16),
+    "warz",
+    "g".repeat(12),
+    codec.from_hex(tags) else panic("it isn't hex"),
+    ".".repeat(145),
+  ])
+}
+
+test "a refusal for missing tags advises declare before force, and that mends it" with scenarios {
+  with_game(() => {
+    write_file("game", with_dan_in_two_areas())
+    write_file("bob", "addon bob 1\npiece code\n  01\n")
+    _ = output_of("create cart game --bank-size 256 --filler 0x52..0x100:0x2e")
+    lost = "some of the tags of dan are missing, or don't belong together"
+    reasons = "{lost}\n  {declare_hint}\n  {force_hint}\n  {copy_hint}"
+    expect_refusal("install cart bob", "install bob", reasons)
+
+    _ = output_of("declare cart --filler 0x20..0x52:0x2e")
+    expect output_of("install cart bob").starts_with("installed bob version 1\n")
   })
 }
 
