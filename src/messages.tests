@@ -1,4 +1,5 @@
 import ./cartridge { Cartridge }
+import ./more_filler
 import ./samples { area, cartridge_with }
 
 type Length = Int where 1 <= it <= 8
@@ -63,6 +64,47 @@ test "each edit that force leaves in the game is warned of, and no other is" (pa
   other = add_on.parse("addon b 1\npiece p\n00")
   _ = patch.install(damaged, other) catch e {
     expect cannot_install(other, e).ends_with(copy_hint) == lacks_tag
+  }
+}
+
+// What's said of each refusal to remove or upgrade one of these add-ons, or to install another.
+fn refusals_in(image: Cartridge, installed: [AddOn]) -> List<Text> {
+  var said = List<Text>()
+  for new in installed {
+    _ = patch.remove(image, new.name) catch e { said.push(cannot_remove(new.name, e)) }
+    _ = patch.upgrade(image, new) catch e { said.push(cannot_install(new, e)) }
+  }
+
+  other = add_on.parse("addon c 1\npiece p\n00")
+  _ = patch.install(image, other) catch e { said.push(cannot_install(other, e)) }
+  said
+}
+
+test "force is never advised for missing tags before declare is, which finds any that are whole" (
+  is_declared: [Bool; 3],
+  damaged_at: List<u16>,
+) {
+  areas = List.filled_by(3, i => area(256 + 256 * i, 512 + 256 * i))
+  installed = [
+    add_on.parse("addon a 1\npiece p bank 1\n01\npiece q bank 2\n02\nedit 8\nea"),
+    add_on.parse("addon b 1\npiece p bank 2\n03\nhook old 20 bank 3\nea"),
+  ]
+  var whole = cartridge_with(areas)
+  for new in installed { whole = patch.install(whole, new).cartridge }
+  for at in damaged_at.first_items(2) { flip(edit whole, at % 1024) }
+
+  declared = areas.filter(part => is_declared[part.span.start / 256 - 1])
+  image = Cartridge.new(whole.game, 256, declared)
+  advice = "its other tags may be in filler that isn't declared yet, so try `declare` first"
+  for refusal in refusals_in(image, installed) {
+    lacks_tags = refusal.contains("are missing")
+    expect refusal.count(advice) == if lacks_tags { 1 } else { 0 }
+    expect refusal.contains("\n  {advice}\n  `remove --force`") == lacks_tags
+  }
+
+  if damaged_at.is_empty() {
+    mended = more_filler.declare(image, areas.filter(part => not declared.has(part)))
+    expect refusals_in(mended, installed).is_empty()
   }
 }
 
