@@ -106,5 +106,7 @@ None.
   address, and then once if the add-on's tags aren't one whole set. That last warning says "edit",
   since nothing tells what a missing tag was for. A refusal that advises `--force` and lists either
   kind of damage ends by advising a copy of the image. Other damage gets neither.
+- A refusal that lists missing tags and advises `--force` says once, just before that advice, to try
+  `declare` first, since the other tags may be in filler that isn't declared yet.
 - Nothing can be installed while an add-on lacks some of its tags. One that has lost all of them is
   just untagged data, and its edits and hooks are no longer protected.

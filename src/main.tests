@@ -403,7 +403,8 @@ test "nothing is installed while a tag is lost" with scenarios {
     expect run_command("install cart jump").exit_code == 0
     poke(0x80, 0)
     lost = "some of the tags of jump are missing, or don't belong together"
-    expect_refusal("install cart music", "install music", "{lost}\n  {force_hint}\n  {copy_hint}")
+    reasons = "{lost}\n  {declare_hint}\n  {force_hint}\n  {copy_hint}"
+    expect_refusal("install cart music", "install music", reasons)
     expect run_command("remove cart jump --force").exit_code == 0
     expect run_command("install cart music").exit_code == 0
   })
@@ -453,7 +454,7 @@ test "force warns of the edits that it leaves, and so does the advice to use it"
 
       """
 
-    reasons = "{tags_lost}\n  {record_lost}\n  {force_hint}\n  {copy_hint}"
+    reasons = "{tags_lost}\n  {record_lost}\n  {declare_hint}\n  {force_hint}\n  {copy_hint}"
     expect_refusal("remove cart dan", "remove dan", reasons)
     expect run_command("remove cart dan --force") == CommandResult {
       stdout: """

@@ -110,6 +110,10 @@ pub fn cannot_declare(refusal: CannotDeclare) -> Text {
 
 fn damage_reasons(damage: [Damage]) -> List<Text> {
   var reasons = damage.map(found => "{found}")
+  if damage.any(found => found.kind is :tags_lost) {
+    reasons.push("its other tags may be in filler that isn't declared yet, so try `declare` first")
+  }
+
   reasons.push("`remove --force` takes out what's left of a damaged add-on")
   left = left_by_force(damage)
   var parts = List<Str>()
