@@ -927,6 +927,28 @@ test "declare corrects an area's filler byte, unless an add-on is in it" with sc
   })
 }
 
+test "an upgrade of the same size stays where it is, and a larger one moves" with scenarios {
+  with_game(() => {
+    create_with_wrong_filler()
+    _ = output_of("declare cart --filler 0x40..0xa0:0x2d")
+    write_file("ann", "addon ann 2\npiece words\n  \"Push start\"\n")
+    expect output_of("upgrade cart ann") == """
+      installed ann version 2
+        0x000119..0x000123  piece words
+      317 of 352 filler bytes free, and at most 221 in a row
+
+      """
+
+    write_file("ann", "addon ann 3\npiece words\n  \"Press start\"\n")
+    expect output_of("upgrade cart ann") == """
+      installed ann version 3
+        0x000059..0x000064  piece words
+      316 of 352 filler bytes free, and at most 256 in a row
+
+      """
+  })
+}
+
 const demo_jump: [u8] = embed "../demo/jump.addon"
 const demo_dash: [u8] = embed "../demo/dash.addon"
 

@@ -76,6 +76,31 @@ test "an upgrade gives what the new version would have by itself" {
     == with_added(clean(), second)
 }
 
+// A game of zeros, in banks of 1,024 bytes.
+fn blank(bank_count: Size, filler: [(Address, Address)]) -> Cartridge {
+  areas = filler.map(((start, end)) => area(start, end, 0))
+  Cartridge.new(List.filled(bank_count * 1024, u8(0)), 1024, areas)
+}
+
+// Each piece is given by its size and its alignment.
+fn of_pieces(name: Str, pieces: [(Size, Int)]) -> AddOn {
+  var text = "addon {name} 1\n"
+  for i, (size, alignment) in pieces {
+    text.add("piece p{i} align {alignment}\n{"aa".repeat(size)}\n")
+  }
+
+  add_on.parse(text)
+}
+
+test "the very same file upgrades an add-on of many pieces in a full game" {
+  start = blank(8, [(0x1220, 0x1400), (0x15a0, 0x1800), (0x19f0, 0x1c00), (0x1db0, 0x2000)])
+  sizes = [60, 13, 19, 37, 40, 44, 46, 60, 66, 71, 74, 79, 84, 85, 89, 91, 93, 96, 100, 104]
+  ann = of_pieces("ann", sizes.map(size => (Size(size), 1)))
+  bob = of_pieces("bob", [(303, 1), (2, 1)])
+  full = install(install(start, ann).cartridge, bob).cartridge
+  expect upgrade(full, ann).cartridge == full
+}
+
 test "a damaged add-on isn't upgraded" {
   var changed = with_added(clean(), jump)
   changed.write(640, [0])
