@@ -46,9 +46,17 @@ data HookPlan { then_length: Few, bank: Few?, is_alike: Bool }
 data EditPlan { offset: Offset, length: EditLength, has_was: Bool, hook: HookPlan? }
 data Plan { author: Author, first: PiecePlan, second: PiecePlan?, edits: [EditPlan?; 4] }
 
+// A small change to the plan that's installed, which often leaves each part its kind and size.
+type Revision =
+  | same_file
+  | piece(Content, alignment_bits: Few, bank: Few?)
+  | moved(Offset)
+  | hooked(HookPlan?)
+
 type Step =
   | install(Plan)
   | upgrade(Plan)
+  | revise(Author, Revision)
   | remove(Author)
   | force(Author)
   | declare(AreaStart, AreaLength)
@@ -101,6 +109,22 @@ fn PiecePlan.bytes(self) -> List<u8> {
 
 fn Plan.pieces(self) -> List<PiecePlan> {
   if @second is some(second) { [@first, second] } else { [@first] }
+}
+
+fn Plan.revised(self, revision: Revision) -> Plan {
+  var plan = copy self
+  if revision is :piece(content, alignment_bits, bank) {
+    plan.first = PiecePlan { length: @first.length, content, alignment_bits, bank }
+  }
+
+  for edit planned in plan.edits {
+    if edit planned is some(change) {
+      if revision is :moved(offset) { change.offset = offset }
+      if revision is :hooked(hook) { change.hook = hook }
+    }
+  }
+
+  plan
 }
 
 data Change { start: Int, end: Int, has_was: Bool, hook: HookPlan? }
@@ -288,6 +312,24 @@ fn has_conflict(plan: Plan, areas: [Area], present: Map<Author, Present>) -> Boo
   })
 }
 
+// Whether each part of the plan has its match's kind and size, and suits that one's place. In these
+// histories, a place is always free once its add-on is out.
+fn Present.has_places_for(self, plan: Plan) -> Bool {
+  changes = plan.changes()
+  plan.pieces().size == @pieces.size
+    and changes.size == @copies.size
+    and (every i, piece in plan.pieces() {
+      piece.bytes().size == @pieces[i].size()
+        and @pieces[i].start % (1 << piece.alignment_bits) == 0
+        and (piece.bank is none or piece.bank == @pieces[i].start / 256)
+    })
+    and every i, change in changes {
+      (change.hook is none) == (@plan.changes()[i].hook is none)
+        and change.end - change.start + change.then(plan.author).size == @copies[i].size()
+        and (change.hook?.bank is none or change.hook?.bank == @copies[i].start / 256)
+    }
+}
+
 fn try_plan(
   plan: Plan,
   is_upgrade: Bool,
@@ -298,6 +340,7 @@ fn try_plan(
 ) {
   new = add_on.parse(plan.text())
   is_allowed = present.has(plan.author) == is_upgrade
+  stays = present.get(plan.author) is some(former) and former.has_places_for(plan)
   installed = (if is_upgrade {
     patch.upgrade(current, new)
   } else {
@@ -314,13 +357,23 @@ fn try_plan(
         and plan.first.bank is none
         and plan.changes().all(change => change.hook is none)
       is_empty = present.is_empty() and original().areas.all(first => areas.has(first))
-      expect e is :no_room(_) and not (is_empty and is_small)
+      expect e is :no_room(_) and not (is_empty and is_small) and not stays
     }
 
     return
   }
 
   expect is_allowed and not has_conflict(plan, areas, present)
+  if present.get(plan.author) is some(former) {
+    if plan == former.plan { expect installed.cartridge == current }
+    if stays {
+      expect installed.pieces == former.pieces and installed.copies == former.copies
+    } else {
+      afresh = patch.install(patch.remove(current, new.name), new)
+      expect installed.pieces == afresh.pieces and installed.copies == afresh.copies
+    }
+  }
+
   present[plan.author] = Present { plan, pieces: installed.pieces, copies: installed.copies }
   chains.update(plan.author, plan.changes())
   current = installed.cartridge
@@ -371,6 +424,16 @@ fn check_history(steps: [Step]) {
     match step {
       :install(plan) => try_plan(plan, false, areas, edit current, edit present, edit chains)
       :upgrade(plan) => try_plan(plan, true, areas, edit current, edit present, edit chains)
+      :revise(author, revision) => if present.get(author) is some(former) {
+        try_plan(
+          former.plan.revised(revision),
+          true,
+          areas,
+          edit current,
+          edit present,
+          edit chains,
+        )
+      }
       :remove(author) => if present.swap_remove(author) is not none {
         current = patch.remove(current, author.name)
       } else {
@@ -447,6 +510,17 @@ fn hooking_plan(author: Author, edit rng: random.Rng) -> Plan {
   plan
 }
 
+fn small_revision(edit rng: random.Rng) -> Revision {
+  bank: Few? = if rng.below(3) == 0 { rng.below(4) } else { none }
+  match rng.below(6) {
+    0 => :piece(Content.all[rng.below(3)], rng.below(4), bank)
+    1 => :moved(rng.below(21))
+    2 => :hooked(HookPlan { then_length: rng.below(4), bank, is_alike: false })
+    3 => :hooked(none)
+    else => :same_file
+  }
+}
+
 // Generated histories are short, and their add-ons are often too large to share an image.
 fn check_long_history(
   seed: u64,
@@ -461,6 +535,10 @@ fn check_long_history(
 
     if declares and rng.below(5) == 0 {
       steps.push(:declare_again(rng.below(4), Padding.all[rng.below(3)]))
+    }
+
+    if rng.below(3) == 0 {
+      steps.push(:revise(Author.all[rng.below(3)], small_revision(edit rng)))
     }
 
     author = Author.all[rng.below(3)]
