@@ -35,6 +35,8 @@ None.
     made from the new areas and the old ones that they don't replace. But if the game came with
     add-ons in it, `declare` still refuses an area that would cover an edit or a hook, bring in tags
     that do damage, or replace an area that holds a tag.
+16. Upgrading with the file that's installed is never refused for room, and changes no byte, so long
+    as its places are still free without it.
 
 ## Other rules that a user would notice
 - The image's header declares the filler areas. `create` writes it, and `declare` adds to it or
@@ -64,7 +66,9 @@ None.
 - An edit may change filler that isn't declared, since the tool can't tell that from the game. The
   tool never chooses that space itself.
 - An add-on is known by its name alone. `install` refuses a name that's there. `upgrade` takes the
-  same version or a later one, and may move its pieces. Other add-ons are never moved.
+  same version or a later one. Other add-ons are never moved.
+- When an upgrade matches two versions' parts, a hook's size is that of its copy, with the `then`
+  bytes. Names, contents and the addresses of edits and hooks don't have to match.
 - If two authors choose one name, the second can `upgrade` over the first, and a refused `install`
   suggests just that.
 - Each piece takes the smallest hole that it fits. If that fails, other holes and other orders are

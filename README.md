@@ -100,6 +100,12 @@ A name has up to 255 letters, digits and `-_./`. A piece's tag takes 22 bytes an
 An edit takes 30 bytes of filler, the name, and its own length. A hook takes 40, the name and its
 copy. An add-on can have up to 65,535 pieces, edits and hooks.
 
+## Upgrading
+An upgrade matches the two versions' parts in order: pieces as listed, and then edits and hooks by
+address. Everything stays in its old place if there are as many parts, each has its match's kind and
+size, and that place suits its bank and alignment and is free once the old version is out. Any other
+upgrade is placed as an install is, so all of its parts may move.
+
 ## Hooks
 Only one add-on can edit a byte. A hook is an edit that add-ons can share:
 
@@ -159,6 +165,10 @@ before a hook's copy counts as part of that copy, and not of its tag.
   `then` bytes.
 - Removing the add-on straight away goes ahead, and gives back the image byte for byte.
 
+**An upgrade**
+- If everything can stay in its old place, as described above, it does, and the upgrade isn't
+  refused for room.
+
 **A removal**
 - It puts back the bytes that the add-on's tags record, and changes nothing else. What a hook
   replaced goes to the game or the next newer copy. With `--force`, it leaves an edit or a hook
@@ -211,6 +221,8 @@ that an add-on can be removed, rest on this check. The check is proved to stop n
 - that no add-on or image crashes a whole command. Decoding an image, finding its tags and removing
   an add-on are proved not to crash;
 - that an install or an upgrade is only refused for a good reason, and that all free space is found;
+- that the very same file changes no byte if its places are free, and that an upgrade which can't
+  stay is placed as an install is;
 - that nothing is installed while a tag is lost, and that an upgrade can't be to an earlier version;
 - that no hook joins a chain in which another hook's bytes or `then` bytes are damaged. An upgrade
   only looks for damage once the old version is out, so it misses any that was written over then;

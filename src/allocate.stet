@@ -31,6 +31,18 @@ pub spec fn is_among(place: Area, holes: [Area]) -> Bool {
   any hole in holes { place.is_within(hole) }
 }
 
+// Whether each request has a free place that suits it, and shares no byte with another.
+pub spec fn are_places_for(
+  requests: [Request],
+  places: [Area],
+  holes: [Area],
+  bank_size: BankSize,
+) -> Bool {
+  places.size == requests.size and are_apart(places) and every i, request in requests {
+    is_among(places[i], holes) and request.is_met_by(places[i].span, bank_size)
+  }
+}
+
 pub type NoRoom =
   | for_request(Size)  // The request at this position doesn't fit, even by itself.
   | in_total(needed: Int, free: Int)
@@ -48,13 +60,7 @@ pub fn place(
     hole.span.size() > 0 and hole.span.is_in_one_bank(bank_size)
   }
 
-  claim if succeeds {
-    result.size == requests.size and every i, request in requests {
-      is_among(result[i], holes) and request.is_met_by(result[i].span, bank_size)
-    }
-  }
-
-  claim if succeeds { are_apart(result) }
+  claim if succeeds { are_places_for(requests, result, holes, bank_size) }
 
   var pool = Pool.new(holes, bank_size)
   for i, request in requests {
@@ -93,6 +99,21 @@ pub fn place(
   fail :no_arrangement
 }
 
+// Gives a request just this place, if that suits it and is free.
+pub fn place_at(request: Request, wanted: Span, holes: [Area], bank_size: BankSize) -> Area? {
+  proved require cartridge.are_in_order(holes) and wanted.size() > 0
+  proved require every hole in holes { hole.span.is_in_one_bank(bank_size) }
+  claim (result is not none)
+    == (request.is_met_by(wanted, bank_size) and any hole in holes { wanted.is_within(hole.span) })
+  claim if result is some(found) { found.span == wanted and is_among(found, holes) }
+
+  if fit(request, wanted) != wanted { return none }
+  if request.bank is some(bank) and bank != wanted.start / bank_size { return none }
+  hole = try holes.get(holes.partition_point(hole => hole.span.end < wanted.end))
+  if wanted.start < hole.span.start { return none }
+  Area { span: wanted, filler: hole.filler }
+}
+
 // Whether it has each position below `count` once.
 spec fn is_an_order(order: [Int], count: Int) -> Bool {
   order.size == count
@@ -117,13 +138,7 @@ fn search(
     hole.span.size() > 0 and hole.span.is_in_one_bank(bank_size)
   }
 
-  claim if succeeds {
-    result.size == requests.size and every i, request in requests {
-      is_among(result[i], holes) and request.is_met_by(result[i].span, bank_size)
-    }
-  }
-
-  claim if succeeds { are_apart(result) }
+  claim if succeeds { are_places_for(requests, result, holes, bank_size) }
 
   var pool = Pool.new(holes, bank_size), furthest = 0
   var choices = List<Choice>(), rejected: Span? = none, give_up_at: Int? = none

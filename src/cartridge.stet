@@ -46,6 +46,13 @@ pub spec fn are_apart(areas: [Area]) -> Bool {
   }
 }
 
+// Whether each ends before the next begins.
+pub spec fn are_in_order(areas: [Area]) -> Bool {
+  every i in 0..areas.size {
+    every j in 0..i { areas[j].span.end <= areas[i].span.start }
+  }
+}
+
 // Whether a game of this size could have just these areas. They may be in any order.
 pub spec fn are_valid_areas(areas: [Area], game_size: Int) -> Bool {
   are_apart(areas) and every area in areas { area.span.start < area.span.end <= game_size }
@@ -64,9 +71,7 @@ spec fn is_valid_layout(game_size: Int, bank_size: BankSize, areas: [Area]) -> B
     and game_size % bank_size == 0
     and 1 <= game_size / bank_size <= max_banks
     and (every area in areas { area.span.start < area.span.end <= game_size })
-    and every i in 0..areas.size {
-      every j in 0..i { areas[j].span.end <= areas[i].span.start }
-    }
+    and are_in_order(areas)
 }
 
 pub type Invalid =

@@ -107,10 +107,10 @@ pub fn declare(before: Cartridge, areas: [Area]) -> Cartridge fails CannotDeclar
   added = with_areas(before, areas)
 
   kept = before.areas.filter(declared => not replaces(added, declared))
-  prove kept == not_replaced(before, areas)
+  prove kept == not_replaced(before, areas) by { keeps_the_same(before, areas, added) }
   var overlaps = List<Overlap>()
-  for declared in kept {
-    invariant if not overlaps.is_empty() { overlap(added.areas, kept) }
+  for i, declared in kept {
+    invariant overlaps.is_empty() == not overlap(added.areas, kept[..i])
 
     for area in added.areas_over(declared.span) {
       overlaps.push(Overlap { area: area.span, declared: declared.span })

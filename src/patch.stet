@@ -174,6 +174,41 @@ spec fn are_vacant(former: [Allocation], others: [Allocation]) -> Bool {
   }
 }
 
+// Whether these could be all of the tags of an earlier version.
+spec fn are_of_one_version(former: [Allocation], name: Str) -> Bool {
+  opaque
+
+  damage.are_complete(former)
+    and survey.are_in_order(former)
+    and every was in former { was.is_well_formed() and was.tag.owner == name }
+}
+
+// Whether the new part with this tag's number has its kind and size, and would suit its place.
+spec fn has_match(was: Allocation, new: AddOn, bank_size: BankSize) -> Bool {
+  if new.pieces.get(was.tag.number) is some(piece) {
+    return was.tag.kind() == :piece and suits(was.body(), piece, bank_size)
+  }
+
+  change = new.edits.get(was.tag.number - new.pieces.size) else return false
+  was.tag.kind() == change.kind()
+    and was.tag.length == change.body_size()
+    and if change.hook?.bank is some(bank) { was.span.is_in_bank(bank, bank_size) } else { true }
+}
+
+// Whether the two versions' parts all match, and each old place is free.
+spec fn can_stay(new: AddOn, former: [Allocation], holes: [Area], bank_size: BankSize) -> Bool {
+  opaque
+
+  former.size == new.pieces.size + new.edits.size and every was in former {
+    has_match(was, new, bank_size) and any hole in holes { was.span.is_within(hole.span) }
+  }
+}
+
+// Whether each new part is just where the old one with its number was.
+spec fn stays(written: [Allocation], former: [Allocation]) -> Bool {
+  every was in former { written.get(was.tag.number)?.span == was.span }
+}
+
 // Whether each byte of the add-on is as it was before its install, and no other byte has changed.
 spec fn gives_back(
   written: [Allocation],
@@ -204,10 +239,12 @@ spec fn is_addition(name: Str, written: [Allocation], before: Cartridge, after: 
     }
 }
 
-// On an upgrade, `former` has the old version's tags, so that its hooks can keep their places.
+// On an upgrade, `former` has the old version's tags, so that its parts can stay where they are,
+// and its hooks keep their places in their chains.
 pub fn install(before: Cartridge, new: AddOn, former: [Allocation] = []) -> Installed
     fails CannotInstall {
   proved require new.is_well_formed() and are_vacant(former, tags_in(before))
+  proved require are_of_one_version(former, new.name)
 
   // Where it may write.
   claim if succeeds { changes_only_its_own(before, result.cartridge, new) }
@@ -234,6 +271,11 @@ pub fn install(before: Cartridge, new: AddOn, former: [Allocation] = []) -> Inst
     every hook in result.allocations {
       if hook.is_hook() { keeps_place(hook, former, tags_in(before)) }
     }
+  }
+
+  // If everything can stay where the old version was, it does.
+  claim if can_stay(new, former, survey.of(before).holes, before.bank_size) {
+    if succeeds { stays(result.allocations, former) } else { never fails :no_room(_) }
   }
 
   // Each part has a tag.
@@ -274,9 +316,13 @@ pub fn install(before: Cartridge, new: AddOn, former: [Allocation] = []) -> Inst
 
   former_hooks = chains.of(former)
   positions = new.edits.map(change => position_for(change, hooks, former_hooks))
-  places = allocate.place(requests_for(new), found.holes, before.bank_size) catch e {
-    fail CannotInstall.no_room(e)
-  }
+  requests = requests_for(new)
+  places = former_places(new, former, found.holes, before.bank_size)
+    else (allocate.place(requests, found.holes, before.bank_size) catch e {
+      fail CannotInstall.no_room(e)
+    })
+
+  prove allocate.are_places_for(requests, places, found.holes, before.bank_size)
 
   spec others = found.allocations
   prove can_be_written(new, places, positions, before, others)
@@ -289,6 +335,14 @@ pub fn install(before: Cartridge, new: AddOn, former: [Allocation] = []) -> Inst
   proof is_written(new, places, positions, before, others, installed)
   prove changes_only_its_own(before, after, new) by {
     stays_in_bounds(new, places, positions, before, after)
+  }
+
+  prove if can_stay(new, former, found.holes, before.bank_size) { stays(written, former) }
+
+  prove are_places_for(new, installed.pieces, before.bank_size) by {
+    prove every i, piece in installed.pieces { piece.is_in_one_bank(before.bank_size) } by {
+      stays_in_bank(piece, places[i].span, before.bank_size)
+    }
   }
 
   prove are_copies_for(new, installed, before.bank_size) by {
@@ -332,8 +386,43 @@ pub fn install(before: Cartridge, new: AddOn, former: [Allocation] = []) -> Inst
   installed
 }
 
+// The old version's places, in the order of the new one's parts, if they can all stay there.
+fn former_places(
+  new: AddOn,
+  former: [Allocation],
+  holes: [Area],
+  bank_size: BankSize,
+) -> List<Area>? {
+  proved require are_of_one_version(former, new.name) and cartridge.are_in_order(holes)
+  proved require every hole in holes { hole.span.is_in_one_bank(bank_size) }
+  claim if result is some(places) {
+    allocate.are_places_for(requests_for(new), places, holes, bank_size)
+  }
+
+  claim (result is not none) == can_stay(new, former, holes, bank_size)
+  claim if result is some(places) {
+    every was in former { places.get(was.tag.number)?.span == was.span }
+  }
+
+  if former.size != new.pieces.size + new.edits.size { return none }
+  var in_order = copy former
+  in_order.sort_by_int(was => was.tag.number)
+  proof are_numbered(in_order, former)
+
+  var places = List<Area>()
+  for i, request in requests_for(new) {
+    was = in_order[i]
+    kind = if i < new.pieces.size { tag.Kind.piece } else { new.edits[i - new.pieces.size].kind() }
+    if was.tag.kind() != kind { return none }
+    places.push(try allocate.place_at(request, was.span, holes, bank_size))
+  }
+
+  places
+}
+
 fn position_for(change: Edit, hooks: Chains, former: Chains) -> Position fails CannotInstall {
   proved require are_vacant(former.among, hooks.among)
+  claim never fails :no_room(_)
   claim if succeeds { is_position_for(result, change, hooks.among) }
   claim if succeeds { has_right_rank(result, change, former.among, hooks.among) }
 
@@ -353,6 +442,13 @@ pub fn upgrade(before: Cartridge, new: AddOn) -> Installed fails CannotInstall {
   }
 
   claim if succeeds { spares_untagged_data(before, result.allocations) }
+
+  // It's never refused for room, and nothing moves, if everything can stay where it is.
+  spec old_tags = survey.of(before).owned_by(new.name)
+  claim if remove(before, new.name) returns emptied
+      and can_stay(new, old_tags, survey.of(emptied).holes, before.bank_size) {
+    if succeeds { stays(result.allocations, old_tags) } else { never fails :no_room(_) }
+  }
 
   former = survey.of(before).owned_by(new.name)
   if former.first() is some(existing) and existing.tag.version > new.version {

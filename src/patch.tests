@@ -101,6 +101,52 @@ test "the very same file upgrades an add-on of many pieces in a full game" {
   expect upgrade(full, ann).cartridge == full
 }
 
+// These are where ann's tags begin after an upgrade, and after a fresh install. The first version
+// is in bank 1, and a smaller hole in bank 2 is declared since.
+fn starts_after(first: Str, second: Str) -> (List<Int>, List<Int>) {
+  whole = cartridge_with([area(256, 512), area(512, 700)])
+  start = with_added(Cartridge.new(whole.game, 256, [area(256, 512)]), "addon ann 1\n{first}")
+  new = add_on.parse("addon ann 2\n{second}")
+  upgraded = upgrade(more_filler.declare(start, [area(512, 700)]), new)
+  (
+    upgraded.allocations.map(found => Int(found.span.start)),
+    install(whole, new).allocations.map(found => Int(found.span.start)),
+  )
+}
+
+test "a part stays whatever its name, its bytes, its address and its share of `then` bytes" {
+  (upgraded, _) = starts_after(
+    "piece p\n01\nhook h 20 then 6b\nea ea\nedit 8\nea",
+    "edit 30\neb\nhook g 40 bank 1\neb eb eb\npiece q bank 1\n02",
+  )
+  expect upgraded == [336, 302, 256]
+}
+
+test "nothing stays unless every part has its match's kind and size, and suits its place" {
+  // A piece of 9 bytes takes as much room as an edit of 1, and an edit of 11 as a hook of 1.
+  (first, second) = each(
+    ("piece p\n{"01".repeat(9)}", "edit 8\n01"),
+    ("edit 8\n{"01".repeat(11)}", "hook h 8\n01"),
+    ("piece p\n01\npiece q\n0102", "piece q\n0102\npiece p\n01"),
+    ("piece p\n01\npiece q\n01", "piece p\n01"),
+    ("piece p\n01", "piece p\n01\npiece q\n01"),
+    ("piece p\n01", "piece p align 2\n01"),
+    ("piece p\n01\nhook h 8\n01", "piece p\n01\nhook h 8 bank 2\n01"),
+  )
+  (upgraded, afresh) = starts_after(first, second)
+  expect upgraded == afresh and upgraded.all(start => start >= 512)
+}
+
+test "an upgrade doesn't stay in a place that untagged data has come too near" {
+  text = "addon ann 1\npiece p\n01"
+  var image = with_added(cartridge_with([area(256, 512)]), text)
+  image.write(289, "?")
+  expect upgrade(image, add_on.parse(text)).pieces == [span_of(323, 324)]
+
+  image.write(289, [0xff, '?'])
+  expect upgrade(image, add_on.parse(text)).cartridge == image
+}
+
 test "a damaged add-on isn't upgraded" {
   var changed = with_added(clean(), jump)
   changed.write(640, [0])

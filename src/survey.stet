@@ -178,7 +178,7 @@ pub spec fn Survey.is_sound_below(self, limit: Int) -> Bool {
 // The limit on the lists' sizes shows that they can't outgrow memory.
 spec fn Survey.has_holes_below(self, limit: Int) -> Bool {
   (every hole in @holes { hole.span.start < hole.span.end <= limit })
-    and are_apart(@holes)
+    and cartridge.are_in_order(@holes)
     and max(@holes.size, @untagged.size) <= limit
 }
 

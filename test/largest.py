@@ -54,6 +54,9 @@ game = image.read_bytes()[-SIZE:]
 for i, piece in enumerate(pieces[::-1][:edits]):
     at = int.from_bytes(game[3 * i : 3 * i + 3], "little")
     assert game[at : at + len(piece)] == piece and at // BANK == (at + len(piece) - 1) // BANK
+upgraded = image.read_bytes()
+run("upgrade", "game.cart", "big")
+assert image.read_bytes() == upgraded
 assert "big version 2: 45,535 pieces and 20,000 edits" in run("map", "game.cart")
 write_add_on("rival", 1, [b"x"] * edits, edits=edits)
 assert run("install", "game.cart", "rival", code=1).count("overlaps the edit that big") == edits

@@ -8,6 +8,14 @@ spec fn is_safe_declaration(areas: [Area], before: Cartridge, after: Cartridge) 
   }
 }
 
+// The order of the new areas has no bearing on which old ones they replace.
+proof fn keeps_the_same(before: Cartridge, areas: [Area], added: Cartridge) {
+  require is_permutation(added.areas, areas)
+  claim not_replaced(before, added.areas) == not_replaced(before, areas)
+
+  permutation_has_same_items(added.areas, areas)
+}
+
 proof fn stays_valid(allocation: Allocation, areas: [Area], before: Cartridge, after: Cartridge) {
   require is_declaration(areas, before, after)
   require allocation.is_valid_in(before)

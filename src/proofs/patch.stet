@@ -36,6 +36,27 @@ proof fn is_complete_in_any_order(owned: [Allocation], written: [Allocation]) {
   claim damage.are_complete(owned)
 }
 
+// A whole set of tags, once sorted, has each at the position that its number gives.
+proof fn are_numbered(sorted: [Allocation], former: [Allocation]) {
+  require is_permutation(sorted, former), sorted.is_sorted_by(was => was.tag.number)
+  require damage.are_complete(former)
+  claim every i, was in sorted { was.tag.number == i }
+
+  is_complete_in_any_order(sorted, former)
+  prove every i, was in sorted { was.tag.number == i } by {
+    numbers_rise(sorted, 0, i)
+    numbers_rise(sorted, i, sorted.size - 1)
+  }
+}
+
+proof fn numbers_rise(sorted: [Allocation], from: Int, to: Int) {
+  require sorted.is_sorted_by(was => was.tag.number), damage.are_complete(sorted)
+  require 0 <= from <= to < sorted.size
+  claim sorted[from].tag.number + (to - from) <= sorted[to].tag.number
+
+  if from < to { numbers_rise(sorted, from, to - 1) }
+}
+
 // Whether the chain that each hook would join is whole.
 spec fn may_join(edits: [Edit], before: Cartridge, others: [Allocation]) -> Bool {
   every change in edits {
