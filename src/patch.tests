@@ -101,6 +101,23 @@ test "the very same file upgrades an add-on of many pieces in a full game" {
   expect upgrade(full, ann).cartridge == full
 }
 
+test "eight pieces fit in the last three banks of a game, however many it has" {
+  banks = each(3, 256)
+  at = (banks - 3) * 1024
+  start = blank(banks, [(at + 176, at + 320), (at + 1184, at + 1488), (at + 2224, at + 2720)])
+  pieces: List<(Size, Int)> = [
+    (56, 64),
+    (72, 1),
+    (72, 16),
+    (72, 16),
+    (80, 16),
+    (88, 1),
+    (112, 16),
+    (120, 64),
+  ]
+  expect install(start, of_pieces("ann", pieces)).pieces.size == 8
+}
+
 // These are where ann's tags begin after an upgrade, and after a fresh install. The first version
 // is in bank 1, and a smaller hole in bank 2 is declared since.
 fn starts_after(first: Str, second: Str) -> (List<Int>, List<Int>) {
