@@ -157,3 +157,40 @@ test "many small requests leave aligned ones the few addresses that suit them" (
   rng.shuffle(edit puzzle.requests)
   expect place(puzzle.requests, puzzle.holes, 1024, patience: 100_000).size == puzzle.requests.size
 }
+
+// The same puzzle, with what was in bank `i` moved to `banks[i]`.
+fn Puzzle.moved_to(self, banks: [u8]) -> Puzzle {
+  Puzzle {
+    requests: @requests.map(request => {
+      Request { ..request, bank: request.bank.map(bank => banks[bank]) }
+    }),
+    holes: @holes.map(hole => {
+      start = Int(banks[hole.span.start / 1024]) * 1024 + hole.span.start % 1024
+      area(start, start + hole.span.size())
+    }),
+  }
+}
+
+// Each place is given by its hole's position and its offset in the bank. It's none if it's refused.
+fn Puzzle.answer(self, patience: Int) -> List<(Int?, Int)>? {
+  places = place(@requests, @holes, 1024, patience) catch _ { return none }
+  places.map(found => {
+    hole = @holes.find_where(hole => hole.span.start <= found.span.start < hole.span.end)
+    (hole.map(at => Int(at)), found.span.start % 1024)
+  })
+}
+
+test "banks with no free space change no answer, however soon the search gives up" (seed: u64) {
+  var rng = random.new(seed), puzzle = Puzzle {}
+  for bank in 0..rng.between(1, 4) {
+    puzzle.add_hole(bank * 1024 + rng.below(64), rng.between(1, 5), slack: 0, edit rng)
+  }
+
+  rng.shuffle(edit puzzle.requests)
+  var banks = List.filled_by(256, bank => u8(bank))
+  rng.shuffle(edit banks)
+  spread = puzzle.moved_to(banks[..puzzle.holes.size].sorted())
+
+  patience = 1 << rng.below(20)
+  expect spread.answer(patience) == puzzle.answer(patience)
+}
