@@ -37,6 +37,8 @@ None.
     that do damage, or replace an area that holds a tag.
 16. Upgrading with the file that's installed is never refused for room, and changes no byte, so long
     as its places are still free without it.
+17. The same input always gives the same answer, and banks with no free space make no difference to
+    whether an add-on fits.
 
 ## Other rules that a user would notice
 - The image's header declares the filler areas. `create` writes it, and `declare` adds to it or
@@ -72,7 +74,7 @@ None.
 - If two authors choose one name, the second can `upgrade` over the first, and a refused `install`
   suggests just that.
 - Each piece takes the smallest hole that it fits. If that fails, other holes and other orders are
-  tried for up to a few seconds.
+  tried, up to the limits that README.md gives.
 - A piece's tag comes before it in its bank, so no piece begins a bank, and one that's aligned to
   the bank's size or more never fits.
 - An add-on that's already in a margin is still found, isn't damaged, and can be removed. An upgrade

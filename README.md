@@ -128,6 +128,33 @@ chain, and an upgrade keeps its place.
 That goes for the game's bytes and for your hook's own, which a newer hook moves to its copy. A
 relative branch, half of an instruction, or a call that counts on its bank will break there.
 
+## Finding room
+Finding room is bin packing, so the search may refuse an add-on that would fit, and then it says
+that no way was found. That can happen to a small add-on that's a tight fit, and within a fraction
+of a second.
+
+It gives up by counting looks, and never by the clock, so the same input always gets the same
+answer. A look is at one hole, or at one bank that has free space. Banks with none make no
+difference. The search places the parts in one order, and backs up at a dead end, until it runs out
+of choices or has had 20 million looks since the first dead end. Then it tries up to 999 other
+orders in the same way, with 2,000 looks each. It stops sooner if those come to 20 million in all.
+
+**There's no limit on the looks before an order's first dead end, so a run can take minutes.** Each
+aligned piece may look at every hole that's large enough for it, including those that aligned pieces
+have left between them. So the time grows with the aligned pieces times the holes. These are rough
+times for a 16 MiB game, and slow/search.py measures all but the first:
+
+| The add-on | The filler | Time |
+|-|-|-|
+| 65,535 pieces, edits or hooks, with no `align` | blank | a second or less |
+| 65,535 one-byte pieces with `align 64` | blank | 4 to 10 s |
+| a second like it | what the first left | 20 to 45 s |
+| a third | what those left | 35 to 75 s |
+| a fourth, which is refused | what those left | 2 to 3 minutes |
+| 65,535 with `align 2`, which are refused | 360,000 holes that suit none | over 5 minutes |
+
+The last is the slowest that's been timed. Declaring an area for each hole could give twice as many.
+
 ## What's proved
 These hold for any image and any add-on, once they've been read into memory, and say what a change
 does when it goes ahead. An upgrade is proved to be a removal and then an install, so the rules for
@@ -221,6 +248,7 @@ that an add-on can be removed, rest on this check. The check is proved to stop n
 - that no add-on or image crashes a whole command. Decoding an image, finding its tags and removing
   an add-on are proved not to crash;
 - that an install or an upgrade is only refused for a good reason, and that all free space is found;
+- that banks with no free space make no difference to whether an add-on fits;
 - that the very same file changes no byte if its places are free, and that an upgrade which can't
   stay is placed as an install is;
 - that nothing is installed while a tag is lost, and that an upgrade can't be to an earlier version;
@@ -233,8 +261,3 @@ that an add-on can be removed, rest on this check. The check is proved to stop n
 - that a crash, a failing disk or two runs at once leave the old image or the new one;
 - that a forced removal warns of each edit or hook that it leaves in the game;
 - the map, and the words of each message.
-
-Finding room is bin packing, and the search gives up after a few seconds. So it may refuse an add-on
-of many pieces that would fit, and then it says that no way was found. On a 16 MiB game, installing
-65,535 pieces, edits or hooks takes about half a second. Tens of thousands of aligned pieces, or
-thousands in filler that's broken into 350,000 holes, take several seconds.

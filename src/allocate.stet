@@ -12,7 +12,7 @@ import ./cartridge { Area, BankSize, are_apart }
 import ./span { Span }
 
 // Bin packing can take forever, so after its first dead end the search looks at only this many
-// holes, and the other orders get as many between them. That takes a few seconds at most.
+// holes and banks, and the other orders get as many between them. README.md gives these limits.
 const usual_patience = 20_000_000
 const max_orders = 1_000
 
@@ -230,7 +230,8 @@ fn fit(request: Request, hole: Span) -> Span? {
 fn rank(hole: Span) -> Int { hole.size() * span.max_game_size + hole.start }
 
 // The holes of each bank, in order of rank. A bank has few enough that inserting one is quick.
-type Pool { bank_size: BankSize, banks: List<List<Area>>, looks: Int = 0 }
+// Only the `usable` banks began with any, so the others cost the search no time and no looks.
+type Pool { bank_size: BankSize, banks: List<List<Area>>, usable: List<Int>, looks: Int = 0 }
   claim every number, bank in @banks {
     every hole in bank {
       hole.span.size() > 0
@@ -281,7 +282,8 @@ fn Pool.new(holes: [Area], bank_size: BankSize) -> Pool {
   }
 
   for edit bank in banks { bank.sort_by_int(hole => rank(hole.span)) }
-  Pool { bank_size, banks }
+  usable = List.filled_by(banks.size, bank => Int(bank)).filter(bank => not banks[bank].is_empty())
+  Pool { bank_size, banks, usable }
 }
 
 // Finds the first hole that takes the request, among those that rank after `after`.
@@ -297,11 +299,8 @@ fn Pool.best_fit(edit self, request: Request, after: Span?) -> Choice? {
     request.size() * span.max_game_size
   }
 
-  first_bank = Int(request.bank else 0)
-  end_bank = if request.bank is none { @banks.size } else { min(first_bank + 1, @banks.size) }
-
   var best: Choice? = none
-  for bank in first_bank..end_bank {
+  for bank in banks_for(request, @usable) {
     @looks += 1
     for at in @banks[bank].partition_point(
       hole => rank(hole.span) < lowest_rank
@@ -314,6 +313,13 @@ fn Pool.best_fit(edit self, request: Request, after: Span?) -> Choice? {
   }
 
   best
+}
+
+// `usable` is in order.
+fn banks_for(request: Request, usable: [Int]) -> [Int] {
+  wanted = request.bank else return usable
+  at = usable.partition_point(bank => bank < wanted)
+  if usable.get(at) == wanted { usable[at..at + 1] } else { [] }
 }
 
 fn Pool.occupy(edit self, choice: Choice) {
