@@ -949,6 +949,34 @@ test "an upgrade of the same size stays where it is, and a larger one moves" wit
   })
 }
 
+// ann and then bob hook 0xb..0xf, and something has changed the checksum before bob's copy.
+fn with_bob_damaged() -> List<u8> {
+  tags = "544147482e030100000001000900706a0f000b000000102d0010040000000000616e6e"
+    + "29276009173a0a537471716a26"
+    + "544147482e030100000001000900706a0f000b000000343f6808040001000000626f62"
+    + "72705549583d63486675697326"
+  concat([
+    "g".repeat(11),
+    "jvsy",
+    "g".repeat(67),
+    codec.from_hex(tags) else panic("it isn't hex"),
+    ".".repeat(78),
+  ])
+}
+
+test "an upgrade that keeps its hook doesn't write over damage to the next" with scenarios {
+  with_game(() => {
+    write_file("game", with_bob_damaged())
+    write_file("ann", "addon ann 2\nhook old 0xb then 26\n  \"new!\"\n")
+    lost = "the bytes that bob replaced at 0x00000b..0x00000f are lost from the copy for its hook"
+    expect output_of("create cart game --bank-size 256 --filler 0x52..0x100:0x2e")
+      .contains("\nconflict: {lost}\n")
+
+    advice = "{force_hint}\n  that may leave a hook in the game, so keep a copy of the image"
+    expect_refusal("upgrade cart ann", "install ann", "{lost}\n  {advice}")
+  })
+}
+
 const demo_jump: [u8] = embed "../demo/jump.addon"
 const demo_dash: [u8] = embed "../demo/dash.addon"
 
