@@ -130,10 +130,22 @@ pub spec fn is_open(
   }
 }
 
+// Whether each hook in this chain has its copy as it was written, and its bytes where they belong.
+pub spec fn is_whole(cartridge: Cartridge, site: Span, hooks: Chains) -> Bool {
+  opaque
+
+  every hook in hooks.among {
+    if hook.is_hook_at(site.start, site.size()) {
+      is_intact(cartridge, hook) and is_linked(cartridge, hook, hooks)
+    }
+  }
+}
+
 // The damage that keeps another hook from joining the chain at this site.
 pub fn in_chain(cartridge: Cartridge, site: Span, hooks: Chains) -> List<Damage> {
   proved require every hook in hooks.among { hook.belongs_in(cartridge) }
   claim if result.is_empty() { is_open(cartridge, site.start, site.size(), hooks.among) }
+  claim if result.is_empty() { is_whole(cartridge, site, hooks) }
 
   chain = hooks.at(site)
   in_parts(cartridge, chain, hooks) + tied(chain)

@@ -165,6 +165,13 @@ spec fn keeps_place(hook: Allocation, former: [Allocation], others: [Allocation]
   }
 }
 
+// Whether there's no damage to any hook in the chains that the add-on would be in.
+spec fn meets_no_damage(edits: [Edit], current: Cartridge, hooks: Chains) -> Bool {
+  every change in edits {
+    change.hook is none or damage.is_whole(current, change.site(), hooks)
+  }
+}
+
 // Whether none of the `others` has taken the place of a former hook.
 spec fn are_vacant(former: [Allocation], others: [Allocation]) -> Bool {
   every was in former {
@@ -266,7 +273,11 @@ pub fn install(before: Cartridge, new: AddOn, former: [Allocation] = []) -> Inst
     }
   }
 
-  // Each hook is the newest, or has its old version's place.
+  // Each hook joins a chain that's undamaged, and is the newest or has its old version's place.
+  claim if succeeds {
+    meets_no_damage(new.edits, before, chains.of(tags_in(before)))
+  }
+
   claim if succeeds {
     every hook in result.allocations {
       if hook.is_hook() { keeps_place(hook, former, tags_in(before)) }
@@ -305,6 +316,7 @@ pub fn install(before: Cartridge, new: AddOn, former: [Allocation] = []) -> Inst
   var broken = List<Damage>()
   for i, change in new.edits {
     invariant if broken.is_empty() { may_join(new.edits[..i], before, found.allocations) }
+    invariant if broken.is_empty() { meets_no_damage(new.edits[..i], before, hooks) }
 
     if change.hook is not none { broken.append(damage.in_chain(before, change.site(), hooks)) }
   }
@@ -442,6 +454,11 @@ pub fn upgrade(before: Cartridge, new: AddOn) -> Installed fails CannotInstall {
   }
 
   claim if succeeds { spares_untagged_data(before, result.allocations) }
+
+  // Its chains were undamaged even before the old version came out, which can write over damage.
+  claim if succeeds {
+    meets_no_damage(new.edits, before, chains.of(tags_in(before)))
+  }
 
   // It's never refused for room, and nothing moves, if everything can stay where it is.
   spec old_tags = survey.of(before).owned_by(new.name)

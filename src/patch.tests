@@ -335,6 +335,30 @@ test "an upgrade doesn't rejoin a damaged chain" {
   expect remove(image, "ann") != image
 }
 
+type InChain = Int where 256 <= it < 403
+
+test "whatever is damaged in a chain, an upgrade can leave it but can't stay in it" (
+  also_at: InChain?,
+) {
+  name = in_chain[each(0..3)]
+  staying = hooking(name, "NEW!")
+  leaving = add_on.parse("addon {name} 1\nedit 20\n00")
+  for at in 256..403 {
+    var image = with_chain()
+    for hit in [at, also_at else at] { image.write(hit, "?") }
+    listed = damage.in_all(image, survey.of(image))
+    if listed.is_empty() { continue }  // Only the oldest hook's tag was hit, so it's not found.
+
+    without = remove(image, name) catch _ {
+      expect upgrade(image, staying) fails :damaged(_) | :nothing_to_upgrade
+      continue
+    }
+
+    expect upgrade(image, staying) fails :damaged(found) and Set.of(found) == Set.of(listed)
+    expect upgrade(image, leaving) == install(without, leaving)
+  }
+}
+
 test "the histories with hooks that are proved can happen" {
   start = cartridge_with([area(256, 512)])
   joining: List<Change> = [
