@@ -96,8 +96,8 @@ None.
   aren't where they belong. So a change to the start of a copy damages the next older hook's add-on
   too. Forcing the older one out mends that copy's start.
 - No hook can join a chain in which a hook has such damage, even by an upgrade that keeps its place.
-  Damage to an add-on's other parts doesn't close the chain, and an undamaged add-on can still
-  leave.
+  Damage to an add-on's other parts doesn't close the chain. An undamaged add-on can still leave, by
+  removal or upgrade, and that mends the checksum before the next newer copy with no warning.
 - If two add-ons have edited the same byte, as after two patched images are merged, both count as
   damaged in that way, even if they wrote the same. Forcing one out puts back its record over the
   other's edit. The same goes for a hook that overlaps anything outside its chain, and for two hooks

@@ -183,6 +183,7 @@ before a hook's copy counts as part of that copy, and not of its tag.
   only tested.
 - It puts each hook's bytes in the game or the next newer copy. The hook's own copy has what was
   there, and then its `then` bytes. A hook with `was` found those bytes at the end of its chain.
+- No hook joins a chain in which a hook's bytes, or any of its copy, fail their checksum.
 - A hook is the newest in its chain, unless the old version had a hook in that chain. Then it keeps
   that one's place.
 - Each piece is aligned as it asked, is in the bank that it asked for, and overlaps no other. Each
@@ -195,6 +196,8 @@ before a hook's copy counts as part of that copy, and not of its tag.
 **An upgrade**
 - If everything can stay in its old place, as described above, it does, and the upgrade isn't
   refused for room.
+- No hook or copy in the new version's chains failed its checksum before the old version came out,
+  so keeping a hook can't hide that damage. Leaving a chain can, as a removal does.
 
 **A removal**
 - It puts back the bytes that the add-on's tags record, and changes nothing else. What a hook
@@ -252,8 +255,6 @@ that an add-on can be removed, rest on this check. The check is proved to stop n
 - that the very same file changes no byte if its places are free, and that an upgrade which can't
   stay is placed as an install is;
 - that nothing is installed while a tag is lost, and that an upgrade can't be to an earlier version;
-- that no hook joins a chain in which another hook's bytes or `then` bytes are damaged. An upgrade
-  only looks for damage once the old version is out, so it misses any that was written over then;
 - that tags in a new area stop a declaration just when they'd break a whole chain, or do new damage
   to an add-on that has all of its own;
 - that each command reads the right files and saves the changed image, and that after a refusal the

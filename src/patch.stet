@@ -11,7 +11,7 @@ import ./damage { Damage }
 import ./more_filler
 import ./restore { changes_only, puts_back, remembers, undo }
 import ./span { Address, Span }
-import ./survey { Allocation }
+import ./survey { Allocation, Survey }
 import ./tag
 import ./writer { Installed, Position, has_add_on, is_tag_for, write_add_on }
 
@@ -309,18 +309,8 @@ pub fn install(before: Cartridge, new: AddOn, former: [Allocation] = []) -> Inst
     fail :already_installed(existing.tag.version)
   }
 
-  lost = damage.lost_tags(found)
-  if not lost.is_empty() { fail :damaged(lost) }
-
   hooks = chains.of(found.allocations)
-  var broken = List<Damage>()
-  for i, change in new.edits {
-    invariant if broken.is_empty() { may_join(new.edits[..i], before, found.allocations) }
-    invariant if broken.is_empty() { meets_no_damage(new.edits[..i], before, hooks) }
-
-    if change.hook is not none { broken.append(damage.in_chain(before, change.site(), hooks)) }
-  }
-
+  broken = damage_in_the_way(new.edits, before, found, hooks)
   if not broken.is_empty() { fail :damaged(broken) }
 
   clashes = conflicts.find(new.edits, before, found, hooks)
@@ -331,6 +321,7 @@ pub fn install(before: Cartridge, new: AddOn, former: [Allocation] = []) -> Inst
   requests = requests_for(new)
   places = former_places(new, former, found.holes, before.bank_size)
     else (allocate.place(requests, found.holes, before.bank_size) catch e {
+      prove not can_stay(new, former, found.holes, before.bank_size)
       fail CannotInstall.no_room(e)
     })
 
@@ -396,6 +387,36 @@ pub fn install(before: Cartridge, new: AddOn, former: [Allocation] = []) -> Inst
   prove undo(after, all_of(new.name, expected), chains.of(others)) == before
   prove not would_complete_tag(after, new.name)
   installed
+}
+
+// Any add-on's lost tags, or else the damage in the chains that these edits would hook.
+fn damage_in_the_way(
+  edits: [Edit],
+  current: Cartridge,
+  found: Survey,
+  hooks: Chains,
+) -> List<Damage> {
+  proved require every change in edits { change.is_well_formed() }
+  proved require hooks.among == found.allocations
+  proved require every allocation in found.allocations { allocation.belongs_in(current) }
+  claim if result.is_empty() {
+    may_join(edits, current, found.allocations) and meets_no_damage(edits, current, hooks)
+  }
+
+  lost = damage.lost_tags(found)
+  if not lost.is_empty() { return lost }
+
+  var broken = List<Damage>()
+  for i, change in edits {
+    invariant if broken.is_empty() { may_join(edits[..i], current, found.allocations) }
+    invariant if broken.is_empty() { meets_no_damage(edits[..i], current, hooks) }
+
+    if change.hook is not none {
+      broken.append(damage.in_chain(current, change.site(), hooks))
+    }
+  }
+
+  broken
 }
 
 // The old version's places, in the order of the new one's parts, if they can all stay there.
@@ -467,7 +488,8 @@ pub fn upgrade(before: Cartridge, new: AddOn) -> Installed fails CannotInstall {
     if succeeds { stays(result.allocations, old_tags) } else { never fails :no_room(_) }
   }
 
-  former = survey.of(before).owned_by(new.name)
+  found = survey.of(before)
+  former = found.owned_by(new.name)
   if former.first() is some(existing) and existing.tag.version > new.version {
     fail :newer_installed(existing.tag.version)
   }
@@ -475,10 +497,14 @@ pub fn upgrade(before: Cartridge, new: AddOn) -> Installed fails CannotInstall {
   without_old = remove(before, new.name) catch e {
     fail match e {
       :not_installed => CannotInstall.nothing_to_upgrade
-      :damaged(found) => CannotInstall.damaged(found)
+      :damaged(listed) => CannotInstall.damaged(listed)
       :would_complete_tag(at) => CannotInstall.would_complete_tag(at)
     }
   }
+
+  // Undoing a hook writes over the next newer copy's checksum, so `install` can't see damage there.
+  broken = damage_in_the_way(new.edits, before, found, chains.of(found.allocations))
+  if not broken.is_empty() { fail :damaged(broken) }
 
   prove are_vacant(former, all_but(new.name, tags_in(before)))
   installed = install(without_old, new, former)
