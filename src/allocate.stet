@@ -143,7 +143,6 @@ fn search(
   var pool = Pool.new(holes, bank_size), furthest = 0
   var choices = List<Choice>(), rejected: Span? = none, give_up_at: Int? = none
   while choices.size < order.size {
-    invariant pool.bank_size == bank_size and choices.size <= order.size
     invariant can_be_made(holes, choices) and pool.is_left_by(holes, choices)
     invariant every step, choice in choices { choice.suits(requests[order[step]], bank_size) }
     invariant every choice in choices { pool.could_hold(choice.hole.span) }
@@ -155,7 +154,6 @@ fn search(
         free_holes_are_apart(holes, choices, other, choice.hole)
       }
 
-      prove (choices + [choice])[..choices.size] == choices
       pool.occupy(choice)
       choices.push(choice)
       rejected = none

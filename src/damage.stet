@@ -388,7 +388,6 @@ pub fn rivals_of(name: Str, allocations: [Allocation]) -> List<Damage> {
   claim result.is_empty() == not has_rival(name, allocations)
 
   hooks = chains.of(allocations).hooks
-  prove allocations.filter(allocation => allocation.is_hook()).all_distinct(hook => hook.span)
   overlaps = shared_edits(allocations)
   ties = tied(hooks)
   prove every found in ties { has_rival(found.owner, allocations) }

@@ -44,6 +44,7 @@ proof fn are_numbered(sorted: [Allocation], former: [Allocation]) {
 
   is_complete_in_any_order(sorted, former)
   prove every i, was in sorted { was.tag.number == i } by {
+    // The tags before it keep its number from being lower, and those after it from being higher.
     numbers_rise(sorted, 0, i)
     numbers_rise(sorted, i, sorted.size - 1)
   }

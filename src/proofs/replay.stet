@@ -141,8 +141,6 @@ proof fn declaration_is_made_from(
   require every a in tags_in(after) { a.is_valid_in(after) }
 
   claim is_made_from(wider, after)
-
-  prove every a in tags_in(after) { remembers(a, wider, after) }
 }
 
 proof fn removal_is_made_from(original: Cartridge, name: Str, before: Cartridge, after: Cartridge) {
