@@ -150,8 +150,8 @@ times for a 16 MiB game, and slow/search.py measures all but the first:
 | 65,535 one-byte pieces with `align 64` | blank | 4 to 10 s |
 | a second like it | what the first left | 20 to 45 s |
 | a third | what those left | 35 to 75 s |
-| a fourth, which is refused | what those left | 2 to 3 minutes |
-| 65,535 with `align 2`, which are refused | 360,000 holes that suit none | over 5 minutes |
+| a fourth, which is refused | what those left | 100 to 160 s |
+| 65,535 with `align 2`, which are refused | 360,000 holes that suit none | 4 to 6 minutes |
 
 The last is the slowest that's been timed. Declaring an area for each hole could give twice as many.
 
@@ -195,7 +195,7 @@ before a hook's copy counts as part of that copy, and not of its tag.
 
 **An upgrade**
 - If everything can stay in its old place, as described above, it does, and the upgrade isn't
-  refused for room.
+  refused for room. That a free place is found to be free is only tested.
 - No hook or copy in the new version's chains failed its checksum before the old version came out,
   so keeping a hook can't hide that damage. Leaving a chain can, as a removal does.
 
