@@ -1,4 +1,4 @@
-// Rules 11 and 12 of NOTES.md, over any history of an image that began with no add-ons. The program
+// Rules 1 and 8 of NOTES.md, over any history of an image that began with no add-ons. The program
 // never runs this.
 part of patch
 
