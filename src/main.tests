@@ -25,6 +25,15 @@ fn with_game(scene: fn()) {
   })
 }
 
+// Runs a command that has to succeed, and to print no error.
+fn output_of(command: Str) -> Text {
+  done = run_command(command)
+  expect done.exit_code == 0 and done.stderr.is_empty()
+  done.stdout
+}
+
+fn expect_success(command: Str) { _ = output_of(command) }
+
 const jump = "addon jump 1\npiece code\n  a9 01 60\nedit 4 was 04 05 06\n  20 offset(code)\n"
 const music = "addon music 1\npiece tune bank 1\n  \"la la\"\nedit 7\n  bank(tune)\n"
 
@@ -32,7 +41,7 @@ fn with_image(scene: fn()) {
   with_game(() => {
     write_file("jump", jump)
     write_file("music", music)
-    expect run_command(create_image).exit_code == 0
+    expect_success(create_image)
     scene()
   })
 }
@@ -45,7 +54,7 @@ fn failure(exit_code: Int, message: Str) -> CommandResult {
 
 test "create puts a header before the game, and never replaces a file" with scenarios {
   with_game(() => {
-    expect run_command(create_image).exit_code == 0
+    expect_success(create_image)
     created = image()
     expect cartridge.decode(created).game == game()
     expect cartridge.decode(created).areas.map(area => area.filler) == [0xff, 0]
@@ -68,9 +77,9 @@ test "create says what's wrong with its options" with scenarios {
 
 test "map prints what create did, and refuses other files" with scenarios {
   with_game(() => {
-    created = run_command(create_image)
-    expect created.stdout.ends_with("\n320 of 320 filler bytes free, and at most 128 in a row\n")
-    expect run_command("map cart") == created
+    created = output_of(create_image)
+    expect created.ends_with("\n320 of 320 filler bytes free, and at most 128 in a row\n")
+    expect output_of("map cart") == created
     expect run_command("map game") == failure(2, "game: this isn't a cartridge image")
     expect run_command("map other") == failure(2, "other: no such file or folder")
   })
@@ -86,21 +95,17 @@ fn expect_refusal(command: Str, action: Str, reasons: Str) {
 test "install and remove say what they did, and leave the image as it was" with scenarios {
   with_image(() => {
     before = image()
-    expect run_command("install cart jump") == CommandResult {
-      stdout: """
-        installed jump version 1
-          0x00009a..0x00009d  piece code
-          0x000004..0x000007  edit
-        254 of 320 filler bytes free, and at most 128 in a row
+    expect output_of("install cart jump") == """
+      installed jump version 1
+        0x00009a..0x00009d  piece code
+        0x000004..0x000007  edit
+      254 of 320 filler bytes free, and at most 128 in a row
 
-        """,
-    }
+      """
 
-    expect run_command("map cart").stdout
-      .contains("jump: what its edit at 0x000004..0x000007 replaced")
-    expect run_command("remove cart jump") == CommandResult {
-      stdout: "removed jump\n320 of 320 filler bytes free, and at most 128 in a row\n",
-    }
+    expect output_of("map cart").contains("jump: what its edit at 0x000004..0x000007 replaced")
+    expect output_of("remove cart jump")
+      == "removed jump\n320 of 320 filler bytes free, and at most 128 in a row\n"
 
     expect image() == before
   })
@@ -108,7 +113,7 @@ test "install and remove say what they did, and leave the image as it was" with 
 
 test "an add-on that conflicts changes nothing" with scenarios {
   with_image(() => {
-    expect run_command("install cart jump").exit_code == 0
+    expect_success("install cart jump")
     expect_refusal(
       "install cart jump",
       "install jump",
@@ -166,9 +171,7 @@ test "an add-on that doesn't fit changes nothing" with scenarios {
 // Makes an image of a game whose filler is dots from 0x40 on, and returns its map.
 fn create_with_dots(contents: [u8]) -> Text {
   write_file("dots", contents)
-  created = run_command("create cart dots --bank-size 256 --filler 0x40..{contents.size}:0x2e")
-  expect created.exit_code == 0
-  created.stdout
+  output_of("create cart dots --bank-size 256 --filler 0x40..{contents.size}:0x2e")
 }
 
 fn game_over() -> List<u8> { concat(["g".repeat(64), "GAME OVER", ".".repeat(183)]) }
@@ -179,15 +182,15 @@ test "an install spares the zeros that end a string, or begin a table" with scen
     patched[0x100..0x109].copy_from("GAME OVER")
     patched[0x188..].fill(7)  // This table begins at 0x180.
     write_file("patched", patched)
-    expect run_command("create cart patched --bank-size 256 --filler 0x100..0x200:0").exit_code == 0
+    expect_success("create cart patched --bank-size 256 --filler 0x100..0x200:0")
 
     write_file("big", "addon big 1\n{pieces_of(1, 86)}")
-    expect run_command("install cart big").exit_code == 0
+    expect_success("install cart big")
     after = cartridge.decode(image()).game
     expect after[..0x10a] == patched[..0x10a] and after[0x180..] == patched[0x180..]
 
     // That took all of the space between the two margins.
-    expect run_command("remove cart big").exit_code == 0
+    expect_success("remove cart big")
     expect_no_room(
       pieces_of(1, 87),
       "no hole has room for the piece p0, which needs 112 bytes with its tag",
@@ -209,14 +212,12 @@ test "a margin counts as untagged data, and an install goes after it" with scena
       """
 
     write_file("ann", "addon ann 1\npiece code\n  010203\n")
-    expect run_command("install cart ann") == CommandResult {
-      stdout: """
-        installed ann version 1
-          0x00006a..0x00006d  piece code
-        147 of 192 filler bytes free, and at most 147 in a row
+    expect output_of("install cart ann") == """
+      installed ann version 1
+        0x00006a..0x00006d  piece code
+      147 of 192 filler bytes free, and at most 147 in a row
 
-        """,
-    }
+      """
   })
 }
 
@@ -250,6 +251,8 @@ test "a run of filler needs 40 bytes between data, and 32 with data on one side"
   })
 }
 
+fn from_hex(digits: Str) -> List<u8> { codec.from_hex(digits) else panic("it isn't hex") }
+
 // The program saved this image before it kept margins, so ann's first tag touches "GAME OVER".
 fn with_ann_in_a_margin() -> List<u8> {
   header = "43415254010001000001000100000040000000000100002e9e770ff7"
@@ -257,8 +260,8 @@ fn with_ann_in_a_margin() -> List<u8> {
     + "544147502e0301000000020003001d80bc55616e6ec25334cc010203"
   var patched = game_over()
   patched[4..6].copy_from([0x85, 0])
-  patched[0x49..0x88].copy_from(codec.from_hex(tags) else panic("it isn't hex"))
-  concat([codec.from_hex(header) else panic("it isn't hex"), patched])
+  patched[0x49..0x88].copy_from(from_hex(tags))
+  concat([from_hex(header), patched])
 }
 
 test "an add-on in a margin is whole, and comes out byte for byte" with scenarios {
@@ -266,7 +269,7 @@ test "an add-on in a margin is whole, and comes out byte for byte" with scenario
     _ = create_with_dots(game_over())
     clean = image()
     write_file("cart", with_ann_in_a_margin())
-    expect run_command("map cart").stdout.ends_with("""
+    expect output_of("map cart").ends_with("""
       0x000040..0x000049    9  untagged data
       0x000049..0x00006c   35  ann: what its edit at 0x000004..0x000006 replaced
       0x00006c..0x000088   28  ann: a piece at 0x000085..0x000088
@@ -278,9 +281,8 @@ test "an add-on in a margin is whole, and comes out byte for byte" with scenario
 
       """)
 
-    expect run_command("remove cart ann") == CommandResult {
-      stdout: "removed ann\n175 of 192 filler bytes free, and at most 175 in a row\n",
-    }
+    expect output_of("remove cart ann")
+      == "removed ann\n175 of 192 filler bytes free, and at most 175 in a row\n"
 
     expect image() == clean
   })
@@ -297,7 +299,7 @@ test "an upgrade leaves the margin, or else keeps the old version" with scenario
     )
 
     write_file("ann", "addon ann 2\n{pieces_of(1, 150)}")
-    expect run_command("upgrade cart ann").stdout.contains("0x00006a..0x000100  piece p0")
+    expect output_of("upgrade cart ann").contains("0x00006a..0x000100  piece p0")
     expect cartridge.decode(image()).game[..0x51] == game_over()[..0x51]
   })
 }
@@ -306,17 +308,15 @@ test "a lone CR ends a comment, and a string can't reach past one" with scenario
   with_game(() => {
     _ = create_with_dots(game_over())
     write_file("ann", "addon ann 1\npiece code\n  010203\n")
-    expect run_command("install cart ann").exit_code == 0
+    expect_success("install cart ann")
 
     write_file("bob", "addon bob 1\r\npiece table\n  01 02 # first\r  03 04\n  05\r")
-    expect run_command("install cart bob") == CommandResult {
-      stdout: """
-        installed bob version 1
-          0x000086..0x00008b  piece table
-        117 of 192 filler bytes free, and at most 117 in a row
+    expect output_of("install cart bob") == """
+      installed bob version 1
+        0x000086..0x00008b  piece table
+      117 of 192 filler bytes free, and at most 117 in a row
 
-        """,
-    }
+      """
 
     expect cartridge.decode(image()).game[0x86..0x8b] == [1, 2, 3, 4, 5]
 
@@ -352,15 +352,15 @@ const not_undone = "wasn't undone, so the game may still use the freed space"
 test "an edit that was overwritten is shown, and is only undone by force" with scenarios {
   with_image(() => {
     before = image()
-    expect run_command("install cart jump").exit_code == 0
+    expect_success("install cart jump")
     poke(5, 0)
     conflict = "something has overwritten the edit that jump made at 0x000004..0x000007"
-    expect run_command("map cart").stdout.contains("\nconflict: {conflict}\n")
+    expect output_of("map cart").contains("\nconflict: {conflict}\n")
     expect_refusal("remove cart jump", "remove jump", "{conflict}\n  {force_hint}")
 
-    expect run_command("install cart music").exit_code == 0
-    expect run_command("remove cart music").exit_code == 0
-    expect run_command("remove cart jump --force").stdout
+    expect_success("install cart music")
+    expect_success("remove cart music")
+    expect output_of("remove cart jump --force")
       .starts_with("removed jump\n  even though {conflict}\n")
     expect image() == before
   })
@@ -372,10 +372,10 @@ test "two add-ons that edit the same byte are shown, and only come out by force"
     clean = image()
     write_file("ann", "addon ann 1\nedit 8\nea")
     write_file("bob", "addon bob 1\nedit 8\n{"ea".repeat(40)}")
-    expect run_command("install cart ann").exit_code == 0
+    expect_success("install cart ann")
     with_ann = image()
     write_file("cart", clean)
-    expect run_command("install cart bob").exit_code == 0
+    expect_success("install cart bob")
     write_file("cart", samples.merged(clean, with_ann, image()))
 
     ann = "that ann made at 0x000008..0x000009"
@@ -384,37 +384,33 @@ test "two add-ons that edit the same byte are shown, and only come out by force"
     of_bob = "the edit {bob} overlaps the one {ann}"
     expect_refusal("remove cart ann", "remove ann", "{of_ann}\n  {force_hint}")
     expect_refusal("upgrade cart bob", "install bob", "{of_bob}\n  {force_hint}")
-    conflicts = run_command("map cart").stdout
-      .lines()
-      .filter(line => line.starts_with("conflict"))
-      .sorted()
-      .join("\n")
+    conflicts =
+      output_of("map cart").lines().filter(line => line.starts_with("conflict")).sorted().join("\n")
     expect conflicts == "conflict: {of_ann}\nconflict: {of_bob}"
 
-    expect run_command("remove cart ann --force").stdout
-      .starts_with("removed ann\n  even though {of_ann}\n")
-    expect run_command("remove cart bob --force").exit_code == 0
+    expect output_of("remove cart ann --force").starts_with("removed ann\n  even though {of_ann}\n")
+    expect_success("remove cart bob --force")
     expect image() == clean
   })
 }
 
 test "nothing is installed while a tag is lost" with scenarios {
   with_image(() => {
-    expect run_command("install cart jump").exit_code == 0
+    expect_success("install cart jump")
     poke(0x80, 0)
     lost = "some of the tags of jump are missing, or don't belong together"
     reasons = "{lost}\n  {declare_hint}\n  {force_hint}\n  {copy_hint}"
     expect_refusal("install cart music", "install music", reasons)
-    expect run_command("remove cart jump --force").exit_code == 0
-    expect run_command("install cart music").exit_code == 0
+    expect_success("remove cart jump --force")
+    expect_success("install cart music")
   })
 }
 
 test "force doesn't copy a damaged record into the game" with scenarios {
   with_image(() => {
-    expect run_command("install cart jump").exit_code == 0
+    expect_success("install cart jump")
     poke(448 + 34, 0x77)
-    expect run_command("remove cart jump --force").stdout
+    expect output_of("remove cart jump --force")
       .contains("the bytes that jump replaced at 0x000004..0x000007 are lost")
     expect cartridge.decode(image()).game[4..7] == [0x20, 0x9a, 0]
   })
@@ -424,13 +420,7 @@ test "force doesn't copy a damaged record into the game" with scenarios {
 fn with_dan_damaged() -> List<u8> {
   tags = "544147452e03010002000300040001111e6c10000000404c400264616e4f6b44176c6f7374"
     + "544147502e0301000000030004005539042c64616e6760012e30313631"
-  concat([
-    "g".repeat(16),
-    "0008",
-    "g".repeat(44),
-    codec.from_hex(tags) else panic("it isn't hex"),
-    ".".repeat(126),
-  ])
+  concat(["g".repeat(16), "0008", "g".repeat(44), from_hex(tags), ".".repeat(126)])
 }
 
 test "force warns of the edits that it leaves, and so does the advice to use it" with scenarios {
@@ -456,17 +446,15 @@ test "force warns of the edits that it leaves, and so does the advice to use it"
 
     reasons = "{tags_lost}\n  {record_lost}\n  {declare_hint}\n  {force_hint}\n  {copy_hint}"
     expect_refusal("remove cart dan", "remove dan", reasons)
-    expect run_command("remove cart dan --force") == CommandResult {
-      stdout: """
-        removed dan
-          even though {tags_lost}
-          even though {record_lost}
-          its edit at 0x000010..0x000014 {not_undone}
-          any edit whose tag is missing {not_undone}
-        192 of 192 filler bytes free, and at most 192 in a row
+    expect output_of("remove cart dan --force") == """
+      removed dan
+        even though {tags_lost}
+        even though {record_lost}
+        its edit at 0x000010..0x000014 {not_undone}
+        any edit whose tag is missing {not_undone}
+      192 of 192 filler bytes free, and at most 192 in a row
 
-        """,
-    }
+      """
 
     expect cartridge.decode(image()).game == concat([with_dan_damaged()[..64], ".".repeat(192)])
   })
@@ -477,25 +465,19 @@ fn with_dan_in_two_areas() -> List<u8> {
   tags = "544147452e0301000100020004003628495c100000007865603364616e7156661b6d766d69"
     + "2e".repeat(13)
     + "544147502e0301000000020004006c2e542a64616e7e4c146465747769"
-  concat([
-    "g".repeat(16),
-    "warz",
-    "g".repeat(12),
-    codec.from_hex(tags) else panic("it isn't hex"),
-    ".".repeat(145),
-  ])
+  concat(["g".repeat(16), "warz", "g".repeat(12), from_hex(tags), ".".repeat(145)])
 }
 
 test "a refusal for missing tags advises declare before force, and that mends it" with scenarios {
   with_game(() => {
     write_file("game", with_dan_in_two_areas())
     write_file("bob", "addon bob 1\npiece code\n  01\n")
-    _ = output_of("create cart game --bank-size 256 --filler 0x52..0x100:0x2e")
+    expect_success("create cart game --bank-size 256 --filler 0x52..0x100:0x2e")
     lost = "some of the tags of dan are missing, or don't belong together"
     reasons = "{lost}\n  {declare_hint}\n  {force_hint}\n  {copy_hint}"
     expect_refusal("install cart bob", "install bob", reasons)
 
-    _ = output_of("declare cart --filler 0x20..0x52:0x2e")
+    expect_success("declare cart --filler 0x20..0x52:0x2e")
     expect output_of("install cart bob").starts_with("installed bob version 1\n")
   })
 }
@@ -505,8 +487,8 @@ test "a removal that would complete a false tag says where that is" with scenari
     write_file("cart", samples.with_nearly_a_tag(:after_smallest_piece).encode())
     write_file("a", "addon a 1\npiece p\n00")
     write_file("b", "addon b 1\nedit 8\n00")
-    expect run_command("install cart a").exit_code == 0
-    expect run_command("install cart b").exit_code == 0
+    expect_success("install cart a")
+    expect_success("install cart b")
 
     reasons = """
       with it gone, the data at 0x000064 would be read as a tag, which could hide a real one
@@ -541,9 +523,9 @@ test "an upgrade replaces the old version, or else keeps it" with scenarios {
       "there's no version of it to upgrade: use `install`",
     )
 
-    expect run_command("install cart jump").exit_code == 0
-    expect run_command("upgrade cart jump2").stdout.starts_with("installed jump version 2\n")
-    expect run_command("upgrade cart jump2").exit_code == 0
+    expect_success("install cart jump")
+    expect output_of("upgrade cart jump2").starts_with("installed jump version 2\n")
+    expect_success("upgrade cart jump2")
     expect_refusal("upgrade cart jump", "install jump", "version 2 is installed, which is newer")
     expect_refusal(
       "upgrade cart jump3",
@@ -551,19 +533,11 @@ test "an upgrade replaces the old version, or else keeps it" with scenarios {
       "it needs 378 bytes with its tags, and only 320 are free",
     )
 
-    expect run_command("remove cart jump").exit_code == 0
+    expect_success("remove cart jump")
     expect image() == before
   })
 }
 
-// Runs a command that has to succeed.
-fn output_of(command: Str) -> Text {
-  done = run_command(command)
-  expect done.exit_code == 0 and done.stderr.is_empty()
-  done.stdout
-}
-
-// The ticket's cases, one after another.
 test "two add-ons hook one routine, and the older is upgraded and removed" with scenarios {
   with_game(() => {
     dots = concat(["g".repeat(16), "jump", "g".repeat(44), ".".repeat(448)])
@@ -714,12 +688,11 @@ test "two add-ons hook one routine, and the older is upgraded and removed" with 
     expect after[0x15b..0x161] == concat(["jump", [0xea, 0x6b]])
     expect after[0x78..0x80] == [0xc6, 0x13, 0xc6, 0x13, 0x5c, 0x5b, 1, 0]
 
-    expect run_command("remove cart bob").exit_code == 0
+    expect_success("remove cart bob")
     expect cartridge.decode(image()).game == dots
   })
 }
 
-// The cases of the ticket that added `declare`, one after another.
 test "an add-on that had no room fits once more filler is declared" with scenarios {
   with_game(() => {
     contents = concat([
@@ -823,7 +796,7 @@ test "an add-on that had no room fits once more filler is declared" with scenari
 test "declare gives a fresh image the bytes and the map that create would have" with scenarios {
   with_game(() => {
     created = output_of("{create_image} --filler 0x40..0x80")
-    _ = output_of("create other game --bank-size 256 --filler 0x80..0x180")
+    expect_success("create other game --bank-size 256 --filler 0x80..0x180")
     expect output_of("declare other --filler 448..512:0 --filler 0x40..0x80") == created
     expect read_file_bytes("other") == image()
   })
@@ -852,8 +825,8 @@ test "declare says what's wrong with its command line, even if it overlaps too" 
 test "declare names the add-on that an area would cost" with scenarios {
   with_image(() => {
     write_file("a", "addon a 1\nhook old 2\n00")
-    _ = output_of("install cart jump")
-    _ = output_of("install cart a")
+    expect_success("install cart jump")
+    expect_success("install cart a")
     expect_refusal(
       "declare cart --filler 0x40..0x80 --filler 0..5",
       "declare more filler",
@@ -930,7 +903,7 @@ test "declare corrects an area's filler byte, unless an add-on is in it" with sc
 test "an upgrade of the same size stays where it is, and a larger one moves" with scenarios {
   with_game(() => {
     create_with_wrong_filler()
-    _ = output_of("declare cart --filler 0x40..0xa0:0x2d")
+    expect_success("declare cart --filler 0x40..0xa0:0x2d")
     write_file("ann", "addon ann 2\npiece words\n  \"Push start\"\n")
     expect output_of("upgrade cart ann") == """
       installed ann version 2
@@ -955,13 +928,7 @@ fn with_bob_damaged() -> List<u8> {
     + "29276009173a0a537471716a26"
     + "544147482e030100000001000900706a0f000b000000343f6808040001000000626f62"
     + "72705549583d63486675697326"
-  concat([
-    "g".repeat(11),
-    "jvsy",
-    "g".repeat(67),
-    codec.from_hex(tags) else panic("it isn't hex"),
-    ".".repeat(78),
-  ])
+  concat(["g".repeat(11), "jvsy", "g".repeat(67), from_hex(tags), ".".repeat(78)])
 }
 
 test "an upgrade that keeps its hook doesn't write over damage to the next" with scenarios {
@@ -985,16 +952,16 @@ test "the demo's jump and dash can be had together" with scenarios {
     write_file("blank", List.filled(2048, u8(0)))
     write_file("jump", demo_jump)
     write_file("dash", demo_dash)
-    _ = output_of("create cart blank --bank-size 1024 --filler 0x300..0x680:0")
+    expect_success("create cart blank --bank-size 1024 --filler 0x300..0x680:0")
     clean = image()
-    _ = output_of("install cart jump")
-    _ = output_of("install cart dash")
-    _ = output_of("upgrade cart jump")
+    expect_success("install cart jump")
+    expect_success("install cart dash")
+    expect_success("upgrade cart jump")
     expect output_of("map cart")
       .contains("\nhooks at 0x000120..0x000124: cat/dash, ann/double-jump\n")
 
-    _ = output_of("remove cart ann/double-jump")
-    _ = output_of("remove cart cat/dash")
+    expect_success("remove cart ann/double-jump")
+    expect_success("remove cart cat/dash")
     expect image() == clean
   })
 }
@@ -1014,7 +981,7 @@ fn with_jump(scene: fn()) {
   with_image(() => {
     write_file("jump2", jump.replace("jump 1", "jump 2"))
     write_file("dash", "addon dash 1\nedit 7\n00")  // This conflicts with music.
-    expect run_command("install cart jump").exit_code == 0
+    expect_success("install cart jump")
     scene()
   })
 }
