@@ -149,6 +149,26 @@ test "mistakes in a hook" {
   expect mistake_in("addon a 1\n{wrong.text}").starts_with(wrong.message)
 }
 
+test "of several mistakes, names come first, then pieces, then edits and hooks, and then overlaps" {
+  // Each is a section with one mistake, and that section once it's mended.
+  sections: List<(Text, Text)> = [
+    ("edit 1\n00", "edit 9\n00"),
+    ("edit 7 was\n00", "edit 7\n00"),
+    ("hook h 0 then\n00 00", "hook h 0\n00 00"),
+    ("piece p\nzz", "piece p\n00"),
+    ("piece q align 3\n00", "piece q\n00"),
+    ("hook p 5\n00", "hook g 5\n00"),
+  ]
+  var text = "addon a 1\n{sections.map(section => section.0).join("\n")}"
+  for at in [4, 5, 3, 1, 2, 0] {
+    line = 2 + 2 * at + Int(at == 3)
+    expect mistake_in(text).starts_with("{line}: ")
+    text = text.replace(sections[at].0, sections[at].1)
+  }
+
+  expect mistake_in(text) == "none"
+}
+
 test "any words in any order are read or refused, with no panic" (picks: List<u8>) {
   words = [
     "\npiece p", "\nedit 1", "\n", "was", "bank", "align", "2", "00", "\"", "é", "#", "bank(p)",

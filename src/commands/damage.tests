@@ -5,7 +5,7 @@ import ../main {
   create_with_dots, expect_refusal, expect_success, image, output_of, poke, with_game, with_image,
 }
 import ../samples
-import ./saved { with_bob_damaged, with_dan_damaged, with_dan_in_two_areas }
+import ./saved { with_bob_damaged, with_clashing_edits, with_dan_damaged, with_dan_in_two_areas }
 
 const declare_hint =
   "its other tags may be in filler that isn't declared yet, so try `declare` first"
@@ -56,6 +56,39 @@ test "two add-ons that edit the same byte are shown, and only come out by force"
     expect output_of("remove cart ann --force").starts_with("removed ann\n  even though {of_ann}\n")
     expect_success("remove cart bob --force")
     expect image() == clean
+  })
+}
+
+test "forcing out one of two edits that overlap puts its record over the other" with scenarios {
+  with_game(() => {
+    ann = "that ann made at 0x000010..0x000014"
+    bob = "that bob made at 0x000012..0x000016"
+    expect create_with_dots(with_clashing_edits()) == """
+      bank   0  ................###################_____________________________
+                . game   _ free   ? untagged   # taken
+
+      0x000040..0x000065   37  ann: what its edit at 0x000010..0x000014 replaced
+      0x000065..0x00008a   37  bob: what its edit at 0x000012..0x000016 replaced
+      0x00008a..0x000100  118  free
+
+      ann version 1: 0 pieces and 1 edit, in 37 bytes
+      bob version 1: 0 pieces and 1 edit, in 37 bytes
+
+      conflict: the edit {ann} overlaps the one {bob}
+      conflict: the edit {bob} overlaps the one {ann}
+
+      118 of 192 filler bytes free, and at most 118 in a row
+
+      """
+
+    expect output_of("remove cart ann --force") == """
+      removed ann
+        even though the edit {ann} overlaps the one {bob}
+      155 of 192 filler bytes free, and at most 118 in a row
+
+      """
+
+    expect cartridge.decode(image()).game[0x10..0x16] == "ijorlr".bytes
   })
 }
 

@@ -167,3 +167,50 @@ test "a file that can't be used is named" with scenarios {
     expect read_file_bytes("other") is none and read_file_bytes("game") == game()
   })
 }
+
+test "an aligned piece goes in, and no refusal after that changes the image" with scenarios {
+  with_game(() => {
+    write_file("game", concat(["g".repeat(64), "STAGE 1", ".".repeat(313), "g".repeat(128)]))
+    create = "create cart game --bank-size 256 --filler 0x40..0x180:0x2e"
+    expect output_of(create) == """
+      bank   0  ................????____________________________________________
+      bank   1  ________________________________................................
+                . game   _ free   ? untagged   # taken
+
+      0x000040..0x00004f   15  untagged data, with 1 false tag
+      0x00004f..0x000100  177  free
+      0x000100..0x000180  128  free
+
+      305 of 320 filler bytes free, and at most 177 in a row
+
+      """
+
+    parts = "piece table align 64\n  08070604\nedit 0x10 was 67676767\n  bd address(table)\n"
+    write_file("ann", "addon ann 2\n{parts}")
+    expect output_of("install cart ann") == """
+      installed ann version 2
+        0x000140..0x000144  piece table
+        0x000010..0x000014  edit
+      239 of 320 filler bytes free, and at most 177 in a row
+
+      """
+
+    installed = image()
+    expect cartridge.decode(installed).game[0x10..0x14] == [0xbd, 0x40, 1, 0]
+
+    write_file("bob", "addon bob 1\nedit 0x20 was \"gh\"\n  ea ea\n")
+    expect_refusal(
+      "install cart bob",
+      "install bob",
+      "the edit at 0x000020..0x000022 expects 68 at 0x000021, but the game has 67",
+    )
+
+    write_file("ann", "addon ann 1\n{parts}")
+    expect_refusal("upgrade cart ann", "install ann", "version 2 is installed, which is newer")
+
+    write_file("cat", "addon cat 1\nedit nowhere\n  ea\npiece code\n  zz\npiece code\n  60\n")
+    expect run_command("install cart cat") == failure(2, "cat:6: two pieces are named code")
+    expect run_command(create) == failure(2, "cart: it already exists")
+    expect image() == installed
+  })
+}

@@ -40,3 +40,10 @@ pub fn with_bob_damaged() -> List<u8> {
     + "72705549583d63486675697326"
   concat(["g".repeat(11), "jvsy", "g".repeat(67), from_hex(tags), ".".repeat(78)])
 }
+
+// Two patched games have been merged. ann's edit of 0x10..0x14 overlaps bob's of 0x12..0x16.
+pub fn with_clashing_edits() -> List<u8> {
+  tags = "544147452e0301000000010004001b4e447e1000000002575b55616e6e610a0c7c696a6f72"
+    + "544147452e0301000000010004007a1a0f25120000005924757c626f62596e62096f727770"
+  concat(["g".repeat(16), "pfstlr", "g".repeat(42), from_hex(tags), ".".repeat(118)])
+}
