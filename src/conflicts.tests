@@ -54,9 +54,8 @@ test "every conflict is listed once, in order" {
 }
 
 // The game has filler at 256..512, and ann, bob and cat have hooked 8..12.
-fn conflicts_with_chain(text: Str, is_hook: Bool) -> List<Text> {
-  var new = add_on.parse("addon new 1\n{text}")
-  if is_hook { new.edits[0].hook = add_on.Hook { name: "old" } }
+fn conflicts_with_chain(text: Str) -> List<Text> {
+  new = add_on.parse("addon new 1\n{text}")
   found = survey.of(samples.with_chain())
   find(new.edits, samples.with_chain(), found, chains.of(found.allocations))
     .map(conflict => "{conflict}")
@@ -65,24 +64,24 @@ fn conflicts_with_chain(text: Str, is_hook: Bool) -> List<Text> {
 test "only a hook with the same address and length may overlap a hook" {
   for start in 0..16 {
     for size in 1..7 {
-      text = "edit {start}\n{"ea".repeat(size)}"
+      rest = "{start}\n{"ea".repeat(size)}"
       overlaps = any at in start..start + size { 8 <= at < 12 }
-      expect conflicts_with_chain(text, is_hook: false).is_empty() == not overlaps
-      expect conflicts_with_chain(text, is_hook: true).is_empty()
+      expect conflicts_with_chain("edit {rest}").is_empty() == not overlaps
+      expect conflicts_with_chain("hook old {rest}").is_empty()
         == (not overlaps or (start == 8 and size == 4))
     }
   }
 
-  expect conflicts_with_chain("edit 8\n00000000", is_hook: false)[0]
+  expect conflicts_with_chain("edit 8\n00000000")[0]
     == "the edit at 0x000008..0x00000c overlaps the hook that ann made at 0x000008..0x00000c"
 }
 
 test "a hook follows an edit's rules, and its `was` is checked against the game's own bytes" {
-  expect conflicts_with_chain("edit 8 was 08090a0b\n00000000", is_hook: true).is_empty()
-  expect conflicts_with_chain("edit 8 was \"CCCC\"\n00000000", is_hook: true)
+  expect conflicts_with_chain("hook old 8 was 08090a0b\n00000000").is_empty()
+  expect conflicts_with_chain("hook old 8 was \"CCCC\"\n00000000")
     == ["the hook at 0x000008..0x00000c expects 43 at 0x000008, but the game has 08"]
-  expect conflicts_with_chain("edit 255\n0000", is_hook: true)
+  expect conflicts_with_chain("hook old 255\n0000")
     == ["the hook at 0x0000ff..0x000101 overlaps the filler area 0x000100..0x000200"]
-  expect conflicts_with_chain("edit 1023\n0000", is_hook: true)
+  expect conflicts_with_chain("hook old 1023\n0000")
     == ["the hook at 0x0003ff..0x000401 goes past the end of the game"]
 }

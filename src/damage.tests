@@ -1,14 +1,10 @@
-import ./add_on
 import ./patch
-import ./samples { area, cartridge_with, span_of, tagged, with_chain }
+import ./samples { area, cartridge_with, span_of, tagged, with_added, with_chain }
 import ./survey
 
 // The edit's tag is at 100..131, and its body at 131..133. The piece's are at 133..156..159.
 fn installed() -> Cartridge {
-  patch.install(
-    cartridge_with([area(100, 256)]),
-    add_on.parse("addon a 1\npiece p\n010203\nedit 8\neaea"),
-  ).cartridge
+  with_added(cartridge_with([area(100, 256)]), "addon a 1\npiece p\n010203\nedit 8\neaea")
 }
 
 fn kinds_in(cartridge: Cartridge) -> List<Kind> {
@@ -46,8 +42,7 @@ test "two tags with the same number don't make up for a lost one" {
 }
 
 test "whichever byte of an add-on is overwritten, forcing it out spares its neighbor" {
-  neighbor = add_on.parse("addon b 1\npiece p\n0405\nedit 10\neb")
-  both = patch.install(installed(), neighbor).cartridge
+  both = with_added(installed(), "addon b 1\npiece p\n0405\nedit 10\neb")
   for at in 0..159 {
     if at == 10 { continue }  // This byte is the neighbor's.
     var changed = copy both

@@ -1,6 +1,5 @@
-import ./add_on
 import ./patch
-import ./samples { add_hook, area, cartridge_with, span_of, tagged, with_chain }
+import ./samples { add_hook, area, cartridge_with, span_of, tagged, with_added, with_chain }
 
 test "new areas go in order among the old, and stay separate from those that they touch" {
   before = cartridge_with([area(100, 200), area(600, 700, 0)])
@@ -68,10 +67,6 @@ test "whichever filler bytes were wrong at first, one declaration can put them a
   wanted = cartridge_with(right)
   before = Cartridge.new(wanted.game, 256, guessed)
   expect declare(before, right.filter(new => not guessed.has(new))).encode() == wanted.encode()
-}
-
-fn with_added(before: Cartridge, text: Str) -> Cartridge {
-  patch.install(before, add_on.parse(text)).cartridge
 }
 
 test "an area may touch an edit or a hook, but can't share a byte with one" {

@@ -1,6 +1,8 @@
 import codec
 import ./add_on
-import ./samples { add_hook, area, cartridge_with, span_of, tagged, with_chain, with_nearly_a_tag }
+import ./samples {
+  add_hook, area, cartridge_with, span_of, tagged, with_added, with_chain, with_nearly_a_tag,
+}
 
 const jump = """
   addon jump 1
@@ -13,10 +15,6 @@ const jump = """
   """
 
 fn clean() -> Cartridge { cartridge_with([area(200, 330), area(600, 700, 0)]) }
-
-fn with_added(before: Cartridge, text: Str) -> Cartridge {
-  install(before, add_on.parse(text)).cartridge
-}
 
 test "pieces are linked, and an edit's tag keeps what it replaced" {
   installed = install(clean(), add_on.parse(jump))
@@ -274,11 +272,9 @@ test "a chain that a merge has forked can be forced out in any order" {
   expect current == clean
 }
 
-// An add-on that only hooks 8..12, as `samples.add_hook` would.
-fn hooking(name: Str, bytes: Str) -> AddOn {
-  var new = add_on.parse("addon {name} 1\nedit 8\n\"{bytes}\"")
-  new.edits[0].hook = add_on.Hook { name: "old", then: copy "TH".bytes }
-  new
+// An add-on that has only a hook, like one from `samples.add_hook`.
+fn hooking(name: Str, bytes: Str, start: Address = 8) -> AddOn {
+  add_on.parse("addon {name} 1\nhook old {start} then \"TH\"\n\"{bytes}\"")
 }
 
 test "each new hook goes in the game, and its copy gets the one before" {
@@ -295,11 +291,8 @@ test "each new hook goes in the game, and its copy gets the one before" {
 test "no hook joins a chain that's damaged, but one can join another" {
   var image = with_chain()
   image.write(each(8, 295, 299, 303, 305, 348, 352, 397, 402), "?")
-  var new = hooking("dan", "DDDD")
-  expect install(image, new) fails :damaged(_)
-
-  new.edits[0].start = 12
-  expect remove(install(image, new).cartridge, "dan") == image
+  expect install(image, hooking("dan", "DDDD")) fails :damaged(_)
+  expect remove(install(image, hooking("dan", "DDDD", start: 12)).cartridge, "dan") == image
 }
 
 test "no hook joins a chain whose order is in doubt, or whose ranks are used up" {

@@ -1,6 +1,8 @@
 // Small cartridges for tests.
 import crc
+import ./add_on
 import ./cartridge { Area, Cartridge }
+import ./patch
 import ./span { Address, Span }
 import ./tag { Tag }
 
@@ -18,6 +20,11 @@ pub fn cartridge_with(take areas: List<Area>) -> Cartridge {
   }
 
   Cartridge.new(game, 256, areas) catch e { panic("{e}") }
+}
+
+// Installs the add-on that has this text.
+pub fn with_added(before: Cartridge, text: Str) -> Cartridge {
+  patch.install(before, add_on.parse(text)).cartridge
 }
 
 // The only piece of the add-on "a", behind a tag of 23 bytes that's valid at `address`.
