@@ -85,8 +85,17 @@ fn Chains.update(edit self, author: Author, changes: [Change]) {
   @owners.retain((_, chain) => not chain.is_empty())
 }
 
-fn area_at(areas: [Area], at: Int) -> Area? {
-  areas.first_where(declared => declared.span.start <= at < declared.span.end)
+// One run of a history. `current` is the image that the tool has made so far, and the rest is what
+// the model says that it should have.
+type Run {
+  current: Cartridge,
+  areas: List<Area>,
+  present: Map<Author, Present> = Map(),
+  chains: Chains = Chains {},
+}
+
+fn Run.area_at(self, at: Int) -> Area? {
+  @areas.first_where(declared => declared.span.start <= at < declared.span.end)
 }
 
 // There's undeclared filler beside the first area, and a false tag and a string in the second.
@@ -187,10 +196,11 @@ data Extent { start: Int, end: Int, owner: Text }
 
 // This knows where the pieces and the hooks' copies are, and finds an edit's record by its kind,
 // its address and its owner's name, which no piece here imitates.
-fn extents_in(game: [u8], clean: [u8], present: Map<Author, Present>) -> List<Extent> {
+fn Run.extents(self, clean: [u8]) -> List<Extent> {
+  game = @current.game
   var extents = List<Extent>()
   edit_tags = game.find_all_bytes("TAGE")
-  for author, add_on in present {
+  for author, add_on in @present {
     owner = author.name
     for piece in add_on.pieces {
       extents.push(Extent { start: piece.start - 25, end: piece.end, owner })
@@ -221,18 +231,12 @@ fn extents_in(game: [u8], clean: [u8], present: Map<Author, Present>) -> List<Ex
   extents.sorted_by(extent => extent.start)
 }
 
-fn check_rules(
-  current: Cartridge,
-  clean: [u8],
-  areas: [Area],
-  present: Map<Author, Present>,
-  chains: Chains,
-) {
-  expect current.areas == areas.sorted_by(declared => declared.span.start)
+fn Run.check_rules(self, clean: [u8]) {
+  expect @current.areas == @areas.sorted_by(declared => declared.span.start)
 
-  game = current.game
-  extents = extents_in(game, clean, present)
-  expect extents == survey.of(current).allocations.map(found => {
+  game = @current.game
+  extents = @extents(clean)
+  expect extents == survey.of(@current).allocations.map(found => {
     Extent { start: found.span.start, end: found.span.end, owner: found.tag.owner }
   })
 
@@ -240,20 +244,20 @@ fn check_rules(
   for i, extent in extents {
     expect extent.start / 256 == (extent.end - 1) / 256
     expect i == 0 or extents[i - 1].end <= extent.start
-    home = area_at(areas, extent.start) else panic("it isn't in an area")
+    home = @area_at(extent.start) else panic("it isn't in an area")
     for at in extent.start..extent.end {
-      expect area_at(areas, at) == home and clean[at] == home.filler
+      expect @area_at(at) == home and clean[at] == home.filler
 
       // No untagged data is near it in its bank and area.
       expect every near in at - 8..=at + 8 {
-        near / 256 != at / 256 or area_at(areas, near) != home or clean[near] == clean[at]
+        near / 256 != at / 256 or @area_at(near) != home or clean[near] == clean[at]
       }
 
       expected[at] = game[at]
     }
   }
 
-  for author, add_on in present {
+  for author, add_on in @present {
     for i, piece in add_on.plan.pieces() {
       place = add_on.pieces[i]
       expect game[place.start..place.end] == piece.bytes()
@@ -270,11 +274,11 @@ fn check_rules(
 
   // Each chain leads from the game, through each copy, to the game's own bytes.
   var lines = List<Text>()
-  for (start, end) in chains.owners.keys().sorted() {
-    owners = chains.owners[(start, end)]
+  for (start, end) in @chains.owners.keys().sorted() {
+    owners = @chains.owners[(start, end)]
     var at = start
     for author in owners {
-      add_on = present[author]
+      add_on = @present[author]
       i = add_on.plan.changes().find_where(change => change.start == start) else panic("no hook")
       change = add_on.plan.changes()[i]
       expected[at..at + end - start].copy_from(add_on.written(i))
@@ -289,7 +293,7 @@ fn check_rules(
 
   expect game == expected
 
-  map = space_map.draw(current, survey.of(current))
+  map = space_map.draw(@current, survey.of(@current))
   expect map.lines().filter(line => line.starts_with("hooks at")).join("\n") == lines.join("\n")
   expect not map.contains("conflict")
 }
@@ -298,15 +302,15 @@ fn Change.can_share(self, other: Change) -> Bool {
   @hook is not none and other.hook is not none and @start == other.start and @end == other.end
 }
 
-fn has_conflict(plan: Plan, areas: [Area], present: Map<Author, Present>) -> Bool {
-  others = present
+fn Run.has_conflict(self, plan: Plan) -> Bool {
+  others = @present
     .filter((author, _) => author != plan.author)
     .values()
     .flat_map(other => other.plan.changes())
   plan.changes().any(change => {
     any at in change.start..change.end {
       at >= 1024
-        or area_at(areas, at) is not none
+        or @area_at(at) is not none
         or others.any(other => other.start <= at < other.end and not change.can_share(other))
     }
   })
@@ -330,25 +334,18 @@ fn Present.has_places_for(self, plan: Plan) -> Bool {
     }
 }
 
-fn try_plan(
-  plan: Plan,
-  is_upgrade: Bool,
-  areas: [Area],
-  edit current: Cartridge,
-  edit present: Map<Author, Present>,
-  edit chains: Chains,
-) {
+fn Run.try_plan(edit self, plan: Plan, is_upgrade: Bool) {
   new = add_on.parse(plan.text())
-  is_allowed = present.has(plan.author) == is_upgrade
-  stays = present.get(plan.author) is some(former) and former.has_places_for(plan)
+  is_allowed = @present.has(plan.author) == is_upgrade
+  stays = @present.get(plan.author) is some(former) and former.has_places_for(plan)
   installed = (if is_upgrade {
-    patch.upgrade(current, new)
+    patch.upgrade(@current, new)
   } else {
-    patch.install(current, new)
+    patch.install(@current, new)
   }) catch e {
     if not is_allowed {
       expect e is :already_installed(_) | :nothing_to_upgrade
-    } else if has_conflict(plan, areas, present) {
+    } else if @has_conflict(plan) {
       expect e is :conflicts(_)
     } else {
       // Any plan with one piece that can go in any bank fits in an empty image, if it has no hook
@@ -356,42 +353,37 @@ fn try_plan(
       is_small = plan.second is none
         and plan.first.bank is none
         and plan.changes().all(change => change.hook is none)
-      is_empty = present.is_empty() and original().areas.all(first => areas.has(first))
+      is_empty = @present.is_empty() and original().areas.all(first => @areas.has(first))
       expect e is :no_room(_) and not (is_empty and is_small) and not stays
     }
 
     return
   }
 
-  expect is_allowed and not has_conflict(plan, areas, present)
-  if present.get(plan.author) is some(former) {
-    if plan == former.plan { expect installed.cartridge == current }
+  expect is_allowed and not @has_conflict(plan)
+  if @present.get(plan.author) is some(former) {
+    if plan == former.plan { expect installed.cartridge == @current }
     if stays {
       expect installed.pieces == former.pieces and installed.copies == former.copies
     } else {
-      afresh = patch.install(patch.remove(current, new.name), new)
+      afresh = patch.install(patch.remove(@current, new.name), new)
       expect installed.pieces == afresh.pieces and installed.copies == afresh.copies
     }
   }
 
-  present[plan.author] = Present { plan, pieces: installed.pieces, copies: installed.copies }
-  chains.update(plan.author, plan.changes())
-  current = installed.cartridge
+  @present[plan.author] = Present { plan, pieces: installed.pieces, copies: installed.copies }
+  @chains.update(plan.author, plan.changes())
+  @current = installed.cartridge
 }
 
-fn try_area(
-  new: Area,
-  edit current: Cartridge,
-  edit areas: List<Area>,
-  present: Map<Author, Present>,
-) {
+fn Run.try_area(edit self, new: Area) {
   (start, end) = (new.span.start, new.span.end)
-  changes = present.values().flat_map(add_on => add_on.plan.changes())
-  if areas.find_where(other => other.span == new.span and other.filler != new.filler) is some(i) {
-    owners = extents_in(current.game, original().game, present)
+  changes = @present.values().flat_map(add_on => add_on.plan.changes())
+  if @areas.find_where(other => other.span == new.span and other.filler != new.filler) is some(i) {
+    owners = @extents(original().game)
       .filter(extent => start <= extent.start < end)
       .map(extent => extent.owner)
-    after = more_filler.declare(current, [new]) catch e {
+    after = more_filler.declare(@current, [new]) catch e {
       refusal = messages.cannot_declare(e)
       expect not owners.is_empty()
       for author in Author.all {
@@ -401,65 +393,63 @@ fn try_area(
       return
     }
 
-    expect owners.is_empty() and after.game == current.game
-    current = after
-    areas[i] = new
-  } else if (any at in start..end { area_at(areas, at) is not none }) {
-    expect more_filler.declare(current, [new]) fails :overlaps(_)
+    expect owners.is_empty() and after.game == @current.game
+    @current = after
+    @areas[i] = new
+  } else if (any at in start..end { @area_at(at) is not none }) {
+    expect more_filler.declare(@current, [new]) fails :overlaps(_)
   } else if (any at in start..end { changes.any(change => change.start <= at < change.end) }) {
-    expect more_filler.declare(current, [new]) fails :covers(_)
+    expect more_filler.declare(@current, [new]) fails :covers(_)
   } else {
-    after = more_filler.declare(current, [new])
-    expect after.game == current.game
-    current = after
-    areas.push(new)
+    after = more_filler.declare(@current, [new])
+    expect after.game == @current.game
+    @current = after
+    @areas.push(new)
+  }
+}
+
+fn Run.try_removal(edit self, author: Author, is_forced: Bool) {
+  @chains.update(author, [])
+  if @present.swap_remove(author) is none {
+    if is_forced {
+      expect patch.remove_remains(@current, author.name) fails :not_installed
+    } else {
+      expect patch.remove(@current, author.name) fails :not_installed
+    }
+  } else if is_forced {
+    removed = patch.remove_remains(@current, author.name)
+    expect removed.damage.is_empty()
+    @current = removed.cartridge
+  } else {
+    @current = patch.remove(@current, author.name)
+  }
+}
+
+fn Run.try_step(edit self, step: Step) {
+  match step {
+    :install(plan) => @try_plan(plan, is_upgrade: false)
+    :upgrade(plan) => @try_plan(plan, is_upgrade: true)
+    :revise(author, revision) => if @present.get(author) is some(former) {
+      @try_plan(former.plan.revised(revision), is_upgrade: true)
+    }
+    :remove(author) => @try_removal(author, is_forced: false)
+    :force(author) => @try_removal(author, is_forced: true)
+    :declare(start, length) => @try_area(area(start, start + length))
+    :declare_again(number, padding) =>
+      @try_area(Area { ..@areas[number % @areas.size], filler: padding.byte })
   }
 }
 
 fn check_history(steps: [Step]) {
   clean = original()
-  var current = original(), present = Map<Author, Present>(), chains = Chains {}
-  var areas = copy clean.areas
+  var run = Run { current: clean, areas: clean.areas }
   for step in steps {
-    match step {
-      :install(plan) => try_plan(plan, false, areas, edit current, edit present, edit chains)
-      :upgrade(plan) => try_plan(plan, true, areas, edit current, edit present, edit chains)
-      :revise(author, revision) => if present.get(author) is some(former) {
-        try_plan(
-          former.plan.revised(revision),
-          true,
-          areas,
-          edit current,
-          edit present,
-          edit chains,
-        )
-      }
-      :remove(author) => if present.swap_remove(author) is not none {
-        current = patch.remove(current, author.name)
-      } else {
-        expect patch.remove(current, author.name) fails :not_installed
-      }
-      :force(author) => if present.swap_remove(author) is not none {
-        removed = patch.remove_remains(current, author.name)
-        expect removed.damage.is_empty()
-        current = removed.cartridge
-      } else {
-        expect patch.remove_remains(current, author.name) fails :not_installed
-      }
-      :declare(start, length) =>
-        try_area(area(start, start + length), edit current, edit areas, present)
-      :declare_again(number, padding) => {
-        again = Area { ..areas[number % areas.size], filler: padding.byte }
-        try_area(again, edit current, edit areas, present)
-      }
-    }
-
-    if step is :remove(author) | :force(author) { chains.update(author, []) }
-    check_rules(current, clean.game, areas, present, chains)
+    run.try_step(step)
+    run.check_rules(clean.game)
   }
 
-  for author, _ in present { current = patch.remove(current, author.name) }
-  expect current.encode() == Cartridge.new(clean.game, 256, areas).encode()
+  for author in run.present.keys() { run.try_removal(author, is_forced: false) }
+  expect run.current.encode() == Cartridge.new(clean.game, 256, run.areas).encode()
 }
 
 test "the rules hold through any history, and it can all be undone" (steps: List<Step>) {
