@@ -1,7 +1,9 @@
-// Notices where something other than this tool has written over an add-on.
+// Notices where something other than this tool has written over an add-on. A clash with another
+// add-on, which clashes.stet finds, is listed as damage too.
 import crc
 import ./cartridge { Cartridge }
 import ./chains { Chains }
+import ./clashes { Clash }
 import ./span { Address, Span }
 import ./survey { Allocation, Survey }
 import ./tag { Name }
@@ -16,7 +18,7 @@ pub type Kind =
   | hook_overwritten(Span)  // The bytes of the hook at this site aren't where they belong.
   | copy_lost(Span)         // The copy of what this hook replaced has been changed.
   | then_changed(Span)
-  | edit_shared(Edited, theirs: Edited)
+  | clash(Clash)
 
 pub Damage is Shown {
   fn text(self) -> Text {
@@ -30,11 +32,7 @@ pub Damage is Shown {
         "the bytes that {@owner} replaced at {site} are lost from the copy for its hook"
       :then_changed(site) =>
         "something has overwritten the `then` bytes of the hook that {@owner} made at {site}"
-      :edit_shared(mine, theirs) => {
-        noun = if theirs.kind == mine.kind { "one" } else { theirs.kind.noun }
-        "the {mine.kind.noun} that {@owner} made at {mine.site} "
-          + "overlaps the {noun} that {theirs.owner} made at {theirs.site}"
-      }
+      :clash(clash) => "{clash}"
     }
   }
 }
@@ -98,8 +96,19 @@ pub fn in_all(cartridge: Cartridge, found: Survey) -> List<Damage> {
 
   hooks = chains.of(found.allocations)
   found.by_owner().values().flat_map(owned => in_add_on(cartridge, owned, hooks))
-    + shared_edits(found.allocations)
-    + tied(hooks.hooks)
+    + from_clashes(clashes.overlaps_in(found.allocations) + clashes.ties_in(hooks.hooks))
+}
+
+pub fn from_clashes(take found: List<Clash>) -> List<Damage> {
+  claim never panics
+  claim result.size == (old found).size
+
+  var listed = List<Damage>()
+  for clash in take found {
+    listed.push(Damage { owner: clash.mine.owner, kind: :clash(clash) })
+  }
+
+  listed
 }
 
 // `owned` is all of the allocations of one add-on.
@@ -123,10 +132,8 @@ pub spec fn is_open(
   size: Int,
   allocations: [Allocation],
 ) -> Bool {
-  every a in allocations {
-    if a.is_hook_at(start, size) {
-      record_is_intact(cartridge, a) and every b in allocations { not are_tied(a, b) }
-    }
+  clashes.has_no_tie(start, size, allocations) and every a in allocations {
+    if a.is_hook_at(start, size) { record_is_intact(cartridge, a) }
   }
 }
 
@@ -148,7 +155,7 @@ pub fn in_chain(cartridge: Cartridge, site: Span, hooks: Chains) -> List<Damage>
   claim if result.is_empty() { is_whole(cartridge, site, hooks) }
 
   chain = hooks.at(site)
-  in_parts(cartridge, chain, hooks) + tied(chain)
+  in_parts(cartridge, chain, hooks) + from_clashes(clashes.ties_in(chain))
 }
 
 fn in_parts(cartridge: Cartridge, parts: [Allocation], hooks: Chains) -> List<Damage> {
@@ -239,234 +246,4 @@ fn is_complete(owned: [Allocation]) -> Bool {
   }
 
   true
-}
-
-// Whether they're edits or hooks with a byte of the game in common.
-pub spec fn overlap(a: Allocation, b: Allocation) -> Bool {
-  a.tag.site is some(first)
-    and b.tag.site is some(second)
-    and first.start < second.start + b.tag.site_length()
-    and second.start < first.start + a.tag.site_length()
-}
-
-// Whether they overlap, and are neither one add-on's edits nor hooks of one chain.
-pub spec fn are_rivals(a: Allocation, b: Allocation) -> Bool {
-  overlap(a, b)
-    and not a.is_chained_with(b)
-    and (a.is_hook() or b.is_hook() or a.tag.owner != b.tag.owner)
-}
-
-// Whether two hooks have the same place in one chain.
-pub spec fn are_tied(a: Allocation, b: Allocation) -> Bool {
-  a != b and a.is_chained_with(b) and a.rank() == b.rank()
-}
-
-pub spec fn has_rival(name: Str, allocations: [Allocation]) -> Bool {
-  any a in allocations {
-    a.tag.owner == name and any b in allocations { are_rivals(a, b) or are_tied(a, b) }
-  }
-}
-
-// An edit or a hook.
-pub data Edited { owner: Name, site: Span, kind: tag.Kind }
-
-fn edited_by(allocation: Allocation) -> Edited? {
-  Edited { owner: allocation.tag.owner, site: try allocation.site(), kind: allocation.tag.kind() }
-}
-
-fn Edited.sides_with(self, other: Edited) -> Bool {
-  @kind == other.kind and if @kind == :hook { @site == other.site } else { @owner == other.owner }
-}
-
-spec fn Edited.clashes_with(self, other: Edited) -> Bool {
-  not @sides_with(other) and not @site.is_apart_from(other.site)
-}
-
-spec fn mentions(listed: [Damage], owner: Str) -> Bool {
-  any found in listed { found.owner == owner }
-}
-
-// No install lets two add-ons edit one byte, but merging two patched images can. If both wrote the
-// same there, every checksum still matches, and yet undoing either edit would break the other.
-pub fn shared_edits(allocations: [Allocation]) -> List<Damage> {
-  proved require every allocation in allocations { allocation.is_well_formed() }
-  claim never panics
-  claim every found in result { has_rival(found.owner, allocations) }
-  claim every a in allocations {
-    every b in allocations {
-      if are_rivals(a, b) { mentions(result, a.tag.owner) }
-    }
-  }
-
-  var edits = allocations.filter_map(edited_by)
-  edits.sort_by_int(edited => edited.site.start)
-
-  prove every a in allocations {
-    a.tag.site is none or any edited in edits { edited.is_for(a) }
-  }
-
-  prove every edited in edits {
-    any a in allocations { edited.is_for(a) }
-  }
-
-  listed_clashes(edits)
-}
-
-spec fn Edited.is_for(self, allocation: Allocation) -> Bool {
-  @owner == allocation.tag.owner
-    and @kind == allocation.tag.kind()
-    and allocation.tag.site is some(site)
-    and @site.start == site.start
-    and @site.size() == allocation.tag.site_length()
-}
-
-spec fn has_clash(owner: Str, edits: [Edited]) -> Bool {
-  any a in edits {
-    a.owner == owner and any b in edits { a.clashes_with(b) }
-  }
-}
-
-fn listed_clashes(edits: [Edited]) -> List<Damage> {
-  proved require edits.is_sorted_by(edited => edited.site.start)
-  proved require every edited in edits { edited.site.size() > 0 }
-  claim never panics
-  claim every found in result { has_clash(found.owner, edits) }
-  claim every a in edits {
-    every b in edits {
-      if a.clashes_with(b) { mentions(result, a.owner) }
-    }
-  }
-
-  clashes = clashes_among(edits)
-  var shared = List<Damage>(), chain_rivals = Map<Span, Edited>()
-  for i, clash in clashes {
-    invariant every found in shared { has_clash(found.owner, edits) }
-    invariant every site, rival in chain_rivals {
-      edits.has(rival)
-        and not site.is_apart_from(rival.site)
-        and (rival.kind != :hook or rival.site != site)
-    }
-
-    invariant every done in clashes[..i] {
-      if done.mine.kind == :hook {
-        chain_rivals.has(done.mine.site)
-      } else {
-        mentions(shared, done.mine.owner)
-      }
-    }
-
-    if clash.mine.kind == :hook {
-      chain_rivals[clash.mine.site] = clash.theirs
-    } else {
-      shared.push(clash.mine.shared_with(clash.theirs))
-    }
-  }
-
-  // What overlaps one hook of a chain overlaps them all.
-  for i, edited in edits {
-    invariant every clash in clashes {
-      clash.mine.kind == :hook or mentions(shared, clash.mine.owner)
-    }
-
-    invariant every done in edits[..i] {
-      if done.kind == :hook and chain_rivals.has(done.site) { mentions(shared, done.owner) }
-    }
-
-    if edited.kind == :hook and chain_rivals.get(edited.site) is some(rival) {
-      shared.push(edited.shared_with(rival))
-    }
-  }
-
-  shared
-}
-
-// What's wrong between this add-on's edits and hooks, and any others.
-pub fn rivals_of(name: Str, allocations: [Allocation]) -> List<Damage> {
-  proved require every allocation in allocations { allocation.is_well_formed() }
-  proved require survey.are_in_order(allocations)
-  claim never panics
-  claim result.is_empty() == not has_rival(name, allocations)
-
-  hooks = chains.of(allocations).hooks
-  overlaps = shared_edits(allocations)
-  ties = tied(hooks)
-  prove every found in ties { has_rival(found.owner, allocations) }
-  prove if has_rival(name, allocations) { mentions(overlaps, name) or mentions(ties, name) }
-  (overlaps + ties).filter(found => found.owner == name)
-}
-
-// A merge can also give two hooks one rank.
-pub fn tied(hooks: [Allocation]) -> List<Damage> {
-  proved require every hook in hooks { hook.is_hook() and hook.is_well_formed() }
-  proved require chains.are_in_order(hooks)
-  claim never panics
-  claim if hooks.all_distinct(hook => hook.span) {
-    every found in result { has_rival(found.owner, hooks) }
-  }
-
-  claim every a in hooks {
-    every b in hooks {
-      if are_tied(a, b) { mentions(result, a.tag.owner) }
-    }
-  }
-
-  var shared = List<Damage>()
-  for i in 1..hooks.size {
-    (some(first), some(second)) = (edited_by(hooks[i - 1]), edited_by(hooks[i])) else continue
-    if first.site == second.site and hooks[i - 1].rank() == hooks[i].rank() {
-      shared.push(first.shared_with(second))
-      shared.push(second.shared_with(first))
-    }
-  }
-
-  shared
-}
-
-data Clash { mine: Edited, theirs: Edited }
-
-spec fn has_side_of(clashes: [Clash], edited: Edited) -> Bool {
-  any clash in clashes { clash.mine.sides_with(edited) }
-}
-
-// Each edit is only compared with the earlier one that reaches furthest, so that the list can't
-// grow faster than the image. That's enough to name every add-on or chain that has a clash.
-fn clashes_among(edits: [Edited]) -> List<Clash> {
-  proved require edits.is_sorted_by(edited => edited.site.start)
-  proved require every edited in edits { edited.site.size() > 0 }
-  claim never panics
-  claim result.size <= 2 * edits.size
-  claim every clash in result {
-    edits.has(clash.mine) and edits.has(clash.theirs) and clash.mine.clashes_with(clash.theirs)
-  }
-
-  claim every a in edits {
-    every b in edits {
-      if a.clashes_with(b) { has_side_of(result, a) }
-    }
-  }
-
-  var clashes = List<Clash>(), furthest = 0
-  for i, next in edits {
-    invariant furthest == 0 or furthest < i
-    invariant every j in 0..i { edits[j].site.end <= edits[furthest].site.end }
-    invariant every j in 0..i {
-      every k in 0..i {
-        if edits[j].clashes_with(edits[k]) { has_side_of(clashes, edits[j]) }
-      }
-    }
-
-    earlier = edits[furthest]
-    if next.site.start < earlier.site.end and not next.sides_with(earlier) {
-      clashes.push(Clash { mine: earlier, theirs: next })
-      clashes.push(Clash { mine: next, theirs: earlier })
-    }
-
-    if next.site.end > earlier.site.end { furthest = i }
-  }
-
-  clashes
-}
-
-fn Edited.shared_with(self, other: Edited) -> Damage {
-  Damage { owner: @owner, kind: :edit_shared(self, other) }
 }

@@ -6,6 +6,7 @@ import ./add_on { AddOn, Edit, Piece }
 import ./allocate { Request }
 import ./cartridge { Area, BankSize, Cartridge }
 import ./chains { Chains, Level, level_of }
+import ./clashes { are_clashing, has_clash }
 import ./conflicts { Conflict }
 import ./damage { Damage }
 import ./more_filler
@@ -106,7 +107,7 @@ spec fn is_installed(
   not written.is_empty()
     and damage.are_complete(written)
     and is_permutation(all_of(name, found), written)
-    and not damage.has_rival(name, found)
+    and not has_clash(name, found)
     and every allocation in written { remembers(allocation, original, current) }
 }
 
@@ -313,8 +314,8 @@ pub fn install(before: Cartridge, new: AddOn, former: [Allocation] = []) -> Inst
   broken = damage_in_the_way(new.edits, before, found, hooks)
   if not broken.is_empty() { fail :damaged(broken) }
 
-  clashes = conflicts.find(new.edits, before, found, hooks)
-  if not clashes.is_empty() { fail :conflicts(clashes) }
+  conflicting = conflicts.find(new.edits, before, found, hooks)
+  if not conflicting.is_empty() { fail :conflicts(conflicting) }
 
   former_hooks = chains.of(former)
   positions = new.edits.map(change => position_for(change, hooks, former_hooks))
@@ -379,7 +380,7 @@ pub fn install(before: Cartridge, new: AddOn, former: [Allocation] = []) -> Inst
   // Undoing it gives `before`, which had no false tag, so the removal can't be refused.
   prove tags_in(after) == expected
   prove is_installed(new.name, written, before, after) by {
-    has_no_rival(new.name, expected, written, others)
+    has_no_clash(new.name, expected, written, others)
   }
 
   prove is_addition(new.name, written, before, after)
@@ -548,7 +549,7 @@ spec fn is_sound(current: Cartridge, name: Str) -> Bool {
   found = tags_in(current)
   are_laid_out(found, current)
     and damage.is_undamaged(current, all_of(name, found), chains.of(all_but(name, found)))
-    and not damage.has_rival(name, found)
+    and not has_clash(name, found)
 }
 
 // Whether all that the add-on's tags record has been put back, nothing else has changed, and just
@@ -626,6 +627,6 @@ pub fn remove_remains(before: Cartridge, name: Str) -> Removed fails CannotRemov
     fail :would_complete_tag(stray.span.start)
   }
 
-  shared = damage.rivals_of(name, found.allocations)
-  Removed { cartridge: after, damage: damage.in_add_on(before, owned, hooks) + shared }
+  clashing = damage.from_clashes(clashes.of_add_on(name, found.allocations))
+  Removed { cartridge: after, damage: damage.in_add_on(before, owned, hooks) + clashing }
 }

@@ -188,10 +188,10 @@ test "a removal is refused if it would complete a false tag, which would hide an
 // A claim about every history says little unless some of them go ahead.
 test "the history that's proved can happen" {
   other = add_on.parse("addon other 1\nedit 13\nea")
-  rival = add_on.parse("addon rival 1\nedit 12\nea")
+  refused = add_on.parse("addon refused 1\nedit 12\nea")
   changes: List<Change> = [
     :install(other),
-    :install(rival),
+    :install(refused),
     :force_remove("other"),
     :install(other),
   ]

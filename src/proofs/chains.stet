@@ -7,8 +7,7 @@ spec fn are_tidy(found: [Allocation], current: Cartridge) -> Bool {
     and (every hook in found { not hook.is_hook() or damage.record_is_intact(current, hook) })
     and every a in found {
       every b in found {
-        not damage.are_rivals(a, b)
-          and not damage.are_tied(a, b)
+        not are_clashing(a, b)
           and (a == b or not a.is_chained_with(b) or a.tag.owner != b.tag.owner)
       }
     }

@@ -259,7 +259,7 @@ proof fn outlasts_install(
 
   prove every theirs in found { theirs.tag.owner == other or tags_in(before).has(theirs) }
 
-  prove not damage.has_rival(name, found)
+  prove not has_clash(name, found)
   is_left_by_all_but(name, other, found)
 }
 

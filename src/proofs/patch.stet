@@ -110,7 +110,7 @@ proof fn keep_places(
   }
 }
 
-proof fn has_no_rival(
+proof fn has_no_clash(
   name: Str,
   merged: [Allocation],
   written: [Allocation],
@@ -120,10 +120,10 @@ proof fn has_no_rival(
   require every a in others { a.tag.owner != name }
   require have_own_sites(written), every a in written { a.is_well_formed() }
   require every a in written {
-    every b in others { not damage.are_rivals(a, b) and not damage.are_tied(a, b) }
+    every b in others { not are_clashing(a, b) }
   }
 
-  claim not damage.has_rival(name, merged)
+  claim not has_clash(name, merged)
 }
 
 // Whether these tags could all be in the image at once.
@@ -216,7 +216,7 @@ spec fn has_joined(
 // Whether no two of the add-on's edits and hooks share a byte.
 spec fn have_own_sites(written: [Allocation]) -> Bool {
   every a in written {
-    every b in written { a == b or not damage.overlap(a, b) }
+    every b in written { a == b or not clashes.overlap(a, b) }
   }
 }
 
@@ -239,9 +239,7 @@ proof fn is_written(
   claim damage.are_complete(written)
   claim every a in written { a.is_valid_in(after) and remembers(a, before, after) }
   claim every a in written {
-    every b in others {
-      a.span.is_apart_from(b.span) and not damage.are_rivals(a, b) and not damage.are_tied(a, b)
-    }
+    every b in others { a.span.is_apart_from(b.span) and not are_clashing(a, b) }
   }
 
   claim every hook in written {
@@ -257,9 +255,7 @@ proof fn is_written(
 
   prove changes_only(before, after, written, others)
   prove every a in written {
-    every b in others {
-      a.span.is_apart_from(b.span) and not damage.are_rivals(a, b) and not damage.are_tied(a, b)
-    }
+    every b in others { a.span.is_apart_from(b.span) and not are_clashing(a, b) }
   }
 
   prove leaves_alone(before, after, others) by {
@@ -298,7 +294,7 @@ proof fn spares(
   require every a in owned {
     a.belongs_in(before)
       and a.span.is_apart_from(other.span)
-      and (other.is_hook() or not damage.overlap(a, other))
+      and (other.is_hook() or not clashes.overlap(a, other))
   }
 
   claim leaves_alone(before, after, [other])
@@ -311,7 +307,7 @@ proof fn spares_others(name: Str, before: Cartridge, after: Cartridge) {
   spec others = all_but(name, found)
 
   require is_removal(name, before, after)
-  require not damage.has_rival(name, found)
+  require not has_clash(name, found)
 
   claim leaves_alone(before, after, others)
 
