@@ -125,23 +125,10 @@ pub fn in_add_on(cartridge: Cartridge, owned: [Allocation], hooks: Chains) -> Li
   listed + in_parts(cartridge, owned, hooks)
 }
 
-// Whether each hook in this chain still has what it replaced, and has a place of its own.
-pub spec fn is_open(
-  cartridge: Cartridge,
-  start: Int,
-  size: Int,
-  allocations: [Allocation],
-) -> Bool {
-  clashes.has_no_tie(start, size, allocations) and every a in allocations {
-    if a.is_hook_at(start, size) { record_is_intact(cartridge, a) }
-  }
-}
-
-// Whether each hook in this chain has its copy as it was written, and its bytes where they belong.
-pub spec fn is_whole(cartridge: Cartridge, site: Span, hooks: Chains) -> Bool {
-  opaque
-
-  every hook in hooks.among {
+// Whether each hook in the chain at this site has a place of its own, its copy as it was written,
+// and its bytes where they belong. Another hook may only join a chain that's whole.
+pub spec fn chain_is_whole(cartridge: Cartridge, site: Span, hooks: Chains) -> Bool {
+  clashes.has_no_tie(site.start, site.size(), hooks.among) and every hook in hooks.among {
     if hook.is_hook_at(site.start, site.size()) {
       is_intact(cartridge, hook) and is_linked(cartridge, hook, hooks)
     }
@@ -151,8 +138,7 @@ pub spec fn is_whole(cartridge: Cartridge, site: Span, hooks: Chains) -> Bool {
 // The damage that keeps another hook from joining the chain at this site.
 pub fn in_chain(cartridge: Cartridge, site: Span, hooks: Chains) -> List<Damage> {
   proved require every hook in hooks.among { hook.belongs_in(cartridge) }
-  claim if result.is_empty() { is_open(cartridge, site.start, site.size(), hooks.among) }
-  claim if result.is_empty() { is_whole(cartridge, site, hooks) }
+  claim if result.is_empty() { chain_is_whole(cartridge, site, hooks) }
 
   chain = hooks.at(site)
   in_parts(cartridge, chain, hooks) + from_clashes(clashes.ties_in(chain))

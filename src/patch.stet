@@ -166,10 +166,10 @@ spec fn keeps_place(hook: Allocation, former: [Allocation], others: [Allocation]
   }
 }
 
-// Whether there's no damage to any hook in the chains that the add-on would be in.
-spec fn meets_no_damage(edits: [Edit], current: Cartridge, hooks: Chains) -> Bool {
+// Whether each chain that these edits would hook is whole.
+spec fn chains_are_whole(edits: [Edit], current: Cartridge, hooks: Chains) -> Bool {
   every change in edits {
-    change.hook is none or damage.is_whole(current, change.site(), hooks)
+    change.hook is none or damage.chain_is_whole(current, change.site(), hooks)
   }
 }
 
@@ -233,7 +233,7 @@ spec fn gives_back(
 }
 
 // Whether these tags have been added to those that are found, and cover all that has changed. Each
-// hook among them has joined a chain that was whole, and keeps what was in its place.
+// hook among them has a place of its own in its chain, and keeps what was in its place.
 spec fn is_addition(name: Str, written: [Allocation], before: Cartridge, after: Cartridge) -> Bool {
   others = tags_in(before)
   found = tags_in(after)
@@ -276,7 +276,7 @@ pub fn install(before: Cartridge, new: AddOn, former: [Allocation] = []) -> Inst
 
   // Each hook joins a chain that's undamaged, and is the newest or has its old version's place.
   claim if succeeds {
-    meets_no_damage(new.edits, before, chains.of(tags_in(before)))
+    chains_are_whole(new.edits, before, chains.of(tags_in(before)))
   }
 
   claim if succeeds {
@@ -400,17 +400,14 @@ fn damage_in_the_way(
   proved require every change in edits { change.is_well_formed() }
   proved require hooks.among == found.allocations
   proved require every allocation in found.allocations { allocation.belongs_in(current) }
-  claim if result.is_empty() {
-    may_join(edits, current, found.allocations) and meets_no_damage(edits, current, hooks)
-  }
+  claim if result.is_empty() { chains_are_whole(edits, current, hooks) }
 
   lost = damage.lost_tags(found)
   if not lost.is_empty() { return lost }
 
   var broken = List<Damage>()
   for i, change in edits {
-    invariant if broken.is_empty() { may_join(edits[..i], current, found.allocations) }
-    invariant if broken.is_empty() { meets_no_damage(edits[..i], current, hooks) }
+    invariant if broken.is_empty() { chains_are_whole(edits[..i], current, hooks) }
 
     if change.hook is not none {
       broken.append(damage.in_chain(current, change.site(), hooks))
@@ -479,7 +476,7 @@ pub fn upgrade(before: Cartridge, new: AddOn) -> Installed fails CannotInstall {
 
   // Its chains were undamaged even before the old version came out, which can write over damage.
   claim if succeeds {
-    meets_no_damage(new.edits, before, chains.of(tags_in(before)))
+    chains_are_whole(new.edits, before, chains.of(tags_in(before)))
   }
 
   // It's never refused for room, and nothing moves, if everything can stay where it is.

@@ -58,13 +58,6 @@ proof fn numbers_rise(sorted: [Allocation], from: Int, to: Int) {
   if from < to { numbers_rise(sorted, from, to - 1) }
 }
 
-// Whether the chain that each hook would join is whole.
-spec fn may_join(edits: [Edit], before: Cartridge, others: [Allocation]) -> Bool {
-  every change in edits {
-    change.hook is none or damage.is_open(before, change.start, change.code.bytes.size, others)
-  }
-}
-
 // Whether it's an edit's site, or else the home of a rank that's free in the hook's chain.
 spec fn is_position_for(position: Position, change: Edit, others: [Allocation]) -> Bool {
   size = change.code.bytes.size
@@ -145,7 +138,7 @@ spec fn can_be_written(
     and are_laid_out(others, before)
     and conflicts.avoid_areas(new.edits, before.areas)
     and conflicts.avoid_sites(new.edits, others)
-    and may_join(new.edits, before, others)
+    and chains_are_whole(new.edits, before, chains.of(others))
     and positions.size == new.edits.size
     and (every i, change in new.edits {
       change.start + change.code.bytes.size <= before.game.size
@@ -186,7 +179,7 @@ proof fn stays_in_bank(inner: Span, outer: Span, bank_size: BankSize) {
   claim inner.is_in_one_bank(bank_size)
 }
 
-// Whether the hook is at this home in a chain that was whole, and keeps what was there.
+// Whether the hook is at this home in a chain that has one order, and keeps what was there.
 spec fn has_joined_at(
   hook: Allocation,
   home: Span,
@@ -197,7 +190,7 @@ spec fn has_joined_at(
   level = level_of(hook)
   hook.is_hook()
     and level.has_home(home, others)
-    and damage.is_open(before, level.start, level.size, others)
+    and clashes.has_no_tie(level.start, level.size, others)
     and (every other in others {
       not (hook.is_chained_with(other) and other.rank() == hook.rank())
     })
