@@ -35,43 +35,44 @@ pub data Piece { name: Text, bank: u8? = none, alignment: Alignment = 1, code: C
 // What makes an edit one that add-ons can share. Its copy is what it replaced, and then `then`.
 pub data Hook { name: Text, bank: u8? = none, then: List<u8> = [] }
 
-// A change to the game itself. `expected` is what has to be there first, if the author said.
-pub data Edit {
+// An edit or a hook, which changes the game itself. `expected` is what has to be there first, if
+// the author said.
+pub data Change {
   start: Address,
   expected: List<u8>? = none,
   code: Code = Code {},
   hook: Hook? = none,
 }
 
-pub fn Edit.kind(self) -> tag.Kind {
+pub fn Change.kind(self) -> tag.Kind {
   if @hook is none { :plain_edit } else { :hook }
 }
 
 // The size of a hook's copy, or of what an edit replaces.
-pub fn Edit.copy_size(self) -> Int { @code.bytes.size + (@hook?.then.size else 0) }
+pub fn Change.copy_size(self) -> Int { @code.bytes.size + (@hook?.then.size else 0) }
 
 // The size of its tag's body.
-pub fn Edit.body_size(self) -> Int {
+pub fn Change.body_size(self) -> Int {
   @copy_size() + if @hook is none { 0 } else { tag.seal_size }
 }
 
-pub spec fn Edit.has(self, at: Int) -> Bool { @start <= at < @start + @code.bytes.size }
+pub spec fn Change.has(self, at: Int) -> Bool { @start <= at < @start + @code.bytes.size }
 
-pub spec fn Edit.avoids(self, start: Int, end: Int) -> Bool {
+pub spec fn Change.avoids(self, start: Int, end: Int) -> Bool {
   @start + @code.bytes.size <= start or end <= @start
 }
 
-pub fn Edit.site(self) -> Span { Span { start: @start, end: @start + @code.bytes.size } }
+pub fn Change.site(self) -> Span { Span { start: @start, end: @start + @code.bytes.size } }
 
 // Whether the edits are in order of address, and don't overlap.
-pub spec fn are_in_order(edits: [Edit]) -> Bool {
+pub spec fn are_in_order(edits: [Change]) -> Bool {
   every i in 0..edits.size {
     every j in 0..i { edits[j].start + edits[j].code.bytes.size <= edits[i].start }
   }
 }
 
 // `edits` has the hooks too.
-pub data AddOn { name: Name, version: u16, pieces: List<Piece> = [], edits: List<Edit> = [] }
+pub data AddOn { name: Name, version: u16, pieces: List<Piece> = [], edits: List<Change> = [] }
 
 // What `parse` sees to: it has a piece or an edit, none is empty, and each `was` is the right size.
 pub spec fn AddOn.is_well_formed(self) -> Bool {
@@ -81,7 +82,7 @@ pub spec fn AddOn.is_well_formed(self) -> Bool {
     and are_in_order(@edits)
 }
 
-pub spec fn Edit.is_well_formed(self) -> Bool {
+pub spec fn Change.is_well_formed(self) -> Bool {
   @code.bytes.size > 0 and if @expected is some(was) { was.size == @code.bytes.size } else { true }
 }
 
@@ -207,7 +208,7 @@ fn with_sections(take add_on: AddOn, sections: [Section]) -> AddOn {
     add_on.pieces[i].code = parse_code(section, numbers)
   }
 
-  var edits = List<(Edit, Int)>()
+  var edits = List<(Change, Int)>()
   for i, section in sections {
     invariant edits.size + sections[..i].count(done => done.kind == :piece) == i
 
@@ -217,7 +218,7 @@ fn with_sections(take add_on: AddOn, sections: [Section]) -> AddOn {
   }
 
   edits.sort_by_int(((change, _)) => change.start)
-  var in_order = List<Edit>()
+  var in_order = List<Change>()
   for (change, line_number) in take edits {
     invariant every earlier in in_order { earlier.is_well_formed() }
 
@@ -282,7 +283,7 @@ fn parse_piece(take name: Text, take words: Words) -> Piece {
 }
 
 // Reads the heading of an edit or a hook.
-fn parse_edit(kind: tag.Kind, take words: Words, take code: Code) -> Edit {
+fn parse_edit(kind: tag.Kind, take words: Words, take code: Code) -> Change {
   proved require code.bytes.size > 0
   claim if succeeds { result.is_well_formed() }
 
@@ -322,7 +323,7 @@ fn parse_edit(kind: tag.Kind, take words: Words, take code: Code) -> Edit {
     fail words.mistake("`was` has {bytes.size.with_noun("byte")}, but the {kind.noun} has {size}")
   }
 
-  Edit { start, expected: was, code, hook }
+  Change { start, expected: was, code, hook }
 }
 
 fn parse_code(section: Section, numbers: Map<Text, Size>) -> Code {

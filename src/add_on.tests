@@ -31,8 +31,8 @@ test "every part of the format" {
     Piece { name: "words", code: Code { bytes: ['a', ' ', '#', ' ', 'b', 0] } },
   ]
   expect parsed.edits == [
-    Edit { start: 7, code: Code { bytes: [0x60] } },
-    Edit {
+    Change { start: 7, code: Code { bytes: [0x60] } },
+    Change {
       start: 0x20,
       expected: some([0xea, 0xea, 'a']),
       code: Code { bytes: [0x4c, 0, 0], references: [Reference { at: 1, form: :offset, part: 0 }] },
@@ -54,16 +54,16 @@ test "every part of a hook" {
     """)
 
   expect parsed.edits == [
-    Edit {
+    Change {
       start: 7,
       code: Code { bytes: [0], references: [Reference { at: 0, form: :bank, part: 0 }] },
       hook: Hook { name: "first" },
     },
-    Edit {
+    Change {
       start: 0x10,
       code: Code { bytes: [0], references: [Reference { at: 0, form: :bank, part: 3 }] },
     },
-    Edit {
+    Change {
       start: 0x20,
       expected: some([1, 'a']),
       code: Code { bytes: [0, 0], references: [Reference { at: 0, form: :offset, part: 1 }] },

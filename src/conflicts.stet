@@ -1,5 +1,5 @@
 // Finds the edits and hooks of a new add-on that can't be made.
-import ./add_on { Edit }
+import ./add_on { Change }
 import ./cartridge { Area, Cartridge }
 import ./chains { Chains }
 import ./span { Address, Span }
@@ -28,14 +28,14 @@ pub Conflict is Shown {
   }
 }
 
-pub spec fn avoid_areas(edits: [Edit], areas: [Area]) -> Bool {
+pub spec fn avoid_areas(edits: [Change], areas: [Area]) -> Bool {
   every area in areas {
     every change in edits { change.avoids(area.span.start, area.span.end) }
   }
 }
 
 // Whether it's a hook that would be in one chain with this allocation.
-pub fn joins(change: Edit, allocation: Allocation) -> Bool {
+pub fn joins(change: Change, allocation: Allocation) -> Bool {
   change.hook is not none
     and allocation.tag.site is some(site)
     and site.link is some(link)
@@ -43,7 +43,7 @@ pub fn joins(change: Edit, allocation: Allocation) -> Bool {
     and link.size == change.code.bytes.size
 }
 
-pub spec fn avoid_sites(edits: [Edit], allocations: [Allocation]) -> Bool {
+pub spec fn avoid_sites(edits: [Change], allocations: [Allocation]) -> Bool {
   every allocation in allocations {
     if allocation.tag.site is some(site) {
       every change in edits {
@@ -56,7 +56,7 @@ pub spec fn avoid_sites(edits: [Edit], allocations: [Allocation]) -> Bool {
 
 // Whether the edit is inside the game, and finds the bytes that it expects. A hook looks for them
 // at the end of its chain.
-pub spec fn suits(change: Edit, game: [u8], hooks: Chains) -> Bool {
+pub spec fn suits(change: Change, game: [u8], hooks: Chains) -> Bool {
   change.start + change.code.bytes.size <= game.size
     and if change.expected is some(was) {
       place = if change.hook is none {
@@ -72,7 +72,7 @@ pub spec fn suits(change: Edit, game: [u8], hooks: Chains) -> Bool {
 }
 
 // Returns every conflict, in order of address.
-pub fn find(edits: [Edit], cartridge: Cartridge, found: Survey, hooks: Chains) -> List<Conflict> {
+pub fn find(edits: [Change], cartridge: Cartridge, found: Survey, hooks: Chains) -> List<Conflict> {
   proved require add_on.are_in_order(edits)
   proved require every change in edits { change.is_well_formed() }
   claim if result.is_empty() {
@@ -117,11 +117,11 @@ pub fn find(edits: [Edit], cartridge: Cartridge, found: Survey, hooks: Chains) -
   conflicts
 }
 
-fn conflict_of(change: Edit, take reason: Reason) -> Conflict {
+fn conflict_of(change: Change, take reason: Reason) -> Conflict {
   Conflict { kind: change.kind(), site: change.site(), reason }
 }
 
-fn overlapping(edits: [Edit], other: Span) -> [Edit] {
+fn overlapping(edits: [Change], other: Span) -> [Change] {
   proved require add_on.are_in_order(edits)
   claim every change in edits { change.avoids(other.start, other.end) or result.has(change) }
 
@@ -129,7 +129,7 @@ fn overlapping(edits: [Edit], other: Span) -> [Edit] {
   rest[..rest.partition_point(change => change.start < other.end)]
 }
 
-fn mismatch(change: Edit, game: [u8], hooks: Chains) -> Reason? {
+fn mismatch(change: Change, game: [u8], hooks: Chains) -> Reason? {
   proved require change.is_well_formed()
   claim (result is none) == suits(change, game, hooks)
 

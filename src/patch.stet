@@ -2,7 +2,7 @@
 // nothing.
 part proofs/patch, proofs/chains, proofs/history, proofs/replay
 
-import ./add_on { AddOn, Edit, Piece }
+import ./add_on { AddOn, Change, Piece }
 import ./allocate { Request }
 import ./cartridge { Area, BankSize, Cartridge }
 import ./chains { Chains, Level, level_of }
@@ -114,7 +114,7 @@ spec fn is_installed(
 // Whether the hook's bytes are in the game, or else at the start of the next newer copy.
 spec fn has_hook(
   current: Cartridge,
-  change: Edit,
+  change: Change,
   hook: Allocation,
   parts: [Span],
   found: [Allocation],
@@ -167,7 +167,7 @@ spec fn keeps_place(hook: Allocation, former: [Allocation], others: [Allocation]
 }
 
 // Whether each chain that these edits would hook is whole.
-spec fn chains_are_whole(edits: [Edit], current: Cartridge, hooks: Chains) -> Bool {
+spec fn chains_are_whole(edits: [Change], current: Cartridge, hooks: Chains) -> Bool {
   every change in edits {
     change.hook is none or damage.chain_is_whole(current, change.site(), hooks)
   }
@@ -392,7 +392,7 @@ pub fn install(before: Cartridge, new: AddOn, former: [Allocation] = []) -> Inst
 
 // Any add-on's lost tags, or else the damage in the chains that these edits would hook.
 fn damage_in_the_way(
-  edits: [Edit],
+  edits: [Change],
   current: Cartridge,
   found: Survey,
   hooks: Chains,
@@ -451,7 +451,7 @@ fn former_places(
   places
 }
 
-fn position_for(change: Edit, hooks: Chains, former: Chains) -> Position fails CannotInstall {
+fn position_for(change: Change, hooks: Chains, former: Chains) -> Position fails CannotInstall {
   proved require are_vacant(former.among, hooks.among)
   claim never fails :no_room(_)
   claim if succeeds { is_position_for(result, change, hooks.among) }

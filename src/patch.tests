@@ -189,13 +189,13 @@ test "a removal is refused if it would complete a false tag, which would hide an
 test "the history that's proved can happen" {
   other = add_on.parse("addon other 1\nedit 13\nea")
   refused = add_on.parse("addon refused 1\nedit 12\nea")
-  changes: List<Change> = [
+  operations: List<Operation> = [
     :install(other),
     :install(refused),
     :force_remove("other"),
     :install(other),
   ]
-  history = outlast(clean(), add_on.parse(jump), changes)
+  history = outlast(clean(), add_on.parse(jump), operations)
   expect history.later.game[10..14] == [0x4c, 158, 0, 0xea]
   expect remove(try history.restored, "other") == clean()
 }
@@ -354,29 +354,31 @@ test "whatever is damaged in a chain, an upgrade can leave it but can't stay in 
 
 test "the histories with hooks that are proved can happen" {
   start = cartridge_with([area(256, 512)])
-  joining: List<Change> = [
+  joining: List<Operation> = [
     :install(hooking("bob", "OLD!")),
     :install(hooking("cat", "CCCC")),
     :upgrade(hooking("bob", "BBBB")),
   ]
   expect outlast(start, hooking("ann", "AAAA"), joining).later == with_chain()
 
-  changes = [Change.install(hooking("ann", "AAAA"))] + joining
-  leaving: List<Change> = [:remove("bob"), :force_remove("ann"), :remove("cat")]
-  expect replay(start, as_steps(changes)) == with_chain()
-  expect replay(start, as_steps(changes + leaving)) == start
+  operations = [Operation.install(hooking("ann", "AAAA"))] + joining
+  leaving: List<Operation> = [:remove("bob"), :force_remove("ann"), :remove("cat")]
+  expect replay(start, as_steps(operations)) == with_chain()
+  expect replay(start, as_steps(operations + leaving)) == start
 }
 
-fn as_steps(changes: [Change]) -> List<Step> { changes.map(change => Step.change(change)) }
+fn as_steps(operations: [Operation]) -> List<Step> {
+  operations.map(operation => Step.operation(operation))
+}
 
 test "the history with more filler that's proved can happen" {
   whole = cartridge_with([area(256, 305), area(305, 512)])
   start = Cartridge.new(whole.game, 256, [area(256, 305)])
   steps: List<Step> = [
-    :change(:install(hooking("ann", "AAAA"))),
+    :operation(:install(hooking("ann", "AAAA"))),
     :declare([area(305, 512)]),
-    :change(:install(hooking("bob", "BBBB"))),
-    :change(:install(hooking("cat", "CCCC"))),
+    :operation(:install(hooking("bob", "BBBB"))),
+    :operation(:install(hooking("cat", "CCCC"))),
   ]
   expect replay(start, steps).game == with_chain().game
   expect replay(start, steps + as_steps([:remove("ann"), :remove("cat"), :remove("bob")])) == whole

@@ -1,7 +1,7 @@
 // Writes an add-on's pieces, edits, hooks and tags, once their places have been chosen.
 part proofs/writer
 
-import ./add_on { AddOn, Code, Edit, Reference }
+import ./add_on { AddOn, Code, Change, Reference }
 import ./cartridge { Area, BankSize, Cartridge }
 import ./conflicts
 import ./damage
@@ -34,7 +34,7 @@ pub spec fn has_add_on(after: Cartridge, new: AddOn, pieces: [Span], copies: [Sp
     and every i, change in new.edits { has_edit(after, change, copies[i], pieces + copies) }
 }
 
-pub spec fn has_edit(after: Cartridge, change: Edit, kept: Span, parts: [Span]) -> Bool {
+pub spec fn has_edit(after: Cartridge, change: Change, kept: Span, parts: [Span]) -> Bool {
   if change.hook is some(hook) {
     appears_at(after.game, hook.then, kept.end - hook.then.size)
   } else {
@@ -43,7 +43,7 @@ pub spec fn has_edit(after: Cartridge, change: Edit, kept: Span, parts: [Span]) 
 }
 
 // Whether the position is right for the edit or hook. A slot has to have a whole seal.
-pub spec fn Position.suits(self, change: Edit, before: Cartridge) -> Bool {
+pub spec fn Position.suits(self, change: Change, before: Cartridge) -> Bool {
   size = change.code.bytes.size
   (@rank is none) == (change.hook is none)
     and max(@home.end, change.start + size) <= before.game.size
@@ -73,7 +73,7 @@ pub spec fn is_hooked(hook: Allocation, home: Span, before: Cartridge, after: Ca
 
 // Whether the edit or hook has been written at its position, with this tag.
 pub spec fn is_made(
-  change: Edit,
+  change: Change,
   position: Position,
   allocation: Allocation,
   parts: [Span],
@@ -134,7 +134,7 @@ pub spec fn is_tag_for(allocation: Allocation, new: AddOn, number: Int, pieces: 
     }
 }
 
-pub spec fn covers(allocation: Allocation, change: Edit) -> Bool {
+pub spec fn covers(allocation: Allocation, change: Change) -> Bool {
   allocation.tag.site is some(site)
     and site.start == change.start
     and allocation.tag.site_length() == change.code.bytes.size
@@ -323,7 +323,7 @@ fn write_edit(
 }
 
 // The bytes as the start of a tag's body holds them, which for a hook is behind their seal.
-fn sealed(change: Edit, bytes: [u8]) -> List<u8> {
+fn sealed(change: Change, bytes: [u8]) -> List<u8> {
   claim if change.hook is none {
     result == bytes
   } else {

@@ -2,9 +2,9 @@
 part of patch
 
 // What the commands can do to an image.
-pub type Change = install(AddOn) | upgrade(AddOn) | remove(Text) | force_remove(Text)
+pub type Operation = install(AddOn) | upgrade(AddOn) | remove(Text) | force_remove(Text)
 
-fn Change.name(self) -> Str {
+fn Operation.name(self) -> Str {
   match self {
     :install(new) | :upgrade(new) => new.name
     :remove(name) | :force_remove(name) => name
@@ -12,21 +12,21 @@ fn Change.name(self) -> Str {
 }
 
 // Whether it's one that the command line could ask for.
-spec fn Change.is_well_formed(self) -> Bool {
+spec fn Operation.is_well_formed(self) -> Bool {
   if self is :install(new) | :upgrade(new) { new.is_well_formed() } else { true }
 }
 
-// What a change did: a removal, an install, both in that order, or nothing if it was refused.
+// What an operation did: a removal, an install, both in that order, or nothing if it was refused.
 data Outcome { removed: Cartridge? = none, added: Installed? = none }
 
-fn attempt(before: Cartridge, change: Change) -> Outcome {
-  proved require change.is_well_formed()
-  claim if result.removed is some(removed) { is_removal(change.name(), before, removed) }
+fn attempt(before: Cartridge, operation: Operation) -> Outcome {
+  proved require operation.is_well_formed()
+  claim if result.removed is some(removed) { is_removal(operation.name(), before, removed) }
   claim if result.added is some(added) {
-    is_addition(change.name(), added.allocations, result.removed else before, added.cartridge)
+    is_addition(operation.name(), added.allocations, result.removed else before, added.cartridge)
   }
 
-  match change {
+  match operation {
     :install(new) => Outcome { added: install(before, new) }
     :upgrade(new) => {
       // `upgrade` is proved to do just this.
@@ -49,10 +49,12 @@ spec fn has_any_hook(new: AddOn) -> Bool {
 // The images on the way, from the install to the removal.
 pub data History { installed: Installed, later: Cartridge, restored: Cartridge? }
 
-// Installs an add-on, tries any changes to other add-ons, and removes the first one again.
-pub fn outlast(original: Cartridge, new: AddOn, changes: [Change]) -> History fails CannotInstall {
-  proved require new.is_well_formed()
-    and every change in changes { change.is_well_formed() and change.name() != new.name }
+// Installs an add-on, tries any operations on other add-ons, and removes the first one again.
+pub fn outlast(original: Cartridge, new: AddOn, operations: [Operation]) -> History
+    fails CannotInstall {
+  proved require new.is_well_formed() and every operation in operations {
+    operation.is_well_formed() and operation.name() != new.name
+  }
 
   // Its pieces, its edits and its `then` bytes are still there, and all of its tags are still
   // found.
@@ -86,31 +88,31 @@ pub fn outlast(original: Cartridge, new: AddOn, changes: [Change]) -> History fa
     begins_with_hooks(new, installed, original)
   }
 
-  for change in changes {
+  for operation in operations {
     invariant keeps(new.name, installed, original, later)
     invariant if was_tidy { keeps_hooks(new, installed, later) }
 
-    outcome = attempt(later, change)
+    outcome = attempt(later, operation)
     if outcome.removed is some(removed) {
-      proof outlasts_removal(new.name, installed, original, later, change.name(), removed)
+      proof outlasts_removal(new.name, installed, original, later, operation.name(), removed)
       prove if was_tidy { keeps_hooks(new, installed, removed) } by {
-        removal_is_tidy(change.name(), later, removed)
-        hooks_outlast(new, installed, original, later, change.name(), [], removed)
+        removal_is_tidy(operation.name(), later, removed)
+        hooks_outlast(new, installed, original, later, operation.name(), [], removed)
       }
 
       later = removed
     }
 
     if outcome.added is some(added) {
-      proof outlasts_install(new.name, installed, original, later, change.name(), added)
+      proof outlasts_install(new.name, installed, original, later, operation.name(), added)
       prove if was_tidy { keeps_hooks(new, installed, added.cartridge) } by {
-        addition_is_tidy(change.name(), added.allocations, later, added.cartridge)
+        addition_is_tidy(operation.name(), added.allocations, later, added.cartridge)
         hooks_outlast(
           new,
           installed,
           original,
           later,
-          change.name(),
+          operation.name(),
           added.allocations,
           added.cartridge,
         )
@@ -219,7 +221,7 @@ proof fn hooks_outlast(
 }
 
 proof fn moves_with_its_level(
-  change: Edit,
+  change: Change,
   hook: Allocation,
   parts: [Span],
   before: Cartridge,

@@ -59,7 +59,7 @@ proof fn numbers_rise(sorted: [Allocation], from: Int, to: Int) {
 }
 
 // Whether it's an edit's site, or else the home of a rank that's free in the hook's chain.
-spec fn is_position_for(position: Position, change: Edit, others: [Allocation]) -> Bool {
+spec fn is_position_for(position: Position, change: Change, others: [Allocation]) -> Bool {
   size = change.code.bytes.size
   if position.rank is some(rank) {
     change.hook is not none
@@ -74,7 +74,7 @@ spec fn is_position_for(position: Position, change: Edit, others: [Allocation]) 
 
 spec fn has_right_rank(
   position: Position,
-  change: Edit,
+  change: Change,
   former: [Allocation],
   others: [Allocation],
 ) -> Bool {

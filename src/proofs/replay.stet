@@ -2,14 +2,14 @@
 // never runs this.
 part of patch
 
-// A change to an add-on, or more filler.
-pub type Step = change(Change) | declare(List<Area>)
+// An operation on an add-on, or more filler.
+pub type Step = operation(Operation) | declare(List<Area>)
 
 // Tries any steps, one after another. It leaves out a declaration that finds tags in its areas,
 // since no install wrote those.
 pub fn replay(original: Cartridge, steps: [Step]) -> Cartridge {
   proved require every step in steps {
-    if step is :change(change) { change.is_well_formed() }
+    if step is :operation(operation) { operation.is_well_formed() }
   }
 
   proved require tags_in(original).is_empty()
@@ -23,7 +23,7 @@ pub fn replay(original: Cartridge, steps: [Step]) -> Cartridge {
   claim if tags_in(result).is_empty() { result.game == original.game }
 
   // Only a declaration changes the header.
-  claim if (every step in steps { step is :change(_) }) { result.has_layout_of(original) }
+  claim if (every step in steps { step is :operation(_) }) { result.has_layout_of(original) }
 
   // `blank` is the original game, with the areas that have been declared so far.
   var current = copy original, blank = copy original
@@ -32,7 +32,7 @@ pub fn replay(original: Cartridge, steps: [Step]) -> Cartridge {
     invariant blank.game == original.game and is_made_from(blank, current)
 
     match step {
-      :change(change) => current = after_change(blank, current, change)
+      :operation(operation) => current = after_operation(blank, current, operation)
       :declare(areas) => {
         after = more_filler.declare(current, areas) catch _ { continue }
         if survey.of(after).allocations != survey.of(current).allocations { continue }
@@ -54,21 +54,21 @@ pub fn replay(original: Cartridge, steps: [Step]) -> Cartridge {
   current
 }
 
-fn after_change(original: Cartridge, before: Cartridge, change: Change) -> Cartridge {
-  proved require change.is_well_formed() and is_made_from(original, before)
+fn after_operation(original: Cartridge, before: Cartridge, operation: Operation) -> Cartridge {
+  proved require operation.is_well_formed() and is_made_from(original, before)
   claim is_made_from(original, result)
 
   var current = copy before
-  outcome = attempt(current, change)
+  outcome = attempt(current, operation)
   if outcome.removed is some(removed) {
-    proof removal_is_made_from(original, change.name(), current, removed)
+    proof removal_is_made_from(original, operation.name(), current, removed)
     current = removed
   }
 
   if outcome.added is some(added) {
     proof addition_is_made_from(
       original,
-      change.name(),
+      operation.name(),
       added.allocations,
       current,
       added.cartridge,

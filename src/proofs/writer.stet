@@ -2,7 +2,7 @@
 part of writer
 
 proof fn is_still_made(
-  change: Edit,
+  change: Change,
   position: Position,
   allocation: Allocation,
   parts: [Span],
