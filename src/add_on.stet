@@ -12,7 +12,7 @@ pub table Form | width: Size {
   address      | 3
 }
 
-// `at` is a position in the code. `part` counts through the add-on's pieces and then its edits.
+// `at` is a position in the code. `part` is the number of the part that it refers to.
 pub data Reference { at: Size, form: Form, part: Size }
 
 pub spec fn Reference.has(self, position: Int) -> Bool { @at <= position < @at + @form.width }
@@ -48,12 +48,12 @@ pub fn Change.kind(self) -> tag.Kind {
   if @hook is none { :plain_edit } else { :hook }
 }
 
-// The size of a hook's copy, or of what an edit replaces.
-pub fn Change.copy_size(self) -> Int { @code.bytes.size + (@hook?.then.size else 0) }
+// The size of an edit's record of what it replaced, or of a hook's copy.
+pub fn Change.contents_size(self) -> Int { @code.bytes.size + (@hook?.then.size else 0) }
 
 // The size of its tag's body.
 pub fn Change.body_size(self) -> Int {
-  @copy_size() + if @hook is none { 0 } else { tag.seal_size }
+  @contents_size() + if @hook is none { 0 } else { tag.seal_size }
 }
 
 pub spec fn Change.has(self, at: Int) -> Bool { @start <= at < @start + @code.bytes.size }
@@ -64,26 +64,74 @@ pub spec fn Change.avoids(self, start: Int, end: Int) -> Bool {
 
 pub fn Change.site(self) -> Span { Span { start: @start, end: @start + @code.bytes.size } }
 
-// Whether the edits are in order of address, and don't overlap.
-pub spec fn are_in_order(edits: [Change]) -> Bool {
-  every i in 0..edits.size {
-    every j in 0..i { edits[j].start + edits[j].code.bytes.size <= edits[i].start }
+pub spec fn Change.is_well_formed(self) -> Bool {
+  @code.bytes.size > 0 and if @expected is some(was) { was.size == @code.bytes.size } else { true }
+}
+
+// What gets a tag of its own.
+pub type Part = piece(Piece) | change(Change)
+
+pub fn Part.kind(self) -> tag.Kind {
+  match self {
+    :piece(_) => :piece
+    :change(change) => change.kind()
   }
 }
 
-// `edits` has the hooks too.
-pub data AddOn { name: Name, version: u16, pieces: List<Piece> = [], edits: List<Change> = [] }
-
-// What `parse` sees to: it has a piece or an edit, none is empty, and each `was` is the right size.
-pub spec fn AddOn.is_well_formed(self) -> Bool {
-  @pieces.size + @edits.size > 0
-    and (every piece in @pieces { piece.code.bytes.size > 0 })
-    and (every change in @edits { change.is_well_formed() })
-    and are_in_order(@edits)
+// Its contents are the piece itself, an edit's record or a hook's copy.
+pub fn Part.contents_size(self) -> Int {
+  match self {
+    :piece(piece) => piece.code.bytes.size
+    :change(change) => change.contents_size()
+  }
 }
 
-pub spec fn Change.is_well_formed(self) -> Bool {
-  @code.bytes.size > 0 and if @expected is some(was) { was.size == @code.bytes.size } else { true }
+pub fn Part.body_size(self) -> Int {
+  match self {
+    :piece(piece) => piece.code.bytes.size
+    :change(change) => change.body_size()
+  }
+}
+
+pub fn Part.bank(self) -> u8? {
+  match self {
+    :piece(piece) => piece.bank
+    :change(change) => change.hook?.bank
+  }
+}
+
+pub fn Part.alignment(self) -> Alignment {
+  match self {
+    :piece(piece) => piece.alignment
+    :change(_) => 1
+  }
+}
+
+pub spec fn Part.is_well_formed(self) -> Bool {
+  match self {
+    :piece(piece) => piece.code.bytes.size > 0
+    :change(change) => change.is_well_formed()
+  }
+}
+
+// A part's number, in its tag and in a reference, is its position in `parts`. Every list that has
+// an item for each part is in that same order.
+pub data AddOn { name: Name, version: u16, parts: List<Part> = [] }
+
+// Whether the pieces come first, and then the edits and hooks by address, with no overlap.
+pub spec fn are_in_order(parts: [Part]) -> Bool {
+  every i in 0..parts.size {
+    every j in 0..i {
+      if parts[j] is :change(earlier) {
+        parts[i] is :change(later) and earlier.start + earlier.code.bytes.size <= later.start
+      }
+    }
+  }
+}
+
+// What `parse` sees to: it has a part, none is empty, and each `was` is the right size.
+pub spec fn AddOn.is_well_formed(self) -> Bool {
+  @parts.size > 0 and (every part in @parts { part.is_well_formed() }) and are_in_order(@parts)
 }
 
 pub data Mistake { line_number: Int, message: Text }
@@ -162,7 +210,7 @@ pub fn parse(text: Str) -> AddOn fails Mistake {
     fail extra.heading.mistake("an add-on can have at most 65,535 pieces, edits and hooks")
   }
 
-  with_sections(titled, sections)
+  AddOn { ..titled, parts: parse_parts(sections) }
 }
 
 const expected_title = "expected `addon NAME VERSION`"
@@ -177,82 +225,107 @@ fn parse_title(edit words: Words) -> AddOn {
   AddOn { name, version }
 }
 
-fn with_sections(take add_on: AddOn, sections: [Section]) -> AddOn {
-  proved require add_on.pieces.is_empty() and not sections.is_empty()
-  claim if succeeds { result.is_well_formed() }
+// The first mistake that's met is the one that's reported, so the order of these steps shows.
+fn parse_parts(sections: [Section]) -> List<Part> {
+  claim if succeeds {
+    result.size == sections.size
+      and (every part in result { part.is_well_formed() })
+      and are_in_order(result)
+  }
 
   // The names come first, since a reference may name a part that's further down.
-  var numbers = Map<Text, Size>()
-  part_numbers = number_parts(sections)
-  for i, section in sections {
-    invariant add_on.pieces.size == sections[..i].count(done => done.kind == :piece)
+  order = part_order(sections)
+  numbers = number_names(sections, order)
+  var parsed = parse_sections(sections, numbers)
 
-    if section.kind == :plain_edit { continue }
-    var words = copy section.heading
-    name = words.name(usage(section.kind))
-    if section.kind == :piece { add_on.pieces.push(parse_piece(name, words)) }
-    if numbers.has(name) {
-      is_piece = section.kind == :piece and numbers[name] < add_on.pieces.size
-      parts = if is_piece { "pieces" } else { "pieces or hooks" }
-      fail section.heading.mistake("two {parts} are named {name}")
-    }
-
-    numbers[name] = part_numbers[i]
+  var parts = List<Part>()
+  for at in order {
+    part = parsed[at].take() else panic("the order has each section once")
+    if parts.last() is some(previous) { check_apart(previous, part, sections[at].heading) }
+    parts.push(part)
   }
 
-  piece_sections = sections.filter(section => section.kind == :piece)
-  for i, section in piece_sections {
-    invariant add_on.pieces.size == piece_sections.size
-    invariant every j in 0..i { add_on.pieces[j].code.bytes.size > 0 }
-
-    add_on.pieces[i].code = parse_code(section, numbers)
-  }
-
-  var edits = List<(Change, Int)>()
-  for i, section in sections {
-    invariant edits.size + sections[..i].count(done => done.kind == :piece) == i
-
-    if section.kind == :piece { continue }
-    change = parse_edit(section.kind, section.heading, parse_code(section, numbers))
-    edits.push((change, section.heading.line_number))
-  }
-
-  edits.sort_by_int(((change, _)) => change.start)
-  var in_order = List<Change>()
-  for (change, line_number) in take edits {
-    invariant every earlier in in_order { earlier.is_well_formed() }
-
-    if in_order.last() is some(previous) and previous.site().end > change.start {
-      other = if previous.kind() == change.kind() { "one" } else { previous.kind().noun }
-      message = "this {change.kind().noun} overlaps the {other} at {previous.site()}"
-      fail Mistake { line_number, message }
-    }
-
-    in_order.push(change)
-  }
-
-  add_on.edits = in_order
-  add_on
+  parts
 }
 
-// Where each section's part will be among the add-on's: the pieces, and then the rest by address.
-fn number_parts(sections: [Section]) -> List<Size> {
-  starts = sections.map(section => start_of(section) else -1)
-  var numbers = List.filled(sections.size, Size(0))
-  for number, at in starts.sorted_indexes((a, b) => a < b) { numbers[at] = number }
-  numbers
+// Where a section's part goes. A mistake in an address is reported when its whole heading is read.
+type Target = filler | game(Address) | unreadable
+
+// The sections' positions, in the order of their parts. This alone decides each part's number.
+fn part_order(sections: [Section]) -> List<Int> {
+  sections.map(target_of).sorted_indexes(comes_before)
 }
 
-// An edit's or a hook's address. Any mistake in it is reported when the whole heading is read.
-fn start_of(section: Section) -> Address? {
-  if section.kind == :piece { return none }
+fn comes_before(a: Target, b: Target) -> Bool {
+  match (a, b) {
+    (:game(first), :game(second)) => first < second
+    (:filler, :game(_)) | (:filler, :unreadable) | (:game(_), :unreadable) => true
+    else => false
+  }
+}
+
+fn target_of(section: Section) -> Target {
+  if section.kind == :piece { return :filler }
   var words = copy section.heading
   {
     if section.kind == :hook { _ = words.next() }
-    words.number() else 0
+    if words.number() is some(start) { Target.game(start) } else { :unreadable }
   } catch Mistake(_) {
-    0
+    :unreadable
   }
+}
+
+// The number of the piece or hook that has each name.
+fn number_names(sections: [Section], order: [Int]) -> Map<Text, Size> {
+  var number_at = List.filled(sections.size, Size(0))
+  for number, at in order { number_at[at] = number }
+
+  var numbers = Map<Text, Size>()
+  for at, section in sections {
+    if section.kind == :plain_edit { continue }
+    name = parse_name(section)
+    if numbers.get(name) is some(taken) {
+      are_pieces = section.kind == :piece and sections[order[taken]].kind == :piece
+      nouns = if are_pieces { "pieces" } else { "pieces or hooks" }
+      fail section.heading.mistake("two {nouns} are named {name}")
+    }
+
+    numbers[name] = number_at[at]
+  }
+
+  numbers
+}
+
+// A mistake anywhere in a piece's heading is reported with the names.
+fn parse_name(section: Section) -> Text {
+  if section.kind == :piece { return parse_piece(section.heading, Code {}).name }
+  var words = copy section.heading
+  words.name(usage(section.kind))
+}
+
+// Gives each section's part. The pieces are read before the edits and hooks.
+fn parse_sections(sections: [Section], numbers: Map<Text, Size>) -> List<Part?> {
+  var parsed = List<Part?>.filled(sections.size, none)
+  for at, section in sections {
+    if section.kind != :piece { continue }
+    parsed[at] = Part.piece(parse_piece(section.heading, parse_code(section, numbers)))
+  }
+
+  for at, section in sections {
+    if section.kind == :piece { continue }
+    code = parse_code(section, numbers)
+    parsed[at] = Part.change(parse_change(section.kind, section.heading, code))
+  }
+
+  parsed
+}
+
+fn check_apart(previous: Part, next: Part, heading: Words) {
+  :change(earlier) = previous else return
+  :change(later) = next else return
+  if earlier.site().end <= later.start { return }
+  other = if earlier.kind() == later.kind() { "one" } else { earlier.kind().noun }
+  fail heading.mistake("this {later.kind().noun} overlaps the {other} at {earlier.site()}")
 }
 
 table usage(kind: tag.Kind) -> Str {
@@ -261,9 +334,10 @@ table usage(kind: tag.Kind) -> Str {
   :hook       => "expected `hook NAME ADDRESS [bank NUMBER] [was BYTES] [then BYTES]`"
 }
 
-// `words` is what follows the name.
-fn parse_piece(take name: Text, take words: Words) -> Piece {
+// Reads the heading of a piece.
+fn parse_piece(take words: Words, take code: Code) -> Piece {
   expected = usage(:piece)
+  name = words.name(expected)
   var bank: u8? = none, alignment: Alignment? = none
   while words.next() is some(option) {
     number = words.number() else fail words.mistake(expected)
@@ -279,11 +353,11 @@ fn parse_piece(take name: Text, take words: Words) -> Piece {
     }
   }
 
-  Piece { name, bank, alignment: alignment else 1 }
+  Piece { name, bank, alignment: alignment else 1, code }
 }
 
 // Reads the heading of an edit or a hook.
-fn parse_edit(kind: tag.Kind, take words: Words, take code: Code) -> Change {
+fn parse_change(kind: tag.Kind, take words: Words, take code: Code) -> Change {
   proved require code.bytes.size > 0
   claim if succeeds { result.is_well_formed() }
 

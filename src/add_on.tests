@@ -15,8 +15,8 @@ test "every part of the format" {
     """)
 
   expect parsed.name == "ann/jump" and parsed.version == 16
-  expect parsed.pieces == [
-    Piece {
+  expect parsed.parts == [
+    :piece(Piece {
       name: "main",
       bank: 2,
       alignment: 4,
@@ -27,16 +27,14 @@ test "every part of the format" {
           Reference { at: 4, form: :address, part: 0 },
         ],
       },
-    },
-    Piece { name: "words", code: Code { bytes: ['a', ' ', '#', ' ', 'b', 0] } },
-  ]
-  expect parsed.edits == [
-    Change { start: 7, code: Code { bytes: [0x60] } },
-    Change {
+    }),
+    :piece(Piece { name: "words", code: Code { bytes: ['a', ' ', '#', ' ', 'b', 0] } }),
+    :change(Change { start: 7, code: Code { bytes: [0x60] } }),
+    :change(Change {
       start: 0x20,
       expected: some([0xea, 0xea, 'a']),
       code: Code { bytes: [0x4c, 0, 0], references: [Reference { at: 1, form: :offset, part: 0 }] },
-    },
+    }),
   ]
 }
 
@@ -53,22 +51,23 @@ test "every part of a hook" {
       60
     """)
 
-  expect parsed.edits == [
-    Change {
+  expect parsed.parts == [
+    :piece(Piece { name: "code", code: Code { bytes: [0x60] } }),
+    :change(Change {
       start: 7,
       code: Code { bytes: [0], references: [Reference { at: 0, form: :bank, part: 0 }] },
       hook: Hook { name: "first" },
-    },
-    Change {
+    }),
+    :change(Change {
       start: 0x10,
       code: Code { bytes: [0], references: [Reference { at: 0, form: :bank, part: 3 }] },
-    },
-    Change {
+    }),
+    :change(Change {
       start: 0x20,
       expected: some([1, 'a']),
       code: Code { bytes: [0, 0], references: [Reference { at: 0, form: :offset, part: 1 }] },
       hook: Hook { name: "then", bank: 2, then: [0xea, 0x6b, '!'] },
-    },
+    }),
   ]
 }
 
@@ -78,7 +77,7 @@ test "a file from Windows" {
 
 test "a comment that ends with a lone CR doesn't swallow the next line" {
   parsed = parse("addon a 1\npiece p\n01 02 # first\r03 04\n05\n")
-  expect parsed.pieces[0].code.bytes == [1, 2, 3, 4, 5]
+  expect parsed.parts[0] is :piece(piece) and piece.code.bytes == [1, 2, 3, 4, 5]
 }
 
 fn mistake_in(text: Str) -> Text {
@@ -225,7 +224,7 @@ test "every byte is read, and every line counted, however each line ends" (
 
   (text, count) = saved_with(lines)
   parsed = parse(text)
-  expect parsed.pieces[0].code.bytes == bytes
+  expect parsed.parts[0] is :piece(piece) and piece.code.bytes == bytes
   expect parsed == parse(lines.map(((line, _)) => line).join("\n"))
 
   ending = each(Ending.all)

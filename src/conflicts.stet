@@ -1,5 +1,5 @@
 // Finds the edits and hooks of a new add-on that can't be made.
-import ./add_on { Change }
+import ./add_on { Change, Part }
 import ./cartridge { Area, Cartridge }
 import ./chains { Chains }
 import ./span { Address, Span }
@@ -28,9 +28,11 @@ pub Conflict is Shown {
   }
 }
 
-pub spec fn avoid_areas(edits: [Change], areas: [Area]) -> Bool {
+pub spec fn avoid_areas(parts: [Part], areas: [Area]) -> Bool {
   every area in areas {
-    every change in edits { change.avoids(area.span.start, area.span.end) }
+    every part in parts {
+      if part is :change(change) { change.avoids(area.span.start, area.span.end) }
+    }
   }
 }
 
@@ -43,10 +45,10 @@ pub fn joins(change: Change, allocation: Allocation) -> Bool {
     and link.size == change.code.bytes.size
 }
 
-pub spec fn avoid_sites(edits: [Change], allocations: [Allocation]) -> Bool {
+pub spec fn avoid_sites(parts: [Part], allocations: [Allocation]) -> Bool {
   every allocation in allocations {
-    if allocation.tag.site is some(site) {
-      every change in edits {
+    every part in parts {
+      if allocation.tag.site is some(site) and part is :change(change) {
         change.avoids(site.start, site.start + allocation.tag.site_length())
           or joins(change, allocation)
       }
@@ -72,31 +74,36 @@ pub spec fn suits(change: Change, game: [u8], hooks: Chains) -> Bool {
 }
 
 // Returns every conflict, in order of address.
-pub fn find(edits: [Change], cartridge: Cartridge, found: Survey, hooks: Chains) -> List<Conflict> {
-  proved require add_on.are_in_order(edits)
-  proved require every change in edits { change.is_well_formed() }
+pub fn find(parts: [Part], cartridge: Cartridge, found: Survey, hooks: Chains) -> List<Conflict> {
+  proved require add_on.are_in_order(parts)
+  proved require every part in parts { part.is_well_formed() }
   claim if result.is_empty() {
-    avoid_areas(edits, cartridge.areas) and avoid_sites(edits, found.allocations)
+    avoid_areas(parts, cartridge.areas) and avoid_sites(parts, found.allocations)
   }
 
   claim if result.is_empty() {
-    every change in edits { suits(change, cartridge.game, hooks) }
+    every part in parts {
+      if part is :change(change) { suits(change, cartridge.game, hooks) }
+    }
   }
 
+  changes = parts[parts.partition_point(part => part is :piece(_))..]
   var conflicts = List<Conflict>()
   for area in cartridge.areas {
-    for change in overlapping(edits, area.span) {
+    for part in overlapping(changes, area.span) {
+      :change(change) = part else continue
       conflicts.push(conflict_of(change, :in_filler(area.span)))
     }
   }
 
   for i, allocation in found.allocations {
     invariant if conflicts.is_empty() {
-      avoid_areas(edits, cartridge.areas) and avoid_sites(edits, found.allocations[..i])
+      avoid_areas(parts, cartridge.areas) and avoid_sites(parts, found.allocations[..i])
     }
 
     site = allocation.site() else continue
-    for change in overlapping(edits, site) {
+    for part in overlapping(changes, site) {
+      :change(change) = part else continue
       if joins(change, allocation) { continue }
       conflicts.push(
         conflict_of(change, :edited_by(allocation.tag.owner, allocation.tag.kind(), site))
@@ -106,7 +113,8 @@ pub fn find(edits: [Change], cartridge: Cartridge, found: Survey, hooks: Chains)
 
   // An overlap already explains why an edit doesn't find the bytes that it expects.
   explained = Set.of(conflicts.map(conflict => conflict.site))
-  for change in edits {
+  for part in changes {
+    :change(change) = part else continue
     if explained.has(change.site()) { continue }
     if mismatch(change, cartridge.game, hooks) is some(reason) {
       conflicts.push(conflict_of(change, reason))
@@ -121,12 +129,17 @@ fn conflict_of(change: Change, take reason: Reason) -> Conflict {
   Conflict { kind: change.kind(), site: change.site(), reason }
 }
 
-fn overlapping(edits: [Change], other: Span) -> [Change] {
-  proved require add_on.are_in_order(edits)
-  claim every change in edits { change.avoids(other.start, other.end) or result.has(change) }
+// `changes` has no pieces.
+fn overlapping(changes: [Part], other: Span) -> [Part] {
+  proved require add_on.are_in_order(changes) and every part in changes { part is :change(_) }
+  claim every part in changes {
+    if part is :change(change) { change.avoids(other.start, other.end) or result.has(part) }
+  }
 
-  rest = edits[edits.partition_point(change => change.site().end <= other.start)..]
-  rest[..rest.partition_point(change => change.start < other.end)]
+  first =
+    changes.partition_point(part => part is :change(change) and change.site().end <= other.start)
+  rest = changes[first..]
+  rest[..rest.partition_point(part => part is :change(change) and change.start < other.end)]
 }
 
 fn mismatch(change: Change, game: [u8], hooks: Chains) -> Reason? {

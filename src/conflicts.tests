@@ -18,7 +18,7 @@ fn conflicts_of(edits: Str) -> List<Text> {
 
   found = Survey { allocations: [Allocation { span: span_of(100, 137), tag: old_edit }] }
   new = add_on.parse("addon new 1\n{edits}")
-  find(new.edits, cartridge_with([area(100, 200)]), found, chains.of([]))
+  find(new.parts, cartridge_with([area(100, 200)]), found, chains.of([]))
     .map(conflict => "{conflict}")
 }
 
@@ -57,7 +57,7 @@ test "every conflict is listed once, in order" {
 fn conflicts_with_chain(text: Str) -> List<Text> {
   new = add_on.parse("addon new 1\n{text}")
   found = survey.of(samples.with_chain())
-  find(new.edits, samples.with_chain(), found, chains.of(found.allocations))
+  find(new.parts, samples.with_chain(), found, chains.of(found.allocations))
     .map(conflict => "{conflict}")
 }
 

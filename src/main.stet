@@ -143,7 +143,7 @@ fn install(image: Path, new: AddOn, is_upgrade: Bool) -> Text {
 
   change_image(image, before => {
     installed = if is_upgrade { patch.upgrade(before, new) } else { patch.install(before, new) }
-    with_totals(installed.cartridge, messages.installed(new, installed.pieces, installed.copies))
+    with_totals(installed.cartridge, messages.installed(new, installed.contents))
   }) catch patch.CannotInstall(e) {
     fail refused(messages.cannot_install(new, e))
   }

@@ -1,5 +1,5 @@
 // What the commands say about a change, or about why they wouldn't make it.
-import ./add_on { AddOn }
+import ./add_on { AddOn, Part }
 import ./allocate { NoRoom }
 import ./damage { Damage }
 import ./more_filler { CannotDeclare }
@@ -7,16 +7,22 @@ import ./patch { CannotInstall, CannotRemove }
 import ./span { Address, Span }
 import ./tag
 
-pub fn installed(new: AddOn, pieces: [Span], copies: [Span]) -> Text {
+// Lists the pieces, then the edits, and then the hooks.
+pub fn installed(new: AddOn, contents: [Span]) -> Text {
   var text = "installed {new.name} version {new.version}\n"
-  for i, piece in new.pieces { text.add("  {pieces[i]}  piece {piece.name}\n") }
-  for change in new.edits {
-    if change.hook is none { text.add("  {change.site()}  edit\n") }
-  }
-
-  for i, change in new.edits {
-    hook = change.hook else continue
-    text.add("  {change.site()}  hook {hook.name}, with its copy at {copies[i]}\n")
+  for kind in tag.Kind.all {
+    for number, part in new.parts {
+      if part.kind() != kind { continue }
+      place = contents[number]
+      match part {
+        :piece(piece) => text.add("  {place}  piece {piece.name}\n")
+        :change(change) => if change.hook is some(hook) {
+          text.add("  {change.site()}  hook {hook.name}, with its copy at {place}\n")
+        } else {
+          text.add("  {change.site()}  edit\n")
+        }
+      }
+    }
   }
 
   text
@@ -144,23 +150,23 @@ fn no_room(new: AddOn, reason: NoRoom) -> Text {
     :no_arrangement =>
       "there are enough free bytes, but no way was found to fit it all in the holes"
     :for_request(number) => {
-      request = patch.requests_for(new)[number]
-      part = if new.pieces.get(number) is some(piece) {
-        "the piece {piece.name}"
-      } else {
-        change = new.edits[number - new.pieces.size]
-        if change.hook is some(hook) {
-          "the copy for the hook {hook.name}"
-        } else {
-          "the record of the edit at {change.site()}"
-        }
-      }
-
-      var text =
-        "no hole has room for {part}, which needs {request.size().with_noun("byte")} with its tag"
-      if request.bank is some(bank) { text.add(", in bank {bank}") }
-      if request.alignment > 1 { text.add(", aligned to {request.alignment}") }
+      part = new.parts[number]
+      size = patch.request_for(new.name, part).size().with_noun("byte")
+      var text = "no hole has room for {contents_of(part)}, which needs {size} with its tag"
+      if part.bank() is some(bank) { text.add(", in bank {bank}") }
+      if part.alignment() > 1 { text.add(", aligned to {part.alignment()}") }
       text
+    }
+  }
+}
+
+fn contents_of(part: Part) -> Text {
+  match part {
+    :piece(piece) => "the piece {piece.name}"
+    :change(change) => if change.hook is some(hook) {
+      "the copy for the hook {hook.name}"
+    } else {
+      "the record of the edit at {change.site()}"
     }
   }
 }

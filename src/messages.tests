@@ -5,14 +5,16 @@ import ./samples { area, cartridge_with }
 type Length = Int where 1 <= it <= 8
 
 // One piece or edit, and which of its parts something has written over.
-data Part { length: Length, hits_tag: Bool, hits_body: Bool, hits_site: Bool }
+data PartHits { length: Length, hits_tag: Bool, hits_body: Bool, hits_site: Bool }
 
 const copy_hint = "\n  that may leave an edit in the game, so keep a copy of the image"
 
 fn flip(edit image: Cartridge, at: Address) { image.write(at, [image.game[at] ^ 1]) }
 
 // The longest record is placed first, so the tags aren't in the order of their edits.
-test "each edit that force leaves in the game is warned of, and no other is" (parts: [Part; 4]) {
+test "each edit that force leaves in the game is warned of, and no other is" (
+  parts: [PartHits; 4],
+) {
   var text = "addon a 1\npiece p\n{"60".repeat(parts[0].length)}\n"
   for i in 1..4 { text.add("edit {10 * i}\n{"ea".repeat(parts[i].length)}\n") }
   new = add_on.parse(text)
@@ -35,9 +37,10 @@ test "each edit that force leaves in the game is warned of, and no other is" (pa
   forced = patch.remove_remains(damaged, "a")
   not_undone = "wasn't undone, so the game may still use the freed space"
   var warnings = ""
-  for i, change in new.edits {
+  for i, part in new.parts {
+    :change(change) = part else continue
     site = change.site()
-    if forced.cartridge.bytes_in(site) != clean.bytes_in(site) and not parts[i + 1].hits_tag {
+    if forced.cartridge.bytes_in(site) != clean.bytes_in(site) and not parts[i].hits_tag {
       warnings.add("  its edit at {site} {not_undone}\n")
     }
   }
@@ -128,7 +131,7 @@ test "the hooks and edits that force leaves are warned of together, in order of 
   text = "addon a 1\nhook g 10\nea\nedit 20\nea\nhook h 30\nea"
   installed = patch.install(cartridge_with([area(256, 512)]), add_on.parse(text))
   var damaged = copy installed.cartridge
-  for kept in installed.copies { flip(edit damaged, kept.start) }
+  for kept in installed.contents { flip(edit damaged, kept.start) }
 
   forced = patch.remove_remains(damaged, "a")
   warnings = removed("a", forced.damage).lines().filter(line => line.contains("wasn't undone"))
@@ -151,7 +154,7 @@ test "however a chain is damaged, forcing it all out restores the game, or says 
     text = "addon {name} 1\npiece p\n60\nhook old 8 then 6b\n\"{name}!\""
     installed = patch.install(image, add_on.parse(text))
     image = installed.cartridge
-    copies.push(installed.copies[0])
+    copies.push(installed.contents[1])
   }
 
   if hits_game { flip(edit image, 8) }

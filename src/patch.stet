@@ -2,7 +2,7 @@
 // nothing.
 part proofs/patch, proofs/chains, proofs/history, proofs/replay
 
-import ./add_on { AddOn, Change, Piece }
+import ./add_on { AddOn, Change, Part, Piece }
 import ./allocate { Request }
 import ./cartridge { Area, BankSize, Cartridge }
 import ./chains { Chains, Level, level_of }
@@ -37,9 +37,11 @@ pub type CannotInstall =
 spec fn changes_only_its_own(before: Cartridge, after: Cartridge, new: AddOn) -> Bool {
   after.has_layout_of(before) and every at in 0..before.game.size {
     after.game[at] == before.game[at]
-      or (any change in new.edits {
-        change.has(at)
-          or any other in tags_in(before) { conflicts.joins(change, other) and other.slot_has(at) }
+      or (any part in new.parts {
+        part is :change(change)
+          and (change.has(at) or any other in tags_in(before) {
+            conflicts.joins(change, other) and other.slot_has(at)
+          })
       })
       or any area in before.areas { area.span.has(at) and before.game[at] == area.filler }
   }
@@ -70,18 +72,37 @@ spec fn spares_untagged_data(before: Cartridge, written: [Allocation]) -> Bool {
 }
 
 // Whether the piece is inside one bank, and has the bank and the alignment that it asked for.
-spec fn suits(place: Span, piece: Piece, bank_size: BankSize) -> Bool {
+spec fn suits_piece(place: Span, piece: Piece, bank_size: BankSize) -> Bool {
   place.size() == piece.code.bytes.size
     and place.is_in_one_bank(bank_size)
     and place.start % piece.alignment == 0
     and if piece.bank is some(bank) { place.is_in_bank(bank, bank_size) } else { true }
 }
 
-// Whether each piece has a place that suits it, and shares no byte with another.
-spec fn are_places_for(new: AddOn, pieces: [Span], bank_size: BankSize) -> Bool {
-  pieces.size == new.pieces.size and every i, place in pieces {
-    suits(place, new.pieces[i], bank_size) and every j in 0..i { place.is_apart_from(pieces[j]) }
-  }
+// Whether the record or the copy begins with what was replaced and has just room for any `then`
+// bytes, inside one bank, which is the one that its hook asked for.
+spec fn suits_change(
+  place: Span,
+  change: Change,
+  allocation: Allocation,
+  bank_size: BankSize,
+) -> Bool {
+  place.size() == change.code.bytes.size + (change.hook?.then.size else 0)
+    and place.start == allocation.replaced_start()
+    and place.end == allocation.span.end
+    and place.is_in_one_bank(bank_size)
+    and if change.hook?.bank is some(bank) { place.is_in_bank(bank, bank_size) } else { true }
+}
+
+// Whether each part's contents have a place that suits them, and share no byte with another's.
+spec fn is_placed_as_asked(new: AddOn, installed: Installed, bank_size: BankSize) -> Bool {
+  installed.contents.size == installed.allocations.size == new.parts.size
+    and every i, place in installed.contents {
+      (every j in 0..i { place.is_apart_from(installed.contents[j]) }) and match new.parts[i] {
+        :piece(piece) => suits_piece(place, piece, bank_size)
+        :change(change) => suits_change(place, change, installed.allocations[i], bank_size)
+      }
+    }
 }
 
 spec fn tags_in(current: Cartridge) -> List<Allocation> { survey.of(current).allocations }
@@ -116,12 +137,12 @@ spec fn has_hook(
   current: Cartridge,
   change: Change,
   hook: Allocation,
-  parts: [Span],
+  contents: [Span],
   found: [Allocation],
 ) -> Bool {
   every at: Int {
     if level_of(hook).begins_at(at, found) {
-      writer.has_code(current.game, at, change.code, parts, current.bank_size)
+      writer.has_code(current.game, at, change.code, contents, current.bank_size)
     }
   }
 }
@@ -133,28 +154,11 @@ spec fn has_hooks(
   installed: Installed,
   found: [Allocation],
 ) -> Bool {
-  installed.allocations.size == new.pieces.size + new.edits.size and every i, change in new.edits {
-    hook = installed.allocations[new.pieces.size + i]
-    if change.hook is not none {
-      has_hook(current, change, hook, installed.pieces + installed.copies, found)
+  installed.allocations.size == new.parts.size and every i, part in new.parts {
+    if part is :change(change) and change.hook is not none {
+      has_hook(current, change, installed.allocations[i], installed.contents, found)
     }
   }
-}
-
-// Whether each copy begins with what was replaced and has just room for the `then` bytes, inside
-// one bank, which is the one that its hook asked for.
-spec fn are_copies_for(new: AddOn, installed: Installed, bank_size: BankSize) -> Bool {
-  installed.allocations.size == new.pieces.size + new.edits.size
-    and installed.copies.size == new.edits.size
-    and every i, change in new.edits {
-      place = installed.copies[i]
-      allocation = installed.allocations[new.pieces.size + i]
-      place.size() == change.code.bytes.size + (change.hook?.then.size else 0)
-        and place.start == allocation.replaced_start()
-        and place.end == allocation.span.end
-        and place.is_in_one_bank(bank_size)
-        and if change.hook?.bank is some(bank) { place.is_in_bank(bank, bank_size) } else { true }
-    }
 }
 
 // Whether the hook has the place of the old version's in its chain, or else is the newest.
@@ -166,10 +170,12 @@ spec fn keeps_place(hook: Allocation, former: [Allocation], others: [Allocation]
   }
 }
 
-// Whether each chain that these edits would hook is whole.
-spec fn chains_are_whole(edits: [Change], current: Cartridge, hooks: Chains) -> Bool {
-  every change in edits {
-    change.hook is none or damage.chain_is_whole(current, change.site(), hooks)
+// Whether each chain that these parts would hook is whole.
+spec fn chains_are_whole(parts: [Part], current: Cartridge, hooks: Chains) -> Bool {
+  every part in parts {
+    if part is :change(change) and change.hook is not none {
+      damage.chain_is_whole(current, change.site(), hooks)
+    }
   }
 }
 
@@ -193,21 +199,20 @@ spec fn are_of_one_version(former: [Allocation], name: Str) -> Bool {
 
 // Whether the new part with this tag's number has its kind and size, and would suit its place.
 spec fn has_match(was: Allocation, new: AddOn, bank_size: BankSize) -> Bool {
-  if new.pieces.get(was.tag.number) is some(piece) {
-    return was.tag.kind() == :piece and suits(was.body(), piece, bank_size)
+  part = new.parts.get(was.tag.number) else return false
+  match part {
+    :piece(piece) => was.tag.kind() == :piece and suits_piece(was.body(), piece, bank_size)
+    :change(change) => was.tag.kind() == change.kind()
+      and was.tag.length == change.body_size()
+      and if change.hook?.bank is some(bank) { was.span.is_in_bank(bank, bank_size) } else { true }
   }
-
-  change = new.edits.get(was.tag.number - new.pieces.size) else return false
-  was.tag.kind() == change.kind()
-    and was.tag.length == change.body_size()
-    and if change.hook?.bank is some(bank) { was.span.is_in_bank(bank, bank_size) } else { true }
 }
 
 // Whether the two versions' parts all match, and each old place is free.
 spec fn can_stay(new: AddOn, former: [Allocation], holes: [Area], bank_size: BankSize) -> Bool {
   opaque
 
-  former.size == new.pieces.size + new.edits.size and every was in former {
+  former.size == new.parts.size and every was in former {
     has_match(was, new, bank_size) and any hole in holes { was.span.is_within(hole.span) }
   }
 }
@@ -260,23 +265,22 @@ pub fn install(before: Cartridge, new: AddOn, former: [Allocation] = []) -> Inst
   claim if succeeds { leaves_alone(before, result.cartridge, tags_in(before)) }
 
   // What it writes, and that each `was` was met.
-  claim if succeeds { are_places_for(new, result.pieces, before.bank_size) }
-  claim if succeeds { are_copies_for(new, result, before.bank_size) }
-  claim if succeeds {
-    has_add_on(result.cartridge, new, result.pieces, result.copies)
-  }
+  claim if succeeds { is_placed_as_asked(new, result, before.bank_size) }
+  claim if succeeds { has_add_on(result.cartridge, new, result.contents) }
 
   claim if succeeds { has_hooks(result.cartridge, new, result, tags_in(before)) }
 
   claim if succeeds {
-    every change in new.edits {
-      conflicts.suits(change, before.game, chains.of(tags_in(before)))
+    every part in new.parts {
+      if part is :change(change) {
+        conflicts.suits(change, before.game, chains.of(tags_in(before)))
+      }
     }
   }
 
   // Each hook joins a chain that's undamaged, and is the newest or has its old version's place.
   claim if succeeds {
-    chains_are_whole(new.edits, before, chains.of(tags_in(before)))
+    chains_are_whole(new.parts, before, chains.of(tags_in(before)))
   }
 
   claim if succeeds {
@@ -292,10 +296,9 @@ pub fn install(before: Cartridge, new: AddOn, former: [Allocation] = []) -> Inst
 
   // Each part has a tag.
   claim if succeeds {
-    result.allocations.size == new.pieces.size + new.edits.size
-      and every i, allocation in result.allocations {
-        is_tag_for(allocation, new, i, result.pieces)
-      }
+    result.allocations.size == new.parts.size and every i, allocation in result.allocations {
+      is_tag_for(allocation, new, i, result.contents)
+    }
   }
 
   // A later run finds those tags and all the earlier ones, and can take the add-on out again.
@@ -311,14 +314,14 @@ pub fn install(before: Cartridge, new: AddOn, former: [Allocation] = []) -> Inst
   }
 
   hooks = chains.of(found.allocations)
-  broken = damage_in_the_way(new.edits, before, found, hooks)
+  broken = damage_in_the_way(new.parts, before, found, hooks)
   if not broken.is_empty() { fail :damaged(broken) }
 
-  conflicting = conflicts.find(new.edits, before, found, hooks)
+  conflicting = conflicts.find(new.parts, before, found, hooks)
   if not conflicting.is_empty() { fail :conflicts(conflicting) }
 
   former_hooks = chains.of(former)
-  positions = new.edits.map(change => position_for(change, hooks, former_hooks))
+  positions = new.parts.map(part => position_for(part, hooks, former_hooks))
   requests = requests_for(new)
   places = former_places(new, former, found.holes, before.bank_size)
     else (allocate.place(requests, found.holes, before.bank_size) catch e {
@@ -343,15 +346,9 @@ pub fn install(before: Cartridge, new: AddOn, former: [Allocation] = []) -> Inst
 
   prove if can_stay(new, former, found.holes, before.bank_size) { stays(written, former) }
 
-  prove are_places_for(new, installed.pieces, before.bank_size) by {
-    prove every i, piece in installed.pieces { piece.is_in_one_bank(before.bank_size) } by {
-      stays_in_bank(piece, places[i].span, before.bank_size)
-    }
-  }
-
-  prove are_copies_for(new, installed, before.bank_size) by {
-    prove every i, kept in installed.copies { kept.is_in_one_bank(before.bank_size) } by {
-      stays_in_bank(kept, places[new.pieces.size + i].span, before.bank_size)
+  prove is_placed_as_asked(new, installed, before.bank_size) by {
+    prove every i, place in installed.contents { place.is_in_one_bank(before.bank_size) } by {
+      stays_in_bank(place, places[i].span, before.bank_size)
     }
   }
 
@@ -390,26 +387,26 @@ pub fn install(before: Cartridge, new: AddOn, former: [Allocation] = []) -> Inst
   installed
 }
 
-// Any add-on's lost tags, or else the damage in the chains that these edits would hook.
+// Any add-on's lost tags, or else the damage in the chains that these parts would hook.
 fn damage_in_the_way(
-  edits: [Change],
+  parts: [Part],
   current: Cartridge,
   found: Survey,
   hooks: Chains,
 ) -> List<Damage> {
-  proved require every change in edits { change.is_well_formed() }
+  proved require every part in parts { part.is_well_formed() }
   proved require hooks.among == found.allocations
   proved require every allocation in found.allocations { allocation.belongs_in(current) }
-  claim if result.is_empty() { chains_are_whole(edits, current, hooks) }
+  claim if result.is_empty() { chains_are_whole(parts, current, hooks) }
 
   lost = damage.lost_tags(found)
   if not lost.is_empty() { return lost }
 
   var broken = List<Damage>()
-  for i, change in edits {
-    invariant if broken.is_empty() { chains_are_whole(edits[..i], current, hooks) }
+  for i, part in parts {
+    invariant if broken.is_empty() { chains_are_whole(parts[..i], current, hooks) }
 
-    if change.hook is not none {
+    if part is :change(change) and change.hook is not none {
       broken.append(damage.in_chain(current, change.site(), hooks))
     }
   }
@@ -435,28 +432,28 @@ fn former_places(
     every was in former { places.get(was.tag.number)?.span == was.span }
   }
 
-  if former.size != new.pieces.size + new.edits.size { return none }
+  if former.size != new.parts.size { return none }
   var in_order = copy former
   in_order.sort_by_int(was => was.tag.number)
   proof are_numbered(in_order, former)
 
   var places = List<Area>()
-  for i, request in requests_for(new) {
-    was = in_order[i]
-    kind = if i < new.pieces.size { tag.Kind.piece } else { new.edits[i - new.pieces.size].kind() }
-    if was.tag.kind() != kind { return none }
-    places.push(try allocate.place_at(request, was.span, holes, bank_size))
+  for number, part in new.parts {
+    was = in_order[number]
+    if was.tag.kind() != part.kind() { return none }
+    places.push(try allocate.place_at(request_for(new.name, part), was.span, holes, bank_size))
   }
 
   places
 }
 
-fn position_for(change: Change, hooks: Chains, former: Chains) -> Position fails CannotInstall {
+fn position_for(part: Part, hooks: Chains, former: Chains) -> Position? fails CannotInstall {
   proved require are_vacant(former.among, hooks.among)
   claim never fails :no_room(_)
-  claim if succeeds { is_position_for(result, change, hooks.among) }
-  claim if succeeds { has_right_rank(result, change, former.among, hooks.among) }
+  claim if succeeds { is_position_for(result, part, hooks.among) }
+  claim if succeeds { has_right_rank(result, part, former.among, hooks.among) }
 
+  :change(change) = part else return none
   site = change.site()
   if change.hook is none { return Position { home: site, rank: none } }
   rank = former.at(site).first()?.rank() else hooks.next_rank(site) else fail :chain_full(site)
@@ -476,7 +473,7 @@ pub fn upgrade(before: Cartridge, new: AddOn) -> Installed fails CannotInstall {
 
   // Its chains were undamaged even before the old version came out, which can write over damage.
   claim if succeeds {
-    chains_are_whole(new.edits, before, chains.of(tags_in(before)))
+    chains_are_whole(new.parts, before, chains.of(tags_in(before)))
   }
 
   // It's never refused for room, and nothing moves, if everything can stay where it is.
@@ -501,7 +498,7 @@ pub fn upgrade(before: Cartridge, new: AddOn) -> Installed fails CannotInstall {
   }
 
   // Undoing a hook writes over the next newer copy's checksum, so `install` can't see damage there.
-  broken = damage_in_the_way(new.edits, before, found, chains.of(found.allocations))
+  broken = damage_in_the_way(new.parts, before, found, chains.of(found.allocations))
   if not broken.is_empty() { fail :damaged(broken) }
 
   prove are_vacant(former, all_but(new.name, tags_in(before)))
@@ -515,22 +512,15 @@ pub fn upgrade(before: Cartridge, new: AddOn) -> Installed fails CannotInstall {
   installed
 }
 
-// The pieces come first and then the edits, which is also how their tags are numbered.
-pub fn requests_for(new: AddOn) -> List<Request> {
-  for_pieces = new.pieces.map(piece => Request {
-    tag_size: tag.size_for(new.name, :piece),
-    body_size: piece.code.bytes.size,
-    alignment: piece.alignment,
-    bank: piece.bank,
-  })
+fn requests_for(new: AddOn) -> List<Request> { new.parts.map(part => request_for(new.name, part)) }
 
-  for_edits = new.edits.map(change => Request {
-    tag_size: tag.size_for(new.name, change.kind()),
-    body_size: change.body_size(),
-    bank: change.hook?.bank,
-  })
-
-  for_pieces + for_edits
+pub fn request_for(owner: tag.Name, part: Part) -> Request {
+  Request {
+    tag_size: tag.size_for(owner, part.kind()),
+    body_size: part.body_size(),
+    alignment: part.alignment(),
+    bank: part.bank(),
+  }
 }
 
 // Whether undoing the add-on would leave a valid tag that isn't any other add-on's.

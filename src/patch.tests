@@ -19,7 +19,7 @@ fn clean() -> Cartridge { cartridge_with([area(200, 330), area(600, 700, 0)]) }
 test "pieces are linked, and an edit's tag keeps what it replaced" {
   installed = install(clean(), add_on.parse(jump))
   game = installed.cartridge.game
-  expect installed.pieces == [span_of(670, 677), span_of(640, 644)]
+  expect installed.contents[..2] == [span_of(670, 677), span_of(640, 644)]
   expect game[670..677] == [0xa9, 2, 128, 0, 158, 2, 0]
   expect game[640..644] == [1, 2, 0xff, 0xff]
   expect game[9..14] == [9, 0x4c, 158, 0, 13]
@@ -40,7 +40,7 @@ test "add-ons come out in either order" {
 
 test "a piece can fill a bank's share of an area, but can't cross into the next" {
   before = cartridge_with([area(156, 356)])
-  expect install(before, add_on.parse("addon a 1\npiece p\n{"00".repeat(77)}")).pieces
+  expect install(before, add_on.parse("addon a 1\npiece p\n{"00".repeat(77)}")).contents
     == [span_of(179, 256)]
   expect with_added(before, "addon a 1\npiece p\n{"00".repeat(78)}") fails :no_room(:for_request(0))
 }
@@ -48,7 +48,7 @@ test "a piece can fill a bank's share of an area, but can't cross into the next"
 test "a small piece doesn't keep an aligned one from the only address that suits it" {
   // These need 48 of the 168 bytes.
   new = add_on.parse("addon a 1\npiece code bank 1\n60\npiece table align 128\n01")
-  expect install(cartridge_with([area(344, 512)]), new).pieces[1] == span_of(384, 385)
+  expect install(cartridge_with([area(344, 512)]), new).contents[1] == span_of(384, 385)
 }
 
 test "each refusal" {
@@ -113,7 +113,7 @@ test "eight pieces fit in the last three banks of a game, however many it has" {
     (112, 16),
     (120, 64),
   ]
-  expect install(start, of_pieces("ann", pieces)).pieces.size == 8
+  expect install(start, of_pieces("ann", pieces)).contents.size == 8
 }
 
 // These are where ann's tags begin after an upgrade, and after a fresh install. The first version
@@ -156,7 +156,7 @@ test "an upgrade doesn't stay in a place that untagged data has come too near" {
   text = "addon ann 1\npiece p\n01"
   var image = with_added(cartridge_with([area(256, 512)]), text)
   image.write(289, "?")
-  expect upgrade(image, add_on.parse(text)).pieces == [span_of(323, 324)]
+  expect upgrade(image, add_on.parse(text)).contents == [span_of(323, 324)]
 
   image.write(289, [0xff, '?'])
   expect upgrade(image, add_on.parse(text)).cartridge == image
@@ -281,7 +281,7 @@ test "each new hook goes in the game, and its copy gets the one before" {
   var current = cartridge_with([area(256, 512)])
   for i, name in in_chain {
     installed = install(current, hooking(name, ["AAAA", "BBBB", "CCCC"][i]))
-    expect installed.copies == [span_of(299 + 49 * i, 305 + 49 * i)]
+    expect installed.contents == [span_of(299 + 49 * i, 305 + 49 * i)]
     current = installed.cartridge
   }
 

@@ -364,14 +364,16 @@ fn Run.try_plan(edit self, plan: Plan, is_upgrade: Bool) {
   if @present.get(plan.author) is some(former) {
     if plan == former.plan { expect installed.cartridge == @current }
     if stays {
-      expect installed.pieces == former.pieces and installed.copies == former.copies
+      expect installed.contents == former.pieces + former.copies
     } else {
       afresh = patch.install(patch.remove(@current, new.name), new)
-      expect installed.pieces == afresh.pieces and installed.copies == afresh.copies
+      expect installed.contents == afresh.contents
     }
   }
 
-  @present[plan.author] = Present { plan, pieces: installed.pieces, copies: installed.copies }
+  var pieces = copy installed.contents
+  copies = pieces.split_off(plan.pieces().size)
+  @present[plan.author] = Present { plan, pieces, copies }
   @chains.update(plan.author, plan.changes())
   @current = installed.cartridge
 }

@@ -1,7 +1,7 @@
 // Writes an add-on's pieces, edits, hooks and tags, once their places have been chosen.
 part proofs/writer
 
-import ./add_on { AddOn, Code, Change, Reference }
+import ./add_on { AddOn, Change, Code, Part, Reference }
 import ./cartridge { Area, BankSize, Cartridge }
 import ./conflicts
 import ./damage
@@ -10,35 +10,33 @@ import ./span { Address, Span }
 import ./survey { Allocation }
 import ./tag { Link, Site, Tag }
 
-// `pieces` has the place of each piece, without its tag, and `copies` that of each edit's or hook's
-// copy. `allocations` is in the order of the tags' numbers.
-pub data Installed {
-  cartridge: Cartridge,
-  pieces: List<Span>,
-  copies: List<Span>,
-  allocations: List<Allocation>,
-}
+// Each list has an item for each part. `contents` says where the piece, the edit's record or the
+// hook's copy is, without its tag or its seal. That's the place that a reference gives.
+pub data Installed { cartridge: Cartridge, contents: List<Span>, allocations: List<Allocation> }
 
 // Where an edit's or a hook's bytes go: its site, or the slot of the next newer hook. An edit has
-// no rank.
+// no rank, and a piece has no position at all.
 pub data Position { home: Span, rank: u32? }
 
 // Whether the game has each piece's bytes at its place, each edit's at its address, and each hook's
 // `then` bytes at the end of its copy.
-pub spec fn has_add_on(after: Cartridge, new: AddOn, pieces: [Span], copies: [Span]) -> Bool {
-  pieces.size == new.pieces.size
-    and copies.size == new.edits.size
-    and (every i, piece in new.pieces {
-      has_code(after.game, pieces[i].start, piece.code, pieces + copies, after.bank_size)
-    })
-    and every i, change in new.edits { has_edit(after, change, copies[i], pieces + copies) }
+pub spec fn has_add_on(after: Cartridge, new: AddOn, contents: [Span]) -> Bool {
+  contents.size == new.parts.size
+    and every i, part in new.parts { has_part(after, part, contents[i], contents) }
 }
 
-pub spec fn has_edit(after: Cartridge, change: Change, kept: Span, parts: [Span]) -> Bool {
+spec fn has_part(after: Cartridge, part: Part, place: Span, contents: [Span]) -> Bool {
+  match part {
+    :piece(piece) => has_code(after.game, place.start, piece.code, contents, after.bank_size)
+    :change(change) => has_change(after, change, place, contents)
+  }
+}
+
+pub spec fn has_change(after: Cartridge, change: Change, kept: Span, contents: [Span]) -> Bool {
   if change.hook is some(hook) {
     appears_at(after.game, hook.then, kept.end - hook.then.size)
   } else {
-    has_code(after.game, change.start, change.code, parts, after.bank_size)
+    has_code(after.game, change.start, change.code, contents, after.bank_size)
   }
 }
 
@@ -76,13 +74,13 @@ pub spec fn is_made(
   change: Change,
   position: Position,
   allocation: Allocation,
-  parts: [Span],
+  contents: [Span],
   before: Cartridge,
   after: Cartridge,
 ) -> Bool {
   start = position.home.end - change.code.bytes.size
-  has_code(after.game, start, change.code, parts, after.bank_size)
-    and has_edit(after, change, allocation.span, parts)
+  has_code(after.game, start, change.code, contents, after.bank_size)
+    and has_change(after, change, allocation.span, contents)
     and if position.rank is some(rank) {
       allocation.rank() == rank and is_hooked(allocation, position.home, before, after)
     } else {
@@ -94,20 +92,33 @@ pub spec fn writes_within(
   before: Cartridge,
   after: Cartridge,
   places: [Area],
-  positions: [Position],
+  positions: [Position?],
 ) -> Bool {
   after.has_layout_of(before) and every at in 0..before.game.size {
     after.game[at] == before.game[at]
-      or (any position in positions { position.home.has(at) })
+      or (any position in positions { position is some(found) and found.home.has(at) })
       or any place in places { place.span.has(at) }
   }
 }
 
 // Whether no two homes, and no home and place, share a byte.
-pub spec fn have_own_homes(positions: [Position], places: [Area]) -> Bool {
-  every i, position in positions {
-    (every j in 0..i { position.home.is_apart_from(positions[j].home) })
-      and every place in places { position.home.is_apart_from(place.span) }
+pub spec fn have_own_homes(positions: [Position?], places: [Area]) -> Bool {
+  every i in 0..positions.size {
+    if positions[i] is some(position) {
+      (every j in 0..i {
+        if positions[j] is some(other) { position.home.is_apart_from(other.home) }
+      }) and every place in places { position.home.is_apart_from(place.span) }
+    }
+  }
+}
+
+// Whether each edit and hook has a position that suits it, and no piece has one.
+pub spec fn are_positions_for(new: AddOn, positions: [Position?], before: Cartridge) -> Bool {
+  positions.size == new.parts.size and every i, part in new.parts {
+    match part {
+      :piece(_) => positions[i] is none
+      :change(change) => positions[i] is some(position) and position.suits(change, before)
+    }
   }
 }
 
@@ -116,21 +127,18 @@ spec fn is_numbered(allocation: Allocation, new: AddOn, number: Int) -> Bool {
   found.owner == new.name
     and found.version == new.version
     and found.number == number
-    and found.count == new.pieces.size + new.edits.size
+    and found.count == new.parts.size
     and 0 <= number < found.count
 }
 
 // Whether it's the add-on's tag with this number, and so covers that piece, edit or hook.
-pub spec fn is_tag_for(allocation: Allocation, new: AddOn, number: Int, pieces: [Span]) -> Bool {
-  found = allocation.tag
+pub spec fn is_tag_for(allocation: Allocation, new: AddOn, number: Int, contents: [Span]) -> Bool {
   is_numbered(allocation, new, number)
-    and pieces.size == new.pieces.size
-    and if number < new.pieces.size {
-      found.site is none
-        and found.length == pieces[number].size()
-        and allocation.span.end == pieces[number].end
-    } else {
-      covers(allocation, new.edits[number - new.pieces.size])
+    and contents.size == new.parts.size
+    and allocation.span.end == contents[number].end
+    and match new.parts[number] {
+      :piece(_) => allocation.tag.site is none and allocation.tag.length == contents[number].size()
+      :change(change) => covers(allocation, change)
     }
 }
 
@@ -142,39 +150,52 @@ pub spec fn covers(allocation: Allocation, change: Change) -> Bool {
     and allocation.is_hook() == (change.hook is not none)
 }
 
-// Whether each part has been written at its place and position, with its tag, and nothing else has.
+// Whether the part with this number has been written at its place and position, with this tag.
+spec fn is_part_written(
+  new: AddOn,
+  number: Int,
+  place: Area,
+  position: Position?,
+  allocation: Allocation,
+  contents: [Span],
+  before: Cartridge,
+  after: Cartridge,
+) -> Bool {
+  allocation.span == place.span
+    and is_tag_for(allocation, new, number, contents)
+    and contents[number].size() == new.parts[number].contents_size()
+    and remembers(allocation, before, after)
+    and match new.parts[number] {
+      :piece(piece) =>
+        has_code(after.game, contents[number].start, piece.code, contents, after.bank_size)
+      :change(change) =>
+        position is some(found) and is_made(change, found, allocation, contents, before, after)
+    }
+}
+
+// Whether each part has been written, and nothing else has.
 pub spec fn is_result(
   installed: Installed,
   before: Cartridge,
   new: AddOn,
   places: [Area],
-  positions: [Position],
+  positions: [Position?],
 ) -> Bool {
   after = installed.cartridge
   writes_within(before, after, places, positions)
-    and has_add_on(after, new, installed.pieces, installed.copies)
-    and installed.allocations.size == places.size == new.pieces.size + new.edits.size
-    and positions.size == new.edits.size
-    and (every i, piece in installed.pieces {
-      piece.size() == new.pieces[i].code.bytes.size and piece.end == places[i].span.end
-    })
-    and (every i, allocation in installed.allocations {
-      allocation.span == places[i].span
-        and is_tag_for(allocation, new, i, installed.pieces)
-        and remembers(allocation, before, after)
-    })
-    and every i, change in new.edits {
-      allocation = installed.allocations[new.pieces.size + i]
-      installed.copies[i].size() == change.copy_size()
-        and installed.copies[i].end == allocation.span.end
-        and is_made(
-          change,
-          positions[i],
-          allocation,
-          installed.pieces + installed.copies,
-          before,
-          after,
-        )
+    and has_add_on(after, new, installed.contents)
+    and installed.allocations.size == places.size == positions.size == new.parts.size
+    and every i, allocation in installed.allocations {
+      is_part_written(
+        new,
+        i,
+        places[i],
+        positions[i],
+        allocation,
+        installed.contents,
+        before,
+        after,
+      )
     }
 }
 
@@ -182,125 +203,84 @@ pub fn write_add_on(
   before: Cartridge,
   new: AddOn,
   places: [Area],
-  positions: [Position],
+  positions: [Position?],
 ) -> Installed {
-  proved require new.is_well_formed()
-  proved require places.size == new.pieces.size + new.edits.size
+  proved require new.is_well_formed() and places.size == new.parts.size
   proved require every place in places { before.may_take(place) }
-  proved require cartridge.are_apart(places) and conflicts.avoid_areas(new.edits, before.areas)
-  proved require every i, piece in new.pieces {
-    places[i].span.size() == tag.size_for(new.name, :piece) + piece.code.bytes.size
+  proved require cartridge.are_apart(places) and conflicts.avoid_areas(new.parts, before.areas)
+  proved require every i, part in new.parts {
+    places[i].span.size() == tag.size_for(new.name, part.kind()) + part.body_size()
   }
 
-  proved require every i, change in new.edits {
-    places[new.pieces.size + i].span.size()
-      == tag.size_for(new.name, change.kind()) + change.body_size()
-  }
-
-  proved require positions.size == new.edits.size and have_own_homes(positions, places)
-  proved require every i, change in new.edits { positions[i].suits(change, before) }
+  proved require are_positions_for(new, positions, before) and have_own_homes(positions, places)
 
   claim is_result(result, before, new, places, positions)
 
-  pieces = List.filled_by(new.pieces.size, i => {
-    Span { start: places[i].span.end - new.pieces[i].code.bytes.size, end: places[i].span.end }
+  contents = List.filled_by(new.parts.size, i => {
+    Span { start: places[i].span.end - new.parts[i].contents_size(), end: places[i].span.end }
   })
 
-  copies = List.filled_by(new.edits.size, i => {
-    end = places[new.pieces.size + i].span.end
-    Span { start: end - new.edits[i].copy_size(), end }
-  })
-
-  parts = pieces + copies
   var after = copy before, allocations = List<Allocation>()
-  for i, piece in new.pieces {
+  for number, part in new.parts {
     invariant writes_within(before, after, places, positions)
-    invariant every j in 0..i {
-      has_code(after.game, pieces[j].start, new.pieces[j].code, parts, before.bank_size)
-    }
-
-    invariant allocations.size == i and every j, done in allocations {
-      done.span == places[j].span
-        and is_tag_for(done, new, j, pieces)
-        and remembers(done, before, after)
-    }
-
-    body = link(piece.code, parts, before.bank_size)
-    allocation = write_tagged(edit after, new, i, places[i], body, site: none)
-    allocations.push(allocation)
-  }
-
-  for i, change in new.edits {
-    invariant every j, piece in new.pieces {
-      has_code(after.game, pieces[j].start, piece.code, parts, before.bank_size)
-    }
-
-    invariant allocations.size == new.pieces.size + i and every j, done in allocations {
-      done.span == places[j].span
-        and is_tag_for(done, new, j, pieces)
-        and remembers(done, before, after)
-    }
-
-    invariant every j in 0..i {
-      is_made(new.edits[j], positions[j], allocations[new.pieces.size + j], parts, before, after)
+    invariant allocations.size == number and every j, done in allocations {
+      is_part_written(new, j, places[j], positions[j], done, contents, before, after)
     }
 
     spec earlier = after
-    number = new.pieces.size + i
-    allocation = write_edit(before, edit after, new, number, places[number], positions[i], parts)
-    prove every j in 0..i {
-      is_made(new.edits[j], positions[j], allocations[new.pieces.size + j], parts, before, after)
-    } by {
-      is_still_made(
-        new.edits[j],
-        positions[j],
-        allocations[new.pieces.size + j],
-        parts,
-        before,
-        earlier,
-        after,
-      )
+    place = places[number]
+    allocation = match part {
+      :piece(piece) => {
+        body = link(piece.code, contents, before.bank_size)
+        write_tagged(edit after, new, number, place, body, site: none)
+      }
+      :change(change) => {
+        position = positions[number] else panic("an edit or a hook has a position")
+        write_change(before, edit after, new, number, change, place, position, contents)
+      }
     }
 
-    prove every done in allocations { remembers(done, before, after) } by {
-      restore.still_remembers(done, before, earlier, after)
+    prove every j, done in allocations {
+      is_part_written(new, j, places[j], positions[j], done, contents, before, after)
+    } by {
+      stays_written(new, j, places[j], positions[j], done, contents, before, earlier, after)
     }
 
     allocations.push(allocation)
   }
 
-  Installed { cartridge: after, pieces, copies, allocations }
+  Installed { cartridge: after, contents, allocations }
 }
 
-// Writes the edit or hook whose tag has this number.
-fn write_edit(
+// Writes an edit or a hook, which is the part with this number.
+fn write_change(
   before: Cartridge,
   edit after: Cartridge,
   new: AddOn,
   number: Size,
+  change: Change,
   place: Area,
   position: Position,
-  parts: [Span],
+  contents: [Span],
 ) -> Allocation {
-  proved require new.pieces.size <= number < new.pieces.size + new.edits.size
-  spec wanted = new.edits[number - new.pieces.size]
+  proved require number < new.parts.size
   proved require after.has_layout_of(before) and before.may_take(place)
-  proved require wanted.is_well_formed() and position.suits(wanted, before)
-  proved require before.may_edit(wanted.start, wanted.start + wanted.code.bytes.size)
-  proved require place.span.size() == tag.size_for(new.name, wanted.kind()) + wanted.body_size()
+  proved require change.is_well_formed() and position.suits(change, before)
+  proved require before.may_edit(change.start, change.start + change.code.bytes.size)
+  proved require place.span.size() == tag.size_for(new.name, change.kind()) + change.body_size()
   proved require position.home.is_apart_from(place.span)
-  proved require every part in parts { part.start < cartridge.max_banks * before.bank_size }
+  proved require every target in contents { target.start < cartridge.max_banks * before.bank_size }
 
   claim after.has_layout_of(before) and every at in 0..before.game.size {
     place.span.has(at) or position.home.has(at) or after.game[at] == (old after).game[at]
   }
 
-  claim result.span == place.span and is_numbered(result, new, number) and covers(result, wanted)
-  claim remembers(result, before, after) and is_made(wanted, position, result, parts, before, after)
+  claim result.span == place.span and is_numbered(result, new, number) and covers(result, change)
+  claim remembers(result, before, after)
+    and is_made(change, position, result, contents, before, after)
 
-  change = new.edits[number - new.pieces.size]
   home = position.home
-  written = link(change.code, parts, before.bank_size)
+  written = link(change.code, contents, before.bank_size)
   replaced = before.game[home.end - written.size..home.end]
   body = sealed(change, replaced) + (change.hook?.then else [])
   site = Site {
@@ -355,8 +335,7 @@ fn write_tagged(
   claim result.tag.owner == owner.name
     and result.tag.version == owner.version
     and result.tag.number == number
-  claim result.tag.count == owner.pieces.size + owner.edits.size
-    and result.tag.filler == place.filler
+  claim result.tag.count == owner.parts.size and result.tag.filler == place.filler
   claim result.tag.length == body.size and result.tag.site == site
   claim damage.body_is_intact(target, result)
   claim result.tag.is_spelled_by(
@@ -368,7 +347,7 @@ fn write_tagged(
     owner: owner.name,
     version: owner.version,
     number: u16(number),
-    count: u16(owner.pieces.size + owner.edits.size),
+    count: u16(owner.parts.size),
     filler: place.filler,
     length: u16(body.size),
     body_crc: tag.checksum(body[tag.slot_length_for(site)..]),
@@ -401,7 +380,7 @@ pub spec fn has_code(
   bytes: [u8],
   start: Int,
   code: Code,
-  parts: [Span],
+  contents: [Span],
   bank_size: BankSize,
 ) -> Bool {
   0 <= start
@@ -410,23 +389,24 @@ pub spec fn has_code(
       bytes[start + at] == code.bytes[at] or any reference in code.references { reference.has(at) }
     })
     and every reference in code.references {
-      reference.part < parts.size
-        and refers_to(parts[reference.part].start, reference, bytes, start, bank_size)
+      reference.part < contents.size
+        and refers_to(contents[reference.part].start, reference, bytes, start, bank_size)
     }
 }
 
 // Fills in the references, now that the parts have addresses.
-fn link(code: Code, parts: [Span], bank_size: BankSize) -> List<u8> {
-  proved require every part in parts { part.start < cartridge.max_banks * bank_size }
-  claim result.size == code.bytes.size and has_code(result, 0, code, parts, bank_size)
+fn link(code: Code, contents: [Span], bank_size: BankSize) -> List<u8> {
+  proved require every target in contents { target.start < cartridge.max_banks * bank_size }
+  claim result.size == code.bytes.size and has_code(result, 0, code, contents, bank_size)
 
   var bytes = copy code.bytes
   for i, reference in code.references {
     invariant every filled in code.references[..i] {
-      filled.part < parts.size and refers_to(parts[filled.part].start, filled, bytes, 0, bank_size)
+      filled.part < contents.size
+        and refers_to(contents[filled.part].start, filled, bytes, 0, bank_size)
     }
 
-    address = parts[reference.part].start
+    address = contents[reference.part].start
     value = match reference.form {
       :bank => address / bank_size
       :offset => address % bank_size

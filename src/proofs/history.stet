@@ -43,7 +43,7 @@ fn attempt(before: Cartridge, operation: Operation) -> Outcome {
 }
 
 spec fn has_any_hook(new: AddOn) -> Bool {
-  any change in new.edits { change.hook is not none }
+  any part in new.parts { part is :change(change) and change.hook is not none }
 }
 
 // The images on the way, from the install to the removal.
@@ -58,9 +58,7 @@ pub fn outlast(original: Cartridge, new: AddOn, operations: [Operation]) -> Hist
 
   // Its pieces, its edits and its `then` bytes are still there, and all of its tags are still
   // found.
-  claim if succeeds {
-    has_add_on(result.later, new, result.installed.pieces, result.installed.copies)
-  }
+  claim if succeeds { has_add_on(result.later, new, result.installed.contents) }
 
   claim if succeeds { keeps(new.name, result.installed, original, result.later) }
 
@@ -143,8 +141,8 @@ spec fn keeps(name: Str, installed: Installed, original: Cartridge, current: Car
 spec fn keeps_hooks(new: AddOn, installed: Installed, current: Cartridge) -> Bool {
   are_tidy(tags_in(current), current)
     and has_hooks(current, new, installed, tags_in(current))
-    and every i, change in new.edits {
-      writer.covers(installed.allocations[new.pieces.size + i], change)
+    and every i, part in new.parts {
+      if part is :change(change) { writer.covers(installed.allocations[i], change) }
     }
 }
 
@@ -155,7 +153,7 @@ proof fn begins_with_hooks(new: AddOn, installed: Installed, original: Cartridge
     are_tidy(tags_in(original), original)
   require has_hooks(after, new, installed, tags_in(original))
   require every i, allocation in installed.allocations {
-    is_tag_for(allocation, new, i, installed.pieces)
+    is_tag_for(allocation, new, i, installed.contents)
   }
 
   claim keeps_hooks(new, installed, after)
@@ -202,20 +200,13 @@ proof fn hooks_outlast(
     }
   }
 
-  prove every i, change in new.edits {
-    hook = written[new.pieces.size + i]
-    if change.hook is not none {
-      has_hook(after, change, hook, installed.pieces + installed.copies, tags_in(after))
+  prove every i, part in new.parts {
+    if part is :change(change) and change.hook is not none {
+      has_hook(after, change, written[i], installed.contents, tags_in(after))
     }
   } by {
-    if change.hook is not none {
-      moves_with_its_level(
-        change,
-        written[new.pieces.size + i],
-        installed.pieces + installed.copies,
-        before,
-        after,
-      )
+    if part is :change(change) and change.hook is not none {
+      moves_with_its_level(change, written[i], installed.contents, before, after)
     }
   }
 }
@@ -223,13 +214,13 @@ proof fn hooks_outlast(
 proof fn moves_with_its_level(
   change: Change,
   hook: Allocation,
-  parts: [Span],
+  contents: [Span],
   before: Cartridge,
   after: Cartridge,
 ) {
-  require has_hook(before, change, hook, parts, tags_in(before)), writer.covers(hook, change)
+  require has_hook(before, change, hook, contents, tags_in(before)), writer.covers(hook, change)
   require carries(level_of(hook), before, after), after.has_layout_of(before)
-  claim has_hook(after, change, hook, parts, tags_in(after))
+  claim has_hook(after, change, hook, contents, tags_in(after))
 }
 
 proof fn outlasts_install(
@@ -269,18 +260,16 @@ proof fn outlasts_install(
 proof fn still_has_add_on(new: AddOn, installed: Installed, later: Cartridge) {
   spec written = installed.allocations
 
-  require are_places_for(new, installed.pieces, later.bank_size)
-  require are_copies_for(new, installed, later.bank_size)
-  require has_add_on(installed.cartridge, new, installed.pieces, installed.copies)
-  require written.size == new.pieces.size + new.edits.size
+  require is_placed_as_asked(new, installed, later.bank_size)
+  require has_add_on(installed.cartridge, new, installed.contents)
   require every i, allocation in written {
-    is_tag_for(allocation, new, i, installed.pieces) and allocation.belongs_in(later)
+    is_tag_for(allocation, new, i, installed.contents) and allocation.belongs_in(later)
   }
 
   require installed.cartridge.has_layout_of(later),
     leaves_alone(installed.cartridge, later, written)
 
-  claim has_add_on(later, new, installed.pieces, installed.copies)
+  claim has_add_on(later, new, installed.contents)
 }
 
 proof fn outlasts_removal(

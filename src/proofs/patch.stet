@@ -59,7 +59,9 @@ proof fn numbers_rise(sorted: [Allocation], from: Int, to: Int) {
 }
 
 // Whether it's an edit's site, or else the home of a rank that's free in the hook's chain.
-spec fn is_position_for(position: Position, change: Change, others: [Allocation]) -> Bool {
+spec fn is_position_for(found: Position?, part: Part, others: [Allocation]) -> Bool {
+  :change(change) = part else return found is none
+  position = found else return false
   size = change.code.bytes.size
   if position.rank is some(rank) {
     change.hook is not none
@@ -73,12 +75,13 @@ spec fn is_position_for(position: Position, change: Change, others: [Allocation]
 }
 
 spec fn has_right_rank(
-  position: Position,
-  change: Change,
+  position: Position?,
+  part: Part,
   former: [Allocation],
   others: [Allocation],
 ) -> Bool {
-  rank = position.rank else return change.hook is none
+  :change(change) = part else return true
+  rank = position?.rank else return change.hook is none
   size = change.code.bytes.size
   if (any was in former { was.is_hook_at(change.start, size) }) {
     any was in former { was.is_hook_at(change.start, size) and was.rank() == rank }
@@ -90,14 +93,14 @@ spec fn has_right_rank(
 proof fn keep_places(
   new: AddOn,
   places: [Area],
-  positions: [Position],
+  positions: [Position?],
   before: Cartridge,
   former: [Allocation],
   others: [Allocation],
   installed: Installed,
 ) {
   require writer.is_result(installed, before, new, places, positions)
-  require every i, change in new.edits { has_right_rank(positions[i], change, former, others) }
+  require every i, part in new.parts { has_right_rank(positions[i], part, former, others) }
   claim every hook in installed.allocations {
     if hook.is_hook() { keeps_place(hook, former, others) }
   }
@@ -130,19 +133,19 @@ spec fn are_laid_out(allocations: [Allocation], current: Cartridge) -> Bool {
 spec fn can_be_written(
   new: AddOn,
   places: [Area],
-  positions: [Position],
+  positions: [Position?],
   before: Cartridge,
   others: [Allocation],
 ) -> Bool {
   new.is_well_formed()
     and are_laid_out(others, before)
-    and conflicts.avoid_areas(new.edits, before.areas)
-    and conflicts.avoid_sites(new.edits, others)
-    and chains_are_whole(new.edits, before, chains.of(others))
-    and positions.size == new.edits.size
-    and (every i, change in new.edits {
-      change.start + change.code.bytes.size <= before.game.size
-        and is_position_for(positions[i], change, others)
+    and conflicts.avoid_areas(new.parts, before.areas)
+    and conflicts.avoid_sites(new.parts, others)
+    and chains_are_whole(new.parts, before, chains.of(others))
+    and positions.size == new.parts.size
+    and (every i, part in new.parts { is_position_for(positions[i], part, others) })
+    and (every part in new.parts {
+      if part is :change(change) { change.start + change.code.bytes.size <= before.game.size }
     })
     and every place in places {
       before.may_take(place) and every other in others { place.span.is_apart_from(other.span) }
@@ -153,19 +156,19 @@ spec fn can_be_written(
 proof fn have_room(
   new: AddOn,
   places: [Area],
-  positions: [Position],
+  positions: [Position?],
   before: Cartridge,
   others: [Allocation],
 ) {
   require can_be_written(new, places, positions, before, others)
   claim writer.have_own_homes(positions, places)
-  claim every i, change in new.edits { positions[i].suits(change, before) }
+  claim writer.are_positions_for(new, positions, before)
 }
 
 proof fn stays_in_bounds(
   new: AddOn,
   places: [Area],
-  positions: [Position],
+  positions: [Position?],
   before: Cartridge,
   after: Cartridge,
 ) {
@@ -216,7 +219,7 @@ spec fn have_own_sites(written: [Allocation]) -> Bool {
 proof fn is_written(
   new: AddOn,
   places: [Area],
-  positions: [Position],
+  positions: [Position?],
   before: Cartridge,
   others: [Allocation],
   installed: Installed,
@@ -239,10 +242,9 @@ proof fn is_written(
     if hook.is_hook() { has_joined(hook, others, before, after) }
   }
 
-  prove every i, _ in new.edits {
-    hook = written[new.pieces.size + i]
+  prove every i, hook in written {
     if hook.is_hook() {
-      has_joined_at(hook, positions[i].home, others, before, after)
+      positions[i] is some(position) and has_joined_at(hook, position.home, others, before, after)
     }
   }
 
