@@ -1,4 +1,6 @@
 // An add-on, and the text that its author writes. README.md describes the format.
+part proofs/add_on
+
 import ./span { Address, Span }
 import ./tag { Name }
 
@@ -225,7 +227,7 @@ fn parse_title(edit words: Words) -> AddOn {
   AddOn { name, version }
 }
 
-// The first mistake that's met is the one that's reported, so the order of these steps shows.
+// The first mistake that's met is the one that's reported, so the order of these steps matters.
 fn parse_parts(sections: [Section]) -> List<Part> {
   claim if succeeds {
     result.size == sections.size
@@ -235,17 +237,10 @@ fn parse_parts(sections: [Section]) -> List<Part> {
 
   // The names come first, since a reference may name a part that's further down.
   order = part_order(sections)
-  numbers = number_names(sections, order)
-  var parsed = parse_sections(sections, numbers)
-
-  var parts = List<Part>()
-  for at in order {
-    part = parsed[at].take() else panic("the order has each section once")
-    if parts.last() is some(previous) { check_apart(previous, part, sections[at].heading) }
-    parts.push(part)
-  }
-
-  parts
+  var draft = Draft.with_names(sections, order)
+  draft.add_code_to_pieces(sections)
+  draft.add_changes(sections)
+  draft.into_parts(sections, order)
 }
 
 // Where a section's part goes. A mistake in an address is reported when its whole heading is read.
@@ -253,6 +248,8 @@ type Target = filler | game(Address) | unreadable
 
 // The sections' positions, in the order of their parts. This alone decides each part's number.
 fn part_order(sections: [Section]) -> List<Int> {
+  claim result.size == sections.size and has_pieces_first(result, sections)
+
   sections.map(target_of).sorted_indexes(comes_before)
 }
 
@@ -275,49 +272,75 @@ fn target_of(section: Section) -> Target {
   }
 }
 
-// The number of the piece or hook that has each name.
-fn number_names(sections: [Section], order: [Int]) -> Map<Text, Size> {
+// What has been read so far: each section's part, and the number of the part that has each name.
+type Draft { parts: List<Part?>, numbers: Map<Text, Size> = Map() }
+
+// Reads each hook's name, and each piece's whole heading.
+fn Draft.with_names(sections: [Section], order: [Int]) -> Draft {
+  claim if succeeds { result.has_only_pieces(sections) }
+
   var number_at = List.filled(sections.size, Size(0))
   for number, at in order { number_at[at] = number }
 
-  var numbers = Map<Text, Size>()
+  var draft = Draft { parts: List.filled_by(sections.size, _ => none) }
   for at, section in sections {
     if section.kind == :plain_edit { continue }
-    name = parse_name(section)
-    if numbers.get(name) is some(taken) {
+    var words = copy section.heading
+    name = words.name(usage(section.kind))
+    if section.kind == :piece { draft.parts[at] = Part.piece(parse_piece(name, words)) }
+    if draft.numbers.get(name) is some(taken) {
       are_pieces = section.kind == :piece and sections[order[taken]].kind == :piece
       nouns = if are_pieces { "pieces" } else { "pieces or hooks" }
       fail section.heading.mistake("two {nouns} are named {name}")
     }
 
-    numbers[name] = number_at[at]
+    draft.numbers[name] = number_at[at]
   }
 
-  numbers
+  draft
 }
 
-// A mistake anywhere in a piece's heading is reported with the names.
-fn parse_name(section: Section) -> Text {
-  if section.kind == :piece { return parse_piece(section.heading, Code {}).name }
-  var words = copy section.heading
-  words.name(usage(section.kind))
-}
+fn Draft.add_code_to_pieces(edit self, sections: [Section]) {
+  proved require @has_only_pieces(sections)
+  claim if succeeds { @matches(sections) }
 
-// Gives each section's part. The pieces are read before the edits and hooks.
-fn parse_sections(sections: [Section], numbers: Map<Text, Size>) -> List<Part?> {
-  var parsed = List<Part?>.filled(sections.size, none)
   for at, section in sections {
-    if section.kind != :piece { continue }
-    parsed[at] = Part.piece(parse_piece(section.heading, parse_code(section, numbers)))
+    if edit @parts[at] is some(:piece(piece)) { piece.code = parse_code(section, @numbers) }
   }
+}
+
+fn Draft.add_changes(edit self, sections: [Section]) {
+  proved require @matches(sections)
+  claim if succeeds { @matches(sections) }
 
   for at, section in sections {
     if section.kind == :piece { continue }
-    code = parse_code(section, numbers)
-    parsed[at] = Part.change(parse_change(section.kind, section.heading, code))
+    code = parse_code(section, @numbers)
+    @parts[at] = Part.change(parse_change(section.kind, section.heading, code))
+  }
+}
+
+fn Draft.into_parts(take self, sections: [Section], order: [Int]) -> List<Part> {
+  proved require @matches(sections) and has_pieces_first(order, sections)
+  claim if succeeds {
+    result.size == order.size
+      and (every part in result { part.is_well_formed() })
+      and are_in_order(result)
   }
 
-  parsed
+  var parts = List<Part>()
+  for number, at in order {
+    invariant @matches(sections) and parts.size == number and are_in_order(parts)
+    invariant every i, done in parts {
+      done.is_well_formed() and (done is :piece(_)) == (sections[order[i]].kind == :piece)
+    }
+
+    part = @parts[at].take() else panic("the order has each section once")
+    if parts.last() is some(previous) { check_apart(previous, part, sections[at].heading) }
+    parts.push(part)
+  }
+
+  parts
 }
 
 fn check_apart(previous: Part, next: Part, heading: Words) {
@@ -334,10 +357,9 @@ table usage(kind: tag.Kind) -> Str {
   :hook       => "expected `hook NAME ADDRESS [bank NUMBER] [was BYTES] [then BYTES]`"
 }
 
-// Reads the heading of a piece.
-fn parse_piece(take words: Words, take code: Code) -> Piece {
+// `words` is what follows the name.
+fn parse_piece(take name: Text, take words: Words) -> Piece {
   expected = usage(:piece)
-  name = words.name(expected)
   var bank: u8? = none, alignment: Alignment? = none
   while words.next() is some(option) {
     number = words.number() else fail words.mistake(expected)
@@ -353,7 +375,7 @@ fn parse_piece(take words: Words, take code: Code) -> Piece {
     }
   }
 
-  Piece { name, bank, alignment: alignment else 1, code }
+  Piece { name, bank, alignment: alignment else 1 }
 }
 
 // Reads the heading of an edit or a hook.

@@ -196,7 +196,7 @@ fn sweep(edits: [Edited]) -> List<Clash> {
 }
 
 // What overlaps one hook of a chain overlaps them all, so each of those gets one clash.
-fn spread_along_chains(swept: [Clash], edits: [Edited]) -> List<Clash> {
+fn spread_along_chains(take swept: List<Clash>, edits: [Edited]) -> List<Clash> {
   proved require swept.size <= 2 * edits.size
   proved require are_overlaps_among(swept, edits) and has_every_side(swept, edits, edits.size)
   claim never panics
@@ -208,7 +208,7 @@ fn spread_along_chains(swept: [Clash], edits: [Edited]) -> List<Clash> {
   }
 
   var listed = List<Clash>(), over_chain = Map<Span, Edited>()
-  for i, clash in swept {
+  for i, clash in take swept {
     invariant are_overlaps_among(listed, edits)
     invariant every site, theirs in over_chain {
       edits.has(theirs)
@@ -216,7 +216,7 @@ fn spread_along_chains(swept: [Clash], edits: [Edited]) -> List<Clash> {
         and (theirs.kind != :hook or theirs.site != site)
     }
 
-    invariant every done in swept[..i] {
+    invariant every done in (old swept)[..i] {
       if done.mine.kind == :hook {
         over_chain.has(done.mine.site)
       } else {
@@ -232,7 +232,7 @@ fn spread_along_chains(swept: [Clash], edits: [Edited]) -> List<Clash> {
   }
 
   for i, mine in edits {
-    invariant every clash in swept {
+    invariant every clash in old swept {
       clash.mine.kind == :hook or mentions(listed, clash.mine.owner)
     }
 

@@ -32,7 +32,7 @@ pub Damage is Shown {
         "the bytes that {@owner} replaced at {site} are lost from the copy for its hook"
       :then_changed(site) =>
         "something has overwritten the `then` bytes of the hook that {@owner} made at {site}"
-      :clash(clash) => "{clash}"
+      :clash(clash) => clash.text()
     }
   }
 }
@@ -96,7 +96,8 @@ pub fn in_all(cartridge: Cartridge, found: Survey) -> List<Damage> {
 
   hooks = chains.of(found.allocations)
   found.by_owner().values().flat_map(owned => in_add_on(cartridge, owned, hooks))
-    + from_clashes(clashes.overlaps_in(found.allocations) + clashes.ties_in(hooks.hooks))
+    + from_clashes(clashes.overlaps_in(found.allocations))
+    + from_clashes(clashes.ties_in(hooks.hooks))
 }
 
 pub fn from_clashes(take found: List<Clash>) -> List<Damage> {
