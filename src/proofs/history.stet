@@ -46,6 +46,21 @@ spec fn has_any_hook(new: AddOn) -> Bool {
   any part in new.parts { part is :change(change) and change.hook is not none }
 }
 
+// Whether each byte of the add-on is as it was before its install, and no other byte has changed.
+spec fn gives_back(
+  written: [Allocation],
+  original: Cartridge,
+  current: Cartridge,
+  restored: Cartridge,
+) -> Bool {
+  current.has_layout_of(original)
+    and restored.has_layout_of(original)
+    and every at in 0..original.game.size {
+      is_owned = any allocation in written { allocation.owns(at) }
+      restored.game[at] == if is_owned { original.game[at] } else { current.game[at] }
+    }
+}
+
 // The images on the way, from the install to the removal.
 pub data History { installed: Installed, later: Cartridge, restored: Cartridge? }
 

@@ -36,6 +36,24 @@ proof fn is_complete_in_any_order(owned: [Allocation], written: [Allocation]) {
   claim damage.are_complete(owned)
 }
 
+// Whether none of the `others` has taken the place of a former hook.
+spec fn are_vacant(former: [Allocation], others: [Allocation]) -> Bool {
+  every was in former {
+    was.is_well_formed() and every other in others {
+      not (was.is_chained_with(other) and was.rank() == other.rank())
+    }
+  }
+}
+
+// Whether these could be all of the tags of an earlier version.
+spec fn are_of_one_version(former: [Allocation], name: Str) -> Bool {
+  opaque
+
+  damage.are_complete(former)
+    and survey.are_in_order(former)
+    and every was in former { was.is_well_formed() and was.tag.owner == name }
+}
+
 // A whole set of tags, once sorted, has each at the position that its number gives.
 proof fn are_numbered(sorted: [Allocation], former: [Allocation]) {
   require is_permutation(sorted, former), sorted.is_sorted_by(was => was.tag.number)
@@ -122,13 +140,6 @@ proof fn has_no_clash(
   claim not has_clash(name, merged)
 }
 
-// Whether these tags could all be in the image at once.
-spec fn are_laid_out(allocations: [Allocation], current: Cartridge) -> Bool {
-  every a in allocations {
-    a.belongs_in(current) and every b in allocations { a == b or a.span.is_apart_from(b.span) }
-  }
-}
-
 // What an install has found out by the time that it writes.
 spec fn can_be_written(
   new: AddOn,
@@ -180,40 +191,6 @@ proof fn stays_in_bounds(
 proof fn stays_in_bank(inner: Span, outer: Span, bank_size: BankSize) {
   require outer.is_in_one_bank(bank_size), inner.is_within(outer)
   claim inner.is_in_one_bank(bank_size)
-}
-
-// Whether the hook is at this home in a chain that has one order, and keeps what was there.
-spec fn has_joined_at(
-  hook: Allocation,
-  home: Span,
-  others: [Allocation],
-  before: Cartridge,
-  after: Cartridge,
-) -> Bool {
-  level = level_of(hook)
-  hook.is_hook()
-    and level.has_home(home, others)
-    and clashes.has_no_tie(level.start, level.size, others)
-    and (every other in others {
-      not (hook.is_chained_with(other) and other.rank() == hook.rank())
-    })
-    and writer.is_hooked(hook, home, before, after)
-}
-
-spec fn has_joined(
-  hook: Allocation,
-  others: [Allocation],
-  before: Cartridge,
-  after: Cartridge,
-) -> Bool {
-  any home: Span { has_joined_at(hook, home, others, before, after) }
-}
-
-// Whether no two of the add-on's edits and hooks share a byte.
-spec fn have_own_sites(written: [Allocation]) -> Bool {
-  every a in written {
-    every b in written { a == b or not clashes.overlap(a, b) }
-  }
 }
 
 proof fn is_written(
