@@ -139,7 +139,9 @@ fn overlapping(changes: [Part], other: Span) -> [Part] {
   first =
     changes.partition_point(part => part is :change(change) and change.site().end <= other.start)
   rest = changes[first..]
-  rest[..rest.partition_point(part => part is :change(change) and change.start < other.end)]
+  rest[
+    ..rest.find_where(part => part is :change(change) and other.end <= change.start) else rest.size
+  ]
 }
 
 fn mismatch(change: Change, game: [u8], hooks: Chains) -> Reason? {

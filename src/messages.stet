@@ -9,23 +9,19 @@ import ./tag
 
 // Lists the pieces, then the edits, and then the hooks.
 pub fn installed(new: AddOn, contents: [Span]) -> Text {
-  var text = "installed {new.name} version {new.version}\n"
-  for kind in tag.Kind.all {
-    for number, part in new.parts {
-      if part.kind() != kind { continue }
-      place = contents[number]
-      match part {
-        :piece(piece) => text.add("  {place}  piece {piece.name}\n")
-        :change(change) => if change.hook is some(hook) {
-          text.add("  {change.site()}  hook {hook.name}, with its copy at {place}\n")
-        } else {
-          text.add("  {change.site()}  edit\n")
-        }
+  var text = "installed {new.name} version {new.version}\n", hooks = ""
+  for number, part in new.parts {
+    match part {
+      :piece(piece) => text.add("  {contents[number]}  piece {piece.name}\n")
+      :change(change) => if change.hook is some(hook) {
+        hooks.add("  {change.site()}  hook {hook.name}, with its copy at {contents[number]}\n")
+      } else {
+        text.add("  {change.site()}  edit\n")
       }
     }
   }
 
-  text
+  text + hooks
 }
 
 pub fn removed(name: Str, damage: [Damage]) -> Text {

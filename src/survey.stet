@@ -176,7 +176,7 @@ pub spec fn Survey.is_sound_below(self, limit: Int) -> Bool {
 }
 
 // The limit on the lists' sizes shows that they can't outgrow memory.
-spec fn Survey.has_holes_below(self, limit: Int) -> Bool {
+pub spec fn Survey.has_holes_below(self, limit: Int) -> Bool {
   (every hole in @holes { hole.span.start < hole.span.end <= limit })
     and cartridge.are_in_order(@holes)
     and max(@holes.size, @untagged.size) <= limit
@@ -194,6 +194,7 @@ pub fn of(cartridge: Cartridge) -> Survey {
   claim every hole in result.holes { hole.span.size() > 0 and cartridge.may_take(hole) }
   claim every hole in result.holes { is_clear_of_data(hole.span, cartridge, result.allocations) }
   claim are_apart(result.holes) and result.has_no_taken_hole()
+  claim result.has_holes_below(cartridge.game.size)
   claim are_the_real_tags(result.allocations, cartridge)
 
   var survey = Survey {}

@@ -7,6 +7,8 @@ part of patch
 // All that holds once `new` has gone into `before`. On an upgrade, that's the image without the old
 // version.
 spec fn is_install(new: AddOn, before: Cartridge, installed: Installed) -> Bool {
+  opaque
+
   after = installed.cartridge
   written = installed.allocations
   others = tags_in(before)
@@ -23,8 +25,9 @@ spec fn is_install(new: AddOn, before: Cartridge, installed: Installed) -> Bool 
     and has_add_on(after, new, installed.contents)
     and has_hooks(after, new, installed, others)
     and (every i, allocation in written { is_tag_for(allocation, new, i, installed.contents) })
-    // A later run finds those tags, and all the earlier ones.
+    // A later run finds those tags, and all the earlier ones, and can take the add-on out again.
     and is_addition(new.name, written, before, after)
+    and can_come_out(new.name, before, after)
 }
 
 // Whether each edit and hook is inside the game, and finds any `was` bytes.
@@ -212,10 +215,46 @@ spec fn has_joined_at(
     and writer.is_hooked(hook, home, before, after)
 }
 
+// Whether `remove` has no reason to refuse the add-on, and can only give back `before`.
+spec fn can_come_out(name: Str, before: Cartridge, after: Cartridge) -> Bool {
+  not all_of(name, tags_in(after)).is_empty()
+    and is_sound(after, name)
+    and not would_complete_tag(after, name)
+    and every restored: Cartridge {
+      if is_removal(name, after, restored) { restored == before }
+    }
+}
+
+// Whether each hook among them is the newest in its chain.
+spec fn are_newest(written: [Allocation], others: [Allocation]) -> Bool {
+  every hook in written {
+    if hook.is_hook() { level_of(hook).is_top(others) }
+  }
+}
+
 // --- An upgrade ---
 
-// Whether the hook has the place of the old version's in its chain, or else is the newest.
-spec fn keeps_place(hook: Allocation, former: [Allocation], others: [Allocation]) -> Bool {
+// All that holds once `new` has replaced the old version, which left `emptied` when it came out.
+spec fn is_upgrade(
+  new: AddOn,
+  before: Cartridge,
+  emptied: Cartridge,
+  installed: Installed,
+) -> Bool {
+  opaque
+
+  former = survey.of(before).owned_by(new.name)
+  is_install(new, emptied, installed)
+    and (every hook in installed.allocations {
+      if hook.is_hook() { has_due_rank(hook, former, tags_in(emptied)) }
+    })
+    // These hold even of the image as it was, though a removal can write over damage.
+    and chains_are_whole(new.parts, before, chains.of(tags_in(before)))
+    and spares_untagged_data(before, installed.allocations)
+}
+
+// Whether the hook has the rank of the old version's in its chain, or else is the newest.
+spec fn has_due_rank(hook: Allocation, former: [Allocation], others: [Allocation]) -> Bool {
   if (any was in former { was.is_chained_with(hook) }) {
     any was in former { was.is_chained_with(hook) and was.rank() == hook.rank() }
   } else {

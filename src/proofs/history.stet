@@ -28,13 +28,7 @@ fn attempt(before: Cartridge, operation: Operation) -> Outcome {
 
   match operation {
     :install(new) => Outcome { added: install(before, new) }
-    :upgrade(new) => {
-      // `upgrade` is proved to do just this.
-      former = survey.of(before).owned_by(new.name)
-      removed = remove(before, new.name)
-      prove are_vacant(former, all_but(new.name, tags_in(before)))
-      Outcome { removed, added: install(removed, new, former) }
-    }
+    :upgrade(new) => Outcome { removed: remove(before, new.name), added: upgrade(before, new) }
     :remove(name) => Outcome { removed: remove(before, name) }
     :force_remove(name) => Outcome { removed: remove_remains(before, name).cartridge }
   } catch _ {

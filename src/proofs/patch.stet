@@ -9,7 +9,19 @@ proof fn have_one_order(a: [Allocation], b: [Allocation]) {
   claim a == b
 }
 
-// Sorting old and new tags together puts them in order, and they can still be told apart by name.
+// Whether it has just the old tags and the new, and they can be told apart by name.
+spec fn is_merged(
+  merged: [Allocation],
+  found: [Allocation],
+  added: [Allocation],
+  name: Str,
+) -> Bool {
+  (every allocation in merged { found.has(allocation) or added.has(allocation) })
+    and all_but(name, merged) == found
+    and is_permutation(all_of(name, merged), added)
+}
+
+// Sorting old and new tags together puts them in order.
 proof fn are_merged(merged: [Allocation], found: [Allocation], added: [Allocation], name: Str) {
   require is_permutation(merged, found + added), merged.is_sorted_by(each => each.span.start)
   require survey.are_in_order(found)
@@ -21,9 +33,7 @@ proof fn are_merged(merged: [Allocation], found: [Allocation], added: [Allocatio
       and every j in 0..i { allocation.span.is_apart_from(added[j].span) }
   }
 
-  claim survey.are_in_order(merged)
-  claim every allocation in merged { found.has(allocation) or added.has(allocation) }
-  claim all_but(name, merged) == found and is_permutation(all_of(name, merged), added)
+  claim survey.are_in_order(merged) and is_merged(merged, found, added, name)
 
   prove survey.are_in_order(merged)
 
@@ -34,6 +44,13 @@ proof fn are_merged(merged: [Allocation], found: [Allocation], added: [Allocatio
 proof fn is_complete_in_any_order(owned: [Allocation], written: [Allocation]) {
   require is_permutation(owned, written), damage.are_complete(written)
   claim damage.are_complete(owned)
+}
+
+// An add-on that could be removed leaves its places vacant.
+proof fn has_left(name: Str, former: [Allocation], before: Cartridge, emptied: Cartridge) {
+  require former == all_of(name, tags_in(before)), survey.are_in_order(tags_in(before))
+  require is_sound(before, name), is_removal(name, before, emptied)
+  claim are_vacant(former, tags_in(emptied)) and are_of_one_version(former, name)
 }
 
 // Whether none of the `others` has taken the place of a former hook.
@@ -92,7 +109,8 @@ spec fn is_position_for(found: Position?, part: Part, others: [Allocation]) -> B
   }
 }
 
-spec fn has_right_rank(
+// Whether a hook that's written at this position would have its due rank.
+spec fn gives_due_rank(
   position: Position?,
   part: Part,
   former: [Allocation],
@@ -108,7 +126,7 @@ spec fn has_right_rank(
   }
 }
 
-proof fn keep_places(
+proof fn ranks_are_written(
   new: AddOn,
   places: [Area],
   positions: [Position?],
@@ -118,9 +136,9 @@ proof fn keep_places(
   installed: Installed,
 ) {
   require writer.is_result(installed, before, new, places, positions)
-  require every i, part in new.parts { has_right_rank(positions[i], part, former, others) }
+  require every i, part in new.parts { gives_due_rank(positions[i], part, former, others) }
   claim every hook in installed.allocations {
-    if hook.is_hook() { keeps_place(hook, former, others) }
+    if hook.is_hook() { has_due_rank(hook, former, others) }
   }
 }
 
@@ -138,6 +156,35 @@ proof fn has_no_clash(
   }
 
   claim not has_clash(name, merged)
+}
+
+// What `survey.of` claims, for the steps that are handed its result.
+spec fn is_survey_of(found: Survey, before: Cartridge) -> Bool {
+  found.allocations == tags_in(before)
+    and survey.are_the_real_tags(found.allocations, before)
+    and found.has_no_taken_hole()
+    and every hole in found.holes {
+      before.may_take(hole) and survey.is_clear_of_data(hole.span, before, found.allocations)
+    }
+}
+
+// Whether each part has a place in a hole that meets its request, and shares no byte with another.
+spec fn are_places_for(new: AddOn, places: [Area], holes: [Area], bank_size: BankSize) -> Bool {
+  places.size == new.parts.size and cartridge.are_apart(places) and every i, part in new.parts {
+    allocate.is_among(places[i], holes)
+      and request_for(new.name, part).is_met_by(places[i].span, bank_size)
+  }
+}
+
+// What the checks of an install have found.
+spec fn is_allowed(new: AddOn, before: Cartridge) -> Bool {
+  others = tags_in(before)
+  new.is_well_formed()
+    and (every other in others { other.tag.owner != new.name })
+    and chains_are_whole(new.parts, before, chains.of(others))
+    and conflicts.avoid_areas(new.parts, before.areas)
+    and conflicts.avoid_sites(new.parts, others)
+    and finds_what_it_expects(new, before)
 }
 
 // What an install has found out by the time that it writes.
@@ -161,6 +208,36 @@ spec fn can_be_written(
     and every place in places {
       before.may_take(place) and every other in others { place.span.is_apart_from(other.span) }
     }
+}
+
+// Places that are in holes are free, and clear of untagged data.
+proof fn are_free(
+  new: AddOn,
+  places: [Area],
+  positions: [Position?],
+  before: Cartridge,
+  found: Survey,
+) {
+  spec others = found.allocations
+
+  require is_survey_of(found, before), is_allowed(new, before)
+  require every place in places {
+    place.span.size() > 0 and allocate.is_among(place, found.holes)
+  }
+
+  require positions.size == new.parts.size
+  require every i, part in new.parts { is_position_for(positions[i], part, others) }
+
+  claim can_be_written(new, places, positions, before, others)
+  claim every place in places { survey.is_clear_of_data(place.span, before, others) } by {
+    survey.is_clear_within(place, found.holes, before, others)
+  }
+
+  claim writer.have_own_homes(positions, places)
+    and writer.are_positions_for(new, positions, before)
+
+  prove can_be_written(new, places, positions, before, others)
+  have_room(new, places, positions, before, others)
 }
 
 // A home is either outside the filler, or inside a tag's body, and each chain has its own.
@@ -237,6 +314,83 @@ proof fn is_written(
   }
 }
 
+// The new tags are valid, and so are the others, since their bytes are untouched.
+proof fn are_all_valid(
+  expected: [Allocation],
+  new: AddOn,
+  places: [Area],
+  positions: [Position?],
+  before: Cartridge,
+  installed: Installed,
+) {
+  spec others = tags_in(before)
+  spec after = installed.cartridge
+
+  require is_allowed(new, before), can_be_written(new, places, positions, before, others)
+  require cartridge.are_apart(places), writer.is_result(installed, before, new, places, positions)
+  require survey.are_in_order(others), every other in others { other.is_valid_in(before) }
+  require is_permutation(expected, others + installed.allocations)
+  require expected.is_sorted_by(allocation => allocation.span.start)
+
+  claim survey.are_in_order(expected)
+  claim every allocation in expected { allocation.is_valid_in(after) }
+  claim is_merged(expected, others, installed.allocations, new.name)
+
+  is_written(new, places, positions, before, others, installed)
+  prove every other in others { other.is_valid_in(after) } by {
+    survey.stays_valid(other, before, after)
+  }
+
+  are_merged(expected, others, installed.allocations, new.name)
+}
+
+// Once just the expected tags are read back, all that an install promises is so.
+proof fn keeps_promises(
+  expected: [Allocation],
+  new: AddOn,
+  places: [Area],
+  positions: [Position?],
+  before: Cartridge,
+  installed: Installed,
+) {
+  spec others = tags_in(before)
+  spec after = installed.cartridge
+  spec written = installed.allocations
+
+  require is_allowed(new, before), can_be_written(new, places, positions, before, others)
+  require writer.is_result(installed, before, new, places, positions)
+  require survey.misses_none(others, before, before.game.size), cartridge.are_apart(places)
+  require every i, place in places {
+    survey.is_clear_of_data(place.span, before, others)
+      and request_for(new.name, new.parts[i]).is_met_by(place.span, before.bank_size)
+  }
+
+  require survey.of(after).allocations == expected, is_merged(expected, others, written, new.name)
+
+  claim is_install(new, before, installed)
+
+  // The places were free and the edits had no conflict, so none of the new bytes is another's.
+  is_written(new, places, positions, before, others, installed)
+  stays_in_bounds(new, places, positions, before, after)
+  prove is_placed_as_asked(new, installed, before.bank_size) by {
+    prove every i, place in installed.contents { place.is_in_one_bank(before.bank_size) } by {
+      stays_in_bank(place, places[i].span, before.bank_size)
+    }
+  }
+
+  prove is_installed(new.name, written, before, after) by {
+    has_no_clash(new.name, expected, written, others)
+  }
+
+  prove is_addition(new.name, written, before, after)
+
+  // Undoing it gives `before`, which had no false tag, so the removal can't be refused.
+  is_undone(new.name, written, before, after)
+  prove undo(after, all_of(new.name, expected), chains.of(others)) == before
+  prove not would_complete_tag(after, new.name)
+  prove can_come_out(new.name, before, after)
+}
+
 // A change by one add-on only reaches another's tag and body at a hook's slot.
 proof fn spares_tagged(
   other: Allocation,
@@ -272,6 +426,24 @@ proof fn spares(
   claim leaves_alone(before, after, [other])
 
   spares_tagged(other, owned, others, before, after)
+}
+
+// Undoing an add-on leaves every other's tags valid.
+proof fn spares_tags(name: Str, before: Cartridge, after: Cartridge) {
+  spec owned = all_of(name, tags_in(before))
+  spec others = all_but(name, tags_in(before))
+
+  require survey.are_the_real_tags(tags_in(before), before)
+  require changes_only(before, after, owned, others)
+
+  claim every other in others { keeps_tagged(other, before, after) } by {
+    spares_tagged(other, owned, others, before, after)
+  }
+
+  claim every other in others { other.is_valid_in(after) } by {
+    spares_tagged(other, owned, others, before, after)
+    survey.stays_valid(other, before, after)
+  }
 }
 
 proof fn spares_others(name: Str, before: Cartridge, after: Cartridge) {
@@ -372,4 +544,31 @@ proof fn was_clear_before(place: Span, before: Cartridge, after: Cartridge, name
   require survey.is_clear_of_data(place, after, all_but(name, found))
 
   claim survey.is_clear_of_data(place, before, found)
+}
+
+// What an upgrade promises beyond an install.
+proof fn is_upgraded(
+  new: AddOn,
+  places: [Area],
+  positions: [Position?],
+  before: Cartridge,
+  emptied: Cartridge,
+  installed: Installed,
+) {
+  spec former = survey.of(before).owned_by(new.name)
+  spec others = tags_in(emptied)
+
+  require is_removal(new.name, before, emptied), is_install(new, emptied, installed)
+  require chains_are_whole(new.parts, before, chains.of(tags_in(before)))
+  require writer.is_result(installed, emptied, new, places, positions)
+  require every i, part in new.parts { gives_due_rank(positions[i], part, former, others) }
+
+  claim is_upgrade(new, before, emptied, installed)
+
+  ranks_are_written(new, places, positions, emptied, former, others, installed)
+  prove every allocation in installed.allocations {
+    survey.is_clear_of_data(allocation.span, before, tags_in(before))
+  } by {
+    was_clear_before(allocation.span, before, emptied, new.name)
+  }
 }
