@@ -225,9 +225,9 @@ fn fit(request: Request, hole: Span) -> Span? {
 }
 
 // Puts smaller holes first, and then lower ones.
-fn rank(hole: Span) -> Int { hole.size() * span.max_game_size + hole.start }
+fn sort_key(hole: Span) -> Int { hole.size() * span.max_game_size + hole.start }
 
-// The holes of each bank, in order of rank. A bank has few enough that inserting one is quick.
+// The holes of each bank, in order of sort key. A bank has few enough that inserting one is quick.
 // Only the `usable` banks began with any, so the others cost the search no time and no looks.
 type Pool { bank_size: BankSize, banks: List<List<Area>>, usable: List<Int>, looks: Int = 0 }
   claim every number, bank in @banks {
@@ -237,11 +237,11 @@ type Pool { bank_size: BankSize, banks: List<List<Area>>, usable: List<Int>, loo
         and hole.span.is_in_bank(number, @bank_size)
     }
   }
-  claim every bank in @banks { is_ranked(bank) }
+  claim every bank in @banks { is_sorted(bank) }
 
-spec fn is_ranked(bank: [Area]) -> Bool {
+spec fn is_sorted(bank: [Area]) -> Bool {
   every i in 0..bank.size {
-    every j in 0..i { rank(bank[j].span) < rank(bank[i].span) }
+    every j in 0..i { sort_key(bank[j].span) < sort_key(bank[i].span) }
   }
 }
 
@@ -279,20 +279,20 @@ fn Pool.new(holes: [Area], bank_size: BankSize) -> Pool {
     banks[bank].push(hole)
   }
 
-  for edit bank in banks { bank.sort_by_int(hole => rank(hole.span)) }
+  for edit bank in banks { bank.sort_by_int(hole => sort_key(hole.span)) }
   usable = List.filled_by(banks.size, bank => Int(bank)).filter(bank => not banks[bank].is_empty())
   Pool { bank_size, banks, usable }
 }
 
-// Finds the first hole that takes the request, among those that rank after `after`.
+// Finds the first hole that takes the request, among those that sort after `after`.
 fn Pool.best_fit(edit self, request: Request, after: Span?) -> Choice? {
   claim @banks == old @banks
   claim if result is some(choice) {
     choice.suits(request, @bank_size) and @has(choice.hole) and @could_hold(choice.hole.span)
   }
 
-  lowest_rank = if after is some(hole) {
-    rank(hole) + 1
+  lowest_key = if after is some(hole) {
+    sort_key(hole) + 1
   } else {
     request.size() * span.max_game_size
   }
@@ -301,10 +301,10 @@ fn Pool.best_fit(edit self, request: Request, after: Span?) -> Choice? {
   for bank in banks_for(request, @usable) {
     @looks += 1
     for at in @banks[bank].partition_point(
-      hole => rank(hole.span) < lowest_rank
+      hole => sort_key(hole.span) < lowest_key
     )..@banks[bank].size {
       hole = @banks[bank][at]
-      if best is some(choice) and rank(choice.hole.span) < rank(hole.span) { break }
+      if best is some(choice) and sort_key(choice.hole.span) < sort_key(hole.span) { break }
       @looks += 1
       if fit(request, hole.span) is some(taken) { best = Choice { hole, taken } }
     }
@@ -367,7 +367,7 @@ fn Pool.add(edit self, hole: Area) {
   if hole.span.size() == 0 { return }
   edit bank = @banks[hole.span.start / @bank_size]
   prove every other in bank {
-    (old self).has(other) and rank(other.span) != rank(hole.span)
+    (old self).has(other) and sort_key(other.span) != sort_key(hole.span)
   }
 
   bank.insert(position_in(bank, hole), hole)
@@ -384,9 +384,9 @@ fn Pool.remove(edit self, hole: Area) {
 }
 
 fn position_in(bank: [Area], hole: Area) -> Int {
-  proved require is_ranked(bank)
+  proved require is_sorted(bank)
   claim 0 <= result <= bank.size
-  claim every i, other in bank { (i < result) == (rank(other.span) < rank(hole.span)) }
+  claim every i, other in bank { (i < result) == (sort_key(other.span) < sort_key(hole.span)) }
 
-  bank.partition_point(other => rank(other.span) < rank(hole.span))
+  bank.partition_point(other => sort_key(other.span) < sort_key(hole.span))
 }

@@ -1,10 +1,27 @@
-// Puts an image's hooks in order. Those with the same address and length form a chain, in order of
-// rank. A removal leaves a gap in the ranks, which lets an upgrade take the same place again.
+// Puts an image's hooks in order. This is a chain that ann joined first, and then bob:
+//
+//   the game            … | bob's bytes | …
+//                         '--- site ----'
+//
+//   bob's, at rank 1    tag | seal | ann's bytes      | `then` bytes |
+//   ann's, at rank 0    tag | seal | the game's bytes | `then` bytes |
+//                           '--------- slot ----------'
+//                                  '-------------- copy -------------'
+//
+//   site      The bytes of the game that an edit or a hook covers. A chain's hooks share one site.
+//   rank      A hook's place in its chain, which is higher for a newer one. A removal leaves a gap
+//             in the ranks, which lets an upgrade take the same place again.
+//   seal      The checksum of the bytes that a hook replaced, which moves with them.
+//   slot      The seal and those bytes. It's the only part of a tag's body that another add-on may
+//             change.
+//   home      Where an edit's or a hook's own bytes belong: at its site, or in the next newer
+//             hook's slot if there is one. Above, bob's home is the site, and ann's is bob's slot.
+//   position  The home and the rank that are chosen for a new hook, or just the home for an edit.
+//   level     A site and a rank, whether or not a hook has it. Claims use it to follow bytes from
+//             home to home. The game's own bytes are at rank -1.
 import ./span { Address, Span }
 import ./survey { Allocation }
 
-// A place in the chain at `start` with this size, whether or not a hook has it. The game's own
-// bytes are at rank -1.
 pub spec data Level { start: Int, size: Int, rank: Int }
 
 pub spec fn level_at(site: Span, rank: Int) -> Level {

@@ -175,12 +175,12 @@ fn in_part(cartridge: Cartridge, part: Allocation, hooks: Chains) -> List<Kind> 
     if part.tag.link() is some(link) {
       if not has_intact_record(cartridge, part) { kinds.push(:copy_lost(site)) }
       if not has_body { kinds.push(:then_changed(site)) }
-      if not has_written(cartridge, part, hooks.place_for(site, link.rank)) {
+      if not holds_what_it_wrote(cartridge, part, hooks.place_for(site, link.rank)) {
         kinds.push(:hook_overwritten(site))
       }
     } else {
       if not has_body { kinds.push(:original_lost(site)) }
-      if not has_written(cartridge, part, site) { kinds.push(:edit_overwritten(site)) }
+      if not holds_what_it_wrote(cartridge, part, site) { kinds.push(:edit_overwritten(site)) }
     }
   } else if not has_body {
     kinds.push(:piece_changed(part.body()))
@@ -189,7 +189,7 @@ fn in_part(cartridge: Cartridge, part: Allocation, hooks: Chains) -> List<Kind> 
   kinds
 }
 
-fn has_written(cartridge: Cartridge, allocation: Allocation, place: Span) -> Bool {
+fn holds_what_it_wrote(cartridge: Cartridge, allocation: Allocation, place: Span) -> Bool {
   allocation.tag.site?.written_crc == tag.checksum(cartridge.bytes_in(place))
 }
 

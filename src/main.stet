@@ -4,7 +4,7 @@ import io
 import ./add_on { AddOn }
 import ./cartridge { Area, Cartridge }
 import ./messages
-import ./more_filler
+import ./declaration
 import ./patch
 import ./space_map
 import ./span { Span }
@@ -125,9 +125,9 @@ fn change_image<E>(
 fn declare(image: Path, options: Declare) -> Text {
   areas = parse_areas(options.filler)
   change_image(image, before => {
-    after = more_filler.declare(before, areas)
+    after = declaration.declare(before, areas)
     (after, space_map.draw(after, survey.of(after)))
-  }) catch more_filler.CannotDeclare(e) {
+  }) catch declaration.CannotDeclare(e) {
     if e is :invalid(mistake) { fail bad_input("{image}: {mistake}") }
     fail refused(messages.cannot_declare(e))
   }

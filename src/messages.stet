@@ -2,7 +2,7 @@
 import ./add_on { AddOn, Part }
 import ./allocate { NoRoom }
 import ./damage { Damage }
-import ./more_filler { CannotDeclare }
+import ./declaration { CannotDeclare }
 import ./patch { CannotInstall, CannotRemove }
 import ./span { Address, Span }
 import ./tag
@@ -72,7 +72,7 @@ pub fn cannot_install(new: AddOn, refusal: CannotInstall) -> Text {
       "the chain of hooks at {site} has no newer place left: remove them, and install them again",
     ]
     :no_room(reason) => [no_room(new, reason)]
-    :would_complete_tag(at) => false_tag_reasons(at)
+    :would_complete_tag(at) => accidental_tag_reasons(at)
     :would_be_misread => [
       "it couldn't be removed again, as untagged data in the filler would hide its tags",
     ]
@@ -84,7 +84,7 @@ pub fn cannot_install(new: AddOn, refusal: CannotInstall) -> Text {
 pub fn cannot_remove(name: Str, refusal: CannotRemove) -> Text {
   reasons: List<Text> = match refusal {
     :not_installed => ["it isn't installed"]
-    :would_complete_tag(at) => false_tag_reasons(at)
+    :would_complete_tag(at) => accidental_tag_reasons(at)
     :damaged(damage) => damage_reasons(damage)
   }
 
@@ -128,7 +128,7 @@ fn damage_reasons(damage: [Damage]) -> List<Text> {
   reasons
 }
 
-fn false_tag_reasons(at: Address) -> List<Text> {
+fn accidental_tag_reasons(at: Address) -> List<Text> {
   [
     "with it gone, the data at {span.hex(at)} would be read as a tag, which could hide a real one",
     "remove the add-on that comes after it in the map first, or change that data",

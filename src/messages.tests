@@ -1,5 +1,5 @@
 import ./cartridge { Cartridge }
-import ./more_filler
+import ./declaration
 import ./samples { area, cartridge_with }
 
 type Length = Int where 1 <= it <= 8
@@ -106,7 +106,7 @@ test "force is never advised for missing tags before declare is, which finds any
   }
 
   if damaged_at.is_empty() {
-    mended = more_filler.declare(image, areas.filter(part => not declared.has(part)))
+    mended = declaration.declare(image, areas.filter(part => not declared.has(part)))
     expect refusals_in(mended, installed).is_empty()
   }
 }

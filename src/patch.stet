@@ -11,7 +11,7 @@ import ./chains { Chains, Level, level_of }
 import ./clashes { are_clashing, has_clash }
 import ./conflicts { Conflict }
 import ./damage { Damage }
-import ./more_filler
+import ./declaration
 import ./restore { changes_only, puts_back, remembers, undo }
 import ./span { Address, Span }
 import ./survey { Allocation, Survey }
@@ -150,8 +150,8 @@ pub fn remove_remains(before: Cartridge, name: Str) -> Removed fails CannotRemov
 
   // Untagged data may hold most of a tag, which the filler that's been put back would complete.
   proof spares_tags(name, before, after)
-  if survey.find_false_tag(after, others) is some(stray) {
-    fail :would_complete_tag(stray.span.start)
+  if survey.find_accidental_tag(after, others) is some(accidental) {
+    fail :would_complete_tag(accidental.span.start)
   }
 
   clashing = damage.from_clashes(clashes.of_add_on(name, found.allocations))

@@ -122,7 +122,7 @@ fn starts_after(first: Str, second: Str) -> (List<Int>, List<Int>) {
   whole = cartridge_with([area(256, 512), area(512, 700)])
   start = with_added(Cartridge.new(whole.game, 256, [area(256, 512)]), "addon ann 1\n{first}")
   new = add_on.parse("addon ann 2\n{second}")
-  upgraded = upgrade(more_filler.declare(start, [area(512, 700)]), new)
+  upgraded = upgrade(declaration.declare(start, [area(512, 700)]), new)
   (
     upgraded.allocations.map(found => Int(found.span.start)),
     install(whole, new).allocations.map(found => Int(found.span.start)),
@@ -168,14 +168,14 @@ test "a damaged add-on isn't upgraded" {
   expect upgrade(changed, add_on.parse(jump)) fails :damaged(_)
 }
 
-test "an add-on is refused if its first bytes would complete a false tag" {
+test "an add-on is refused if its first bytes would complete an accidental tag" {
   before = with_nearly_a_tag(:at_first_free_byte)
   expect survey.of(before).holes == [area(126, 256, 'x')]
   expect with_added(before, "addon b 1\nedit 8\n00") fails :would_be_misread
 }
 
-test "a removal is refused if it would complete a false tag, which would hide another add-on" {
-  // The first add-on goes in the false tag's name, and the second supplies its checksum.
+test "a removal is refused if it would complete an accidental tag, which would hide another" {
+  // The first add-on goes in the accidental tag's name, and the second supplies its checksum.
   before = with_nearly_a_tag(:after_smallest_piece)
   both = with_added(with_added(before, "addon a 1\npiece p\n00"), "addon b 1\nedit 8\n00")
   expect survey.of(both).allocations.map(found => found.span.start) == [126, 150]

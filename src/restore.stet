@@ -17,8 +17,8 @@ spec fn is_held_by(allocation: Allocation, newer: Allocation, others: [Allocatio
   allocation.is_hook() and level_of(allocation).is_held_by(newer, others)
 }
 
-// Whether this is one of the bytes that an edit or a hook wrote, wherever they belong now.
-pub spec fn has_written(allocation: Allocation, others: [Allocation], at: Int) -> Bool {
+// Whether the byte is in an edit's or a hook's home, which is where its own bytes belong now.
+pub spec fn home_has(allocation: Allocation, others: [Allocation], at: Int) -> Bool {
   (is_in_game(allocation, others) and allocation.site_has(at))
     or any newer in others { is_held_by(allocation, newer, others) and newer.slot_has(at) }
 }
@@ -30,9 +30,8 @@ pub spec fn changes_only(
   others: [Allocation],
 ) -> Bool {
   after.has_layout_of(before) and every at in 0..before.game.size {
-    after.game[at] == before.game[at] or any allocation in owned {
-      allocation.span.has(at) or has_written(allocation, others, at)
-    }
+    after.game[at] == before.game[at]
+      or any allocation in owned { allocation.span.has(at) or home_has(allocation, others, at) }
   }
 }
 
@@ -45,7 +44,7 @@ spec fn has_record(
   at: Int,
 ) -> Bool {
   allocation.span.has(at)
-    or (damage.record_is_intact(current, allocation) and has_written(allocation, others, at))
+    or (damage.record_is_intact(current, allocation) and home_has(allocation, others, at))
 }
 
 // Whether it tells that this byte was there: filler under its tag and body, and what it replaced

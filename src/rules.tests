@@ -6,7 +6,7 @@ import random
 import ./add_on
 import ./cartridge { Area, Cartridge }
 import ./messages
-import ./more_filler
+import ./declaration
 import ./patch
 import ./samples { area, cartridge_with, tagged }
 import ./space_map
@@ -385,7 +385,7 @@ fn Run.try_area(edit self, new: Area) {
     owners = @extents(original().game)
       .filter(extent => start <= extent.start < end)
       .map(extent => extent.owner)
-    after = more_filler.declare(@current, [new]) catch e {
+    after = declaration.declare(@current, [new]) catch e {
       refusal = messages.cannot_declare(e)
       expect not owners.is_empty()
       for author in Author.all {
@@ -399,11 +399,11 @@ fn Run.try_area(edit self, new: Area) {
     @current = after
     @areas[i] = new
   } else if (any at in start..end { @area_at(at) is not none }) {
-    expect more_filler.declare(@current, [new]) fails :overlaps(_)
+    expect declaration.declare(@current, [new]) fails :overlaps(_)
   } else if (any at in start..end { changes.any(change => change.start <= at < change.end) }) {
-    expect more_filler.declare(@current, [new]) fails :covers(_)
+    expect declaration.declare(@current, [new]) fails :covers(_)
   } else {
-    after = more_filler.declare(@current, [new])
+    after = declaration.declare(@current, [new])
     expect after.game == @current.game
     @current = after
     @areas.push(new)

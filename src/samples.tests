@@ -81,16 +81,17 @@ pub fn with_chain() -> Cartridge {
   image
 }
 
-// Where a false tag's checksum would be. Each `body_crc` was solved for, to make that spell "TAGE".
+// Where an accidental tag's checksum would be. Each `body_crc` was solved for, to make that spell
+// "TAGE".
 pub table Checksum     | name_size: Size | body_crc: u32 {
   at_first_free_byte   | 8               | 0x0935_93c3
   after_smallest_piece | 32              | 0x979c_aa2b
 }
 
-// The filler is the letter x, and has a false tag at 100. Its name is all x's, which are free from
-// 126 on. It only lacks its checksum, which is the four letters that an edit's tag begins with.
+// The filler is the letter x, and has most of a tag at 100. Its name is all x's, which are free
+// from 126 on. It only lacks its checksum, which is the four letters that begin an edit's tag.
 pub fn with_nearly_a_tag(checksum: Checksum) -> Cartridge {
-  false_tag = Tag {
+  nearly = Tag {
     owner: "x".repeat(checksum.name_size),
     version: 0,
     number: 0,
@@ -102,7 +103,7 @@ pub fn with_nearly_a_tag(checksum: Checksum) -> Cartridge {
   }
 
   var made = cartridge_with([area(100, 256, 'x')])
-  made.write(100, false_tag.encode(100).strip_suffix("TAGE") else panic("it has another checksum"))
+  made.write(100, nearly.encode(100).strip_suffix("TAGE") else panic("it has another checksum"))
   made
 }
 

@@ -1,4 +1,5 @@
-// Rediscovers what's in the declared filler areas, from the image alone.
+// Rediscovers what's in the declared filler areas, from the image alone. The words for the parts of
+// a hook, such as site and slot, are explained at the top of chains.stet.
 part proofs/survey
 
 import ./cartridge { Area, Cartridge, are_apart }
@@ -360,14 +361,14 @@ fn run_length(bytes: [u8], byte: u8) -> Size {
 }
 
 // Reads a changed image as a later run will. The tags that it should have are known to be valid, so
-// all that can go wrong is that the change has completed a false one. Returns the first of those.
-pub fn find_false_tag(cartridge: Cartridge, expected: [Allocation]) -> Allocation? {
+// all that can go wrong is that the change has completed an accidental one. Returns the first.
+pub fn find_accidental_tag(cartridge: Cartridge, expected: [Allocation]) -> Allocation? {
   proved require are_in_order(expected)
   proved require every allocation in expected { allocation.is_valid_in(cartridge) }
   claim if result is none { of(cartridge).allocations == expected }
-  claim if result is some(stray) {
-    stray.is_valid_in(cartridge)
-      and every allocation in expected { not allocation.span.has(stray.span.start) }
+  claim if result is some(accidental) {
+    accidental.is_valid_in(cartridge)
+      and every allocation in expected { not allocation.span.has(accidental.span.start) }
   }
 
   found = of(cartridge).allocations

@@ -20,8 +20,8 @@
 // its own, so that its space stays taken even if somebody changes it.
 //
 // What a hook replaced changes whenever the next older hook does. So those bytes aren't checked by
-// the tag, but by the seal, which is a CRC-32 that moves with them. No tag is ever rewritten. To a
-// user, the seal is the last 4 bytes of the tag.
+// the tag, but by the seal, which is a CRC-32 that moves with them. No tag is ever rewritten.
+// chains.stet has a picture.
 import crc
 import ./span { Address }
 

@@ -1,4 +1,5 @@
-// Writes an add-on's pieces, edits, hooks and tags, once their places have been chosen.
+// Writes an add-on's pieces, edits, hooks and tags, once their places have been chosen. The top
+// of chains.stet explains homes, positions and seals.
 part proofs/writer
 
 import ./add_on { AddOn, Change, Code, Part, Reference }

@@ -125,7 +125,7 @@ test "a margin counts as untagged data, and an install goes after it" with scena
   })
 }
 
-test "an install that would complete a false tag changes nothing" with scenarios {
+test "an install that would complete an accidental tag changes nothing" with scenarios {
   with_game(() => {
     write_file("cart", samples.with_nearly_a_tag(:at_first_free_byte).encode())
     write_file("b", "addon b 1\nedit 8\n00")

@@ -28,7 +28,7 @@ test "an add-on in a margin is whole, and comes out byte for byte" with scenario
   })
 }
 
-test "a removal that would complete a false tag says where that is" with scenarios {
+test "a removal that would complete an accidental tag says where that is" with scenarios {
   with_game(() => {
     write_file("cart", samples.with_nearly_a_tag(:after_smallest_piece).encode())
     write_file("a", "addon a 1\npiece p\n00")

@@ -158,7 +158,9 @@ fn write_and_read_back(
   var expected = found.allocations + installed.allocations
   expected.sort_by_int(allocation => allocation.span.start)
   proof are_all_valid(expected, new, places, positions, before, installed)
-  if survey.find_false_tag(installed.cartridge, expected) is not none { fail :would_be_misread }
+  if survey.find_accidental_tag(installed.cartridge, expected) is not none {
+    fail :would_be_misread
+  }
 
   proof keeps_promises(expected, new, places, positions, before, installed)
   installed

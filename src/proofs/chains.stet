@@ -56,9 +56,7 @@ proof fn is_out_of_reach(
 
   claim level.begins_at(to, found) and level.begins_at(to, others)
   claim every at in to..to + level.size {
-    every a in owned {
-      not a.span.has(at) and not restore.has_written(a, others, at)
-    }
+    every a in owned { not a.span.has(at) and not restore.home_has(a, others, at) }
   }
 
   if owned.first_where(hook => hook.is_hook_at(level.start, level.size)) is some(mine) {
@@ -144,9 +142,9 @@ proof fn hands_on(
 
   claim after.game[at] == before.game[leaving.replaced_start() + at - to]
 
-  prove restore.has_written(leaving, others, at)
+  prove restore.home_has(leaving, others, at)
   prove every a in all_of(name, found) {
-    not a.span.has(at) and (a == leaving or not restore.has_written(a, others, at))
+    not a.span.has(at) and (a == leaving or not restore.home_has(a, others, at))
   }
 
   prove restore.records(before, leaving, others, at, after.game[at])

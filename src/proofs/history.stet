@@ -83,7 +83,7 @@ pub fn outlast(original: Cartridge, new: AddOn, operations: [Operation]) -> Hist
       and gives_back(result.installed.allocations, original, result.later, restored)
   }
 
-  // It's only refused if it would complete a false tag.
+  // It's only refused if it would complete an accidental tag.
   claim if succeeds and not has_any_hook(new) and result.restored is none {
     would_complete_tag(result.later, new.name)
   }

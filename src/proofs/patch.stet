@@ -384,7 +384,7 @@ proof fn keeps_promises(
 
   prove is_addition(new.name, written, before, after)
 
-  // Undoing it gives `before`, which had no false tag, so the removal can't be refused.
+  // Undoing it gives `before`, which had no accidental tag, so the removal can't be refused.
   is_undone(new.name, written, before, after)
   prove undo(after, all_of(new.name, expected), chains.of(others)) == before
   prove not would_complete_tag(after, new.name)

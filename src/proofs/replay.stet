@@ -17,7 +17,7 @@ pub fn replay(original: Cartridge, steps: [Step]) -> Cartridge {
   // Each chain leads through each of its hooks, in one order, to the game's own bytes.
   claim any blank: Cartridge { blank.game == original.game and is_made_from(blank, result) }
 
-  // No add-on is ever damaged by another, so only a false tag can keep one from being removed.
+  // No add-on is ever damaged by another, so only an accidental tag can stop its removal.
   claim every allocation in tags_in(result) { is_sound(result, allocation.tag.owner) }
 
   claim if tags_in(result).is_empty() { result.game == original.game }
@@ -34,7 +34,7 @@ pub fn replay(original: Cartridge, steps: [Step]) -> Cartridge {
     match step {
       :operation(operation) => current = after_operation(blank, current, operation)
       :declare(areas) => {
-        after = more_filler.declare(current, areas) catch _ { continue }
+        after = declaration.declare(current, areas) catch _ { continue }
         if survey.of(after).allocations != survey.of(current).allocations { continue }
         wider = Cartridge.new(original.game, after.bank_size, after.areas) catch _ {
           panic("it has the layout of `after`")

@@ -1,6 +1,6 @@
 // Adds filler areas to an image that may be in use, or corrects their filler bytes. It returns a
 // new cartridge, so a refusal changes nothing.
-part proofs/more_filler
+part proofs/declaration
 
 import ./cartridge { Area, Cartridge }
 import ./chains
@@ -217,7 +217,7 @@ fn harm_done(
   var harm = damage.in_all(after, found_after)
     .filter(problem => complete.has(problem.owner) and not known.has(problem))
 
-  // A stray hook can break a chain, and be the only one that's damaged.
+  // A leftover hook can break a chain, and be the only one that's damaged.
   hooks = chains.of(found.allocations)
   hooks_after = chains.of(found_after.allocations)
   for chain in hooks.all() {

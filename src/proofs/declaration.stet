@@ -1,5 +1,5 @@
 // Why declaring more filler keeps every tag that was real.
-part of more_filler
+part of declaration
 
 // Whether the areas have been added, and are clear of every tag, edit and hook.
 spec fn is_safe_declaration(areas: [Area], before: Cartridge, after: Cartridge) -> Bool {
@@ -34,7 +34,7 @@ proof fn was_valid(allocation: Allocation, areas: [Area], before: Cartridge, aft
   permutation_has_same_items(after.areas, not_replaced(before, areas) + areas)
 }
 
-// A tag could only be hidden by a false one, which an earlier real tag would still hide.
+// A tag could only be hidden by an accidental one, which an earlier real tag would still hide.
 proof fn is_still_found(count: Int, areas: [Area], before: Cartridge, after: Cartridge) {
   spec tags = survey.of(before).allocations
   spec found = survey.of(after).allocations
