@@ -16,6 +16,10 @@ import ./span { Span }
 const usual_patience = 20_000_000
 const max_orders = 1_000
 
+// A new order gets further than backing up does. So each of the other orders backs up for just a
+// tenth of an even share of the looks, which leaves most of them for reaching a first dead end.
+fn patience_per_order(patience: Int) -> Int { patience / max_orders / 10 }
+
 // The alignment is the body's, and the tag goes just before it.
 pub data Request { tag_size: Size, body_size: Size, alignment: Alignment = 1, bank: u8? = none }
 
@@ -71,27 +75,42 @@ pub fn place(
   free = holes.sum(hole => Int(hole.span.size()))
   if needed > free { fail :in_total(needed, free) }
 
-  var order = requests.sorted_indexes((a, b) => difficulty(a) > difficulty(b))
+  hardest_first = requests.sorted_indexes((a, b) => difficulty(a) > difficulty(b))
+  search(requests, hardest_first, holes, bank_size, patience) catch _ {
+    search_other_orders(requests, holes, bank_size, patience)
+  }
+}
+
+// Begins with the most strictly aligned first, and changes that order a little after each failure.
+fn search_other_orders(
+  requests: [Request],
+  holes: [Area],
+  bank_size: BankSize,
+  patience: Int,
+) -> List<Area> fails NoRoom {
+  proved require are_apart(holes)
+  proved require every hole in holes {
+    hole.span.size() > 0 and hole.span.is_in_one_bank(bank_size)
+  }
+
+  claim if succeeds { are_places_for(requests, result, holes, bank_size) }
+
+  var order = requests.sorted_indexes((a, b) => {
+    (a.alignment, difficulty(a)) > (b.alignment, difficulty(b))
+  })
+
+  // The hardest-first order has been tried, and counts as one.
   var rng = random.new(0), looks_left = patience
-  for attempt in 0..max_orders {
+  for _ in 1..max_orders {
     invariant is_an_order(order, requests.size)
 
-    // A new order gets further than backing up does, so the later searches give up quickly.
-    share = if attempt == 0 { patience } else { patience / max_orders / 10 }
-    return search(requests, order, holes, bank_size, share) catch stuck {
-      if attempt == 0 {
-        // The second order has the most strictly aligned first.
-        order = requests.sorted_indexes((a, b) => {
-          (a.alignment, difficulty(a)) > (b.alignment, difficulty(b))
-        })
-      } else {
-        looks_left -= stuck.looks + holes.size
-        if looks_left < 0 { break }
+    return search(requests, order, holes, bank_size, patience_per_order(patience)) catch stuck {
+      // Each search begins by sorting the holes, which counts as a look at each.
+      looks_left -= stuck.looks + holes.size
+      if looks_left < 0 { break }
 
-        // The request that had no room moves up. If it always went first, the orders could cycle.
-        for at in reverse rng.below(stuck.step)..stuck.step { order.swap(at, at + 1) }
-      }
-
+      // The request that had no room moves up. If it always went first, the orders could cycle.
+      for at in reverse rng.below(stuck.step)..stuck.step { order.swap(at, at + 1) }
       continue
     }
   }

@@ -21,8 +21,18 @@ pub const max_banks = 256
 pub const min_bank_size = 256
 pub const max_bank_size = 1 << 16
 
+// The sizes in the table above: of the five fields before the areas, of an area's three, and of the
+// checksum.
+const fixed_size = 4 + 1 + 4 + 2 + 4
+const area_size = 4 + 4 + 1
+const checksum_size = 4
+
+// Where the header lists the area at position `i`. The checksum comes in place of one more.
+spec fn area_at(i: Int) -> Int { fixed_size + area_size * i }
+
 // This is the largest game, with an area for each of its bytes.
-pub const max_image_size = 15 + 9 * span.max_game_size + 4 + span.max_game_size
+pub const max_image_size =
+  fixed_size + area_size * span.max_game_size + checksum_size + span.max_game_size
 
 pub type BankSize = Int where min_bank_size <= it <= max_bank_size
 pub type BankCount = Int where 1 <= it <= max_banks
@@ -227,9 +237,9 @@ pub fn Cartridge.write(edit self, at: Address, bytes: [u8]) {
 
 // Whether the image's header has this area at position `i`.
 spec fn Area.is_listed_in(self, image: [u8], i: Int) -> Bool {
-  at = 15 + 9 * i
+  at = area_at(i)
   0 <= i
-    and at + 9 <= image.size
+    and at + area_size <= image.size
     and image.load_le32(at) == @span.start
     and image.load_le32(at + 4) == @span.end
     and image[at + 8] == @filler
@@ -237,8 +247,8 @@ spec fn Area.is_listed_in(self, image: [u8], i: Int) -> Bool {
 
 // Whether `image` is this cartridge, as the table above lays it out.
 pub spec fn Cartridge.is_spelled_by(self, image: [u8]) -> Bool {
-  checksum_at = 15 + 9 * @areas.size
-  image.size == checksum_at + 4 + @game.size
+  checksum_at = area_at(@areas.size)
+  image.size == checksum_at + checksum_size + @game.size
     and image.starts_with(magic)
     and image[4] == format_version
     and image.load_le32(5) == @bank_size
@@ -246,7 +256,7 @@ pub spec fn Cartridge.is_spelled_by(self, image: [u8]) -> Bool {
     and image.load_le32(11) == @areas.size
     and (every i, area in @areas { area.is_listed_in(image, i) })
     and image.load_le32(checksum_at) == crc.crc32_of(0, image[..checksum_at])
-    and image[checksum_at + 4..] == @game
+    and image[checksum_at + checksum_size..] == @game
 }
 
 // An image reads back as it was written.
@@ -263,9 +273,9 @@ proof fn has_one_spelling(saved: Cartridge, a: [u8], b: [u8]) {
   require saved.is_spelled_by(a), saved.is_spelled_by(b)
   claim a == b
 
-  checksum_at = 15 + 9 * saved.areas.size
-  prove every at in 15..checksum_at { a[at] == b[at] } by {
-    i = (at - 15) / 9
+  checksum_at = area_at(saved.areas.size)
+  prove every at in fixed_size..checksum_at { a[at] == b[at] } by {
+    i = (at - fixed_size) / area_size
     prove saved.areas[i].is_listed_in(a, i) and saved.areas[i].is_listed_in(b, i)
   }
 }
@@ -293,7 +303,7 @@ pub fn Cartridge.encode(self) -> List<u8> {
   image.put_le16(u16(@bank_count()))
   image.put_le32(u32(@areas.size))
   for i, area in @areas {
-    invariant image.size == 15 + 9 * i
+    invariant image.size == area_at(i)
     invariant every j in 0..i { @areas[j].is_listed_in(image, j) }
 
     image.put_le32(u32(area.span.start))
@@ -327,9 +337,9 @@ data Header { bank_size: u32, bank_count: u16, areas: List<Area> }
 fn read_header(image: [u8], edit input: cursor.Cursor) -> Header {
   proved require input.rest == image and input.position() == 0
   claim if succeeds {
-    checksum_at = 15 + 9 * result.areas.size
-    checksum_at + 4 <= image.size
-      and input.rest == image[checksum_at + 4..]
+    checksum_at = area_at(result.areas.size)
+    checksum_at + checksum_size <= image.size
+      and input.rest == image[checksum_at + checksum_size..]
       and image[4] == format_version
       and image.load_le32(5) == result.bank_size
       and image.load_le16(9) == result.bank_count
@@ -348,8 +358,8 @@ fn read_header(image: [u8], edit input: cursor.Cursor) -> Header {
 
   var header = Header { bank_size: input.le32(), bank_count: input.le16(), areas: [] }
   for i in 0..input.le32() {
-    invariant header.areas.size == i and input.position() == 15 + 9 * i <= image.size
-    invariant input.rest == image[15 + 9 * i..]
+    invariant header.areas.size == i and input.position() == area_at(i) <= image.size
+    invariant input.rest == image[area_at(i)..]
     invariant every j, area in header.areas { area.is_listed_in(image, j) }
 
     start = Address.of(input.le32()) else fail Invalid.damaged_header

@@ -89,7 +89,8 @@ pub fn of(allocations: [Allocation]) -> Chains {
   Chains { hooks, among: proof_only(allocations) }
 }
 
-fn key(start: Address, size: Address) -> Int { start * (1 << 25) + size }
+// Orders sites by start and then by size. The factor is above any size, so no two have one key.
+fn key(start: Address, size: Address) -> Int { start * (2 * span.max_game_size) + size }
 
 fn chain_of(hook: Allocation) -> Int { key(hook.tag.site?.start else 0, hook.tag.site_length()) }
 
