@@ -329,6 +329,7 @@ fn Draft.into_parts(take self, sections: [Section], order: [Int]) -> List<Part> 
   }
 
   var parts = List<Part>()
+  parts.reserve(order.size)
   for number, at in order {
     invariant @matches(sections) and parts.size == number and are_in_order(parts)
     invariant every i, done in parts {
