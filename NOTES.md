@@ -36,7 +36,6 @@ None.
 ## Other rules that a user would notice
 **Areas**
 - `create` never replaces a file, and its areas can't overlap.
-- Nothing takes an area away, or changes its start or end.
 - When `declare` refuses an overlap, it names both areas. When it won't replace an area, it names
   each add-on in it once. A damaged add-on's tags, edits and hooks stop it too, but untagged data
   doesn't.
@@ -49,11 +48,9 @@ None.
   body. It and its body have to be in one filler area and one bank, it has to record that area's
   filler byte, and an edit's or a hook's has to name bytes of the game outside the filler, which its
   body has room for.
-- An accidental tag is untagged data that a change would turn into a valid tag. Such an install,
-  upgrade or removal is refused, even with `--force`. A removal goes ahead once the add-on that the
-  data runs into is removed, or the data is changed.
-- A lookalike doesn't stop installs. So if an add-on's only tag is damaged, the next add-on may
-  overwrite its edit with no warning.
+- A removal that's refused for an accidental tag goes ahead once the add-on that the data runs into
+  is removed, or the data is changed.
+- A lookalike doesn't stop installs, even if it's an add-on's only tag, and damaged.
 
 **Installs and upgrades**
 - An edit or a hook conflicts if it shares a byte with a filler area, or goes past the end of the
@@ -61,7 +58,7 @@ None.
 - Two add-ons can't make the very same edit, since removing either would undo the other's.
 - An edit may change filler that isn't declared, since the tool can't tell that from the game.
 - An add-on is known by its name alone. `install` refuses a name that's there, and suggests
-  `upgrade`, even if two authors chose one name. `upgrade` takes the same version or a later one.
+  `upgrade`, even if two authors chose one name.
 - When an upgrade matches two versions' parts, a hook's size is that of its copy, with the `then`
   bytes. Names, contents and the addresses of edits and hooks don't have to match. A hook keeps its
   place in a chain by its address and length alone.
@@ -74,10 +71,6 @@ None.
   after some four billion have joined it. Leaving a chain needs no free space.
 
 **Damage**
-- If something else has overwritten an add-on's piece, edit or tag, `map` lists that as a conflict,
-  and still exits with 0. That add-on can't be upgraded, and is only removed by `remove --force`,
-  which discards the other change.
-- Nothing can be installed while an add-on lacks some of its tags.
 - A change to the start of a copy damages the next older hook's add-on too, since that hook's bytes
   belong there. Forcing the older one out mends that copy's start.
 - Damage to an add-on's other parts doesn't close its hook's chain. An undamaged add-on can leave a
@@ -85,10 +78,6 @@ None.
   no warning.
 - Two add-ons that have edited the same byte are both damaged, even if they wrote the same. Forcing
   one out puts back its record over the other's edit.
-- A piece that ends with its own CRC-32 can be rewritten unnoticed, and a plain removal then
-  discards that change.
-- `remove --force` leaves an edit or a hook whose tag or record of the replaced bytes is damaged. It
-  frees the pieces all the same, so the game may be left calling into free space.
 - `remove --force` undoes a hook that has only lost its `then` bytes. Damage to the 4 bytes before a
   hook's copy counts as damage to the bytes that it replaced.
 - `remove --force` warns of each edit or hook that it leaves for a damaged record, in order of
