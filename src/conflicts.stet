@@ -88,8 +88,13 @@ pub fn find(parts: [Part], cartridge: Cartridge, found: Survey, hooks: Chains) -
   }
 
   changes = parts[parts.partition_point(part => part is :piece(_))..]
+  prove every part in parts { part is :piece(_) or changes.has(part) }
+
   var conflicts = List<Conflict>()
-  for area in cartridge.areas {
+  for i, area in cartridge.areas {
+    // The prover can find this by itself, but not reliably.
+    invariant if conflicts.is_empty() { avoid_areas(changes, cartridge.areas[..i]) }
+
     for part in overlapping(changes, area.span) {
       :change(change) = part else continue
       conflicts.push(conflict_of(change, :in_filler(area.span)))
@@ -98,7 +103,7 @@ pub fn find(parts: [Part], cartridge: Cartridge, found: Survey, hooks: Chains) -
 
   for i, allocation in found.allocations {
     invariant if conflicts.is_empty() {
-      avoid_areas(parts, cartridge.areas) and avoid_sites(parts, found.allocations[..i])
+      avoid_areas(changes, cartridge.areas) and avoid_sites(changes, found.allocations[..i])
     }
 
     site = allocation.site() else continue
@@ -139,9 +144,8 @@ fn overlapping(changes: [Part], other: Span) -> [Part] {
   first =
     changes.partition_point(part => part is :change(change) and change.site().end <= other.start)
   rest = changes[first..]
-  rest[
-    ..rest.find_where(part => part is :change(change) and other.end <= change.start) else rest.size
-  ]
+  count = rest.find_where(part => part is :change(change) and other.end <= change.start)
+  rest[..count else rest.size]
 }
 
 fn mismatch(change: Change, game: [u8], hooks: Chains) -> Reason? {
