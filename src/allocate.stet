@@ -102,6 +102,7 @@ fn search_other_orders(
   // The hardest-first order has been tried, and counts as one.
   var rng = random.new(0), looks_left = patience
   for _ in 1..max_orders {
+    // However it changes, the order has each request once.
     invariant is_an_order(order, requests.size)
 
     return search(requests, order, holes, bank_size, patience_per_order(patience)) catch stuck {

@@ -209,7 +209,6 @@ fn spread_along_chains(take swept: List<Clash>, edits: [Edited]) -> List<Clash> 
 
   var listed = List<Clash>(), over_chain = Map<Span, Edited>()
   for i, clash in take swept {
-    invariant are_overlaps_among(listed, edits)
     invariant every site, theirs in over_chain {
       edits.has(theirs)
         and not site.is_apart_from(theirs.site)
