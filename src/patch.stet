@@ -56,8 +56,7 @@ pub fn install(before: Cartridge, new: AddOn) -> Installed fails CannotInstall {
   installed
 }
 
-// Takes the old version out and puts the new one in, so that may use the same space and edit the
-// same bytes.
+// Takes the old version out first, so the new one may use the same space and edit the same bytes.
 pub fn upgrade(before: Cartridge, new: AddOn) -> Installed fails CannotInstall {
   proved require new.is_well_formed()
   claim if succeeds { is_upgrade(new, before, remove(before, new.name), result) }
